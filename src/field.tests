@@ -1,0 +1,40 @@
+import ./town as towns
+
+fn rows(field: Field) -> List<Text> {
+  List.filled_by(field.height, y => List.filled_by(field.width, x => "{field.at(x, y)}").join(" "))
+}
+
+test "distances grow away from a street" {
+  field = Field.of(towns.parse("town 6 4 10\nOak: 0,0 3,1"))
+  expect rows(field) == ["0 0 3 3 4 7", "3 3 0 0 3 6", "6 4 3 3 4 7", "8 7 6 6 7 8"]
+}
+
+test "distances stop at `far`" {
+  field = Field.of(towns.parse("town 100 1 10\nOak: 0,0 1,0"))
+  expect [field.at(85, 0), field.at(86, 0), field.at(99, 0)] == [252, 255, 255]
+  expect rows(Field.of(towns.parse("town 2 1 10"))) == ["255 255"]
+}
+
+type X = Int where 0 <= it < 17
+type Y = Int where 0 <= it < 11
+
+test "each distance is the least to any street cell" (streets: [(X, Y, X, Y); 3]) {
+  var text = "town 17 11 10\n"
+  for (a, b, c, d) in streets {
+    if (a, b) != (c, d) { text.add("Oak: {a},{b} {c},{d}\n") }
+  }
+
+  town = towns.parse(text)
+  field = Field.of(town)
+  expect town.junctions.all(junction => field.at(junction.cell.x, junction.cell.y) == 0)
+
+  cells = List.filled_by(17 * 11, i => (i % 17, i / 17))
+  on_street = cells.filter(((x, y)) => field.at(x, y) == 0)
+  for (x, y) in cells {
+    distances = on_street.map(((u, v)) => {
+      3 * max((x - u).abs(), (y - v).abs()) + min((x - u).abs(), (y - v).abs())
+    })
+
+    expect field.at(x, y) == (distances.min() else 255)
+  }
+}
