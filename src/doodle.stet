@@ -1,0 +1,62 @@
+// A doodle is one stroke of the pen, since a run can't be lifted off the ground.
+import ./geometry { Point, point }
+import ./lines { Mistake }
+
+// 257 distances of up to 255 are the most that a 16-bit score can add up.
+pub const max_points = 257
+pub type PointCount = Int where 2 <= it <= max_points
+
+pub type Doodle {
+  points: List<Point>,  // about evenly spaced, along a stroke whose length is 1
+  pub readonly is_loop: Bool,
+}
+
+// A way to lay the doodle on the map.
+pub data Pose {
+  degrees: F64,  // turned clockwise
+  length: F64,   // of the whole stroke, in cells
+}
+
+// Reads a doodle file, which README.md describes, and redraws it with `count` points.
+pub fn parse(text: Str, count: PointCount) -> Doodle {
+  var drawn = List<Point>()
+  for line in lines.of(text) {
+    for word in line.text.words() {
+      drawn.push(
+        parse_point(word)
+          else fail line.mistake("expected a point such as `3,4.5`, but found `{word}`")
+      )
+    }
+  }
+
+  too_plain = Mistake { line: none, problem: "a doodle needs at least two different points" }
+  drawn.dedup()
+  if drawn.size < 2 { fail too_plain }
+
+  // The units are the artist's, and could be large or small enough to spoil a squared length.
+  box = geometry.bounds(drawn)
+  largest = box.low.abs().max(box.high.abs()).max_abs_component()
+  scaled = drawn.map(spot => spot.map(value => value / largest))
+  points = geometry.even_points_on_corners(scaled, count)
+  length = geometry.length(points)
+  if length == 0.0 { fail too_plain }
+
+  Doodle {
+    points: points.map(spot => (spot - points[0]).scale(1.0 / length)),
+    is_loop: drawn[0] == drawn[drawn.size - 1],
+  }
+}
+
+fn parse_point(word: Str) -> Point? {
+  (x, y) = word.cut(',')
+  spot = point(try x.to_float(), try (try y).to_float())
+  if spot.is_finite() { spot } else { none }
+}
+
+// Returns the points turned and scaled, and then moved so that the least x and y are 0.
+pub fn Doodle.posed(self, pose: Pose) -> List<Point> {
+  angle = pose.degrees.to_radians()
+  turned = @points.map(spot => spot.rotate(point(angle.cos(), angle.sin())).scale(pose.length))
+  corner = geometry.bounds(turned).low
+  turned.map(spot => spot - corner)
+}
