@@ -1,0 +1,70 @@
+// Chamfer scores. A placement's score is the sum of the distances under the doodle's points, so
+// lower is better. Placements that are side by side read distances that are side by side, so one
+// vector load for each point scores a whole run of them.
+import ./doodle { max_points }
+import ./field { Field }
+import ./geometry { Point }
+import ./town { Cell, Coordinate }
+
+// How many placements are scored at once.
+pub const lanes = 64
+
+// A posed doodle, rounded to cells and laid out for one field.
+pub type Stencil {
+  // Where each point is in the field's distances, counted from the doodle's top left corner.
+  offsets: List<u32>,
+  // That corner can be in this many columns and rows without a point leaving the town.
+  pub readonly columns: Size,
+  pub readonly rows: Size,
+}
+  claim @offsets.size <= max_points
+
+// Rounds a posed doodle's points to cells, or returns none if it's too large for any town.
+pub fn cells_of(points: [Point]) -> List<Cell>? {
+  var cells = List<Cell>()
+  for spot in points {
+    cells.push(Cell { x: try nearest_cell(spot.x), y: try nearest_cell(spot.y) })
+  }
+
+  cells
+}
+
+fn nearest_cell(position: F64) -> Coordinate? { Coordinate.of(try position.round().to_int()) }
+
+// Returns none if the shape doesn't fit in the field.
+pub fn Stencil.of(shape: [Cell], field: Field) -> Stencil? {
+  require shape.size <= max_points
+
+  columns = field.width - (shape.map(cell => cell.x).max() else 0)
+  rows = field.height - (shape.map(cell => cell.y).max() else 0)
+  if columns <= 0 or rows <= 0 { return none }
+  Stencil { offsets: shape.map(cell => u32(cell.y * field.width + cell.x)), columns, rows }
+}
+
+// Scores the placements from (x, y) to (x + lanes - 1, y). Lanes past the last column mean nothing.
+// This is only fast in a `simd fn`.
+pub inline fn Stencil.score_run(self, field: Field, x: Coordinate, y: Coordinate) -> [u16; lanes] {
+  add_runs(field.distances, @offsets, y * field.width + x)
+}
+
+inline fn add_runs(distances: [u8], offsets: [u32], start: Size) -> [u16; lanes] {
+  require offsets.size <= max_points
+  claim every lane in 0..lanes {
+    result[lane] == offsets.sum(offset => distances[start + offset + lane])
+  }
+
+  var sums = [u16(0); lanes]
+  for done, offset in offsets {
+    invariant every lane in 0..lanes {
+      sums[lane] <= 255 * done
+        and sums[lane] == offsets[..done].sum(each => distances[start + each + lane])
+    }
+
+    run = distances[start + offset..start + offset + lanes]
+
+    // The claim shows that this never wraps.
+    for lane in 0..lanes { sums[lane] = sums[lane] +% u16(run[lane]) }
+  }
+
+  sums
+}
