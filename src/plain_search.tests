@@ -12,3 +12,26 @@ pub fn score(field: Field, shape: [Cell], x: Int, y: Int) -> Int? {
 
   total
 }
+
+// Tries each shape, row and column in turn, and among equal scores prefers the one tried first.
+// Keeps one placement of each shape in each 16 by 16 patch. Returns (score, shape, y, x).
+pub fn best_matches(field: Field, shapes: [List<Cell>], limit: Size) -> List<(Int, Int, Int, Int)> {
+  var tried = List<(Int, Int, Int, Int)>()
+  for index, shape in shapes {
+    for y in 0..field.height {
+      for x in 0..field.width {
+        if score(field, shape, x, y) is some(total) { tried.push((total, index, y, x)) }
+      }
+    }
+  }
+
+  tried.sort_by_int(placement => placement.0)  // The sort is stable.
+  var kept = List<(Int, Int, Int, Int)>(), patches = Set<(Int, Int, Int)>()
+  for (total, index, y, x) in tried {
+    if kept.size == limit or patches.has((index, y / 16, x / 16)) { continue }
+    patches.add((index, y / 16, x / 16))
+    kept.push((total, index, y, x))
+  }
+
+  kept
+}

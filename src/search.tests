@@ -1,0 +1,36 @@
+import ./plain_search
+import ./town as towns
+import ./town_maker
+
+fn expect_plain_matches(town: Str, shapes: [List<Cell>], limit: Size) {
+  field = Field.of(towns.parse(town))
+  found =
+    best_matches(field, shapes, limit).map(each => (each.score, Int(each.shape), each.y, each.x))
+  expect found == plain_search.best_matches(field, shapes, limit)
+}
+
+type Side = Int where 50 <= it <= 100
+type Offset = Int where 0 <= it <= 60
+
+// Shapes of so few points tie all the time.
+test "the matches and their order are the plain search's" (
+  seed: u8,
+  side: Side,
+  shapes: [[(Offset, Offset); 3]; 3],
+  limit: u8,
+) {
+  cells = shapes.map(shape => shape.map(((x, y)) => Cell { x, y }))
+  expect_plain_matches(town_maker.make(seed, side), cells, limit)
+}
+
+test "when every placement ties, even at the worst score, the first ones win" {
+  shape = List.filled(each(1, 257), Cell { x: 1, y: 1 })
+  expect_plain_matches("town 70 18 10", [shape, shape], each(0, 1, 12, 99))
+}
+
+test "a shape is found where the streets draw it" {
+  field = Field.of(towns.parse("town 200 40 10\nOak: 130,20 130,30 135,30"))
+  too_wide: List<Cell> = [Cell { x: 0, y: 0 }, Cell { x: 200, y: 0 }]
+  corner: List<Cell> = [Cell { x: 0, y: 0 }, Cell { x: 0, y: 10 }, Cell { x: 5, y: 10 }]
+  expect best_matches(field, [too_wide, corner], 1) == [Match { score: 0, shape: 1, y: 20, x: 130 }]
+}
