@@ -1,0 +1,50 @@
+// A route can only be made here, so no other module can print one that's broken or mismeasured.
+import ./geometry { Point, point }
+import ./town { Cell, Link, Town, is_distance }
+
+pub type Route { pub readonly links: List<Link>, pub readonly millimeters: Size }
+  claim @links.size > 0
+  claim every i in 1..@links.size { @links[i - 1].to == @links[i].from }
+  claim @millimeters == @links.sum(link => link.length)
+
+// Joins the town's links that have these indexes. Returns none unless they're one unbroken run.
+pub fn Route.of(town: Town, indexes: [Size]) -> Route? {
+  require every index in indexes { index < town.links.size }
+  claim (result is not none)
+    == (indexes.size > 0 and every i in 1..indexes.size {
+      town.links[indexes[i - 1]].to == town.links[indexes[i]].from
+    })
+
+  claim if result is some(route) {
+    route.links.size == indexes.size and every i, link in route.links {
+      link == town.links[indexes[i]]
+        and is_distance(link.length, link.from, link.to, town.meters_per_cell)
+    }
+  }
+
+  if indexes.is_empty() { return none }
+  links = indexes.map(index => town.links[index])
+  for i in 1..links.size {
+    if links[i - 1].to != links[i].from { return none }
+  }
+
+  Route { links, millimeters: links.sum(link => Int(link.length)) }
+}
+
+pub fn to_meters(millimeters: Size) -> Size {
+  claim -500 < result * 1000 - millimeters <= 500
+
+  (millimeters + 500) / 1000
+}
+
+pub fn Route.meters(self) -> Size { to_meters(@millimeters) }
+pub fn Route.start(self) -> Cell { @links[0].from }
+pub fn Route.finish(self) -> Cell { @links[@links.size - 1].to }
+
+pub fn center(cell: Cell) -> Point { point(F64(cell.x), F64(cell.y)) }
+
+pub fn Route.path(self) -> List<Point> {
+  var path: List<Point> = [center(@start())]
+  for link in @links { path.push(center(link.to)) }
+  path
+}

@@ -1,0 +1,16 @@
+import ./town as towns
+
+// Links 0 and 2 run along Oak, and 1 and 3 run back. Link 4 is Elm, which passes over Oak.
+fn small_town() -> Town { towns.parse("town 9 9 10\nOak: 0,0 3,4 4,5\nElm: 0,3 3,0") }
+
+test "a route's length counts each link as often as it's run" {
+  route = Route.of(small_town(), [0, 2, 3]) else panic("these links join")
+  expect (route.millimeters, route.meters()) == (78_284, 78)
+  expect route.path() == [point(0.0, 0.0), point(3.0, 4.0), point(4.0, 5.0), point(3.0, 4.0)]
+}
+
+test "links that don't join are no route" {
+  expect Route.of(small_town(), []) is none
+  expect Route.of(small_town(), [0, 3]) is none
+  expect Route.of(small_town(), [0, 4]) is none
+}
