@@ -1,0 +1,61 @@
+import ./geometry { point }
+import ./town as towns
+import ./town_maker
+
+fn outline_of(corners: [(Int, Int)]) -> List<Point> {
+  geometry.even_points_on_corners(corners.map(((x, y)) => point(F64(x), F64(y))), 40)
+}
+
+fn traced(streets: Str, corners: [(Int, Int)]) -> Text {
+  town = towns.parse("town 50 50 10\n{streets}")
+  is_loop = corners[0] == corners[corners.size - 1]
+  route = trace_outline(town, outline_of(corners), is_loop, 3.0) else return "none"
+  route.path().map(spot => "{spot.x},{spot.y}").join(" ")
+}
+
+test "the route follows the outline, and takes no shortcut" {
+  streets = "A: 0,0 40,0 40,40 0,40 0,0\nB: 0,0 40,40"
+  expect traced(streets, [(1, 1), (41, 1), (41, 41)]) == "0,0 40,0 40,40"
+  expect traced(streets, [(0, 0), (0, 40), (40, 40), (0, 0)]) == "0,0 0,40 40,40 0,0"
+}
+
+test "the route doubles back where the outline does" {
+  expect traced("A: 0,0 20,0 40,0\nB: 20,0 20,30", [(0, 0), (20, 0), (20, 30), (20, 0), (40, 0)])
+    == "0,0 20,0 20,30 20,0 40,0"
+}
+
+test "the route goes around a gap, and never over it" {
+  broken = "A: 0,0 20,0\nA: 21,0 40,0"
+  expect traced(broken, [(0, 0), (40, 0)]) == "none"
+  expect traced("{broken}\nB: 20,0 20,2 21,0", [(0, 0), (40, 0)]) == "0,0 20,0 20,2 21,0 40,0"
+}
+
+test "the route can't turn at an overpass" {
+  corners: List<(Int, Int)> = [(0, 20), (20, 20), (20, 40)]
+  expect traced("A: 0,20 40,20\nB: 20,0 20,40", corners) == "none"
+  expect traced("A: 0,20 20,20 40,20\nB: 20,0 20,20 20,40", corners) == "0,20 20,20 20,40"
+}
+
+test "a loop has to close" {
+  corners: List<(Int, Int)> = [(0, 0), (40, 0), (40, 40), (0, 0)]
+  expect traced("A: 1,0 40,0 40,40 0,1", corners) == "none"
+  expect traced("A: 1,0 40,0 40,40 0,1 1,0", corners) == "1,0 40,0 40,40 0,1 1,0"
+}
+
+type Place = Int where 0 <= it < 80
+
+test "a route stays in reach of any outline" (
+  seed: u8,
+  corners: [(Place, Place); 3],
+  is_loop: Bool,
+) {
+  town = towns.parse(town_maker.make(seed, 80))
+  outline = outline_of([corners[0], corners[1], corners[2], corners[if is_loop { 0 } else { 2 }]])
+  route = trace_outline(town, outline, is_loop, 12.0) else return
+  expect not is_loop or route.start() == route.finish()
+  for spot in route.path() {
+    expect List
+      .filled_by(39, i => squared_gap(spot, outline[i], outline[i + 1]))
+      .any(gap => gap < 144.1)
+  }
+}
