@@ -42,6 +42,7 @@ pub fn Route.start(self) -> Cell { @links[0].from }
 pub fn Route.finish(self) -> Cell { @links[@links.size - 1].to }
 
 pub fn center(cell: Cell) -> Point { point(F64(cell.x), F64(cell.y)) }
+pub fn span(link: Link) -> Point { center(link.to) - center(link.from) }
 
 pub fn Route.path(self) -> List<Point> {
   var path: List<Point> = [center(@start())]

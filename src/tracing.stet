@@ -3,7 +3,7 @@
 // algorithm runs once for each leg, to find the cheapest way to be on each link by then. Straying
 // costs the most, and distance and turns cost a little, which keeps the route from zigzagging.
 import ./geometry { Point, squared_gap }
-import ./route { Route, center }
+import ./route { Route, center, span }
 import ./town { Link, Town }
 
 // Running any distance costs as much as straying this part of `reach` for that distance.
@@ -132,5 +132,3 @@ fn Costs.to_turn(self, link: Link, next: Link, gap_squared: F64) -> F64 {
   gap_squared * (arriving + leaving) / 2.0
     + @per_cell() * (leaving + sharpness * turning_cost * @reach)
 }
-
-fn span(link: Link) -> Point { center(link.to) - center(link.from) }

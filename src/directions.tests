@@ -1,0 +1,70 @@
+import ./town as towns
+import ./town_maker
+
+fn directions_through(streets: Str, cells: [(Int, Int)]) -> Text {
+  town = towns.parse("town 50 50 10\n{streets}")
+  indexes = List.filled_by(cells.size - 1, i => {
+    ends = (cells[i], cells[i + 1])
+    found =
+      town.links.find_where(link => ((link.from.x, link.from.y), (link.to.x, link.to.y)) == ends)
+    Size(found else panic("the test names a link"))
+  })
+
+  text(town, Route.of(town, indexes) else panic("the links join"))
+}
+
+test "turns are left and right as the runner sees them" {
+  streets = "Oak: 0,9 5,9 9,9\nElm: 9,9 9,0\nFir: 9,0 13,3\nAsh: 9,0 9,5"
+  expect directions_through(streets, [(0, 9), (5, 9), (9, 9), (9, 0), (13, 3), (9, 0), (9, 5)])
+    == """
+        1. Start on Oak, heading east, for 90 m to 9,9
+        2. Turn left onto Elm, heading north, for 90 m to 9,0
+        3. Turn sharply right onto Fir, heading southeast, for 50 m to 13,3
+        4. Turn around onto Fir, heading northwest, for 50 m to 9,0
+        5. Turn sharply left onto Ash, heading south, for 50 m to 9,5
+
+      """
+}
+
+test "a gentle bend is only announced where the street forks" {
+  cells: List<(Int, Int)> = [(0, 9), (5, 9), (9, 12)]
+  expect directions_through("Oak: 0,9 5,9 9,12", cells).lines()
+    == ["  1. Start on Oak, heading east, for 100 m to 9,12"]
+  expect directions_through("Oak: 0,9 5,9 9,12\nOak: 5,9 9,9", cells).lines()[1]
+    == "  2. Bear right onto Oak, heading southeast, for 50 m to 9,12"
+}
+
+// Runs the steps as someone would who has only the street signs and a compass.
+fn follow(town: Town, start: Cell, all: [Step]) -> List<Link> {
+  var run = List<Link>(), here = town.junctions.find_where(each => each.cell == start) else 0
+  for step in all {
+    var millimeters = 0, came_from: Cell? = none
+    while millimeters < (step.meters - 1) * 1000 {
+      choices = town.junctions[here].exits.map(exit => town.links[exit]).filter(link => {
+        link.street == step.street
+          and if came_from is some(cell) { link.to != cell } else { heading(link) == step.heading }
+      })
+
+      [link] = choices else panic("the directions leave {choices.size} choices")
+      run.push(link)
+      (here, came_from, millimeters) = (link.end, link.from, millimeters + link.length)
+    }
+
+    expect town.junctions[here].cell == step.end
+    expect (millimeters - step.meters * 1000).abs() < 1000
+  }
+
+  run
+}
+
+test "following the directions gives the route" (seed: u8, first: u16, turns: List<u8>) {
+  town = towns.parse(town_maker.make(seed, 100))
+  var indexes: List<Size> = [Int(first) % town.links.size]
+  for turn in turns {
+    exits = town.junctions[town.links[indexes[indexes.size - 1]].end].exits
+    indexes.push(exits[Int(turn) % exits.size])
+  }
+
+  route = Route.of(town, indexes) else panic("exits join")
+  expect follow(town, route.start(), steps(town, route)) == route.links
+}
