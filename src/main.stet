@@ -2,11 +2,28 @@
 import cli
 import io
 import system
+import ./doodle
+import ./lines { Mistake }
+import ./planner { NoRoute, Request }
+import ./report
+import ./town
 import ./town_maker
 
 // Finds a jogging route that draws your doodle on a town's streets.
 type Command =
-  | town(TownOptions)  // make up a town, and print its file
+  | route(RouteOptions)  // find the run that best draws a doodle
+  | town(TownOptions)    // make up a town, and print its file
+
+data RouteOptions {
+  doodle_file: cli.File,              // the picture to draw
+  town_file: cli.File,                // the street map
+  km: Kilometers,                     // roughly how far to run
+  rotations: planner.Rotations = 24,  // how many ways to turn the doodle (1 keeps it upright)
+  sizes: planner.Sizes = 8,           // how many sizes to try
+  points: doodle.PointCount = 100,    // how many points to redraw the doodle with
+}
+
+type Kilometers = F64 where 0.001 <= it <= 10_000.0, "has to be from 0.001 to 10000"
 
 data TownOptions {
   seed: Int = 1,                // each seed makes a different town
@@ -14,10 +31,23 @@ data TownOptions {
 }
 
 Command is cli.Cli
+
+RouteOptions is cli.Cli {
+  doodle_file as "DOODLE", town_file as "TOWN", km as "--km KM"
+}
+
 TownOptions is cli.Cli
 
 // The ways that a run can fail. Each one holds the message for the user.
-type Failure = write_failed(Text)
+type Failure = no_route(Text) | bad_input(Text) | write_failed(Text)
+
+fn read_file<T: Owned>(file: cli.File, parse: fn(Str) -> T fails Mistake) -> T {
+  text = io.read_text(file.path()) catch e { fail Failure.bad_input("{e}") }
+  parse(text) catch mistake {
+    line = if mistake.line is some(number) { ":{number}" } else { "" }
+    fail Failure.bad_input("{file.text()}{line}: {mistake.problem}")
+  }
+}
 
 fn print(text: Str) {
   io.with_stdout(add => add(text)) catch e {
@@ -25,13 +55,38 @@ fn print(text: Str) {
   }
 }
 
+fn explain(reason: NoRoute) -> Text {
+  match reason {
+    :doodle_too_large => "at that distance, the doodle doesn't fit in the town"
+    :no_streets_follow_it => "none of the best matches can be run along connected streets"
+    :wrong_length => "no match can be run within {planner.tolerance_percent}% of that distance"
+  }
+}
+
+fn find_route(options: RouteOptions) {
+  drawing = read_file(options.doodle_file, text => doodle.parse(text, options.points))
+  map = read_file(options.town_file, text => town.parse(text))
+  request = Request {
+    meters: (options.km * 1000.0).round().to_int() else panic("--km has a range"),
+    rotations: options.rotations,
+    sizes: options.sizes,
+  }
+
+  plan = planner.plan(map, drawing, request) catch reason {
+    fail Failure.no_route("no route found: {explain(reason)}")
+  }
+
+  print(report.text(map, plan))
+}
+
 fn run(command: Command) {
   match command {
+    :route(options) => find_route(options)
     :town(options) => print(town_maker.make(options.seed, options.size))
   }
 }
 
-fn report(exit_code: u8, message: Str) -> u8 {
+fn complain(exit_code: u8, message: Str) -> u8 {
   io.report(exit_code, "doodlejog: {system.unquoted_line(message)}")
 }
 
@@ -39,7 +94,9 @@ fn main() -> u8 {
   command = cli.read<Command>("doodlejog") catch e { return cli.report(e) }
   run(command) catch failure {
     return match failure {
-      :write_failed(message) => report(3, message)
+      :no_route(message) => complain(1, message)
+      :bad_input(message) => complain(2, message)
+      :write_failed(message) => complain(3, message)
     }
   }
 

@@ -1,12 +1,73 @@
 // These tests run the real main on a simulated machine.
 import server/scenarios { CommandResult, run_command }
 
-fn with_tool(scene: fn()) { scenarios.run(main, autostart: false, scene) }
+fn with_tool(scene: fn()) {
+  scenarios.run(
+    main,
+    autostart: false,
+    files: [
+      ("hook", "0,0 0,2 1,2"),
+      ("square", "0,0 1,0 1,1 0,1 0,0"),
+      ("village", "town 30 30 10\nHigh Street: 5,2 5,22 5,28\nMill Lane: 5,22 15,22"),
+    ],
+    scene,
+  )
+}
 
 test "`town` prints a town file" with scenarios {
   with_tool(() => {
     expect run_command("town --seed 3 --size 60")
       == CommandResult { stdout: town_maker.make(3, 60) }
     expect run_command("town --size 49").exit_code == 2
+  })
+}
+
+test "`route` prints a summary and directions" with scenarios {
+  with_tool(() => {
+    expect run_command("route hook village --km 0.3 --rotations 2 --points 7") == CommandResult {
+      stdout: """
+        Length:  300 m
+        Start:   5,2 (High Street)
+        Finish:  15,22 (Mill Lane)
+        Doodle:  turned 0 degrees clockwise, with a stroke of 300 m
+        Match:   chamfer score 0, and the route is typically 0 m off the doodle
+
+          1. Start on High Street, heading south, for 200 m to 5,22
+          2. Turn left onto Mill Lane, heading east, for 100 m to 15,22
+
+        """,
+    }
+  })
+}
+
+fn refusal(exit_code: u8, message: Str) -> CommandResult {
+  CommandResult { exit_code, stderr: "doodlejog: {message}\n" }
+}
+
+test "it says so when there's no route, and prints none" with scenarios {
+  with_tool(() => {
+    expect run_command("route square village --km 0.6 --rotations 1 --points 9")
+      == refusal(1, "no route found: none of the best matches can be run along connected streets")
+    expect run_command("route hook village --km 5")
+      == refusal(1, "no route found: at that distance, the doodle doesn't fit in the town")
+  })
+}
+
+test "bad files and options end with 2" with scenarios {
+  with_tool(() => {
+    expect run_command("route hook nowhere --km 1")
+      == refusal(2, "\"nowhere\": no such file or folder")
+    expect run_command("route village hook --km 1")
+      == refusal(2, "village:1: expected a point such as `3,4.5`, but found `town`")
+    for options in [
+      "",
+      "--km 0",
+      "--km nan",
+      "--km 1e9",
+      "--km 1 --points 258",
+      "--km 1 --sizes 0",
+    ] {
+      expect run_command("route hook village {options}".trim()).exit_code == 2
+    }
   })
 }

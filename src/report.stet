@@ -1,0 +1,37 @@
+// What the runner reads: a summary, and then the directions.
+import ./directions
+import ./planner { Plan }
+import ./town { Cell, Town }
+
+pub fn text(town: Town, plan: Plan) -> Text {
+  "{summary(town, plan)}\n{directions.text(town, plan.route)}"
+}
+
+fn summary(town: Town, plan: Plan) -> Text {
+  route = plan.route
+  scale = F64(town.meters_per_cell)
+  finish = if route.finish() == route.start() {
+    "back at the start"
+  } else {
+    place(town, route.finish())
+  }
+
+  """
+    Length:  {route.meters()} m
+    Start:   {place(town, route.start())}
+    Finish:  {finish}
+    Doodle:  turned {plan.pose.degrees.to_fixed(0)} degrees clockwise, with a stroke of {(plan.pose.length * scale).to_fixed(0)} m
+    Match:   chamfer score {plan.score}, and the route is typically {(plan.gap * scale).to_fixed(0)} m off the doodle
+
+    """
+}
+
+// Names a junction by its cell and its streets, as in "4,7 (Oak Lane and 3rd Avenue)".
+fn place(town: Town, cell: Cell) -> Text {
+  var names = List<Text>()
+  for link in town.links {
+    if link.from == cell { names.push_unique(town.street_names[link.street]) }
+  }
+
+  "{cell.x},{cell.y} ({names.join(" and ")})"
+}
