@@ -22,21 +22,23 @@ test "`town` prints a town file" with scenarios {
   })
 }
 
-test "`route` prints a summary and directions" with scenarios {
+test "`route` prints a map, a summary and directions" with scenarios {
   with_tool(() => {
-    expect run_command("route hook village --km 0.3 --rotations 2 --points 7") == CommandResult {
-      stdout: """
-        Length:  300 m
-        Start:   5,2 (High Street)
-        Finish:  15,22 (Mill Lane)
-        Doodle:  turned 0 degrees clockwise, with a stroke of 300 m
-        Match:   chamfer score 0, and the route is typically 0 m off the doodle
+    run = run_command("route hook village --km 0.3 --rotations 2 --points 7")
+    expect (run.exit_code, run.stderr) == (0, "")
+    (map, rest) = run.stdout.cut_text("m across.\n\n")
+    expect map.lines().size == 39 and map.contains("▀▀▀▀F")
+    expect rest == """
+      Length:  300 m
+      Start:   5,2 (High Street)
+      Finish:  15,22 (Mill Lane)
+      Doodle:  turned 0 degrees clockwise, with a stroke of 300 m
+      Match:   chamfer score 0, and the route is typically 0 m off the doodle
 
-          1. Start on High Street, heading south, for 200 m to 5,22
-          2. Turn left onto Mill Lane, heading east, for 100 m to 15,22
+        1. Start on High Street, heading south, for 200 m to 5,22
+        2. Turn left onto Mill Lane, heading east, for 100 m to 15,22
 
-        """,
-    }
+      """
   })
 }
 

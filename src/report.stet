@@ -1,10 +1,14 @@
-// What the runner reads: a summary, and then the directions.
+// What the runner reads: a map, a summary and the directions.
 import ./directions
 import ./planner { Plan }
+import ./text_map
 import ./town { Cell, Town }
 
+const map_columns = 76
+
 pub fn text(town: Town, plan: Plan) -> Text {
-  "{summary(town, plan)}\n{directions.text(town, plan.route)}"
+  map = text_map.draw(town, plan.route, map_columns)
+  "{map}\n{summary(town, plan)}\n{directions.text(town, plan.route)}"
 }
 
 fn summary(town: Town, plan: Plan) -> Text {
