@@ -6,6 +6,7 @@ import ./doodle
 import ./lines { Mistake }
 import ./planner { NoRoute, Request }
 import ./report
+import ./svg_map
 import ./town
 import ./town_maker
 
@@ -18,6 +19,7 @@ data RouteOptions {
   doodle_file: cli.File,              // the picture to draw
   town_file: cli.File,                // the street map
   km: Kilometers,                     // roughly how far to run
+  svg: cli.File?,                     // also save the map as an SVG picture
   rotations: planner.Rotations = 24,  // how many ways to turn the doodle (1 keeps it upright)
   sizes: planner.Sizes = 8,           // how many sizes to try
   points: doodle.PointCount = 100,    // how many points to redraw the doodle with
@@ -41,7 +43,7 @@ TownOptions is cli.Cli
 // The ways that a run can fail. Each one holds the message for the user.
 type Failure = no_route(Text) | bad_input(Text) | write_failed(Text)
 
-fn read_file<T: Owned>(file: cli.File, parse: fn(Str) -> T fails Mistake) -> T {
+fn read_input<T: Owned>(file: cli.File, parse: fn(Str) -> T fails Mistake) -> T {
   text = io.read_text(file.path()) catch e { fail Failure.bad_input("{e}") }
   parse(text) catch mistake {
     line = if mistake.line is some(number) { ":{number}" } else { "" }
@@ -63,9 +65,25 @@ fn explain(reason: NoRoute) -> Text {
   }
 }
 
+fn refuse_to_overwrite(output: cli.File, input: cli.File) {
+  is_same = io.is_same_file(output.path(), input.path()) catch e { fail Failure.bad_input("{e}") }
+  if is_same {
+    fail Failure.bad_input("--svg would overwrite {input.text()}")
+  }
+}
+
+fn save_picture(file: cli.File, picture: Str) {
+  io.save_or_print(file.path(), add => add(picture)) catch e { fail Failure.write_failed("{e}") }
+}
+
 fn find_route(options: RouteOptions) {
-  drawing = read_file(options.doodle_file, text => doodle.parse(text, options.points))
-  map = read_file(options.town_file, text => town.parse(text))
+  if options.svg is some(file) {
+    refuse_to_overwrite(file, options.doodle_file)
+    refuse_to_overwrite(file, options.town_file)
+  }
+
+  drawing = read_input(options.doodle_file, text => doodle.parse(text, options.points))
+  map = read_input(options.town_file, text => town.parse(text))
   request = Request {
     meters: (options.km * 1000.0).round().to_int() else panic("--km has a range"),
     rotations: options.rotations,
@@ -76,6 +94,7 @@ fn find_route(options: RouteOptions) {
     fail Failure.no_route("no route found: {explain(reason)}")
   }
 
+  if options.svg is some(file) { save_picture(file, svg_map.draw(map, plan)) }
   print(report.text(map, plan))
 }
 

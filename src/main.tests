@@ -1,5 +1,5 @@
 // These tests run the real main on a simulated machine.
-import server/scenarios { CommandResult, run_command }
+import server/scenarios { CommandResult, read_file, run_command, write_file }
 
 fn with_tool(scene: fn()) {
   scenarios.run(
@@ -71,5 +71,28 @@ test "bad files and options end with 2" with scenarios {
     ] {
       expect run_command("route hook village {options}".trim()).exit_code == 2
     }
+  })
+}
+
+test "--svg saves a picture of the route, with street names escaped" with scenarios {
+  with_tool(() => {
+    write_file("hamlet", "town 30 30 10\nA & <B>: 5,2 5,22 15,22")
+    expect run_command("route hook hamlet --km 0.3 --rotations 1 --svg map.svg").exit_code == 0
+    picture = read_file("map.svg") else panic("no picture was saved")
+    expect picture.contains(`points="5,2 5,22 15,22"`)
+    expect picture.contains("<title>A &amp; &lt;B&gt;</title>")
+  })
+}
+
+test "--svg never replaces an input, and saves nothing without a route" with scenarios {
+  with_tool(() => {
+    for input in ["hook", "village"] {
+      expect run_command("route hook village --km 0.3 --svg ./{input}")
+        == refusal(2, "--svg would overwrite {input}")
+    }
+
+    expect run_command("route hook village --km 5 --svg map.svg").exit_code == 1
+    expect read_file("map.svg") is none
+    expect run_command("route hook village --km 0.3 --rotations 1 --svg no/map.svg").exit_code == 3
   })
 }
