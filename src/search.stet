@@ -32,8 +32,7 @@ fn best_of(take matches: List<Match>, limit: Size) -> List<Match> {
   }
 
   matches.sort()
-  matches.truncate(limit)
-  matches
+  copy matches.first_items(limit)  // Truncating would hold on to the memory of all the rest.
 }
 
 simd fn patch_winners(field: Field, stencil: Stencil, shape: Size) -> List<Match> {
