@@ -4,7 +4,7 @@ import ./lines { Mistake }
 
 // 257 distances of up to 255 are the most that a 16-bit score can add up.
 pub const max_points = 257
-pub type PointCount = Int where 2 <= it <= max_points
+pub type PointCount = Int where 3 <= it <= max_points  // A loop of two would be a dot.
 
 pub type Doodle {
   points: List<Point>,  // about evenly spaced, along a stroke whose length is 1

@@ -66,6 +66,7 @@ test "bad files and options end with 2" with scenarios {
       "--km 0",
       "--km nan",
       "--km 1e9",
+      "--km 1 --points 2",
       "--km 1 --points 258",
       "--km 1 --sizes 0",
     ] {
