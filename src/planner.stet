@@ -26,8 +26,9 @@ const shortest_stroke = 0.72
 const matches_to_trace = 600
 
 // How far a route may stray, as a part of the stroke's length. A narrow reach is quicker and gives
-// the better pictures, so a wider one is only tried if it gives no route at all.
-const reaches = [1.0 / 60.0, 1.0 / 30.0, 1.0 / 15.0]
+// the closer pictures, so it's only widened until there are enough routes to choose among.
+const reaches = [1.0 / 240.0, 1.0 / 120.0, 1.0 / 60.0, 1.0 / 30.0, 1.0 / 15.0]
+const enough_routes = 100
 
 pub data Plan {
   route: Route,
@@ -53,17 +54,26 @@ pub fn plan(town: Town, doodle: Doodle, request: Request) -> Plan {
   matches = search.best_matches(Field.of(town), shapes, matches_to_trace)
   if matches.is_empty() { fail NoRoute.doodle_too_large }
 
-  var reason = NoRoute.no_streets_follow_it
+  var usable = List<Plan>(), reason = NoRoute.no_streets_follow_it
   for reach in reaches {
-    traced = parallel.map(matches, each => follow(town, doodle, poses[each.shape], each, reach))
-    plans = traced.filter_map(each => copy each)
-    if not plans.is_empty() { reason = :wrong_length }
+    invariant every each in usable { is_about(each.route.meters(), request.meters) }
 
-    usable = plans.filter(each => is_about(each.route.meters(), request.meters))
-    if usable.min_by(each => flaws(each, town, request)) is some(best) { return best }
+    traced = parallel.map(matches, each => follow(town, doodle, poses[each.shape], each, reach))
+    for attempt in take traced {
+      invariant every each in usable { is_about(each.route.meters(), request.meters) }
+
+      found = attempt else continue
+      if is_about(found.route.meters(), request.meters) {
+        usable.push(found)
+      } else {
+        reason = :wrong_length
+      }
+    }
+
+    if usable.size >= enough_routes { break }
   }
 
-  fail reason
+  usable.min_by(each => flaws(each, town, request)) else fail reason
 }
 
 // Upright poses come first, and then larger ones, since earlier poses win ties.
