@@ -12,3 +12,16 @@
 4. The length that I'm told is the length that I'll run, and the directions add up to it.
 5. If I follow the directions, I run the route that's on the map.
 6. When the tool can't find a route, it says so, and prints no route.
+
+## Other rules
+- Among equal scores, the earlier pose wins, then the one further north, then further west. Poses
+  go from upright around clockwise, and within each rotation from the largest to the smallest.
+- A pose offers only its best position in each 16 by 16 patch for tracing.
+- A placement has to lie wholly inside the town. The doodle is never mirrored.
+- Distances are in the 3-4 chamfer metric, and stop at 255, which is 85 cells.
+- The doodle's stroke is tried at 72% to 100% of the distance, since streets are less direct.
+- A route's junctions are never further from the doodle than a fifteenth of its stroke.
+- A route starts, finishes and turns around only at a point that a street lists. It may run a
+  street more than once. It starts near the doodle's first point.
+- A step of the directions may be up to a meter off, so that the steps add up to the total.
+- `--km` is from 0.001 to 10,000. `--svg` refuses to replace either input.
