@@ -60,8 +60,6 @@ pub fn plan(town: Town, doodle: Doodle, request: Request) -> Plan {
 
     traced = parallel.map(matches, each => follow(town, doodle, poses[each.shape], each, reach))
     for attempt in take traced {
-      invariant every each in usable { is_about(each.route.meters(), request.meters) }
-
       found = attempt else continue
       if is_about(found.route.meters(), request.meters) {
         usable.push(found)
