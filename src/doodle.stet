@@ -33,18 +33,25 @@ pub fn parse(text: Str, count: PointCount) -> Doodle {
   drawn.dedup()
   if drawn.size < 2 { fail too_plain }
 
-  // The units are the artist's, and could be large or small enough to spoil a squared length.
-  box = geometry.bounds(drawn)
-  largest = box.low.abs().max(box.high.abs()).max_abs_component()
-  scaled = drawn.map(spot => spot.map(value => value / largest))
-  points = geometry.even_points_on_corners(scaled, count)
+  // The artist's units and origin could overflow a squared length, or shrink it to nothing.
+  scaled = scaled_to_one(drawn) else fail too_plain
+  moved = scaled_to_one(scaled.map(spot => spot - scaled[0])) else fail too_plain
+  points = geometry.even_points_on_corners(moved, count)
   length = geometry.length(points)
   if length == 0.0 { fail too_plain }
 
   Doodle {
-    points: points.map(spot => (spot - points[0]).scale(1.0 / length)),
+    points: points.map(spot => spot.scale(1.0 / length)),
     is_loop: drawn[0] == drawn[drawn.size - 1],
   }
+}
+
+// Scales points so that the largest coordinate's size is 1. Returns none if they're all 0.
+fn scaled_to_one(points: [Point]) -> List<Point>? {
+  box = geometry.bounds(points)
+  largest = box.low.abs().max(box.high.abs()).max_abs_component()
+  if largest == 0.0 { return none }
+  points.map(spot => spot.map(value => value / largest))
 }
 
 fn parse_point(word: Str) -> Point? {

@@ -18,6 +18,11 @@ test "the units don't matter" {
   expect drawn(parse("-1{unit},0 1{unit},0", 3), 0.0, 8.0) == "0,0 4,0 8,0"
 }
 
+test "a tiny doodle far from the origin keeps its length" {
+  doodle = parse("0,0.003857508869464429 -2.2848638062383373e-163,0.003857508869464429", 3)
+  expect drawn(doodle, 0.0, 10_000.0) == "10000,0 5000,0 0,0"
+}
+
 test "a bad point is refused with its line" {
   word = each("1", "1,", "a,b", "1,2,3", "nan,1", "1,inf", "1e999,0")
   expect parse("0,0\n{word}", 10) fails Mistake { line: 2, .. }
