@@ -1,22 +1,28 @@
 import ./doodle
+import ./geometry
 import ./svg_map
 import ./town as towns
 
-type Place = Int where 0 <= it < 6
-type Distance = Int where 1 <= it <= 150
+type Place = Int where 0 <= it < 12
 
-test "a tangle of streets and a scribble give a true report or no route" (
-  street: [(Place, Place); 8],
-  scribble: [(Place, Place); 3],
-  meters: Distance,
-) {
-  corners = street.map(((x, y)) => "{x},{y}").join(" ")
-  town = towns.parse("town 6 6 10\nRing: 0,0 5,0 5,5 0,5 0,0\nTangle: 0,0 5,5 {corners}")
-  drawing = doodle.parse(scribble.map(((x, y)) => "{x},{y}").join(" "), 9) catch _ { return }
-  request = planner.Request { meters, rotations: 3, sizes: 2 }
-  plan = planner.plan(town, drawing, request) catch _ { return }
+// The street crosses and retraces itself. It's its own doodle, so there's often a route to report.
+test "a tangled street gives a report or no route" (street: [(Place, Place); 4], is_loop: Bool) {
+  var corners: List<(Int, Int)> = [(0, 0), (11, 3)]
+  for (x, y) in street { corners.push((x, y)) }
+  if is_loop { corners.push((0, 0)) }
+
+  points = corners.map(((x, y)) => "{x},{y}").join(" ")
+  town = towns.parse("town 13 13 10\nTangle: {points}")
+  length = geometry.length(corners.map(((x, y)) => geometry.point(F64(x), F64(y))))
+  request = planner.Request {
+    meters: (10.0 * length).to_int() else panic("it is short"),
+    rotations: 2,
+    sizes: 2,
+  }
+
+  plan = planner.plan(town, doodle.parse(points, 30), request) catch _ { return }
 
   expect text(town, plan).contains("\nLength:  {plan.route.meters()} m\n")
   expect not svg_map.draw(town, plan).contains("NaN")
-  expect not drawing.is_loop or plan.route.start() == plan.route.finish()
+  expect not is_loop or plan.route.start() == plan.route.finish()
 }
