@@ -45,8 +45,8 @@ fn turn_between(before: Point, after: Point) -> Turn {
 // Returns the turn to announce between two links, or none if the runner just keeps to the street.
 fn announced_turn(town: Town, before: Link, after: Link) -> Turn? {
   turn = turn_between(span(before), span(after))
-  is_only_way = town.junctions[before.end].exits.all(exit => {
-    other = town.links[exit]
+  is_only_way = town.exits_of(before.end).all(exit => {
+    other = town.link(exit)
     other.street != before.street or other.to == before.from or other.to == after.to
   })
 

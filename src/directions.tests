@@ -3,10 +3,10 @@ import ./town_maker
 
 fn directions_through(streets: Str, cells: [(Int, Int)]) -> Text {
   town = towns.parse("town 50 50 10\n{streets}")
+  links = List.filled_by(town.link_count(), index => town.link(index))
   indexes = List.filled_by(cells.size - 1, i => {
     ends = (cells[i], cells[i + 1])
-    found =
-      town.links.find_where(link => ((link.from.x, link.from.y), (link.to.x, link.to.y)) == ends)
+    found = links.find_where(link => ((link.from.x, link.from.y), (link.to.x, link.to.y)) == ends)
     Size(found else panic("the test names a link"))
   })
 
@@ -36,11 +36,11 @@ test "a gentle bend is only announced where the street forks" {
 
 // Runs the steps as someone would who has only the street signs and a compass.
 fn follow(town: Town, start: Cell, all: [Step]) -> List<Link> {
-  var run = List<Link>(), here = town.junctions.find_where(each => each.cell == start) else 0
+  var run = List<Link>(), here = town.junction_at(start) else 0
   for step in all {
     var millimeters = 0, came_from: Cell? = none
     while millimeters < (step.meters - 1) * 1000 {
-      choices = town.junctions[here].exits.map(exit => town.links[exit]).filter(link => {
+      choices = town.exits_of(here).map(exit => town.link(exit)).filter(link => {
         link.street == step.street
           and if came_from is some(cell) { link.to != cell } else { heading(link) == step.heading }
       })
@@ -50,7 +50,7 @@ fn follow(town: Town, start: Cell, all: [Step]) -> List<Link> {
       (here, came_from, millimeters) = (link.end, link.from, millimeters + link.length)
     }
 
-    expect town.junctions[here].cell == step.end
+    expect town.cell(here) == step.end
     expect (millimeters - step.meters * 1000).abs() < 1000
   }
 
@@ -59,9 +59,9 @@ fn follow(town: Town, start: Cell, all: [Step]) -> List<Link> {
 
 test "following the directions gives the route" (seed: u8, first: u16, turns: List<u8>) {
   town = towns.parse(town_maker.make(seed, 100))
-  var indexes: List<Size> = [Int(first) % town.links.size]
+  var indexes: List<Size> = [Int(first) % town.link_count()]
   for turn in turns {
-    exits = town.junctions[town.links[indexes[indexes.size - 1]].end].exits
+    exits = town.exits_of(town.end_of(indexes[indexes.size - 1]))
     indexes.push(exits[Int(turn) % exits.size])
   }
 

@@ -26,7 +26,10 @@ pub fn Field.at(self, x: Int, y: Int) -> u8 {
 
 pub fn Field.of(town: Town) -> Field {
   var distances = List.filled(town.width * town.height + padding, u8(far))
-  for link in town.links { mark_street(edit distances, town.width, link.from, link.to) }
+  for link in 0..town.link_count() by 2 {
+    (from, to) = (town.cell(town.start_of(link)), town.cell(town.end_of(link)))
+    mark_street(edit distances, town.width, from, to)
+  }
 
   // The second sweep is the first one turned half around.
   edit grid = distances[..town.width * town.height]

@@ -26,7 +26,9 @@ test "each distance is the least to any street cell" (streets: [(X, Y, X, Y); 3]
 
   town = towns.parse(text)
   field = Field.of(town)
-  expect town.junctions.all(junction => field.at(junction.cell.x, junction.cell.y) == 0)
+  for junction in 0..town.junction_count() {
+    expect field.at(town.cell(junction).x, town.cell(junction).y) == 0
+  }
 
   cells = List.filled_by(17 * 11, i => (i % 17, i / 17))
   on_street = cells.filter(((x, y)) => field.at(x, y) == 0)

@@ -1,7 +1,6 @@
 // The part of the town that a map shows.
 import ./geometry { Point, point }
-import ./route { center }
-import ./town { Link, Town }
+import ./town { Link, Town, opposite }
 
 pub data Frame { corner: Point, size: Point }
 
@@ -19,13 +18,18 @@ pub fn Frame.around(path: [Point]) -> Frame {
 // Returns one link for each piece of street that may be in view.
 pub fn Frame.streets(self, town: Town) -> List<Link> {
   far_corner = @corner + @size
-  town.links.filter(link => {
-    low = center(link.from).min(center(link.to))
-    high = center(link.from).max(center(link.to))
-    (link.from.x, link.from.y) < (link.to.x, link.to.y)
-      and low.x <= far_corner.x
-      and low.y <= far_corner.y
-      and high.x >= @corner.x
-      and high.y >= @corner.y
-  })
+  var in_view = List<Link>()
+  for link in 0..town.link_count() by 2 {
+    (from, to) = (town.cell(town.start_of(link)), town.cell(town.end_of(link)))
+    may_show = F64(min(from.y, to.y)) <= far_corner.y
+      and F64(max(from.y, to.y)) >= @corner.y
+      and F64(min(from.x, to.x)) <= far_corner.x
+      and F64(max(from.x, to.x)) >= @corner.x
+
+    if may_show {
+      in_view.push(town.link(if (from.x, from.y) < (to.x, to.y) { link } else { opposite(link) }))
+    }
+  }
+
+  in_view
 }

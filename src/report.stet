@@ -33,8 +33,9 @@ fn summary(town: Town, plan: Plan) -> Text {
 // Names a junction by its cell and its streets, as in "4,7 (Oak Lane and 3rd Avenue)".
 fn place(town: Town, cell: Cell) -> Text {
   var names = List<Text>()
-  for link in town.links {
-    if link.from == cell { names.push_unique(town.street_names[link.street]) }
+  junction = town.junction_at(cell) else panic("a route ends at junctions")
+  for exit in town.exits_of(junction) {
+    names.push_unique(town.street_names[town.link(exit).street])
   }
 
   "{cell.x},{cell.y} ({names.join(" and ")})"

@@ -9,21 +9,20 @@ pub type Route { pub readonly links: List<Link>, pub readonly millimeters: Size 
 
 // Joins the town's links that have these indexes. Returns none unless they're one unbroken run.
 pub fn Route.of(town: Town, indexes: [Size]) -> Route? {
-  require every index in indexes { index < town.links.size }
+  require every index in indexes { index < town.link_count() }
   claim (result is not none)
-    == (indexes.size > 0 and every i in 1..indexes.size {
-      town.links[indexes[i - 1]].to == town.links[indexes[i]].from
-    })
+    == (indexes.size > 0
+      and every i in 1..indexes.size { town.link(indexes[i - 1]).to == town.link(indexes[i]).from })
 
   claim if result is some(route) {
     route.links.size == indexes.size and every i, link in route.links {
-      link == town.links[indexes[i]]
+      link == town.link(indexes[i])
         and is_distance(link.length, link.from, link.to, town.meters_per_cell)
     }
   }
 
   if indexes.is_empty() { return none }
-  links = indexes.map(index => town.links[index])
+  links = indexes.map(index => town.link(index))
   for i in 1..links.size {
     if links[i - 1].to != links[i].from { return none }
   }

@@ -1,8 +1,13 @@
+import ./plain_town
 import ./town_maker
 
+fn links_of(town: Town) -> List<Link> {
+  List.filled_by(town.link_count(), index => town.link(index))
+}
+
 fn streets_at(town: Town, x: Coordinate, y: Coordinate) -> List<Text> {
-  junction = town.junctions.first_where(each => each.cell == Cell { x, y }) else return []
-  junction.exits.map(exit => copy town.street_names[town.links[exit].street])
+  junction = town.junction_at(Cell { x, y }) else return []
+  town.exits_of(junction).map(exit => copy town.street_names[town.link(exit).street])
 }
 
 test "streets connect where they share a point, and not where they only cross" {
@@ -13,8 +18,8 @@ test "streets connect where they share a point, and not where they only cross" {
 
 test "a link's length is the straight distance" {
   town = parse("town 9 9 10\nOak: 0,0 3,4 4,5")
-  expect town.links.map(link => link.length) == [50_000, 50_000, 14_142, 14_142]
-  expect parse("town 10000 10000 100\nOak: 0,0 9999,9999").links[0].length == 1_414_072_141
+  expect links_of(town).map(link => link.length) == [50_000, 50_000, 14_142, 14_142]
+  expect parse("town 10000 10000 100\nOak: 0,0 9999,9999").link(0).length == 1_414_072_141
 }
 
 test "stretches with one name are one street" {
@@ -50,15 +55,54 @@ test "a made-up town can be read, and its exits leave their junctions" (
   side: SmallSide,
 ) {
   town = parse(town_maker.make(seed, side))
-  for junction in town.junctions {
-    expect junction.exits.all(exit => town.links[exit].from == junction.cell)
+  for junction in 0..town.junction_count() {
+    expect town.exits_of(junction).all(exit => town.link(exit).from == town.cell(junction))
   }
 
-  expect town.links.all(link => town.junctions[link.end].cell == link.to)
+  expect links_of(town).all(link => town.cell(link.end) == link.to)
 }
 
 test "damaged text is read or refused, and never panics" (position: u8, byte: u8) {
   var bytes = copy "town 9 9 10\nOak: 0,4 8,4\n# note\nElm: 4,0 4,8".bytes
   bytes[Int(position) % bytes.size] = byte
   _ = parse(bytes.utf8_lossy()) catch _ { return }
+}
+
+fn expect_plain_reading(text: Str) {
+  plain = plain_town.parse(text) catch mistake {
+    _ = parse(text) catch same {
+      expect same == mistake
+      return
+    }
+
+    panic("only the plain reader refused it")
+  }
+
+  town = parse(text)
+  expect town.street_names == plain.street_names
+  expect links_of(town).map(link => (link.from, link.to, link.street, link.end)) == plain.links
+  expect town.junction_count() == plain.junctions.size
+  for index, junction in plain.junctions {
+    expect town.cell(index) == junction.cell
+    expect town.exits_of(index).map(exit => Size(exit)) == junction.exits
+  }
+}
+
+test "a made-up town is read as the plain reader reads it" (seed: Int, side: SmallSide) {
+  expect_plain_reading(town_maker.make(seed, side))
+}
+
+test "so are points that are written in any way" (picks: List<u8>) {
+  pieces: List<Text> = [
+    " 1,2", " 30,4", " 9999,0", " 0,500", " 1,2", " 7,77", "\nA: 5,5 6,6", "\nB: 6,6 1,2", " +3,-0",
+    " 00007,1", " 10000,1", " 1,501", "\t4,4", "  ", "0", ",", "x", "é", ":", "\r\n",
+  ]
+
+  points = picks.map(pick => copy pieces[Int(pick) % pieces.size]).join("")
+  expect_plain_reading("town 10000 501 1\nA: 0,0{points}")
+}
+
+test "so is a file with more junctions than its size suggests" {
+  points = List.filled_by(200, i => "{i % 10},{i * 7 % 13}").join(" ")
+  expect_plain_reading("town 10 13 1\nA: {points}")
 }

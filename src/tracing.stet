@@ -3,8 +3,8 @@
 // algorithm runs once for each leg, to find the cheapest way to be on each link by then. Straying
 // costs the most, and distance and turns cost a little, which keeps the route from zigzagging.
 import ./geometry { Point, squared_gap }
-import ./route { Route, center, span }
-import ./town { Link, Town }
+import ./route { Route, center }
+import ./town { Town }
 
 // Running any distance costs as much as straying this part of `reach` for that distance.
 const distance_cost = 0.25
@@ -20,6 +20,15 @@ data Runner {
 }
 
 data Footprint { link: Size, before: Size? }
+
+// Where a link lies.
+data Segment { from: Point, to: Point }
+
+inline fn segment(town: Town, link: Size) -> Segment {
+  Segment { from: center(town.cell(town.start_of(link))), to: center(town.cell(town.end_of(link))) }
+}
+
+fn span(link: Segment) -> Point { link.to - link.from }
 
 fn is_cheaper(a: Runner, b: Runner) -> Bool { a.cost < b.cost }
 
@@ -40,11 +49,11 @@ pub fn trace_outline(town: Town, outline: [Point], is_loop: Bool, reach: F64) ->
 fn cheapest_route(town: Town, outline: [Point], reach: F64, home: Point?) -> Route? {
   costs = Costs { reach }
   var runners = List<Runner>(), footprints = List<Footprint>()
-  for junction in town.junctions {
-    if costs.to_stop(center(junction.cell), outline[0], home) is some(cost) {
-      for exit in junction.exits {
+  for junction in 0..town.junction_count() {
+    if costs.to_stop(center(town.cell(junction)), outline[0], home) is some(cost) {
+      for exit in town.exits_of(junction) {
         runners.push(Runner {
-          cost: cost + costs.to_run(town.links[exit]),
+          cost: cost + costs.to_run(segment(town, exit)),
           link: exit,
           before: none,
         })
@@ -57,7 +66,7 @@ fn cheapest_route(town: Town, outline: [Point], reach: F64, home: Point?) -> Rou
   }
 
   finishers = runners.filter_map(runner => {
-    cost = try costs.to_stop(center(town.links[runner.link].to), outline[outline.size - 1], home)
+    cost = try costs.to_stop(segment(town, runner.link).to, outline[outline.size - 1], home)
     Runner { ..runner, cost: runner.cost + cost }
   })
 
@@ -79,20 +88,20 @@ fn follow_leg(
   while waiting.pop(is_cheaper) is some(runner) {
     if settled.has(runner.link) { continue }
     settled.add(runner.link)
-    link = town.links[runner.link]
+    link = segment(town, runner.link)
 
-    pen_gap = squared_gap(to, center(link.from), center(link.to))
+    pen_gap = squared_gap(to, link.from, link.to)
     if costs.is_in_reach(pen_gap) {
       in_reach.push(Runner { ..runner, cost: runner.cost + pen_gap * leg_length })
     }
 
-    junction_gap = squared_gap(center(link.to), from, to)
+    junction_gap = squared_gap(link.to, from, to)
     if not costs.is_in_reach(junction_gap) { continue }
     before = footprints.size
     footprints.push(Footprint { link: runner.link, before: runner.before })
-    for exit in town.junctions[link.end].exits {
+    for exit in town.exits_of(town.end_of(runner.link)) {
       if settled.has(exit) { continue }
-      cost = runner.cost + costs.to_turn(link, town.links[exit], junction_gap)
+      cost = runner.cost + costs.to_turn(link, segment(town, exit), junction_gap)
       waiting.push(Runner { cost, link: exit, before }, is_cheaper)
     }
   }
@@ -116,7 +125,7 @@ data Costs { reach: F64 }
 
 fn Costs.is_in_reach(self, gap_squared: F64) -> Bool { gap_squared <= @reach * @reach }
 fn Costs.per_cell(self) -> F64 { (distance_cost * @reach).powi(2) }
-fn Costs.to_run(self, link: Link) -> F64 { @per_cell() * span(link).length() }
+fn Costs.to_run(self, link: Segment) -> F64 { @per_cell() * span(link).length() }
 
 // The cost of starting or finishing at a spot, or none if that's not allowed.
 fn Costs.to_stop(self, spot: Point, pen: Point, home: Point?) -> F64? {
@@ -126,7 +135,7 @@ fn Costs.to_stop(self, spot: Point, pen: Point, home: Point?) -> F64? {
 }
 
 // The cost of going through a junction, and then running all of the next link.
-fn Costs.to_turn(self, link: Link, next: Link, gap_squared: F64) -> F64 {
+fn Costs.to_turn(self, link: Segment, next: Segment, gap_squared: F64) -> F64 {
   (arriving, leaving) = (span(link).length(), span(next).length())
   sharpness = (1.0 - span(link).dot(span(next)) / (arriving * leaving)) / 2.0
   gap_squared * (arriving + leaving) / 2.0
