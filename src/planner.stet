@@ -5,11 +5,12 @@ import ./doodle { Doodle, Pose }
 import ./field { Field }
 import ./geometry { Point, point }
 import ./likeness
+import ./network { Network }
 import ./route { Route }
 import ./scoring
 import ./search { Match }
+import ./sweeping { Sweeper }
 import ./town { Cell, Town }
-import ./tracing
 
 pub type Meters = Int where 1 <= it <= 10_000_000
 pub type Rotations = Int where 1 <= it <= 360
@@ -24,6 +25,7 @@ pub const tolerance_percent = 20
 const shortest_stroke = 0.72
 
 const matches_to_trace = 600
+const batch_size = 8  // of matches that share a Sweeper
 
 // How far a route may stray, as a part of the stroke's length. A narrow reach is quicker and gives
 // the closer pictures, so it's only widened until there are enough routes to choose among.
@@ -54,11 +56,19 @@ pub fn plan(town: Town, doodle: Doodle, request: Request) -> Plan {
   matches = search.best_matches(Field.of(town), shapes, matches_to_trace)
   if matches.is_empty() { fail NoRoute.doodle_too_large }
 
+  network = Network.of(town)
   var usable = List<Plan>(), reason = NoRoute.no_streets_follow_it
   for reach in reaches {
     invariant every each in usable { is_about(each.route.meters(), request.meters) }
 
-    traced = parallel.map(matches, each => follow(town, doodle, poses[each.shape], each, reach))
+    traced = parallel
+      .map(matches.chunks(batch_size).list(), batch => {
+        var sweeper = Sweeper()
+        batch.map(
+          each => follow(town, network, edit sweeper, doodle, poses[each.shape], each, reach)
+        )
+      })
+      .flatten()
     for attempt in take traced {
       found = attempt else continue
       if is_about(found.route.meters(), request.meters) {
@@ -91,9 +101,17 @@ fn all_poses(request: Request, town: Town) -> List<Pose> {
   poses
 }
 
-fn follow(town: Town, doodle: Doodle, pose: Pose, place: Match, reach: F64) -> Plan? {
+fn follow(
+  town: Town,
+  network: Network?,
+  edit sweeper: Sweeper,
+  doodle: Doodle,
+  pose: Pose,
+  place: Match,
+  reach: F64,
+) -> Plan? {
   outline = doodle.posed(pose).map(spot => spot + point(F64(place.x), F64(place.y)))
-  route = try tracing.trace_outline(town, outline, doodle.is_loop, reach * pose.length)
+  route = try sweeper.trace_outline(town, network, outline, doodle.is_loop, reach * pose.length)
   gap = likeness.typical_gap(route.path(), outline)
   Plan { route, outline, pose, score: place.score, gap }
 }

@@ -121,14 +121,15 @@ fn links_run(runner: Runner, footprints: [Footprint]) -> List<Size> {
 }
 
 // Each cost is a squared gap times the distance that it lasts for, all in cells.
-data Costs { reach: F64 }
+pub data Costs { reach: F64 }
 
 fn Costs.is_in_reach(self, gap_squared: F64) -> Bool { gap_squared <= @reach * @reach }
-fn Costs.per_cell(self) -> F64 { (distance_cost * @reach).powi(2) }
+pub fn Costs.per_cell(self) -> F64 { (distance_cost * @reach).powi(2) }
+pub fn Costs.to_turn_right_angle(self) -> F64 { @per_cell() * turning_cost * @reach / 2.0 }
 fn Costs.to_run(self, link: Segment) -> F64 { @per_cell() * span(link).length() }
 
 // The cost of starting or finishing at a spot, or none if that's not allowed.
-fn Costs.to_stop(self, spot: Point, pen: Point, home: Point?) -> F64? {
+pub fn Costs.to_stop(self, spot: Point, pen: Point, home: Point?) -> F64? {
   gap_squared = (spot - pen).length_squared()
   if not @is_in_reach(gap_squared) or (home is some(only) and spot != only) { return none }
   gap_squared * @reach

@@ -1,0 +1,150 @@
+// The town's junctions, laid out for vector code and sorted by where they lie.
+import parallel
+import ./town { Town, opposite }
+
+// A number for each of a hub's links.
+pub type Quad = [F64; 4]
+
+// Up to four of the links that leave a junction. A busier junction has several hubs in a row.
+// Link k of hub h is called lane 4h + k.
+pub data Hub {
+  east: Quad,  // each link's direction, as a unit vector
+  south: Quad,
+  length: Quad,
+  arrivals: [u32; 4],  // the lane of the link that runs the other way
+  x: F64,
+  y: F64,
+}
+
+// A hub's spare lanes hold no link, and have a length that nobody can afford to run.
+const no_link: u32 = 0xffff_ffff
+const endless = 1e150
+
+// The turns from the links that arrive at one hub onto those that leave another. The two are at the
+// same junction, and are usually the same hub.
+pub data Crossing { from: u32, onto: u32 }
+
+// Crossings are sorted into bands from north to south, and each band into bins from west to east.
+pub const band_height = 16
+pub const bin_width = 4
+
+// Spare items after the last crossing's position, so that a vector may be loaded from any.
+pub const padding = 16
+
+// A junction's crossings grow as the square of its links, so a town with a busier one has no
+// network.
+const most_exits = 16
+
+pub type Network {
+  pub readonly hubs: List<Hub>,
+  pub readonly first_hubs: List<u32>,  // for each hub, the first at its junction
+  pub readonly links: List<u32>,       // the town's link in each lane
+  pub readonly longest_link: F64,
+  pub readonly crossings: List<Crossing>,
+  pub readonly xs: List<F32>,  // where each crossing is
+  pub readonly ys: List<F32>,
+  pub readonly bands: Size,
+  pub readonly bins: Size,             // in each band
+  pub readonly bin_starts: List<u32>,  // each bin's first crossing, and where the last bin's end
+}
+
+pub fn Network.of(town: Town) -> Network? {
+  (bands, bins) = (town.height.ceil_div(band_height), town.width.ceil_div(bin_width))
+  (junctions, first_junctions) = sort_into_bins(town, bands, bins)
+
+  var links = List<u32>(), lanes = List.filled(town.link_count(), u32(0)), first_hubs = List<u32>()
+  var crossings = List<Crossing>(), first_crossings = List<u32>()
+  var xs = List<F32>(), ys = List<F32>()
+  for junction in junctions {
+    exits = town.exits_of(junction)
+    if exits.size > most_exits { return none }
+    for exit in exits {
+      lanes[exit] = u32(links.size)
+      links.push(exit)
+    }
+
+    (first, end) = (first_hubs.size, links.size.ceil_div(4))
+    while links.size < 4 * end { links.push(no_link) }
+    first_crossings.push(u32(crossings.size))
+    for onto in first..end {
+      first_hubs.push(u32(first))
+      for from in first..end {
+        crossings.push(Crossing { from: u32(from), onto: u32(onto) })
+        xs.push(F32(town.cell(junction).x))
+        ys.push(F32(town.cell(junction).y))
+      }
+    }
+  }
+
+  first_crossings.push(u32(crossings.size))
+  xs.grow_by(padding, 0.0)
+  ys.grow_by(padding, 0.0)
+  Network {
+    hubs: parallel.filled_by(first_hubs.size, hub => Hub.of(town, links, lanes, hub)),
+    first_hubs,
+    links,
+    longest_link: longest_link(town),
+    crossings,
+    xs,
+    ys,
+    bands,
+    bins,
+    bin_starts: first_junctions.map(first => first_crossings[first]),
+  }
+}
+
+// Returns the junctions in order, and where each bin's start among them and the last bin's end.
+fn sort_into_bins(town: Town, bands: Size, bins: Size) -> (List<u32>, List<u32>) {
+  bin_of = List.filled_by(town.junction_count(), junction => {
+    cell = town.cell(junction)
+    u32(cell.y / band_height * bins + cell.x / bin_width)
+  })
+
+  var starts = List.filled(bands * bins + 1, u32(0)), junctions = List.filled(bin_of.size, u32(0))
+  for bin in bin_of { starts[bin] += 1 }
+  for i in 1..starts.size { starts[i] += starts[i - 1] }
+  for junction, bin in reverse bin_of {
+    starts[bin] -= 1
+    junctions[starts[bin]] = u32(junction)
+  }
+
+  (junctions, starts)
+}
+
+fn Hub.of(town: Town, links: [u32], lanes: [u32], index: Size) -> Hub {
+  here = town.cell(town.start_of(links[4 * index]))
+  var hub = Hub {
+    east: [0.0; 4],
+    south: [0.0; 4],
+    length: [endless; 4],
+    arrivals: [0; 4],
+    x: F64(here.x),
+    y: F64(here.y),
+  }
+
+  for k in 0..4 {
+    link = links[4 * index + k]
+    if link == no_link {
+      hub.arrivals[k] = u32(4 * index + k)
+      continue
+    }
+
+    there = town.cell(town.end_of(link))
+    (east, south) = (F64(there.x - here.x), F64(there.y - here.y))
+    length = (east * east + south * south).sqrt()
+    (hub.east[k], hub.south[k], hub.length[k]) = (east / length, south / length, length)
+    hub.arrivals[k] = lanes[opposite(link)]
+  }
+
+  hub
+}
+
+fn longest_link(town: Town) -> F64 {
+  var longest = 0
+  for link in 0..town.link_count() by 2 {
+    (from, to) = (town.cell(town.start_of(link)), town.cell(town.end_of(link)))
+    longest = max(longest, (to.x - from.x) * (to.x - from.x) + (to.y - from.y) * (to.y - from.y))
+  }
+
+  F64(longest).sqrt()
+}

@@ -1,0 +1,77 @@
+import ./town as towns
+import ./town_maker
+
+fn outline_of(corners: [(Int, Int)], is_loop: Bool, count: Size, shift: F64) -> List<Point> {
+  var path = corners.map(((x, y)) => point(F64(x) + shift, F64(y) + shift * shift))
+  if is_loop { path.push(path[0]) }
+  geometry.even_points_on_corners(path, count)
+}
+
+// One sweeper does all of the reaches, so that anything that it leaves behind would show.
+fn expect_plain_routes(text: Str, outline: [Point], is_loop: Bool, reaches: [F64]) {
+  town = towns.parse(text)
+  network = Network.of(town)
+  var sweeper = Sweeper()
+  for reach in reaches {
+    expect sweeper.trace_outline(town, network, outline, is_loop, reach)?.links
+      == tracing.trace_outline(town, outline, is_loop, reach)?.links
+  }
+}
+
+type Place = Int where 0 <= it < 100
+type Count = Int where 2 <= it <= 30
+
+test "a made-up town gives the plain route" (
+  seed: u8,
+  corners: [(Place, Place); 3],
+  is_loop: Bool,
+  count: Count,
+) {
+  outline = outline_of(corners.map(((x, y)) => (x, y)), is_loop, count, 0.3)
+  expect_plain_routes(town_maker.make(seed, 100), outline, is_loop, [16.0, 4.0, 9.0])
+}
+
+type Corner = Int where 0 <= it <= 8
+
+test "so does a perfect grid, where routes tie and gaps equal the reach" (
+  corners: [(Corner, Corner); 3],
+  is_loop: Bool,
+  count: Count,
+) {
+  var text = "town 9 9 10\n"
+  for i in 0..=8 by 2 {
+    text.add("Row: 0,{i} 2,{i} 4,{i} 6,{i} 8,{i}\nColumn: {i},0 {i},2 {i},4 {i},6 {i},8\n")
+  }
+
+  outline = outline_of(corners.map(((x, y)) => (x, y)), is_loop, count, 0.0)
+  expect_plain_routes(text, outline, is_loop, [1.0, 2.0, 0.001, 5.0])
+}
+
+test "so does a tangle of long, doubled and disconnected streets" (
+  streets: [(Corner, Corner, u8); 24],
+  corners: [(Corner, Corner); 3],
+  is_loop: Bool,
+  count: Count,
+) {
+  var text = "town 90 900 10\nA: 0,1 0,0"
+  for (x, y, kind) in streets {
+    cell = "{x / 2 * 20 + y / 2},{y / 2 * 200 + x / 2 * 3}"
+    text.add(if kind % 5 == 4 { "\nB: 1,1 {cell}" } else { " {cell}" })
+  }
+
+  outline = outline_of(corners.map(((x, y)) => (10 * x, 100 * y)), is_loop, count, 0.3)
+  expect_plain_routes(text, outline, is_loop, [300.0, 20.0, 70.0])
+}
+
+test "so does a junction of any size" {
+  spokes = List.filled_by(each(5, 16, 17), i => "Spoke: 20,20 {2 * i},{i % 2 * 40}").join("\n")
+  outline = outline_of([(0, 0), (20, 20), (6, 40), (20, 20), (8, 0)], false, 20, 0.3)
+  expect_plain_routes("town 41 41 10\n{spokes}", outline, false, [3.0])
+}
+
+test "the sweeps settle a made-up town's routes by themselves" {
+  town = towns.parse(town_maker.make(each(1, 2), 150))
+  outline = outline_of([(20, 10), (130, 20), (70, 70)], true, 30, 0.3)
+  var sweeper = Sweeper()
+  expect sweeper.best_links(Network.of(town), outline, true, 20.0) is not none
+}
