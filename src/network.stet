@@ -35,10 +35,14 @@ pub const padding = 16
 // network.
 const most_exits = 16
 
+// The hubs of one junction.
+data Siblings { first: u32, end: u32 }
+
 pub type Network {
   pub readonly hubs: List<Hub>,
-  pub readonly first_hubs: List<u32>,  // for each hub, the first at its junction
-  pub readonly links: List<u32>,       // the town's link in each lane
+  siblings: List<Siblings>,  // for each hub
+  most_hubs_in_band: Size,
+  pub readonly links: List<u32>,  // the town's link in each lane
   pub readonly longest_link: F64,
   pub readonly crossings: List<Crossing>,
   pub readonly xs: List<F32>,  // where each crossing is
@@ -52,7 +56,9 @@ pub fn Network.of(town: Town) -> Network? {
   (bands, bins) = (town.height.ceil_div(band_height), town.width.ceil_div(bin_width))
   (junctions, first_junctions) = sort_into_bins(town, bands, bins)
 
-  var links = List<u32>(), lanes = List.filled(town.link_count(), u32(0)), first_hubs = List<u32>()
+  var links = List<u32>()
+  var lanes = List.filled(town.link_count(), u32(0))
+  var siblings = List<Siblings>()
   var crossings = List<Crossing>(), first_crossings = List<u32>()
   var xs = List<F32>(), ys = List<F32>()
   for junction in junctions {
@@ -63,11 +69,11 @@ pub fn Network.of(town: Town) -> Network? {
       links.push(exit)
     }
 
-    (first, end) = (first_hubs.size, links.size.ceil_div(4))
+    (first, end) = (siblings.size, links.size.ceil_div(4))
     while links.size < 4 * end { links.push(no_link) }
     first_crossings.push(u32(crossings.size))
     for onto in first..end {
-      first_hubs.push(u32(first))
+      siblings.push(Siblings { first: u32(first), end: u32(end) })
       for from in first..end {
         crossings.push(Crossing { from: u32(from), onto: u32(onto) })
         xs.push(F32(town.cell(junction).x))
@@ -77,11 +83,16 @@ pub fn Network.of(town: Town) -> Network? {
   }
 
   first_crossings.push(u32(crossings.size))
+  crossings.grow_by(padding, Crossing { from: 0, onto: 0 })
   xs.grow_by(padding, 0.0)
   ys.grow_by(padding, 0.0)
+  bin_starts = first_junctions.map(first => first_crossings[first])
+  in_bands =
+    List.filled_by(bands, band => Int(bin_starts[(band + 1) * bins] - bin_starts[band * bins]))
   Network {
-    hubs: parallel.filled_by(first_hubs.size, hub => Hub.of(town, links, lanes, hub)),
-    first_hubs,
+    most_hubs_in_band: in_bands.max() else 0,  // Each hub has a crossing.
+    hubs: parallel.filled_by(siblings.size, hub => Hub.of(town, links, lanes, hub)),
+    siblings,
     links,
     longest_link: longest_link(town),
     crossings,
@@ -89,8 +100,19 @@ pub fn Network.of(town: Town) -> Network? {
     ys,
     bands,
     bins,
-    bin_starts: first_junctions.map(first => first_crossings[first]),
+    bin_starts,
   }
+}
+
+// Returns the hubs at a hub's junction, including itself.
+pub inline fn Network.hubs_beside(self, hub: u32) -> [Hub] {
+  @hubs[@siblings[hub].first..@siblings[hub].end]
+}
+
+// Hubs that are at most `height` apart from north to south differ by less than this in number.
+pub fn Network.most_hubs_within(self, height: F64) -> Size {
+  bands = (height / F64(band_height)).to_int_clamped(0, @bands) + 2
+  min(bands * @most_hubs_in_band, @hubs.size)
 }
 
 // Returns the junctions in order, and where each bin's start among them and the last bin's end.

@@ -75,3 +75,20 @@ test "the sweeps settle a made-up town's routes by themselves" {
   var sweeper = Sweeper()
   expect sweeper.best_links(Network.of(town), outline, true, 20.0) is not none
 }
+
+test "the route is the same where the town is too long for its hubs to have a slot each" {
+  var text = "town 30 3000 10\n"
+  for x in [2, 11, 19, 27] {
+    text.add("Down: {List.filled_by(330, i => "{x + i * i % 3},{9 * i + x % 4}").join(" ")}\n")
+  }
+
+  for i in 0..330 {
+    text.add("Across: {[2, 11, 19, 27].map(x => "{x + i * i % 3},{9 * i + x % 4}").join(" ")}\n")
+  }
+
+  outline = outline_of([(3, 10), (25, 1500), (8, 2900)], false, 100, 0.3)
+  expect_plain_routes(text, outline, false, [9.0])
+  var sweeper = Sweeper()
+  expect sweeper.best_links(Network.of(towns.parse(text)), outline, false, 9.0) is not none
+  expect sweeper.slots.size < 330
+}

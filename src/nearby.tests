@@ -1,0 +1,23 @@
+import ./geometry { point }
+import ./town as towns
+import ./town_maker
+
+type Place = Int where -20 <= it < 140
+
+test "it finds just the crossings that are in reach" (seed: u8, ends: [Place; 4], reach: u8) {
+  network = Network.of(towns.parse(town_maker.make(seed, 120))) else panic("no junction is busy")
+  leg = Leg.of(point(F64(ends[0]) + 0.5, F64(ends[1])), point(F64(ends[2]) + 0.5, F64(ends[3])))
+  limit = F64(reach) * F64(reach) / 9.0 + 0.000_123
+
+  var finder = Finder(), expected = List<(u32, u32)>()
+  for crossing in network.crossings[..network.crossings.size - padding] {
+    hub = network.hubs[crossing.onto]
+    if geometry.squared_gap(point(hub.x, hub.y), leg.from, leg.to) <= limit {
+      expected.push((crossing.onto, crossing.from))
+    }
+  }
+
+  found =
+    finder.crossings_near(network, leg, limit).map(near => (near.crossing.onto, near.crossing.from))
+  expect found.sorted() == expected
+}
