@@ -7,16 +7,17 @@ import ./geometry { Point }
 import ./town { Cell, Coordinate }
 
 // How many placements are scored at once.
-pub const lanes = 64
+pub const lanes = 32
 
 // A posed doodle, rounded to cells and laid out for one field.
 pub type Stencil {
   // Where each point is in the field's distances, counted from the doodle's top left corner.
-  offsets: List<u32>,
+  pub readonly offsets: List<u32>,
+  pub readonly last_offset: u32,
   // That corner can be in this many columns and rows without a point leaving the town.
   pub readonly columns: Size,
   pub readonly rows: Size,
-}
+} where every offset in offsets { offset <= last_offset }
   claim @offsets.size <= max_points
 
 // Rounds a posed doodle's points to cells, or returns none if it's too large for any town.
@@ -38,7 +39,8 @@ pub fn Stencil.of(shape: [Cell], field: Field) -> Stencil? {
   columns = field.width - (shape.map(cell => cell.x).max() else 0)
   rows = field.height - (shape.map(cell => cell.y).max() else 0)
   if columns <= 0 or rows <= 0 { return none }
-  Stencil { offsets: shape.map(cell => u32(cell.y * field.width + cell.x)), columns, rows }
+  offsets = shape.map(cell => u32(cell.y * field.width + cell.x))
+  Stencil { offsets, last_offset: offsets.max() else 0, columns, rows }
 }
 
 // Scores the placements from (x, y) to (x + lanes - 1, y). Lanes past the last column mean nothing.

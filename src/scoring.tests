@@ -30,7 +30,7 @@ test "every placement gets its plain score" (seed: u8, side: Side, points: [(Off
 }
 
 test "rows that end just before, at and after the end of a run" {
-  width = each(3, 4, 66, 67, 68, 131, 132)
+  width = each(3, 4, 34, 35, 36, 66, 67, 68, 131, 132)
   field = Field.of(towns.parse("town {width} 4 10\nOak: 0,0 {width - 1},3"))
   expect_plain_scores(field, [Cell { x: 0, y: 1 }, Cell { x: 3, y: 0 }, Cell { x: 3, y: 2 }])
 }

@@ -1,9 +1,11 @@
-// Scores every placement of every shape, and picks the most promising. A good placement's neighbors
+// Finds the most promising of all the placements of all the shapes. A good placement's neighbors
 // are good too, and would all lead to the same route, so each shape offers only the best of each
 // square patch of positions.
+import masks
 import parallel
 import ./field { Field }
 import ./scoring { Stencil, lanes }
+import ./screening { Hurdle, Screen, block_height, block_width }
 import ./town { Cell }
 
 pub const patch_side = 16  // This has to divide `lanes`.
@@ -13,17 +15,81 @@ pub data Match { score: Int, shape: Size, y: Int, x: Int }
 
 Match is Ordered
 
+const worst_score = 0xffff
+
+// A job is one shape in one tile of the town. The shapes take their turns at a tile, so that they
+// find its distances in the cache.
+const tile_width = 256
+const tile_height = 32
+
+// The jobs are dealt into this many piles, each a fair sample of them all. A round does the piles
+// up to one of these ends, and its matches suggest a cutoff for the rounds after it.
+const piles = 251
+const round_ends = [1, 8, 56, piles]
+
+data Search { field: read Field, screen: Screen, stencils: List<Stencil?>, limit: Size }
+
 // Returns up to `limit` matches, best first.
 pub fn best_matches(field: Field, shapes: [List<Cell>], limit: Size) -> List<Match> {
-  by_shape = parallel.filled_by(shapes.size, shape => {
-    stencil = Stencil.of(shapes[shape], field) else return List<Match>()
-    best_of(patch_winners(field, stencil, shape), limit)
-  })
+  stencils = shapes.map(shape => Stencil.of(shape, field))
+  if limit == 0 or stencils.all(stencil => stencil is none) { return [] }
+  search = Search { field, screen: Screen.of(field), stencils, limit }
 
-  best_of(by_shape.flat_map(matches => copy matches), limit)
+  var found = List<Match>(), cutoff: Size = worst_score, start = 0
+  for end in round_ends {
+    if found.get(likely_count(limit, start)) is some(beyond) { cutoff = min(cutoff, beyond.score) }
+    found.append(search.matches_in(start, end, cutoff))
+    keep_best(edit found, limit)
+    start = end
+  }
+
+  // Nothing was missed that scores up to the cutoff. If that was too low, a safe one is now known.
+  safe: Size = if found.size == limit { found[limit - 1].score } else { worst_score }
+  if safe <= cutoff { found } else { search.matches_in(0, piles, safe) }
 }
 
-fn best_of(take matches: List<Match>, limit: Size) -> List<Match> {
+// Returns how many of the best `limit` matches could be in that many piles, barring bad luck.
+fn likely_count(limit: Size, piles_done: Size) -> Size {
+  expected = min(limit, 1 << 40) * piles_done / piles
+  expected + 3 * expected.isqrt() + 6
+}
+
+// Returns the best matches in some of the piles that score no more than the cutoff.
+fn Search.matches_in(self, first_pile: Size, end_pile: Size, cutoff: Size) -> List<Match> {
+  across = (@stencils.map(stencil => stencil?.columns else 0).max() else 0).ceil_div(tile_width)
+  down = (@stencils.map(stencil => stencil?.rows else 0).max() else 0).ceil_div(tile_height)
+  jobs = across * down * @stencils.size
+  parts = min(jobs, (jobs * (end_pile - first_pile) / piles / 8).clamp(1, 256))
+  hurdle = if cutoff <= screening.highest_cutoff { Hurdle.of(cutoff) } else { none }
+
+  by_part = parallel.filled_by(parts, part => {
+    var found = List<Match>(), own_cutoff = cutoff
+    for job in jobs * part / parts..jobs * (part + 1) / parts {
+      if not first_pile <= job * 97 % piles < end_pile { continue }
+      (tile, shape) = (job / @stencils.size, job % @stencils.size)
+      stencil = @stencils[shape] else continue
+      corner = (tile % across * tile_width, tile / across * tile_height)
+      @search_tile(stencil, shape, corner, hurdle, own_cutoff, edit found)
+      if found.size / 4 > @limit {
+        keep_best(edit found, @limit)
+        own_cutoff = found[@limit - 1].score
+      }
+    }
+
+    found
+  })
+
+  var found = List<Match>()
+  for matches in take by_part {
+    found.append(matches)
+    if found.size / 4 > @limit { keep_best(edit found, @limit) }
+  }
+
+  keep_best(edit found, @limit)
+  found
+}
+
+fn keep_best(edit matches: List<Match>, limit: Size) {
   // Sorting by score alone is much quicker, and leaves few for the full order to sort.
   matches.sort_by_int(each => each.score)
   if matches.get(limit) is some(first_out) {
@@ -32,35 +98,86 @@ fn best_of(take matches: List<Match>, limit: Size) -> List<Match> {
   }
 
   matches.sort()
-  copy matches.first_items(limit)  // Truncating would hold on to the memory of all the rest.
+  matches.truncate(limit)
 }
 
-simd fn patch_winners(field: Field, stencil: Stencil, shape: Size) -> List<Match> {
-  var winners = List<Match>()
-  for top in 0..stencil.rows by patch_side {
-    for left in 0..stencil.columns by lanes {
-      // Each lane keeps its column's least score, and the first row that had it.
-      var least = [u16(0xffff); lanes], rows = [u16(top); lanes]
-      for y in top..min(top + patch_side, stencil.rows) {
-        scores = stencil.score_run(field, left, y)
-        row = u16(y)
-        for lane in 0..lanes {
-          rows[lane] = if scores[lane] < least[lane] { row } else { rows[lane] }
-          least[lane] = min(least[lane], scores[lane])
+// Adds the winner of each of a tile's patches, if it scores no more than the cutoff.
+simd fn Search.search_tile(
+  self,
+  stencil: Stencil,
+  shape: Size,
+  corner: (Size, Size),
+  hurdle: Hurdle?,
+  cutoff: Size,
+  edit found: List<Match>,
+) {
+  for top in corner.1..min(corner.1 + tile_height, stencil.rows) by patch_side {
+    height = min(patch_side, stencil.rows - top)
+    for left in corner.0..min(corner.0 + tile_width, stencil.columns) by block_width {
+      width = min(block_width, stencil.columns - left)
+
+      // For each column, a bit for each row that may score within the cutoff.
+      var hopes = [u16(0xffff); block_width]
+      if hurdle is some(known) {
+        hopes = [0; block_width]
+        for y in 0..height by block_height {
+          passes = @screen.passes(stencil, known, left, top + y)
+          for k in 0..block_width { hopes[k] |= u16(passes[k]) <<% (y & 15) }
         }
       }
 
-      used = min(lanes, stencil.columns - left)
-      for first in 0..used by patch_side {
-        var best = first
-        for lane in first + 1..min(first + patch_side, used) {
-          if (least[lane], rows[lane]) < (least[best], rows[best]) { best = lane }
+      for run in 0..block_width / lanes {
+        var rows: u16 = 0
+        columns = u16.wrap(width)
+        for k in 0..lanes {
+          rows |= if u16(run * lanes + k) < columns { hopes[run * lanes + k] } else { 0 }
         }
 
-        winners.push(Match { score: least[best], shape, y: rows[best], x: left + best })
+        rows &= u16((1 << height) - 1)
+        if rows != 0 {
+          @score_rows(stencil, shape, left + run * lanes, top, rows, cutoff, edit found)
+        }
       }
     }
   }
+}
 
-  winners
+// Scores a run of placements in each of the rows below `top` that has its bit set.
+inline fn Search.score_rows(
+  self,
+  stencil: Stencil,
+  shape: Size,
+  left: Size,
+  top: Size,
+  rows: u16,
+  cutoff: Size,
+  edit found: List<Match>,
+) {
+  // Each lane keeps its column's least score, and the first row that had it.
+  var least = [u16(worst_score); lanes], ys = [u16(top); lanes], left_to_do = u64(rows)
+  while left_to_do != 0 {
+    y = top + masks.first_set_bit(left_to_do)
+    left_to_do = masks.clear_first_set_bit(left_to_do)
+    (scores, row) = (stencil.score_run(@field, left, y), u16(y))
+    for lane in 0..lanes {
+      ys[lane] = if scores[lane] < least[lane] { row } else { ys[lane] }
+      least[lane] = min(least[lane], scores[lane])
+    }
+  }
+
+  highest = u16(cutoff)
+  good = u64(masks.bitmask_x32(lane => least[lane] <= highest))
+    & ((u64(1) << min(lanes, stencil.columns - left)) - 1)
+  for first in 0..lanes by patch_side {
+    var others = (good >> first) & ((1 << patch_side) - 1)
+    if others == 0 { continue }
+    var best = first + masks.first_set_bit(others)
+    while others != 0 {
+      lane = first + masks.first_set_bit(others)
+      others = masks.clear_first_set_bit(others)
+      if (least[lane], ys[lane]) < (least[best], ys[best]) { best = lane }
+    }
+
+    found.push(Match { score: least[best], shape, y: ys[best], x: left + best })
+  }
 }

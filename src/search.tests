@@ -34,3 +34,17 @@ test "a shape is found where the streets draw it" {
   corner: List<Cell> = [Cell { x: 0, y: 0 }, Cell { x: 0, y: 10 }, Cell { x: 5, y: 10 }]
   expect best_matches(field, [too_wide, corner], 1) == [Match { score: 0, shape: 1, y: 20, x: 130 }]
 }
+
+// Only the first job is in the first pile, and its shape has the best scores.
+test "a cutoff that was guessed too low is raised" {
+  dot: List<Cell> = [Cell { x: 0, y: 0 }]
+  blot = List.filled_by(9, i => Cell { x: i % 3, y: i / 3 })
+  expect_plain_matches(town_maker.make(1, 130), [dot, blot, blot], each(20, 100))
+}
+
+test "a town of several tiles gives the plain search's matches" {
+  shapes =
+    List.filled_by(3, turn => List.filled_by(21, i => Cell { x: i * (turn + 2) % 31, y: i % 8 }))
+  streets = List.filled_by(30, i => "A: {10 * i},0 {i * 37 % 300},44").join("\n")
+  expect_plain_matches("town 300 45 10\n{streets}", shapes, each(2, 40))
+}
