@@ -1,4 +1,6 @@
+import ./plain_field
 import ./town as towns
+import ./town_maker
 
 fn rows(field: Field) -> List<Text> {
   List.filled_by(field.height, y => List.filled_by(field.width, x => "{field.at(x, y)}").join(" "))
@@ -39,4 +41,32 @@ test "each distance is the least to any street cell" (streets: [(X, Y, X, Y); 3]
 
     expect field.at(x, y) == (distances.min() else 255)
   }
+}
+
+fn expect_plain_distances(text: Str) {
+  town = towns.parse(text)
+  expect Field.of(town).distances[..town.width * town.height] == plain_field.distances(town)
+}
+
+type Span = Int where 1 <= it <= 200
+
+test "a town of any shape has the plain distances" (
+  width: Span,
+  height: Span,
+  streets: [[u16; 4]; 3],
+) {
+  var text = "town {width} {height} 10\n"
+  for ends in streets {
+    from = "{Int(ends[0]) % width},{Int(ends[1]) % height}"
+    to = "{Int(ends[2]) % width},{Int(ends[3]) % height}"
+    if from != to { text.add("Oak: {from} {to}\n") }
+  }
+
+  expect_plain_distances(text)
+}
+
+test "so do a made-up town and the longest streets" {
+  expect_plain_distances(town_maker.make(1, 130))
+  expect_plain_distances("town 10000 8 10\nA: {each("0,0 9999,7", "9996,7 0,0", "9998,0 0,3")}")
+  expect_plain_distances("town 8 10000 10\nA: {each("7,9999 0,0", "7,0 0,9996")}")
 }
