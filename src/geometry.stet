@@ -5,8 +5,17 @@ pub type Point = vectors.Vec2<F64>
 
 pub fn point(x: F64, y: F64) -> Point { vectors.vec2(x, y) }
 
+// These are one instruction each, unlike `min` and `max`, which look for NaNs.
+pub inline fn lesser(a: F64, b: F64) -> F64 {
+  if a < b { a } else { b }
+}
+
+pub inline fn greater(a: F64, b: F64) -> F64 {
+  if a > b { a } else { b }
+}
+
 // Returns the squared distance from a point to the nearest part of a straight line's segment.
-pub fn squared_gap(spot: Point, from: Point, to: Point) -> F64 {
+pub inline fn squared_gap(spot: Point, from: Point, to: Point) -> F64 {
   line = to - from
   along = (spot - from).dot(line)
   if along <= 0.0 { return (spot - from).length_squared() }

@@ -2,21 +2,12 @@
 // about the order in which a runner gets to them, so one sweep over them does most of the work.
 import hint
 import masks
-import ./geometry { Point }
+import ./geometry { Point, greater, lesser }
 import ./network { Crossing, Network, band_height, bin_width, padding }
-
-// These are one instruction each, unlike `min` and `max`, which look for NaNs.
-pub inline fn lesser<T: Float + Ordered>(a: T, b: T) -> T {
-  if a < b { a } else { b }
-}
-
-pub inline fn greater<T: Float + Ordered>(a: T, b: T) -> T {
-  if a > b { a } else { b }
-}
 
 // Returns the squared gap from (x, y) to a segment from the origin, whose direction is a unit
 // vector.
-pub inline fn gap_to<T: Float + Ordered>(x: T, y: T, east: T, south: T, length: T) -> T {
+pub inline fn gap_to(x: F64, y: F64, east: F64, south: F64, length: F64) -> F64 {
   along = x.mul_add(east, y * south)
   nearest = lesser(greater(along, 0.0), length)
   nearest.mul_add(along.mul_add(-2.0, nearest), x.mul_add(x, y * y))

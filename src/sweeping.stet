@@ -9,8 +9,8 @@ part sweeps, walking_back
 
 import hint
 import cpu/simd512
-import ./geometry { Point, point }
-import ./nearby { Finder, Leg, Near, gap_to, greater, lesser }
+import ./geometry { Point, greater, lesser, point }
+import ./nearby { Finder, Leg, Near, gap_to }
 import ./network { Hub, Network, Quad }
 import ./route { Route }
 import ./town { Town }
