@@ -1,5 +1,5 @@
 // A doodle is one stroke of the pen, since a run can't be lifted off the ground.
-import ./geometry { Point, point }
+import ./geometry { Point, lesser, point }
 import ./lines { Mistake }
 
 // 257 distances of up to 255 are the most that a 16-bit score can add up.
@@ -63,7 +63,12 @@ fn parse_point(word: Str) -> Point? {
 // Returns the points turned and scaled, and then moved so that the least x and y are 0.
 pub fn Doodle.posed(self, pose: Pose) -> List<Point> {
   angle = pose.degrees.to_radians()
-  turned = @points.map(spot => spot.rotate(point(angle.cos(), angle.sin())).scale(pose.length))
-  corner = geometry.bounds(turned).low
-  turned.map(spot => spot - corner)
+  turn = point(angle.cos(), angle.sin())
+  var turned = @points.map(spot => spot.rotate(turn).scale(pose.length)), corner = turned[0]
+  for spot in turned {
+    corner = point(lesser(spot.x, corner.x), lesser(spot.y, corner.y))
+  }
+
+  for edit spot in turned { spot = spot - corner }
+  turned
 }

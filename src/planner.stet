@@ -47,41 +47,41 @@ pub fn plan(town: Town, doodle: Doodle, request: Request) -> Plan {
     4 * request.meters <= 5 * result.route.meters() <= 6 * request.meters
   }
 
-  var poses = List<Pose>(), shapes = List<List<Cell>>()
-  for pose in all_poses(request, town) {
-    shapes.push(scoring.cells_of(doodle.posed(pose)) else continue)
-    poses.push(pose)
-  }
-
-  matches = search.best_matches(Field.of(town), shapes, matches_to_trace)
+  (poses, matches) = best_matches(town, doodle, request)
   if matches.is_empty() { fail NoRoute.doodle_too_large }
 
-  network = Network.of(town)
-  var usable = List<Plan>(), reason = NoRoute.no_streets_follow_it
+  job = Job { town, network: Network.of(town), doodle, poses, request }
+  var best: Plan? = none, usable = 0, reason = NoRoute.no_streets_follow_it
   for reach in reaches {
-    invariant every each in usable { is_about(each.route.meters(), request.meters) }
+    invariant if best is some(kept) { is_about(kept.route.meters(), request.meters) }
 
-    traced = parallel
-      .map(matches.chunks(batch_size).list(), batch => {
-        var sweeper = Sweeper()
-        batch.map(
-          each => follow(town, network, edit sweeper, doodle, poses[each.shape], each, reach)
-        )
-      })
-      .flatten()
-    for attempt in take traced {
-      found = attempt else continue
-      if is_about(found.route.meters(), request.meters) {
-        usable.push(found)
-      } else {
+    traced = parallel.map(matches.chunks(batch_size).list(), batch => job.follow_all(batch, reach))
+    for batch in take traced {
+      usable += batch.usable
+      found = take batch.best else continue
+      if not is_about(found.route.meters(), request.meters) {
         reason = :wrong_length
+      } else if job.is_better(found, best) {
+        best = found
       }
     }
 
-    if usable.size >= enough_routes { break }
+    if usable >= enough_routes { break }
   }
 
-  usable.min_by(each => flaws(each, town, request)) else fail reason
+  best else fail reason
+}
+
+// Returns the poses that could fit in a town, and their most promising placements in this one.
+fn best_matches(town: Town, doodle: Doodle, request: Request) -> (List<Pose>, List<Match>) {
+  all = all_poses(request, town)
+  var poses = List<Pose>(), shapes = List<List<Cell>>()
+  for index, shape in take parallel.map(all, pose => scoring.cells_of(doodle.posed(pose))) {
+    shapes.push(shape else continue)
+    poses.push(all[index])
+  }
+
+  (poses, search.best_matches(Field.of(town), shapes, matches_to_trace))
 }
 
 // Upright poses come first, and then larger ones, since earlier poses win ties.
@@ -101,19 +101,43 @@ fn all_poses(request: Request, town: Town) -> List<Pose> {
   poses
 }
 
-fn follow(
-  town: Town,
+// What tracing a match needs.
+data Job {
+  town: read Town,
   network: Network?,
-  edit sweeper: Sweeper,
-  doodle: Doodle,
-  pose: Pose,
-  place: Match,
-  reach: F64,
-) -> Plan? {
-  outline = doodle.posed(pose).map(spot => spot + point(F64(place.x), F64(place.y)))
-  route = try sweeper.trace_outline(town, network, outline, doodle.is_loop, reach * pose.length)
-  gap = likeness.typical_gap(route.path(), outline)
-  Plan { route, outline, pose, score: place.score, gap }
+  doodle: read Doodle,
+  poses: [Pose],
+  request: Request,
+}
+
+// How many of a batch's routes are about the right length, and the best of those. If there are
+// none, it has a route of the wrong length instead, if it found one.
+data Traced { usable: Size, best: Plan? }
+
+fn Job.follow_all(self, matches: [Match], reach: F64) -> Traced {
+  var traced = Traced { usable: 0, best: none }, sweeper = Sweeper()
+  for place in matches {
+    pose = @poses[place.shape]
+    var outline = @doodle.posed(pose)
+    for edit spot in outline { spot = spot + point(F64(place.x), F64(place.y)) }
+    route = sweeper.trace_outline(@town, @network, outline, @doodle.is_loop, reach * pose.length)
+      else continue
+
+    is_usable = is_about(route.meters(), @request.meters)
+    if not is_usable and traced.best is not none { continue }
+    gap = likeness.typical_gap(route.path(), outline)
+    found = Plan { route, outline, pose, score: place.score, gap }
+    if traced.usable == 0 or @is_better(found, traced.best) { traced.best = found }
+    traced.usable += Int(is_usable)
+  }
+
+  traced
+}
+
+// The earlier plan wins a tie.
+fn Job.is_better(self, plan: Plan, earlier: Plan?) -> Bool {
+  rival = earlier else return true
+  flaws(plan, @town, @request) < flaws(rival, @town, @request)
 }
 
 fn is_about(meters: Size, wanted: Meters) -> Bool {

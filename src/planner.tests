@@ -1,5 +1,7 @@
 import ./doodle as doodles
 import ./town as towns
+import ./town_maker
+import ./tracing
 
 const square = "0,0 1,0 1,1 0,1 0,0"
 
@@ -36,3 +38,49 @@ test "it says why there's no route" {
 
 expect [799, 800, 1200, 1201].map(meters => is_about(meters, 1000)) == [false, true, true, false]
 expect all_poses(Request { meters: 8000 }, towns.parse("town 500 500 10")).size == 192
+
+// Traces every match with Dijkstra's algorithm, keeps all of the routes, and then chooses.
+fn plain_plan(town: Town, doodle: Doodle, request: Request) -> Plan {
+  (poses, matches) = best_matches(town, doodle, request)
+  if matches.is_empty() { fail NoRoute.doodle_too_large }
+
+  var usable = List<Plan>(), reason = NoRoute.no_streets_follow_it
+  for reach in reaches {
+    for place in matches {
+      pose = poses[place.shape]
+      outline = doodle.posed(pose).map(spot => spot + point(F64(place.x), F64(place.y)))
+      route =
+        tracing.trace_outline(town, outline, doodle.is_loop, reach * pose.length) else continue
+      if is_about(route.meters(), request.meters) {
+        gap = likeness.typical_gap(route.path(), outline)
+        usable.push(Plan { route, outline, pose, score: place.score, gap })
+      } else {
+        reason = :wrong_length
+      }
+    }
+
+    if usable.size >= enough_routes { break }
+  }
+
+  usable.min_by(each => flaws(each, town, request)) else fail reason
+}
+
+type Distance = Int where 500 <= it <= 2500
+
+test "the plan is the plain planner's" (seed: u8, meters: Distance, is_loop: Bool) {
+  town = towns.parse(town_maker.make(seed, 70))
+  doodle = doodles.parse(if is_loop { square } else { "0,0 0,2 1,2 2,0" }, 12)
+  request = Request { meters, rotations: 3, sizes: 2 }
+  expected = plain_plan(town, doodle, request) catch reason {
+    _ = plan(town, doodle, request) catch same {
+      expect same == reason
+      return
+    }
+
+    panic("only the plain planner found no route")
+  }
+
+  found = plan(town, doodle, request)
+  expect (found.route.links, found.outline, found.gap)
+    == (expected.route.links, expected.outline, expected.gap)
+}
