@@ -19,7 +19,7 @@ const worst_score = 0xffff
 
 // A job is one shape in one tile of the town. The shapes take their turns at a tile, so that they
 // find its distances in the cache.
-const tile_width = 256
+const tile_width = 512
 const tile_height = 32
 
 // The jobs are dealt into this many piles, each a fair sample of them all. A round does the piles
@@ -111,32 +111,34 @@ simd fn Search.search_tile(
   cutoff: Size,
   edit found: List<Match>,
 ) {
+  (left, blocks) = (corner.0, min(tile_width, stencil.columns - corner.0).ceil_div(block_width))
   for top in corner.1..min(corner.1 + tile_height, stencil.rows) by patch_side {
     height = min(patch_side, stencil.rows - top)
-    for left in corner.0..min(corner.0 + tile_width, stencil.columns) by block_width {
-      width = min(block_width, stencil.columns - left)
 
-      // For each column, a bit for each row that may score within the cutoff.
-      var hopes = [u16(0xffff); block_width]
-      if hurdle is some(known) {
-        hopes = [0; block_width]
-        for y in 0..height by block_height {
-          passes = @screen.passes(stencil, known, left, top + y)
-          for k in 0..block_width { hopes[k] |= u16(passes[k]) <<% (y & 15) }
+    // For each run of placements, a bit for each row where one may score within the cutoff. Blocks
+    // are screened from west to east, since each reads half of the cache lines that the last did.
+    var hopes = [u16(if hurdle is none { 0xffff } else { 0 }); tile_width / lanes]
+    if hurdle is some(known) {
+      for y in 0..height by block_height {
+        for block in 0..blocks {
+          passes = @screen.passes(stencil, known, left + block * block_width, top + y)
+          if masks.bitmask_x64(k => passes[k] != 0) == 0 { continue }
+          in_town = min(block_width, stencil.columns - left - block * block_width)
+          for row in 0..block_height {
+            columns = masks.bitmask_x64(k => passes[k] & (u8(1) << row) != 0)
+              <<% (block_width - in_town)
+              >> (block_width - in_town)
+            hopes[2 * block] |= u16(u32.wrap(columns) != 0) << (y + row)
+            hopes[2 * block + 1] |= u16(columns >> lanes != 0) << (y + row)
+          }
         }
       }
+    }
 
-      for run in 0..block_width / lanes {
-        var rows: u16 = 0
-        columns = u16.wrap(width)
-        for k in 0..lanes {
-          rows |= if u16(run * lanes + k) < columns { hopes[run * lanes + k] } else { 0 }
-        }
-
-        rows &= u16((1 << height) - 1)
-        if rows != 0 {
-          @score_rows(stencil, shape, left + run * lanes, top, rows, cutoff, edit found)
-        }
+    for run in 0..min(tile_width, stencil.columns - left).ceil_div(lanes) {
+      rows = hopes[run] & u16((1 << height) - 1)
+      if rows != 0 {
+        @score_rows(stencil, shape, left + run * lanes, top, rows, cutoff, edit found)
       }
     }
   }
