@@ -27,7 +27,7 @@ pub inline fn Leg.gap(self, x: F64, y: F64) -> F64 {
 }
 
 // Distances are only told apart this finely.
-const rings = 16
+const rings = 32
 
 pub data Near { crossing: Crossing, gap: F64 }
 
@@ -37,10 +37,13 @@ pub type Finder {
   crossings: List<Crossing>,
   gaps: List<F64>,
   keys: List<u32>,  // for those in reach: their place in those lists times `rings`, plus their ring
+  ranks: List<u32>,  // and how many of their ring came before them
   sorted: List<Near>,
 }
 
-pub fn Finder.new() -> Finder { Finder { crossings: [], gaps: [], keys: [], sorted: [] } }
+pub fn Finder.new() -> Finder {
+  Finder { crossings: [], gaps: [], keys: [], ranks: [], sorted: [] }
+}
 
 // For each byte, the positions of its set bits.
 const set_bits: List<[u8; 8]> = List.filled_by(256, byte => {
@@ -69,7 +72,7 @@ pub inline fn Finder.crossings_near(
   left = part_at(lesser(leg.from.x, leg.to.x) - radius, bin_width, network.bins)
   right = part_at(greater(leg.from.x, leg.to.x) + radius, bin_width, network.bins)
   (from_x, from_y) = (F32(leg.from.x), F32(leg.from.y))
-  rings_per_square = F32(rings - 1) / F32((radius + leg.length) * (radius + leg.length))
+  rings_per_cell = F32(rings - 1) / F32(radius + leg.length)
 
   var count: Size = 0, place: Size = 0
   for band in top..=bottom {
@@ -82,7 +85,9 @@ pub inline fn Finder.crossings_near(
       for k in 0..padding { gaps[k] = leg.gap(F64(xs[k]), F64(ys[k])) }
       for k in 0..padding {
         (x, y) = (xs[k] - from_x, ys[k] - from_y)
-        ring = x.mul_add(x, y * y).mul_add(rings_per_square, 8_388_608.0).bits() % rings
+
+        // Adding 2^23 leaves a float's whole part in its last bits.
+        ring = x.mul_add(x, y * y).sqrt().mul_add(rings_per_cell, 8_388_608.0).bits() % rings
         keys[k] = ((u32.wrap(place) +% u32(k)) *% rings) | ring
       }
 
@@ -106,7 +111,7 @@ pub inline fn Finder.crossings_near(
     }
   }
 
-  sort_by_ring(@keys[..count], @crossings, @gaps, edit @sorted)
+  sort_by_ring(@keys[..count], @crossings, @gaps, edit @ranks[..count], edit @sorted)
   @sorted[..count]
 }
 
@@ -121,17 +126,30 @@ fn Finder.grow(edit self) {
   @crossings.grow_by(256, nowhere)
   @gaps.grow_by(256, 0.0)
   @keys.grow_by(256, 0)
+  @ranks.grow_by(256, 0)
   @sorted.grow_by(256, Near { crossing: nowhere, gap: 0.0 })
 }
 
-inline fn sort_by_ring(keys: [u32], crossings: [Crossing], gaps: [F64], edit sorted: [Near]) {
-  require crossings.size == gaps.size
+inline fn sort_by_ring(
+  keys: [u32],
+  crossings: [Crossing],
+  gaps: [F64],
+  edit ranks: [u32],
+  edit sorted: [Near],
+) {
+  require crossings.size == gaps.size, ranks.size == keys.size
 
   var starts = [u32(0); rings], total: u32 = 0
-  for key in keys { starts[key % rings] = starts[key % rings] +% 1 }
+  for i, key in keys {
+    ranks[i] = starts[key % rings]
+    starts[key % rings] = ranks[i] +% 1
+  }
+
   for ring in 0..rings { (starts[ring], total) = (total, total +% starts[ring]) }
-  for key in keys {
-    sorted[starts[key % rings]] = Near { crossing: crossings[key / rings], gap: gaps[key / rings] }
-    starts[key % rings] = starts[key % rings] +% 1
+  for i, key in keys {
+    sorted[starts[key % rings] +% ranks[i]] = Near {
+      crossing: crossings[key / rings],
+      gap: gaps[key / rings],
+    }
   }
 }

@@ -6,9 +6,10 @@ const most_sweeps = 100
 
 // A crossing that's in reach during this leg, and what each of its turns costs.
 data Turns {
-  costs: [Quad; 4],    // from each arriving link, onto each leaving one
-  arrivals: [u32; 4],  // the arriving links' lanes
-  onto: u32,           // the leaving links' hub
+  costs: [Quad; 4],            // from each arriving link, onto each leaving one
+  arrivals: [u32; 4],          // the arriving links' lanes
+  onto: u32,                   // the leaving links' hub
+  padding: [u32; 3] = [0; 3],  // so that no row straddles two cache lines
 }
 
 // Fills in the layers, and stops early if no runner is left. If there's a `home`, they start there.
@@ -37,10 +38,10 @@ simd fn Sweeper.run(edit self, network: Network, outline: [Point], rates: Rates,
     leg = Leg.of(pen, outline[i + 1])
     near = @finder.crossings_near(network, leg, rates.maybe_near)
     make_room(edit @entries, end + near.size)
-    end = enter(near, @slots, edit @entries, end)
     @turns.grow_to(near.size, Turns { costs: [[0.0; 4]; 4], arrivals: [0; 4], onto: 0 })
     edit turns = @turns[..near.size]
     first_sweep(network.hubs, near, rates, edit turns, edit @costs)
+    end = enter(near, @slots, edit @entries, end)
     if not settle(turns, edit @costs) { fail Unsure {} }
     waited = leg.length
   }
