@@ -1,5 +1,6 @@
 // The command line. Only this module reads and writes, and the others just compute.
 import cli
+import cores
 import io
 import system
 import ./doodle
@@ -76,6 +77,9 @@ fn save_picture(file: cli.File, picture: Str) {
   io.save_or_print(file.path(), add => add(picture)) catch e { fail Failure.write_failed("{e}") }
 }
 
+// The search reads from many rows at once, and in a town this large each is on another small page.
+const cells_for_huge_pages = 2_000_000
+
 fn find_route(options: RouteOptions) {
   if options.svg is some(file) {
     refuse_to_overwrite(file, options.doodle_file)
@@ -84,6 +88,7 @@ fn find_route(options: RouteOptions) {
 
   drawing = read_input(options.doodle_file, text => doodle.parse(text, options.points))
   map = read_input(options.town_file, text => town.parse(text))
+  if map.width * map.height >= cells_for_huge_pages { cores.use_huge_pages() }
   request = Request {
     meters: (options.km * 1000.0).round().to_int() else panic("--km has a range"),
     rotations: options.rotations,

@@ -61,9 +61,17 @@ pub fn Network.of(town: Town) -> Network? {
   var siblings = List<Siblings>()
   var crossings = List<Crossing>(), first_crossings = List<u32>()
   var xs = List<F32>(), ys = List<F32>()
+
+  // Growing these lists would leave smaller copies behind.
+  (hub_count, crossing_count) = try count_hubs(town)
+  links.reserve(4 * hub_count)
+  siblings.reserve(hub_count)
+  first_crossings.reserve(junctions.size + 1)
+  crossings.reserve(crossing_count + padding)
+  xs.reserve(crossing_count + padding)
+  ys.reserve(crossing_count + padding)
   for junction in junctions {
     exits = town.exits_of(junction)
-    if exits.size > most_exits { return none }
     for exit in exits {
       lanes[exit] = u32(links.size)
       links.push(exit)
@@ -113,6 +121,19 @@ pub inline fn Network.hubs_beside(self, hub: u32) -> [Hub] {
 pub fn Network.most_hubs_within(self, height: F64) -> Size {
   bands = (height / F64(band_height)).to_int_clamped(0, @bands) + 2
   min(bands * @most_hubs_in_band, @hubs.size)
+}
+
+// Returns the numbers of hubs and crossings, or none if a junction is too busy.
+fn count_hubs(town: Town) -> (Size, Size)? {
+  var hubs: Size = 0, crossings: Size = 0
+  for junction in 0..town.junction_count() {
+    exits = town.exits_of(junction).size
+    if exits > most_exits { return none }
+    hubs += exits.ceil_div(4)
+    crossings += exits.ceil_div(4) * exits.ceil_div(4)
+  }
+
+  (hubs, crossings)
 }
 
 // Returns the junctions in order, and where each bin's start among them and the last bin's end.

@@ -25,7 +25,7 @@ pub const tolerance_percent = 20
 const shortest_stroke = 0.72
 
 const matches_to_trace = 600
-const batch_size = 8  // of matches that share a Sweeper
+const batches = 48  // The matches in a batch share their scratch space.
 
 // How far a route may stray, as a part of the stroke's length. A narrow reach is quicker and gives
 // the closer pictures, so it's only widened until there are enough routes to choose among.
@@ -47,15 +47,20 @@ pub fn plan(town: Town, doodle: Doodle, request: Request) -> Plan {
     4 * request.meters <= 5 * result.route.meters() <= 6 * request.meters
   }
 
-  (poses, matches) = best_matches(town, doodle, request)
+  // Much of building the network takes one core, so it's done during the search.
+  ((poses, matches), network) =
+    parallel.both_complete(() => best_matches(town, doodle, request), () => Network.of(town))
   if matches.is_empty() { fail NoRoute.doodle_too_large }
 
-  job = Job { town, network: Network.of(town), doodle, poses, request }
+  job = Job { town, network, doodle, poses, request }
   var best: Plan? = none, usable = 0, reason = NoRoute.no_streets_follow_it
   for reach in reaches {
     invariant if best is some(kept) { is_about(kept.route.meters(), request.meters) }
 
-    traced = parallel.map(matches.chunks(batch_size).list(), batch => job.follow_all(batch, reach))
+    traced = parallel.map(
+      matches.chunks(matches.size.ceil_div(batches)).list(),
+      batch => job.follow_all(batch, reach),
+    )
     for batch in take traced {
       usable += batch.usable
       found = take batch.best else continue

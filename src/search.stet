@@ -25,7 +25,7 @@ const tile_height = 32
 // The jobs are dealt into this many piles, each a fair sample of them all. A round does the piles
 // up to one of these ends, and its matches suggest a cutoff for the rounds after it.
 const piles = 251
-const round_ends = [1, 8, 56, piles]
+const round_ends = [1, 6, 32, piles]
 
 data Search { field: read Field, screen: Screen, stencils: List<Stencil?>, limit: Size }
 
@@ -59,7 +59,7 @@ fn Search.matches_in(self, first_pile: Size, end_pile: Size, cutoff: Size) -> Li
   across = (@stencils.map(stencil => stencil?.columns else 0).max() else 0).ceil_div(tile_width)
   down = (@stencils.map(stencil => stencil?.rows else 0).max() else 0).ceil_div(tile_height)
   jobs = across * down * @stencils.size
-  parts = min(jobs, (jobs * (end_pile - first_pile) / piles / 8).clamp(1, 256))
+  parts = min(jobs, (jobs * (end_pile - first_pile) / piles / 2).clamp(1, 256))
   hurdle = if cutoff <= screening.highest_cutoff { Hurdle.of(cutoff) } else { none }
 
   by_part = parallel.filled_by(parts, part => {

@@ -31,6 +31,9 @@ data Entry {
 // Entry 0 stands for every hub that wasn't.
 const no_entry = Entry { costs: [unreached; 4], hub: 0, before: 0 }
 
+// Room that's never written costs no memory, while a list that grows leaves smaller copies behind.
+const usual_entries = 16_000
+
 // Scratch space, which can be used for one outline after another. Its lists only grow.
 pub type Sweeper {
   entries: List<Entry>,
@@ -86,6 +89,7 @@ fn Sweeper.best_links(
   network = known else fail Unsure {}
   rates = Rates.of(network, outline, reach)
   room = 1 << network.most_hubs_within(2.0 * rates.radius).bit_width()
+  if @slots.is_empty() { @entries.reserve(usual_entries) }
   @slots.grow_to(room, 0)
   @costs.grow_to(4 * room, unreached)
 

@@ -106,6 +106,9 @@ pub fn parse(text: Str) -> Town {
   )
 
   var streets = Map<Text, Size>(), junctions = JunctionTable.new(text.size / bytes_per_junction)
+  points = text.bytes.count(byte => byte == ',')
+  town.ends.reserve(2 * points)
+  town.streets.reserve(points)
   var cells = List<SmallCell>(), street: Size = 0
   for line in all[1..] {
     name = town.parse_street(line, edit cells)
