@@ -19,13 +19,13 @@ const worst_score = 0xffff
 
 // A job is one shape in one tile of the town. The shapes take their turns at a tile, so that they
 // find its distances in the cache.
-const tile_width = 512
-const tile_height = 32
+const tile_width = 256
+const tile_height = 64
 
 // The jobs are dealt into this many piles, each a fair sample of them all. A round does the piles
 // up to one of these ends, and its matches suggest a cutoff for the rounds after it.
-const piles = 251
-const round_ends = [1, 6, 32, piles]
+const piles = 1021
+const round_ends = [1, 5, 24, 130, piles]
 
 data Search { field: read Field, screen: Screen, stencils: List<Stencil?>, limit: Size }
 

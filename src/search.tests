@@ -45,6 +45,6 @@ test "a cutoff that was guessed too low is raised" {
 test "a town of several tiles gives the plain search's matches" {
   shapes =
     List.filled_by(3, turn => List.filled_by(21, i => Cell { x: i * (turn + 2) % 31, y: i % 8 }))
-  streets = List.filled_by(30, i => "A: {10 * i},0 {i * 37 % 300},44").join("\n")
-  expect_plain_matches("town 300 45 10\n{streets}", shapes, each(2, 40))
+  streets = List.filled_by(30, i => "A: {10 * i},0 {i * 37 % 300},74").join("\n")
+  expect_plain_matches("town 300 75 10\n{streets}", shapes, each(2, 40))
 }
