@@ -38,14 +38,14 @@ pub fn best_matches(field: Field, shapes: [List<Cell>], limit: Size) -> List<Mat
   var found = List<Match>(), cutoff: Size = worst_score, start = 0
   for end in round_ends {
     if found.get(likely_count(limit, start)) is some(beyond) { cutoff = min(cutoff, beyond.score) }
-    found.append(search.matches_in(start, end, cutoff))
+    found.append(search.matches_in(start, end, cutoff, found.get(limit - 1)))
     keep_best(edit found, limit)
     start = end
   }
 
   // Nothing was missed that scores up to the cutoff. If that was too low, a safe one is now known.
   safe: Size = if found.size == limit { found[limit - 1].score } else { worst_score }
-  if safe <= cutoff { found } else { search.matches_in(0, piles, safe) }
+  if safe <= cutoff { found } else { search.matches_in(0, piles, safe, none) }
 }
 
 // Returns how many of the best `limit` matches could be in that many piles, barring bad luck.
@@ -54,8 +54,15 @@ fn likely_count(limit: Size, piles_done: Size) -> Size {
   expected + 3 * expected.isqrt() + 6
 }
 
-// Returns the best matches in some of the piles that score no more than the cutoff.
-fn Search.matches_in(self, first_pile: Size, end_pile: Size, cutoff: Size) -> List<Match> {
+// Returns the best matches in some of the piles that score no more than the cutoff. It may leave
+// out those that are worse than `last_kept`.
+fn Search.matches_in(
+  self,
+  first_pile: Size,
+  end_pile: Size,
+  cutoff: Size,
+  last_kept: Match?,
+) -> List<Match> {
   across = (@stencils.map(stencil => stencil?.columns else 0).max() else 0).ceil_div(tile_width)
   down = (@stencils.map(stencil => stencil?.rows else 0).max() else 0).ceil_div(tile_height)
   jobs = across * down * @stencils.size
@@ -63,16 +70,17 @@ fn Search.matches_in(self, first_pile: Size, end_pile: Size, cutoff: Size) -> Li
   hurdle = if cutoff <= screening.highest_cutoff { Hurdle.of(cutoff) } else { none }
 
   by_part = parallel.filled_by(parts, part => {
-    var found = List<Match>(), own_cutoff = cutoff
+    var found = List<Match>(), rival = last_kept
     for job in jobs * part / parts..jobs * (part + 1) / parts {
       if not first_pile <= job * 97 % piles < end_pile { continue }
       (tile, shape) = (job / @stencils.size, job % @stencils.size)
       stencil = @stencils[shape] else continue
       corner = (tile % across * tile_width, tile / across * tile_height)
+      own_cutoff = Size.of(min(cutoff, highest_to_beat(rival, shape, corner.1))) else continue
       @search_tile(stencil, shape, corner, hurdle, own_cutoff, edit found)
       if found.size / 4 > @limit {
         keep_best(edit found, @limit)
-        own_cutoff = found[@limit - 1].score
+        rival = found[@limit - 1]
       }
     }
 
@@ -87,6 +95,13 @@ fn Search.matches_in(self, first_pile: Size, end_pile: Size, cutoff: Size) -> Li
 
   keep_best(edit found, @limit)
   found
+}
+
+// Returns the highest score with which a shape could beat a rival, in row `top` or further south.
+// Without this, a town with few streets would fill the lists with ties.
+fn highest_to_beat(rival: Match?, shape: Size, top: Int) -> Int {
+  known = rival else return worst_score
+  if (Int(shape), top) > (Int(known.shape), known.y) { known.score - 1 } else { known.score }
 }
 
 fn keep_best(edit matches: List<Match>, limit: Size) {

@@ -48,3 +48,8 @@ test "a town of several tiles gives the plain search's matches" {
   streets = List.filled_by(30, i => "A: {10 * i},0 {i * 37 % 300},74").join("\n")
   expect_plain_matches("town 300 75 10\n{streets}", shapes, each(2, 40))
 }
+
+test "ties break in the same way across tiles and rounds" {
+  dot: List<Cell> = [Cell { x: 0, y: 0 }]
+  expect_plain_matches("town 260 70 10\nA: 0,66 259,66", [dot, dot, dot], each(1, 3, 20, 60))
+}
