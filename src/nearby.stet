@@ -1,6 +1,5 @@
 // Finds the crossings near one leg of an outline, in order of their distance from its start. That's
 // about the order in which a runner gets to them, so one sweep over them does most of the work.
-import hint
 import masks
 import ./geometry { Point, greater, lesser }
 import ./network { Crossing, Network, band_height, bin_width, padding }
@@ -74,12 +73,19 @@ pub inline fn Finder.crossings_near(
   (from_x, from_y) = (F32(leg.from.x), F32(leg.from.y))
   rings_per_cell = F32(rings - 1) / F32(radius + leg.length)
 
+  // Growing the lists inside the loop below would cost it its registers.
+  var room: Size = 0
+  for band in top..=bottom {
+    starts = network.bin_starts[band * network.bins..]
+    room += Int(starts[right + 1] - starts[left]) + padding
+  }
+
+  if room > @gaps.size { @grow_to(room + 256) }
   var count: Size = 0, place: Size = 0
   for band in top..=bottom {
     first = Int(network.bin_starts[band * network.bins + left])
     end = Int(network.bin_starts[band * network.bins + right + 1])
     for at in first..end by padding {
-      if place + padding > @gaps.size { @grow() }
       (xs, ys) = (network.xs[at..at + padding], network.ys[at..at + padding])
       var gaps = [0.0; padding], keys = [u32(0); padding]
       for k in 0..padding { gaps[k] = leg.gap(F64(xs[k]), F64(ys[k])) }
@@ -120,14 +126,13 @@ inline fn part_at(position: F64, size: Size, count: Size) -> Size {
   (position * (1.0 / F64(size))).to_int_clamped(0, count - 1)
 }
 
-fn Finder.grow(edit self) {
-  hint.no_inline()
+fn Finder.grow_to(edit self, size: Size) {
   nowhere = Crossing { from: 0, onto: 0 }
-  @crossings.grow_by(256, nowhere)
-  @gaps.grow_by(256, 0.0)
-  @keys.grow_by(256, 0)
-  @ranks.grow_by(256, 0)
-  @sorted.grow_by(256, Near { crossing: nowhere, gap: 0.0 })
+  @crossings.grow_to(size, nowhere)
+  @gaps.grow_to(size, 0.0)
+  @keys.grow_to(size, 0)
+  @ranks.grow_to(size, 0)
+  @sorted.grow_to(size, Near { crossing: nowhere, gap: 0.0 })
 }
 
 inline fn sort_by_ring(

@@ -7,7 +7,6 @@
 // leaves the job to tracing.stet.
 part sweeps, walking_back
 
-import hint
 import cpu/simd512
 import ./geometry { Point, greater, lesser, point }
 import ./nearby { Finder, Leg, Near, gap_to }

@@ -57,12 +57,7 @@ simd fn Sweeper.run(edit self, network: Network, outline: [Point], rates: Rates,
 
 // Sees that there's an entry at this index.
 inline fn make_room(edit entries: List<Entry>, last: Size) {
-  if last >= entries.size { grow(edit entries, last) }
-}
-
-fn grow(edit entries: List<Entry>, last: Size) {
-  hint.no_inline()
-  entries.grow_to(last + 256, no_entry)
+  if last >= entries.size { entries.grow_to(last + 256, no_entry) }
 }
 
 inline fn load(costs: [F64], hub: u32) -> Quad {
