@@ -3,6 +3,9 @@
 ## Open questions
 - The spec asks for "a rough distance" and doesn't say how rough. A route counts if it's within
   20% of the distance asked for. If none is, the tool says that it found no route.
+- The spec has the doodle matched at every position. Every placement gets a rough sum, which is never
+  above its score, but the exact sum is skipped where the rough one already rules it out. The matches
+  and their scores are the same as if none were skipped.
 
 ## Rules that must always hold
 1. Every placement gets the score that a plain, one-at-a-time search gives it.

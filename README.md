@@ -34,18 +34,24 @@ points. They connect only where they list the same point, so any other crossing 
 ## How it works
 1. It builds a grid of each cell's distance to the nearest street (src/field.stet).
 2. It redraws the doodle with 100 points, at 24 rotations and 8 sizes, and scores each of those at
-   every position, by adding up the distances under its points. SIMD adds them for 64 neighboring
-   positions at once (src/scoring.stet, src/search.stet).
-3. It traces the 600 most promising matches along connected streets (src/tracing.stet).
+   every position, by adding up the distances under its points (src/search.stet). SIMD first adds
+   them rounded down to two bits, for 256 neighboring positions at once (src/screening.stet). Where
+   that sum leaves a chance of being among the best, it adds them exactly, for 32 at once
+   (src/scoring.stet).
+3. It traces the 600 most promising matches along connected streets. src/tracing.stet defines the
+   cheapest route, by Dijkstra's algorithm. src/sweeping.stet finds the same one far sooner, and
+   leaves it to src/tracing.stet when two routes are too close to call.
 4. It prints the route that stays closest to the doodle for its size, counting zigzags and a missed
    distance against it (src/planner.stet).
 
-On four cores, the 8 km heart takes about 0.1 s, most of it tracing. A town of the largest size
-takes 12 to 35 s and about 550 MB.
+On four cores, the 8 km heart takes about 15 ms and 6 MB, and a run in a city of 2,000 cells a side
+about 0.1 s and 26 MB. A town of the largest size takes 3 to 4 s and about 480 MB. Tracing is about
+ten times slower if streets are listed twice, so that routes tie, or if more than 16 pieces of
+street meet at one junction. test/evening.py times 70 typical runs.
 
 ## What's proved, and what isn't
 **Proved**
-- Each lane of the vector sum equals the plain sum of the distances that it's given, with no
+- Each lane of the exact vector sum equals the plain sum of the distances that it's given, with no
   overflow. That it's given the right distances for each placement is only tested.
 - A route is unbroken, and is made of the town's own pieces of street. This is checked on every
   route as it's made, and it's proved that no route can skip the check and that no unbroken run
@@ -57,6 +63,9 @@ takes 12 to 35 s and about 550 MB.
 **Only tested**
 - Every placement's score, the matches that are picked and their order, ties included, equal a
   plain search's. That's tested on generated towns, and on every placement of one full-size search.
+- The rough sum never rules out a placement that could have been picked.
+- The quick tracer gives the route that Dijkstra's algorithm does, ties included. The distance grid,
+  the town that's read, the likeness and the choice of a route are compared with plain versions too.
 - The distance grid, reading the files, and turning all of the above into text and pictures.
   test/routes.py checks printed routes against the town's file, without the program's code.
 - Following the directions gives the route, and a loop ends where it starts.
