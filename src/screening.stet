@@ -94,8 +94,8 @@ pub inline fn Screen.passes(self, stencil: Stencil, hurdle: Hurdle, x: Size, y: 
 
   for offset in offsets[done..] { carry_on(edit sums, edit overflow, 0, load(bytes, offset)) }
 
-  // Add the low counters to twice the high ones, and keep just the last carry. If a low counter
-  // has overflowed, the sum is too small, which only lets more through.
+  // Add the low counters to twice the high ones, and keep just the last carry. A low counter can
+  // only overflow once, so that's its top bit.
   var carry = [u8(0); block_width], passes = [u8(0); block_width]
   for bit in 1..counter_bits {
     for k in 0..block_width {
@@ -104,7 +104,8 @@ pub inline fn Screen.passes(self, stencil: Stencil, hurdle: Hurdle, x: Size, y: 
   }
 
   for k in 0..block_width {
-    passes[k] = ~((carry[k] & (sums[counter_bits - 1][k] >> 4)) | (overflow[k] >> 4)) & 0x0f
+    last = majority(overflow[k], sums[counter_bits - 1][k] >> 4, carry[k])
+    passes[k] = ~(last | (overflow[k] >> 4)) & 0x0f
   }
 
   passes

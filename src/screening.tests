@@ -11,12 +11,7 @@ type Offset = Int where 0 <= it < 20
 type Count = Int where 1 <= it <= 257
 
 // The town has two bands of rows to pack, and the cutoff is near the middle of the rough scores.
-test "a placement passes just if its rough score is within the cutoff" (
-  seed: u8,
-  step: (Offset, Offset),
-  count: Count,
-  slack: Offset,
-) {
+fn expect_rough_scores(seed: u8, step: (Offset, Offset), count: Count, slack: Offset) {
   field = Field.of(towns.parse(town_maker.make(seed, 86)))
   shape = List.filled_by(count, i => Cell { x: i * step.0 % 23, y: i * step.1 % 19 })
   stencil = Stencil.of(shape, field) else panic("it fits")
@@ -29,6 +24,19 @@ test "a placement passes just if its rough score is within the cutoff" (
       expect has_passed or (plain_search.score(field, shape, x, 62 + row) else 0) > cutoff
     }
   }
+}
+
+test "a placement passes just if its rough score is within the cutoff" (
+  seed: u8,
+  step: (Offset, Offset),
+  count: Count,
+  slack: Offset,
+) {
+  expect_rough_scores(seed, step, count, slack)
+}
+
+test "so it does when the low bits overflow their counter" {
+  expect_rough_scores(108, (0, 0), each(255, 256, 257), 0)
 }
 
 test "the lowest and highest rough scores are on the right side of each cutoff" {
