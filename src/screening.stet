@@ -1,8 +1,10 @@
 // Rules out most placements with a rough score, which is never above the true one. It adds up the
 // same distances, but rounded down to 0, 3, 6 or 9. Those fit in two bits, so a vector holds them
 // for 256 neighboring placements, and they're added as a circuit would add them, a bit at a time.
+part proofs/screening
+
 import ./field { Field }
-import ./scoring { Stencil }
+import ./scoring { Stencil, distance_at }
 
 // A block of placements is this many columns by this many rows.
 pub const block_width = 64
@@ -18,21 +20,50 @@ type Bits = [u8; block_width]
 // Each cell's byte has the rough distances of that cell and the three below it.
 pub type Screen { width: Size, bytes: List<u8> }
 
+pub spec fn Screen.is_of(self, field: Field) -> Bool {
+  opaque
+
+  @width == field.width and are_floors(@bytes, field.distances, @width)
+}
+
 pub fn Screen.of(field: Field) -> Screen {
+  claim result.is_of(field)
+
   var bytes = List.filled(field.distances.size, u8(0))
   band = 64 * field.width
   bytes[..field.width * field.height].parallel_chunks(band, (first, edit rows) => {
+    invariant are_floors(bytes, field.distances, field.width)
+
     pack_rows(field.distances[first..field.width * field.height], field.width, edit rows)
+    prove every i, byte in rows {
+      if is_floor(byte, field.distances[first..field.width * field.height], i, field.width) {
+        is_floor(byte, field.distances, first + i, field.width)
+      }
+    }
   })
 
   Screen { width: field.width, bytes }
 }
 
 simd fn pack_rows(distances: [u8], width: Size, edit bytes: [u8]) {
+  claim every i, byte in bytes {
+    byte == (old bytes)[i] or is_floor(byte, distances, i, width)
+  }
+
   var below = List.filled(width, u8(0))
   for y in reverse 0..min(bytes.size / width + block_height - 1, distances.size / width) {
+    invariant below.size == width
+    invariant every x in 0..width { is_floor(below[x], distances, y * width + x, width) }
+    invariant every i, byte in bytes {
+      byte == (old bytes)[i] or is_floor(byte, distances, i, width)
+    }
+
     row = distances.chunk(y, width)
     for x in 0..width {
+      invariant below.size == width
+      invariant every i in 0..x { is_floor(below[i], distances, y * width + i, width) }
+      invariant every i in x..width { is_floor(below[i], distances, y * width + i + width, width) }
+
       rough: u8 = if row[x] >= 3 * unit {
         0x11
       } else if row[x] >= 2 * unit {
@@ -43,6 +74,7 @@ simd fn pack_rows(distances: [u8], width: Size, edit bytes: [u8]) {
         0
       }
 
+      proof shift_in(below[x], rough, distances, y * width + x, width)
       below[x] = ((below[x] +% below[x]) & 0xee) | rough
     }
 
@@ -59,15 +91,38 @@ pub const highest_cutoff = unit * (2 << counter_bits) - 1
 // What the counters start from, so that they overflow just if a rough score is above the cutoff.
 pub type Hurdle { start: [Bits; counter_bits] }
 
+// Says that a rough score up to the cutoff doesn't overflow the counters.
+pub spec fn Hurdle.allows(self, cutoff: Int) -> Bool {
+  every k in 0..block_width {
+    every row in 0..block_height {
+      cutoff
+        < unit * ((2 << counter_bits) - counter(@start, k, row) - 2 * counter(@start, k, row + 4))
+    }
+  }
+}
+
 pub fn Hurdle.of(cutoff: Size) -> Hurdle {
   require cutoff <= highest_cutoff
+  claim result.allows(cutoff)
 
   head_start = (2 << counter_bits) - 1 - cutoff / unit
   var start = [[u8(0); block_width]; counter_bits]
   for bit in 0..counter_bits {
+    invariant every done in 0..bit {
+      every k in 0..block_width { start[done][k] == head_start_byte(head_start, done) }
+    }
+
     high: u8 = if (head_start >> (bit + 1)) & 1 == 1 { 0xf0 } else { 0 }
     low: u8 = if bit == 0 and head_start & 1 == 1 { 0x0f } else { 0 }
     start[bit] = [high | low; block_width]
+  }
+
+  prove every k in 0..block_width {
+    every row in 0..block_height {
+      counter(start, k, row) + 2 * counter(start, k, row + 4) == head_start
+    }
+  } by {
+    counters_start_at(head_start, start, k)
   }
 
   Hurdle { start }
@@ -76,38 +131,123 @@ pub fn Hurdle.of(cutoff: Size) -> Hurdle {
 // Screens the block of placements whose first is (x, y). In the byte for each column, bit n is set
 // unless the score in row n is surely above the cutoff. This is only fast in a `simd fn`.
 pub inline fn Screen.passes(self, stencil: Stencil, hurdle: Hurdle, x: Size, y: Size) -> Bits {
+  claim every k in 0..block_width {
+    every row in 0..block_height {
+      has_bit(result[k], row) or @overflows(stencil, hurdle, x, y, k, row)
+    }
+  }
+
   start = y * @width + x
   bytes = @bytes[start..start + stencil.last_offset + block_width]
-  offsets = stencil.offsets[..]
-  var sums = hurdle.start, overflow = [u8(0); block_width], done = 0
+  var sums = hurdle.start
+  overflow = add_all(edit sums, bytes, stencil.offsets)
+  within_limit(sums, overflow)
+}
+
+// A placement that doesn't pass has a true score above the cutoff.
+pub proof fn screen_is_safe(
+  screen: Screen,
+  field: Field,
+  stencil: Stencil,
+  hurdle: Hurdle,
+  cutoff: Int,
+  x: Int,
+  y: Int,
+  k: Int,
+  row: Int,
+) {
+  require screen.is_of(field),
+    hurdle.allows(cutoff),
+    screen.overflows(stencil, hurdle, x, y, k, row)
+  claim stencil.score(field, x + k, y + row) > cutoff
+
+  start = y * screen.width + x
+  bytes = screen.bytes[start..start + stencil.last_offset + block_width]
+  corner = (y + row) * field.width + x + k
+  prove every offset in stencil.offsets {
+    rough_distance(bytes[offset + k], row) <= distance_at(field.distances, corner + offset)
+  } by {
+    prove is_floor(
+      screen.bytes[start + offset + k],
+      field.distances,
+      start + offset + k,
+      field.width,
+    )
+    cases row
+  }
+
+  rough_sum_is_lower(bytes, field.distances, stencil.offsets, corner, k, row)
+  prove stencil.score(field, x + k, y + row)
+    == stencil.offsets.sum(offset => distance_at(field.distances, corner + offset))
+}
+
+// Adds every point to the counters, and returns which of them overflowed.
+inline fn add_all(edit sums: [Bits; counter_bits], bytes: [u8], offsets: [u32]) -> Bits {
+  claim has_counted(old sums, sums, result, bytes, offsets)
+
+  var overflow = [u8(0); block_width], done = 0
   while done + 16 <= offsets.size {
+    invariant 0 <= done <= offsets.size
+      and has_counted(old sums, sums, overflow, bytes, offsets[..done])
+
+    proof tallies_join(bytes, offsets, 0, done, done + 16)
     carry = add_sixteen(edit sums, bytes, offsets[done..done + 16])
     carry_on(edit sums, edit overflow, 4, carry)
     done += 16
   }
 
   while done + 4 <= offsets.size {
+    invariant 0 <= done <= offsets.size
+      and has_counted(old sums, sums, overflow, bytes, offsets[..done])
+
+    proof tallies_join(bytes, offsets, 0, done, done + 4)
     carry = add_four(edit sums, bytes, offsets[done..done + 4], 0)
     carry_on(edit sums, edit overflow, 2, carry)
     done += 4
   }
 
-  for offset in offsets[done..] { carry_on(edit sums, edit overflow, 0, load(bytes, offset)) }
+  for i, offset in offsets[done..] {
+    invariant has_counted(old sums, sums, overflow, bytes, offsets[..done + i])
+
+    proof tally_of_one_more(bytes, offsets, done + i)
+    carry_on(edit sums, edit overflow, 0, load(bytes, offset))
+  }
+
+  overflow
+}
+
+inline fn within_limit(sums: [Bits; counter_bits], overflow: Bits) -> Bits {
+  claim every k in 0..block_width {
+    every row in 0..block_height {
+      has_bit(result[k], row)
+        or total(sums, overflow, k, row) + 2 * total(sums, overflow, k, row + 4)
+          >= 2 << counter_bits
+    }
+  }
 
   // Add the low counters to twice the high ones, and keep just the last carry. A low counter can
   // only overflow once, so that's its top bit.
   var carry = [u8(0); block_width], passes = [u8(0); block_width]
   for bit in 1..counter_bits {
+    invariant every k in 0..block_width { carry[k] == carry_into(sums, k, bit) }
+
     for k in 0..block_width {
+      invariant every i in 0..block_width {
+        carry[i] == carry_into(sums, i, if i < k { bit + 1 } else { bit })
+      }
+
       carry[k] = majority(sums[bit][k], sums[bit - 1][k] >> 4, carry[k])
     }
   }
 
   for k in 0..block_width {
+    invariant every i in 0..k { passes[i] == verdict(sums, overflow, i) }
+
     last = majority(overflow[k], sums[counter_bits - 1][k] >> 4, carry[k])
     passes[k] = ~(last | (overflow[k] >> 4)) & 0x0f
   }
 
+  proof verdicts_are_right(sums, overflow)
   passes
 }
 
@@ -115,6 +255,7 @@ inline fn majority(a: u8, b: u8, c: u8) -> u8 { (a & b) | (c & (a ^ b)) }
 
 inline fn load(bytes: [u8], offset: u32) -> Bits {
   require Int(offset) + block_width <= bytes.size
+  claim every k in 0..block_width { result[k] == bytes[offset + k] }
 
   var bits = [u8(0); block_width]
   for k in 0..block_width { bits[k] = bytes[Int(offset) + k] }
@@ -123,8 +264,14 @@ inline fn load(bytes: [u8], offset: u32) -> Bits {
 
 // Adds two more bits to one bit of each counter, and returns the carries.
 inline fn add(edit sum: Bits, a: Bits, b: Bits) -> Bits {
+  claim every k in 0..block_width { is_full_sum(sum[k], result[k], (old sum)[k], a[k], b[k]) }
+
   var carry = [u8(0); block_width]
   for k in 0..block_width {
+    invariant every i in 0..k { is_full_sum(sum[i], carry[i], (old sum)[i], a[i], b[i]) }
+    invariant every i in k..block_width { sum[i] == (old sum)[i] }
+
+    proof full_adder(sum[k], a[k], b[k])
     carry[k] = majority(sum[k], a[k], b[k])
     sum[k] = sum[k] ^ a[k] ^ b[k]
   }
@@ -134,8 +281,11 @@ inline fn add(edit sum: Bits, a: Bits, b: Bits) -> Bits {
 
 // These add that many points to the counters' lowest bits, and return the carries out of those.
 inline fn add_four(edit sums: [Bits; counter_bits], bytes: [u8], offsets: [u32], at: Size) -> Bits {
+  claim has_added(old sums, sums, result, 4, bytes, offsets[at..at + 4])
+
   first = add(edit sums[0], load(bytes, offsets[at]), load(bytes, offsets[at + 1]))
   second = add(edit sums[0], load(bytes, offsets[at + 2]), load(bytes, offsets[at + 3]))
+  proof tally_of_four(bytes, offsets[at..at + 4])
   add(edit sums[1], first, second)
 }
 
@@ -145,14 +295,20 @@ inline fn add_eight(
   offsets: [u32],
   at: Size,
 ) -> Bits {
+  claim has_added(old sums, sums, result, 8, bytes, offsets[at..at + 8])
+
   first = add_four(edit sums, bytes, offsets, at)
   second = add_four(edit sums, bytes, offsets, at + 4)
+  proof tallies_join(bytes, offsets, at, at + 4, at + 8)
   add(edit sums[2], first, second)
 }
 
 inline fn add_sixteen(edit sums: [Bits; counter_bits], bytes: [u8], offsets: [u32]) -> Bits {
+  claim has_added(old sums, sums, result, 16, bytes, offsets[..16])
+
   first = add_eight(edit sums, bytes, offsets, 0)
   second = add_eight(edit sums, bytes, offsets, 8)
+  proof tallies_join(bytes, offsets, 0, 8, 16)
   add(edit sums[3], first, second)
 }
 
@@ -163,13 +319,54 @@ inline fn carry_on(
   lowest: Size,
   carries: Bits,
 ) {
-  var carry = copy carries
-  for bit in 0..counter_bits {
-    if bit < lowest { continue }
-    for k in 0..block_width {
-      (sums[bit][k], carry[k]) = (sums[bit][k] ^ carry[k], sums[bit][k] & carry[k])
+  proved require lowest <= counter_bits
+  claim every k in 0..block_width {
+    every n in 0..8 {
+      total(sums, overflow, k, n)
+        <= total(old sums, old overflow, k, n) + worth(carries[k], n, lowest)
     }
   }
 
-  for k in 0..block_width { overflow[k] |= carry[k] }
+  var carry = copy carries
+  for bit in 0..counter_bits {
+    invariant is_worth_same(sums, carry, max(bit, lowest), old sums, carries, lowest)
+
+    if bit < lowest { continue }
+    spec (earlier, carried) = (sums, carry)
+    add_carry(edit sums[bit], edit carry)
+    proof carry_moves_up(earlier, carried, sums, carry, bit)
+  }
+
+  for k in 0..block_width {
+    invariant every i in 0..block_width {
+      overflow[i] == if i < k { (old overflow)[i] | carry[i] } else { (old overflow)[i] }
+    }
+
+    overflow[k] |= carry[k]
+  }
+
+  prove every k in 0..block_width {
+    every n in 0..8 {
+      digit(overflow[k], n) <= digit((old overflow)[k], n) + digit(carry[k], n)
+    }
+  } by {
+    either_is_at_most_both((old overflow)[k], carry[k])
+  }
+}
+
+inline fn add_carry(edit sum: Bits, edit carry: Bits) {
+  claim every k in 0..block_width {
+    is_full_sum(sum[k], carry[k], (old sum)[k], (old carry)[k], 0)
+  }
+
+  for k in 0..block_width {
+    invariant every i in 0..k {
+      is_full_sum(sum[i], carry[i], (old sum)[i], (old carry)[i], 0)
+    }
+
+    invariant every i in k..block_width { sum[i] == (old sum)[i] and carry[i] == (old carry)[i] }
+
+    proof full_adder(sum[k], carry[k], 0)
+    (sum[k], carry[k]) = (sum[k] ^ carry[k], sum[k] & carry[k])
+  }
 }
