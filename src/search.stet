@@ -1,6 +1,8 @@
 // Finds the most promising of all the placements of all the shapes. A good placement's neighbors
 // are good too, and would all lead to the same route, so each shape offers only the best of each
 // square patch of positions.
+part tiles, proofs/tiles
+
 import masks
 import parallel
 import ./field { Field }
@@ -27,7 +29,8 @@ const tile_height = 64
 const piles = 1021
 const round_ends = [1, 5, 24, 130, piles]
 
-data Search { field: read Field, screen: Screen, stencils: List<Stencil?>, limit: Size }
+type Search { field: read Field, screen: Screen, stencils: List<Stencil?>, limit: Size }
+  claim @screen.is_of(@field)
 
 // Returns up to `limit` matches, best first.
 pub fn best_matches(field: Field, shapes: [List<Cell>], limit: Size) -> List<Match> {
@@ -114,87 +117,4 @@ fn keep_best(edit matches: List<Match>, limit: Size) {
 
   matches.sort()
   matches.truncate(limit)
-}
-
-// Adds the winner of each of a tile's patches, if it scores no more than the cutoff.
-simd fn Search.search_tile(
-  self,
-  stencil: Stencil,
-  shape: Size,
-  corner: (Size, Size),
-  hurdle: Hurdle?,
-  cutoff: Size,
-  edit found: List<Match>,
-) {
-  (left, blocks) = (corner.0, min(tile_width, stencil.columns - corner.0).ceil_div(block_width))
-  for top in corner.1..min(corner.1 + tile_height, stencil.rows) by patch_side {
-    height = min(patch_side, stencil.rows - top)
-
-    // For each run of placements, a bit for each row where one may score within the cutoff. Blocks
-    // are screened from west to east, since each reads half of the cache lines that the last did.
-    var hopes = [u16(if hurdle is none { 0xffff } else { 0 }); tile_width / lanes]
-    if hurdle is some(known) {
-      for y in 0..height by block_height {
-        for block in 0..blocks {
-          passes = @screen.passes(stencil, known, left + block * block_width, top + y)
-          if masks.bitmask_x64(k => passes[k] != 0) == 0 { continue }
-          in_town = min(block_width, stencil.columns - left - block * block_width)
-          for row in 0..block_height {
-            columns = masks.bitmask_x64(k => passes[k] & (u8(1) << row) != 0)
-              <<% (block_width - in_town)
-              >> (block_width - in_town)
-            hopes[2 * block] |= u16(u32.wrap(columns) != 0) << (y + row)
-            hopes[2 * block + 1] |= u16(columns >> lanes != 0) << (y + row)
-          }
-        }
-      }
-    }
-
-    for run in 0..min(tile_width, stencil.columns - left).ceil_div(lanes) {
-      rows = hopes[run] & u16((1 << height) - 1)
-      if rows != 0 {
-        @score_rows(stencil, shape, left + run * lanes, top, rows, cutoff, edit found)
-      }
-    }
-  }
-}
-
-// Scores a run of placements in each of the rows below `top` that has its bit set.
-inline fn Search.score_rows(
-  self,
-  stencil: Stencil,
-  shape: Size,
-  left: Size,
-  top: Size,
-  rows: u16,
-  cutoff: Size,
-  edit found: List<Match>,
-) {
-  // Each lane keeps its column's least score, and the first row that had it.
-  var least = [u16(worst_score); lanes], ys = [u16(top); lanes], left_to_do = u64(rows)
-  while left_to_do != 0 {
-    y = top + masks.first_set_bit(left_to_do)
-    left_to_do = masks.clear_first_set_bit(left_to_do)
-    (scores, row) = (stencil.score_run(@field, left, y), u16(y))
-    for lane in 0..lanes {
-      ys[lane] = if scores[lane] < least[lane] { row } else { ys[lane] }
-      least[lane] = min(least[lane], scores[lane])
-    }
-  }
-
-  highest = u16(cutoff)
-  good = u64(masks.bitmask_x32(lane => least[lane] <= highest))
-    & ((u64(1) << min(lanes, stencil.columns - left)) - 1)
-  for first in 0..lanes by patch_side {
-    var others = (good >> first) & ((1 << patch_side) - 1)
-    if others == 0 { continue }
-    var best = first + masks.first_set_bit(others)
-    while others != 0 {
-      lane = first + masks.first_set_bit(others)
-      others = masks.clear_first_set_bit(others)
-      if (least[lane], ys[lane]) < (least[best], ys[best]) { best = lane }
-    }
-
-    found.push(Match { score: least[best], shape, y: ys[best], x: left + best })
-  }
 }
