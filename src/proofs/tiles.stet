@@ -7,20 +7,6 @@ spec fn allows(hurdle: Hurdle?, cutoff: Int) -> Bool {
   if hurdle is some(known) { known.allows(cutoff) } else { true }
 }
 
-// Compares two placements of one shape.
-spec fn is_no_worse(
-  score: Int,
-  y: Int,
-  x: Int,
-  other_score: Int,
-  other_y: Int,
-  other_x: Int,
-) -> Bool {
-  score < other_score or (score == other_score and (y < other_y or (y == other_y and x <= other_x)))
-}
-
-spec fn patch_start(position: Int) -> Int { position / patch_side * patch_side }
-
 // Says that a match is the best placement of a stencil in its patch.
 spec fn wins(field: Field, stencil: Stencil, place: Match) -> Bool {
   opaque
