@@ -34,8 +34,8 @@ fn summary(town: Town, plan: Plan) -> Text {
 fn place(town: Town, cell: Cell) -> Text {
   var names = List<Text>()
   junction = town.junction_at(cell) else panic("a route ends at junctions")
-  for exit in town.exits_of(junction) {
-    names.push_unique(town.street_names[town.link(exit).street])
+  for link in town.links_from(junction) {
+    names.push_unique(town.street_names[link.street])
   }
 
   "{cell.x},{cell.y} ({names.join(" and ")})"

@@ -1,5 +1,7 @@
 // A street map. Streets connect only where they share a point, so two that cross anywhere else
 // pass over and under each other.
+part town_draft, proofs/town
+
 import ./lines { Line, Mistake }
 
 // These limits keep a squared length in millimeters within an Int.
@@ -18,11 +20,17 @@ pub data Link {
   to: Cell,
   length: Millimeters,
   street: Size,  // an index into the town's street_names
-  end: Size,     // the index of the junction at `to`
+  start: Size,   // the indexes of the junctions at `from` and `to`
+  end: Size,
 }
 
 // A cell in a quarter of the space.
 data SmallCell { x: u16, y: u16 }
+
+// A piece of street as the file lists it: a name, and two points in a row.
+spec data Piece { name: Text, from: SmallCell, to: SmallCell }
+
+spec fn SmallCell.is_at(self, cell: Cell) -> Bool { @x == cell.x and @y == cell.y }
 
 // A junction is a point that a street lists. Junctions and links are numbered in the file's order,
 // and links 2n and 2n + 1 are the two ways along piece n.
@@ -36,6 +44,38 @@ pub type Town {
   streets: List<u32>,      // for each piece
   exits: List<u32>,        // the links, in order of the junction that they leave
   first_exits: List<u32>,  // where each junction's are in `exits`, and where the last one's end
+  pieces: ProofOnly<List<Piece>>,
+}
+  claim are_stored(@pieces, @street_names, @cells, @ends, @streets)
+  claim @cells.all_distinct(cell => cell), @street_names.all_distinct(name => name)
+  claim are_exits(@exits, @first_exits, @ends, @cells.size)
+
+// Says that a street with this name lists these two points in a row, in either order.
+pub spec fn Town.joins(self, name: Str, a: Cell, b: Cell) -> Bool {
+  opaque
+
+  any piece in @pieces { piece.joins(name, a, b) }
+}
+
+spec fn Piece.joins(self, name: Str, a: Cell, b: Cell) -> Bool {
+  @name == name and ((@from.is_at(a) and @to.is_at(b)) or (@from.is_at(b) and @to.is_at(a)))
+}
+
+// Says that a link's ends, name and length all belong to one piece of street.
+pub spec fn Town.has(self, link: Link) -> Bool {
+  opaque
+
+  claim if result { link.street < @street_names.size }
+
+  link.street < @street_names.size
+    and @joins(@street_names[link.street], link.from, link.to)
+    and is_distance(link.length, link.from, link.to, @meters_per_cell)
+    and @is_junction_at(link.start, link.from)
+    and @is_junction_at(link.end, link.to)
+}
+
+pub spec fn Town.is_junction_at(self, junction: Int, cell: Cell) -> Bool {
+  0 <= junction < @cells.size and @cells[junction].is_at(cell)
 }
 
 pub fn Town.junction_count(self) -> Size { @cells.size }
@@ -59,10 +99,55 @@ pub inline fn Town.end_of(self, link: Size) -> Size { @ends[link] }
 
 pub fn Town.link(self, index: Size) -> Link {
   claim is_distance(result.length, result.from, result.to, @meters_per_cell)
+  claim @has(result)
 
-  end = @end_of(index)
-  (from, to) = (@cell(@start_of(index)), @cell(end))
-  Link { from, to, length: distance(from, to, @meters_per_cell), street: @streets[index / 2], end }
+  (start, end) = (@start_of(index), @end_of(index))
+  (from, to) = (@cell(start), @cell(end))
+  proof opposite_is_neighbor(index)
+  prove @pieces[index / 2].joins(@street_names[@streets[index / 2]], from, to) by {
+    cases index % 2 == 0
+  }
+
+  Link {
+    from,
+    to,
+    length: distance(from, to, @meters_per_cell),
+    street: @streets[index / 2],
+    start,
+    end,
+  }
+}
+
+// Returns every way to leave a junction.
+pub fn Town.links_from(self, junction: Size) -> List<Link> {
+  claim every link in result { @has(link) and link.start == junction }
+  claim every link: Link {
+    if @has(link) and link.start == junction {
+      any exit in result {
+        exit.street == link.street and exit.from == link.from and exit.to == link.to
+      }
+    }
+  }
+
+  exits = @exits_of(junction)
+  prove are_exits_of(@exits, @first_exits[junction], @first_exits[junction + 1], @ends, junction)
+  links = exits.map(exit => @link(exit))
+  prove every link: Link {
+    if @has(link) and link.start == junction {
+      any exit in links {
+        exit.street == link.street and exit.from == link.from and exit.to == link.to
+      }
+    }
+  } by {
+    link_has_an_index(self, link)
+    at = place_of(@ends, @index_of(link)) - @first_exits[junction]
+    prove exits[at] == @index_of(link)
+    prove links[at].street == link.street
+      and links[at].from == link.from
+      and links[at].to == link.to
+  }
+
+  links
 }
 
 pub fn Town.junction_at(self, cell: Cell) -> Size? {
@@ -100,54 +185,37 @@ fn distance(from: Cell, to: Cell, meters_per_cell: Scale) -> Millimeters {
 // Reads a town file, which README.md describes.
 pub fn parse(text: Str) -> Town {
   all = lines.of(text)
-  header = all.first() else fail Mistake { line: none, problem: "the file is empty" }
-  var town = parse_header(header) else fail header.mistake(
+  first = all.first() else fail Mistake { line: none, problem: "the file is empty" }
+  header = parse_header(first) else fail first.mistake(
     "expected `town WIDTH HEIGHT METERS`, with 1 to 10000 cells a side and 1 to 100 meters a cell"
   )
 
-  var streets = Map<Text, Size>(), junctions = JunctionTable.new(text.size / bytes_per_junction)
-  points = text.bytes.count(byte => byte == ',')
-  town.ends.reserve(2 * points)
-  town.streets.reserve(points)
-  var cells = List<SmallCell>(), street: Size = 0
+  var draft = Draft(text.size / bytes_per_junction, text.bytes.count(byte => byte == ','))
+  var points = List<SmallCell>()
   for line in all[1..] {
-    name = town.parse_street(line, edit cells)
-    if town.street_names.get(street) != name {
-      street = streets.get_or_insert(name, town.street_names.size)
-      if street == town.street_names.size { town.street_names.push(name) }
-    }
-
-    var start = junctions.find_or_add(cells[0], edit town.cells)
-    for cell in cells[1..] {
-      end = junctions.find_or_add(cell, edit town.cells)
-      town.ends.push(end)
-      town.ends.push(start)
-      town.streets.push(u32(street))
-      start = end
-    }
+    name = header.parse_street(line, edit points)
+    draft.add_street(name, points)
   }
 
-  town.list_exits()
-  town
+  draft.finish(header)
 }
 
-fn parse_header(line: Line) -> Town? {
+// About how much of a file each junction takes. This is only a first guess at the table's size.
+const bytes_per_junction = 16
+
+data Header { width: Side, height: Side, meters_per_cell: Scale }
+
+fn parse_header(line: Line) -> Header? {
   ["town", width, height, scale] = line.text.words().list() else return none
-  Town {
+  Header {
     width: try Side.of(try width.to_int()),
     height: try Side.of(try height.to_int()),
     meters_per_cell: try Scale.of(try scale.to_int()),
-    street_names: [],
-    cells: [],
-    ends: [],
-    streets: [],
-    exits: [],
-    first_exits: [],
   }
 }
 
 // Returns a street's name, and replaces `cells` with its points.
-fn Town.parse_street(self, line: Line, edit cells: List<SmallCell>) -> Str {
+fn Header.parse_street(self, line: Line, edit cells: List<SmallCell>) -> Str {
   from line
 
   (label, some(points)) =
@@ -176,18 +244,18 @@ fn Town.parse_street(self, line: Line, edit cells: List<SmallCell>) -> Str {
   name
 }
 
-fn Town.parse_cell(self, word: Str) -> SmallCell? {
+fn Header.parse_cell(self, word: Str) -> SmallCell? {
   (left, right) = word.cut(',')
   @cell_in_town(try left.to_int(), try (try right).to_int())
 }
 
-inline fn Town.cell_in_town(self, x: Int, y: Int) -> SmallCell? {
+inline fn Header.cell_in_town(self, x: Int, y: Int) -> SmallCell? {
   if 0 <= x < @width and 0 <= y < @height { SmallCell { x: u16(x), y: u16(y) } } else { none }
 }
 
 // Reads cells for as long as they're in town and written in the usual way, as in " 12,345".
 // Returns how many bytes those took.
-fn Town.read_simple_cells(self, text: [u8], edit cells: List<SmallCell>) -> Size {
+fn Header.read_simple_cells(self, text: [u8], edit cells: List<SmallCell>) -> Size {
   var at: Size = 0
   while text.get(at) == ' ' {
     (x, comma) = short_number(text, at + 1) else break
@@ -211,57 +279,4 @@ inline fn short_number(text: [u8], start: Size) -> (Int, Size)? {
   }
 
   if at == start { none } else { (value, at) }
-}
-
-// Sorts the links by the junction that they leave, keeping each junction's in order.
-fn Town.list_exits(edit self) {
-  var firsts = List.filled(@cells.size + 1, u32(0)), exits = List.filled(@ends.size, u32(0))
-  for junction in @ends { firsts[junction] += 1 }  // A junction has as many ways out as in.
-  for i in 1..firsts.size { firsts[i] += firsts[i - 1] }
-  for link in reverse 0..@ends.size {
-    edit first = firsts[@start_of(link)]
-    first -= 1
-    exits[first] = u32(link)
-  }
-
-  (@exits, @first_exits) = (exits, firsts)
-}
-
-// About how much of a file each junction takes. This is only a first guess at the table's size.
-const bytes_per_junction = 16
-
-// A hash table that's at most half full, with a junction's number plus 1 in each slot that's taken.
-type JunctionTable { slots: List<u32> }
-
-fn JunctionTable.new(room: Size) -> JunctionTable {
-  JunctionTable { slots: List.filled(2 * room + 16, u32(0)) }
-}
-
-// Returns the junction at a cell, and adds it to `cells` if it's new.
-inline fn JunctionTable.find_or_add(
-  edit self,
-  cell: SmallCell,
-  edit cells: List<SmallCell>,
-) -> u32 {
-  slot = @slot_for(cell, cells)
-  if @slots[slot] != 0 { return @slots[slot] - 1 }
-  cells.push(cell)
-  @slots[slot] = u32(cells.size)
-  if 2 * cells.size > @slots.size { @grow(cells) }
-  u32(cells.size - 1)
-}
-
-fn JunctionTable.grow(edit self, cells: [SmallCell]) {
-  @slots = List.filled(2 * @slots.size, u32(0))
-  for junction, cell in cells { @slots[@slot_for(cell, cells)] = u32(junction + 1) }
-}
-
-inline fn JunctionTable.slot_for(self, cell: SmallCell, cells: [SmallCell]) -> Size {
-  hash = (u64(cell.y) << 16 | u64(cell.x)) *% 0x9e37_79b9_7f4a_7c15
-  var slot = Size(hash.mul_high(u64(@slots.size)))
-  while @slots[slot] != 0 and cells[@slots[slot] - 1] != cell {
-    slot = if slot + 1 == @slots.size { 0 } else { slot + 1 }
-  }
-
-  slot
 }

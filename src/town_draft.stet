@@ -1,0 +1,193 @@
+// Builds a town's flat lists, one street at a time.
+part of town
+
+type Draft {
+  street_names: List<Text> = [],
+  by_name: Map<Text, Size> = Map(),
+  junctions: Junctions,
+  ends: List<u32> = [],
+  streets: List<u32> = [],
+  pieces: ProofOnly<List<Piece>> = proof_only([]),
+}
+  claim are_stored(@pieces, @street_names, @junctions.cells, @ends, @streets)
+  claim every street, name in @street_names { @by_name.get(name) == street }
+  claim every name, street in @by_name { @street_names.get(street) == name }
+
+fn Draft.new(junctions: Size, points: Size) -> Draft {
+  claim result.pieces.size == 0
+
+  var draft = Draft { junctions: Junctions(junctions) }
+  draft.ends.reserve(2 * points)
+  draft.streets.reserve(points)
+  draft
+}
+
+fn Draft.add_street(edit self, name: Str, points: [SmallCell]) {
+  claim has_gained(old @pieces, @pieces, name, points)
+
+  street = @street_called(name)
+  var start = @junctions.find_or_add(points[0])
+  for i in 1..points.size {
+    invariant has_gained(old @pieces, @pieces, name, points[..i])
+    invariant are_stored(@pieces, @street_names, @junctions.cells, @ends, @streets)
+    invariant @junctions.cells.get(start) == points[i - 1]
+
+    end = @junctions.find_or_add(points[i])
+    prove are_stored(@pieces, @street_names, @junctions.cells, @ends, @streets)
+    @ends.push(end)
+    @ends.push(start)
+    @streets.push(u32(street))
+    @pieces = proof_only(@pieces + [Piece { name, from: points[i - 1], to: points[i] }])
+    start = end
+  }
+}
+
+// Says that a piece was added between each two points in a row, and that no other changed.
+spec fn has_gained(before: [Piece], after: [Piece], name: Str, points: [SmallCell]) -> Bool {
+  after.size == before.size + points.size - 1
+    and before.is_prefix_of(after)
+    and every i in 1..points.size {
+      after[before.size + i - 1] == Piece { name, from: points[i - 1], to: points[i] }
+    }
+}
+
+inline fn Draft.street_called(edit self, name: Str) -> Size {
+  claim @street_names.get(result) == name and @pieces == old @pieces
+
+  // A street's stretches are usually listed together.
+  if @streets.last() is some(latest) and @street_names[latest] == name { return latest }
+  street = @by_name.get_or_insert(name, @street_names.size)
+  if street == @street_names.size { @street_names.push(name) }
+  street
+}
+
+fn Draft.finish(take self, header: Header) -> Town {
+  claim result.pieces == old @pieces
+
+  Draft { street_names, junctions, ends, streets, pieces, .. } = take self
+  Junctions { cells, .. } = take junctions
+  (exits, first_exits) = list_exits(ends, cells.size)
+  Header { width, height, meters_per_cell } = header
+  Town {
+    width,
+    height,
+    meters_per_cell,
+    street_names,
+    cells,
+    ends,
+    streets,
+    exits,
+    first_exits,
+    pieces,
+  }
+}
+
+// Sorts the links by the junction that they leave, keeping each junction's in order. Also returns
+// where each junction's start.
+fn list_exits(ends: [u32], junctions: Size) -> (List<u32>, List<u32>) {
+  claim are_exits(result.0, result.1, ends, junctions)
+
+  var firsts = count_exits(ends, junctions), exits = List.filled(ends.size, u32(0))
+  for link in reverse 0..ends.size {
+    invariant firsts.size == junctions + 1 and exits.size == ends.size
+    invariant has_placed(exits, firsts, ends, link)
+
+    start = ends[opposite(link)]
+    prove start == origin(ends, link)
+    spec (earlier_exits, earlier_firsts) = (exits, firsts)
+    firsts[start] -= 1
+    exits[firsts[start]] = u32(link)
+    proof link_is_placed(earlier_exits, earlier_firsts, exits, firsts, ends, link)
+  }
+
+  proof placed_links_are_exits(exits, firsts, ends)
+  (exits, firsts)
+}
+
+// Returns how many links leave each junction or an earlier one.
+inline fn count_exits(ends: [u32], junctions: Size) -> List<u32> {
+  claim result.size == junctions + 1
+  claim every junction, count in result { count == first_exit(ends, junction + 1) }
+
+  var counts = List.filled(junctions + 1, u32(0))
+  for link in 0..ends.size {
+    invariant counts.size == junctions + 1
+    invariant every junction, count in counts { count == count_leaving(ends, junction, link) }
+
+    counts[ends[opposite(link)]] += 1
+    prove ends[opposite(link)] == origin(ends, link)
+  }
+
+  for i in 1..counts.size {
+    invariant counts.size == junctions + 1
+    invariant every junction, count in counts {
+      count
+        == if junction < i {
+          first_exit(ends, junction + 1)
+        } else {
+          count_leaving(ends, junction, ends.size)
+        }
+    }
+
+    counts[i] += counts[i - 1]
+  }
+
+  counts
+}
+
+// Each junction's cell, and a hash table of them that's at most half full, with a junction's number
+// plus 1 in each slot that's taken.
+type Junctions { cells: List<SmallCell>, slots: List<u32> }
+  claim @cells.all_distinct(cell => cell)
+  claim are_findable(@slots, @cells, @cells.size)
+
+fn Junctions.new(room: Size) -> Junctions {
+  Junctions { cells: [], slots: List.filled(2 * room + 16, u32(0)) }
+}
+
+// Returns the junction at a cell, and adds it if it's new.
+inline fn Junctions.find_or_add(edit self, cell: SmallCell) -> u32 {
+  claim @cells.get(result) == cell
+  claim @cells == old @cells or @cells == old @cells + [cell]
+
+  slot = slot_for(cell, @slots, @cells)
+  if @slots[slot] != 0 { return @slots[slot] - 1 }
+  proof empty_slot_means_new(@slots, @cells, cell, slot)
+  @cells.push(cell)
+  @slots[slot] = u32(@cells.size)
+  proof filling_keeps_findable(old @slots, @slots, @cells, @cells.size - 1, slot)
+  if 2 * @cells.size > @slots.size { @grow() }
+  u32(@cells.size - 1)
+}
+
+fn Junctions.grow(edit self) {
+  claim @cells == old @cells
+
+  @slots = List.filled(2 * @slots.size, u32(0))
+  for junction, cell in @cells {
+    invariant are_findable(@slots, @cells, junction)
+
+    slot = slot_for(cell, @slots, @cells)
+    spec earlier = @slots
+    @slots[slot] = u32(junction + 1)
+    proof filling_keeps_findable(earlier, @slots, @cells, junction, slot)
+  }
+}
+
+inline fn home_slot(cell: SmallCell, slots: u64) -> u64 {
+  ((u64(cell.y) << 16 | u64(cell.x)) *% 0x9e37_79b9_7f4a_7c15).mul_high(slots)
+}
+
+inline fn slot_for(cell: SmallCell, slots: [u32], cells: [SmallCell]) -> Size {
+  claim is_slot_for(slots, cells, cell, result)
+
+  var slot = Size(home_slot(cell, u64(slots.size)))
+  prove slot == home(cell, slots.size)
+  while slots[slot] != 0 and cells[slots[slot] - 1] != cell {
+    invariant has_passed_others(slots, cells, cell, slot)
+
+    slot = if slot + 1 == slots.size { 0 } else { slot + 1 }
+  }
+
+  slot
+}
