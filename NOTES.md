@@ -27,4 +27,6 @@
 - A route starts, finishes and turns around only at a point that a street lists. It may run a
   street more than once. It starts near the doodle's first point.
 - A step of the directions may be up to a meter off, so that the steps add up to the total.
+- Where a street leaves a junction in two ways with the same compass heading, the step goes only as
+  far as the next point, which tells them apart.
 - `--km` is from 0.001 to 10,000. `--svg` refuses to replace either input.

@@ -42,36 +42,57 @@ fn turn_between(before: Point, after: Point) -> Turn {
   if is_right { :sharp_right } else { :sharp_left }
 }
 
-// Returns the turn to announce between two links, or none if the runner just keeps to the street.
-fn announced_turn(town: Town, before: Link, after: Link) -> Turn? {
-  turn = turn_between(span(before), span(after))
-  is_only_way = town.exits_of(before.end).all(exit => {
-    other = town.link(exit)
-    other.street != before.street or other.to == before.from or other.to == after.to
-  })
+// Returns whether a runner who just keeps to the street would go from one link to the next.
+fn carries_on(town: Town, before: Link, after: Link) -> Bool {
+  after.street == before.street
+    and after.to != before.from
+    and turn_between(span(before), span(after)) is :straight | :bear_left | :bear_right
+    and town.links_from(after.start).all(other => {
+      other.street != after.street or other.to == before.from or other.to == after.to
+    })
+}
 
-  is_gentle = turn is :straight | :bear_left | :bear_right
-  if after.street == before.street and is_only_way and is_gentle { none } else { turn }
+// Returns whether a name and a heading are enough to pick this link at its junction.
+fn is_picked_by_heading(town: Town, link: Link) -> Bool {
+  town.links_from(link.start).all(other => {
+    other.street != link.street or heading(other) != heading(link) or other.to == link.to
+  })
+}
+
+// Returns where the step that starts with link `first` ends. If its heading leaves a choice, it's
+// only that link, so that the point it leads to settles the matter.
+fn end_of_step(town: Town, links: [Link], first: Size) -> Size {
+  var end = first + 1
+  if not is_picked_by_heading(town, links[first]) { return end }
+  while end < links.size and carries_on(town, links[end - 1], links[end]) { end += 1 }
+  end
 }
 
 // Each step's length is the difference of two rounded totals, so that rounding errors don't add up.
 fn steps(town: Town, route: Route) -> List<Step> {
   claim result.sum(step => step.meters) == route.meters()
 
-  var all = List<Step>(), millimeters: Size = 0
-  for i, link in route.links {
-    invariant millimeters == route.links[..i].sum(each => each.length)
+  links = route.links[..]
+  var all = List<Step>(), first: Size = 0, millimeters: Size = 0
+  while first < links.size {
+    invariant first <= links.size and millimeters == links[..first].sum(link => link.length)
     invariant all.sum(step => step.meters) == to_meters(millimeters)
 
-    meters = to_meters(millimeters + link.length) - to_meters(millimeters)
-    millimeters += link.length
-    announced: Turn? = if i == 0 { :start } else { announced_turn(town, route.links[i - 1], link) }
-    if announced is some(turn) {
-      all.push(Step { turn, street: link.street, heading: heading(link), meters, end: link.to })
-    } else {
-      last = all.size - 1
-      all[last] = Step { ..all[last], meters: all[last].meters + meters, end: link.to }
-    }
+    end = end_of_step(town, links, first)
+    length = links[first..end].sum(link => Int(link.length))
+    all.push(Step {
+      turn: if first == 0 {
+        :start
+      } else {
+        turn_between(span(links[first - 1]), span(links[first]))
+      },
+      street: links[first].street,
+      heading: heading(links[first]),
+      meters: to_meters(millimeters + length) - to_meters(millimeters),
+      end: links[end - 1].to,
+    })
+
+    (first, millimeters) = (end, millimeters + length)
   }
 
   all

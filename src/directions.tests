@@ -34,31 +34,45 @@ test "a gentle bend is only announced where the street forks" {
     == "  2. Bear right onto Oak, heading southeast, for 50 m to 9,12"
 }
 
-// Runs the steps as someone would who has only the street signs and a compass.
+test "where a street leaves in two ways with one heading, the step ends at the next point" {
+  island = "Oak: 0,5 10,4 20,5\nOak: 0,5 10,6 20,5"
+  y = each(4, 6)
+  expect directions_through(island, [(0, 5), (10, y), (20, 5)]).lines() == [
+    "  1. Start on Oak, heading east, for 100 m to 10,{y}",
+    "  2. Continue on Oak, heading east, for 101 m to 20,5",
+  ]
+}
+
+// Runs the steps as someone would who has only the street signs and a compass, and can see as far
+// as the next point.
 fn follow(town: Town, start: Cell, all: [Step]) -> List<Link> {
   var run = List<Link>(), here = town.junction_at(start) else 0
   for step in all {
     var millimeters = 0, came_from: Cell? = none
-    while millimeters < (step.meters - 1) * 1000 {
-      choices = town.exits_of(here).map(exit => town.link(exit)).filter(link => {
-        link.street == step.street
-          and if came_from is some(cell) { link.to != cell } else { heading(link) == step.heading }
-      })
+    while town.cell(here) != step.end or millimeters <= (step.meters - 1) * 1000 {
+      var choices = List<Link>()
+      for link in town.links_from(here) {
+        is_ahead = if came_from is some(cell) {
+          link.to != cell
+        } else {
+          heading(link) == step.heading
+        }
 
+        if link.street == step.street and is_ahead { choices.push_unique(link) }
+      }
+
+      if came_from is none and choices.size > 1 { choices.retain(link => link.to == step.end) }
       [link] = choices else panic("the directions leave {choices.size} choices")
       run.push(link)
       (here, came_from, millimeters) = (link.end, link.from, millimeters + link.length)
+      expect millimeters < (step.meters + 1) * 1000
     }
-
-    expect town.cell(here) == step.end
-    expect (millimeters - step.meters * 1000).abs() < 1000
   }
 
   run
 }
 
-test "following the directions gives the route" (seed: u8, first: u16, turns: List<u8>) {
-  town = towns.parse(town_maker.make(seed, 100))
+fn expect_to_follow(town: Town, first: u16, turns: [u8]) {
   var indexes: List<Size> = [Int(first) % town.link_count()]
   for turn in turns {
     exits = town.exits_of(town.end_of(indexes[indexes.size - 1]))
@@ -67,4 +81,27 @@ test "following the directions gives the route" (seed: u8, first: u16, turns: Li
 
   route = Route.of(town, indexes) else panic("exits join")
   expect follow(town, route.start(), steps(town, route)) == route.links
+}
+
+test "following the directions gives the route" (seed: u8, first: u16, turns: List<u8>) {
+  expect_to_follow(towns.parse(town_maker.make(seed, 100)), first, turns)
+}
+
+type Place = Int where 0 <= it < 4
+
+test "so it does where streets fork, rejoin and are listed twice" (
+  points: [(Place, Place, u8); 20],
+  first: u16,
+  turns: [u8; 12],
+) {
+  var streets = "Oak: 0,1 0,0"
+  for (x, y, kind) in points {
+    if kind % 8 == 7 {
+      streets.add("\n{if kind % 16 == 7 { "Elm" } else { "Oak" }}: 1,1")
+    }
+
+    streets.add(" {3 * x},{y}")
+  }
+
+  expect_to_follow(towns.parse("town 10 4 1\n{streets}"), first, turns)
 }
