@@ -81,6 +81,17 @@ fn save_picture(file: cli.File, picture: Str) {
 const cells_for_huge_pages = 2_000_000
 
 fn find_route(options: RouteOptions) {
+  // All that's printed or saved is about a plan that was found, and finding none is a failure.
+  claim before print(printed) { last report.text returned text and text == printed }
+  claim before report.text(_, shown) {
+    last planner.plan returned found and identical(found, shown)
+  }
+
+  claim before save_picture(_, _) { planner.plan returned _ }
+  claim never uses Stdout except [print, save_picture]
+  claim if succeeds { print returned _ }
+  claim if planner.plan failed _ { fails :no_route(_) }
+
   if options.svg is some(file) {
     refuse_to_overwrite(file, options.doodle_file)
     refuse_to_overwrite(file, options.town_file)
@@ -115,6 +126,8 @@ fn complain(exit_code: u8, message: Str) -> u8 {
 }
 
 fn main() -> u8 {
+  claim planner.plan never failed or (result == 1 and io.report called)
+
   command = cli.read<Command>("doodlejog") catch e { return cli.report(e) }
   run(command) catch failure {
     return match failure {

@@ -42,10 +42,17 @@ pub data Plan {
 
 pub type NoRoute = doodle_too_large | no_streets_follow_it | wrong_length
 
+// Says that a route keeps to the town's streets, and ends where it starts if the doodle does.
+spec fn can_run(route: Route, town: Town, doodle: Doodle) -> Bool {
+  route.is_in(town) and if doodle.is_loop { route.is_loop() }
+}
+
 pub fn plan(town: Town, doodle: Doodle, request: Request) -> Plan {
   claim if succeeds {
     4 * request.meters <= 5 * result.route.meters() <= 6 * request.meters
   }
+
+  claim if succeeds { can_run(result.route, town, doodle) }
 
   // Much of building the network takes one core, so it's done during the search.
   ((poses, matches), network) =
@@ -56,11 +63,16 @@ pub fn plan(town: Town, doodle: Doodle, request: Request) -> Plan {
   var best: Plan? = none, usable = 0, reason = NoRoute.no_streets_follow_it
   for reach in reaches {
     invariant if best is some(kept) { is_about(kept.route.meters(), request.meters) }
+    invariant if best is some(kept) { can_run(kept.route, town, doodle) }
 
     traced = parallel.map(
       matches.chunks(matches.size.ceil_div(batches)).list(),
       batch => job.follow_all(batch, reach),
     )
+    prove every batch in traced {
+      if batch.best is some(found) { can_run(found.route, town, doodle) }
+    }
+
     for batch in take traced {
       usable += batch.usable
       found = take batch.best else continue
@@ -120,6 +132,8 @@ data Job {
 data Traced { usable: Size, best: Plan? }
 
 fn Job.follow_all(self, matches: [Match], reach: F64) -> Traced {
+  claim if result.best is some(kept) { can_run(kept.route, @town, @doodle) }
+
   var traced = Traced { usable: 0, best: none }, sweeper = Sweeper()
   for place in matches {
     pose = @poses[place.shape]
@@ -128,6 +142,7 @@ fn Job.follow_all(self, matches: [Match], reach: F64) -> Traced {
     route = sweeper.trace_outline(@town, @network, outline, @doodle.is_loop, reach * pose.length)
       else continue
 
+    if @doodle.is_loop and not route.is_loop() { panic("a loop is traced back to its start") }
     is_usable = is_about(route.meters(), @request.meters)
     if not is_usable and traced.best is not none { continue }
     gap = likeness.typical_gap(route.path(), outline)

@@ -14,11 +14,7 @@ pub fn text(town: Town, plan: Plan) -> Text {
 fn summary(town: Town, plan: Plan) -> Text {
   route = plan.route
   scale = F64(town.meters_per_cell)
-  finish = if route.finish() == route.start() {
-    "back at the start"
-  } else {
-    place(town, route.finish())
-  }
+  finish = if route.is_loop() { "back at the start" } else { place(town, route.finish()) }
 
   """
     Length:  {route.meters()} m
@@ -34,9 +30,7 @@ fn summary(town: Town, plan: Plan) -> Text {
 fn place(town: Town, cell: Cell) -> Text {
   var names = List<Text>()
   junction = town.junction_at(cell) else panic("a route ends at junctions")
-  for link in town.links_from(junction) {
-    names.push_unique(town.street_names[link.street])
-  }
+  for link in town.links_from(junction) { names.push_unique(town.street_names[link.street]) }
 
   "{cell.x},{cell.y} ({names.join(" and ")})"
 }

@@ -7,6 +7,10 @@ pub type Route { pub readonly links: List<Link>, pub readonly millimeters: Size 
   claim every i in 1..@links.size { @links[i - 1].to == @links[i].from }
   claim @millimeters == @links.sum(link => link.length)
 
+pub spec fn Route.is_in(self, town: Town) -> Bool {
+  every link in @links { town.has(link) }
+}
+
 // Joins the town's links that have these indexes. Returns none unless they're one unbroken run.
 pub fn Route.of(town: Town, indexes: [Size]) -> Route? {
   require every index in indexes { index < town.link_count() }
@@ -20,6 +24,8 @@ pub fn Route.of(town: Town, indexes: [Size]) -> Route? {
         and is_distance(link.length, link.from, link.to, town.meters_per_cell)
     }
   }
+
+  claim if result is some(route) { route.is_in(town) }
 
   if indexes.is_empty() { return none }
   links = indexes.map(index => town.link(index))
@@ -39,6 +45,12 @@ pub fn to_meters(millimeters: Size) -> Size {
 pub fn Route.meters(self) -> Size { to_meters(@millimeters) }
 pub fn Route.start(self) -> Cell { @links[0].from }
 pub fn Route.finish(self) -> Cell { @links[@links.size - 1].to }
+
+pub fn Route.is_loop(self) -> Bool {
+  claim result == (@links[@links.size - 1].to == @links[0].from)
+
+  @start() == @finish()
+}
 
 pub fn center(cell: Cell) -> Point { point(F64(cell.x), F64(cell.y)) }
 pub fn span(link: Link) -> Point { center(link.to) - center(link.from) }

@@ -68,6 +68,7 @@ pub fn Sweeper.trace_outline(
   reach: F64,
 ) -> Route? {
   require outline.size >= 2
+  claim if result is some(route) { route.is_in(town) }
 
   links = @best_links(network, outline, is_loop, reach) catch Unsure {} {
     @costs.fill(unreached)

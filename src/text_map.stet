@@ -80,7 +80,7 @@ pub fn draw(town: Town, route: Route, pixels_across: Size) -> Text {
   canvas.dot(center(route.start()), :start)
 
   width = canvas.frame.size.x * F64(town.meters_per_cell)
-  ends = if route.start() == route.finish() { "S start and finish" } else { "S start, F finish" }
+  ends = if route.is_loop() { "S start and finish" } else { "S start, F finish" }
   legend = "{ends}, █ route, · streets. North is up. {width.to_fixed(0)} m across."
   "{canvas.text()}{legend}\n"
 }

@@ -36,9 +36,10 @@ fn is_cheaper(a: Runner, b: Runner) -> Bool { a.cost < b.cost }
 // none if it finds none. A loop's route ends where it starts.
 pub fn trace_outline(town: Town, outline: [Point], is_loop: Bool, reach: F64) -> Route? {
   require outline.size >= 2
+  claim if result is some(route) { route.is_in(town) }
 
   open = try cheapest_route(town, outline, reach, none)
-  if not is_loop or open.start() == open.finish() { return open }
+  if not is_loop or open.is_loop() { return open }
 
   // Trying every junction as the loop's home would be slow, and these two are the likeliest.
   cheapest_route(town, outline, reach, center(open.start()))
@@ -47,6 +48,8 @@ pub fn trace_outline(town: Town, outline: [Point], is_loop: Bool, reach: F64) ->
 
 // If there's a `home`, the route has to start and finish there.
 fn cheapest_route(town: Town, outline: [Point], reach: F64, home: Point?) -> Route? {
+  claim if result is some(route) { route.is_in(town) }
+
   costs = Costs { reach }
   var runners = List<Runner>(), footprints = List<Footprint>()
   for junction in 0..town.junction_count() {
