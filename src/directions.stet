@@ -1,7 +1,10 @@
 // Turn-by-turn directions. A step lasts until the street's name changes, the street bends sharply,
 // or it forks into two streets with the same name.
+part proofs/directions
+
 import ./geometry { Point }
 import ./route { Route, span, to_meters }
+import ./town as towns
 import ./town { Cell, Link, Town }
 
 table Turn    | words: Str {
@@ -19,11 +22,65 @@ table Turn    | words: Str {
 // These go clockwise, as angles do when y grows to the south.
 type Compass = east | southeast | south | southwest | west | northwest | north | northeast
 
-data Step { turn: Turn, street: Size, heading: Compass, meters: Int, end: Cell }
+data Step {
+  turn: Turn,
+  street: Size,
+  heading: Compass,
+  meters: Int,
+  end: Cell,
+  run: ProofOnly<List<Link>>,
+}
 
+// Says that a run does what a step's words ask. Of two ways with the same heading, a runner takes
+// the one that leads straight to the step's end.
+spec fn obeys(town: Town, run: [Link], step: Step) -> Bool {
+  run.size > 0
+    and (every link in run { town.has(link) and link.street == step.street })
+    and heading(run[0]) == step.heading
+    and (is_only_way_out(town, run[0]) or run[0].to == step.end)
+    and (every i in 1..run.size {
+      run[i].from == run[i - 1].to and run[i].to != run[i - 1].from
+    })
+    and run[run.size - 1].to == step.end
+    and -1000 < run.sum(link => link.length) - 1000 * step.meters < 1000
+}
+
+// Says that a run obeys a step, and that no other run from the same point does.
+spec fn describes(town: Town, step: Step, run: [Link]) -> Bool {
+  opaque
+
+  obeys(town, run, step) and every other: List<Link> {
+    if obeys(town, other, step) and other[0].from == run[0].from { other == run }
+  }
+}
+
+spec fn is_only_way_out(town: Town, link: Link) -> Bool {
+  opaque
+
+  every other: Link {
+    if town.has(other) and other.start == link.start and other.street == link.street {
+      heading(other) != heading(link) or other.to == link.to
+    }
+  }
+}
+
+// Returns the nearest point of the compass. The tangent of 22.5 degrees is the root of 2, less 1.
 fn heading(link: Link) -> Compass {
-  eighths = span(link).y.atan2(span(link).x).to_degrees() / 45.0
-  Compass.all[(eighths.round().to_int() else panic("an angle is finite")).floor_mod(8)]
+  (x, y) = (link.to.x - link.from.x, link.to.y - link.from.y)
+  square = (x.abs() + y.abs()) * (x.abs() + y.abs())
+  if square < 2 * x * x {
+    return if x > 0 { :east } else { :west }
+  }
+
+  if square < 2 * y * y {
+    return if y > 0 { :south } else { :north }
+  }
+
+  if y > 0 {
+    return if x > 0 { :southeast } else { :southwest }
+  }
+
+  if x > 0 { :northeast } else { :northwest }
 }
 
 fn turn_between(before: Point, after: Point) -> Turn {
@@ -44,6 +101,8 @@ fn turn_between(before: Point, after: Point) -> Turn {
 
 // Returns whether a runner who just keeps to the street would go from one link to the next.
 fn carries_on(town: Town, before: Link, after: Link) -> Bool {
+  claim if result { is_only_way_on(town, before, after) }
+
   after.street == before.street
     and after.to != before.from
     and turn_between(span(before), span(after)) is :straight | :bear_left | :bear_right
@@ -54,6 +113,8 @@ fn carries_on(town: Town, before: Link, after: Link) -> Bool {
 
 // Returns whether a name and a heading are enough to pick this link at its junction.
 fn is_picked_by_heading(town: Town, link: Link) -> Bool {
+  claim if result { is_only_way_out(town, link) }
+
   town.links_from(link.start).all(other => {
     other.street != link.street or heading(other) != heading(link) or other.to == link.to
   })
@@ -62,6 +123,10 @@ fn is_picked_by_heading(town: Town, link: Link) -> Bool {
 // Returns where the step that starts with link `first` ends. If its heading leaves a choice, it's
 // only that link, so that the point it leads to settles the matter.
 fn end_of_step(town: Town, links: [Link], first: Size) -> Size {
+  claim first < result <= links.size
+  claim result == first + 1 or is_only_way_out(town, links[first])
+  claim every i in first + 1..result { is_only_way_on(town, links[i - 1], links[i]) }
+
   var end = first + 1
   if not is_picked_by_heading(town, links[first]) { return end }
   while end < links.size and carries_on(town, links[end - 1], links[end]) { end += 1 }
@@ -70,17 +135,24 @@ fn end_of_step(town: Town, links: [Link], first: Size) -> Size {
 
 // Each step's length is the difference of two rounded totals, so that rounding errors don't add up.
 fn steps(town: Town, route: Route) -> List<Step> {
+  proved require route.is_in(town)
   claim result.sum(step => step.meters) == route.meters()
+
+  // The steps' runs make up the route, and each step can be followed in just that one way.
+  claim result.flat_map(step => step.run) == route.links
+  claim every step in result { describes(town, step, step.run) }
 
   links = route.links[..]
   var all = List<Step>(), first: Size = 0, millimeters: Size = 0
   while first < links.size {
     invariant first <= links.size and millimeters == links[..first].sum(link => link.length)
     invariant all.sum(step => step.meters) == to_meters(millimeters)
+    invariant all.flat_map(step => step.run) == links[..first]
+    invariant every step in all { describes(town, step, step.run) }
 
     end = end_of_step(town, links, first)
     length = links[first..end].sum(link => Int(link.length))
-    all.push(Step {
+    step = Step {
       turn: if first == 0 {
         :start
       } else {
@@ -90,8 +162,11 @@ fn steps(town: Town, route: Route) -> List<Step> {
       heading: heading(links[first]),
       meters: to_meters(millimeters + length) - to_meters(millimeters),
       end: links[end - 1].to,
-    })
+      run: proof_only(links[first..end]),
+    }
 
+    proof stretch_is_described(town, step, links[first..end])
+    all.push(step)
     (first, millimeters) = (end, millimeters + length)
   }
 
@@ -99,6 +174,8 @@ fn steps(town: Town, route: Route) -> List<Step> {
 }
 
 pub fn text(town: Town, route: Route) -> Text {
+  proved require route.is_in(town)
+
   var lines = ""
   for index, step in steps(town, route) {
     number = "{index + 1}".pad_start(3)

@@ -43,6 +43,12 @@ test "where a street leaves in two ways with one heading, the step ends at the n
   ]
 }
 
+test "a heading is the nearest point of the compass" (link: Link) {
+  if link.from == link.to { return }
+  eighths = span(link).y.atan2(span(link).x).to_degrees() / 45.0
+  expect Int(heading(link)) == eighths.round().to_int_clamped(-4, 4).floor_mod(8)
+}
+
 // Runs the steps as someone would who has only the street signs and a compass, and can see as far
 // as the next point.
 fn follow(town: Town, start: Cell, all: [Step]) -> List<Link> {

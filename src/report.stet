@@ -7,6 +7,8 @@ import ./town { Cell, Town }
 const map_columns = 76
 
 pub fn text(town: Town, plan: Plan) -> Text {
+  proved require plan.route.is_in(town)
+
   map = text_map.draw(town, plan.route, map_columns)
   "{map}\n{summary(town, plan)}\n{directions.text(town, plan.route)}"
 }

@@ -78,6 +78,25 @@ pub spec fn Town.is_junction_at(self, junction: Int, cell: Cell) -> Bool {
   0 <= junction < @cells.size and @cells[junction].is_at(cell)
 }
 
+// A link is at least a meter long, and is known by its street and its two ends.
+pub proof fn ends_decide_link(town: Town, a: Link, b: Link) {
+  require town.has(a), town.has(b)
+  claim a.from != a.to and a.length >= 1000
+  claim (a.from == b.from) == (a.start == b.start)
+  claim if a.street == b.street and a.from == b.from and a.to == b.to { a == b }
+
+  prove town.joins(town.street_names[a.street], a.from, a.to)
+  prove a.from != a.to
+
+  east = (a.to.x - a.from.x) * town.meters_per_cell * 1000
+  south = (a.to.y - a.from.y) * town.meters_per_cell * 1000
+  prove east.abs() >= 1000 or south.abs() >= 1000
+  root_is_long(a.length, east, south)
+  if a.from == b.from and a.to == b.to {
+    root_is_unique(a.length, b.length, east * east + south * south)
+  }
+}
+
 pub fn Town.junction_count(self) -> Size { @cells.size }
 pub fn Town.link_count(self) -> Size { @ends.size }
 
@@ -214,9 +233,14 @@ fn parse_header(line: Line) -> Header? {
   }
 }
 
+spec fn has_no_stops(points: [SmallCell]) -> Bool {
+  every i in 1..points.size { points[i - 1] != points[i] }
+}
+
 // Returns a street's name, and replaces `cells` with its points.
 fn Header.parse_street(self, line: Line, edit cells: List<SmallCell>) -> Str {
   from line
+  claim if succeeds { has_no_stops(cells) }
 
   (label, some(points)) =
     line.text.cut_last(':') else fail line.mistake("expected a street, as in `Oak Lane: 1,2 30,4`")

@@ -23,6 +23,7 @@ fn Draft.new(junctions: Size, points: Size) -> Draft {
 }
 
 fn Draft.add_street(edit self, name: Str, points: [SmallCell]) {
+  proved require has_no_stops(points)
   claim has_gained(old @pieces, @pieces, name, points)
 
   street = @street_called(name)

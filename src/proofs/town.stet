@@ -10,9 +10,28 @@ spec fn are_stored(
 ) -> Bool {
   streets.size == pieces.size and ends.size == 2 * pieces.size and every n, piece in pieces {
     names.get(streets[n]) == piece.name
+      and piece.from != piece.to
       and cells.get(ends[2 * n]) == piece.to
       and cells.get(ends[2 * n + 1]) == piece.from
   }
+}
+
+proof fn root_is_long(root: Int, east: Int, south: Int) {
+  require root >= 0,
+    east.abs() >= 1000 or south.abs() >= 1000,
+    is_nearest_root(root, east * east + south * south)
+  claim root >= 1000
+
+  prove east * east + south * south >= 1_000_000
+}
+
+proof fn root_is_unique(a: Int, b: Int, square: Int) {
+  require a >= 0, b >= 0, is_nearest_root(a, square), is_nearest_root(b, square)
+  claim a == b
+
+  prove a == 0 or a * a - a < square
+  prove b == 0 or b * b - b < square
+  prove square <= a * a + a and square <= b * b + b
 }
 
 proof fn opposite_is_neighbor(link: Size) {
