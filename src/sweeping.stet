@@ -13,12 +13,12 @@ import ./nearby { Finder, Leg, Near, gap_to }
 import ./network { Hub, Network, Quad }
 import ./route { Route }
 import ./town { Town }
-import ./tracing { Costs }
+import ./tracing { Costs, Run }
 
 // The cost of a link that no runner is on. Adding a real cost to it changes nothing.
 const unreached = 1e100
 
-type Unsure {}
+pub type Unsure {}
 
 // A hub that was near the pen during one leg, and the cheapest way to be on each of its links.
 data Entry {
@@ -70,22 +70,21 @@ pub fn Sweeper.trace_outline(
   require outline.size >= 2
   claim if result is some(route) { route.is_in(town) }
 
-  links = @best_links(network, outline, is_loop, reach) catch Unsure {} {
-    @costs.fill(unreached)
-    @slots.fill(0)
+  run = @best_run(network, outline, is_loop, reach) catch Unsure {} {
     return tracing.trace_outline(town, outline, is_loop, reach)
   }
 
-  Route.of(town, try links) else panic("runners only take a link's exits")
+  Route.of(town, (try run).links) else panic("runners only take a link's exits")
 }
 
-fn Sweeper.best_links(
+// Uses the sweeps alone, and fails if they leave any doubt.
+pub fn Sweeper.best_run(
   edit self,
   known: Network?,
   outline: [Point],
   is_loop: Bool,
   reach: F64,
-) -> List<Size>? {
+) -> Run? {
   network = known else fail Unsure {}
   rates = Rates.of(network, outline, reach)
   room = 1 << network.most_hubs_within(2.0 * rates.radius).bit_width()
@@ -93,8 +92,16 @@ fn Sweeper.best_links(
   @slots.grow_to(room, 0)
   @costs.grow_to(4 * room, unreached)
 
-  walk = try @best_walk(network, outline, is_loop, rates)
-  List.filled_by(walk.lanes.size, i => Size(network.links[walk.lanes[walk.lanes.size - 1 - i]]))
+  best = @best_walk(network, outline, is_loop, rates) catch doubt {
+    @costs.fill(unreached)
+    @slots.fill(0)
+    fail doubt
+  }
+
+  walk = try best
+  last = walk.lanes.size - 1
+  links = List.filled_by(walk.lanes.size, i => Size(network.links[walk.lanes[last - i]]))
+  Run { links, cost: walk.cost }
 }
 
 fn Sweeper.best_walk(
@@ -121,7 +128,7 @@ fn Sweeper.best_walk(
 }
 
 // The costs of tracing.stet, and how far rounding may move them.
-data Rates {
+pub type Rates {
   costs: Costs,
   per_cell: F64,
   right_angle: F64,
@@ -130,12 +137,16 @@ data Rates {
   // The sweeps allow both, and the walk back checks that the winner didn't need the doubtful part.
   surely_near: F64,
   maybe_near: F64,
-  // A route's cost is off by far less than this part of it, plus `fixed_error`.
+  // A cost's terms are off by far less than this part of it, plus `fixed_error`.
   error_rate: F64,
   fixed_error: F64,
 }
 
-fn Rates.of(network: Network, outline: [Point], reach: F64) -> Rates {
+// A squared gap that's in reach is worked out in a few steps from lengths within the radius, and
+// each step is off by 1e-16 of its result.
+fn gap_error(radius: F64) -> F64 { 1e-13 * radius * radius }
+
+pub fn Rates.of(network: Network, outline: [Point], reach: F64) -> Rates {
   costs = Costs { reach }
   var longest_leg = 0.0
   for i in 1..outline.size {
@@ -143,19 +154,25 @@ fn Rates.of(network: Network, outline: [Point], reach: F64) -> Rates {
     longest_leg = greater(longest_leg, leg.x.abs() + leg.y.abs())
   }
 
-  // A gap that's in reach is worked out in a few steps from lengths within the radius, and each
-  // step is off by 1e-16 of its result. A cost charges for gaps along the stroke, and again along
-  // the route, whose length is at most its cost over `per_cell`.
+  // A cost charges for gaps along the stroke, and again along the route, whose length is at most
+  // its cost over `per_cell`.
   radius = network.longest_link + longest_leg + reach + 1.0
-  gap_error = 1e-13 * radius * radius
+  error = gap_error(radius)
   Rates {
     costs,
     per_cell: costs.per_cell(),
     right_angle: costs.to_turn_right_angle(),
     radius,
-    surely_near: reach * reach - gap_error,
-    maybe_near: reach * reach + gap_error,
-    error_rate: 1e-9 + gap_error / costs.per_cell(),
-    fixed_error: gap_error * longest_leg * F64(outline.size),
+    surely_near: reach * reach - error,
+    maybe_near: reach * reach + error,
+    error_rate: 1e-9 + error / costs.per_cell(),
+    fixed_error: error * longest_leg * F64(outline.size),
   }
+}
+
+// Returns how far apart two costs of up to this much have to be, for rounding not to have decided
+// which is less. Each addition can lose 1e-16 of the sum, in either tracer, and there's one for
+// each link, which costs at least `per_cell`.
+pub fn Rates.margin(self, cost: F64) -> F64 {
+  cost * (@error_rate + 1e-15 * cost / @per_cell) + @fixed_error
 }

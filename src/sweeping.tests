@@ -73,7 +73,7 @@ test "the sweeps settle a made-up town's routes by themselves" {
   town = towns.parse(town_maker.make(each(1, 2), 150))
   outline = outline_of([(20, 10), (130, 20), (70, 70)], true, 30, 0.3)
   var sweeper = Sweeper()
-  expect sweeper.best_links(Network.of(town), outline, true, 20.0) is not none
+  expect sweeper.best_run(Network.of(town), outline, true, 20.0) is not none
 }
 
 test "the route is the same where the town is too long for its hubs to have a slot each" {
@@ -89,6 +89,22 @@ test "the route is the same where the town is too long for its hubs to have a sl
   outline = outline_of([(3, 10), (25, 1500), (8, 2900)], false, 100, 0.3)
   expect_plain_routes(text, outline, false, [9.0])
   var sweeper = Sweeper()
-  expect sweeper.best_links(Network.of(towns.parse(text)), outline, false, 9.0) is not none
+  expect sweeper.best_run(Network.of(towns.parse(text)), outline, false, 9.0) is not none
   expect sweeper.slots.size < 330
+}
+
+type Coordinate = Int where 0 <= it < 10_000
+
+test "the two tracers' gaps differ by far less than the doubtful part of the reach" (
+  street: [Coordinate; 4],
+  along: u16,
+  aside: (i16, i16),
+) {
+  [a, b, c, d] = street
+  if (a, b) == (c, d) { return }
+  (from, to) = (point(F64(a), F64(b)), point(F64(c), F64(d)))
+  pen = from.mix(to, F64(along) / 65_535.0) + point(F64(aside.0), F64(aside.1)).scale(0.3)
+  plain = geometry.squared_gap(pen, from, to)
+  link = Leg.of(from, to)
+  expect (link.gap(pen.x, pen.y) - plain).abs() <= gap_error(link.length + plain.sqrt()) / 20.0
 }

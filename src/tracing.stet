@@ -46,10 +46,17 @@ pub fn trace_outline(town: Town, outline: [Point], is_loop: Bool, reach: F64) ->
     else cheapest_route(town, outline, reach, center(open.finish()))
 }
 
-// If there's a `home`, the route has to start and finish there.
 fn cheapest_route(town: Town, outline: [Point], reach: F64, home: Point?) -> Route? {
   claim if result is some(route) { route.is_in(town) }
 
+  run = try cheapest_run(town, outline, reach, home)
+  Route.of(town, run.links) else panic("runners only take a link's exits")
+}
+
+pub data Run { links: List<Size>, cost: F64 }
+
+// If there's a `home`, the run has to start and finish there.
+pub fn cheapest_run(town: Town, outline: [Point], reach: F64, home: Point?) -> Run? {
   costs = Costs { reach }
   var runners = List<Runner>(), footprints = List<Footprint>()
   for junction in 0..town.junction_count() {
@@ -74,7 +81,7 @@ fn cheapest_route(town: Town, outline: [Point], reach: F64, home: Point?) -> Rou
   })
 
   winner = try finishers.min_by(runner => runner.cost)
-  Route.of(town, links_run(winner, footprints)) else panic("runners only take a link's exits")
+  Run { links: links_run(winner, footprints), cost: winner.cost }
 }
 
 // Moves the pen from `from` to `to`. Returns the cheapest runner on each link that's then in reach.

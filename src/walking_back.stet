@@ -6,6 +6,7 @@ data Walk {
   // For each layer, from the last to the first, which of those lanes the runner was on as it began,
   // if that's beyond doubt.
   steps: List<Size?> = [],
+  cost: F64 = 0.0,
 }
 
 fn lane_start(network: Network, lane: u32) -> Point {
@@ -48,9 +49,9 @@ fn Sweeper.cheapest(
   if best == unreached { return none }
 
   // Every finisher gets the same allowance, so that walks can share what they've checked.
-  error = worst * rates.error_rate + rates.fixed_error
+  error = rates.margin(worst)
   if second <= best + error { fail Unsure {} }
-  @walk_back(network, outline, rates, finish, error, known)
+  Walk { ..@walk_back(network, outline, rates, finish, error, known), cost: best }
 }
 
 // Follows every move that's within `error` of the cheapest way to where it leads. There may be
