@@ -1,4 +1,5 @@
 import ./doodle as doodles
+import ./plain_search
 import ./town as towns
 import ./town_maker
 import ./tracing
@@ -83,4 +84,16 @@ test "the plan is the plain planner's" (seed: u8, meters: Distance, is_loop: Boo
   found = plan(town, doodle, request)
   expect (found.route.links, found.outline, found.gap)
     == (expected.route.links, expected.outline, expected.gap)
+}
+
+// The largest poses are too long for any town, so the shapes and the poses are numbered
+// differently.
+test "a plan's pose and score are those of the placement that its outline shows" {
+  town = towns.parse("town 9000 3 1\nLong: 100,0 4000,2 8700,1")
+  doodle = doodles.parse("0,0 1,0", 9)
+  found = plan(town, doodle, Request { meters: 10_100, rotations: 1, sizes: 3 })
+  expect (geometry.length(found.outline) - found.pose.length).abs() < 0.001
+
+  cells = scoring.cells_of(found.outline) else panic("it's in town")
+  expect found.score > 0 and plain_search.score(Field.of(town), cells, 0, 0) == found.score
 }

@@ -1,3 +1,4 @@
+import ./geometry
 import ./town as towns
 
 test "the map shows the route over the streets around it" {
@@ -12,4 +13,44 @@ test "the map shows the route over the streets around it" {
     "",
     "S start, F finish, █ route, · streets. North is up. 232 m across.",
   ]
+}
+
+type Place = Int where 0 <= it < 10_000
+
+test "the map marks all of the route, and nothing else as the route" (
+  corners: [(Place, Place); 3],
+) {
+  points = corners.map(((x, y)) => "{x},{y}").join(" ")
+  town = towns.parse("town 10000 10000 1\nOak: 7,9 8,9 {points}\nElm: 0,0 30,30")
+  route = Route.of(town, List.filled_by(town.link_count() / 2 - 1, i => Size(2 * i)))
+    else panic("Oak is unbroken")
+  frame = Frame.around(route.path())
+  scale = 30.0 / frame.size.max_abs_component()
+  path = route.path().map(spot => (spot - frame.corner).scale(scale))
+
+  lines = draw(town, route, 30).lines().map(line => line.char_list())
+  var marked = List<Point>()
+  for row, line in lines[..lines.size - 1] {
+    for column, mark in line {
+      middle = geometry.point(F64(column) + 0.5, F64(2 * row + 1))
+      if mark == 'S' { expect (middle - path[0]).length() < 1.2 }
+      if mark == 'F' { expect (middle - path[path.size - 1]).length() < 1.2 }
+      for (half, down) in [('▀', -0.5), ('▄', 0.5)] {
+        pixel = middle + geometry.point(0.0, down)
+        if mark == half or mark is '█' | 'S' | 'F' { marked.push(pixel) }
+        if mark == half or mark == '█' {
+          gaps =
+            List.filled_by(path.size - 1, i => geometry.squared_gap(pixel, path[i], path[i + 1]))
+          expect gaps.any(gap => gap < 0.501)
+        }
+      }
+    }
+  }
+
+  for i in 1..path.size {
+    for step in 0..=20 {
+      spot = path[i - 1].mix(path[i], F64(step) / 20.0)
+      expect marked.any(pixel => (pixel - spot).max_abs_component() < 1.001)
+    }
+  }
 }
