@@ -50,24 +50,41 @@ ten times slower if streets are listed twice, so that routes tie, or if more tha
 street meet at one junction. test/evening.py times 70 typical runs.
 
 ## What's proved, and what isn't
+The proofs are about runs that finish. They don't rule out a panic. Their lemmas are in src/proofs/.
+
 **Proved**
-- Each lane of the exact vector sum equals the plain sum of the distances that it's given, with no
-  overflow. That it's given the right distances for each placement is only tested.
-- A route is unbroken, and is made of the town's own pieces of street. This is checked on every
-  route as it's made, and it's proved that no route can skip the check and that no unbroken run
-  fails it.
-- Each piece's length is its straight distance to the nearest millimeter, and a route's length is
-  their sum, to the nearest meter. The directions' distances add up to exactly that.
-- The route that's chosen is within 20% of the distance asked for.
+- **The search** (`search.best_matches`) returns just what a plain search would: the best of each
+  pose's best placements in each patch, with their plain scores, in order, ties included. That covers
+  the stencils, both vector sums, the guessed cutoff and the skipped ties. The proof starts from the
+  distance grid and the posed doodles' cells. Making those is only tested.
+- **The streets** (`Town`, `planner.plan`). Each link of the chosen route has the two ends and the
+  name of one piece of street. Adding a street adds just the pieces between its points, a point is
+  only ever one junction, and a junction's exits are just the links that leave it. Reading the file's
+  lines into names and points, and adding each of them, is only tested.
+- **The length** (`Route`). Each piece's length is its straight distance to the nearest millimeter,
+  and a route's length is their sum, to the nearest meter. The route that's chosen is within 20% of
+  the distance asked for.
+- **The directions** (`directions.steps`). From the route's start, each step's street, heading,
+  distance and end point can be followed in just one way, and those ways make up the route. That's
+  for a runner who doesn't turn back within a step, and who takes the way straight to the step's end
+  if two have its name and heading. The distances add up to exactly the route's length. The turn's
+  words, and that a heading is the nearest compass point, are only tested.
+- **No route** (`main`). If the planner finds none, no route is printed or saved, and the tool ends
+  with a message and exit code 1. A report that's printed is made from the plan that was found.
+
+**Checked on every route as it's traced**
+- It's unbroken, and a loop ends where it starts. It's proved that the chosen route can't skip these
+  checks. A route that failed one would stop the program, and that none does is only tested.
 
 **Only tested**
-- Every placement's score, the matches that are picked and their order, ties included, equal a
-  plain search's. That's tested on generated towns, and on every placement of one full-size search.
-- The rough sum never rules out a placement that could have been picked.
-- The quick tracer gives the route that Dijkstra's algorithm does, ties included. The distance grid,
-  the town that's read, the likeness and the choice of a route are compared with plain versions too.
-- The distance grid, reading the files, and turning all of the above into text and pictures.
-  test/routes.py checks printed routes against the town's file, without the program's code.
-- Following the directions gives the route, and a loop ends where it starts.
-- It says so when it finds no route, and finds a close one for the sample doodles. The search only
-  traces the best matches, so it can miss a route that exists.
+- The quick tracer gives the route that Dijkstra's algorithm does, ties included. That rests on its
+  margin for rounding. test/tracing_limits.stet compares the two in the largest town, with 257
+  points, on the longest strokes and in near ties. Wherever the quick one answers for an open route,
+  their costs have to agree to a tenth of the margin.
+- The distance grid, the town that's read, the likeness and the choice of a route are compared with
+  plain versions.
+- Reading and posing the doodle, and turning a plan into text and pictures. test/routes.py checks the
+  printed directions and the SVG map against the town's file, without the program's code, in towns of
+  up to the largest size.
+- It finds a close route for the sample doodles. The search only traces the best matches, so it can
+  miss a route that exists.
