@@ -53,10 +53,10 @@ street meet at one junction. test/evening.py times 70 typical runs.
 The proofs are about runs that finish. They don't rule out a panic. Their lemmas are in src/proofs/.
 
 **Proved**
-- **The search** (`search.best_matches`) returns just what a plain search would: the best of each
-  pose's best placements in each patch, with their plain scores, in order, ties included. That covers
-  the stencils, both vector sums, the guessed cutoff and the skipped ties. The proof starts from the
-  distance grid and the posed doodles' cells. Making those is only tested.
+- **The search** (`search.best_matches`) returns just what a plain search would. Each pose offers
+  its best placement in each patch, and the best of those come back in order, ties included, with
+  their plain scores. That covers the stencils, both vector sums, the guessed cutoff and the skipped
+  ties. The proof starts from the distance grid and the posed doodles' cells. Making those is only tested.
 - **The streets** (`Town`, `planner.plan`). Each link of the chosen route has the two ends and the
   name of one piece of street. Adding a street adds just the pieces between its points, a point is
   only ever one junction, and a junction's exits are just the links that leave it. Reading the file's

@@ -148,7 +148,6 @@ fn steps(town: Town, route: Route) -> List<Step> {
     invariant first <= links.size and millimeters == links[..first].sum(link => link.length)
     invariant all.sum(step => step.meters) == to_meters(millimeters)
     invariant all.flat_map(step => step.run) == links[..first]
-    invariant every step in all { describes(town, step, step.run) }
 
     end = end_of_step(town, links, first)
     length = links[first..end].sum(link => Int(link.length))

@@ -69,9 +69,6 @@ pub fn plan(town: Town, doodle: Doodle, request: Request) -> Plan {
       matches.chunks(matches.size.ceil_div(batches)).list(),
       batch => job.follow_all(batch, reach),
     )
-    prove every batch in traced {
-      if batch.best is some(found) { can_run(found.route, town, doodle) }
-    }
 
     for batch in take traced {
       usable += batch.usable

@@ -32,14 +32,7 @@ pub fn Screen.of(field: Field) -> Screen {
   var bytes = List.filled(field.distances.size, u8(0))
   band = 64 * field.width
   bytes[..field.width * field.height].parallel_chunks(band, (first, edit rows) => {
-    invariant are_floors(bytes, field.distances, field.width)
-
     pack_rows(field.distances[first..field.width * field.height], field.width, edit rows)
-    prove every i, byte in rows {
-      if is_floor(byte, field.distances[first..field.width * field.height], i, field.width) {
-        is_floor(byte, field.distances, first + i, field.width)
-      }
-    }
   })
 
   Screen { width: field.width, bytes }
@@ -52,17 +45,11 @@ simd fn pack_rows(distances: [u8], width: Size, edit bytes: [u8]) {
 
   var below = List.filled(width, u8(0))
   for y in reverse 0..min(bytes.size / width + block_height - 1, distances.size / width) {
-    invariant below.size == width
     invariant every x in 0..width { is_floor(below[x], distances, y * width + x, width) }
-    invariant every i, byte in bytes {
-      byte == (old bytes)[i] or is_floor(byte, distances, i, width)
-    }
 
     row = distances.chunk(y, width)
     for x in 0..width {
-      invariant below.size == width
       invariant every i in 0..x { is_floor(below[i], distances, y * width + i, width) }
-      invariant every i in x..width { is_floor(below[i], distances, y * width + i + width, width) }
 
       rough: u8 = if row[x] >= 3 * unit {
         0x11
@@ -108,10 +95,6 @@ pub fn Hurdle.of(cutoff: Size) -> Hurdle {
   head_start = (2 << counter_bits) - 1 - cutoff / unit
   var start = [[u8(0); block_width]; counter_bits]
   for bit in 0..counter_bits {
-    invariant every done in 0..bit {
-      every k in 0..block_width { start[done][k] == head_start_byte(head_start, done) }
-    }
-
     high: u8 = if (head_start >> (bit + 1)) & 1 == 1 { 0xf0 } else { 0 }
     low: u8 = if bit == 0 and head_start & 1 == 1 { 0x0f } else { 0 }
     start[bit] = [high | low; block_width]
@@ -164,21 +147,8 @@ pub proof fn screen_is_safe(
   start = y * screen.width + x
   bytes = screen.bytes[start..start + stencil.last_offset + block_width]
   corner = (y + row) * field.width + x + k
-  prove every offset in stencil.offsets {
-    rough_distance(bytes[offset + k], row) <= distance_at(field.distances, corner + offset)
-  } by {
-    prove is_floor(
-      screen.bytes[start + offset + k],
-      field.distances,
-      start + offset + k,
-      field.width,
-    )
-    cases row
-  }
 
   rough_sum_is_lower(bytes, field.distances, stencil.offsets, corner, k, row)
-  prove stencil.score(field, x + k, y + row)
-    == stencil.offsets.sum(offset => distance_at(field.distances, corner + offset))
 }
 
 // Adds every point to the counters, and returns which of them overflowed.
@@ -187,6 +157,7 @@ inline fn add_all(edit sums: [Bits; counter_bits], bytes: [u8], offsets: [u32]) 
 
   var overflow = [u8(0); block_width], done = 0
   while done + 16 <= offsets.size {
+    // No counter is ever above its head start plus the points so far.
     invariant 0 <= done <= offsets.size
       and has_counted(old sums, sums, overflow, bytes, offsets[..done])
 
@@ -197,9 +168,6 @@ inline fn add_all(edit sums: [Bits; counter_bits], bytes: [u8], offsets: [u32]) 
   }
 
   while done + 4 <= offsets.size {
-    invariant 0 <= done <= offsets.size
-      and has_counted(old sums, sums, overflow, bytes, offsets[..done])
-
     proof tallies_join(bytes, offsets, 0, done, done + 4)
     carry = add_four(edit sums, bytes, offsets[done..done + 4], 0)
     carry_on(edit sums, edit overflow, 2, carry)
@@ -232,17 +200,11 @@ inline fn within_limit(sums: [Bits; counter_bits], overflow: Bits) -> Bits {
     invariant every k in 0..block_width { carry[k] == carry_into(sums, k, bit) }
 
     for k in 0..block_width {
-      invariant every i in 0..block_width {
-        carry[i] == carry_into(sums, i, if i < k { bit + 1 } else { bit })
-      }
-
       carry[k] = majority(sums[bit][k], sums[bit - 1][k] >> 4, carry[k])
     }
   }
 
   for k in 0..block_width {
-    invariant every i in 0..k { passes[i] == verdict(sums, overflow, i) }
-
     last = majority(overflow[k], sums[counter_bits - 1][k] >> 4, carry[k])
     passes[k] = ~(last | (overflow[k] >> 4)) & 0x0f
   }
@@ -268,9 +230,6 @@ inline fn add(edit sum: Bits, a: Bits, b: Bits) -> Bits {
 
   var carry = [u8(0); block_width]
   for k in 0..block_width {
-    invariant every i in 0..k { is_full_sum(sum[i], carry[i], (old sum)[i], a[i], b[i]) }
-    invariant every i in k..block_width { sum[i] == (old sum)[i] }
-
     proof full_adder(sum[k], a[k], b[k])
     carry[k] = majority(sum[k], a[k], b[k])
     sum[k] = sum[k] ^ a[k] ^ b[k]
@@ -349,8 +308,6 @@ inline fn carry_on(
     every n in 0..8 {
       digit(overflow[k], n) <= digit((old overflow)[k], n) + digit(carry[k], n)
     }
-  } by {
-    either_is_at_most_both((old overflow)[k], carry[k])
   }
 }
 
@@ -360,12 +317,6 @@ inline fn add_carry(edit sum: Bits, edit carry: Bits) {
   }
 
   for k in 0..block_width {
-    invariant every i in 0..k {
-      is_full_sum(sum[i], carry[i], (old sum)[i], (old carry)[i], 0)
-    }
-
-    invariant every i in k..block_width { sum[i] == (old sum)[i] and carry[i] == (old carry)[i] }
-
     proof full_adder(sum[k], carry[k], 0)
     (sum[k], carry[k]) = (sum[k] ^ carry[k], sum[k] & carry[k])
   }

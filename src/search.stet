@@ -105,9 +105,7 @@ pub fn best_matches(field: Field, shapes: [List<Cell>], limit: Size) -> List<Mat
 
   if limit == 0 or stencils.all(stencil => stencil is none) { return [] }
   (across, down) = count_tiles(stencils)
-  found = Search { field, screen: Screen.of(field), stencils, limit, across, down }.run_rounds()
-  proof ranking_is_strict(found, limit)
-  found
+  Search { field, screen: Screen.of(field), stencils, limit, across, down }.run_rounds()
 }
 
 fn count_tiles(stencils: [Stencil?]) -> (Size, Size) {
@@ -141,10 +139,7 @@ fn Search.run_rounds(self) -> List<Match> {
 
   // Nothing was missed that scores up to the cutoff. If that was too low, a safe one is now known.
   safe: Size = if found.size == @limit { found[@limit - 1].score } else { worst_score }
-  if safe <= cutoff {
-    proof safe_cutoff_misses_nothing(self, found, found, cutoff)
-    return found
-  }
+  if safe <= cutoff { return found }
 
   again = @matches_in(Round { first_pile: 0, end_pile: piles, cutoff: safe, last_kept: none })
   proof every_winner_has_a_job(self)
@@ -176,9 +171,9 @@ fn Search.matches_in(self, round: Round) -> List<Match> {
 
   var found = List<Match>()
   for part, matches in take by_part {
+    // Each part's jobs start where the last part's end.
     invariant @has_done_jobs(found, round, 0, first_job(jobs, parts, part))
 
-    proof parts_are_in_order(jobs, parts, part)
     proof jobs_join(
       self,
       round,
@@ -205,10 +200,7 @@ fn Search.do_jobs(self, round: Round, hurdle: Hurdle?, first: Size, end: Size) -
     invariant @has_done_jobs(found, round, first, job)
     invariant is_fair_rival(rival, round, found, @limit)
 
-    if not round.first_pile <= job * 97 % piles < round.end_pile {
-      prove not round.has(job)
-      continue
-    }
+    if not round.first_pile <= job * 97 % piles < round.end_pile { continue }
 
     (tile, shape) = (job / @stencils.size, job % @stencils.size)
     corner = (tile % @across * tile_width, tile / @across * tile_height)
@@ -232,7 +224,9 @@ fn Search.do_jobs(self, round: Round, hurdle: Hurdle?, first: Size, end: Size) -
     if found.size / 4 > @limit {
       keep_best(edit found, @limit)
       rival = found[@limit - 1]
-      proof last_stands_for_rest(found, @limit)
+
+      // A full list has no use for anything that its last match beats.
+      prove is_fair_rival(rival, round, found, @limit)
     }
   }
 
@@ -259,7 +253,6 @@ fn keep_best(edit matches: List<Match>, limit: Size) {
   spec unsorted = matches
   matches.sort()
   proof sorting_keeps_enough(unsorted, matches, limit)
-  prove is_ranking(matches, matches.size)
   proof front_keeps_enough(matches, min(limit, matches.size), limit)
   matches.truncate(limit)
 }

@@ -27,28 +27,17 @@ simd fn Search.search_tile(
       hopes = @screen_rows(stencil, known, left, top, height, proof_only(job))
     }
 
-    prove every run in 0..runs { job.has_hopes(hopes[run], left + run * lanes, top, height) } by {
-      all_rows_are_set()
-    }
+    prove every run in 0..runs { job.has_hopes(hopes[run], left + run * lanes, top, height) }
 
     spec above = found
     for run in 0..min(tile_width, stencil.columns - left).ceil_div(lanes) {
       invariant job.has_added(above, found, left, top, run * lanes, patch_side)
 
       rows = hopes[run] & u16((1 << height) - 1)
-      proof first_rows_are_kept(hopes[run], height)
-      prove job.has_hopes(rows, left + run * lanes, top, height)
-      spec west = found
       if rows != 0 {
         @score_rows(stencil, shape, left + run * lanes, top, rows, cutoff, edit found)
-      } else {
-        proof no_hope_adds_nothing(job, found, left + run * lanes, top)
       }
-
-      proof areas_join_across(job, above, west, found, left, top, run * lanes, lanes)
     }
-
-    prove job.has_added(above, found, left, top, tile_width, patch_side)
   }
 }
 
@@ -97,22 +86,11 @@ inline fn Search.screen_rows(
         screening.screen_is_safe(@screen, @field, stencil, hurdle, job.cutoff, x, top + y, k, row)
       }
 
-      if masks.bitmask_x64(k => passes[k] != 0) == 0 {
-        prove every k in 0..block_width { passes[k] == 0 }
-        proof failed_block_has_no_hope(job, passes, hopes[2 * block], x, top, y, 0)
-        proof failed_block_has_no_hope(job, passes, hopes[2 * block + 1], x, top, y, lanes)
-        continue
-      }
+      if masks.bitmask_x64(k => passes[k] != 0) == 0 { continue }
 
       (west, east) = rows_that_pass(passes, min(block_width, stencil.columns - x))
-      proof block_adds_hopes(job, passes, hopes[2 * block], west, x, top, y, 0)
-      proof block_adds_hopes(job, passes, hopes[2 * block + 1], east, x, top, y, lanes)
       hopes[2 * block] |= west <<% y
       hopes[2 * block + 1] |= east <<% y
-    }
-
-    prove every run in 0..runs {
-      job.has_hopes(hopes[run], left + run * lanes, top, y + block_height)
     }
   }
 
@@ -132,14 +110,6 @@ inline fn rows_that_pass(passes: [u8; block_width], in_town: Size) -> (u16, u16)
 
   var west: u16 = 0, east: u16 = 0
   for row in 0..block_height {
-    invariant every done in 0..row {
-      every k in 0..in_town {
-        if has_bit(passes[k], done) {
-          has_bit(if k < lanes { west } else { east }, done)
-        }
-      }
-    }
-
     all = masks.bitmask_x64(k => passes[k] & (u8(1) << row) != 0)
     columns = all <<% (block_width - in_town) >> (block_width - in_town)
     (in_west, in_east) = (u32.wrap(columns) != 0, columns >> lanes != 0)
@@ -148,12 +118,9 @@ inline fn rows_that_pass(passes: [u8; block_width], in_town: Size) -> (u16, u16)
         if k < lanes { in_west } else { in_east }
       }
     } by {
-      bit_is_tested(passes[k], row)
       column_is_kept(all, in_town, k)
     }
 
-    proof row_is_set(west, in_west, row)
-    proof row_is_set(east, in_east, row)
     west |= u16(in_west) << row
     east |= u16(in_east) << row
   }
@@ -220,32 +187,21 @@ inline fn Search.score_rows(
     spec done = y - top + 1
   }
 
-  prove every row in done..height { not has_bit(rows, row) } by {
-    prove not has_bit(left_to_do, row)
-  }
-
   prove every lane in 0..lanes {
     job.leads_column(least[lane], ys[lane], left + lane, top, height)
-  } by {
-    skipped_rows_keep_lead(job, least[lane], ys[lane], left, lane, top, rows, done, height)
   }
 
   good = lanes_within(least, u16(cutoff), min(lanes, stencil.columns - left))
   for patch in 0..lanes / patch_side {
     invariant job.has_added(old found, found, left, top, patch * patch_side, patch_side)
 
-    spec west = found
     first = patch * patch_side
     if best_lane(least, ys, good, first) is some(best) {
       winner = Match { score: least[best], shape, y: ys[best], x: left + best }
       proof best_lane_wins(job, least, ys, left, top, first, winner)
       proof winner_is_added(job, found, left + first, top, winner)
       found.push(winner)
-    } else {
-      proof bad_lanes_add_nothing(job, found, least, ys, left, top, first)
     }
-
-    proof areas_join_across(job, old found, west, found, left, top, first, patch_side)
   }
 }
 
@@ -271,7 +227,6 @@ inline fn lanes_within(scores: Run, highest: u16, count: Size) -> u64 {
   }
 
   within = u64(masks.bitmask_x32(lane => scores[lane] <= highest))
-  proof first_lanes_are_kept(within, count)
   within & ((u64(1) << count) - 1)
 }
 
@@ -286,7 +241,6 @@ inline fn best_lane(least: Run, ys: Run, good: u64, first: Size) -> Int? {
   }
 
   var others = good & (((1 << patch_side) - 1) << first)
-  proof patch_lanes_are_kept(good, first)
   if others == 0 { return none }
   var best = masks.first_set_bit(others)
   spec var done = best

@@ -85,12 +85,8 @@ pub proof fn ends_decide_link(town: Town, a: Link, b: Link) {
   claim (a.from == b.from) == (a.start == b.start)
   claim if a.street == b.street and a.from == b.from and a.to == b.to { a == b }
 
-  prove town.joins(town.street_names[a.street], a.from, a.to)
-  prove a.from != a.to
-
   east = (a.to.x - a.from.x) * town.meters_per_cell * 1000
   south = (a.to.y - a.from.y) * town.meters_per_cell * 1000
-  prove east.abs() >= 1000 or south.abs() >= 1000
   root_is_long(a.length, east, south)
   if a.from == b.from and a.to == b.to {
     root_is_unique(a.length, b.length, east * east + south * south)
@@ -122,10 +118,6 @@ pub fn Town.link(self, index: Size) -> Link {
 
   (start, end) = (@start_of(index), @end_of(index))
   (from, to) = (@cell(start), @cell(end))
-  proof opposite_is_neighbor(index)
-  prove @pieces[index / 2].joins(@street_names[@streets[index / 2]], from, to) by {
-    cases index % 2 == 0
-  }
 
   Link {
     from,
@@ -161,9 +153,6 @@ pub fn Town.links_from(self, junction: Size) -> List<Link> {
     link_has_an_index(self, link)
     at = place_of(@ends, @index_of(link)) - @first_exits[junction]
     prove exits[at] == @index_of(link)
-    prove links[at].street == link.street
-      and links[at].from == link.from
-      and links[at].to == link.to
   }
 
   links

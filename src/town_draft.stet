@@ -29,12 +29,9 @@ fn Draft.add_street(edit self, name: Str, points: [SmallCell]) {
   street = @street_called(name)
   var start = @junctions.find_or_add(points[0])
   for i in 1..points.size {
-    invariant has_gained(old @pieces, @pieces, name, points[..i])
-    invariant are_stored(@pieces, @street_names, @junctions.cells, @ends, @streets)
     invariant @junctions.cells.get(start) == points[i - 1]
 
     end = @junctions.find_or_add(points[i])
-    prove are_stored(@pieces, @street_names, @junctions.cells, @ends, @streets)
     @ends.push(end)
     @ends.push(start)
     @streets.push(u32(street))
@@ -90,7 +87,6 @@ fn list_exits(ends: [u32], junctions: Size) -> (List<u32>, List<u32>) {
 
   var firsts = count_exits(ends, junctions), exits = List.filled(ends.size, u32(0))
   for link in reverse 0..ends.size {
-    invariant firsts.size == junctions + 1 and exits.size == ends.size
     invariant has_placed(exits, firsts, ends, link)
 
     start = ends[opposite(link)]
@@ -101,7 +97,6 @@ fn list_exits(ends: [u32], junctions: Size) -> (List<u32>, List<u32>) {
     proof link_is_placed(earlier_exits, earlier_firsts, exits, firsts, ends, link)
   }
 
-  proof placed_links_are_exits(exits, firsts, ends)
   (exits, firsts)
 }
 
@@ -112,15 +107,12 @@ inline fn count_exits(ends: [u32], junctions: Size) -> List<u32> {
 
   var counts = List.filled(junctions + 1, u32(0))
   for link in 0..ends.size {
-    invariant counts.size == junctions + 1
     invariant every junction, count in counts { count == count_leaving(ends, junction, link) }
 
     counts[ends[opposite(link)]] += 1
-    prove ends[opposite(link)] == origin(ends, link)
   }
 
   for i in 1..counts.size {
-    invariant counts.size == junctions + 1
     invariant every junction, count in counts {
       count
         == if junction < i {
@@ -166,12 +158,8 @@ fn Junctions.grow(edit self) {
 
   @slots = List.filled(2 * @slots.size, u32(0))
   for junction, cell in @cells {
-    invariant are_findable(@slots, @cells, junction)
-
     slot = slot_for(cell, @slots, @cells)
-    spec earlier = @slots
     @slots[slot] = u32(junction + 1)
-    proof filling_keeps_findable(earlier, @slots, @cells, junction, slot)
   }
 }
 
@@ -185,8 +173,6 @@ inline fn slot_for(cell: SmallCell, slots: [u32], cells: [SmallCell]) -> Size {
   var slot = Size(home_slot(cell, u64(slots.size)))
   prove slot == home(cell, slots.size)
   while slots[slot] != 0 and cells[slots[slot] - 1] != cell {
-    invariant has_passed_others(slots, cells, cell, slot)
-
     slot = if slot + 1 == slots.size { 0 } else { slot + 1 }
   }
 

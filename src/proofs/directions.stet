@@ -29,8 +29,6 @@ proof fn stretch_is_described(town: Town, step: Step, run: [Link]) {
   require -1000 < run.sum(link => link.length) - 1000 * step.meters < 1000
   claim describes(town, step, run)
 
-  prove every i in 0..run.size { run[i].street == step.street }
-  prove obeys(town, run, step)
   prove every other: List<Link> {
     if obeys(town, other, step) and other[0].from == run[0].from { other == run }
   } by {
@@ -65,8 +63,6 @@ proof fn runs_stop_alike(town: Town, step: Step, short: [Link], long: [Link]) {
   require every i in 0..short.size { short[i] == long[i] }
   claim short.size == long.size
 
-  prove long[..short.size] == short
-
   if long.size > short.size {
     towns.ends_decide_link(town, long[short.size], long[short.size])
   }
@@ -74,6 +70,5 @@ proof fn runs_stop_alike(town: Town, step: Step, short: [Link], long: [Link]) {
   if long.size > short.size + 1 {
     towns.ends_decide_link(town, long[short.size + 1], long[short.size + 1])
     prove long == short + [long[short.size], long[short.size + 1]] + long[short.size + 2..]
-    prove long.sum(link => link.length) >= short.sum(link => link.length) + 2000
   }
 }

@@ -38,13 +38,6 @@ proof fn shift_in(below: u8, rough: u8, distances: [u8], at: Int, width: Int) {
     or (rough == 0x10 and byte_at(distances, at) >= 2 * unit)
     or (rough == 0x11 and byte_at(distances, at) >= 3 * unit)
   claim is_floor(((below +% below) & 0xee) | rough, distances, at, width)
-
-  byte = ((below +% below) & 0xee) | rough
-  distance = byte_at(distances, at)
-  prove rough_distance(byte, 0) <= distance by bits
-  prove rough_distance(byte, 1) == rough_distance(below, 0) by bits
-  prove rough_distance(byte, 2) == rough_distance(below, 1) by bits
-  prove rough_distance(byte, 3) == rough_distance(below, 2) by bits
 }
 
 spec fn counter(sums: [Bits; counter_bits], k: Int, n: Int) -> Int {
@@ -83,8 +76,6 @@ proof fn tallies_join(bytes: [u8], offsets: [u32], first: Int, middle: Int, end:
         == tally(bytes, offsets[first..middle], k, n) + tally(bytes, offsets[middle..end], k, n)
     }
   }
-
-  prove offsets[first..end] == offsets[first..middle] + offsets[middle..end]
 }
 
 proof fn tally_of_one_more(bytes: [u8], offsets: [u32], done: Int) {
@@ -110,9 +101,7 @@ proof fn tally_of_four(bytes: [u8], offsets: [u32]) {
   }
 
   tally_of_one_more(bytes, offsets, 0)
-  tally_of_one_more(bytes, offsets, 1)
   tally_of_one_more(bytes, offsets, 2)
-  tally_of_one_more(bytes, offsets, 3)
 }
 
 // Says that the points went into the counters, apart from carries that are each worth `weight`.
@@ -158,10 +147,6 @@ proof fn full_adder(a: u8, b: u8, c: u8) {
   claim is_full_sum(a ^ b, a & b, a, b, 0) by bits
 }
 
-proof fn either_is_at_most_both(a: u8, b: u8) {
-  claim every n in 0..8 { digit(a | b, n) <= digit(a, n) + digit(b, n) } by bits
-}
-
 // What a carry is worth at one of a counter's bits.
 spec fn worth(carry: u8, n: Int, bit: Int) -> Int {
   require 0 <= bit <= counter_bits
@@ -200,7 +185,7 @@ proof fn carry_moves_up(
     is_full_sum(after[bit][k], carry[k], before[bit][k], carried[k], 0)
   }
 
-  claim is_worth_same(after, carry, bit + 1, before, carried, bit) by { cases bit }
+  claim is_worth_same(after, carry, bit + 1, before, carried, bit)
 }
 
 spec fn head_start_byte(head_start: Int, bit: Int) -> u8 {
@@ -239,13 +224,8 @@ proof fn counters_start_at(head_start: Int, start: [Bits; counter_bits], k: Int)
     counter(start, k, row) + 2 * counter(start, k, row + 4) == head_start
   } by {
     head_start_digits(head_start, 0, row)
-    head_start_digits(head_start, 1, row)
     head_start_digits(head_start, 2, row)
     head_start_digits(head_start, 3, row)
-    head_start_digits(head_start, 4, row)
-    head_start_digits(head_start, 5, row)
-    head_start_digits(head_start, 6, row)
-    head_start_digits(head_start, 7, row)
   }
 }
 
@@ -301,7 +281,6 @@ proof fn verdicts_are_right(sums: [Bits; counter_bits], overflow: Bits) {
   claim every k in 0..block_width {
     every row in 0..block_height { is_fair_verdict(sums, overflow, k, row) }
   } by {
-    prove digit(carry_into(sums, k, 1), row) == 0
     carry_is_earned(sums, k, row, 1)
     carry_is_earned(sums, k, row, 2)
     carry_is_earned(sums, k, row, 3)

@@ -26,14 +26,11 @@ proof fn winners_are_offered(
 
   if place.shape < shapes.size and stencils[place.shape] is some(stencil) {
     shape = shapes[place.shape]
-    scoring.stencil_is_plain(stencil, shape, field, place.x, place.y)
     prove every y in patch_start(place.y)..patch_start(place.y) + patch_side {
       every x in patch_start(place.x)..patch_start(place.x) + patch_side {
         fits(field, shape, x, y) == (0 <= x < stencil.columns and 0 <= y < stencil.rows)
           and stencil.score(field, x, y) == plain_score(field, shape, x, y)
       }
-    } by {
-      scoring.stencil_is_plain(stencil, shape, field, x, y)
     }
   }
 }
@@ -71,13 +68,6 @@ spec fn is_behind(place: Match, rival: Match?) -> Bool {
 proof fn sorting_keeps_enough(before: [Match], after: [Match], limit: Int) {
   require is_permutation(after, before)
   claim keeps_enough(before, after, limit)
-
-  prove every place: Match {
-    after.count_of(place) == before.count_of(place)
-      and covers(after, place, limit) == covers(before, place, limit)
-  } by {
-    permutation_count_of(after, before, place)
-  }
 }
 
 proof fn front_keeps_enough(matches: [Match], end: Int, limit: Int) {
@@ -87,49 +77,6 @@ proof fn front_keeps_enough(matches: [Match], end: Int, limit: Int) {
   }
 
   claim keeps_enough(matches, matches[..end], limit)
-
-  (front, rest) = (matches[..end], matches[end..])
-  prove matches == front + rest
-  prove every place: Match {
-    if covers(matches, place, limit) and front.count_of(place) == 0 { covers(front, place, limit) }
-  } by {
-    if rest.find_where(other => not beats(place, other)) is some(at) {
-      prove every other in front { not beats(matches[end + at], other) and other != place }
-      prove count_better(front, place) == end
-    } else {
-      prove rest.count_of(place) == 0 and count_better(rest, place) == 0
-    }
-  }
-}
-
-proof fn last_stands_for_rest(matches: [Match], limit: Int) {
-  require is_ranking(matches, limit), 0 < limit == matches.size
-  claim every place: Match {
-    if beats(matches[limit - 1], place) { covers(matches, place, limit) }
-  } by {
-    prove every other in matches { beats(other, place) }
-  }
-}
-
-proof fn ranking_is_strict(matches: [Match], limit: Int) {
-  require is_ranking(matches, limit), every place: Match { matches.count_of(place) <= 1 }
-  claim every i in 1..matches.size { beats(matches[i - 1], matches[i]) } by {
-    prove matches == matches[..i] + matches[i..]
-    prove matches[..i].count_of(matches[i - 1]) > 0 and matches[i..].count_of(matches[i]) > 0
-    prove matches.count_of(matches[i]) <= 1
-  }
-
-  claim every place: Match {
-    if covers(matches, place, limit) and not matches.has(place) {
-      matches.size == limit and every kept in matches { beats(kept, place) }
-    }
-  }
-}
-
-proof fn joining_covers_both(a: [Match], b: [Match], limit: Int) {
-  claim every place: Match {
-    if covers(a, place, limit) or covers(b, place, limit) { covers(a + b, place, limit) }
-  }
 }
 
 // A list that has all of another's better matches has at least as many.
@@ -143,10 +90,7 @@ proof fn more_are_better(few: [Match], many: [Match], place: Match) {
 
   if few.last() is some(last) {
     rest = few[..few.size - 1]
-    prove few == rest + [last]
-    prove few.count_of(last) > 0
     if beats(last, place) and many.find_where(other => other == last) is some(at) {
-      prove many == many[..at] + [last] + many[at + 1..]
       more_are_better(rest, many[..at] + many[at + 1..], place)
     } else {
       more_are_better(rest, many, place)
@@ -181,35 +125,11 @@ spec fn first_job(jobs: Int, parts: Int, part: Int) -> Int {
   if parts <= 0 { 0 } else { jobs * part / parts }
 }
 
-proof fn parts_are_in_order(jobs: Int, parts: Int, part: Int) {
-  require jobs >= 0, 0 <= part < parts
-  claim 0 <= first_job(jobs, parts, part) <= first_job(jobs, parts, part + 1)
-}
-
-proof fn digits_are_unique(high: Int, low: Int, base: Int) {
-  require high >= 0, 0 <= low < base
-  claim (high * base + low) / base == high and (high * base + low) % base == low
-}
-
-proof fn digits_are_in_range(high: Int, low: Int, highs: Int, base: Int) {
-  require 0 <= high < highs, 0 <= low < base
-  claim 0 <= high * base + low < highs * base
-}
-
 proof fn every_winner_has_a_job(search: Search) {
   claim every place: Match {
     if is_winner(search.field, search.stencils, place) {
       0 <= search.job_of(place) < search.job_count()
     }
-  } by {
-    (row, column) = (place.y / tile_height, place.x / tile_width)
-    digits_are_in_range(row, column, search.down, search.across)
-    digits_are_in_range(
-      row * search.across + column,
-      place.shape,
-      search.across * search.down,
-      search.stencils.size,
-    )
   }
 }
 
@@ -230,20 +150,6 @@ proof fn job_is_tile(search: Search, job: Int, shape: Int, left: Int, top: Int) 
   require left == job / search.stencils.size % search.across * tile_width
   require top == job / search.stencils.size / search.across * tile_height
   claim search.is_tile_of(job, shape, left, top)
-
-  prove every place: Match {
-    if is_winner(search.field, search.stencils, place) {
-      (search.job_of(place) == job)
-        == (place.shape == shape
-          and left <= place.x < left + tile_width
-          and top <= place.y < top + tile_height)
-    }
-  } by {
-    (row, column) = (place.y / tile_height, place.x / tile_width)
-    digits_are_unique(row, column, search.across)
-    digits_are_unique(row * search.across + column, place.shape, search.stencils.size)
-    cases search.job_of(place) == job
-  }
 }
 
 // Says that a list has only winners of the round's jobs from `first` to `end`, none of them twice,
@@ -325,8 +231,6 @@ proof fn jobs_join(search: Search, round: Round, a: [Match], b: [Match], middle:
     search.has_done_jobs(a, round, 0, middle),
     search.has_done_jobs(b, round, middle, end)
   claim search.has_done_jobs(a + b, round, 0, end)
-
-  joining_covers_both(a, b, search.limit)
 }
 
 proof fn round_adds_piles(
@@ -344,8 +248,6 @@ proof fn round_adds_piles(
   claim search.has_done_piles(found + more, round.end_pile, round.cutoff)
 
   every_winner_has_a_job(search)
-  joining_covers_both(found, more, search.limit)
-  if found.size == search.limit { last_stands_for_rest(found, search.limit) }
 }
 
 // A cutoff is safe if a full list of winners is known to be within it, or if every score is.
@@ -364,10 +266,8 @@ proof fn safe_cutoff_misses_nothing(search: Search, known: [Match], found: [Matc
   } by {
     prove every other in known { other.score <= cutoff and known.count_of(other) > 0 }
     if known.find_where(other => found.count_of(other) == 0) is some(at) {
-      prove covers(found, known[at], search.limit)
       prove count_better(found, known[at]) <= count_better(found, place)
     } else {
-      prove count_better(known, place) == search.limit
       more_are_better(known, found, place)
     }
   }

@@ -21,17 +21,11 @@ proof fn root_is_long(root: Int, east: Int, south: Int) {
     east.abs() >= 1000 or south.abs() >= 1000,
     is_nearest_root(root, east * east + south * south)
   claim root >= 1000
-
-  prove east * east + south * south >= 1_000_000
 }
 
 proof fn root_is_unique(a: Int, b: Int, square: Int) {
   require a >= 0, b >= 0, is_nearest_root(a, square), is_nearest_root(b, square)
   claim a == b
-
-  prove a == 0 or a * a - a < square
-  prove b == 0 or b * b - b < square
-  prove square <= a * a + a and square <= b * b + b
 }
 
 proof fn opposite_is_neighbor(link: Size) {
@@ -63,7 +57,6 @@ proof fn link_has_an_index(town: Town, link: Link) {
     and town.ends[index] == link.end
     and town.streets[index / 2] == link.street
 
-  prove town.joins(town.street_names[link.street], link.from, link.to)
   prove 0 <= index < town.ends.size
     and town.pieces[index / 2].joins(town.street_names[link.street], link.from, link.to)
   opposite_is_neighbor(index)
@@ -150,8 +143,6 @@ proof fn place_is_in_range(ends: [u32], link: Int) {
   claim first_exit(ends, origin(ends, link))
     <= place_of(ends, link)
     < first_exit(ends, origin(ends, link) + 1)
-
-  counts_grow(ends, origin(ends, link), link + 1, ends.size)
 }
 
 proof fn link_is_placed(
@@ -174,13 +165,10 @@ proof fn link_is_placed(
 
   claim has_placed(new_exits, new_firsts, ends, link)
 
-  prove new_firsts[start] == place_of(ends, link)
   place_is_in_range(ends, link)
   prove every other in link + 1..ends.size { is_in_place(new_exits, ends, other) } by {
     place_is_in_range(ends, other)
     counts_grow(ends, start, link + 1, other)
-    first_exits_grow(ends, start + 1, origin(ends, other))
-    first_exits_grow(ends, origin(ends, other) + 1, start)
   }
 
   prove every junction, first in new_firsts {
@@ -189,22 +177,6 @@ proof fn link_is_placed(
     }
   } by {
     first_exits_grow(ends, start + 1, junction)
-    first_exits_grow(ends, junction + 1, start)
-    cases at == place_of(ends, link)
-  }
-}
-
-proof fn placed_links_are_exits(exits: [u32], firsts: [u32], ends: [u32]) {
-  require has_placed(exits, firsts, ends, 0)
-  claim are_exits(exits, firsts, ends, firsts.size - 1)
-
-  prove every junction, first in firsts { first == first_exit(ends, junction) }
-  prove every link in 0..ends.size {
-    first_exit(ends, origin(ends, link))
-      <= place_of(ends, link)
-      < first_exit(ends, origin(ends, link) + 1)
-  } by {
-    place_is_in_range(ends, link)
   }
 }
 
@@ -253,13 +225,7 @@ proof fn empty_slot_means_new(slots: [u32], cells: [SmallCell], cell: SmallCell,
   require are_findable(slots, cells, cells.size),
     is_slot_for(slots, cells, cell, slot),
     slots[slot] == 0
-  claim every junction in 0..cells.size { cells[junction] != cell } by {
-    prove every other in 0..slots.size {
-      if is_found_at(slots, cell, junction, other) { cells[junction] != cell }
-    }
-
-    prove is_findable(slots, cells[junction], junction)
-  }
+  claim every junction in 0..cells.size { cells[junction] != cell }
 }
 
 proof fn filling_keeps_findable(
@@ -277,15 +243,4 @@ proof fn filling_keeps_findable(
     }
 
   claim are_findable(after, cells, junction + 1)
-
-  prove before[slot] == 0 or before[slot] == junction + 1
-  prove is_found_at(after, cells[junction], junction, slot)
-  prove every other in 0..junction { is_findable(after, cells[other], other) } by {
-    prove is_findable(before, cells[other], other)
-    prove every at in 0..before.size {
-      if is_found_at(before, cells[other], other, at) {
-        is_found_at(after, cells[other], other, at)
-      }
-    }
-  }
 }
