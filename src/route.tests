@@ -14,3 +14,20 @@ test "links that don't join are no route" {
   expect Route.of(small_town(), [0, 3]) is none
   expect Route.of(small_town(), [0, 4]) is none
 }
+
+// Runs along the town's only street, and then back and forth until it has done that many laps.
+fn laps_of(town: Town, laps: Size) -> Route {
+  out = List.filled_by(town.link_count() / 2, piece => Size(2 * piece))
+  back = out.reversed().map(link => towns.opposite(link))
+  var indexes = List<Size>()
+  for lap in 0..laps {
+    indexes.extend(if lap % 2 == 0 { out } else { back })
+  }
+
+  Route.of(town, indexes) else panic("the street is unbroken")
+}
+
+test "a diagonal street with a point in each cell has its true length" {
+  points = List.filled_by(10_000, i => "{i},{i}").join(" ")
+  expect laps_of(towns.parse("town 10000 10000 1\nOak: {points}"), 1).meters() == 14_141
+}
