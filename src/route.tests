@@ -31,3 +31,19 @@ test "a diagonal street with a point in each cell has its true length" {
   points = List.filled_by(10_000, i => "{i},{i}").join(" ")
   expect laps_of(towns.parse("town 10000 10000 1\nOak: {points}"), 1).meters() == 14_141
 }
+
+type Stride = Int where 1 <= it <= 49
+type Laps = Int where 1 <= it <= 50
+
+// The pieces all have one shape, so that whatever one of them is off by adds up.
+test "a route's length is the true one, however many pieces it has" (
+  stride: (Stride, Stride),
+  scale: towns.Scale,
+  laps: Laps,
+) {
+  (east, south) = stride
+  points = List.filled_by(201, i => "{i * east},{i * south}").join(" ")
+  route = laps_of(towns.parse("town 10000 10000 {scale}\nOak: {points}"), laps)
+  truth = F64(laps * 200 * scale) * F64(east * east + south * south).sqrt()
+  expect (F64(route.meters()) - truth).abs() <= 0.50001
+}
