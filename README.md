@@ -61,7 +61,7 @@ The proofs are about runs that finish. They don't rule out a panic. Their lemmas
   name of one piece of street. Adding a street adds just the pieces between its points, a point is
   only ever one junction, and a junction's exits are just the links that leave it. Reading the file's
   lines into names and points, and adding each of them, is only tested.
-- **The length** (`Route`). Each piece's length is its straight distance to the nearest millimeter,
+- **The length** (`Route`). Each piece's length is its straight distance to the nearest nanometer,
   and a route's length is their sum, to the nearest meter. The route that's chosen is within 20% of
   the distance asked for.
 - **The directions** (`directions.steps`). From the route's start, each step's street, heading,

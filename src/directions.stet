@@ -5,7 +5,7 @@ part proofs/directions
 import ./geometry { Point }
 import ./route { Route, span, to_meters }
 import ./town as towns
-import ./town { Cell, Link, Town }
+import ./town { Cell, Link, Town, meter }
 
 table Turn    | words: Str {
   start       | "Start on"
@@ -42,7 +42,7 @@ spec fn obeys(town: Town, run: [Link], step: Step) -> Bool {
       run[i].from == run[i - 1].to and run[i].to != run[i - 1].from
     })
     and run[run.size - 1].to == step.end
-    and -1000 < run.sum(link => link.length) - 1000 * step.meters < 1000
+    and -meter < run.sum(link => i128(link.length)) - meter * step.meters < meter
 }
 
 // Says that a run obeys a step, and that no other run from the same point does.
@@ -143,14 +143,14 @@ fn steps(town: Town, route: Route) -> List<Step> {
   claim every step in result { describes(town, step, step.run) }
 
   links = route.links[..]
-  var all = List<Step>(), first: Size = 0, millimeters: Size = 0
+  var all = List<Step>(), first: Size = 0, nanometers: i128 = 0
   while first < links.size {
-    invariant first <= links.size and millimeters == links[..first].sum(link => link.length)
-    invariant all.sum(step => step.meters) == to_meters(millimeters)
+    invariant first <= links.size and nanometers == links[..first].sum(link => i128(link.length))
+    invariant all.sum(step => step.meters) == to_meters(nanometers)
     invariant all.flat_map(step => step.run) == links[..first]
 
     end = end_of_step(town, links, first)
-    length = links[first..end].sum(link => Int(link.length))
+    length = links[first..end].sum(link => i128(link.length))
     step = Step {
       turn: if first == 0 {
         :start
@@ -159,14 +159,14 @@ fn steps(town: Town, route: Route) -> List<Step> {
       },
       street: links[first].street,
       heading: heading(links[first]),
-      meters: to_meters(millimeters + length) - to_meters(millimeters),
+      meters: to_meters(nanometers + length) - to_meters(nanometers),
       end: links[end - 1].to,
       run: proof_only(links[first..end]),
     }
 
     proof stretch_is_described(town, step, links[first..end])
     all.push(step)
-    (first, millimeters) = (end, millimeters + length)
+    (first, nanometers) = (end, nanometers + length)
   }
 
   all

@@ -54,8 +54,8 @@ test "a heading is the nearest point of the compass" (link: Link) {
 fn follow(town: Town, start: Cell, all: [Step]) -> List<Link> {
   var run = List<Link>(), here = town.junction_at(start) else 0
   for step in all {
-    var millimeters = 0, came_from: Cell? = none
-    while town.cell(here) != step.end or millimeters <= (step.meters - 1) * 1000 {
+    var nanometers = 0, came_from: Cell? = none
+    while town.cell(here) != step.end or nanometers <= (step.meters - 1) * meter {
       var choices = List<Link>()
       for link in town.links_from(here) {
         is_ahead = if came_from is some(cell) {
@@ -70,8 +70,8 @@ fn follow(town: Town, start: Cell, all: [Step]) -> List<Link> {
       if came_from is none and choices.size > 1 { choices.retain(link => link.to == step.end) }
       [link] = choices else panic("the directions leave {choices.size} choices")
       run.push(link)
-      (here, came_from, millimeters) = (link.end, link.from, millimeters + link.length)
-      expect millimeters < (step.meters + 1) * 1000
+      (here, came_from, nanometers) = (link.end, link.from, nanometers + link.length)
+      expect nanometers < (step.meters + 1) * meter
     }
   }
 

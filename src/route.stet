@@ -1,11 +1,11 @@
 // A route can only be made here, so no other module can print one that's broken or mismeasured.
 import ./geometry { Point, point }
-import ./town { Cell, Link, Town, is_distance }
+import ./town { Cell, Link, Town, is_distance, meter }
 
-pub type Route { pub readonly links: List<Link>, pub readonly millimeters: Size }
+pub type Route { pub readonly links: List<Link>, pub readonly nanometers: i128 }
   claim @links.size > 0
   claim every i in 1..@links.size { @links[i - 1].to == @links[i].from }
-  claim @millimeters == @links.sum(link => link.length)
+  claim @nanometers == @links.sum(link => i128(link.length))
 
 pub spec fn Route.is_in(self, town: Town) -> Bool {
   every link in @links { town.has(link) }
@@ -33,16 +33,17 @@ pub fn Route.of(town: Town, indexes: [Size]) -> Route? {
     if links[i - 1].to != links[i].from { return none }
   }
 
-  Route { links, millimeters: links.sum(link => Int(link.length)) }
+  Route { links, nanometers: links.sum(link => i128(link.length)) }
 }
 
-pub fn to_meters(millimeters: Size) -> Size {
-  claim -500 < result * 1000 - millimeters <= 500
+pub fn to_meters(nanometers: i128) -> Size {
+  require nanometers >= 0
+  claim -meter / 2 < result * meter - nanometers <= meter / 2
 
-  (millimeters + 500) / 1000
+  Int((nanometers + meter / 2) / meter)
 }
 
-pub fn Route.meters(self) -> Size { to_meters(@millimeters) }
+pub fn Route.meters(self) -> Size { to_meters(@nanometers) }
 pub fn Route.start(self) -> Cell { @links[0].from }
 pub fn Route.finish(self) -> Cell { @links[@links.size - 1].to }
 

@@ -5,7 +5,7 @@ fn small_town() -> Town { towns.parse("town 9 9 10\nOak: 0,0 3,4 4,5\nElm: 0,3 3
 
 test "a route's length counts each link as often as it's run" {
   route = Route.of(small_town(), [0, 2, 3]) else panic("these links join")
-  expect (route.millimeters, route.meters()) == (78_284, 78)
+  expect (route.nanometers, route.meters()) == (78_284_271_248, 78)
   expect route.path() == [point(0.0, 0.0), point(3.0, 4.0), point(4.0, 5.0), point(3.0, 4.0)]
 }
 

@@ -4,12 +4,14 @@ part town_draft, proofs/town
 
 import ./lines { Line, Mistake }
 
-// These limits keep a squared length in millimeters within an Int.
 pub const max_side = 10_000
 pub type Side = Int where 1 <= it <= max_side
 pub type Scale = Int where 1 <= it <= 100
 pub type Coordinate = Int where 0 <= it < max_side
-pub type Millimeters = Int where 0 <= it <= 2_000_000_000
+
+// A route adds up its pieces' rounding, so their lengths are far finer than the meters it prints.
+pub const meter = 1_000_000_000
+pub type Nanometers = Int where 0 <= it <= 2_000_000 * meter
 
 // x grows to the east, and y to the south.
 pub data Cell { x: Coordinate, y: Coordinate }
@@ -18,7 +20,7 @@ pub data Cell { x: Coordinate, y: Coordinate }
 pub data Link {
   from: Cell,
   to: Cell,
-  length: Millimeters,
+  length: Nanometers,
   street: Size,  // an index into the town's street_names
   start: Size,   // the indexes of the junctions at `from` and `to`
   end: Size,
@@ -81,12 +83,12 @@ pub spec fn Town.is_junction_at(self, junction: Int, cell: Cell) -> Bool {
 // A link is at least a meter long, and is known by its street and its two ends.
 pub proof fn ends_decide_link(town: Town, a: Link, b: Link) {
   require town.has(a), town.has(b)
-  claim a.from != a.to and a.length >= 1000
+  claim a.from != a.to and a.length >= meter
   claim (a.from == b.from) == (a.start == b.start)
   claim if a.street == b.street and a.from == b.from and a.to == b.to { a == b }
 
-  east = (a.to.x - a.from.x) * town.meters_per_cell * 1000
-  south = (a.to.y - a.from.y) * town.meters_per_cell * 1000
+  east = (a.to.x - a.from.x) * town.meters_per_cell * meter
+  south = (a.to.y - a.from.y) * town.meters_per_cell * meter
   root_is_long(a.length, east, south)
   if a.from == b.from and a.to == b.to {
     root_is_unique(a.length, b.length, east * east + south * south)
@@ -162,10 +164,10 @@ pub fn Town.junction_at(self, cell: Cell) -> Size? {
   Size.of(try @cells.find(SmallCell { x: u16(cell.x), y: u16(cell.y) }))
 }
 
-// Says that `length` is the straight distance between two cells, to the nearest millimeter.
+// Says that `length` is the straight distance between two cells, to the nearest nanometer.
 pub spec fn is_distance(length: Int, from: Cell, to: Cell, meters_per_cell: Int) -> Bool {
-  east = (to.x - from.x) * meters_per_cell * 1000
-  south = (to.y - from.y) * meters_per_cell * 1000
+  east = (to.x - from.x) * meters_per_cell * meter
+  south = (to.y - from.y) * meters_per_cell * meter
   is_nearest_root(length, east * east + south * south)
 }
 
@@ -174,20 +176,24 @@ spec fn is_nearest_root(root: Int, square: Int) -> Bool {
     and 4 * square <= (2 * root + 1) * (2 * root + 1)
 }
 
-fn nearest_root(square: Int) -> Int {
-  require square >= 0
-  claim is_nearest_root(result, square)
+fn hypotenuse(east: Int, south: Int) -> Int {
+  claim is_nearest_root(result, east * east + south * south)
 
-  root = square.isqrt()
-  if square - root * root > root { root + 1 } else { root }
+  // An i128 has no `isqrt`, and a float's root may be one off.
+  square = i128(east) * east + i128(south) * south
+  guess = (F64(east).powi(2) + F64(south).powi(2)).sqrt()
+  var root: Size = guess.round().to_int() else panic("a length fits in an Int")
+  while i128(root) * (root + 1) < square { root += 1 }
+  while root > 0 and i128(root) * (root - 1) >= square { root -= 1 }
+  root
 }
 
-fn distance(from: Cell, to: Cell, meters_per_cell: Scale) -> Millimeters {
+fn distance(from: Cell, to: Cell, meters_per_cell: Scale) -> Nanometers {
   claim is_distance(result, from, to, meters_per_cell)
 
-  east = (to.x - from.x) * meters_per_cell * 1000
-  south = (to.y - from.y) * meters_per_cell * 1000
-  nearest_root(east * east + south * south)
+  east = (to.x - from.x) * meters_per_cell * meter
+  south = (to.y - from.y) * meters_per_cell * meter
+  hypotenuse(east, south)
 }
 
 // Reads a town file, which README.md describes.

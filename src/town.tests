@@ -18,8 +18,9 @@ test "streets connect where they share a point, and not where they only cross" {
 
 test "a link's length is the straight distance" {
   town = parse("town 9 9 10\nOak: 0,0 3,4 4,5")
-  expect links_of(town).map(link => link.length) == [50_000, 50_000, 14_142, 14_142]
-  expect parse("town 10000 10000 100\nOak: 0,0 9999,9999").link(0).length == 1_414_072_141
+  expect links_of(town).map(link => link.length)
+    == [50_000_000_000, 50_000_000_000, 14_142_135_624, 14_142_135_624]
+  expect parse("town 10000 10000 100\nOak: 0,0 9999,9999").link(0).length == 1_414_072_141_016_858
 }
 
 test "stretches with one name are one street" {

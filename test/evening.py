@@ -11,12 +11,12 @@ from pathlib import Path
 PROGRAM = os.environ["PROGRAM"]
 DOODLES = Path(__file__).resolve().parent.parent / "doodles"
 
-# Each town's options, its distances, and a digest of what the program printed before it was tuned.
+# Each town's options, its distances, and a digest of what the program has to print.
 TOWNS = [
-    ("--seed 1", ["5", "10", "15", "21.1"], "a842b85863a56677"),
-    ("--seed 2", ["5", "10", "15", "21.1"], "7f3c47fa9c53f5dc"),
-    ("--seed 3", ["5", "10", "15", "21.1"], "b6ed96fccf15bcc6"),
-    ("--size 2000", ["10", "42.2"], "44f9cdd9276ca81f"),
+    ("--seed 1", ["5", "10", "15", "21.1"], "2f5eaa88b127f7dd"),
+    ("--seed 2", ["5", "10", "15", "21.1"], "983fda928f92f964"),
+    ("--seed 3", ["5", "10", "15", "21.1"], "605e484493eb9f6f"),
+    ("--size 2000", ["10", "42.2"], "b98084bf0e3f46cd"),
 ]
 
 for options, distances, expected in TOWNS:

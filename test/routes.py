@@ -68,7 +68,7 @@ def check_route(streets, doodle, km, *options, is_loop=True):
 
     length = int(re.search(r"Length: +(\d+) m", printed)[1])
     true_length = sum(10 * math.dist(a, b) for a, b in legs)
-    assert abs(length - true_length) <= 0.5 + 0.0005 * len(legs), (length, true_length)
+    assert abs(length - true_length) <= 0.50001, (length, true_length)
     assert abs(length - 1000 * km) <= 200 * km
     assert int(re.search(r"typically (\d+) m", printed)[1]) < 45, "over half a block off the doodle"
 
@@ -83,7 +83,7 @@ def check_route(streets, doodle, km, *options, is_loop=True):
             leg = legs.pop(0)
             assert pieces[leg] == street
             covered, here = covered + 10 * math.dist(*leg), leg[1]
-        assert abs(covered - int(meters)) < 1.1
+        assert abs(covered - int(meters)) < 1.00001
     assert not legs, "the directions stop short"
 
 

@@ -26,7 +26,7 @@ proof fn stretch_is_described(town: Town, step: Step, run: [Link]) {
     step.heading == heading(run[0]),
     step.end == run[run.size - 1].to
   require run.size == 1 or is_only_way_out(town, run[0])
-  require -1000 < run.sum(link => link.length) - 1000 * step.meters < 1000
+  require -meter < run.sum(link => i128(link.length)) - meter * step.meters < meter
   claim describes(town, step, run)
 
   prove every other: List<Link> {

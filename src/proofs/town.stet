@@ -18,9 +18,9 @@ spec fn are_stored(
 
 proof fn root_is_long(root: Int, east: Int, south: Int) {
   require root >= 0,
-    east.abs() >= 1000 or south.abs() >= 1000,
+    east.abs() >= meter or south.abs() >= meter,
     is_nearest_root(root, east * east + south * south)
-  claim root >= 1000
+  claim root >= meter
 }
 
 proof fn root_is_unique(a: Int, b: Int, square: Int) {
