@@ -28,6 +28,15 @@ def make_town(*options):
     return text.splitlines()[1:]
 
 
+def make_grid():
+    """Like make_town, for a town whose blocks are all 100 m square."""
+    stops = range(0, 500, 10)
+    streets = [f"Street {y}: " + " ".join(f"{x},{y}" for x in stops) for y in stops]
+    streets += [f"Avenue {x}: " + " ".join(f"{x},{y}" for y in stops) for x in stops]
+    Path("town.txt").write_text("\n".join(["town 500 500 10", *streets]))
+    return streets
+
+
 def pieces_near(streets, path):
     """Returns the name of each piece by its two ends, for the streets that touch a path."""
     visited, pieces = {f"{x},{y}" for x, y in path}, {}
@@ -96,5 +105,6 @@ for seed in ["1", "2", "3"]:
 refused = run("route", str(DOODLES / "heart.txt"), "town.txt", "--km", "42", exit_code=1)
 assert refused.stdout == "" and "no route found" in refused.stderr
 
+check_route(make_grid(), "star.txt", 3)
 check_route(make_town("--size", "2000"), "heart.txt", 42)
 check_route(make_town("--size", "10000"), "cat.txt", 100, "--points", "257", "--rotations", "2")
