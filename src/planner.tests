@@ -37,6 +37,32 @@ test "it says why there's no route" {
   expect plan_for("A: {zigzag}", "0,0 1,0", 400) fails :wrong_length
 }
 
+fn grid_town(side: Size, block: Size) -> Town {
+  stops = List.filled_by(side.ceil_div(block), i => i * block)
+  var text = "town {side} {side} 10\n"
+  for at in stops {
+    text.add("Street: {stops.map(x => "{x},{at}").join(" ")}\n")
+    text.add("Avenue: {stops.map(y => "{at},{y}").join(" ")}\n")
+  }
+
+  towns.parse(text)
+}
+
+type Block = Int where 4 <= it <= 8
+type Blocks = Int where 20 <= it <= 30
+type Rise = Int where 1 <= it <= 4
+
+// A staircase is less than 1.42 times as long as its slope, so one of the sizes is about right.
+test "a grid of streets has a route for any straight stroke" (
+  block: Block,
+  blocks: Blocks,
+  rise: Rise,
+) {
+  request = Request { meters: 10 * block * blocks, rotations: 1 }
+  found = plan(grid_town(600, block), doodles.parse("0,0 4,{rise}", 12), request)
+  expect is_about(found.route.meters(), request.meters)
+}
+
 expect [799, 800, 1200, 1201].map(meters => is_about(meters, 1000)) == [false, true, true, false]
 expect all_poses(Request { meters: 8000 }, towns.parse("town 500 500 10")).size == 192
 
