@@ -40,7 +40,8 @@ points. They connect only where they list the same point, so any other crossing 
    (src/scoring.stet).
 3. It traces the 600 most promising matches along connected streets. src/tracing.stet defines the
    cheapest route, by Dijkstra's algorithm. src/sweeping.stet finds the same one far sooner, and
-   leaves it to src/tracing.stet when two routes are too close to call.
+   leaves it to src/tracing.stet when two routes are too close to call. If no match gives a route of
+   about the right length, it tries 600 more, shared equally among the sizes.
 4. It prints the route that stays closest to the doodle for its size, counting zigzags and a missed
    distance against it (src/planner.stet).
 

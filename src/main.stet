@@ -62,7 +62,9 @@ fn explain(reason: NoRoute) -> Text {
   match reason {
     :doodle_too_large => "at that distance, the doodle doesn't fit in the town"
     :no_streets_follow_it => "none of the best matches can be run along connected streets"
-    :wrong_length => "no match can be run within {planner.tolerance_percent}% of that distance"
+    :wrong_length => {
+      "none of the best matches can be run within {planner.tolerance_percent}% of that distance"
+    }
   }
 }
 

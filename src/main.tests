@@ -52,6 +52,15 @@ test "it says so when there's no route, and prints none" with scenarios {
       == refusal(1, "no route found: none of the best matches can be run along connected streets")
     expect run_command("route hook village --km 5")
       == refusal(1, "no route found: at that distance, the doodle doesn't fit in the town")
+
+    zigzag = List.filled_by(41, x => "{x},{x % 2 * 2}").join(" ")
+    write_file("switchbacks", "town 60 40 10\nA: {zigzag}")
+    write_file("dash", "0,0 1,0")
+    expect run_command("route dash switchbacks --km 0.4 --rotations 1 --sizes 2 --points 21")
+      == refusal(
+        1,
+        "no route found: none of the best matches can be run within 20% of that distance",
+      )
   })
 }
 

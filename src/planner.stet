@@ -8,7 +8,7 @@ import ./likeness
 import ./network { Network }
 import ./route { Route }
 import ./scoring
-import ./search { Match }
+import ./search
 import ./sweeping { Sweeper }
 import ./town { Cell, Town }
 
@@ -55,27 +55,43 @@ pub fn plan(town: Town, doodle: Doodle, request: Request) -> Plan {
   claim if succeeds { can_run(result.route, town, doodle) }
 
   // Much of building the network takes one core, so it's done during the search.
-  ((poses, matches), network) =
-    parallel.both_complete(() => best_matches(town, doodle, request), () => Network.of(town))
+  (matches, network) = parallel.both_complete(
+    () => best_matches(Field.of(town), doodle, all_poses(request, town), matches_to_trace),
+    () => Network.of(town),
+  )
+
   if matches.is_empty() { fail NoRoute.doodle_too_large }
 
-  job = Job { town, network, doodle, poses, request }
+  // Where blocks repeat, so does the best placement, and its size may crowd out all that would do.
+  job = Job { town, network, doodle, request }
+  job.best_plan(matches) catch reason {
+    job.best_plan(best_of_each_size(town, doodle, request)) catch again {
+      fail if again is :wrong_length { again } else { reason }
+    }
+  }
+}
+
+fn Job.best_plan(self, matches: [Placement]) -> Plan {
+  require matches.size > 0
+  claim if succeeds { is_about(result.route.meters(), @request.meters) }
+  claim if succeeds { can_run(result.route, @town, @doodle) }
+
   var best: Plan? = none, usable = 0, reason = NoRoute.no_streets_follow_it
   for reach in reaches {
-    invariant if best is some(kept) { is_about(kept.route.meters(), request.meters) }
-    invariant if best is some(kept) { can_run(kept.route, town, doodle) }
+    invariant if best is some(kept) { is_about(kept.route.meters(), @request.meters) }
+    invariant if best is some(kept) { can_run(kept.route, @town, @doodle) }
 
     traced = parallel.map(
       matches.chunks(matches.size.ceil_div(batches)).list(),
-      batch => job.follow_all(batch, reach),
+      batch => @follow_all(batch, reach),
     )
 
     for batch in take traced {
       usable += batch.usable
       found = take batch.best else continue
-      if not is_about(found.route.meters(), request.meters) {
+      if not is_about(found.route.meters(), @request.meters) {
         reason = :wrong_length
-      } else if job.is_better(found, best) {
+      } else if @is_better(found, best) {
         best = found
       }
     }
@@ -86,16 +102,29 @@ pub fn plan(town: Town, doodle: Doodle, request: Request) -> Plan {
   best else fail reason
 }
 
-// Returns the poses that could fit in a town, and their most promising placements in this one.
-fn best_matches(town: Town, doodle: Doodle, request: Request) -> (List<Pose>, List<Match>) {
-  all = all_poses(request, town)
+// A pose, with its top left corner at (x, y), and its chamfer score there.
+data Placement { pose: Pose, x: Int, y: Int, score: Int }
+
+// Returns up to `limit` of the poses' most promising placements, best first.
+fn best_matches(field: Field, doodle: Doodle, all: [Pose], limit: Size) -> List<Placement> {
   var poses = List<Pose>(), shapes = List<List<Cell>>()
   for index, shape in take parallel.map(all, pose => scoring.cells_of(doodle.posed(pose))) {
     shapes.push(shape else continue)
     poses.push(all[index])
   }
 
-  (poses, search.best_matches(Field.of(town), shapes, matches_to_trace))
+  search.best_matches(field, shapes, limit).map(found => {
+    Placement { pose: poses[found.shape], x: found.x, y: found.y, score: found.score }
+  })
+}
+
+// Gives each size an equal share of the matches, from the largest size to the smallest.
+fn best_of_each_size(town: Town, doodle: Doodle, request: Request) -> List<Placement> {
+  (field, all) = (Field.of(town), all_poses(request, town))
+  all[..request.sizes].flat_map(upright => {
+    poses = all.filter(pose => pose.length == upright.length)
+    best_matches(field, doodle, poses, matches_to_trace / request.sizes)
+  })
 }
 
 // Upright poses come first, and then larger ones, since earlier poses win ties.
@@ -116,24 +145,18 @@ fn all_poses(request: Request, town: Town) -> List<Pose> {
 }
 
 // What tracing a match needs.
-data Job {
-  town: read Town,
-  network: Network?,
-  doodle: read Doodle,
-  poses: [Pose],
-  request: Request,
-}
+data Job { town: read Town, network: Network?, doodle: read Doodle, request: Request }
 
 // How many of a batch's routes are about the right length, and the best of those. If there are
 // none, it has a route of the wrong length instead, if it found one.
 data Traced { usable: Size, best: Plan? }
 
-fn Job.follow_all(self, matches: [Match], reach: F64) -> Traced {
+fn Job.follow_all(self, matches: [Placement], reach: F64) -> Traced {
   claim if result.best is some(kept) { can_run(kept.route, @town, @doodle) }
 
   var traced = Traced { usable: 0, best: none }, sweeper = Sweeper()
   for place in matches {
-    pose = @poses[place.shape]
+    pose = place.pose
     var outline = @doodle.posed(pose)
     for edit spot in outline { spot = spot + point(F64(place.x), F64(place.y)) }
     route = sweeper.trace_outline(@town, @network, outline, @doodle.is_loop, reach * pose.length)

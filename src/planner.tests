@@ -63,30 +63,42 @@ test "a grid of streets has a route for any straight stroke" (
   expect is_about(found.route.meters(), request.meters)
 }
 
+// The largest size doesn't fit, and the next has room in only 3 by 19 patches each way up.
+test "each size that fits gets its share of the matches" {
+  request = Request { meters: 3000, rotations: 2, sizes: 3 }
+  matches = best_of_each_size(grid_town(299, 10), doodles.parse("0,0 1,0", 5), request)
+  expect matches.chunks_by(place => place.pose.length).map(run => (run[0].pose.length, run.size))
+    == [(258.0, 114), (216.0, 200)]
+}
+
 expect [799, 800, 1200, 1201].map(meters => is_about(meters, 1000)) == [false, true, true, false]
 expect all_poses(Request { meters: 8000 }, towns.parse("town 500 500 10")).size == 192
 
 // Traces every match with Dijkstra's algorithm, keeps all of the routes, and then chooses.
 fn plain_plan(town: Town, doodle: Doodle, request: Request) -> Plan {
-  (poses, matches) = best_matches(town, doodle, request)
-  if matches.is_empty() { fail NoRoute.doodle_too_large }
+  overall = best_matches(Field.of(town), doodle, all_poses(request, town), matches_to_trace)
+  if overall.is_empty() { fail NoRoute.doodle_too_large }
 
   var usable = List<Plan>(), reason = NoRoute.no_streets_follow_it
-  for reach in reaches {
-    for place in matches {
-      pose = poses[place.shape]
-      outline = doodle.posed(pose).map(spot => spot + point(F64(place.x), F64(place.y)))
-      route =
-        tracing.trace_outline(town, outline, doodle.is_loop, reach * pose.length) else continue
-      if is_about(route.meters(), request.meters) {
-        gap = likeness.typical_gap(route.path(), outline)
-        usable.push(Plan { route, outline, pose, score: place.score, gap })
-      } else {
-        reason = :wrong_length
+  for matches in [overall, best_of_each_size(town, doodle, request)] {
+    for reach in reaches {
+      for place in matches {
+        pose = place.pose
+        outline = doodle.posed(pose).map(spot => spot + point(F64(place.x), F64(place.y)))
+        route =
+          tracing.trace_outline(town, outline, doodle.is_loop, reach * pose.length) else continue
+        if is_about(route.meters(), request.meters) {
+          gap = likeness.typical_gap(route.path(), outline)
+          usable.push(Plan { route, outline, pose, score: place.score, gap })
+        } else {
+          reason = :wrong_length
+        }
       }
+
+      if usable.size >= enough_routes { break }
     }
 
-    if usable.size >= enough_routes { break }
+    if not usable.is_empty() { break }
   }
 
   usable.min_by(each => flaws(each, town, request)) else fail reason
