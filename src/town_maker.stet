@@ -28,13 +28,12 @@ const birds: List<Text> = [
 data Corner { column: Int, row: Int }
 
 data Wave { height: F64, length: F64, phase: F64 }
-data Park { center: Corner, radius: Int }
 
 type Lattice {
   size: Size,               // corners on a side
   cells: List<(Int, Int)>,  // where each corner lies, row by row
   river: Wave,
-  parks: List<Park>,
+  is_in_park: List<Bool>,  // for each corner
 }
 
 fn Wave.new(edit rng: random.Rng, height: F64, length: F64) -> Wave {
@@ -62,13 +61,27 @@ fn Lattice.new(edit rng: random.Rng, side: Side) -> Lattice {
     }
   }
 
-  var parks = List<Park>()
+  is_in_park = lay_out_parks(edit rng, size)
+  Lattice { size, cells, river: Wave(edit rng, F64(size) / 9.0, F64(size)), is_in_park }
+}
+
+// Scatters round parks, and returns whether each corner is in one.
+fn lay_out_parks(edit rng: random.Rng, size: Size) -> List<Bool> {
+  var is_in_park = List.filled(size * size, false)
   for _ in 0..size * size / blocks_per_park {
     center = Corner { column: rng.below(size), row: rng.below(size) }
-    parks.push(Park { center, radius: 1 + rng.below(3) })
+    radius = 1 + rng.below(3)
+    for row in max(center.row - radius, 0)..min(center.row + radius, size) {
+      for column in max(center.column - radius, 0)..min(center.column + radius, size) {
+        (across, down) = (column - center.column, row - center.row)
+        if across * across + down * down < radius * radius {
+          is_in_park[row * size + column] = true
+        }
+      }
+    }
   }
 
-  Lattice { size, cells, river: Wave(edit rng, F64(size) / 9.0, F64(size)), parks }
+  is_in_park
 }
 
 fn nearest_cell(position: F64) -> Int { position.round().to_int() else panic("a town is finite") }
@@ -78,17 +91,12 @@ fn Lattice.south_of_river(self, corner: Corner) -> F64 {
   F64(corner.row) - 0.62 * F64(@size) - @river.at(F64(corner.column))
 }
 
-fn Park.covers(self, corner: Corner) -> Bool {
-  across = corner.column - @center.column
-  down = corner.row - @center.row
-  across * across + down * down < @radius * @radius
-}
-
 // Returns where a corner lies, or none if it's out of town, in the river or in a park.
 fn Lattice.site(self, corner: Corner, side: Side) -> (Int, Int)? {
   if not (0 <= corner.column < @size and 0 <= corner.row < @size) { return none }
-  if @south_of_river(corner).abs() < 0.7 or @parks.any(park => park.covers(corner)) { return none }
-  (x, y) = @cells[corner.row * @size + corner.column]
+  index = corner.row * @size + corner.column
+  if @south_of_river(corner).abs() < 0.7 or @is_in_park[index] { return none }
+  (x, y) = @cells[index]
   if 0 <= x < side and 0 <= y < side { (x, y) } else { none }
 }
 
