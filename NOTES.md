@@ -6,6 +6,23 @@
 - The spec has the doodle matched at every position. Every placement gets a rough sum, which is never
   above its score, but the exact sum is skipped where the rough one already rules it out. The matches
   and their scores are the same as if none were skipped.
+- Should a run be able to start between a street's points? It can't, so a 1.6 km square that's drawn
+  from the middle of a side finds no route among 400 m blocks, though it does if it's drawn from a
+  corner. A loop could instead start at whichever of its junctions suits.
+- Should a piece of street that's listed more than once count as one? Each copy is traced, which is
+  slow (see README.md), and the directions may use any of its names. Keeping only the first would
+  cure both, and lose the other names.
+- Do maps with a point in every cell have to be quick? They can take minutes (see README.md). That
+  needs another way to trace, which would change some routes.
+- Should town files be stricter? A name may hold a colon, so two lines that are run together, as in
+  `A: 1,1 2,2B: 3,3 4,4`, are read as one oddly named street. A file that's cut short inside a number
+  is read with a wrong last point. The tool could refuse a name with a point in it, and a file with
+  no final line break.
+- Should the directions say "the straight way" where a street forks and rejoins? If Oak runs from
+  0,5 to 100,5 both directly and by 50,7, "east for 1000 m to 100,5" means the direct way, but
+  doesn't say so.
+- Should "off the doodle" be measured against the drawing in the file? It's measured against the
+  doodle as redrawn with `--points`, so detail that the redrawing loses isn't counted.
 
 ## Rules that must always hold
 1. Every placement gets the score that a plain, one-at-a-time search gives it.
@@ -20,6 +37,7 @@
 - Among equal scores, the earlier pose wins, then the one further north, then further west. Poses
   go from upright around clockwise, and within each rotation from the largest to the smallest.
 - A pose offers only its best position in each 16 by 16 patch for tracing.
+- If the best matches give no route, each size's best are tried, and the larger size wins a tie.
 - A placement has to lie wholly inside the town. The doodle is never mirrored.
 - Distances are in the 3-4 chamfer metric, and stop at 255, which is 85 cells.
 - The doodle's stroke is tried at 72% to 100% of the distance, since streets are less direct.
@@ -30,3 +48,4 @@
 - Where a street leaves a junction in two ways with the same compass heading, the step goes only as
   far as the next point, which tells them apart.
 - `--km` is from 0.001 to 10,000. `--svg` refuses to replace either input.
+- If its output pipe is closed, as by `| head`, the tool ends quietly with exit code 141.

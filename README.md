@@ -46,9 +46,14 @@ points. They connect only where they list the same point, so any other crossing 
    distance against it (src/planner.stet).
 
 On four cores, the 8 km heart takes about 15 ms and 6 MB, and a run in a city of 2,000 cells a side
-about 0.1 s and 26 MB. A town of the largest size takes 3 to 4 s and about 480 MB. Tracing is about
-ten times slower if streets are listed twice, so that routes tie, or if more than 16 pieces of
-street meet at one junction. test/evening.py times 70 typical runs.
+about 0.1 s and 26 MB. A town of the largest size takes 3 to 4 s and about 480 MB. test/evening.py
+times 70 typical runs.
+
+Some town files are much slower. A 21 km spiral, which takes 0.15 s in a made-up town, takes:
+- 3 s if more than 16 pieces of street meet at any one junction
+- 5 s if every street is listed twice, and 50 s if five times
+- 20 s if the streets list a point in every cell, and over a minute if those cells are a meter wide.
+  So list just the bends and the junctions.
 
 ## What's proved, and what isn't
 The proofs are about runs that finish. They don't rule out a panic. Their lemmas are in src/proofs/.
@@ -57,7 +62,8 @@ The proofs are about runs that finish. They don't rule out a panic. Their lemmas
 - **The search** (`search.best_matches`) returns just what a plain search would. Each pose offers
   its best placement in each patch, and the best of those come back in order, ties included, with
   their plain scores. That covers the stencils, both vector sums, the guessed cutoff and the skipped
-  ties. The proof starts from the distance grid and the posed doodles' cells. Making those is only tested.
+  ties. The proof starts from the distance grid and the posed doodles' cells. Making those, and
+  handing the matches on to be traced, is only tested.
 - **The streets** (`Town`, `planner.plan`). Each link of the chosen route has the two ends and the
   name of one piece of street. Adding a street adds just the pieces between its points, a point is
   only ever one junction, and a junction's exits are just the links that leave it. Reading the file's
@@ -87,5 +93,6 @@ The proofs are about runs that finish. They don't rule out a panic. Their lemmas
 - Reading and posing the doodle, and turning a plan into text and pictures. test/routes.py checks the
   printed directions and the SVG map against the town's file, without the program's code, in towns of
   up to the largest size.
-- It finds a close route for the sample doodles. The search only traces the best matches, so it can
+- That it finds a route at all, and that the route looks like the doodle. It does for the sample
+  doodles, and for straight strokes in a grid of streets. It only traces the best matches, so it can
   miss a route that exists.
