@@ -230,6 +230,7 @@ inline fn add(edit sum: Bits, a: Bits, b: Bits) -> Bits {
 
   var carry = [u8(0); block_width]
   for k in 0..block_width {
+    // In each bit, the sum and twice the carry add up to the three inputs.
     proof full_adder(sum[k], a[k], b[k])
     carry[k] = majority(sum[k], a[k], b[k])
     sum[k] = sum[k] ^ a[k] ^ b[k]

@@ -64,6 +64,8 @@ inline fn Search.screen_rows(
   var hopes = [u16(0); runs]
   for y in 0..height by block_height {
     invariant y % block_height == 0
+
+    // No row so far that could hold a match has been ruled out.
     invariant every run in 0..runs { job.has_hopes(hopes[run], left + run * lanes, top, y) }
 
     for block in 0..blocks {

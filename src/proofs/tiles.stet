@@ -120,8 +120,6 @@ proof fn best_lane_wins(
   }
 
   claim top <= winner.y < top + patch_side and wins(job.field, job.stencil, winner)
-
-  prove winner.score == job.stencil.score(job.field, winner.x, winner.y)
 }
 
 proof fn winner_is_added(job: Job, found: [Match], left: Int, top: Int, winner: Match) {

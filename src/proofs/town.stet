@@ -57,8 +57,6 @@ proof fn link_has_an_index(town: Town, link: Link) {
     and town.ends[index] == link.end
     and town.streets[index / 2] == link.street
 
-  prove 0 <= index < town.ends.size
-    and town.pieces[index / 2].joins(town.street_names[link.street], link.from, link.to)
   opposite_is_neighbor(index)
 }
 
