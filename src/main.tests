@@ -106,3 +106,32 @@ test "--svg never replaces an input, and saves nothing without a route" with sce
     expect run_command("route hook village --km 0.3 --rotations 1 --svg no/map.svg").exit_code == 3
   })
 }
+
+// Runs `route` on these two files, and returns the lines that it prints from the legend on.
+fn below_the_map(drawing: Str, streets: Str, options: Str) -> List<Text> {
+  write_file("doodle.txt", drawing)
+  write_file("town.txt", streets)
+  run = run_command("route doodle.txt town.txt {options}")
+  expect (run.exit_code, run.stderr) == (0, "")
+  lines = run.stdout.lines()
+  legend = lines.find_where(line => line.starts_with("S start")) else panic("there's no legend")
+  lines[legend..].filter_map(line => if line.is_empty() { none } else { "{line}" })
+}
+
+test "the legend says so when the S hides the F" with scenarios {
+  with_tool(() => {
+    ring = "0,0 200,0 200,200 0,200 0,1"
+    expect below_the_map(ring, "town 210 210 10\nRing Road: {ring}", "--km 7.99 --rotations 1") == [
+      "S start (the finish is beside it), █ route, · streets. North is up. 2320 m across.",
+      "Length:  7990 m",
+      "Start:   0,0 (Ring Road)",
+      "Finish:  0,1 (Ring Road)",
+      "Doodle:  turned 0 degrees clockwise, with a stroke of 7990 m",
+      "Match:   chamfer score 0, and the route is typically 0 m off the doodle",
+      "  1. Start on Ring Road, heading east, for 2000 m to 200,0",
+      "  2. Turn right onto Ring Road, heading south, for 2000 m to 200,200",
+      "  3. Turn right onto Ring Road, heading west, for 2000 m to 0,200",
+      "  4. Turn right onto Ring Road, heading north, for 1990 m to 0,1",
+    ]
+  })
+}
