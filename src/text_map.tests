@@ -54,3 +54,17 @@ test "the map marks all of the route, and nothing else as the route" (
     }
   }
 }
+
+type Nearby = Int where 0 <= it < 12
+type Far = Int where 12 <= it < 300
+
+test "the legend names just the ends that the map shows" (finish: (Nearby, Nearby), far: Far) {
+  town = towns.parse("town 300 300 1\nOak: 3,3 {far},0 {far},{far} {finish.0},{finish.1}")
+  route = Route.of(town, [0, 2, 4]) else panic("Oak is unbroken")
+  (picture, some(legend)) = draw(town, route, 30).cut_text("S start") else panic("it has a legend")
+  expect picture.count("S") == 1
+  expect legend.starts_with(", F finish,") == picture.contains("F")
+  expect legend.starts_with(" and finish,") == (finish == (3, 3))
+  expect legend.starts_with(" (the finish is beside it),")
+    == (finish != (3, 3) and not picture.contains("F"))
+}
