@@ -47,5 +47,7 @@
 - A step of the directions may be up to a meter off, so that the steps add up to the total.
 - Where a street leaves a junction in two ways with the same compass heading, the step goes only as
   far as the next point, which tells them apart.
+- If a run isn't a loop and the text map's S hides its F, the legend says that the finish is beside
+  the start.
 - `--km` is from 0.001 to 10,000. `--svg` refuses to replace either input.
 - If its output pipe is closed, as by `| head`, the tool ends quietly with exit code 141.

@@ -79,8 +79,16 @@ pub fn draw(town: Town, route: Route, pixels_across: Size) -> Text {
   canvas.dot(center(route.finish()), :finish)
   canvas.dot(center(route.start()), :start)
 
+  picture = canvas.text()
+  ends = if route.is_loop() {
+    "S start and finish"
+  } else if picture.contains("F") {
+    "S start, F finish"
+  } else {
+    "S start (the finish is beside it)"
+  }
+
   width = canvas.frame.size.x * F64(town.meters_per_cell)
-  ends = if route.is_loop() { "S start and finish" } else { "S start, F finish" }
   legend = "{ends}, █ route, · streets. North is up. {width.to_fixed(0)} m across."
-  "{canvas.text()}{legend}\n"
+  "{picture}{legend}\n"
 }
