@@ -135,3 +135,20 @@ test "the legend says so when the S hides the F" with scenarios {
     ]
   })
 }
+
+test "two lines that are run together are refused" with scenarios {
+  with_tool(() => {
+    write_file("joined", "town 40 40 10\nHigh Street: 5,2 5,22 5,38Mill Lane: 5,22 15,22 30,28\n")
+    write_file("dash", "0,0 1,0")
+    expect run_command("route dash joined --km 0.26")
+      == refusal(2, "joined:2: a street's name holds a point, so a line break may be missing")
+  })
+}
+
+test "a name may hold a colon and a number, and a file needs no final line break" with scenarios {
+  with_tool(() => {
+    streets = "town 60 20 10\nRoute 9: 2nd Bridge: 5,5 45,5"
+    expect below_the_map("0,0 1,0", streets, "--km 0.4 --rotations 1").last()
+      == "  1. Start on Route 9: 2nd Bridge, heading east, for 400 m to 45,5"
+  })
+}
