@@ -53,6 +53,10 @@ fn Town.parse_street(self, line: Line) -> (Text, List<Cell>) {
     line.text.cut_last(':') else fail line.mistake("expected a street, as in `Oak Lane: 1,2 30,4`")
 
   name = label.trim()
+  if holds_a_point(name) {
+    fail line.mistake("a street's name holds a point, so a line break may be missing")
+  }
+
   if name.is_empty() or name.chars.any(c => c.is_unsafe_to_print()) {
     fail line.mistake("a street needs a name that can be printed")
   }
@@ -73,6 +77,25 @@ fn Town.parse_street(self, line: Line) -> (Text, List<Cell>) {
 
   (name, cells)
 }
+
+// Looks for a colon, any spaces, one or more digits, a comma and a digit.
+fn holds_a_point(name: Str) -> Bool {
+  var seen: Seen = :nothing
+  for byte in name.bytes {
+    if seen is :comma and byte.is_digit() { return true }
+    seen = match seen {
+      _ if byte == ':' => :colon
+      :colon if byte.is_space() => :colon
+      :colon | :digits if byte.is_digit() => :digits
+      :digits if byte == ',' => :comma
+      else => :nothing
+    }
+  }
+
+  false
+}
+
+type Seen = nothing | colon | digits | comma
 
 fn Town.parse_cell(self, word: Str) -> Cell? {
   (left, right) = word.cut(',')

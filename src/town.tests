@@ -107,3 +107,18 @@ test "so is a file with more junctions than its size suggests" {
   points = List.filled_by(200, i => "{i % 10},{i * 7 % 13}").join(" ")
   expect_plain_reading("town 10 13 1\nA: {points}")
 }
+
+fn odd_name(picks: [u8]) -> Text {
+  parts: List<Text> = [":", ": ", " ", "7", "20", ",", "7,", "é"]
+  "A{picks.map(pick => copy parts[Int(pick) % parts.size]).join("")}"
+}
+
+test "so are names with colons, digits and commas" (picks: [u8; 8]) {
+  expect_plain_reading("town 9 9 1\n{odd_name(picks)}: 0,0 1,1")
+}
+
+test "a lost line break never loses a street" (first: [u8; 3], second: [u8; 3], x: Coordinate) {
+  (after_colon, between) = (each("", " ", "   ", "\t"), each("", " "))
+  joined = "{odd_name(first)}:{after_colon}{x},1 2,2{between}{odd_name(second)}: 3,3 4,4"
+  expect parse("town 10000 9 1\n{joined}") fails Mistake { line: 2, .. }
+}
