@@ -14,10 +14,6 @@
   cure both, and lose the other names.
 - Do maps with a point in every cell have to be quick? They can take minutes (see README.md). That
   needs another way to trace, which would change some routes.
-- Should town files be stricter? A name may hold a colon, so two lines that are run together, as in
-  `A: 1,1 2,2B: 3,3 4,4`, are read as one oddly named street. A file that's cut short inside a number
-  is read with a wrong last point. The tool could refuse a name with a point in it, and a file with
-  no final line break.
 - Should the directions say "the straight way" where a street forks and rejoins? If Oak runs from
   0,5 to 100,5 both directly and by 50,7, "east for 1000 m to 100,5" means the direct way, but
   doesn't say so.

@@ -31,6 +31,9 @@ points. They connect only where they list the same point, so any other crossing 
     High Street: 5,2 5,22 5,38
     Mill Lane: 5,22 15,22 30,28
 
+A name may hold a colon, but not one that's followed by a point, as in `A: 1,1 2,2B`. That's refused,
+since it looks like two lines that are run together.
+
 ## How it works
 1. It builds a grid of each cell's distance to the nearest street (src/field.stet).
 2. It redraws the doodle with 100 points, at 24 rotations and 8 sizes, and scores each of those at

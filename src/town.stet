@@ -241,6 +241,10 @@ fn Header.parse_street(self, line: Line, edit cells: List<SmallCell>) -> Str {
     line.text.cut_last(':') else fail line.mistake("expected a street, as in `Oak Lane: 1,2 30,4`")
 
   name = label.trim()
+  if name.cut(':').1 is some(rest) and rest.split(':').any(part => starts_with_point(part)) {
+    fail line.mistake("a street's name holds a point, so a line break may be missing")
+  }
+
   if name.is_empty() or name.chars.any(c => c.is_unsafe_to_print()) {
     fail line.mistake("a street needs a name that can be printed")
   }
@@ -261,6 +265,14 @@ fn Header.parse_street(self, line: Line, edit cells: List<SmallCell>) -> Str {
   }
 
   name
+}
+
+const digits = ascii_set("0123456789")
+
+fn starts_with_point(text: Str) -> Bool {
+  bytes = text.trim_start().bytes
+  comma = bytes.skip(0, digits)
+  comma > 0 and bytes.get(comma) == ',' and bytes.get(comma + 1) is some(next) and next.is_digit()
 }
 
 fn Header.parse_cell(self, word: Str) -> SmallCell? {
