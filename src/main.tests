@@ -152,3 +152,11 @@ test "a name may hold a colon and a number, and a file needs no final line break
       == "  1. Start on Route 9: 2nd Bridge, heading east, for 400 m to 45,5"
   })
 }
+
+test "the directions say which fork to take" with scenarios {
+  with_tool(() => {
+    streets = "town 110 20 10\nOak: 0,5 100,5\nOak: 0,5 50,7 100,5\n"
+    expect below_the_map("0,0 1,0", streets, "--km 1 --rotations 1").last()
+      == "  1. Start on Oak, heading east, for 1000 m straight to 100,5"
+  })
+}
