@@ -27,17 +27,17 @@ data Step {
   street: Size,
   heading: Compass,
   meters: Int,
+  is_straight: Bool = false,  // whether it says "straight to" its end
   end: Cell,
   run: ProofOnly<List<Link>>,
 }
 
-// Says that a run does what a step's words ask. Of two ways with the same heading, a runner takes
-// the one that leads straight to the step's end.
+// Says that a run does what a step's words ask.
 spec fn obeys(town: Town, run: [Link], step: Step) -> Bool {
   run.size > 0
     and (every link in run { town.has(link) and link.street == step.street })
     and heading(run[0]) == step.heading
-    and (is_only_way_out(town, run[0]) or run[0].to == step.end)
+    and (not step.is_straight or run.size == 1)
     and (every i in 1..run.size {
       run[i].from == run[i - 1].to and run[i].to != run[i - 1].from
     })
@@ -141,6 +141,11 @@ fn steps(town: Town, route: Route) -> List<Step> {
   // The steps' runs make up the route, and each step can be followed in just that one way.
   claim result.flat_map(step => step.run) == route.links
   claim every step in result { describes(town, step, step.run) }
+
+  // It says "straight to" just where its name and heading leave a choice.
+  claim every step in result {
+    step.run.size > 0 and step.is_straight != is_only_way_out(town, step.run[0])
+  }
 
   links = route.links[..]
   var all = List<Step>(), first: Size = 0, nanometers: i128 = 0

@@ -49,34 +49,44 @@ test "a heading is the nearest point of the compass" (link: Link) {
   expect Int(heading(link)) == eighths.round().to_int_clamped(-4, 4).floor_mod(8)
 }
 
-// Runs the steps as someone would who has only the street signs and a compass, and can see as far
-// as the next point.
-fn follow(town: Town, start: Cell, all: [Step]) -> List<Link> {
+// Runs the printed steps as someone would who has only the street signs and a compass, and can see
+// as far as the next point.
+fn follow(town: Town, start: Cell, printed: Str) -> List<Link> {
   var run = List<Link>(), here = town.junction_at(start) else 0
-  for step in all {
+  for line in printed.lines() {
+    [onto, compass, rest] = line.split_text(", ").list() else panic("a step has three parts")
+    meters = rest.words().get(1)?.to_int() else panic("a step has a distance")
     var nanometers = 0, came_from: Cell? = none
-    while town.cell(here) != step.end or nanometers <= (step.meters - 1) * meter {
+    while not is_goal(rest, town.cell(here)) or nanometers <= (meters - 1) * meter {
       var choices = List<Link>()
       for link in town.links_from(here) {
         is_ahead = if came_from is some(cell) {
           link.to != cell
         } else {
-          heading(link) == step.heading
+          compass == "heading {heading(link).name}"
         }
 
-        if link.street == step.street and is_ahead { choices.push_unique(link) }
+        name = town.street_names[link.street]
+        is_named = onto.ends_with(" on {name}") or onto.ends_with(" onto {name}")
+        if is_named and is_ahead { choices.push_unique(link) }
       }
 
-      if came_from is none and choices.size > 1 { choices.retain(link => link.to == step.end) }
+      if rest.contains(" straight to ") {
+        expect choices.size > 1
+        choices.retain(link => is_goal(rest, link.to))
+      }
+
       [link] = choices else panic("the directions leave {choices.size} choices")
       run.push(link)
       (here, came_from, nanometers) = (link.end, link.from, nanometers + link.length)
-      expect nanometers < (step.meters + 1) * meter
+      expect nanometers < (meters + 1) * meter
     }
   }
 
   run
 }
+
+fn is_goal(words: Str, cell: Cell) -> Bool { words.ends_with(" to {cell.x},{cell.y}") }
 
 fn expect_to_follow(town: Town, first: u16, turns: [u8]) {
   var indexes: List<Size> = [Int(first) % town.link_count()]
@@ -86,7 +96,7 @@ fn expect_to_follow(town: Town, first: u16, turns: [u8]) {
   }
 
   route = Route.of(town, indexes) else panic("exits join")
-  expect follow(town, route.start(), steps(town, route)) == route.links
+  expect follow(town, route.start(), text(town, route)) == route.links
 }
 
 test "following the directions gives the route" (seed: u8, first: u16, turns: List<u8>) {
