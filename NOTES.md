@@ -14,9 +14,6 @@
   cure both, and lose the other names.
 - Do maps with a point in every cell have to be quick? They can take minutes (see README.md). That
   needs another way to trace, which would change some routes.
-- Should the directions say "the straight way" where a street forks and rejoins? If Oak runs from
-  0,5 to 100,5 both directly and by 50,7, "east for 1000 m to 100,5" means the direct way, but
-  doesn't say so.
 - Should "off the doodle" be measured against the drawing in the file? It's measured against the
   doodle as redrawn with `--points`, so detail that the redrawing loses isn't counted.
 
@@ -26,7 +23,7 @@
 3. My route is one unbroken run. It never jumps, leaves the streets, or turns where two streets
    cross without meeting.
 4. The length that I'm told is the length that I'll run, and the directions add up to it.
-5. If I follow the directions, I run the route that's on the map.
+5. The directions' words alone leave me just one way to go, which is the route that's on the map.
 6. When the tool can't find a route, it says so, and prints no route.
 
 ## Other rules
@@ -42,7 +39,7 @@
   street more than once. It starts near the doodle's first point.
 - A step of the directions may be up to a meter off, so that the steps add up to the total.
 - Where a street leaves a junction in two ways with the same compass heading, the step goes only as
-  far as the next point, which tells them apart.
+  far as the next point, and says `straight to` it. The way that the runner came by counts too.
 - If a run isn't a loop and the text map's S hides its F, the legend says that the finish is beside
   the start.
 - `--km` is from 0.001 to 10,000. `--svg` refuses to replace either input.

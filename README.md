@@ -76,9 +76,9 @@ The proofs are about runs that finish. They don't rule out a panic. Their lemmas
   the distance asked for.
 - **The directions** (`directions.steps`). From the route's start, each step's street, heading,
   distance and end point can be followed in just one way, and those ways make up the route. That's
-  for a runner who doesn't turn back within a step, and who takes the way straight to the step's end
-  if two have its name and heading. The distances add up to exactly the route's length. The turn's
-  words, and that a heading is the nearest compass point, are only tested.
+  for a runner who doesn't turn back within a step. A step goes "straight to" its end just when two
+  pieces with its name and heading leave its first point. The distances add up to exactly the route's
+  length. Putting a step into words, and that a heading is the nearest compass point, are only tested.
 - **No route** (`main`). If the planner finds none, no route is printed or saved, and the tool ends
   with a message and exit code 1. A report that's printed is made from the plan that was found.
 

@@ -27,7 +27,7 @@ data Step {
   street: Size,
   heading: Compass,
   meters: Int,
-  is_straight: Bool = false,  // whether it says "straight to" its end
+  is_straight: Bool,  // whether it says "straight to" its end
   end: Cell,
   run: ProofOnly<List<Link>>,
 }
@@ -113,7 +113,7 @@ fn carries_on(town: Town, before: Link, after: Link) -> Bool {
 
 // Returns whether a name and a heading are enough to pick this link at its junction.
 fn is_picked_by_heading(town: Town, link: Link) -> Bool {
-  claim if result { is_only_way_out(town, link) }
+  claim result == is_only_way_out(town, link)
 
   town.links_from(link.start).all(other => {
     other.street != link.street or heading(other) != heading(link) or other.to == link.to
@@ -165,6 +165,7 @@ fn steps(town: Town, route: Route) -> List<Step> {
       street: links[first].street,
       heading: heading(links[first]),
       meters: to_meters(nanometers + length) - to_meters(nanometers),
+      is_straight: not is_picked_by_heading(town, links[first]),
       end: links[end - 1].to,
       run: proof_only(links[first..end]),
     }
@@ -183,8 +184,9 @@ pub fn text(town: Town, route: Route) -> Text {
   var lines = ""
   for index, step in steps(town, route) {
     number = "{index + 1}".pad_start(3)
+    to = if step.is_straight { "straight to" } else { "to" }
     lines.add("{number}. {step.turn.words} {town.street_names[step.street]}, ")
-    lines.add("heading {step.heading.name}, for {step.meters} m to {step.end.x},{step.end.y}\n")
+    lines.add("heading {step.heading.name}, for {step.meters} m {to} {step.end.x},{step.end.y}\n")
   }
 
   lines

@@ -34,11 +34,11 @@ test "a gentle bend is only announced where the street forks" {
     == "  2. Bear right onto Oak, heading southeast, for 50 m to 9,12"
 }
 
-test "where a street leaves in two ways with one heading, the step ends at the next point" {
+test "where a street leaves in two ways with one heading, the step goes straight to the next point" {
   island = "Oak: 0,5 10,4 20,5\nOak: 0,5 10,6 20,5"
   y = each(4, 6)
   expect directions_through(island, [(0, 5), (10, y), (20, 5)]).lines() == [
-    "  1. Start on Oak, heading east, for 100 m to 10,{y}",
+    "  1. Start on Oak, heading east, for 100 m straight to 10,{y}",
     "  2. Continue on Oak, heading east, for 101 m to 20,5",
   ]
 }

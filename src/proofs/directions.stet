@@ -25,7 +25,7 @@ proof fn stretch_is_described(town: Town, step: Step, run: [Link]) {
   require step.street == run[0].street,
     step.heading == heading(run[0]),
     step.end == run[run.size - 1].to
-  require run.size == 1 or is_only_way_out(town, run[0])
+  require if step.is_straight { run.size == 1 } else { is_only_way_out(town, run[0]) }
   require -meter < run.sum(link => i128(link.length)) - meter * step.meters < meter
   claim describes(town, step, run)
 
@@ -43,6 +43,7 @@ proof fn stretch_is_described(town: Town, step: Step, run: [Link]) {
 
 proof fn runs_start_alike(town: Town, step: Step, run: [Link], other: [Link], count: Int) {
   require obeys(town, run, step), obeys(town, other, step), other[0].from == run[0].from
+  require step.is_straight or is_only_way_out(town, run[0])
   require has_no_fork(town, run), 1 <= count <= min(run.size, other.size)
   claim every i in 0..count { other[i] == run[i] }
 
