@@ -160,3 +160,32 @@ test "the directions say which fork to take" with scenarios {
       == "  1. Start on Oak, heading east, for 1000 m straight to 100,5"
   })
 }
+
+test "a street that's listed again keeps its first name" with scenarios {
+  with_tool(() => {
+    streets = "town 60 20 10\nOak: 5,5 25,5 45,5\nRoute 9: 45,5 25,5 5,5\n"
+    expect below_the_map("0,0 1,0", streets, "--km 0.4 --rotations 1")[1..] == [
+      "Length:  400 m",
+      "Start:   5,5 (Oak)",
+      "Finish:  45,5 (Oak)",
+      "Doodle:  turned 0 degrees clockwise, with a stroke of 400 m",
+      "Match:   chamfer score 0, and the route is typically 0 m off the doodle",
+      "  1. Start on Oak, heading east, for 400 m to 45,5",
+    ]
+  })
+}
+
+test "each piece takes the name of its own first listing" with scenarios {
+  with_tool(() => {
+    streets = "town 60 20 10\nOak: 5,5 25,5\nRoute 9: 45,5 25,5 5,5\nElm: 25,5 45,5\n"
+    expect below_the_map("0,0 1,0", streets, "--km 0.4 --rotations 1")[1..] == [
+      "Length:  400 m",
+      "Start:   5,5 (Oak)",
+      "Finish:  45,5 (Route 9)",
+      "Doodle:  turned 0 degrees clockwise, with a stroke of 400 m",
+      "Match:   chamfer score 0, and the route is typically 0 m off the doodle",
+      "  1. Start on Oak, heading east, for 200 m to 25,5",
+      "  2. Continue on Route 9, heading east, for 200 m to 45,5",
+    ]
+  })
+}
