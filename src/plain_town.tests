@@ -28,6 +28,7 @@ pub fn parse(text: Str) -> Town {
     for i in 1..cells.size {
       start = town.junction_at(cells[i - 1], edit junctions)
       end = town.junction_at(cells[i], edit junctions)
+      if town.junctions[start].exits.any(exit => town.links[exit].3 == end) { continue }
       town.add_link(start, end, street)
       town.add_link(end, start, street)
     }

@@ -32,6 +32,16 @@ data SmallCell { x: u16, y: u16 }
 // A piece of street as the file lists it: a name, and two points in a row.
 spec data Piece { name: Text, from: SmallCell, to: SmallCell }
 
+spec fn Piece.is_between(self, a: SmallCell, b: SmallCell) -> Bool {
+  (@from == a and @to == b) or (@from == b and @to == a)
+}
+
+spec fn has_no_copies(pieces: [Piece]) -> Bool {
+  every i, piece in pieces {
+    every j in 0..i { not pieces[j].is_between(piece.from, piece.to) }
+  }
+}
+
 spec fn SmallCell.is_at(self, cell: Cell) -> Bool { @x == cell.x and @y == cell.y }
 
 // A junction is a point that a street lists. Junctions and links are numbered in the file's order,
@@ -49,6 +59,7 @@ pub type Town {
   pieces: ProofOnly<List<Piece>>,
 }
   claim are_stored(@pieces, @street_names, @cells, @ends, @streets)
+  claim has_no_copies(@pieces)
   claim @cells.all_distinct(cell => cell), @street_names.all_distinct(name => name)
   claim are_exits(@exits, @first_exits, @ends, @cells.size)
 
