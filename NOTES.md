@@ -9,9 +9,6 @@
 - Should a run be able to start between a street's points? It can't, so a 1.6 km square that's drawn
   from the middle of a side finds no route among 400 m blocks, though it does if it's drawn from a
   corner. A loop could instead start at whichever of its junctions suits.
-- Should a piece of street that's listed more than once count as one? Each copy is traced, which is
-  slow (see README.md), and the directions may use any of its names. Keeping only the first would
-  cure both, and lose the other names.
 - Do maps with a point in every cell have to be quick? They can take minutes (see README.md). That
   needs another way to trace, which would change some routes.
 - Should "off the doodle" be measured against the drawing in the file? It's measured against the
@@ -25,6 +22,7 @@
 4. The length that I'm told is the length that I'll run, and the directions add up to it.
 5. The directions' words alone leave me just one way to go, which is the route that's on the map.
 6. When the tool can't find a route, it says so, and prints no route.
+7. Listing a piece again never changes my answer.
 
 ## Other rules
 - Among equal scores, the earlier pose wins, then the one further north, then further west. Poses

@@ -25,7 +25,9 @@ first point, the run is a loop. doodles/ has five to try.
 
 A **town** gives its width and height in cells (up to 10,000) and a cell's width in meters (1 to
 100), and then a line for each stretch of street. Streets are two-way, and straight between their
-points. They connect only where they list the same point, so any other crossing is an overpass.
+points. They connect only where they list the same point, so any other crossing is an overpass. A
+piece, which is two points in a row, counts once, however often it's listed, in either direction and
+under any name. Its first listing gives its name.
 
     town 40 40 10
     High Street: 5,2 5,22 5,38
@@ -54,7 +56,6 @@ times 70 typical runs.
 
 Some town files are much slower. A 21 km spiral, which takes 0.15 s in a made-up town, takes:
 - 3 s if more than 16 pieces of street meet at any one junction
-- 5 s if every street is listed twice, and 50 s if five times
 - 20 s if the streets list a point in every cell, and over a minute if those cells are a meter wide.
   So list just the bends and the junctions.
 
@@ -68,9 +69,10 @@ The proofs are about runs that finish. They don't rule out a panic. Their lemmas
   ties. The proof starts from the distance grid and the posed doodles' cells. Making those, and
   handing the matches on to be traced, is only tested.
 - **The streets** (`Town`, `planner.plan`). Each link of the chosen route has the two ends and the
-  name of one piece of street. Adding a street adds just the pieces between its points, a point is
-  only ever one junction, and a junction's exits are just the links that leave it. Reading the file's
-  lines into names and points, and adding each of them, is only tested.
+  name of one piece of street. Adding a street adds just those pieces between its points that aren't
+  there yet, and changes no other. No piece is held twice, a point is only ever one junction, and a
+  junction's exits are just the links that leave it. Reading the file's lines into names and points,
+  adding each of them, and that copies change nothing that's printed or saved, are only tested.
 - **The length** (`Route`). Each piece's length is its straight distance to the nearest nanometer,
   and a route's length is their sum, to the nearest meter. The route that's chosen is within 20% of
   the distance asked for.

@@ -22,8 +22,13 @@ test "the map marks all of the route, and nothing else as the route" (
 ) {
   points = corners.map(((x, y)) => "{x},{y}").join(" ")
   town = towns.parse("town 10000 10000 1\nOak: 7,9 8,9 {points}\nElm: 0,0 30,30")
-  route = Route.of(town, List.filled_by(town.link_count() / 2 - 1, i => Size(2 * i)))
-    else panic("Oak is unbroken")
+  var links: List<Size> = [0]
+  for (x, y) in corners {
+    exits = town.exits_of(town.end_of(links[links.size - 1]))
+    links.push(exits.first_where(exit => town.link(exit).to == towns.Cell { x, y }) else continue)
+  }
+
+  route = Route.of(town, links) else panic("Oak is unbroken")
   frame = Frame.around(route.path())
   scale = 30.0 / frame.size.max_abs_component()
   path = route.path().map(spot => (spot - frame.corner).scale(scale))

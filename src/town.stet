@@ -29,7 +29,7 @@ pub data Link {
 // A cell in a quarter of the space.
 data SmallCell { x: u16, y: u16 }
 
-// A piece of street as the file lists it: a name, and two points in a row.
+// A piece of street as the file first lists it: a name, and two points in a row.
 spec data Piece { name: Text, from: SmallCell, to: SmallCell }
 
 spec fn Piece.is_between(self, a: SmallCell, b: SmallCell) -> Bool {

@@ -7,8 +7,14 @@ type Draft {
   junctions: Junctions,
   ends: List<u32> = [],
   streets: List<u32> = [],
+  joined: Set<(SmallCell, SmallCell)> = Set(),  // each piece's ends, in order
   pieces: ProofOnly<List<Piece>> = proof_only([]),
 }
+  claim has_no_copies(@pieces)
+  claim every piece in @pieces { @joined.has(in_order(piece.from, piece.to)) }
+  claim every pair in @joined {
+    any piece in @pieces { piece.is_between(pair.0, pair.1) }
+  }
   claim are_stored(@pieces, @street_names, @junctions.cells, @ends, @streets)
   claim every street, name in @street_names { @by_name.get(name) == street }
   claim every name, street in @by_name { @street_names.get(street) == name }
@@ -24,29 +30,37 @@ fn Draft.new(junctions: Size, points: Size) -> Draft {
 
 fn Draft.add_street(edit self, name: Str, points: [SmallCell]) {
   proved require has_no_stops(points)
-  claim has_gained(old @pieces, @pieces, name, points)
+  claim @pieces == with_street(old @pieces, name, points)
 
   street = @street_called(name)
   var start = @junctions.find_or_add(points[0])
   for i in 1..points.size {
     invariant @junctions.cells.get(start) == points[i - 1]
+    invariant @pieces == with_street(old @pieces, name, points[..i])
 
     end = @junctions.find_or_add(points[i])
-    @ends.push(end)
-    @ends.push(start)
-    @streets.push(u32(street))
-    @pieces = proof_only(@pieces + [Piece { name, from: points[i - 1], to: points[i] }])
+    if @joined.add(in_order(points[i - 1], points[i])) {
+      @ends.push(end)
+      @ends.push(start)
+      @streets.push(u32(street))
+      @pieces = proof_only(@pieces + [Piece { name, from: points[i - 1], to: points[i] }])
+    }
+
     start = end
   }
 }
 
-// Says that a piece was added between each two points in a row, and that no other changed.
-spec fn has_gained(before: [Piece], after: [Piece], name: Str, points: [SmallCell]) -> Bool {
-  after.size == before.size + points.size - 1
-    and before.is_prefix_of(after)
-    and every i in 1..points.size {
-      after[before.size + i - 1] == Piece { name, from: points[i - 1], to: points[i] }
-    }
+inline fn in_order(a: SmallCell, b: SmallCell) -> (SmallCell, SmallCell) {
+  if (a.x, a.y) < (b.x, b.y) { (a, b) } else { (b, a) }
+}
+
+// Adds a piece between each two points in a row, unless there's one between them already.
+spec fn with_street(pieces: [Piece], name: Str, points: [SmallCell]) -> [Piece] {
+  if points.size < 2 { return pieces }
+  (from, to) = (points[points.size - 2], points[points.size - 1])
+  earlier = with_street(pieces, name, points[..points.size - 1])
+  if any piece in earlier { piece.is_between(from, to) } { return earlier }
+  earlier + [Piece { name, from, to }]
 }
 
 inline fn Draft.street_called(edit self, name: Str) -> Size {
