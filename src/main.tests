@@ -218,3 +218,46 @@ test "each piece takes the name of its own first listing" with scenarios {
     ]
   })
 }
+
+test "a loop may be drawn from partway along a side, and isn't turned for it" with scenarios {
+  with_tool(() => {
+    park = "town 60 60 10\nPark Road: 10,10 50,10 50,50 10,50 10,10\n"
+    options = each("--km 1.6 --rotations 1", "--km 1.6")
+    expect below_the_map("3,0 8,0 8,8 0,8 0,0 3,0", park, options) == [
+      "S start and finish, █ route, · streets. North is up. 464 m across.",
+      "Length:  1600 m",
+      "Start:   10,10 (Park Road)",
+      "Finish:  back at the start",
+      "Doodle:  turned 0 degrees clockwise, with a stroke of 1600 m",
+      "Match:   chamfer score 0, and the route is typically 0 m off the doodle",
+      "  1. Start on Park Road, heading east, for 400 m to 50,10",
+      "  2. Turn right onto Park Road, heading south, for 400 m to 50,50",
+      "  3. Turn right onto Park Road, heading west, for 400 m to 10,50",
+      "  4. Turn right onto Park Road, heading north, for 400 m to 10,10",
+    ]
+  })
+}
+
+test "a loop starts at its nearest point to the doodle's first, even one behind it" with scenarios {
+  with_tool(() => {
+    streets = """
+      town 70 70 10
+      Mill Lane: 10,50 10,10 30,10
+      Church Walk: 30,10 30,30 50,30
+      Park Road: 50,30 50,50 10,50
+      """
+    expect below_the_map("0,5 0,0 4,0 4,4 8,4 8,8 0,8 0,5", streets, "--km 1.6")[1..] == [
+      "Length:  1600 m",
+      "Start:   10,50 (Mill Lane and Park Road)",
+      "Finish:  back at the start",
+      "Doodle:  turned 0 degrees clockwise, with a stroke of 1600 m",
+      "Match:   chamfer score 0, and the route is typically 0 m off the doodle",
+      "  1. Start on Mill Lane, heading north, for 400 m to 10,10",
+      "  2. Turn right onto Mill Lane, heading east, for 200 m to 30,10",
+      "  3. Turn right onto Church Walk, heading south, for 200 m to 30,30",
+      "  4. Turn left onto Church Walk, heading east, for 200 m to 50,30",
+      "  5. Turn right onto Park Road, heading south, for 200 m to 50,50",
+      "  6. Turn right onto Park Road, heading west, for 400 m to 10,50",
+    ]
+  })
+}
