@@ -3,6 +3,7 @@
 # To time a build: PROGRAM=$PWD/tmp/main test/evening.py
 import hashlib
 import os
+import re
 import subprocess
 import tempfile
 import time
@@ -11,23 +12,41 @@ from pathlib import Path
 PROGRAM = os.environ["PROGRAM"]
 DOODLES = Path(__file__).resolve().parent.parent / "doodles"
 
-# Each town's options, its distances, and a digest of what the program has to print.
+# Each town's options, its distances, and digests of what's printed for the loops and the spiral.
 TOWNS = [
-    ("--seed 1", ["5", "10", "15", "21.1"], "2f5eaa88b127f7dd"),
-    ("--seed 2", ["5", "10", "15", "21.1"], "983fda928f92f964"),
-    ("--seed 3", ["5", "10", "15", "21.1"], "605e484493eb9f6f"),
-    ("--size 2000", ["10", "42.2"], "b98084bf0e3f46cd"),
+    ("--seed 1", ["5", "10", "15", "21.1"], "695c70269ae96fe5", "d79cdcdc54a6249a"),
+    ("--seed 2", ["5", "10", "15", "21.1"], "dee733f9091c54be", "9fd93bc6261f6c22"),
+    ("--seed 3", ["5", "10", "15", "21.1"], "d8737921130ac5ca", "171ff6ae9bcabb09"),
+    ("--size 2000", ["10", "42.2"], "0727e89422f80900", "e70a568fa4df0a35"),
 ]
 
-for options, distances, expected in TOWNS:
+# The loops may change for a reason, but these 56 mustn't be further off their doodles in all.
+MOST_METERS_OFF = 1372
+
+
+def printed_for(doodles, town, distances):
+    return b"".join(
+        subprocess.check_output([PROGRAM, "route", DOODLES / f"{doodle}.txt", town, "--km", km])
+        for doodle in doodles
+        for km in distances
+    )
+
+
+meters_off, changed = 0, []
+for options, distances, *expected in TOWNS:
     with tempfile.TemporaryDirectory() as folder:
         town = Path(folder) / "town.txt"
         town.write_bytes(subprocess.check_output([PROGRAM, "town", *options.split()]))
-        digest, start = hashlib.sha256(), time.perf_counter()
-        for doodle in ["cat", "fish", "heart", "spiral", "star"]:
-            for km in distances:
-                route = [PROGRAM, "route", DOODLES / f"{doodle}.txt", town, "--km", km]
-                digest.update(subprocess.check_output(route))
+        start = time.perf_counter()
+        loops = printed_for(["cat", "fish", "heart", "star"], town, distances)
+        spirals = printed_for(["spiral"], town, distances)
 
     print(f"town {options}: {time.perf_counter() - start:.3f} s")
-    assert digest.hexdigest()[:16] == expected, (options, digest.hexdigest()[:16])
+    meters_off += sum(map(int, re.findall(rb"typically (\d+) m", loops)))
+    digests = [hashlib.sha256(printed).hexdigest()[:16] for printed in (loops, spirals)]
+    if digests != expected:
+        changed.append((options, digests))
+
+print(f"the loops are {meters_off} m off in all")
+assert meters_off <= MOST_METERS_OFF
+assert not changed, changed
