@@ -37,6 +37,53 @@ test "it says why there's no route" {
   expect plan_for("A: {zigzag}", "0,0 1,0", 400) fails :wrong_length
 }
 
+type Span = Int where 4 <= it <= 20
+type Part = Int where 0 <= it < 400  // of the way along a side
+
+// The corners of a rectangle, a thin one, an L, a figure of eight, or a run there and back.
+fn ring_of(kind: u8, a: Int, b: Int) -> List<(Int, Int)> {
+  match kind % 5 {
+    0 => [(0, 0), (2 * a, 0), (2 * a, 2 * b), (0, 2 * b)]
+    1 => [(0, 0), (25 + a, 0), (25 + a, 3), (0, 3)]
+    2 => [(0, 0), (a, 0), (a, b), (2 * a, b), (2 * a, 2 * b), (0, 2 * b)]
+    3 => [(0, 0), (a, 0), (a, 2 * b), (2 * a, 2 * b), (2 * a, b), (0, b)]
+    else => [(0, 0), (a + b, 0)]
+  }
+}
+
+// The doodle is the town's one ring of streets. A street that leads nowhere has a point closer to
+// where the doodle begins.
+test "a loop that fits is run in the doodle's direction, wherever the drawing began" (
+  kind: u8,
+  spans: (Span, Span),
+  side: u8,
+  part: Part,
+  is_reversed: Bool,
+) {
+  var corners = ring_of(kind, spans.0, spans.1).map(((x, y)) => point(F64(x + 2), F64(y + 2)))
+  street = corners + [corners[0]]
+  if is_reversed { corners.reverse() }
+  corners.rotate_left(Int(side) % corners.size)
+  first = corners[0].mix(corners[1], F64(part) / 400.0)
+  drawing = written([first] + corners[1..] + [corners[0], first])
+  decoy = first.map(value => value.round() + 1.0)
+  town = towns.parse(
+    "town 50 50 10\nRing: {written(street)}\nDecoy: {written([decoy, decoy + point(1.0, 1.0)])}"
+  )
+
+  meters = (10.0 * geometry.length(street)).to_int() else panic("it is short")
+  found = plan(town, doodles.parse(drawing, 100), Request { meters, rotations: 4, sizes: 2 })
+  expect (found.route.meters(), found.pose.degrees) == (meters, 0.0)
+  expect found.gap < 0.001
+
+  path = found.route.path()
+  expect corners.all(spot => (spot - first).length() > (path[0] - first).length() - 0.001)
+  corners.rotate_left(corners.find(path[0]) else panic("it starts off the ring"))
+  expect path == corners + [corners[0]]
+}
+
+fn written(points: [Point]) -> Text { points.map(spot => "{spot.x},{spot.y}").join(" ") }
+
 fn grid_town(side: Size, block: Size) -> Town {
   stops = List.filled_by(side.ceil_div(block), i => i * block)
   var text = "town {side} {side} 10\n"

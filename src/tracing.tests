@@ -59,3 +59,21 @@ test "a route stays in reach of any outline" (
       .any(gap => gap < 144.1)
   }
 }
+
+type Shift = Int where 1 <= it < 39
+
+test "whether a loop is found doesn't depend on where its outline begins" (
+  seed: u8,
+  corners: [(Place, Place); 3],
+  shift: Shift,
+) {
+  town = towns.parse(town_maker.make(seed, 80))
+  outline = outline_of([corners[0], corners[1], corners[2], corners[0]])
+  shifted = outline[shift..] + outline[1..=shift]
+  reach = each(5.0, 8.0)
+  expect (trace_outline(town, shifted, true, reach) is none)
+    == (trace_outline(town, outline, true, reach) is none)
+
+  path = trace_outline(town, shifted, true, reach)?.path() else return
+  expect path.all(spot => (spot - shifted[0]).length() >= (path[0] - shifted[0]).length())
+}
