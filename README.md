@@ -18,7 +18,9 @@ In both kinds of file, x grows to the right (east) and y downward (south), and a
 with `#` is a comment.
 
 A **doodle** is one stroke: points in any units, in the order that they're drawn. If it ends on its
-first point, the run is a loop. doodles/ has five to try.
+first point, the run is a loop, and it needs no listed point near where you began drawing. The loop is
+run in the doodle's direction. It starts and finishes at whichever listed point on it is nearest to
+the doodle's first point, as placed on the map. doodles/ has five to try.
 
     # A house
     0,10 0,4 5,0 10,4 10,10 0,10
@@ -35,6 +37,15 @@ under any name. Its first listing gives its name.
 
 A name may hold a colon, but not one that's followed by a point, as in `A: 1,1 2,2B`. That's refused,
 since it looks like two lines that are run together.
+
+## Limits
+- A rough distance means within 20%. If no route is that close, the tool says that it found none.
+- An exact sum may be skipped, so long as the matches, scores and order are the plain search's.
+- Runs start, finish and turn around only at listed points.
+- Maps with a point in every cell may be slow. There are some times below.
+- A file needs no final line break, so one that's cut short can't always be noticed.
+- "Off the doodle" is measured against the doodle as it's redrawn with `--points`, so detail that the
+  redrawing loses isn't counted.
 
 ## How it works
 1. It builds a grid of each cell's distance to the nearest street (src/field.stet).
@@ -91,13 +102,16 @@ The proofs are about runs that finish. They don't rule out a panic. Their lemmas
 **Only tested**
 - The quick tracer gives the route that Dijkstra's algorithm does, ties included. That rests on its
   margin for rounding. test/tracing_limits.stet compares the two in the largest town, with 257
-  points, on the longest strokes and in near ties. Wherever the quick one answers for an open route,
+  points, on the longest strokes and in near ties. Wherever the quick one answers,
   their costs have to agree to a tenth of the margin.
 - The distance grid, the town that's read, the likeness and the choice of a route are compared with
   plain versions.
 - Reading and posing the doodle, and turning a plan into text and pictures. test/routes.py checks the
   printed directions and the SVG map against the town's file, without the program's code, in towns of
   up to the largest size.
+- That a loop is found wherever its drawing began, runs in the doodle's direction, and starts at its
+  nearest listed point. A loop is the cheapest through one link near the doodle's first point, so
+  drawing it from elsewhere may give another.
 - That it finds a route at all, and that the route looks like the doodle. It does for the sample
   doodles, and for straight strokes in a grid of streets. It only traces the best matches, so it can
   miss a route that exists.

@@ -36,14 +36,12 @@ pub fn parse(text: Str, count: PointCount) -> Doodle {
   // The artist's units and origin could overflow a squared length, or shrink it to nothing.
   scaled = scaled_to_one(drawn) else fail too_plain
   moved = scaled_to_one(scaled.map(spot => spot - scaled[0])) else fail too_plain
-  points = geometry.even_points_on_corners(moved, count)
+  is_loop = drawn[0] == drawn[drawn.size - 1]
+  points = geometry.even_points_on_corners(moved, count, is_loop)
   length = geometry.length(points)
   if length == 0.0 { fail too_plain }
 
-  Doodle {
-    points: points.map(spot => spot.scale(1.0 / length)),
-    is_loop: drawn[0] == drawn[drawn.size - 1],
-  }
+  Doodle { points: points.map(spot => spot.scale(1.0 / length)), is_loop }
 }
 
 // Scales points so that the largest coordinate's size is 1. Returns none if they're all 0.

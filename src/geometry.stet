@@ -60,8 +60,8 @@ pub fn even_points(path: [Point], count: Size) -> List<Point> {
 }
 
 // Like `even_points`, but a point moves up to half a step to sit on a corner, so that the tip of a
-// star isn't cut off.
-pub fn even_points_on_corners(path: [Point], count: Size) -> List<Point> {
+// star isn't cut off. The ends never move, so a corner beside a loop's takes the next point.
+pub fn even_points_on_corners(path: [Point], count: Size, is_loop: Bool = false) -> List<Point> {
   require path.size >= 2, count >= 2
 
   even = even_points(path, count)
@@ -69,7 +69,8 @@ pub fn even_points_on_corners(path: [Point], count: Size) -> List<Point> {
   var points = copy even, walked = 0.0
   for i in 1..path.size {
     walked += (path[i] - path[i - 1]).length()
-    at = (walked / step).round().to_int_clamped(0, count - 1)
+    var at = (walked / step).round().to_int_clamped(0, count - 1)
+    if is_loop and i < path.size - 1 { at = max(1, min(at, count - 2)) }
     if at == 0 or at == count - 1 { continue }
     (before, after) = (even[at - 1], even[at + 1])
     if squared_gap(path[i], before, after) > squared_gap(points[at], before, after) {

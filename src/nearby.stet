@@ -1,8 +1,9 @@
 // Finds the crossings near one leg of an outline, in order of their distance from its start. That's
 // about the order in which a runner gets to them, so one sweep over them does most of the work.
 import masks
+import cpu/simd512
 import ./geometry { Point, greater, lesser }
-import ./network { Crossing, Network, band_height, bin_width, padding }
+import ./network { Crossing, Hub, Network, band_height, bin_width, endless, padding, short_link }
 
 // Returns the squared gap from (x, y) to a segment from the origin, whose direction is a unit
 // vector.
@@ -119,6 +120,35 @@ pub inline fn Finder.crossings_near(
 
   sort_by_ring(@keys[..count], @crossings, @gaps, edit @ranks[..count], edit @sorted)
   @sorted[..count]
+}
+
+// Returns the lanes whose link's squared gap to a spot is at most `limit`, in order.
+pub simd fn Finder.lanes_near(edit self, network: Network, spot: Point, limit: F64) -> List<u32> {
+  simd512.enable()
+  radius = limit.sqrt() + lesser(network.longest_link, short_link) + 0.01
+  var lanes = List<u32>()
+  for each in @crossings_near(network, Leg.of(spot, spot), radius * radius) {
+    add_lanes_near(network.hubs, each.crossing.onto, spot, limit, edit lanes)
+  }
+
+  for hub in network.long_hubs { add_lanes_near(network.hubs, hub, spot, limit, edit lanes) }
+  lanes.sort()
+  lanes.dedup()
+  lanes
+}
+
+inline fn add_lanes_near(hubs: [Hub], index: u32, spot: Point, limit: F64, edit lanes: List<u32>) {
+  hub = hubs[index]
+  var near: u64 = 0
+  for k in 0..4 {
+    gap = gap_to(spot.x - hub.x, spot.y - hub.y, hub.east[k], hub.south[k], hub.length[k])
+    near |= u64((gap <= limit) & (hub.length[k] < endless)) << k
+  }
+
+  while near != 0 {
+    lanes.push(4 * index + u32(masks.first_set_bit(near)))
+    near = masks.clear_first_set_bit(near)
+  }
 }
 
 // Returns which band or bin a position is in, or else the nearest.

@@ -1,4 +1,5 @@
 import ./geometry { point }
+import ./route
 import ./town as towns
 import ./town_maker
 
@@ -20,4 +21,23 @@ test "it finds just the crossings that are in reach" (seed: u8, ends: [Place; 4]
   found =
     finder.crossings_near(network, leg, limit).map(near => (near.crossing.onto, near.crossing.from))
   expect found.sorted() == expected
+}
+
+test "it finds just the links that are in reach, however long" (
+  seed: u8,
+  at: [Place; 2],
+  reach: u8,
+) {
+  town = towns.parse(town_maker.make(seed, 120) + "Long: 0,0 119,100 3,110 3,86 28,86")
+  network = Network.of(town) else panic("no junction is busy")
+  (spot, limit) = (point(F64(at[0]) + 0.5, F64(at[1])), F64(reach) + 0.000_123)
+
+  var finder = Finder(), expected = List<u32>()
+  for lane, index in network.links {
+    if index >= town.link_count() { continue }
+    (from, to) = (route.center(town.link(index).from), route.center(town.link(index).to))
+    if geometry.squared_gap(spot, from, to) <= limit { expected.push(u32(lane)) }
+  }
+
+  expect finder.lanes_near(network, spot, limit) == expected
 }

@@ -18,7 +18,7 @@ pub data Hub {
 
 // A hub's spare lanes hold no link, and have a length that nobody can afford to run.
 const no_link: u32 = 0xffff_ffff
-const endless = 1e150
+pub const endless = 1e150
 
 // The turns from the links that arrive at one hub onto those that leave another. The two are at the
 // same junction, and are usually the same hub.
@@ -35,6 +35,10 @@ pub const padding = 16
 // network.
 const most_exits = 16
 
+// A link up to this long is found by looking for its hub nearby. The hubs of longer ones are
+// listed.
+pub const short_link = 24.0
+
 // The hubs of one junction.
 data Siblings { first: u32, end: u32 }
 
@@ -44,6 +48,7 @@ pub type Network {
   most_hubs_in_band: Size,
   pub readonly links: List<u32>,  // the town's link in each lane
   pub readonly longest_link: F64,
+  pub readonly long_hubs: List<u32>,
   pub readonly crossings: List<Crossing>,
   pub readonly xs: List<F32>,  // where each crossing is
   pub readonly ys: List<F32>,
@@ -97,12 +102,19 @@ pub fn Network.of(town: Town) -> Network? {
   bin_starts = first_junctions.map(first => first_crossings[first])
   in_bands =
     List.filled_by(bands, band => Int(bin_starts[(band + 1) * bins] - bin_starts[band * bins]))
+  hubs = parallel.filled_by(siblings.size, hub => Hub.of(town, links, lanes, hub))
+  var long_hubs = List<u32>()
+  for index, hub in hubs {
+    if hub.length.any(length => short_link < length < endless) { long_hubs.push(u32(index)) }
+  }
+
   Network {
     most_hubs_in_band: in_bands.max() else 0,  // Each hub has a crossing.
-    hubs: parallel.filled_by(siblings.size, hub => Hub.of(town, links, lanes, hub)),
+    hubs,
     siblings,
     links,
     longest_link: longest_link(town),
+    long_hubs,
     crossings,
     xs,
     ys,

@@ -174,10 +174,12 @@ fn Job.follow_all(self, matches: [Placement], reach: F64) -> Traced {
   traced
 }
 
-// The earlier plan wins a tie.
+// The earlier plan wins a tie. A loop that fits several ways round ties with itself, though
+// rounding differs with where its first point falls.
 fn Job.is_better(self, plan: Plan, earlier: Plan?) -> Bool {
   rival = earlier else return true
-  flaws(plan, @town, @request) < flaws(rival, @town, @request)
+  doubt = if @doodle.is_loop { 1e-12 } else { 0.0 }
+  flaws(plan, @town, @request) < flaws(rival, @town, @request) - doubt
 }
 
 fn is_about(meters: Size, wanted: Meters) -> Bool {

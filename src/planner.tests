@@ -95,6 +95,16 @@ fn grid_town(side: Size, block: Size) -> Town {
   towns.parse(text)
 }
 
+test "a loop has no notch by its first point where every cell is a junction" {
+  found = plan(grid_town(130, 1), doodles.parse(square, 100), Request {
+    meters: 5000,
+    rotations: 1,
+    sizes: 1,
+  })
+
+  expect found.gap < 0.001
+}
+
 type Block = Int where 4 <= it <= 8
 type Blocks = Int where 20 <= it <= 30
 type Rise = Int where 1 <= it <= 4
@@ -148,7 +158,9 @@ fn plain_plan(town: Town, doodle: Doodle, request: Request) -> Plan {
     if not usable.is_empty() { break }
   }
 
-  usable.min_by(each => flaws(each, town, request)) else fail reason
+  least = usable.map(each => flaws(each, town, request)).min() else fail reason
+  doubt = if doodle.is_loop { 1e-12 } else { 0.0 }
+  usable.first_where(each => flaws(each, town, request) <= least + doubt) else panic("one is least")
 }
 
 type Distance = Int where 500 <= it <= 2500

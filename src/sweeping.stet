@@ -13,7 +13,7 @@ import ./nearby { Finder, Leg, Near, gap_to }
 import ./network { Hub, Network, Quad }
 import ./route { Route }
 import ./town { Town }
-import ./tracing { Costs, Run }
+import ./tracing { Costs, Run, Segment }
 
 // The cost of a link that no runner is on. Adding a real cost to it changes nothing.
 const unreached = 1e100
@@ -74,7 +74,7 @@ pub fn Sweeper.trace_outline(
     return tracing.trace_outline(town, outline, is_loop, reach)
   }
 
-  Route.of(town, (try run).links) else panic("runners only take a link's exits")
+  tracing.route_of(town, try run, outline[0], is_loop)
 }
 
 // Uses the sweeps alone, and fails if they leave any doubt.
@@ -86,13 +86,13 @@ pub fn Sweeper.best_run(
   reach: F64,
 ) -> Run? {
   network = known else fail Unsure {}
-  rates = Rates.of(network, outline, reach)
+  rates = Rates.of(network, outline, Costs { reach, is_loop })
   room = 1 << network.most_hubs_within(2.0 * rates.radius).bit_width()
   if @slots.is_empty() { @entries.reserve(usual_entries) }
   @slots.grow_to(room, 0)
   @costs.grow_to(4 * room, unreached)
 
-  best = @best_walk(network, outline, is_loop, rates) catch doubt {
+  best = @best_walk(network, outline, rates) catch doubt {
     @costs.fill(unreached)
     @slots.fill(0)
     fail doubt
@@ -104,27 +104,52 @@ pub fn Sweeper.best_run(
   Run { links, cost: walk.cost }
 }
 
-fn Sweeper.best_walk(
+// This and `first_loop` make the same choices as tracing.cheapest_run.
+fn Sweeper.best_walk(edit self, network: Network, outline: [Point], rates: Rates) -> Walk? {
+  if not rates.costs.is_loop {
+    @run(network, outline, rates, [])
+    return @cheapest(network, outline, rates, none, Walk {})
+  }
+
+  found = try @first_loop(network, outline, rates)
+  [home, out, before, ..] = found.lanes else return found
+  if out != opposite_lane(network, home) { return found }
+  other = @loop_from(network, outline, rates, before) else return found
+  saving = rates.costs.of_lap(found.cost, segment(network, home), outline[0])
+    - rates.costs.of_lap(other.cost, segment(network, before), outline[0])
+  if saving.abs() <= rates.margin(found.cost + other.cost) { fail Unsure {} }
+  if saving > 0.0 { other } else { found }
+}
+
+// The sweeps may rule out fewer homes at a time, which doesn't change the one that's taken.
+fn Sweeper.first_loop(edit self, network: Network, outline: [Point], rates: Rates) -> Walk? {
+  var homes = @finder.lanes_near(network, outline[0], rates.maybe_near)
+  loop {
+    @run(network, outline, rates, homes)
+    open = try @cheapest(network, outline, rates, none, Walk {})
+    home = open.first_lane()
+    if open.lanes[0] == home { return open }
+
+    closed = @cheapest(network, outline, rates, home, open)
+    if closed?.first_lane() == home { return closed }
+    reached = @finishers(outline)
+    if closed is not none and @loop_from(network, outline, rates, home) is some(walk) {
+      return walk
+    }
+
+    homes.retain(lane => lane != home and reached.has(lane))
+  }
+}
+
+fn Sweeper.loop_from(
   edit self,
   network: Network,
   outline: [Point],
-  is_loop: Bool,
   rates: Rates,
+  home: u32,
 ) -> Walk? {
-  @run(network, outline, rates, none)
-  open = try @cheapest(network, outline, rates, none, Walk {})
-  (start, finish) = (open.start(network), open.finish(network))
-  if not is_loop or start == finish { return open }
-
-  // The cheapest way home from any start nearly always starts at home, and then it's the answer.
-  if @cheapest(network, outline, rates, start, open) is some(closed) {
-    if closed.start(network) == start { return closed }
-    @run(network, outline, rates, start)
-    if @cheapest(network, outline, rates, start, Walk {}) is some(walk) { return walk }
-  }
-
-  @run(network, outline, rates, finish)
-  @cheapest(network, outline, rates, finish, Walk {})
+  @run(network, outline, rates, [home])
+  @cheapest(network, outline, rates, home, Walk {})
 }
 
 // The costs of tracing.stet, and how far rounding may move them.
@@ -146,8 +171,8 @@ pub type Rates {
 // each step is off by 1e-16 of its result.
 fn gap_error(radius: F64) -> F64 { 1e-13 * radius * radius }
 
-pub fn Rates.of(network: Network, outline: [Point], reach: F64) -> Rates {
-  costs = Costs { reach }
+pub fn Rates.of(network: Network, outline: [Point], costs: Costs) -> Rates {
+  reach = costs.reach
   var longest_leg = 0.0
   for i in 1..outline.size {
     leg = outline[i] - outline[i - 1]
@@ -155,7 +180,7 @@ pub fn Rates.of(network: Network, outline: [Point], reach: F64) -> Rates {
   }
 
   // A cost charges for gaps along the stroke, and again along the route, whose length is at most
-  // its cost over `per_cell`.
+  // its cost over `per_cell`, apart from a loop's first link.
   radius = network.longest_link + longest_leg + reach + 1.0
   error = gap_error(radius)
   Rates {
@@ -166,7 +191,7 @@ pub fn Rates.of(network: Network, outline: [Point], reach: F64) -> Rates {
     surely_near: reach * reach - error,
     maybe_near: reach * reach + error,
     error_rate: 1e-9 + error / costs.per_cell(),
-    fixed_error: error * longest_leg * F64(outline.size),
+    fixed_error: error * (longest_leg * F64(outline.size) + network.longest_link),
   }
 }
 

@@ -69,6 +69,23 @@ test "so does a junction of any size" {
   expect_plain_routes("town 41 41 10\n{spokes}", outline, false, [3.0])
 }
 
+// No loop can go around the hole, and hundreds of links are near where the outline crosses the
+// wall.
+test "so does a loop that a wall cuts just by its first point" {
+  var text = "town 41 41 10\n"
+  for y in 0..40 {
+    for x in 0..40 {
+      if 12 <= x < 28 and 12 <= y < 28 { continue }
+      text.add("Down: {x},{y} {x},{y + 1}\n")
+      if x != 20 or y > 20 { text.add("Across: {x},{y} {x + 1},{y}\n") }
+    }
+  }
+
+  outline = outline_of([(each(18, 20, 23), 5), (34, 5), (34, 34), (5, 34), (5, 5)], true, 30, 0.3)
+  expect_plain_routes(text, outline, true, [2.0, 4.0])
+  expect tracing.trace_outline(towns.parse(text), outline, true, 4.0) is none
+}
+
 test "the sweeps settle a made-up town's routes by themselves" {
   town = towns.parse(town_maker.make(each(1, 2), 150))
   outline = outline_of([(20, 10), (130, 20), (70, 70)], true, 30, 0.3)

@@ -12,12 +12,18 @@ data Turns {
   padding: [u32; 3] = [0; 3],  // so that no row straddles two cache lines
 }
 
-// Fills in the layers, and stops early if no runner is left. If there's a `home`, they start there.
-simd fn Sweeper.run(edit self, network: Network, outline: [Point], rates: Rates, home: Point?) {
+// Fills in the layers, and stops early if no runner is left. A loop's runners start on `homes`.
+simd fn Sweeper.run(edit self, network: Network, outline: [Point], rates: Rates, homes: [u32]) {
   simd512.enable()
   @layers.clear()
   @layers.push(1)
-  var end = @start(network, outline[0], rates, home), waited = 0.0
+  var waited = 0.0, drag = point(0.0, 0.0)
+  var end = if rates.costs.is_loop {
+    @join(network, outline[0], rates, homes)
+  } else {
+    @start(network, outline[0], rates)
+  }
+
   for i, pen in outline {
     first = @layers[i]
     @layers.push(end)
@@ -26,6 +32,7 @@ simd fn Sweeper.run(edit self, network: Network, outline: [Point], rates: Rates,
       network.hubs,
       pen,
       waited,
+      drag,
       rates,
       edit @entries,
       first,
@@ -43,7 +50,7 @@ simd fn Sweeper.run(edit self, network: Network, outline: [Point], rates: Rates,
     first_sweep(network.hubs, near, rates, edit turns, edit @costs)
     end = enter(near, @slots, edit @entries, end)
     if not settle(turns, edit @costs) { fail Unsure {} }
-    waited = leg.length
+    (waited, drag) = (leg.length, rates.costs.drag(leg.from, leg.to))
   }
 
   for edit entry in @entries[@layers[@layers.size - 1]..end] {
@@ -72,21 +79,15 @@ inline fn store(edit costs: [F64], hub: u32, quad: Quad) {
   for k in 0..4 { four[k] = quad[k] }
 }
 
-// Makes the first layer, and returns where it ends.
-inline fn Sweeper.start(
-  edit self,
-  network: Network,
-  pen: Point,
-  rates: Rates,
-  home: Point?,
-) -> Size {
+// Makes an open route's first layer, and returns where it ends.
+inline fn Sweeper.start(edit self, network: Network, pen: Point, rates: Rates) -> Size {
   near = @finder.crossings_near(network, Leg.of(pen, pen), rates.maybe_near)
   make_room(edit @entries, near.size)
   var end: Size = 1
   for each in near {
     if each.crossing.from != each.crossing.onto { continue }
     hub = network.hubs[each.crossing.onto]
-    cost = rates.costs.to_stop(point(hub.x, hub.y), pen, home) else continue
+    cost = rates.costs.to_stop(point(hub.x, hub.y), pen) else continue
     var quad = [0.0; 4]
     for k in 0..4 {
       quad[k] = lesser(cost + rates.per_cell * hub.length[k], unreached)
@@ -100,12 +101,38 @@ inline fn Sweeper.start(
   end
 }
 
+// Makes a loop's first layer from lanes that are in order, and returns where it ends.
+inline fn Sweeper.join(
+  edit self,
+  network: Network,
+  pen: Point,
+  rates: Rates,
+  homes: [u32],
+) -> Size {
+  make_room(edit @entries, homes.size)
+  var end: Size = 1
+  for lane in homes {
+    @costs[wrapped(lane, @costs.size)] = rates.costs.to_join(segment(network, lane), pen)
+    if end > 1 and @entries[end - 1].hub == lane / 4 { continue }
+    @entries[end] = Entry { ..no_entry, hub: lane / 4 }
+    end += 1
+  }
+
+  end
+}
+
+// Returns what it costs to face along a link for one leg.
+inline fn backing(drag: Point, east: F64, south: F64) -> F64 {
+  greater(drag.x.mul_add(east, drag.y * south), 0.0)
+}
+
 // Records the costs of the layer from `first` to `end`. Starts another with its runners that are in
 // reach of the pen, charges them for their gaps, and returns where that one ends.
 inline fn move_pen(
   hubs: [Hub],
   pen: Point,
   waited: F64,
+  drag: Point,
   rates: Rates,
   edit entries: [Entry],
   first: Size,
@@ -123,7 +150,8 @@ inline fn move_pen(
     for k in 0..4 { entries[before].costs[k] = quad[k] }
     for k in 0..4 {
       gap = gap_to(pen.x - hub.x, pen.y - hub.y, hub.east[k], hub.south[k], hub.length[k])
-      quad[k] = if gap <= rates.maybe_near { gap.mul_add(waited, quad[k]) } else { unreached }
+      cost = gap.mul_add(waited, quad[k]) + backing(drag, hub.east[k], hub.south[k])
+      quad[k] = if gap <= rates.maybe_near { cost } else { unreached }
     }
 
     for k in 0..4 {

@@ -42,6 +42,40 @@ test "a loop has to close" {
   expect traced("A: 1,0 40,0 40,40 0,1 1,0", corners) == "1,0 40,0 40,40 0,1 1,0"
 }
 
+test "a thin loop isn't run backward, though either side is in reach of the other" {
+  x = each(0..=40)
+  route = traced("A: 0,0 40,0 40,2 0,2 0,0", [(x, 0), (40, 0), (40, 2), (0, 2), (0, 0), (x, 0)])
+  expect route == if x <= 20 { "0,0 40,0 40,2 0,2 0,0" } else { "40,0 40,2 0,2 0,0 40,0" }
+}
+
+test "standing on one link is no loop" {
+  corners: List<(Int, Int)> = [(20, 1), (30, 1), (10, 1), (20, 1)]
+  expect traced("A: 0,1 49,1", corners) == "none"
+  expect traced("A: 0,1 49,1\nB: 12,3 29,3", corners) == "12,3 29,3 12,3"
+}
+
+test "a loop leaves out a side street by its first point" {
+  streets =
+    "A: 10,10 40,10 40,24 10,24 10,10\nB: {each("8,11", "9,9", "10,8", "11,11", "8,10")} 10,10"
+  corners: List<(Int, Int)> = [(11, 11), (11, 9), (41, 9), (41, 23), (11, 23), (11, 11)]
+  expect traced(streets, corners) == "10,10 40,10 40,24 10,24 10,10"
+}
+
+test "a loop that passes its start twice begins as the outline does" {
+  eight = "A: 20,20 30,20 30,30 20,30 20,20 20,10 10,10 10,20 20,20"
+  corners: List<(Int, Int)> = [
+    (20, 20),
+    (20, 10),
+    (10, 10),
+    (10, 20),
+    (30, 20),
+    (30, 30),
+    (20, 30),
+    (20, 20),
+  ]
+  expect traced(eight, corners) == "20,20 20,10 10,10 10,20 20,20 30,20 30,30 20,30 20,20"
+}
+
 type Place = Int where 0 <= it < 80
 
 test "a route stays in reach of any outline" (

@@ -13,21 +13,38 @@ fn lane_start(network: Network, lane: u32) -> Point {
   point(network.hubs[lane / 4].x, network.hubs[lane / 4].y)
 }
 
+fn opposite_lane(network: Network, lane: u32) -> u32 { network.hubs[lane / 4].arrivals[lane % 4] }
+
 fn lane_end(network: Network, lane: u32) -> Point {
-  lane_start(network, network.hubs[lane / 4].arrivals[lane % 4])
+  lane_start(network, opposite_lane(network, lane))
 }
 
-fn Walk.start(self, network: Network) -> Point { lane_start(network, @lanes[@lanes.size - 1]) }
-fn Walk.finish(self, network: Network) -> Point { lane_end(network, @lanes[0]) }
+fn segment(network: Network, lane: u32) -> Segment {
+  Segment { from: lane_start(network, lane), to: lane_end(network, lane) }
+}
 
-// Returns the cheapest route in the layers, which finishes at `home` if there is one. If it meets
+fn Walk.first_lane(self) -> u32 { @lanes[@lanes.size - 1] }
+
+// Returns the lanes that have a runner in the last layer.
+fn Sweeper.finishers(self, outline: [Point]) -> Set<u32> {
+  var lanes = Set<u32>()
+  for entry in @entries[@layers[outline.size]..@layers[outline.size + 1]] {
+    for k in 0..4 {
+      if entry.costs[k] < unreached { lanes.add(4 * entry.hub + u32(k)) }
+    }
+  }
+
+  lanes
+}
+
+// Returns the cheapest route in the layers, which finishes on `home` if there is one. If it meets
 // a `known` walk through the same layers, the rest is copied from that.
 fn Sweeper.cheapest(
   edit self,
   network: Network,
   outline: [Point],
   rates: Rates,
-  home: Point?,
+  home: u32?,
   known: Walk,
 ) -> Walk? {
   if @layers.size < outline.size + 2 { return none }
@@ -36,11 +53,10 @@ fn Sweeper.cheapest(
     for k in 0..4 {
       if entry.costs[k] >= unreached { continue }
       lane = 4 * entry.hub + u32(k)
-      stop =
-        rates.costs.to_stop(lane_end(network, lane), outline[outline.size - 1], none) else continue
+      stop = rates.costs.to_finish(lane_end(network, lane), outline[outline.size - 1]) else continue
       cost = entry.costs[k] + stop
       worst = greater(worst, cost)
-      if home is some(only) and lane_end(network, lane) != only { continue }
+      if home is some(only) and lane != only { continue }
       second = lesser(second, greater(best, cost))
       if cost < best { (best, finish) = (cost, lane) }
     }
@@ -51,7 +67,11 @@ fn Sweeper.cheapest(
   // Every finisher gets the same allowance, so that walks can share what they've checked.
   error = rates.margin(worst)
   if second <= best + error { fail Unsure {} }
-  Walk { ..@walk_back(network, outline, rates, finish, error, known), cost: best }
+  walk = Walk { ..@walk_back(network, outline, rates, finish, error, known), cost: best }
+
+  // A runner who stayed home may have hidden one who ran a loop.
+  if rates.costs.is_loop and walk.lanes.size == 1 { fail Unsure {} }
+  walk
 }
 
 // Follows every move that's within `error` of the cheapest way to where it leads. There may be
@@ -75,7 +95,8 @@ simd fn Sweeper.walk_back(
     before = Leg.of(outline[max(layer - 2, 0)], pen)
     (first, end) = (@layers[layer], @layers[layer + 1])
     fill_slots(edit @slots, @entries[first..end], first)
-    layer_now = Layer { entries: @entries, slots: @slots, leg, pen, waited: before.length }
+    drag = rates.costs.drag(before.from, before.to)
+    layer_now = Layer { entries: @entries, slots: @slots, leg, pen, waited: before.length, drag }
     steps = layer_now.walk_through(network, rates, error, steps, edit walk.lanes)
     clear_slots(edit @slots, @entries[first..end])
     leg = before
@@ -112,7 +133,7 @@ inline fn clear_slots(edit slots: [u32], layer: [Entry]) {
 data Steps { latest: Size, earliest: Size }
 
 // A layer begins with the pen's arrival, and goes on along a leg unless it's the last.
-data Layer { entries: [Entry], slots: [u32], pen: Point, waited: F64, leg: Leg? }
+data Layer { entries: [Entry], slots: [u32], pen: Point, waited: F64, drag: Point, leg: Leg? }
 
 inline fn Layer.entry(self, lane: u32) -> read Entry {
   @entries[@slots[wrapped(lane / 4, @slots.size)]]
@@ -135,7 +156,8 @@ inline fn Layer.walk_through(
     (east, south, length) = (hub.east[k], hub.south[k], hub.length[k])
 
     pen_gap = gap_to(@pen.x - hub.x, @pen.y - hub.y, east, south, length)
-    waiting = pen_gap.mul_add(@waited, @entries[entry.before].costs[k])
+    waiting =
+      pen_gap.mul_add(@waited, @entries[entry.before].costs[k]) + backing(@drag, east, south)
     has_waited = (pen_gap <= rates.maybe_near) & (waiting <= limit)
     if (limit >= unreached) | (has_waited & (pen_gap > rates.surely_near)) { fail Unsure {} }
     latest = min(latest, if has_waited { step } else { Int.max_value() })

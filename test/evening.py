@@ -14,10 +14,10 @@ DOODLES = Path(__file__).resolve().parent.parent / "doodles"
 
 # Each town's options, its distances, and digests of what's printed for the loops and the spiral.
 TOWNS = [
-    ("--seed 1", ["5", "10", "15", "21.1"], "695c70269ae96fe5", "d79cdcdc54a6249a"),
-    ("--seed 2", ["5", "10", "15", "21.1"], "dee733f9091c54be", "9fd93bc6261f6c22"),
-    ("--seed 3", ["5", "10", "15", "21.1"], "d8737921130ac5ca", "171ff6ae9bcabb09"),
-    ("--size 2000", ["10", "42.2"], "0727e89422f80900", "e70a568fa4df0a35"),
+    ("--seed 1", ["5", "10", "15", "21.1"], "eaeb0685ac76a586", "d79cdcdc54a6249a"),
+    ("--seed 2", ["5", "10", "15", "21.1"], "a6a821487cffbf1f", "9fd93bc6261f6c22"),
+    ("--seed 3", ["5", "10", "15", "21.1"], "92f3c6946413710a", "171ff6ae9bcabb09"),
+    ("--size 2000", ["10", "42.2"], "426c3480409c26a6", "e70a568fa4df0a35"),
 ]
 
 # The loops may change for a reason, but these 56 mustn't be further off their doodles in all.

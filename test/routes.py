@@ -74,6 +74,10 @@ def check_route(streets, doodle, km, *options, is_loop=True):
     assert all(leg in pieces for leg in legs), "the route leaves the streets"
     assert (path[0] == path[-1]) == is_loop
     assert cells(re.search(r"Start: +(\S+)", printed)[1]) == path[:1]
+    if is_loop:
+        outline = xml.parse("map.svg").find(".//*[@stroke='#4a90d9']").get("points").split()
+        pen = tuple(map(float, outline[0].split(",")))
+        assert math.dist(path[0], pen) < min(math.dist(cell, pen) for cell in path) + 0.002
 
     length = int(re.search(r"Length: +(\d+) m", printed)[1])
     true_length = sum(10 * math.dist(a, b) for a, b in legs)

@@ -8,7 +8,7 @@ import /src/network { Network }
 import /src/sweeping { Rates, Sweeper, Unsure }
 import /src/town as towns
 import /src/town { Town, max_side }
-import /src/tracing
+import /src/tracing { Costs }
 
 const edge = max_side - 1
 
@@ -34,15 +34,23 @@ fn Trial.compare(edit self, outline: [Point], reach: F64) {
     panic("the two tracers' routes differ")
   }
 
-  swept = @sweeper.best_run(@network, outline, false, reach) catch Unsure {} { return }
+  @compare_costs(outline, Costs { reach, is_loop: false })
+  if is_loop { @compare_costs(outline, Costs { reach, is_loop }) }
+}
+
+fn Trial.compare_costs(edit self, outline: [Point], costs: Costs) {
+  swept = @sweeper.best_run(@network, outline, costs.is_loop, costs.reach) catch Unsure {} {
+    return
+  }
+
   run = swept else return
-  plain =
-    tracing.cheapest_run(@town, outline, reach, none) else panic("only the sweeps found a run")
-  margin = Rates.of(@network, outline, reach).margin(run.cost)
+  plain = tracing.cheapest_run(@town, outline, costs) else panic("only the sweeps found a run")
+  margin = Rates.of(@network, outline, costs).margin(run.cost)
   if run.links != plain.links or (run.cost - plain.cost).abs() > margin / 10.0 {
     panic("the two tracers' costs aren't well within the margin")
   }
 
+  if costs.is_loop { return }
   @answered += 1
   @most_links = max(@most_links, run.links.size)
 }
