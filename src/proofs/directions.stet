@@ -49,12 +49,7 @@ proof fn runs_start_alike(town: Town, step: Step, run: [Link], other: [Link], co
 
   last = count - 1
   towns.ends_decide_link(town, run[last], other[last])
-  if last > 0 {
-    runs_start_alike(town, step, run, other, last)
-    prove other[last - 1] == run[last - 1] and is_only_way_on(town, run[last - 1], run[last])
-  }
-
-  prove other[last].to == run[last].to
+  if last > 0 { runs_start_alike(town, step, run, other, last) }
 }
 
 // To pass a step's end and come back to it takes at least two meters, which its distance would
