@@ -13,6 +13,9 @@ None.
 6. When the tool can't find a route, it says so, and prints no route.
 7. Listing a piece again never changes my answer.
 8. My loop is one unbroken run along the streets, with its true length, wherever I began drawing it.
+9. With `--from`, my run is unbroken from home to home, and neither way has a shorter one along the
+   streets.
+10. The length that I'm told is the whole run's, and its parts and steps add up to it.
 
 ## Other rules
 - Among equal scores, the earlier pose wins, then the one further north, then further west. Poses
@@ -21,7 +24,8 @@ None.
 - If the best matches give no route, each size's best are tried, and the larger size wins a tie.
 - A placement has to lie wholly inside the town. The doodle is never mirrored.
 - Distances are in the 3-4 chamfer metric, and stop at 255, which is 85 cells.
-- The doodle's stroke is tried at 72% to 100% of the distance, since streets are less direct.
+- The doodle's stroke is tried at 72% to 100% of the distance, since streets are less direct. With
+  `--from`, the smallest is 72% of what `--transit` leaves.
 - A route's junctions are never further from the doodle than a fifteenth of its stroke.
 - A route may run a street more than once. An open one starts near the doodle's first point.
 - If a loop passes its starting point twice, it sets off the way that the doodle begins.
@@ -32,5 +36,11 @@ None.
   far as the next point, and says `straight to` it. The way that the runner came by counts too.
 - If a run isn't a loop and the text map's S hides its F, the legend says that the finish is beside
   the start.
+- With `--from`, matches that are too far from home, or can't be reached, don't crowd out near ones.
+- With `--from`, zigzags are judged on the drawing, and a missed distance on the whole run.
+- The two ways keep within `--transit` both as they're printed and before they're rounded.
+- A part's length may be up to a meter off, like a step's, so a loop's two ways may differ by that.
+- If a loop passes its nearest point to home twice, or has two as near, it's joined at the first that
+  it comes to from where it would start without `--from`.
 - `--km` is from 0.001 to 10,000. `--svg` refuses to replace either input.
 - If its output pipe is closed, as by `| head`, the tool ends quietly with exit code 141.
