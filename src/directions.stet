@@ -1,9 +1,9 @@
 // Turn-by-turn directions. A step lasts until the street's name changes, the street bends sharply,
-// or it forks into two streets with the same name.
+// it forks into two streets with the same name, or the drawing starts or ends.
 part proofs/directions
 
 import ./geometry { Point }
-import ./route { Route, span, to_meters }
+import ./route { Part, Route, length_of, span, to_meters }
 import ./town as towns
 import ./town { Cell, Link, Town, meter }
 
@@ -23,6 +23,7 @@ table Turn    | words: Str {
 type Compass = east | southeast | south | southwest | west | northwest | north | northeast
 
 data Step {
+  part: Part,
   turn: Turn,
   street: Size,
   heading: Compass,
@@ -30,6 +31,14 @@ data Step {
   is_straight: Bool,  // whether it says "straight to" its end
   end: Cell,
   run: ProofOnly<List<Link>>,
+}
+
+spec fn Step.run_in(self, part: Part) -> [Link] {
+  if @part == part { @run } else { [] }
+}
+
+spec fn Step.meters_in(self, part: Part) -> Int {
+  if @part == part { @meters } else { 0 }
 }
 
 // Says that a run does what a step's words ask.
@@ -142,6 +151,15 @@ fn steps(town: Town, route: Route) -> List<Step> {
   claim result.flat_map(step => step.run) == route.links
   claim every step in result { describes(town, step, step.run) }
 
+  // No step spans two parts, and each part's length is the sum of its steps.
+  claim every part: Part {
+    result.flat_map(step => step.run_in(part)) == route.links_in(part)
+  }
+
+  claim every part: Part {
+    if route.meters_in(part) returns meters { result.sum(step => step.meters_in(part)) == meters }
+  }
+
   // It says "straight to" just where its name and heading leave a choice.
   claim every step in result {
     step.run.size > 0 and step.is_straight != is_only_way_out(town, step.run[0])
@@ -153,10 +171,13 @@ fn steps(town: Town, route: Route) -> List<Step> {
     invariant first <= links.size and nanometers == links[..first].sum(link => i128(link.length))
     invariant all.sum(step => step.meters) == to_meters(nanometers)
     invariant all.flat_map(step => step.run) == links[..first]
+    invariant every each_part: Part { covers_part(all, route, each_part, first) }
 
-    end = end_of_step(town, links, first)
+    part = route.part_at(first)
+    end = end_of_step(town, links[..route.bounds_of(part).1], first)
     length = links[first..end].sum(link => i128(link.length))
     step = Step {
+      part,
       turn: if first == 0 {
         :start
       } else {
@@ -181,12 +202,21 @@ fn steps(town: Town, route: Route) -> List<Step> {
 pub fn text(town: Town, route: Route) -> Text {
   proved require route.is_in(town)
 
+  all = steps(town, route)
   var lines = ""
-  for index, step in steps(town, route) {
+  for index, step in all {
+    is_marked = route.is_from_home and step.part is :drawing
+    if is_marked and all.get(index - 1)?.part != Part.drawing {
+      lines.add("     Drawing starts here.\n")
+    }
+
     number = "{index + 1}".pad_start(3)
     to = if step.is_straight { "straight to" } else { "to" }
     lines.add("{number}. {step.turn.words} {town.street_names[step.street]}, ")
     lines.add("heading {step.heading.name}, for {step.meters} m {to} {step.end.x},{step.end.y}\n")
+    if is_marked and all.get(index + 1)?.part != Part.drawing {
+      lines.add("     Drawing ends here.\n")
+    }
   }
 
   lines

@@ -88,19 +88,65 @@ fn follow(town: Town, start: Cell, printed: Str) -> List<Link> {
 
 fn is_goal(words: Str, cell: Cell) -> Bool { words.ends_with(" to {cell.x},{cell.y}") }
 
-fn expect_to_follow(town: Town, first: u16, turns: [u8]) {
+fn wander(town: Town, first: u16, turns: [u8]) -> Route {
   var indexes: List<Size> = [Int(first) % town.link_count()]
   for turn in turns {
     exits = town.exits_of(town.end_of(indexes[indexes.size - 1]))
     indexes.push(exits[Int(turn) % exits.size])
   }
 
-  route = Route.of(town, indexes) else panic("exits join")
+  Route.of(town, indexes) else panic("exits join")
+}
+
+fn expect_to_follow(town: Town, first: u16, turns: [u8]) {
+  route = wander(town, first, turns)
   expect follow(town, route.start(), text(town, route)) == route.links
 }
 
 test "following the directions gives the route" (seed: u8, first: u16, turns: List<u8>) {
   expect_to_follow(towns.parse(town_maker.make(seed, 100)), first, turns)
+}
+
+test "a run from home has a step end wherever its drawing starts or ends" {
+  town = towns.parse("town 50 50 10\nOak: 0,0 1,1 2,2 3,3")
+  links = [0, 2, 4, 5, 3, 1].map(index => town.link(index))
+  route = Route.from_home(links[..1], links[1..2], links[2..]) else panic("the links join")
+  expect text(town, route).lines() == [
+    "  1. Start on Oak, heading southeast, for 14 m to 1,1",
+    "     Drawing starts here.",
+    "  2. Continue on Oak, heading southeast, for 14 m to 2,2",
+    "     Drawing ends here.",
+    "  3. Continue on Oak, heading southeast, for 14 m to 3,3",
+    "  4. Turn around onto Oak, heading northwest, for 43 m to 0,0",
+  ]
+}
+
+test "the steps between the marks are the drawing, and each part's add up to it" (
+  seed: u8,
+  turns: [u8; 12],
+  cuts: (u8, u8),
+) {
+  town = towns.parse(town_maker.make(seed, 100))
+  links = wander(town, 0, turns).links
+  first = Int(cuts.0) % links.size
+  end = first + 1 + Int(cuts.1) % (links.size - first)
+  route =
+    Route.from_home(links[..first], links[first..end], links[end..]) else panic("the links join")
+
+  printed = text(town, route)
+  (out, some(rest)) = printed.cut_text("     Drawing starts here.\n") else panic("it starts")
+  (drawing, some(back)) = rest.cut_text("     Drawing ends here.\n") else panic("it ends")
+  expect follow(town, route.start(), out) == links[..first]
+  expect follow(town, links[first].from, drawing) == links[first..end]
+  expect follow(town, links[end - 1].to, back) == links[end..]
+  expect [out, drawing, back].map(lines => meters_in_all(lines))
+    == Part.all.map(part => route.meters_in(part))
+}
+
+fn meters_in_all(printed: Str) -> Int {
+  printed.lines().sum(line => {
+    line.cut_text(", for ").1?.words().first()?.to_int() else panic("a step has a distance")
+  })
 }
 
 type Place = Int where 0 <= it < 4

@@ -2,8 +2,17 @@
 import ./geometry { Point, point }
 import ./town { Cell, Link, Town, is_distance, meter }
 
-pub type Route { pub readonly links: List<Link>, pub readonly nanometers: i128 }
-  claim @links.size > 0
+// A run from home has all three parts, though either way may be empty. Any other is all drawing.
+pub type Part = out | drawing | back
+
+pub type Route {
+  pub readonly links: List<Link>,
+  pub readonly nanometers: i128,
+  pub readonly is_from_home: Bool,
+  pub readonly first_drawn: Size,  // These two say which of the links are the drawing.
+  pub readonly end_drawn: Size,
+}
+  claim @first_drawn < @end_drawn <= @links.size
   claim every i in 1..@links.size { @links[i - 1].to == @links[i].from }
   claim @nanometers == @links.sum(link => i128(link.length))
 
@@ -27,14 +36,48 @@ pub fn Route.of(town: Town, indexes: [Size]) -> Route? {
 
   claim if result is some(route) { route.is_in(town) }
 
-  if indexes.is_empty() { return none }
   links = indexes.map(index => town.link(index))
-  for i in 1..links.size {
-    if links[i - 1].to != links[i].from { return none }
+  if links.is_empty() or not is_unbroken(links) { return none }
+  Route {
+    nanometers: length_of(links),
+    is_from_home: false,
+    first_drawn: 0,
+    end_drawn: links.size,
+    links,
+  }
+}
+
+// Joins the parts of a run from home. Returns none unless they're one unbroken run.
+pub fn Route.from_home(out: [Link], drawing: [Link], back: [Link]) -> Route? {
+  require drawing.size > 0
+  claim if result is some(route) {
+    route.is_from_home
+      and route.links == out + drawing + back
+      and route.links_in(:out) == out
+      and route.links_in(:drawing) == drawing
+      and route.links_in(:back) == back
   }
 
-  Route { links, nanometers: links.sum(link => i128(link.length)) }
+  links = out + drawing + back
+  if not is_unbroken(links) { return none }
+  Route {
+    nanometers: length_of(links),
+    is_from_home: true,
+    first_drawn: out.size,
+    end_drawn: out.size + drawing.size,
+    links,
+  }
 }
+
+fn is_unbroken(links: [Link]) -> Bool {
+  for i in 1..links.size {
+    if links[i - 1].to != links[i].from { return false }
+  }
+
+  true
+}
+
+pub fn length_of(links: [Link]) -> i128 { links.sum(link => i128(link.length)) }
 
 pub fn to_meters(nanometers: i128) -> Size {
   require nanometers >= 0
@@ -51,6 +94,40 @@ pub fn Route.is_loop(self) -> Bool {
   claim result == (@links[@links.size - 1].to == @links[0].from)
 
   @start() == @finish()
+}
+
+// Returns where a part's links start and end.
+pub fn Route.bounds_of(self, part: Part) -> (Size, Size) {
+  match part {
+    :out => (0, @first_drawn)
+    :drawing => (@first_drawn, @end_drawn)
+    :back => (@end_drawn, @links.size)
+  }
+}
+
+pub fn Route.part_at(self, index: Size) -> Part {
+  if index < @first_drawn { :out } else if index < @end_drawn { :drawing } else { :back }
+}
+
+pub fn Route.links_in(self, part: Part) -> [Link] {
+  (first, end) = @bounds_of(part)
+  @links[first..end]
+}
+
+// Like a step's, a part's length is the difference of two rounded totals, so that the parts add up.
+pub fn Route.meters_in(self, part: Part) -> Int {
+  claim -meter < length_of(@links_in(part)) - meter * result < meter
+
+  (first, end) = @bounds_of(part)
+  to_meters(length_of(@links[..end])) - to_meters(length_of(@links[..first]))
+}
+
+pub proof fn parts_add_up(route: Route) {
+  claim if route.meters_in(:out) returns out
+      and route.meters_in(:drawing) returns drawing
+      and route.meters_in(:back) returns back {
+    out + drawing + back == route.meters()
+  }
 }
 
 pub fn center(cell: Cell) -> Point { point(F64(cell.x), F64(cell.y)) }

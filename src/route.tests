@@ -15,6 +15,16 @@ test "links that don't join are no route" {
   expect Route.of(small_town(), [0, 4]) is none
 }
 
+test "a run from home has three parts, which have to join" {
+  town = small_town()
+  (out, there_and_back, home) = ([town.link(0)], [town.link(2), town.link(3)], [town.link(1)])
+  route = Route.from_home(out, there_and_back, home) else panic("these links join")
+  expect Part.all.map(part => route.meters_in(part)) == [50, 28, 50]
+  expect route.meters() == 128
+  expect Route.from_home(home, there_and_back, home) is none
+  expect Route.from_home(out, there_and_back, out) is none
+}
+
 // Runs along the town's only street, and then back and forth until it has done that many laps.
 fn laps_of(town: Town, laps: Size) -> Route {
   out = List.filled_by(town.link_count() / 2, piece => Size(2 * piece))

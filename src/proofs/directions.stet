@@ -68,3 +68,11 @@ proof fn runs_stop_alike(town: Town, step: Step, short: [Link], long: [Link]) {
     prove long == short + [long[short.size], long[short.size + 1]] + long[short.size + 2..]
   }
 }
+
+// Says that the steps so far hold just as much of a part as lies before link `done`.
+spec fn covers_part(steps: [Step], route: Route, part: Part, done: Size) -> Bool {
+  (first, end) = (min(route.bounds_of(part).0, done), min(route.bounds_of(part).1, done))
+  steps.flat_map(step => step.run_in(part)) == route.links[first..end]
+    and steps.sum(step => step.meters_in(part))
+      == to_meters(length_of(route.links[..end])) - to_meters(length_of(route.links[..first]))
+}
