@@ -26,6 +26,10 @@ pub data Link {
   end: Size,
 }
 
+pub fn Link.reversed(self) -> Link {
+  Link { ..self, from: @to, to: @from, start: @end, end: @start }
+}
+
 // A cell in a quarter of the space.
 data SmallCell { x: u16, y: u16 }
 
@@ -104,6 +108,13 @@ pub proof fn ends_decide_link(town: Town, a: Link, b: Link) {
   if a.from == b.from and a.to == b.to {
     root_is_unique(a.length, b.length, east * east + south * south)
   }
+}
+
+// Streets are two-way.
+pub proof fn link_runs_both_ways(town: Town, link: Link) {
+  require town.has(link)
+  claim town.has(link.reversed())
+  claim link.start < town.junction_count() and link.end < town.junction_count()
 }
 
 pub fn Town.junction_count(self) -> Size { @cells.size }

@@ -1,0 +1,67 @@
+import ./route { length_of }
+import ./town_maker
+
+fn home_for(streets: Str, x: towns.Coordinate, y: towns.Coordinate) -> (Int, Int)? {
+  town = towns.parse("town 50 50 10\n{streets}")
+  cell = town.cell(try nearest_junction(town, Cell { x, y }))
+  (cell.x, cell.y)
+}
+
+test "home is the nearest listed point, then the northern one, then the western" {
+  expect home_for("Past: 0,10 40,10\nLane: 20,15 20,30", 20, 10) == (20, 15)
+  expect home_for("Ring: 5,10 10,15 15,10 14,7 5,10", 10, 10) == (14, 7)
+  expect home_for("Ring: 15,10 10,15 5,10", 10, 10) == (5, 10)
+  expect home_for("", 10, 10) is none
+}
+
+// Tries every link again and again, until none is a shortcut.
+fn plain_distances(town: Town, from: Size) -> List<Int?> {
+  var distances = List.filled_by(town.junction_count(), at => if at == from { 0 } else { none })
+  links = List.filled_by(town.link_count(), index => town.link(index))
+  loop {
+    before = copy distances
+    for link in links {
+      distance = (distances[link.start] else continue) + link.length
+      if distance < (distances[link.end] else Int.max_value()) { distances[link.end] = distance }
+    }
+
+    if distances == before { return distances }
+  }
+}
+
+type Range = Int where 1 <= it <= 1500
+
+test "the ways to and from any link are the shortest, if they're in range" (
+  seed: u8,
+  picks: (u16, u16),
+  meters: Range,
+) {
+  town = towns.parse(town_maker.make(seed, 80))
+  home = Home.at(town, Int(picks.0) % town.junction_count(), meters * meter)
+  expected = plain_distances(town, home.junction).map(distance => {
+    if distance is some(known) and known < meters * meter { known } else { none }
+  })
+
+  for junction, distance in expected { expect home.distance_to(junction) == distance }
+
+  drawing = Route.of(town, [Int(picks.1) % town.link_count()]) else panic("a link is unbroken")
+  (out, back) = (expected[drawing.links[0].start], expected[drawing.links[0].end])
+  run = home.round_trip(drawing, false) else {
+    expect out is none or back is none
+    return
+  }
+
+  expect run.is_loop() and run.start() == town.cell(home.junction)
+  expect run.links_in(:drawing) == drawing.links
+  expect Int(length_of(run.links_in(:out))) == out and Int(length_of(run.links_in(:back))) == back
+}
+
+// The corner at 10,0 is nearer in a straight line, and the lane passes over the ring.
+test "a loop is joined where it's nearest along the streets, and keeps its direction" {
+  town = towns.parse("town 50 50 10\nRing: 0,0 10,0 10,10 0,10 0,0\nLane: 12,1 0,10")
+  home = Home.at(town, 4, 1000 * meter)
+  ring = Route.of(town, [0, 2, 4, 6]) else panic("the ring is unbroken")
+  run = home.round_trip(ring, true) else panic("it's in range")
+  expect run.links.map(link => (link.to.x, link.to.y))
+    == [(0, 10), (0, 0), (10, 0), (10, 10), (0, 10), (12, 1)]
+}
