@@ -5,10 +5,11 @@ import io
 import system
 import ./doodle
 import ./lines { Mistake }
-import ./planner { NoRoute, Request }
+import ./planner { NoRoute, Outing, Request }
 import ./report
 import ./svg_map
 import ./town
+import ./town { Cell, Town }
 import ./town_maker
 
 // Finds a jogging route that draws your doodle on a town's streets.
@@ -17,13 +18,33 @@ type Command =
   | town(TownOptions)    // make up a town, and print its file
 
 data RouteOptions {
-  doodle_file: cli.File,              // the picture to draw
-  town_file: cli.File,                // the street map
-  km: Kilometers,                     // roughly how far to run
+  doodle_file: cli.File,  // the picture to draw
+  town_file: cli.File,    // the street map
+  km: Kilometers,         // roughly how far to run
+  from: Door?,            // start and finish at the listed point nearest to this cell
+  // the most for getting there and back, as a % of --km (30 by default)
+  transit: planner.Transit?,
   svg: cli.File?,                     // also save the map as an SVG picture
   rotations: planner.Rotations = 24,  // how many ways to turn the doodle (1 keeps it upright)
   sizes: planner.Sizes = 8,           // how many sizes to try
   points: doodle.PointCount = 100,    // how many points to redraw the doodle with
+} where transit is none or from is not none, "--transit needs --from"
+
+const usual_transit = 30
+
+data Door { x: Int, y: Int }
+
+Door is Shown {
+  fn text(self) -> Text { "{@x},{@y}" }
+}
+
+Door is FromText {
+  misfit = "has to be two whole numbers, as in 120,45"
+
+  fn read(text: Str) -> Door? {
+    (x, y) = text.cut(',')
+    Door { x: try x.to_int(), y: try (try y).to_int() }
+  }
 }
 
 type Kilometers = F64 where 0.001 <= it <= 10_000.0, "has to be from 0.001 to 10000"
@@ -36,7 +57,11 @@ data TownOptions {
 Command is cli.Cli
 
 RouteOptions is cli.Cli {
-  doodle_file as "DOODLE", town_file as "TOWN", km as "--km KM"
+  doodle_file as "DOODLE",
+  town_file as "TOWN",
+  km as "--km KM",
+  from as "--from X,Y",
+  transit as "--transit P"
 }
 
 TownOptions is cli.Cli
@@ -58,14 +83,29 @@ fn print(text: Str) {
   }
 }
 
-fn explain(reason: NoRoute) -> Text {
-  match reason {
+fn explain(reason: NoRoute, outing: Outing?) -> Text {
+  matches = if outing is none { "the best matches" } else { "the best matches near home" }
+  why: Text = match reason {
+    :no_home => "the town has no streets"
     :doodle_too_large => "at that distance, the doodle doesn't fit in the town"
-    :no_streets_follow_it => "none of the best matches can be run along connected streets"
+    :no_streets_follow_it => "none of {matches} can be run along connected streets"
+    :too_far => "the best matches that can be run are too far from home along the streets"
     :wrong_length => {
-      "none of the best matches can be run within {planner.tolerance_percent}% of that distance"
+      "none of {matches} can be run within {planner.tolerance_percent}% of that distance"
     }
   }
+
+  can_raise = outing is some(asked) and asked.transit < planner.most_transit
+  if can_raise { "{why}. Try raising --transit" } else { why }
+}
+
+fn outing_in(map: Town, options: RouteOptions) -> Outing? {
+  Door { x, y } = try options.from
+  if not (0 <= x < map.width and 0 <= y < map.height) {
+    fail Failure.bad_input("--from has to be a cell from 0,0 to {map.width - 1},{map.height - 1}")
+  }
+
+  Outing { door: Cell { x, y }, transit: options.transit else usual_transit }
 }
 
 fn refuse_to_overwrite(output: cli.File, input: cli.File) {
@@ -106,10 +146,11 @@ fn find_route(options: RouteOptions) {
     meters: (options.km * 1000.0).round().to_int() else panic("--km has a range"),
     rotations: options.rotations,
     sizes: options.sizes,
+    outing: outing_in(map, options),
   }
 
   plan = planner.plan(map, drawing, request) catch reason {
-    fail Failure.no_route("no route found: {explain(reason)}")
+    fail Failure.no_route("no route found: {explain(reason, request.outing)}")
   }
 
   if options.svg is some(file) { save_picture(file, svg_map.draw(map, plan)) }

@@ -4,24 +4,38 @@ import parallel
 import ./doodle { Doodle, Pose }
 import ./field { Field }
 import ./geometry { Point, point }
+import ./home as homes
+import ./home { Home, is_nearest, is_round_trip }
 import ./likeness
 import ./network { Network }
-import ./route { Route }
+import ./route { Route, length_of }
 import ./scoring
 import ./search
 import ./sweeping { Sweeper }
-import ./town { Cell, Town }
+import ./town { Cell, Town, meter }
 
 pub type Meters = Int where 1 <= it <= 10_000_000
 pub type Rotations = Int where 1 <= it <= 360
 pub type Sizes = Int where 1 <= it <= 100
 
-pub data Request { meters: Meters, rotations: Rotations = 24, sizes: Sizes = 8 }
+pub const most_transit = 90
+pub type Transit = Int where 0 <= it <= most_transit
+
+// A run from the junction nearest to `door`, whose two ways may take `transit` percent of the
+// distance.
+pub data Outing { door: Cell, transit: Transit }
+
+pub data Request {
+  meters: Meters,
+  rotations: Rotations = 24,
+  sizes: Sizes = 8,
+  outing: Outing? = none,
+}
 
 pub const tolerance_percent = 20
 
 // Streets are less direct than a pen, so the doodle's stroke is tried at lengths from this part of
-// the distance up to all of it.
+// the distance, less what the ways may take, up to all of it.
 const shortest_stroke = 0.72
 
 const matches_to_trace = 600
@@ -36,11 +50,17 @@ pub data Plan {
   route: Route,
   outline: List<Point>,  // the doodle, where it lies on the map
   pose: Pose,
-  score: Int,  // the placement's chamfer score
-  gap: F64,    // how far the route typically is from the outline, in cells
+  score: Int,          // the placement's chamfer score
+  gap: F64,            // how far the drawing typically is from the outline, in cells
+  door: Cell? = none,  // the cell that a run from home was asked for
 }
 
-pub type NoRoute = doodle_too_large | no_streets_follow_it | wrong_length
+// The further that a search got, the later its reason is in this list.
+pub type NoRoute = no_home | doodle_too_large | no_streets_follow_it | too_far | wrong_length
+
+fn NoRoute.or_later(self, other: NoRoute) -> NoRoute {
+  if Int(other) > Int(self) { other } else { self }
+}
 
 // Says that a route keeps to the town's streets, and ends where it starts if the doodle does.
 spec fn can_run(route: Route, town: Town, doodle: Doodle) -> Bool {
@@ -54,6 +74,12 @@ pub fn plan(town: Town, doodle: Doodle, request: Request) -> Plan {
 
   claim if succeeds { can_run(result.route, town, doodle) }
 
+  home = if request.outing is some(outing) {
+    find_home(town, outing.door, request.meters)
+  } else {
+    none
+  }
+
   // Much of building the network takes one core, so it's done during the search.
   (matches, network) = parallel.both_complete(
     () => best_matches(Field.of(town), doodle, all_poses(request, town), matches_to_trace),
@@ -63,12 +89,19 @@ pub fn plan(town: Town, doodle: Doodle, request: Request) -> Plan {
   if matches.is_empty() { fail NoRoute.doodle_too_large }
 
   // Where blocks repeat, so does the best placement, and its size may crowd out all that would do.
-  job = Job { town, network, doodle, request }
+  job = Job { town, network, doodle, request, home }
   job.best_plan(matches) catch reason {
     job.best_plan(best_of_each_size(town, doodle, request)) catch again {
-      fail if again is :wrong_length { again } else { reason }
+      fail reason.or_later(again)
     }
   }
+}
+
+// No part of a run is further from home than half of its length.
+fn find_home(town: Town, door: Cell, meters: Meters) -> Home {
+  junction = homes.nearest_junction(town, door) else fail NoRoute.no_home
+  longest = meters + meters * tolerance_percent / 100
+  Home.at(town, junction, (longest + 1) * meter / 2)
 }
 
 fn Job.best_plan(self, matches: [Placement]) -> Plan {
@@ -88,12 +121,9 @@ fn Job.best_plan(self, matches: [Placement]) -> Plan {
 
     for batch in take traced {
       usable += batch.usable
+      reason = reason.or_later(batch.reason)
       found = take batch.best else continue
-      if not is_about(found.route.meters(), @request.meters) {
-        reason = :wrong_length
-      } else if @is_better(found, best) {
-        best = found
-      }
+      if @is_better(found, best) { best = found }
     }
 
     if usable >= enough_routes { break }
@@ -130,10 +160,11 @@ fn best_of_each_size(town: Town, doodle: Doodle, request: Request) -> List<Place
 // Upright poses come first, and then larger ones, since earlier poses win ties.
 fn all_poses(request: Request, town: Town) -> List<Pose> {
   full_length = F64(request.meters) / F64(town.meters_per_cell)
+  shortest = shortest_stroke * (1.0 - F64(request.outing?.transit else 0) / 100.0)
   var poses = List<Pose>()
   for turn in 0..request.rotations {
     for size in 0..request.sizes {
-      shrinking = (1.0 - shortest_stroke) * F64(size) / F64(max(request.sizes - 1, 1))
+      shrinking = (1.0 - shortest) * F64(size) / F64(max(request.sizes - 1, 1))
       poses.push(Pose {
         degrees: 360.0 * F64(turn) / F64(request.rotations),
         length: full_length * (1.0 - shrinking),
@@ -145,33 +176,56 @@ fn all_poses(request: Request, town: Town) -> List<Pose> {
 }
 
 // What tracing a match needs.
-data Job { town: read Town, network: Network?, doodle: read Doodle, request: Request }
+data Job { town: read Town, network: Network?, doodle: read Doodle, request: Request, home: Home? }
 
-// How many of a batch's routes are about the right length, and the best of those. If there are
-// none, it has a route of the wrong length instead, if it found one.
-data Traced { usable: Size, best: Plan? }
+// How many of a batch's routes qualify, the best of those, and why the others don't.
+data Traced { usable: Size = 0, best: Plan? = none, reason: NoRoute = :no_streets_follow_it }
 
 fn Job.follow_all(self, matches: [Placement], reach: F64) -> Traced {
   claim if result.best is some(kept) { can_run(kept.route, @town, @doodle) }
 
-  var traced = Traced { usable: 0, best: none }, sweeper = Sweeper()
+  var traced = Traced {}, sweeper = Sweeper()
   for place in matches {
     pose = place.pose
     var outline = @doodle.posed(pose)
     for edit spot in outline { spot = spot + point(F64(place.x), F64(place.y)) }
-    route = sweeper.trace_outline(@town, @network, outline, @doodle.is_loop, reach * pose.length)
+    drawing = sweeper.trace_outline(@town, @network, outline, @doodle.is_loop, reach * pose.length)
       else continue
 
-    if @doodle.is_loop and not route.is_loop() { panic("a loop is traced back to its start") }
-    is_usable = is_about(route.meters(), @request.meters)
-    if not is_usable and traced.best is not none { continue }
-    gap = likeness.typical_gap(route.path(), outline)
-    found = Plan { route, outline, pose, score: place.score, gap }
-    if traced.usable == 0 or @is_better(found, traced.best) { traced.best = found }
-    traced.usable += Int(is_usable)
+    if @doodle.is_loop and not drawing.is_loop() { panic("a loop is traced back to its start") }
+    path = drawing.path()
+    route = @whole_run(drawing) catch reason {
+      traced.reason = traced.reason.or_later(reason)
+      continue
+    }
+
+    gap = likeness.typical_gap(path, outline)
+    found = Plan { route, outline, pose, score: place.score, gap, door: @request.outing?.door }
+    if @is_better(found, traced.best) { traced.best = found }
+    traced.usable += 1
   }
 
   traced
+}
+
+// Adds any ways out and back to a drawing, and fails unless the run qualifies.
+fn Job.whole_run(self, take drawing: Route) -> Route {
+  var route = drawing
+  if @home is some(home) {
+    route = home.round_trip(route, @doodle.is_loop) else fail NoRoute.too_far
+    if not keeps_to_transit(route, @request) { fail NoRoute.too_far }
+  }
+
+  if not is_about(route.meters(), @request.meters) { fail NoRoute.wrong_length }
+  route
+}
+
+// Rounding may put the printed ways on either side of their true length, so both have to do.
+fn keeps_to_transit(route: Route, request: Request) -> Bool {
+  hundredths = request.meters * (request.outing?.transit else 0)
+  100 * (route.meters_in(:out) + route.meters_in(:back)) <= hundredths
+    and 100 * (length_of(route.links_in(:out)) + length_of(route.links_in(:back)))
+      <= hundredths * meter
 }
 
 // The earlier plan wins a tie. A loop that fits several ways round ties with itself, though
@@ -187,10 +241,10 @@ fn is_about(meters: Size, wanted: Meters) -> Bool {
 }
 
 // Lower is better. It's the gap for the picture's size, made worse by zigzags, which make the
-// route longer than the stroke, and by missing the distance that was asked for.
+// drawing longer than the stroke, and by missing the distance that was asked for.
 fn flaws(plan: Plan, town: Town, request: Request) -> F64 {
-  meters = F64(plan.route.meters())
-  zigzag = max(1.0, meters / (plan.pose.length * F64(town.meters_per_cell)))
-  miss = (meters / F64(request.meters) - 1.0).abs()
+  drawn = F64(plan.route.meters_in(:drawing))
+  zigzag = max(1.0, drawn / (plan.pose.length * F64(town.meters_per_cell)))
+  miss = (F64(plan.route.meters()) / F64(request.meters) - 1.0).abs()
   plan.gap / plan.pose.length * zigzag * (1.0 + 2.0 * miss)
 }

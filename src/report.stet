@@ -1,6 +1,8 @@
 // What the runner reads: a map, a summary and the directions.
 import ./directions
+import ./home { squared_cells_between }
 import ./planner { Plan }
+import ./route { Part, Route }
 import ./text_map
 import ./town { Cell, Town }
 
@@ -19,13 +21,26 @@ fn summary(town: Town, plan: Plan) -> Text {
   finish = if route.is_loop() { "back at the start" } else { place(town, route.finish()) }
 
   """
-    Length:  {route.meters()} m
-    Start:   {place(town, route.start())}
+    Length:  {route.meters()} m{parts(route)}
+    Start:   {place(town, route.start())}{offset(town, plan)}
     Finish:  {finish}
     Doodle:  turned {plan.pose.degrees.to_fixed(0)} degrees clockwise, with a stroke of {(plan.pose.length * scale).to_fixed(0)} m
     Match:   chamfer score {plan.score}, and the route is typically {(plan.gap * scale).to_fixed(0)} m off the doodle
 
     """
+}
+
+fn parts(route: Route) -> Text {
+  if not route.is_from_home { return "" }
+  " ({Part.all.map(part => "{route.meters_in(part)} m {part.name}").join(", ")})"
+}
+
+// Says how far home is from the cell that was asked for, unless it's there.
+fn offset(town: Town, plan: Plan) -> Text {
+  door = plan.door else return ""
+  if door == plan.route.start() { return "" }
+  cells = F64(squared_cells_between(plan.route.start(), door)).sqrt()
+  ", {(cells * F64(town.meters_per_cell)).to_fixed(0)} m from {door.x},{door.y}"
 }
 
 // Names a junction by its cell and its streets, as in "4,7 (Oak Lane and 3rd Avenue)".
