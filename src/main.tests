@@ -262,14 +262,17 @@ test "a loop starts at its nearest point to the doodle's first, even one behind 
   })
 }
 
-// Runs `route` on these two files, and returns the map that it prints, and all that's below that.
-fn printed_for(drawing: Str, streets: Str, options: Str) -> (Text, Text) {
+// Runs `route` on these two files. Returns each line of the map, after how many times it comes in a
+// row, and then all that's printed below the map.
+fn printed_for(drawing: Str, streets: Str, options: Str) -> (List<(Int, Text)>, Text) {
   write_file("doodle.txt", drawing)
   write_file("town.txt", streets)
   run = run_command("route doodle.txt town.txt {options} --rotations 1")
   expect (run.exit_code, run.stderr) == (0, "")
   (map, some(rest)) = run.stdout.cut_text("m across.\n\n") else panic("there's no legend")
-  ("{map}m across.", "{rest}")
+  whole_map = "{map}m across."
+  lines = whole_map.lines()
+  (lines.chunks_by(line => line).map(same => (Int(same.size), "{same[0]}")), "{rest}")
 }
 
 const block = "0,0 8,0 8,8 0,8 0,0"
@@ -282,7 +285,18 @@ const lane_town =
 
 test "a loop is joined partway along a side" with scenarios {
   with_tool(() => {
-    (_, rest) = printed_for(block, park_town, "--km 1.6 --from 65,27 --sizes 1")
+    (map, rest) = printed_for(block, park_town, "--km 1.6 --from 65,27 --sizes 1")
+    expect map == [
+      (2, ""),
+      (1, "     ▄▄▄▄▄▄▄▄▄▄▄▄▄▄▄▄▄▄▄▄▄▄▄▄▄▄▄▄▄▄▄▄▄▄▄▄▄▄▄▄▄▄▄▄▄▄▄▄"),
+      (9, "     █                                              █"),
+      (1, "     █                                              █░░░░░░░░░░░░░░░░░S"),
+      (13, "     █                                              █"),
+      (1, "     ▀▀▀▀▀▀▀▀▀▀▀▀▀▀▀▀▀▀▀▀▀▀▀▀▀▀▀▀▀▀▀▀▀▀▀▀▀▀▀▀▀▀▀▀▀▀▀▀"),
+      (3, ""),
+      (1, "S start and finish, █ route, ░ way out and back, · streets. North is up. 638 m across."),
+    ]
+
     expect rest == """
       Length:  1900 m (150 m out, 1600 m drawing, 150 m back)
       Start:   65,27 (Home Lane)
@@ -315,7 +329,22 @@ test "home is the nearest listed point, and the way is the shortest" with scenar
       Short Cut: 245,42 240,42
       Long Way: 245,33 245,15 240,15
       """
-    (_, rest) = printed_for("0,0 0,8 8,8 8,0 0,0", streets, "--km 1.6 --from 246,35 --sizes 1")
+    (map, rest) = printed_for("0,0 0,8 8,8 8,0 0,0", streets, "--km 1.6 --from 246,35 --sizes 1")
+    expect map == [
+      (2, ""),
+      (1, "     ▄▄▄▄▄▄▄▄▄▄▄▄▄▄▄▄▄▄▄▄▄▄▄▄▄▄▄▄▄▄▄▄▄▄▄▄▄▄▄▄▄▄▄▄▄▄▄▄▄▄▄▄▄▄▄▄▄▄▄·······"),
+      (12, "     █                                                         █      ·"),
+      (1, "     █                                                         █      S"),
+      (6, "     █                                                         █      ░"),
+      (1, "     █                                                         █░░░░░░░"),
+      (1, "     █                                                         █"),
+      (1, "·····█                                                         █"),
+      (6, "     █                                                         █"),
+      (1, "     █▄▄▄▄▄▄▄▄▄▄▄▄▄▄▄▄▄▄▄▄▄▄▄▄▄▄▄▄▄▄▄▄▄▄▄▄▄▄▄▄▄▄▄▄▄▄▄▄▄▄▄▄▄▄▄▄▄█"),
+      (3, ""),
+      (1, "S start and finish, █ route, ░ way out and back, · streets. North is up. 522 m across."),
+    ]
+
     expect rest == """
       Length:  1880 m (140 m out, 1600 m drawing, 140 m back)
       Start:   245,33 (Home Lane and Long Way), 22 m from 246,35
@@ -348,7 +377,18 @@ test "an open doodle is drawn from its first end, and left at its last" with sce
       East Street: 30,105 30,15
       Top Road: 30,15 10,15
       """
-    (_, rest) = printed_for("0,0 0,9 2,9 2,0", streets, "--km 2 --from 10,10 --sizes 1")
+    (map, rest) = printed_for("0,0 0,9 2,9 2,0", streets, "--km 2 --from 10,10 --sizes 1")
+    expect map == [
+      (2, ""),
+      (1, "     S"),
+      (1, "     ░"),
+      (1, "     █░░░░░░░░░░░░░█"),
+      (30, "     █             █"),
+      (1, "     ▀▀▀▀▀▀▀▀▀▀▀▀▀▀▀"),
+      (2, ""),
+      (1, "S start and finish, █ route, ░ way out and back, · streets. North is up. 352 m across."),
+    ]
+
     expect rest == """
       Length:  2300 m (50 m out, 2000 m drawing, 250 m back)
       Start:   10,10 (West Street)
@@ -371,7 +411,18 @@ test "an open doodle is drawn from its first end, and left at its last" with sce
 
 test "the ways are empty if home is on the loop" with scenarios {
   with_tool(() => {
-    (_, rest) = printed_for(block, park_town, "--km 1.6 --from 10,50 --transit 0 --sizes 1")
+    (map, rest) = printed_for(block, park_town, "--km 1.6 --from 10,50 --transit 0 --sizes 1")
+    expect map == [
+      (2, ""),
+      (1, "     ▄▄▄▄▄▄▄▄▄▄▄▄▄▄▄▄▄▄▄▄▄▄▄▄▄▄▄▄▄▄▄▄▄▄▄▄▄▄▄▄▄▄▄▄▄▄▄▄▄▄▄▄▄▄▄▄▄▄▄▄▄▄▄▄▄▄"),
+      (13, "     █                                                                █"),
+      (1, "     █                                                                █·····"),
+      (18, "     █                                                                █"),
+      (1, "     S▀▀▀▀▀▀▀▀▀▀▀▀▀▀▀▀▀▀▀▀▀▀▀▀▀▀▀▀▀▀▀▀▀▀▀▀▀▀▀▀▀▀▀▀▀▀▀▀▀▀▀▀▀▀▀▀▀▀▀▀▀▀▀▀▀"),
+      (2, ""),
+      (1, "S start and finish, █ route, · streets. North is up. 464 m across."),
+    ]
+
     expect rest == """
       Length:  1600 m (0 m out, 1600 m drawing, 0 m back)
       Start:   10,50 (Park Road)
@@ -392,7 +443,19 @@ test "the ways are empty if home is on the loop" with scenarios {
 
 test "the smallest size leaves room for the ways" with scenarios {
   with_tool(() => {
-    (_, rest) = printed_for(block, lane_town, "--km 4 --from 136,46 --transit 50 --sizes 2")
+    (map, rest) = printed_for(block, lane_town, "--km 4 --from 136,46 --transit 50 --sizes 2")
+    expect map == [
+      (2, ""),
+      (1, "     ▄▄▄▄▄▄▄▄▄▄▄▄▄▄▄▄▄▄▄"),
+      (8, "     █                 █"),
+      (1, "     █▄▄▄▄▄▄▄▄▄▄▄▄▄▄▄▄▄█░░░░░░░░░░░░░░░░░░░░░░░░░░░░░░░░░░░░░░░░░░░░░░S"),
+      (3, ""),
+      (
+        1,
+        "S start and finish, █ route, ░ way out and back, · streets. North is up. 1462 m across.",
+      ),
+    ]
+
     expect rest == """
       Length:  3240 m (900 m out, 1440 m drawing, 900 m back)
       Start:   136,46 (Long Lane)
@@ -410,6 +473,32 @@ test "the smallest size leaves room for the ways" with scenarios {
         6. Turn left onto Long Lane, heading east, for 900 m to 136,46
 
       """
+  })
+}
+
+test "--svg has just the drawing in red, and dashes each way that isn't empty" with scenarios {
+  with_tool(() => {
+    write_file("close", "town 40 110 10\nA: 10,10 10,15 10,105 30,105 30,15 10,15")
+    write_file("cup", "0,0 0,9 2,9 2,0")
+    y = each(10, 15)
+    options = "--km 2 --rotations 1 --sizes 1 --from 10,{y} --svg map.svg"
+    expect run_command("route cup close {options}").exit_code == 0
+    picture = read_file("map.svg") else panic("no picture was saved")
+    expect points_with(picture, "#e8452c") == ["10,15 10,105 30,105 30,15"]
+    expect points_with(picture, "stroke-dasharray").join("; ")
+      == if y == 10 { "10,10 10,15; 10,10 10,15 30,15" } else { "10,15 30,15" }
+    expect picture.contains("<title>A run of {2500 - 20 * y} m</title>")
+    expect picture.lines()
+      .any(line => line.starts_with(`<circle cx="10" cy="` + "{y}\"") and line.contains("Start"))
+    expect picture.contains(`viewBox="2.4 2.4 35.2 110.2"`) == (y == 10)
+  })
+}
+
+// Returns the points of each of a picture's lines that has this text in its tag.
+fn points_with(picture: Str, text: Str) -> List<Text> {
+  picture.split('<').filter_map(tag => {
+    if not tag.contains(text) { return none }
+    "{(try tag.cut_text(`points="`).1).cut('"').0}"
   })
 }
 

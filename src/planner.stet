@@ -8,7 +8,7 @@ import ./home as homes
 import ./home { Home, is_nearest, is_round_trip }
 import ./likeness
 import ./network { Network }
-import ./route { Route, length_of }
+import ./route { Route, length_of, path_along }
 import ./scoring
 import ./search
 import ./sweeping { Sweeper }
@@ -193,13 +193,12 @@ fn Job.follow_all(self, matches: [Placement], reach: F64) -> Traced {
       else continue
 
     if @doodle.is_loop and not drawing.is_loop() { panic("a loop is traced back to its start") }
-    path = drawing.path()
     route = @whole_run(drawing) catch reason {
       traced.reason = traced.reason.or_later(reason)
       continue
     }
 
-    gap = likeness.typical_gap(path, outline)
+    gap = likeness.typical_gap(path_along(route.links_in(:drawing)), outline)
     found = Plan { route, outline, pose, score: place.score, gap, door: @request.outing?.door }
     if @is_better(found, traced.best) { traced.best = found }
     traced.usable += 1

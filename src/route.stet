@@ -133,8 +133,12 @@ pub proof fn parts_add_up(route: Route) {
 pub fn center(cell: Cell) -> Point { point(F64(cell.x), F64(cell.y)) }
 pub fn span(link: Link) -> Point { center(link.to) - center(link.from) }
 
-pub fn Route.path(self) -> List<Point> {
-  var path: List<Point> = [center(@start())]
-  for link in @links { path.push(center(link.to)) }
+pub fn Route.path(self) -> List<Point> { path_along(@links) }
+
+pub fn path_along(links: [Link]) -> List<Point> {
+  require links.size > 0
+
+  var path: List<Point> = [center(links[0].from)]
+  for link in links { path.push(center(link.to)) }
   path
 }

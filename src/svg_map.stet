@@ -3,12 +3,12 @@ import markup
 import ./frame { Frame }
 import ./geometry { Point }
 import ./planner { Plan }
-import ./route { center }
+import ./route { Route, center, path_along }
 import ./town { Town }
 
 pub fn draw(town: Town, plan: Plan) -> Text {
-  path = plan.route.path()
-  frame = Frame.around(path + plan.outline)
+  drawing = path_along(plan.route.links_in(:drawing))
+  frame = Frame.around(plan.route.path() + plan.outline)
   (left, top) = (number(frame.corner.x), number(frame.corner.y))
   (width, height) = (number(frame.size.x), number(frame.size.y))
   pen = frame.size.max_abs_component() / 400.0
@@ -22,15 +22,30 @@ pub fn draw(town: Town, plan: Plan) -> Text {
     <title>A run of {plan.route.meters()} m</title>
     <rect x="{left}" y="{top}" width="{width}" height="{height}" fill="#f7f5ef"/>
     <g fill="none" stroke-linecap="round" stroke-linejoin="round">
-    <g stroke="#c4c0b6" stroke-width="{number(pen)}">{streets}</g>
+    <g stroke="#c4c0b6" stroke-width="{number(pen)}">{streets}</g>{ways(plan.route, pen)}
     <polyline stroke="#4a90d9" stroke-width="{number(pen)}" points="{coordinates(plan.outline)}"/>
-    <polyline stroke="#e8452c" stroke-width="{number(3.0 * pen)}" points="{coordinates(path)}"/>
+    <polyline stroke="#e8452c" stroke-width="{number(3.0 * pen)}" points="{coordinates(drawing)}"/>
     </g>
     {marker(center(plan.route.finish()), 5.0 * pen, "#222222", "Finish")}
     {marker(center(plan.route.start()), 5.0 * pen, "#1d9a50", "Start")}
     </svg>
     """
   "{picture.xml()}\n"
+}
+
+// Both ways are drawn from home. Where they share streets, one's dashes would otherwise fill the
+// other's gaps.
+fn ways(route: Route, pen: F64) -> List<Html> {
+  back = route.links_in(:back).reversed().map(link => link.reversed())
+  [route.links_in(:out), back[..]].filter_map(links => {
+    if links.is_empty() { none } else { dashed(coordinates(path_along(links)), pen) }
+  })
+}
+
+fn dashed(points: Str, pen: F64) -> Html {
+  """
+    <polyline stroke="#6b3fa0" stroke-width="{number(2.0 * pen)}" stroke-dasharray="{number(4.0 * pen)} {number(6.0 * pen)}" points="{points}"/>
+    """
 }
 
 // A viewer shows the title when the pointer is over the street.

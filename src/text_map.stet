@@ -2,10 +2,10 @@
 // two square pixels, one above the other.
 import ./frame { Frame }
 import ./geometry { Point }
-import ./route { Route, center }
+import ./route { Part, Route, center }
 import ./town { Town }
 
-type Ink = blank | street | route | finish | start
+type Ink = blank | street | way | route | finish | start
 
 type Canvas {
   frame: Frame,
@@ -49,6 +49,8 @@ table character(upper: Ink, lower: Ink) -> Str {
   :route  | :route  => "█"
   :route  | _       => "▀"
   _       | :route  => "▄"
+  :way    | _       => "░"
+  _       | :way    => "░"
   :blank  | :blank  => " "
   _       | _       => "·"
 }
@@ -75,7 +77,11 @@ pub fn draw(town: Town, route: Route, pixels_across: Size) -> Text {
     canvas.line(center(link.from), center(link.to), :street)
   }
 
-  for link in route.links { canvas.line(center(link.from), center(link.to), :route) }
+  // The drawing comes last, so that it covers the ways.
+  for (part, ink) in [(Part.out, Ink.way), (:back, :way), (:drawing, :route)] {
+    for link in route.links_in(part) { canvas.line(center(link.from), center(link.to), ink) }
+  }
+
   canvas.dot(center(route.finish()), :finish)
   canvas.dot(center(route.start()), :start)
 
@@ -88,7 +94,8 @@ pub fn draw(town: Town, route: Route, pixels_across: Size) -> Text {
     "S start (the finish is beside it)"
   }
 
+  ways = if picture.contains("░") { "░ way out and back, " } else { "" }
   width = canvas.frame.size.x * F64(town.meters_per_cell)
-  legend = "{ends}, █ route, · streets. North is up. {width.to_fixed(0)} m across."
+  legend = "{ends}, █ route, {ways}· streets. North is up. {width.to_fixed(0)} m across."
   "{picture}{legend}\n"
 }

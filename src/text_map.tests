@@ -73,3 +73,26 @@ test "the legend names just the ends that the map shows" (finish: (Nearby, Nearb
   expect legend.starts_with(" (the finish is beside it),")
     == (finish != (3, 3) and not picture.contains("F"))
 }
+
+test "the ways take no character from the drawing, and the legend names them just if they show" (
+  door: Nearby,
+  far: Far,
+) {
+  town = towns.parse("town 320 320 1\nOak: 0,{door} 2,1 {far},0 {far},{far} 1,2 0,{door}")
+  links = [0, 2, 4, 6, 8].map(index => town.link(index))
+  route = Route.from_home(links[..1], links[1..4], links[4..]) else panic("Oak is unbroken")
+  (picture, some(legend)) = draw(town, route, 30).cut_text("S start") else panic("it has a legend")
+  expect picture.count("S") == 1 and not picture.contains("F")
+  expect legend.starts_with(" and finish, █ route, ░ way out and back, ·") == picture.contains("░")
+
+  // The drawing alone, in the same frame, has the same marks.
+  var canvas = Canvas(Frame.around(route.path()), 30)
+  for link in links[1..4] { canvas.line(center(link.from), center(link.to), :route) }
+  alone = canvas.text()
+  for row, line in alone.lines() {
+    shown = picture.lines()[row].char_list()
+    for column, mark in line.char_list() {
+      expect mark == ' ' or shown[column] == mark or shown[column] == 'S'
+    }
+  }
+}
