@@ -146,6 +146,17 @@ pub fn Home.distance_to(self, junction: Size) -> Distance? {
   if @distances[junction] < @range { @distances[junction] } else { none }
 }
 
+// Returns the town with just the pieces that a run could take, and stay under twice the range.
+pub fn Home.streets_in_range(self) -> Town {
+  claim result.is_part_of(@town)
+
+  @town.with_only(List.filled_by(@town.link_count() / 2, piece => {
+    out = @distance_to(@town.start_of(2 * piece)) else return false
+    back = @distance_to(@town.end_of(2 * piece)) else return false
+    out + @town.link(2 * piece).length + back < 2 * @range
+  }))
+}
+
 // Adds the ways out and back to a drawing, or returns none if either is out of range. A loop is
 // joined and left at the first of its junctions that are nearest.
 pub fn Home.round_trip(self, drawing: Route, is_loop: Bool) -> Route? {

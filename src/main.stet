@@ -84,14 +84,20 @@ fn print(text: Str) {
 }
 
 fn explain(reason: NoRoute, outing: Outing?) -> Text {
-  matches = if outing is none { "the best matches" } else { "the best matches near home" }
+  tolerance = "{planner.tolerance_percent}%"
   why: Text = match reason {
     :no_home => "the town has no streets"
     :doodle_too_large => "at that distance, the doodle doesn't fit in the town"
-    :no_streets_follow_it => "none of {matches} can be run along connected streets"
+    // From home, the streets that only a longer run could take weren't tried.
+    :no_streets_follow_it if outing is not none => {
+      "none of the best matches can be run from home along connected streets, "
+        + "without going more than {tolerance} over that distance"
+    }
+    :no_streets_follow_it => "none of the best matches can be run along connected streets"
     :too_far => "the best matches that can be run are too far from home along the streets"
     :wrong_length => {
-      "none of {matches} can be run within {planner.tolerance_percent}% of that distance"
+      near = if outing is none { "" } else { " near home" }
+      "none of the best matches{near} can be run within {tolerance} of that distance"
     }
   }
 

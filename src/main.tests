@@ -514,17 +514,18 @@ test "a drawing that's too far from home is refused, and nothing is saved" with 
   })
 }
 
+const out_of_range = "none of the best matches can be run from home along connected streets, without going more than 20% over that distance"
+
 test "it says why there's no run from home, and suggests more transit below 90" with scenarios {
   with_tool(() => {
     write_file("desert", "town 30 30 10")
     transit = each(0, 89, 90)
     advice = if transit == 90 { "" } else { ". Try raising --transit" }
     options = "--rotations 1 --sizes 1 --from 5,2 --transit {transit}"
-    unconnected = "none of the best matches near home can be run along connected streets"
     for (arguments, reason) in [
       ("village --km 400", "at that distance, the doodle doesn't fit in the town"),
       ("desert --km 1", "the town has no streets"),
-      ("village --km 0.6", unconnected),
+      ("village --km 0.6", out_of_range),
     ] {
       expect run_command("route square {arguments} {options}")
         == refusal(1, "no route found: {reason}{advice}")
@@ -540,10 +541,15 @@ test "the 20% is about the whole run" with scenarios {
     )
     command = "route square park --km 1.6 --rotations 1 --sizes 1 --from"
     expect run_command("{command} 66,10").stdout.contains("Length:  1920 m (160 m out, ")
-    expect run_command("{command} 67,10") == refusal(
-      1,
-      "no route found: none of the best matches near home can be run within 20% of that distance. Try raising --transit",
-    )
+    expect run_command("{command} 67,10")
+      == refusal(1, "no route found: {out_of_range}. Try raising --transit")
+
+    // The drawing alone is too short for this distance.
+    longer = "route square park --km 2.2 --transit 15 --rotations 1 --sizes 4 --from"
+    too_short = "none of the best matches near home can be run within 20% of that distance"
+    expect run_command("{longer} 66,10").stdout.contains("Length:  1920 m (160 m out, ")
+    expect run_command("{longer} 50,10")
+      == refusal(1, "no route found: {too_short}. Try raising --transit")
   })
 }
 

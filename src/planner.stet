@@ -50,6 +50,7 @@ pub data Plan {
   route: Route,
   outline: List<Point>,  // the doodle, where it lies on the map
   pose: Pose,
+  corner: Cell,        // the placement's top left
   score: Int,          // the placement's chamfer score
   gap: F64,            // how far the drawing typically is from the outline, in cells
   door: Cell? = none,  // the cell that a run from home was asked for
@@ -74,12 +75,16 @@ pub fn plan(town: Town, doodle: Doodle, request: Request) -> Plan {
 
   claim if succeeds { can_run(result.route, town, doodle) }
 
-  home = if request.outing is some(outing) {
-    find_home(town, outing.door, request.meters)
-  } else {
-    none
-  }
+  outing = request.outing else return plan_on(town, none, doodle, request)
 
+  // Streets that no run from home could take would only lure the search and the tracer away.
+  home = find_home(town, outing.door, request.meters)
+  found = plan_on(home.streets_in_range(), home, doodle, request)
+  Plan { ..found, score: score_in(town, doodle, found) }
+}
+
+// Plans a run whose drawing is on these streets.
+fn plan_on(town: Town, home: Home?, doodle: Doodle, request: Request) -> Plan {
   // Much of building the network takes one core, so it's done during the search.
   (matches, network) = parallel.both_complete(
     () => best_matches(Field.of(town), doodle, all_poses(request, town), matches_to_trace),
@@ -95,6 +100,13 @@ pub fn plan(town: Town, doodle: Doodle, request: Request) -> Plan {
       fail reason.or_later(again)
     }
   }
+}
+
+// Returns a plan's chamfer score among all of a town's streets.
+fn score_in(town: Town, doodle: Doodle, plan: Plan) -> Int {
+  shape = scoring.cells_of(doodle.posed(plan.pose)) else panic("it was placed in town")
+  field = Field.of(town)
+  shape.sum(cell => Int(field.at(plan.corner.x + cell.x, plan.corner.y + cell.y)))
 }
 
 // No part of a run is further from home than half of its length.
@@ -199,7 +211,16 @@ fn Job.follow_all(self, matches: [Placement], reach: F64) -> Traced {
     }
 
     gap = likeness.typical_gap(path_along(route.links_in(:drawing)), outline)
-    found = Plan { route, outline, pose, score: place.score, gap, door: @request.outing?.door }
+    found = Plan {
+      route,
+      outline,
+      pose,
+      corner: Cell { x: place.x, y: place.y },
+      score: place.score,
+      gap,
+      door: @request.outing?.door,
+    }
+
     if @is_better(found, traced.best) { traced.best = found }
     traced.usable += 1
   }

@@ -146,7 +146,14 @@ fn plain_plan(town: Town, doodle: Doodle, request: Request) -> Plan {
           tracing.trace_outline(town, outline, doodle.is_loop, reach * pose.length) else continue
         if is_about(route.meters(), request.meters) {
           gap = likeness.typical_gap(route.path(), outline)
-          usable.push(Plan { route, outline, pose, score: place.score, gap })
+          usable.push(Plan {
+            route,
+            outline,
+            pose,
+            corner: Cell { x: place.x, y: place.y },
+            score: place.score,
+            gap,
+          })
         } else {
           reason = :wrong_length
         }
@@ -193,4 +200,38 @@ test "a plan's pose and score are those of the placement that its outline shows"
 
   cells = scoring.cells_of(found.outline) else panic("it's in town")
   expect found.score > 0 and plain_search.score(Field.of(town), cells, 0, 0) == found.score
+}
+
+fn plan_from(door: Cell, streets: Str, meters: Meters, transit: Transit = 30) -> Plan {
+  town = towns.parse("town 400 200 10\n{streets}")
+  outing = Outing { door, transit }
+  plan(town, doodles.parse(square, 40), Request { meters, rotations: 1, sizes: 1, outing })
+}
+
+// A grid of streets from (left, 0) to the town's far corner, whose blocks are all the same.
+fn grid_from(left: Int, block: Size) -> Text {
+  xs = List.filled_by((400 - left).ceil_div(block), i => left + i * block)
+  ys = List.filled_by(200.ceil_div(block), i => i * block)
+  streets = ys.map(y => "Street: {xs.map(x => "{x},{y}").join(" ")}")
+  avenues = xs.map(x => "Avenue: {ys.map(y => "{x},{y}").join(" ")}")
+  (streets + avenues).join("\n")
+}
+
+const crooked_block = "Bent: 51,51 69,53 71,71 53,69 51,51\nLane: 45,51 51,51"
+const lane_end = Cell { x: 45, y: 51 }
+
+// The grid passes over home's streets, and shares no point with them.
+test "perfect matches that can't be reached don't crowd out a crooked one, or lure its tracer" {
+  alone = plan_from(lane_end, crooked_block, 800)
+  found = plan_from(lane_end, "{crooked_block}\n{grid_from(0, each(2, 10))}", 800)
+  expect found.route.path() == alone.route.path()
+}
+
+test "the score of a run from home counts the streets that it can't reach" {
+  streets = "{crooked_block}\n{grid_from(0, 2)}"
+  found = plan_from(lane_end, streets, 800)
+  field = Field.of(towns.parse("town 400 200 10\n{streets}"))
+  cells = scoring.cells_of(found.outline) else panic("it's in town")
+  expect plain_search.score(field, cells, 0, 0) == found.score
+  expect found.score < plan_from(lane_end, crooked_block, 800).score
 }

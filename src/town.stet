@@ -182,6 +182,32 @@ pub fn Town.links_from(self, junction: Size) -> List<Link> {
   links
 }
 
+// Says that a town has no link that another lacks.
+pub spec fn Town.is_part_of(self, whole: Town) -> Bool {
+  every link: Link {
+    if @has(link) { whole.has(link) }
+  }
+}
+
+// Returns the town with just the pieces whose flags are set. Every junction keeps its number.
+pub fn Town.with_only(self, is_kept: [Bool]) -> Town {
+  require is_kept.size == @link_count() / 2
+  claim result.is_part_of(self)
+
+  var ends = List<u32>(), streets = List<u32>()
+  spec var pieces = List<Piece>()
+  for piece in 0..is_kept.size {
+    if not is_kept[piece] { continue }
+    ends.push(@ends[2 * piece])
+    ends.push(@ends[2 * piece + 1])
+    streets.push(@streets[piece])
+    spec pieces = pieces + [@pieces[piece]]
+  }
+
+  (exits, first_exits) = list_exits(ends, @cells.size)
+  Town { ..self, ends, streets, exits, first_exits, pieces: proof_only(pieces) }
+}
+
 pub fn Town.junction_at(self, cell: Cell) -> Size? {
   Size.of(try @cells.find(SmallCell { x: u16(cell.x), y: u16(cell.y) }))
 }
