@@ -4,6 +4,7 @@
 import ./doodle { max_points }
 import ./field { Field, far }
 import ./geometry { Point }
+import ./leash { Leash }
 import ./town { Cell, Coordinate }
 
 // How many placements are scored at once.
@@ -33,6 +34,7 @@ pub type Stencil {
   // That corner can be in this many columns and rows without a point leaving the town.
   pub readonly columns: Size,
   pub readonly rows: Size,
+  pub readonly leash: Leash?,  // which of those placements are wanted, if not all
 } where every offset in offsets { offset <= last_offset }
   claim @offsets.size <= max_points
 
@@ -42,6 +44,10 @@ pub spec fn Stencil.is_of(self, shape: [Cell], field: Field) -> Bool {
     and fits(field, shape, @columns - 1, @rows - 1)
     and not fits(field, shape, @columns, 0)
     and not fits(field, shape, 0, @rows)
+}
+
+pub spec fn Stencil.allows(self, x: Int, y: Int) -> Bool {
+  if @leash is some(leash) { leash.allows(x, y) } else { true }
 }
 
 // The sum of the distances that a stencil reads from (x, y).
@@ -72,10 +78,10 @@ pub fn cells_of(points: [Point]) -> List<Cell>? {
 fn nearest_cell(position: F64) -> Coordinate? { Coordinate.of(try position.round().to_int()) }
 
 // Returns none if the shape doesn't fit in the field.
-pub fn Stencil.of(shape: [Cell], field: Field) -> Stencil? {
+pub fn Stencil.of(shape: [Cell], field: Field, take leash: Leash? = none) -> Stencil? {
   require shape.size <= max_points
   claim if result is some(stencil) {
-    stencil.is_of(shape, field)
+    stencil.is_of(shape, field) and stencil.leash == old leash
   } else {
     not fits(field, shape, 0, 0)
   }
@@ -84,7 +90,7 @@ pub fn Stencil.of(shape: [Cell], field: Field) -> Stencil? {
   rows = field.height - (shape.map(cell => cell.y).max() else 0)
   if columns <= 0 or rows <= 0 { return none }
   offsets = shape.map(cell => u32(cell.y * field.width + cell.x))
-  Stencil { offsets, last_offset: offsets.max() else 0, columns, rows }
+  Stencil { offsets, last_offset: offsets.max() else 0, columns, rows, leash }
 }
 
 // Scores the placements from (x, y) to (x + lanes - 1, y). Lanes past the last column mean nothing.
@@ -93,6 +99,12 @@ pub inline fn Stencil.score_run(self, field: Field, x: Coordinate, y: Coordinate
   claim every lane in 0..lanes { result[lane] == @score(field, x + lane, y) }
 
   add_runs(field.distances, @offsets, y * field.width + x)
+}
+
+pub inline fn Stencil.allows_run(self, x: Size, y: Size) -> [Bool; lanes] {
+  claim every lane in 0..lanes { result[lane] == @allows(x + lane, y) }
+
+  if @leash is some(leash) { leash.allows_run(x, y) } else { [true; lanes] }
 }
 
 inline fn add_runs(distances: [u8], offsets: [u32], start: Size) -> [u16; lanes] {

@@ -1,11 +1,12 @@
 // Finds the most promising of all the placements of all the shapes. A good placement's neighbors
 // are good too, and would all lead to the same route, so each shape offers only the best of each
-// square patch of positions.
+// square patch of positions. A shape that has a leash is tried only where that allows.
 part tiles, proofs/tiles, proofs/search
 
 import masks
 import parallel
 import ./field { Field }
+import ./leash { Leash }
 import ./scoring { Stencil, fits, lanes, plain_score }
 import ./screening { Hurdle, Screen, block_height, block_width }
 import ./town { Cell }
@@ -24,20 +25,26 @@ pub spec fn beats(a: Match, b: Match) -> Bool {
   if a.y != b.y { a.y < b.y } else { a.x < b.x }
 }
 
-// Says that a match fits in the town, has its plain score, and is its shape's best in its patch.
-pub spec fn is_offered(field: Field, shapes: [List<Cell>], place: Match) -> Bool {
+// Says that a match fits in the town, has its plain score, and is its shape's best in its patch,
+// of the placements that are allowed.
+pub spec fn is_offered(field: Field, shapes: [List<Cell>], leashes: [Leash], place: Match) -> Bool {
   opaque
 
   shape = shapes.get(place.shape) else return false
   fits(field, shape, place.x, place.y)
+    and is_allowed(leashes, place.shape, place.x, place.y)
     and place.score == plain_score(field, shape, place.x, place.y)
     and every y in patch_start(place.y)..patch_start(place.y) + patch_side {
       every x in patch_start(place.x)..patch_start(place.x) + patch_side {
-        if fits(field, shape, x, y) {
+        if fits(field, shape, x, y) and is_allowed(leashes, place.shape, x, y) {
           is_no_worse(place.score, place.y, place.x, plain_score(field, shape, x, y), y, x)
         }
       }
     }
+}
+
+spec fn is_allowed(leashes: [Leash], shape: Int, x: Int, y: Int) -> Bool {
+  if leashes.get(shape) is some(leash) { leash.allows(x, y) } else { true }
 }
 
 spec fn patch_start(position: Int) -> Int { position / patch_side * patch_side }
@@ -84,23 +91,28 @@ type Search {
 // out those that are worse than `last_kept`.
 data Round { first_pile: Size, end_pile: Size, cutoff: Size, last_kept: Match? }
 
-// Returns up to `limit` matches, best first.
-pub fn best_matches(field: Field, shapes: [List<Cell>], limit: Size) -> List<Match> {
+// Returns up to `limit` matches, best first. There's a leash for each shape, or none at all.
+pub fn best_matches(
+  field: Field,
+  shapes: [List<Cell>],
+  limit: Size,
+  leashes: [Leash] = [],
+) -> List<Match> {
   // Only one list meets these claims: the first `limit` of the offered matches, in the plain order.
   claim result.size <= limit
-  claim every place in result { is_offered(field, shapes, place) }
+  claim every place in result { is_offered(field, shapes, leashes, place) }
   claim every i in 1..result.size { beats(result[i - 1], result[i]) }
   claim every place: Match {
-    if is_offered(field, shapes, place) and not result.has(place) {
+    if is_offered(field, shapes, leashes, place) and not result.has(place) {
       result.size == limit and every kept in result { beats(kept, place) }
     }
   }
 
-  stencils = shapes.map(shape => Stencil.of(shape, field))
+  stencils = List.filled_by(shapes.size, i => Stencil.of(shapes[i], field, leashes.get(i)))
   prove every place: Match {
-    is_offered(field, shapes, place) == is_winner(field, stencils, place)
+    is_offered(field, shapes, leashes, place) == is_winner(field, stencils, place)
   } by {
-    winners_are_offered(field, shapes, stencils, place)
+    winners_are_offered(field, shapes, leashes, stencils, place)
   }
 
   if limit == 0 or stencils.all(stencil => stencil is none) { return [] }

@@ -1,12 +1,14 @@
+import random
+import ./leash { Area, Gate }
 import ./plain_search
 import ./town as towns
 import ./town_maker
 
-fn expect_plain_matches(town: Str, shapes: [List<Cell>], limit: Size) {
+fn expect_plain_matches(town: Str, shapes: [List<Cell>], limit: Size, leashes: [Leash] = []) {
   field = Field.of(towns.parse(town))
-  found =
-    best_matches(field, shapes, limit).map(each => (each.score, Int(each.shape), each.y, each.x))
-  expect found == plain_search.best_matches(field, shapes, limit)
+  found = best_matches(field, shapes, limit, leashes)
+    .map(each => (each.score, Int(each.shape), each.y, each.x))
+  expect found == plain_search.best_matches(field, shapes, limit, leashes)
 }
 
 type Side = Int where 50 <= it <= 100
@@ -52,4 +54,43 @@ test "a town of several tiles gives the plain search's matches" {
 test "ties break in the same way across tiles and rounds" {
   dot: List<Cell> = [Cell { x: 0, y: 0 }]
   expect_plain_matches("town 260 70 10\nA: 0,66 259,66", [dot, dot, dot], each(1, 3, 20, 60))
+}
+
+// The grid is noise, so that a patch's best placement is often one that isn't allowed.
+fn noisy_leash(side: Size, shape: [Cell], window: (u8, u8), area: Area) -> Leash {
+  var rng = random.new(window.0)
+  offsets = shape.map(cell => u32(cell.y * side + cell.x))
+  Leash {
+    grid: Frozen.of(List.filled_by(side * side + 64, _ => u8(rng.below(160)))),
+    width: side,
+    gates: offsets[1..].map(leave => Gate { join: offsets[0], leave }),
+    least: min(window.0, window.1),
+    most: max(window.0, window.1),
+    area,
+  }
+}
+
+test "with leashes, they're the plain search's among the placements that are allowed" (
+  seed: u8,
+  side: Side,
+  shapes: [([(Offset, Offset); 3], (u8, u8)); 3],
+  corners: (Offset, Offset, Side, Side),
+  limit: u8,
+) {
+  area = Area {
+    left: corners.0 - 20,
+    top: corners.1 - 20,
+    right: corners.2 - 30,
+    bottom: corners.3 - 30,
+  }
+
+  cells = shapes.map(((shape, _)) => shape.map(((x, y)) => Cell { x, y }))
+  leashes = List.filled_by(3, i => noisy_leash(side, cells[i], shapes[i].1, area))
+  expect_plain_matches(town_maker.make(seed, side), cells, limit, leashes)
+}
+
+test "a leash holds even where every placement has the worst score" {
+  shape = List.filled(257, Cell { x: 1, y: 1 })
+  leash = noisy_leash(40, shape[..2], (0, 40), Area { left: 3, top: 5, right: 36, bottom: 33 })
+  expect_plain_matches("town 40 40 10", [shape], each(1, 99), [leash])
 }

@@ -21,6 +21,8 @@ simd fn Search.search_tile(
     invariant top % patch_side == 0
     invariant job.has_added(old found, found, left, corner.1, tile_width, top - corner.1)
 
+    if stencil.leash is some(leash) and leash.misses(left, top, tile_width, patch_side) { continue }
+
     height = min(patch_side, stencil.rows - top)
     var hopes = [u16(0xffff); runs]
     if hurdle is some(known) {
@@ -151,8 +153,8 @@ inline fn Search.score_rows(
   proved require every row in height..64 { not has_bit(rows, row) }
   claim job.has_added(old found, found, left, top, lanes, patch_side)
 
-  // Each lane keeps its column's least score, and the first row that had it.
-  var least = [u16(worst_score); lanes], ys = [u16(top); lanes], left_to_do = u64(rows)
+  // Each lane keeps its column's least score that's allowed, and the first row that had it.
+  var least = [u16(worst_score); lanes], ys = [u16(no_row); lanes], left_to_do = u64(rows)
   spec var done = 0
   while left_to_do != 0 {
     invariant 0 <= done <= height
@@ -169,7 +171,11 @@ inline fn Search.score_rows(
     prove every row in done..y - top { not has_bit(rows, row) }
     left_to_do = masks.clear_first_set_bit(left_to_do)
     spec (least_above, ys_above) = (least, ys)
-    keep_least(edit least, edit ys, stencil.score_run(@field, left, y), u16(y))
+    allowed = stencil.allows_run(left, y)
+    if masks.bitmask_x32(lane => allowed[lane]) != 0 {
+      keep_least(edit least, edit ys, stencil.score_run(@field, left, y), allowed, u16(y))
+    }
+
     prove every lane in 0..lanes {
       job.leads_column(least[lane], ys[lane], left + lane, top, y - top + 1)
     } by {
@@ -193,7 +199,7 @@ inline fn Search.score_rows(
     job.leads_column(least[lane], ys[lane], left + lane, top, height)
   }
 
-  good = lanes_within(least, u16(cutoff), min(lanes, stencil.columns - left))
+  good = lanes_within(least, ys, u16(cutoff), min(lanes, stencil.columns - left))
   for patch in 0..lanes / patch_side {
     invariant job.has_added(old found, found, left, top, patch * patch_side, patch_side)
 
@@ -209,26 +215,35 @@ inline fn Search.score_rows(
 
 type Run = [u16; lanes]
 
-inline fn keep_least(edit least: Run, edit ys: Run, scores: Run, y: u16) {
+// The row of a lane that has had no placement yet. Its score can't show that, since a real one may
+// be the worst too.
+const no_row = 0xffff
+
+inline fn keep_least(edit least: Run, edit ys: Run, scores: Run, allowed: [Bool; lanes], y: u16) {
   claim every lane in 0..lanes {
-    least[lane] == min((old least)[lane], scores[lane])
-      and ys[lane] == if scores[lane] < (old least)[lane] { y } else { (old ys)[lane] }
+    if allowed[lane] and (scores[lane] < (old least)[lane] or (old ys)[lane] == no_row) {
+      least[lane] == scores[lane] and ys[lane] == y
+    } else {
+      least[lane] == (old least)[lane] and ys[lane] == (old ys)[lane]
+    }
   }
 
   for lane in 0..lanes {
-    ys[lane] = if scores[lane] < least[lane] { y } else { ys[lane] }
-    least[lane] = min(least[lane], scores[lane])
+    leads = allowed[lane] & ((scores[lane] < least[lane]) | (ys[lane] == no_row))
+    ys[lane] = if leads { y } else { ys[lane] }
+    least[lane] = if leads { scores[lane] } else { least[lane] }
   }
 }
 
-// Returns a bit for each of the first `count` lanes whose score is at most `highest`.
-inline fn lanes_within(scores: Run, highest: u16, count: Size) -> u64 {
+// Returns a bit for each of the first `count` lanes that has a placement whose score is at most
+// `highest`.
+inline fn lanes_within(scores: Run, ys: Run, highest: u16, count: Size) -> u64 {
   require count <= lanes
   claim every lane in 0..lanes {
-    has_bit(result, lane) == (lane < count and scores[lane] <= highest)
+    has_bit(result, lane) == (lane < count and scores[lane] <= highest and ys[lane] != no_row)
   }
 
-  within = u64(masks.bitmask_x32(lane => scores[lane] <= highest))
+  within = u64(masks.bitmask_x32(lane => (scores[lane] <= highest) & (ys[lane] != no_row)))
   within & ((u64(1) << count) - 1)
 }
 

@@ -10,19 +10,20 @@ spec fn is_winner(field: Field, stencils: [Stencil?], place: Match) -> Bool {
 proof fn winners_are_offered(
   field: Field,
   shapes: [List<Cell>],
+  leashes: [Leash],
   stencils: [Stencil?],
   place: Match,
 ) {
   require stencils.size == shapes.size
   require every i, shape in shapes {
     if stencils[i] is some(stencil) {
-      stencil.is_of(shape, field)
+      stencil.is_of(shape, field) and stencil.leash == leashes.get(i)
     } else {
       not fits(field, shape, 0, 0)
     }
   }
 
-  claim is_offered(field, shapes, place) == is_winner(field, stencils, place)
+  claim is_offered(field, shapes, leashes, place) == is_winner(field, stencils, place)
 
   if place.shape < shapes.size and stencils[place.shape] is some(stencil) {
     shape = shapes[place.shape]

@@ -7,22 +7,24 @@ spec fn allows(hurdle: Hurdle?, cutoff: Int) -> Bool {
   if hurdle is some(known) { known.allows(cutoff) } else { true }
 }
 
-// Says that a match is the best placement of a stencil in its patch.
+// Says that a match is the best allowed placement of a stencil in its patch.
 spec fn wins(field: Field, stencil: Stencil, place: Match) -> Bool {
   opaque
 
   claim if result {
     0 <= place.x < stencil.columns
       and 0 <= place.y < stencil.rows
+      and stencil.allows(place.x, place.y)
       and place.score == stencil.score(field, place.x, place.y)
   }
 
   0 <= place.x < stencil.columns
     and 0 <= place.y < stencil.rows
+    and stencil.allows(place.x, place.y)
     and place.score == stencil.score(field, place.x, place.y)
     and every y in patch_start(place.y)..patch_start(place.y) + patch_side {
       every x in patch_start(place.x)..patch_start(place.x) + patch_side {
-        if x < stencil.columns and y < stencil.rows {
+        if x < stencil.columns and y < stencil.rows and stencil.allows(x, y) {
           is_no_worse(place.score, place.y, place.x, stencil.score(field, x, y), y, x)
         }
       }
@@ -51,7 +53,7 @@ spec fn Job.has_added(
 }
 
 spec fn Job.is_good(self, x: Int, y: Int) -> Bool {
-  x < @stencil.columns and @stencil.score(@field, x, y) <= @cutoff
+  x < @stencil.columns and @stencil.allows(x, y) and @stencil.score(@field, x, y) <= @cutoff
 }
 
 // Says that each of a run's first rows has its bit set, if it has a good placement.
@@ -65,11 +67,13 @@ spec fn Job.has_hopes(self, rows: u16, left: Int, top: Int, height: Int) -> Bool
 
 // Says that no good placement in a column's first rows beats the one that its lane keeps.
 spec fn Job.leads_column(self, score: Int, y: Int, x: Int, top: Int, height: Int) -> Bool {
-  ((score == worst_score and y == top)
-      or (top <= y < top + height and score == @stencil.score(@field, x, y)))
+  ((score == worst_score and y == no_row)
+      or (top <= y < top + height
+        and @stencil.allows(x, y)
+        and score == @stencil.score(@field, x, y)))
     and every other in top..top + height {
       if @is_good(x, other) {
-        is_no_worse(score, y, x, @stencil.score(@field, x, other), other, x)
+        y != no_row and is_no_worse(score, y, x, @stencil.score(@field, x, other), other, x)
       }
     }
 }
@@ -112,9 +116,10 @@ proof fn best_lane_wins(
   require first <= winner.x - left < first + patch_side, winner.x < job.stencil.columns
   require winner.score == least[winner.x - left],
     winner.y == ys[winner.x - left],
-    winner.score <= job.cutoff
+    winner.score <= job.cutoff,
+    winner.y != no_row
   require every lane in first..first + patch_side {
-    if left + lane < job.stencil.columns and least[lane] <= job.cutoff {
+    if left + lane < job.stencil.columns and least[lane] <= job.cutoff and ys[lane] != no_row {
       is_no_worse(winner.score, winner.y, winner.x, least[lane], ys[lane], left + lane)
     }
   }
