@@ -2,8 +2,8 @@
 // counts 3 and a diagonal step 4, which is within 6% of three times the straight distance.
 import ./town { Side, Town }
 
-const side_step = 3
-const diagonal_step = 4
+pub const side_step = 3
+pub const diagonal_step = 4
 
 // The distance of every cell that's 85 cells or more from a street.
 pub const far = 255

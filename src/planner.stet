@@ -1,11 +1,14 @@
 // The whole search: pose the doodle every way, score every placement, trace the most promising
 // along the streets, and keep the route that looks most like the doodle.
+part outings
+
 import parallel
 import ./doodle { Doodle, Pose }
 import ./field { Field }
 import ./geometry { Point, point }
 import ./home as homes
 import ./home { Home, is_nearest, is_round_trip }
+import ./leash { Leash }
 import ./likeness
 import ./network { Network }
 import ./route { Route, length_of, path_along }
@@ -13,6 +16,7 @@ import ./scoring
 import ./search
 import ./sweeping { Sweeper }
 import ./town { Cell, Town, meter }
+import ./way_grid { WayGrid }
 
 pub type Meters = Int where 1 <= it <= 10_000_000
 pub type Rotations = Int where 1 <= it <= 360
@@ -75,16 +79,8 @@ pub fn plan(town: Town, doodle: Doodle, request: Request) -> Plan {
 
   claim if succeeds { can_run(result.route, town, doodle) }
 
-  outing = request.outing else return plan_on(town, none, doodle, request)
+  if request.outing is some(outing) { return plan_from_home(town, doodle, request, outing.door) }
 
-  // Streets that no run from home could take would only lure the search and the tracer away.
-  home = find_home(town, outing.door, request.meters)
-  found = plan_on(home.streets_in_range(), home, doodle, request)
-  Plan { ..found, score: score_in(town, doodle, found) }
-}
-
-// Plans a run whose drawing is on these streets.
-fn plan_on(town: Town, home: Home?, doodle: Doodle, request: Request) -> Plan {
   // Much of building the network takes one core, so it's done during the search.
   (matches, network) = parallel.both_complete(
     () => best_matches(Field.of(town), doodle, all_poses(request, town), matches_to_trace),
@@ -94,26 +90,12 @@ fn plan_on(town: Town, home: Home?, doodle: Doodle, request: Request) -> Plan {
   if matches.is_empty() { fail NoRoute.doodle_too_large }
 
   // Where blocks repeat, so does the best placement, and its size may crowd out all that would do.
-  job = Job { town, network, doodle, request, home }
+  job = Job { town, network, doodle, request, home: none }
   job.best_plan(matches) catch reason {
     job.best_plan(best_of_each_size(town, doodle, request)) catch again {
       fail reason.or_later(again)
     }
   }
-}
-
-// Returns a plan's chamfer score among all of a town's streets.
-fn score_in(town: Town, doodle: Doodle, plan: Plan) -> Int {
-  shape = scoring.cells_of(doodle.posed(plan.pose)) else panic("it was placed in town")
-  field = Field.of(town)
-  shape.sum(cell => Int(field.at(plan.corner.x + cell.x, plan.corner.y + cell.y)))
-}
-
-// No part of a run is further from home than half of its length.
-fn find_home(town: Town, door: Cell, meters: Meters) -> Home {
-  junction = homes.nearest_junction(town, door) else fail NoRoute.no_home
-  longest = meters + meters * tolerance_percent / 100
-  Home.at(town, junction, (longest + 1) * meter / 2)
 }
 
 fn Job.best_plan(self, matches: [Placement]) -> Plan {
@@ -122,6 +104,7 @@ fn Job.best_plan(self, matches: [Placement]) -> Plan {
   claim if succeeds { can_run(result.route, @town, @doodle) }
 
   var best: Plan? = none, usable = 0, reason = NoRoute.no_streets_follow_it
+  enough = if @home is none { enough_routes } else { enough_routes_from_home }
   for reach in reaches {
     invariant if best is some(kept) { is_about(kept.route.meters(), @request.meters) }
     invariant if best is some(kept) { can_run(kept.route, @town, @doodle) }
@@ -138,7 +121,7 @@ fn Job.best_plan(self, matches: [Placement]) -> Plan {
       if @is_better(found, best) { best = found }
     }
 
-    if usable >= enough_routes { break }
+    if usable >= enough { break }
   }
 
   best else fail reason
@@ -148,24 +131,41 @@ fn Job.best_plan(self, matches: [Placement]) -> Plan {
 data Placement { pose: Pose, x: Int, y: Int, score: Int }
 
 // Returns up to `limit` of the poses' most promising placements, best first.
-fn best_matches(field: Field, doodle: Doodle, all: [Pose], limit: Size) -> List<Placement> {
+fn best_matches(
+  field: Field,
+  doodle: Doodle,
+  all: [Pose],
+  limit: Size,
+  vicinity: Vicinity? = none,
+) -> List<Placement> {
   var poses = List<Pose>(), shapes = List<List<Cell>>()
   for index, shape in take parallel.map(all, pose => scoring.cells_of(doodle.posed(pose))) {
     shapes.push(shape else continue)
     poses.push(all[index])
   }
 
-  search.best_matches(field, shapes, limit).map(found => {
+  leashes = if vicinity is some(near) {
+    parallel.filled_by(poses.size, i => near.leash(poses[i], shapes[i]))
+  } else {
+    []
+  }
+
+  search.best_matches(field, shapes, limit, leashes).map(found => {
     Placement { pose: poses[found.shape], x: found.x, y: found.y, score: found.score }
   })
 }
 
 // Gives each size an equal share of the matches, from the largest size to the smallest.
-fn best_of_each_size(town: Town, doodle: Doodle, request: Request) -> List<Placement> {
+fn best_of_each_size(
+  town: Town,
+  doodle: Doodle,
+  request: Request,
+  vicinity: Vicinity? = none,
+) -> List<Placement> {
   (field, all) = (Field.of(town), all_poses(request, town))
   all[..request.sizes].flat_map(upright => {
     poses = all.filter(pose => pose.length == upright.length)
-    best_matches(field, doodle, poses, matches_to_trace / request.sizes)
+    best_matches(field, doodle, poses, matches_to_trace / request.sizes, vicinity)
   })
 }
 
@@ -238,14 +238,6 @@ fn Job.whole_run(self, take drawing: Route) -> Route {
 
   if not is_about(route.meters(), @request.meters) { fail NoRoute.wrong_length }
   route
-}
-
-// Rounding may put the printed ways on either side of their true length, so both have to do.
-fn keeps_to_transit(route: Route, request: Request) -> Bool {
-  hundredths = request.meters * (request.outing?.transit else 0)
-  100 * (route.meters_in(:out) + route.meters_in(:back)) <= hundredths
-    and 100 * (length_of(route.links_in(:out)) + length_of(route.links_in(:back)))
-      <= hundredths * meter
 }
 
 // The earlier plan wins a tie. A loop that fits several ways round ties with itself, though

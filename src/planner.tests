@@ -235,3 +235,61 @@ test "the score of a run from home counts the streets that it can't reach" {
   expect plain_search.score(field, cells, 0, 0) == found.score
   expect found.score < plan_from(lane_end, crooked_block, 800).score
 }
+
+// The grid has room for runs of the right length, but its ways are 360 m, and only 240 m are
+// allowed.
+test "perfect matches that are too far away don't crowd out a crooked one" {
+  bent = "Bent: 50,50 108,54 110,80 110,110 54,107 50,50\nLane: 110,80 112,80"
+  request = Request { meters: 2400, outing: Outing { door: Cell { x: 112, y: 80 }, transit: 10 } }
+  [alone, beside_grid] = ["", "{grid_from(130, 2)}\nRoad: 112,80 130,80"].map(more => {
+    plan(towns.parse("town 400 200 10\n{bent}\n{more}"), doodles.parse(square, 40), request)
+  }) else panic("there are two")
+
+  expect beside_grid.route.path() == alone.route.path()
+}
+
+test "a match that's too far away doesn't take a near one's patch" {
+  near = "Near: 55,55 75,55 75,75 55,75 55,55\nLane: 53,77 55,75"
+  far = "Far: 50,50 70,50 70,70 53,70 50,70 50,50\nRoad: 53,77 53,70"
+  found = plan_from(Cell { x: 53, y: 77 }, "{near}\n{far}", 800, transit: 10)
+  expect (found.corner, found.score, found.route.meters()) == (Cell { x: 55, y: 55 }, 0, 857)
+}
+
+// The doodle's smallest size fits everywhere in the grid by home, where the run would be too short.
+test "matches that are too near don't crowd out one that makes up the distance" {
+  bent = "Bent: 140,100 131,101 132,109 140,108 140,100"
+  town = towns.parse("town 400 200 10\n{grid_from(320, 2)}\nRoad: 320,100 140,100\n{bent}")
+  outing = Outing { door: Cell { x: 320, y: 100 }, transit: 90 }
+  request = Request { meters: 4500, rotations: 24, sizes: 2, outing }
+  expect plan(town, doodles.parse(square, 40), request).route.meters_in(:out) == 1800
+}
+
+type Door = Int where 100 <= it < 200
+
+// A diamond's staircases make its largest sizes too long, and those have the best scores.
+test "a grid of streets has a run from any home, even for a doodle that cuts across it" (
+  door: (Door, Door),
+) {
+  outing = Outing { door: Cell { x: door.0, y: door.1 }, transit: 10 }
+  request = Request { meters: 3000, rotations: 1, outing }
+  found = plan(grid_town(300, 4), doodles.parse("1,0 2,1 1,2 0,1 1,0", 12), request)
+  expect is_about(found.route.meters(), request.meters)
+}
+
+// Each way is 14.1 m. The way back is printed as 14 m after a drawing of 20 m, and as 15 m after
+// one of 28.3 m.
+test "the ways keep to their limit both as they're printed and unrounded" {
+  town = towns.parse("town 20 20 10\nOak: 0,0 1,1 2,2\nElm: 1,1 2,1")
+  piece = each(2, 4)
+  drawing = [town.link(piece), town.link(piece + 1)]
+  route = Route.from_home([town.link(0)], drawing, [town.link(1)]) else panic("the links join")
+  outing = Outing { door: Cell { x: 0, y: 0 }, transit: 10 }
+  expect [282, 283, 290].map(meters => keeps_to_transit(route, Request { meters, outing }))
+    == [false, piece == 4, true]
+}
+
+test "a doodle that fits in town isn't called too large because it fits nowhere near home" {
+  town = towns.parse("town 400 200 10\nLane: 0,0 30,0 60,0")
+  request = Request { meters: 600, outing: Outing { door: Cell { x: 0, y: 0 }, transit: 0 } }
+  expect plan(town, doodles.parse("0,0 1,0", 9), request) fails :no_streets_follow_it
+}

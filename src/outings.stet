@@ -1,0 +1,94 @@
+// Plans a run from home. The search keeps to the placements that could give one.
+part of planner
+
+// Near home there are fewer good matches, and fewer of their routes qualify, so the usual numbers
+// would take twice as long for much the same picture.
+const matches_near_home = 300
+const enough_routes_from_home = 20
+
+// Which matches to trace, until some give a run. The leashes only guess at the ways, so the last
+// attempt does without them.
+type Attempt = best_nearby | each_size_nearby | each_size_anywhere
+
+fn plan_from_home(town: Town, doodle: Doodle, request: Request, door: Cell) -> Plan {
+  // Streets that no run from home could take would only lure the search and the tracer away.
+  home = find_home(town, door, request.meters)
+  streets = home.streets_in_range()
+  (vicinity, network) = parallel.both_complete(
+    () => Vicinity.of(streets, home, doodle, request),
+    () => Network.of(streets),
+  )
+
+  job = Job { town: streets, network, doodle, request, home }
+  var reason = NoRoute.doodle_too_large
+  for attempt in Attempt.all {
+    matches = match attempt {
+      :best_nearby => {
+        poses = all_poses(request, streets)
+        best_matches(Field.of(streets), doodle, poses, matches_near_home, vicinity)
+      }
+      :each_size_nearby => best_of_each_size(streets, doodle, request, vicinity)
+      :each_size_anywhere => best_of_each_size(streets, doodle, request)
+    }
+
+    if matches.is_empty() { continue }
+    found = job.best_plan(matches) catch again {
+      reason = reason.or_later(again)
+      continue
+    }
+
+    return Plan { ..found, score: score_in(town, doodle, found) }
+  }
+
+  fail reason
+}
+
+// No part of a run is further from home than half of its length.
+fn find_home(town: Town, door: Cell, meters: Meters) -> Home {
+  junction = homes.nearest_junction(town, door) else fail NoRoute.no_home
+  longest = meters + meters * tolerance_percent / 100
+  Home.at(town, junction, (longest + 1) * meter / 2)
+}
+
+// Returns a plan's chamfer score among all of a town's streets.
+fn score_in(town: Town, doodle: Doodle, plan: Plan) -> Int {
+  shape = scoring.cells_of(doodle.posed(plan.pose)) else panic("it was placed in town")
+  field = Field.of(town)
+  shape.sum(cell => Int(field.at(plan.corner.x + cell.x, plan.corner.y + cell.y)))
+}
+
+// Rounding may put the printed ways on either side of their true length, so both have to do.
+fn keeps_to_transit(route: Route, request: Request) -> Bool {
+  hundredths = request.meters * (request.outing?.transit else 0)
+  100 * (route.meters_in(:out) + route.meters_in(:back)) <= hundredths
+    and 100 * (length_of(route.links_in(:out)) + length_of(route.links_in(:back)))
+      <= hundredths * meter
+}
+
+// What it takes to make each pose's leash.
+data Vicinity { grid: WayGrid, request: Request, meters_per_cell: F64 }
+
+fn Vicinity.of(streets: Town, home: Home, doodle: Doodle, request: Request) -> Vicinity {
+  meters_per_cell = F64(streets.meters_per_cell)
+  longest = most_for_ways(request) + slack(F64(request.meters), meters_per_cell)
+  Vicinity { grid: WayGrid.of(streets, home, longest, doodle.is_loop), request, meters_per_cell }
+}
+
+// The ways have to keep to their limit, and make up the distance that the drawing leaves. That's
+// taken to be as long as its stroke, or as much longer as streets usually make it.
+fn Vicinity.leash(self, pose: Pose, shape: [Cell]) -> Leash {
+  (meters, stroke) = (F64(@request.meters), pose.length * @meters_per_cell)
+  tolerance = meters * F64(tolerance_percent) / 100.0
+  least = meters - tolerance - stroke / shortest_stroke
+  most = min(most_for_ways(@request), meters + tolerance - stroke)
+  doubt = slack(stroke, @meters_per_cell)
+  @grid.leash(shape, least - doubt, most + doubt)
+}
+
+fn most_for_ways(request: Request) -> F64 {
+  F64(request.meters * (request.outing?.transit else 0)) / 100.0
+}
+
+// How far off a guess at the ways may be, in meters, since a loop's gates are some way apart and a
+// route only passes near them.
+fn slack(stroke: F64, meters_per_cell: F64) -> F64 { stroke / 50.0 + 3.0 * meters_per_cell }
