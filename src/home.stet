@@ -157,6 +157,23 @@ pub fn Home.streets_in_range(self) -> Town {
   }))
 }
 
+// Returns the streets that would be in range if no piece of these routes were there.
+pub fn Home.streets_without(self, routes: [Route]) -> Town {
+  claim result.is_part_of(@town)
+
+  var taken = Set<(Size, Size)>()
+  for route in routes {
+    for link in route.links { taken.add((link.start, link.end)) }
+  }
+
+  others = @town.with_only(List.filled_by(@town.link_count() / 2, piece => {
+    (start, end) = (@town.start_of(2 * piece), @town.end_of(2 * piece))
+    not taken.has((start, end)) and not taken.has((end, start))
+  }))
+
+  Home.at(others, @junction, @range).streets_in_range()
+}
+
 // Adds the ways out and back to a drawing, or returns none if either is out of range. A loop is
 // joined and left at the first of its junctions that are nearest.
 pub fn Home.round_trip(self, drawing: Route, is_loop: Bool) -> Route? {

@@ -65,3 +65,14 @@ test "a loop is joined where it's nearest along the streets, and keeps its direc
   expect run.links.map(link => (link.to.x, link.to.y))
     == [(0, 10), (0, 0), (10, 0), (10, 10), (0, 10), (12, 1)]
 }
+
+test "without a route's pieces, the streets beyond them are gone too" {
+  town = towns.parse("town 50 50 10\nOak: 0,0 5,0 10,0 15,0\nElm: 5,0 5,5 5,45")
+  home = Home.at(town, 0, 200 * meter)
+  expect home.streets_in_range().link_count() == 8
+
+  route = Route.of(town, [each(2, 3)]) else panic("a link is unbroken")
+  others = home.streets_without([route])
+  expect List.filled_by(others.link_count(), index => others.link(index))
+    == [0, 1, 6, 7].map(index => town.link(index))
+}

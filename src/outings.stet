@@ -6,41 +6,46 @@ part of planner
 const matches_near_home = 300
 const enough_routes_from_home = 20
 
-// Which matches to trace, until some give a run. The leashes only guess at the ways, so the last
-// attempt does without them.
-type Attempt = best_nearby | each_size_nearby | each_size_anywhere
+// How many times the streets that lead too far may be set aside.
+const most_retries = 4
 
 fn plan_from_home(town: Town, doodle: Doodle, request: Request, door: Cell) -> Plan {
   // Streets that no run from home could take would only lure the search and the tracer away.
   home = find_home(town, door, request.meters)
   streets = home.streets_in_range()
-  (vicinity, network) = parallel.both_complete(
-    () => Vicinity.of(streets, home, doodle, request),
-    () => Network.of(streets),
-  )
+  var traced = trace_nearby(streets, home, doodle, request)
 
-  job = Job { town: streets, network, doodle, request, home }
-  var reason = NoRoute.doodle_too_large
-  for attempt in Attempt.all {
-    matches = match attempt {
-      :best_nearby => {
-        poses = all_poses(request, streets)
-        best_matches(Field.of(streets), doodle, poses, matches_near_home, vicinity)
-      }
-      :each_size_nearby => best_of_each_size(streets, doodle, request, vicinity)
-      :each_size_anywhere => best_of_each_size(streets, doodle, request)
-    }
-
-    if matches.is_empty() { continue }
-    found = job.best_plan(matches) catch again {
-      reason = reason.or_later(again)
-      continue
-    }
-
-    return Plan { ..found, score: score_in(town, doodle, found) }
+  // So may good streets just past the limit, where a match can touch a near one and not use it.
+  var known: Size = 0
+  for _ in 0..most_retries {
+    if traced.usable >= enough_routes_from_home or traced.too_far.size == known { break }
+    known = traced.too_far.size
+    others = home.streets_without(traced.too_far)
+    traced.add(trace_nearby(others, home, doodle, request), town, doodle, request)
   }
 
-  fail reason
+  // The leashes only guess at the ways, so the last resort does without them.
+  if traced.best is none {
+    matches = best_of_each_size(streets, doodle, request)
+    if matches.is_empty() { fail NoRoute.doodle_too_large }
+    job = Job { town: streets, network: Network.of(streets), doodle, request, home }
+    traced.add(job.trace(matches), town, doodle, request)
+  }
+
+  found = take traced.best else fail traced.reason
+  Plan { ..found, score: score_in(town, doodle, found) }
+}
+
+// Traces the best of the matches whose ways look right.
+fn trace_nearby(streets: Town, home: Home, doodle: Doodle, request: Request) -> Traced {
+  (vicinity, (field, network)) = parallel.both_complete(
+    () => Vicinity.of(streets, home, doodle, request),
+    () => (Field.of(streets), Network.of(streets)),
+  )
+
+  matches = best_matches(field, doodle, all_poses(request, streets), matches_near_home, vicinity)
+  if matches.is_empty() { return Traced {} }
+  Job { town: streets, network, doodle, request, home }.trace(matches)
 }
 
 // No part of a run is further from home than half of its length.

@@ -103,28 +103,26 @@ fn Job.best_plan(self, matches: [Placement]) -> Plan {
   claim if succeeds { is_about(result.route.meters(), @request.meters) }
   claim if succeeds { can_run(result.route, @town, @doodle) }
 
-  var best: Plan? = none, usable = 0, reason = NoRoute.no_streets_follow_it
+  traced = @trace(matches)
+  take traced.best else fail traced.reason
+}
+
+fn Job.trace(self, matches: [Placement]) -> Traced {
+  require matches.size > 0
+
+  var all = Traced {}
   enough = if @home is none { enough_routes } else { enough_routes_from_home }
   for reach in reaches {
-    invariant if best is some(kept) { is_about(kept.route.meters(), @request.meters) }
-    invariant if best is some(kept) { can_run(kept.route, @town, @doodle) }
-
     traced = parallel.map(
       matches.chunks(matches.size.ceil_div(batches)).list(),
       batch => @follow_all(batch, reach),
     )
 
-    for batch in take traced {
-      usable += batch.usable
-      reason = reason.or_later(batch.reason)
-      found = take batch.best else continue
-      if @is_better(found, best) { best = found }
-    }
-
-    if usable >= enough { break }
+    for batch in take traced { all.add(batch, @town, @doodle, @request) }
+    if all.usable >= enough { break }
   }
 
-  best else fail reason
+  all
 }
 
 // A pose, with its top left corner at (x, y), and its chamfer score there.
@@ -156,16 +154,11 @@ fn best_matches(
 }
 
 // Gives each size an equal share of the matches, from the largest size to the smallest.
-fn best_of_each_size(
-  town: Town,
-  doodle: Doodle,
-  request: Request,
-  vicinity: Vicinity? = none,
-) -> List<Placement> {
+fn best_of_each_size(town: Town, doodle: Doodle, request: Request) -> List<Placement> {
   (field, all) = (Field.of(town), all_poses(request, town))
   all[..request.sizes].flat_map(upright => {
     poses = all.filter(pose => pose.length == upright.length)
-    best_matches(field, doodle, poses, matches_to_trace / request.sizes, vicinity)
+    best_matches(field, doodle, poses, matches_to_trace / request.sizes)
   })
 }
 
@@ -190,8 +183,22 @@ fn all_poses(request: Request, town: Town) -> List<Pose> {
 // What tracing a match needs.
 data Job { town: read Town, network: Network?, doodle: read Doodle, request: Request, home: Home? }
 
-// How many of a batch's routes qualify, the best of those, and why the others don't.
-data Traced { usable: Size = 0, best: Plan? = none, reason: NoRoute = :no_streets_follow_it }
+// How many routes qualify, the best of those, and why the others don't.
+data Traced {
+  usable: Size = 0,
+  best: Plan? = none,
+  reason: NoRoute = :no_streets_follow_it,
+  too_far: List<Route> = [],  // the drawings that are too far from home
+}
+
+fn Traced.add(edit self, take later: Traced, town: Town, doodle: Doodle, request: Request) {
+  Traced { usable, best, reason, too_far } = take later
+  @usable += usable
+  @reason = @reason.or_later(reason)
+  @too_far.append(too_far)
+  found = take best else return
+  if is_better(found, @best, town, doodle, request) { @best = found }
+}
 
 fn Job.follow_all(self, matches: [Placement], reach: F64) -> Traced {
   claim if result.best is some(kept) { can_run(kept.route, @town, @doodle) }
@@ -207,6 +214,7 @@ fn Job.follow_all(self, matches: [Placement], reach: F64) -> Traced {
     if @doodle.is_loop and not drawing.is_loop() { panic("a loop is traced back to its start") }
     route = @whole_run(drawing) catch reason {
       traced.reason = traced.reason.or_later(reason)
+      if reason is :too_far { traced.too_far.push(drawing) }
       continue
     }
 
@@ -221,7 +229,7 @@ fn Job.follow_all(self, matches: [Placement], reach: F64) -> Traced {
       door: @request.outing?.door,
     }
 
-    if @is_better(found, traced.best) { traced.best = found }
+    if is_better(found, traced.best, @town, @doodle, @request) { traced.best = found }
     traced.usable += 1
   }
 
@@ -229,23 +237,24 @@ fn Job.follow_all(self, matches: [Placement], reach: F64) -> Traced {
 }
 
 // Adds any ways out and back to a drawing, and fails unless the run qualifies.
-fn Job.whole_run(self, take drawing: Route) -> Route {
-  var route = drawing
-  if @home is some(home) {
-    route = home.round_trip(route, @doodle.is_loop) else fail NoRoute.too_far
-    if not keeps_to_transit(route, @request) { fail NoRoute.too_far }
+fn Job.whole_run(self, drawing: Route) -> Route {
+  route = if @home is some(home) {
+    home.round_trip(drawing, @doodle.is_loop) else fail NoRoute.too_far
+  } else {
+    copy drawing
   }
 
+  if @home is not none and not keeps_to_transit(route, @request) { fail NoRoute.too_far }
   if not is_about(route.meters(), @request.meters) { fail NoRoute.wrong_length }
   route
 }
 
 // The earlier plan wins a tie. A loop that fits several ways round ties with itself, though
 // rounding differs with where its first point falls.
-fn Job.is_better(self, plan: Plan, earlier: Plan?) -> Bool {
+fn is_better(plan: Plan, earlier: Plan?, town: Town, doodle: Doodle, request: Request) -> Bool {
   rival = earlier else return true
-  doubt = if @doodle.is_loop { 1e-12 } else { 0.0 }
-  flaws(plan, @town, @request) < flaws(rival, @town, @request) - doubt
+  doubt = if doodle.is_loop { 1e-12 } else { 0.0 }
+  flaws(plan, town, request) < flaws(rival, town, request) - doubt
 }
 
 fn is_about(meters: Size, wanted: Meters) -> Bool {

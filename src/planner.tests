@@ -248,6 +248,14 @@ test "perfect matches that are too far away don't crowd out a crooked one" {
   expect beside_grid.route.path() == alone.route.path()
 }
 
+// A square that's turned can touch the road with a corner, and lie on the grid everywhere else.
+test "nor do those that touch a street near home, and can only be run further off" {
+  bent = "Bent: 103,112 148,109 149,149 111,145 103,112\nLane: 152,107 148,109"
+  town = towns.parse("town 400 200 10\n{bent}\n{grid_from(159, 4)}\nRoad: 152,107 153,99 159,108")
+  request = Request { meters: 1600, outing: Outing { door: Cell { x: 152, y: 107 }, transit: 10 } }
+  expect plan(town, doodles.parse(square, 100), request).route.links_in(:drawing).size == 4
+}
+
 test "a match that's too far away doesn't take a near one's patch" {
   near = "Near: 55,55 75,55 75,75 55,75 55,55\nLane: 53,77 55,75"
   far = "Far: 50,50 70,50 70,70 53,70 50,70 50,50\nRoad: 53,77 53,70"
