@@ -9,7 +9,7 @@ import ./town { Cell, Link, Town, meter }
 pub type Distance = Int where 0 <= it <= 20_000_000 * meter
 
 pub type Home {
-  town: read Town,
+  pub readonly town: read Town,
   pub readonly junction: Size,
   range: Distance,
   distances: List<Distance>,  // to each junction along the streets, or `range` if that's less
@@ -86,7 +86,7 @@ fn is_nearer(a: Visit, b: Visit) -> Bool { a.distance < b.distance }
 // Measures the way to each junction that's less than `range` away, by Dijkstra's algorithm.
 pub fn Home.at(town: Town, junction: Size, range: Distance) -> Home {
   require junction < town.junction_count(), range > 0
-  claim result.is_at(town, junction)
+  claim identical(result.town, town) and result.junction == junction
 
   var distances: List<Distance> = List.filled(town.junction_count(), range)
   var waiting = Heap<Visit>()
@@ -137,10 +137,6 @@ fn settle(town: Town, visit: Visit, edit distances: List<Distance>, edit waiting
   }
 }
 
-pub spec fn Home.is_at(self, town: Town, junction: Int) -> Bool {
-  identical(@town, town) and @junction == junction
-}
-
 // Returns the length of a shortest way to a junction, or none if it's out of range or cut off.
 pub fn Home.distance_to(self, junction: Size) -> Distance? {
   if @distances[junction] < @range { @distances[junction] } else { none }
@@ -179,6 +175,7 @@ pub fn Home.streets_without(self, routes: [Route]) -> Town {
 pub fn Home.round_trip(self, drawing: Route, is_loop: Bool) -> Route? {
   proved require drawing.is_in(@town)
   claim if result is some(run) { run.is_in(@town) and is_round_trip(run, @town, @junction) }
+  claim if result is some(run) { run.is_loop() and run.links[0].start == @junction }
 
   var links = copy drawing.links
   if is_loop {

@@ -9,7 +9,34 @@ const enough_routes_from_home = 20
 // How many times the streets that lead too far may be set aside.
 const most_retries = 4
 
+// Says that a route starts and finishes at the junction nearest to a cell, and takes a shortest way
+// from there to its drawing and back.
+spec fn is_run_from(door: Cell, route: Route, town: Town) -> Bool {
+  junction = route.links[0].start
+  is_nearest(town, junction, door) and route.is_loop() and is_round_trip(route, town, junction)
+}
+
+spec fn is_within_transit(route: Route, request: Request) -> Bool {
+  ways = (route.links_in(:out) + route.links_in(:back)).sum(link => link.length)
+  100 * ways <= (request.outing?.transit else 0) * request.meters * meter
+}
+
+spec fn is_outing(route: Route, home: Home, request: Request) -> Bool {
+  route.is_in(home.town)
+    and route.is_loop()
+    and route.links[0].start == home.junction
+    and is_round_trip(route, home.town, home.junction)
+    and is_within_transit(route, request)
+}
+
 fn plan_from_home(town: Town, doodle: Doodle, request: Request, door: Cell) -> Plan {
+  claim if succeeds { is_about(result.route.meters(), request.meters) }
+  claim if succeeds {
+    result.route.is_in(town) and is_run_from(door, result.route, town)
+  }
+
+  claim if succeeds { is_within_transit(result.route, request) }
+
   // Streets that no run from home could take would only lure the search and the tracer away.
   home = find_home(town, door, request.meters)
   streets = home.streets_in_range()
@@ -18,6 +45,9 @@ fn plan_from_home(town: Town, doodle: Doodle, request: Request, door: Cell) -> P
   // So may good streets just past the limit, where a match can touch a near one and not use it.
   var known: Size = 0
   for _ in 0..most_retries {
+    invariant if traced.best is some(kept) { is_about(kept.route.meters(), request.meters) }
+    invariant if traced.best is some(kept) { is_outing(kept.route, home, request) }
+
     if traced.usable >= enough_routes_from_home or traced.too_far.size == known { break }
     known = traced.too_far.size
     others = home.streets_without(traced.too_far)
@@ -38,6 +68,10 @@ fn plan_from_home(town: Town, doodle: Doodle, request: Request, door: Cell) -> P
 
 // Traces the best of the matches whose ways look right.
 fn trace_nearby(streets: Town, home: Home, doodle: Doodle, request: Request) -> Traced {
+  proved require streets.is_part_of(home.town)
+  claim if result.best is some(kept) { is_about(kept.route.meters(), request.meters) }
+  claim if result.best is some(kept) { is_outing(kept.route, home, request) }
+
   (vicinity, (field, network)) = parallel.both_complete(
     () => Vicinity.of(streets, home, doodle, request),
     () => (Field.of(streets), Network.of(streets)),
@@ -50,6 +84,10 @@ fn trace_nearby(streets: Town, home: Home, doodle: Doodle, request: Request) -> 
 
 // No part of a run is further from home than half of its length.
 fn find_home(town: Town, door: Cell, meters: Meters) -> Home {
+  claim if succeeds {
+    identical(result.town, town) and is_nearest(town, result.junction, door)
+  }
+
   junction = homes.nearest_junction(town, door) else fail NoRoute.no_home
   longest = meters + meters * tolerance_percent / 100
   Home.at(town, junction, (longest + 1) * meter / 2)
@@ -64,6 +102,8 @@ fn score_in(town: Town, doodle: Doodle, plan: Plan) -> Int {
 
 // Rounding may put the printed ways on either side of their true length, so both have to do.
 fn keeps_to_transit(route: Route, request: Request) -> Bool {
+  claim if result { is_within_transit(route, request) }
+
   hundredths = request.meters * (request.outing?.transit else 0)
   100 * (route.meters_in(:out) + route.meters_in(:back)) <= hundredths
     and 100 * (length_of(route.links_in(:out)) + length_of(route.links_in(:back)))

@@ -78,6 +78,9 @@ pub fn plan(town: Town, doodle: Doodle, request: Request) -> Plan {
   }
 
   claim if succeeds { can_run(result.route, town, doodle) }
+  claim if succeeds and request.outing is some(outing) {
+    is_run_from(outing.door, result.route, town) and is_within_transit(result.route, request)
+  }
 
   if request.outing is some(outing) { return plan_from_home(town, doodle, request, outing.door) }
 
@@ -101,7 +104,7 @@ pub fn plan(town: Town, doodle: Doodle, request: Request) -> Plan {
 fn Job.best_plan(self, matches: [Placement]) -> Plan {
   require matches.size > 0
   claim if succeeds { is_about(result.route.meters(), @request.meters) }
-  claim if succeeds { can_run(result.route, @town, @doodle) }
+  claim if succeeds { @allows(result.route) }
 
   traced = @trace(matches)
   take traced.best else fail traced.reason
@@ -109,10 +112,15 @@ fn Job.best_plan(self, matches: [Placement]) -> Plan {
 
 fn Job.trace(self, matches: [Placement]) -> Traced {
   require matches.size > 0
+  claim if result.best is some(kept) { is_about(kept.route.meters(), @request.meters) }
+  claim if result.best is some(kept) { @allows(kept.route) }
 
   var all = Traced {}
   enough = if @home is none { enough_routes } else { enough_routes_from_home }
   for reach in reaches {
+    invariant if all.best is some(kept) { is_about(kept.route.meters(), @request.meters) }
+    invariant if all.best is some(kept) { @allows(kept.route) }
+
     traced = parallel.map(
       matches.chunks(matches.size.ceil_div(batches)).list(),
       batch => @follow_all(batch, reach),
@@ -181,7 +189,16 @@ fn all_poses(request: Request, town: Town) -> List<Pose> {
 }
 
 // What tracing a match needs.
-data Job { town: read Town, network: Network?, doodle: read Doodle, request: Request, home: Home? }
+type Job { town: read Town, network: Network?, doodle: read Doodle, request: Request, home: Home? }
+  claim if @home is some(home) { @town.is_part_of(home.town) }
+
+spec fn Job.allows(self, route: Route) -> Bool {
+  if @home is some(home) {
+    is_outing(route, home, @request)
+  } else {
+    can_run(route, @town, @doodle)
+  }
+}
 
 // How many routes qualify, the best of those, and why the others don't.
 data Traced {
@@ -192,6 +209,8 @@ data Traced {
 }
 
 fn Traced.add(edit self, take later: Traced, town: Town, doodle: Doodle, request: Request) {
+  claim identical(@best, old @best) or identical(@best, old later.best)
+
   Traced { usable, best, reason, too_far } = take later
   @usable += usable
   @reason = @reason.or_later(reason)
@@ -201,10 +220,14 @@ fn Traced.add(edit self, take later: Traced, town: Town, doodle: Doodle, request
 }
 
 fn Job.follow_all(self, matches: [Placement], reach: F64) -> Traced {
-  claim if result.best is some(kept) { can_run(kept.route, @town, @doodle) }
+  claim if result.best is some(kept) { is_about(kept.route.meters(), @request.meters) }
+  claim if result.best is some(kept) { @allows(kept.route) }
 
   var traced = Traced {}, sweeper = Sweeper()
   for place in matches {
+    invariant if traced.best is some(kept) { is_about(kept.route.meters(), @request.meters) }
+    invariant if traced.best is some(kept) { @allows(kept.route) }
+
     pose = place.pose
     var outline = @doodle.posed(pose)
     for edit spot in outline { spot = spot + point(F64(place.x), F64(place.y)) }
@@ -238,6 +261,11 @@ fn Job.follow_all(self, matches: [Placement], reach: F64) -> Traced {
 
 // Adds any ways out and back to a drawing, and fails unless the run qualifies.
 fn Job.whole_run(self, drawing: Route) -> Route {
+  proved require can_run(drawing, @town, @doodle)
+  claim if succeeds {
+    is_about(result.meters(), @request.meters) and @allows(result)
+  }
+
   route = if @home is some(home) {
     home.round_trip(drawing, @doodle.is_loop) else fail NoRoute.too_far
   } else {
