@@ -1,3 +1,4 @@
+import ./plain_ways
 import ./route { length_of }
 import ./town_maker
 
@@ -14,21 +15,6 @@ test "home is the nearest listed point, then the northern one, then the western"
   expect home_for("", 10, 10) is none
 }
 
-// Tries every link again and again, until none is a shortcut.
-fn plain_distances(town: Town, from: Size) -> List<Int?> {
-  var distances = List.filled_by(town.junction_count(), at => if at == from { 0 } else { none })
-  links = List.filled_by(town.link_count(), index => town.link(index))
-  loop {
-    before = copy distances
-    for link in links {
-      distance = (distances[link.start] else continue) + link.length
-      if distance < (distances[link.end] else Int.max_value()) { distances[link.end] = distance }
-    }
-
-    if distances == before { return distances }
-  }
-}
-
 type Range = Int where 1 <= it <= 1500
 
 test "the ways to and from any link are the shortest, if they're in range" (
@@ -38,7 +24,7 @@ test "the ways to and from any link are the shortest, if they're in range" (
 ) {
   town = towns.parse(town_maker.make(seed, 80))
   home = Home.at(town, Int(picks.0) % town.junction_count(), meters * meter)
-  expected = plain_distances(town, home.junction).map(distance => {
+  expected = plain_ways.distances(town, home.junction).map(distance => {
     if distance is some(known) and known < meters * meter { known } else { none }
   })
 

@@ -1,5 +1,7 @@
 import ./doodle as doodles
 import ./plain_search
+import ./plain_ways
+import ./route as routes
 import ./town as towns
 import ./town_maker
 import ./tracing
@@ -300,4 +302,87 @@ test "a doodle that fits in town isn't called too large because it fits nowhere 
   town = towns.parse("town 400 200 10\nLane: 0,0 30,0 60,0")
   request = Request { meters: 600, outing: Outing { door: Cell { x: 0, y: 0 }, transit: 0 } }
   expect plan(town, doodles.parse("0,0 1,0", 9), request) fails :no_streets_follow_it
+}
+
+// Traces each match with Dijkstra's algorithm, and tries the rules on each route in turn.
+// Returns the outline and the length of each part of the best run.
+fn plain_outing(
+  town: Town,
+  streets: Town,
+  doodle: Doodle,
+  request: Request,
+  matches: [Placement],
+) -> (List<Point>, List<F64>)? {
+  outing = request.outing else panic("it's from home")
+  home = homes.nearest_junction(town, outing.door) else panic("the town has streets")
+  distances = plain_ways.distances(town, home).map(way => F64(way else Int.max_value()) / 1e9)
+  wanted = F64(request.meters)
+  var runs = List<(F64, List<Point>, List<F64>)>()
+  for reach in reaches {
+    for place in matches {
+      stroke = place.pose.length
+      outline = doodle.posed(place.pose).map(spot => spot + point(F64(place.x), F64(place.y)))
+      drawing =
+        tracing.trace_outline(streets, outline, doodle.is_loop, reach * stroke) else continue
+      stops = drawing.links.map(link => distances[link.start])
+      nearest = stops.min() else panic("it has links")
+      finish = distances[drawing.links[drawing.links.size - 1].end]
+      (out, back) = if doodle.is_loop { (nearest, nearest) } else { (stops[0], finish) }
+      drawn = 10.0 * geometry.length(drawing.path())
+      (total, printed) = ((out + drawn + back).round(), (out + drawn).round() - out.round())
+      if 100.0 * max(out + back, total - printed) > F64(outing.transit) * wanted + 1e-4 { continue }
+      if 5.0 * (total - wanted).abs() > wanted { continue }
+
+      path = if doodle.is_loop {
+        at = stops.find_where(way => way == nearest) else panic("one is nearest")
+        path_along(drawing.links[at..] + drawing.links[..at])
+      } else {
+        drawing.path()
+      }
+
+      closeness = likeness.typical_gap(path, outline) / stroke * max(1.0, printed / (10.0 * stroke))
+      runs.push(
+        (closeness * (1.0 + 2.0 * (total / wanted - 1.0).abs()), outline, [out, drawn, back])
+      )
+    }
+
+    if runs.size >= enough_routes_from_home { break }
+  }
+
+  least = try runs.map(run => run.0).min()
+  doubt = if doodle.is_loop { 1e-12 } else { 0.0 }
+  best = try runs.first_where(run => run.0 <= least + doubt)
+  (best.1, best.2)
+}
+
+type InTown = Int where 0 <= it < 70
+
+test "of the same matches, the run from home is the plain planner's" (
+  seed: u8,
+  meters: Distance,
+  is_loop: Bool,
+  door: (InTown, InTown),
+  transit: Transit,
+) {
+  town = towns.parse(town_maker.make(seed, 70))
+  doodle = doodles.parse(if is_loop { square } else { "0,0 0,2 1,2 2,0" }, 12)
+  outing = Outing { door: Cell { x: door.0, y: door.1 }, transit }
+  request = Request { meters, rotations: 3, sizes: 3, outing }
+  home = find_home(town, outing.door, meters)
+  streets = home.streets_in_range()
+  matches = best_matches(Field.of(streets), doodle, all_poses(request, town), 60)
+  if matches.is_empty() { return }
+
+  job = Job { town: streets, network: Network.of(streets), doodle, request, home }
+  best = job.trace(matches).best
+  (outline, lengths) = plain_outing(town, streets, doodle, request, matches) else {
+    expect best is none
+    return
+  }
+
+  found = best else panic("only the plain planner found a run")
+  expect found.outline == outline
+  for i, part in routes.Part.all {
+    expect (F64(found.route.meters_in(part)) - lengths[i]).abs() < 1.001
+  }
 }

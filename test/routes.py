@@ -1,8 +1,10 @@
 #!/usr/bin/env python3
 # Runs the built program at full size, and checks what it prints against the town's file alone.
+import heapq
 import math
 import os
 import re
+import random
 import subprocess
 import xml.etree.ElementTree as xml
 from pathlib import Path
@@ -85,9 +87,13 @@ def check_route(streets, doodle, km, *options, is_loop=True):
     assert abs(length - 1000 * km) <= 200 * km
     assert int(re.search(r"typically (\d+) m", printed)[1]) < 45, "over half a block off the doodle"
 
+    check_steps(printed, legs, pieces, length)
+
+
+def check_steps(printed, legs, pieces, length, leg=None):
+    """`leg` is the one that's run just before these."""
     steps = re.findall(r"^ *\d+\. (.*?) on(?:to)? (.+), heading (\w+), for (\d+) m to (\S+)$", printed, re.M)
     assert sum(int(meters) for *_, meters, _ in steps) == length
-    leg = None
     for turn, street, heading, meters, end in steps:
         assert turn == turn_words(leg, legs[0])
         assert heading == COMPASS[round(bearing(legs[0]) / 45) % 8]
@@ -100,15 +106,79 @@ def check_route(streets, doodle, km, *options, is_loop=True):
     assert not legs, "the directions stop short"
 
 
+def distances_from(streets, home):
+    """Returns the meters along the streets to each point that can be reached."""
+    neighbors, distances, waiting = {}, {}, [(0, home)]
+    for line in streets:
+        street = cells(line.split(":")[1])
+        for a, b in zip(street, street[1:]):
+            neighbors.setdefault(a, []).append(b)
+            neighbors.setdefault(b, []).append(a)
+    while waiting:
+        meters, here = heapq.heappop(waiting)
+        if here not in distances:
+            distances[here] = meters
+            for there in neighbors[here]:
+                heapq.heappush(waiting, (meters + 10 * math.dist(here, there), there))
+    return distances
+
+
+def check_run_from(door, streets, doodle, km, transit=30):
+    arguments = ["route", str(DOODLES / doodle), "town.txt", "--km", str(km), "--svg", "map.svg"]
+    arguments += ["--from", "%d,%d" % door, "--transit", str(transit)]
+    printed = run(*arguments).stdout
+    assert run(*arguments).stdout == printed, "the same files gave another route"
+
+    listed = {cell for line in streets for cell in cells(line.split(":")[1])}
+    home = min(listed, key=lambda cell: ((cell[0] - door[0]) ** 2 + (cell[1] - door[1]) ** 2, cell[1], cell[0]))
+    offset = "" if home == door else ", %d m from %d,%d" % (round(10 * math.dist(home, door)), *door)
+    assert re.search(r"^Start:   %d,%d \(.*\)%s\nFinish:  back at the start$" % (*home, offset), printed, re.M)
+
+    # The picture has each way that isn't empty, from home outward.
+    picture = xml.parse("map.svg")
+    drawing = cells(picture.find(".//*[@stroke='#e8452c']").get("points"))
+    dashed = [cells(way.get("points")) for way in picture.findall(".//*[@stroke-dasharray]")]
+    out, back = ([home] if end == home else dashed.pop(0) for end in (drawing[0], drawing[-1]))
+    assert not dashed and (out[0], out[-1], back[0], back[-1]) == (home, drawing[0], home, drawing[-1])
+    left, top, width, height = map(float, picture.getroot().get("viewBox").split())
+    assert all(left < x < left + width and top < y < top + height for x, y in out + drawing + back)
+
+    distances = distances_from(streets, home)
+    if doodle != "spiral.txt":
+        assert drawing[0] == drawing[-1]
+        assert distances[drawing[0]] < min(distances[cell] for cell in drawing) + 0.001
+
+    parts = [list(zip(path, path[1:])) for path in (out, drawing, back[::-1])]
+    true = [sum(10 * math.dist(*leg) for leg in legs) for legs in parts]
+    assert abs(true[0] - distances[drawing[0]]) < 0.001 and abs(true[2] - distances[drawing[-1]]) < 0.001
+    length, *figures = map(int, re.search(r"Length:  (\d+) m \((\d+) m out, (\d+) m drawing, (\d+) m back\)", printed).groups())
+    assert length == sum(figures) and abs(length - sum(true)) <= 0.50001
+    assert abs(length - 1000 * km) <= 200 * km
+    assert max(true[0] + true[2], figures[0] + figures[2]) <= 10 * km * transit + 0.001
+    assert f"A run of {length} m" in Path("map.svg").read_text()
+
+    directions = re.split(r"^     Drawing (?:starts|ends) here\.$", printed, flags=re.M)
+    assert len(directions) == 3
+    pieces, before = pieces_near(streets, out + drawing + back), None
+    for lines, legs, meters in zip(directions, parts, figures):
+        check_steps(lines, list(legs), pieces, meters, before)
+        before = legs[-1] if legs else before
+
+
+doors = random.Random(1)
 for seed in ["1", "2", "3"]:
     streets = make_town("--seed", seed)
     for doodle, km in [("heart.txt", 8), ("star.txt", 10), ("cat.txt", 5), ("fish.txt", 12)]:
         check_route(streets, doodle, km)
     check_route(streets, "spiral.txt", 15, is_loop=False)
+    for doodle, km, transit in [("heart.txt", 5, 30), ("spiral.txt", 10, 30), ("cat.txt", 8, 0), ("spiral.txt", 6, 90)]:
+        check_run_from((doors.randrange(500), doors.randrange(500)), streets, doodle, km, transit)
 
 refused = run("route", str(DOODLES / "heart.txt"), "town.txt", "--km", "42", exit_code=1)
 assert refused.stdout == "" and "no route found" in refused.stderr
 
 check_route(make_grid(), "star.txt", 3)
-check_route(make_town("--size", "2000"), "heart.txt", 42)
+city = make_town("--size", "2000")
+check_route(city, "heart.txt", 42)
+check_run_from((700, 1200), city, "fish.txt", 42)
 check_route(make_town("--size", "10000"), "cat.txt", 100, "--points", "257", "--rotations", "2")
