@@ -1,7 +1,11 @@
 # Notes
 
 ## Open questions
-None.
+- With `--from`, placements are to score as before, and yet matches that can't be reached mustn't crowd
+  out near ones. Streets that pass over home's would do just that. So matches are ranked by their
+  score on the streets that a run of that distance could take, and the score that's printed counts
+  every street, as before. The two differ only for a placement that's close to the other streets. Is
+  that what's wanted?
 
 ## Rules that must always hold
 1. Every placement gets the score that a plain, one-at-a-time search gives it.
@@ -20,7 +24,8 @@ None.
 ## Other rules
 - Among equal scores, the earlier pose wins, then the one further north, then further west. Poses
   go from upright around clockwise, and within each rotation from the largest to the smallest.
-- A pose offers only its best position in each 16 by 16 patch for tracing.
+- A pose offers only its best position in each 16 by 16 patch for tracing. With `--from`, that's the
+  best of those whose ways look about the right length.
 - If the best matches give no route, each size's best are tried, and the larger size wins a tie.
 - A placement has to lie wholly inside the town. The doodle is never mirrored.
 - Distances are in the 3-4 chamfer metric, and stop at 255, which is 85 cells.
@@ -36,8 +41,8 @@ None.
   far as the next point, and says `straight to` it. The way that the runner came by counts too.
 - If a run isn't a loop and the text map's S hides its F, the legend says that the finish is beside
   the start.
-- With `--from`, matches that are too far from home, or can't be reached, don't crowd out near ones.
 - With `--from`, zigzags are judged on the drawing, and a missed distance on the whole run.
+- In the SVG picture, both ways are drawn from home outward, and an empty one is left out.
 - The two ways keep within `--transit` both as they're printed and before they're rounded.
 - A part's length may be up to a meter off, like a step's, so a loop's two ways may differ by that.
 - If a loop passes its nearest point to home twice, or has two as near, it's joined at the first that

@@ -7,11 +7,26 @@ best draw the doodle, and prints the route with a map and turn-by-turn direction
     tmp/doodlejog town > tmp/town.txt
     tmp/doodlejog route doodles/heart.txt tmp/town.txt --km 8
     tmp/doodlejog route doodles/star.txt tmp/town.txt --km 10 --rotations 1 --svg tmp/star.svg
+    tmp/doodlejog route doodles/cat.txt tmp/town.txt --km 5 --from 246,135
 
-`town` makes up a town of 500 by 500 cells, and takes `--seed` and `--size`. In the last line,
+`town` makes up a town of 500 by 500 cells, and takes `--seed` and `--size`. For the star,
 `--rotations 1` keeps the star upright, and `--svg` also saves a sharper map. `route --help` lists
 the other options. The exit code is 1 if it found no route, 2 for a bad file or option, and 3 if it
 couldn't write its output.
+
+## Running from home
+With `--from X,Y`, the run starts and finishes at home, which is the listed point nearest to that cell.
+Of two as near, it's the one further north, then further west. The run takes a shortest way out to
+the drawing, and a shortest way back. An open doodle is drawn from its first end to its last. A loop
+is joined and left at its listed point that's nearest to home along the streets.
+
+`--km` is then about the whole run. `--transit P` limits the two ways together to P% of it, from 0 to
+90 and 30 by default. Matches that are too far away, or can't be reached, don't crowd out near ones.
+
+    Length:  1900 m (150 m out, 1600 m drawing, 150 m back)
+
+The directions say where the drawing starts and ends, and the `Doodle:` and `Match:` lines are about
+the drawing alone. The ways are `░` on the text map, and dashed in the SVG picture.
 
 ## Files
 In both kinds of file, x grows to the right (east) and y downward (south), and a line that starts
@@ -19,8 +34,8 @@ with `#` is a comment.
 
 A **doodle** is one stroke: points in any units, in the order that they're drawn. If it ends on its
 first point, the run is a loop, and it needs no listed point near where you began drawing. The loop is
-run in the doodle's direction. It starts and finishes at whichever listed point on it is nearest to
-the doodle's first point, as placed on the map. doodles/ has five to try.
+run in the doodle's direction. Without `--from`, it starts and finishes at whichever listed point on it
+is nearest to the doodle's first point, as placed on the map. doodles/ has five to try.
 
     # A house
     0,10 0,4 5,0 10,4 10,10 0,10
@@ -61,9 +76,18 @@ since it looks like two lines that are run together.
 4. It prints the route that stays closest to the doodle for its size, counting zigzags and a missed
    distance against it (src/planner.stet).
 
+With `--from` (src/outings.stet), it first measures the ways from home (src/home.stet), and leaves out
+the streets that no run of that distance could take. A grid guesses each cell's way from home
+(src/way_grid.stet), and the search skips the placements whose ways look too long or too short
+(src/leash.stet). It traces the best 300. If few of those qualify and some are too far, it sets those
+ones' streets aside and searches again, up to four times. Its last resort is 600 matches without the
+guess, shared equally among the sizes.
+
 On four cores, the 8 km heart takes about 15 ms and 6 MB, and a run in a city of 2,000 cells a side
 about 0.1 s and 26 MB. A town of the largest size takes 3 to 4 s and about 480 MB. test/evening.py
-times 70 typical runs.
+times 70 typical runs. A run from home takes about as long, and up to 750 MB in the largest town.
+Finding that there's none takes longer: 0.15 s for a 10 km spiral with `--transit 0`, and 3 minutes and
+1 GB for one of 100 km in the largest town.
 
 Some town files are much slower. A 21 km spiral, which takes 0.15 s in a made-up town, takes:
 - 3 s if more than 16 pieces of street meet at any one junction
@@ -77,8 +101,9 @@ The proofs are about runs that finish. They don't rule out a panic. Their lemmas
 - **The search** (`search.best_matches`) returns just what a plain search would. Each pose offers
   its best placement in each patch, and the best of those come back in order, ties included, with
   their plain scores. That covers the stencils, both vector sums, the guessed cutoff and the skipped
-  ties. The proof starts from the distance grid and the posed doodles' cells. Making those, and
-  handing the matches on to be traced, is only tested.
+  ties. With `--from`, it's a plain search of the placements that the leashes allow. The proof starts
+  from the distance grid, the posed doodles' cells and the leashes. Making those, and handing the
+  matches on to be traced, is only tested.
 - **The streets** (`Town`, `planner.plan`). Each link of the chosen route has the two ends and the
   name of one piece of street. Adding a street adds just those pieces between its points that aren't
   there yet, and changes no other. No piece is held twice, a point is only ever one junction, and a
@@ -87,17 +112,25 @@ The proofs are about runs that finish. They don't rule out a panic. Their lemmas
 - **The length** (`Route`). Each piece's length is its straight distance to the nearest nanometer,
   and a route's length is their sum, to the nearest meter. The route that's chosen is within 20% of
   the distance asked for.
+- **A run from home** (`planner.plan`). It starts and finishes at the listed point that's nearest to
+  the cell given, ties included. No way along the streets is shorter than its way out, or its way
+  back. Their lengths together are within `--transit`, and the whole run is within the 20%. That a
+  loop is joined at its nearest point, and that the ways' printed figures keep to the limit too, are
+  only tested.
 - **The directions** (`directions.steps`). From the route's start, each step's street, heading,
-  distance and end point can be followed in just one way, and those ways make up the route. That's
-  for a runner who doesn't turn back within a step. A step goes "straight to" its end just when two
-  pieces with its name and heading leave its first point. The distances add up to exactly the route's
-  length. Putting a step into words, and that a heading is the nearest compass point, are only tested.
+  distance and end point can be followed in just one way, and those ways make up the route. That's for
+  a runner who doesn't turn back within a step. A step goes "straight to" its end just when two pieces
+  with its name and heading leave its first point. The distances add up to exactly the route's length.
+  No step spans two parts of a run from home, each part's figure is the sum of its steps, and the
+  three add up to the length. Putting a step into words, and that a heading is the nearest compass
+  point, are only tested.
 - **No route** (`main`). If the planner finds none, no route is printed or saved, and the tool ends
   with a message and exit code 1. A report that's printed is made from the plan that was found.
 
 **Checked on every route as it's traced**
-- It's unbroken, and a loop ends where it starts. It's proved that the chosen route can't skip these
-  checks. A route that failed one would stop the program, and that none does is only tested.
+- It's unbroken, ways and all, and a loop ends where it starts. It's proved that the chosen route
+  can't skip these checks. A route that failed one would stop the program, and that none does is only
+  tested.
 
 **Only tested**
 - The quick tracer gives the route that Dijkstra's algorithm does, ties included. That rests on its
@@ -108,10 +141,13 @@ The proofs are about runs that finish. They don't rule out a panic. Their lemmas
   plain versions.
 - Reading and posing the doodle, and turning a plan into text and pictures. test/routes.py checks the
   printed directions and the SVG map against the town's file, without the program's code, in towns of
-  up to the largest size.
+  up to the largest size, and runs from home in towns of up to 2,000 cells a side.
 - That a loop is found wherever its drawing began, runs in the doodle's direction, and starts at its
   nearest listed point. A loop is the cheapest through one link near the doodle's first point, so
   drawing it from elsewhere may give another.
 - That it finds a route at all, and that the route looks like the doodle. It does for the sample
   doodles, and for straight strokes in a grid of streets. It only traces the best matches, so it can
   miss a route that exists.
+- That a run from home is found, and isn't crowded out. test/homes.py asks for one for each sample
+  doodle at 5 and 10 km from nine in ten random homes, in at most twice the usual time. Where a dense
+  grid that's just too far away passes over home's own streets, the picture may not be the closest.
