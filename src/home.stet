@@ -93,7 +93,6 @@ pub fn Home.at(town: Town, junction: Size, range: Distance) -> Home {
   distances[junction] = 0
   waiting.push(Visit { distance: 0, junction }, is_nearer)
   while waiting.pop(is_nearer) is some(visit) {
-    invariant distances.size == town.junction_count() and distances[junction] == 0
     invariant every each in 0..distances.size { is_in_hand(town, distances, waiting.items(), each) }
 
     if visit.distance == distances[visit.junction] {
@@ -112,7 +111,6 @@ fn settle(town: Town, visit: Visit, edit distances: List<Distance>, edit waiting
 
   exits = town.links_from(visit.junction)
   for done, link in exits {
-    invariant has_lowered(old distances, distances, (old waiting).items(), waiting.items())
     invariant distances[visit.junction] == visit.distance
     invariant every exit in exits[..done] {
       distance_at(distances, exit.end) <= visit.distance + exit.length

@@ -66,11 +66,7 @@ inline fn shortest_in_run(grid: [u8], gates: [Gate], start: Size) -> [u8; lanes]
   claim every lane in 0..lanes { result[lane] == shortest_ways(grid, gates, start + lane) }
 
   var ways = [u8(255); lanes]
-  for done, gate in gates {
-    invariant every lane in 0..lanes {
-      ways[lane] == shortest_ways(grid, gates[..done], start + lane)
-    }
-
+  for gate in gates {
     (out, back) = (grid[start + gate.join..][..lanes], grid[start + gate.leave..][..lanes])
     for lane in 0..lanes {
       ways[lane] = min(ways[lane], out[lane].saturating_add(back[lane]))

@@ -118,9 +118,6 @@ fn Job.trace(self, matches: [Placement]) -> Traced {
   var all = Traced {}
   enough = if @home is none { enough_routes } else { enough_routes_from_home }
   for reach in reaches {
-    invariant if all.best is some(kept) { is_about(kept.route.meters(), @request.meters) }
-    invariant if all.best is some(kept) { @allows(kept.route) }
-
     traced = parallel.map(
       matches.chunks(matches.size.ceil_div(batches)).list(),
       batch => @follow_all(batch, reach),
@@ -225,9 +222,6 @@ fn Job.follow_all(self, matches: [Placement], reach: F64) -> Traced {
 
   var traced = Traced {}, sweeper = Sweeper()
   for place in matches {
-    invariant if traced.best is some(kept) { is_about(kept.route.meters(), @request.meters) }
-    invariant if traced.best is some(kept) { @allows(kept.route) }
-
     pose = place.pose
     var outline = @doodle.posed(pose)
     for edit spot in outline { spot = spot + point(F64(place.x), F64(place.y)) }

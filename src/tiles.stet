@@ -168,7 +168,6 @@ inline fn Search.score_rows(
 
     y = top + masks.first_set_bit(left_to_do)
     prove done <= y - top < height
-    prove every row in done..y - top { not has_bit(rows, row) }
     left_to_do = masks.clear_first_set_bit(left_to_do)
     spec (least_above, ys_above) = (least, ys)
     allowed = stencil.allows_run(left, y)

@@ -197,7 +197,6 @@ pub fn Town.with_only(self, is_kept: [Bool]) -> Town {
   var ends = List<u32>(), streets = List<u32>()
   spec var pieces = List<Piece>()
   for piece in 0..is_kept.size {
-    invariant has_no_copies(pieces)
     invariant every kept in pieces {
       any i in 0..piece { @pieces[i] == kept }
     }

@@ -45,7 +45,6 @@ proof fn way_spans_distances(home: Home, way: [Link], from: Int, to: Int) {
 
   if way.last() is some(last) {
     towns.link_runs_both_ways(home.town, last)
-    prove is_settled(home.town, home.distances, last.end)
     way_spans_distances(home, way[..way.size - 1], from, last.start)
   }
 }
@@ -64,9 +63,4 @@ proof fn reversed_way_is_shortest(town: Town, way: [Link], from: Int, to: Int) {
   claim is_shortest_way(town, backward(way), to, from)
 
   reversed_way_is_a_way(town, way, from, to)
-  prove every other: List<Link> {
-    if is_way(town, other, to, from) { total_length(way) <= total_length(other) }
-  } by {
-    reversed_way_is_a_way(town, other, to, from)
-  }
 }
