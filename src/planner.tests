@@ -274,6 +274,16 @@ test "matches that are too near don't crowd out one that makes up the distance" 
   expect plan(town, doodles.parse(square, 40), request).route.meters_in(:out) == 1800
 }
 
+const heart: Str = embed "../doodles/heart.txt"
+
+test "more transit doesn't trade the heart through home for a distant blob" {
+  (town, doodle) = (towns.parse(town_maker.make(1, 500)), doodles.parse(heart, 100))
+  request = Request { meters: 5000, outing: Outing { door: Cell { x: 250, y: 250 }, transit: 90 } }
+  largest = plan(town, doodle, Request { ..request, sizes: 1 })
+  expect largest.route.meters_in(:drawing) == 5866
+  expect flaws(plan(town, doodle, request), town, request) <= flaws(largest, town, request)
+}
+
 type Door = Int where 100 <= it < 200
 
 // A diamond's staircases make its largest sizes too long, and those have the best scores.
