@@ -2,6 +2,7 @@ import ./doodle as doodles
 import ./plain_search
 import ./plain_ways
 import ./route as routes
+import ./sample_streets { grid }
 import ./town as towns
 import ./town_maker
 import ./tracing
@@ -282,6 +283,38 @@ test "more transit doesn't trade the heart through home for a distant blob" {
   largest = plan(town, doodle, Request { ..request, sizes: 1 })
   expect largest.route.meters_in(:drawing) == 5866
   expect flaws(plan(town, doodle, request), town, request) <= flaws(largest, town, request)
+}
+
+type Kink = Int where 1 <= it <= 10
+type FineBlock = Int where 2 <= it <= 6
+type MoreTransit = Int where 30 <= it <= 90
+
+// A block in the shape of `wedge`, with a stroke of 1920 m. Its south side sticks out by some
+// cells.
+fn kinked_block(kink: Int) -> Text {
+  "Block: 64,48 52,48 50,{48 + kink} 44,{48 + kink} 42,48 0,48 64,0 64,48\nLane: 66,48 64,48"
+}
+
+const wedge = "4,3 0,3 4,0 4,3"
+const by_block = Cell { x: 66, y: 48 }
+
+// Returns the flaws of the wedge's run.
+fn flaws_among(streets: Str, request: Request) -> F64 {
+  town = towns.parse("town 200 64 10\n{streets}")
+  flaws(plan(town, doodles.parse(wedge, 25), request), town, request)
+}
+
+// The grid is nearly as far away as the transit allows, so only the small sizes can be run there.
+test "a grid that more transit brings in reach never costs the picture by home" (
+  kink: Kink,
+  block: FineBlock,
+  transit: MoreTransit,
+) {
+  request = Request { meters: 1920, rotations: 4, outing: Outing { door: by_block, transit } }
+  edge = 56 + transit * 9 / 10
+  far = "Road: 66,48 {edge},48\n{grid(edge, 48 % block, edge + 60, 63, block)}"
+  expect flaws_among("{kinked_block(kink)}\n{far}", request)
+    <= flaws_among(kinked_block(kink), Request { ..request, sizes: 1 })
 }
 
 type Door = Int where 100 <= it < 200
