@@ -77,7 +77,7 @@ fn trace_nearby(streets: Town, home: Home, doodle: Doodle, request: Request) -> 
     () => (Field.of(streets), Network.of(streets)),
   )
 
-  matches = best_matches(field, doodle, all_poses(request, streets), matches_near_home, vicinity)
+  matches = best_matches(field, doodle, [all_poses(request, streets)], matches_near_home, vicinity)
   if matches.is_empty() { return Traced {} }
   Job { town: streets, network, doodle, request, home }.trace(matches)
 }

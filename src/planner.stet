@@ -13,6 +13,7 @@ import ./likeness
 import ./network { Network }
 import ./route { Route, length_of, path_along }
 import ./scoring
+import ./screening { Screen }
 import ./search
 import ./sweeping { Sweeper }
 import ./town { Cell, Town, meter }
@@ -86,7 +87,7 @@ pub fn plan(town: Town, doodle: Doodle, request: Request) -> Plan {
 
   // Much of building the network takes one core, so it's done during the search.
   (matches, network) = parallel.both_complete(
-    () => best_matches(Field.of(town), doodle, all_poses(request, town), matches_to_trace),
+    () => best_matches(Field.of(town), doodle, [all_poses(request, town)], matches_to_trace),
     () => Network.of(town),
   )
 
@@ -133,38 +134,51 @@ fn Job.trace(self, matches: [Placement]) -> Traced {
 // A pose, with its top left corner at (x, y), and its chamfer score there.
 data Placement { pose: Pose, x: Int, y: Int, score: Int }
 
-// Returns up to `limit` of the poses' most promising placements, best first.
+// Returns up to `limit` of the most promising placements for each group of poses in turn, best
+// first.
 fn best_matches(
   field: Field,
   doodle: Doodle,
-  all: [Pose],
+  groups: [List<Pose>],
   limit: Size,
   vicinity: Vicinity? = none,
 ) -> List<Placement> {
-  var poses = List<Pose>(), shapes = List<List<Cell>>()
-  for index, shape in take parallel.map(all, pose => scoring.cells_of(doodle.posed(pose))) {
-    shapes.push(shape else continue)
-    poses.push(all[index])
-  }
+  screen = Screen.of(field)
+  by_group = parallel.map(groups, all => {
+    var poses = List<Pose>(), shapes = List<List<Cell>>()
+    for index, shape in take parallel.map(all, pose => scoring.cells_of(doodle.posed(pose))) {
+      shapes.push(shape else continue)
+      poses.push(all[index])
+    }
 
-  leashes = if vicinity is some(near) {
-    parallel.filled_by(poses.size, i => near.leash(poses[i], shapes[i]))
-  } else {
-    []
-  }
+    leashes = if vicinity is some(near) {
+      parallel.filled_by(poses.size, i => near.leash(poses[i], shapes[i]))
+    } else {
+      []
+    }
 
-  search.best_matches(field, shapes, limit, leashes).map(found => {
-    Placement { pose: poses[found.shape], x: found.x, y: found.y, score: found.score }
+    search.best_matches(field, screen, shapes, limit, leashes).map(found => {
+      Placement { pose: poses[found.shape], x: found.x, y: found.y, score: found.score }
+    })
   })
+
+  by_group.flat_map(matches => matches)
 }
 
-// Gives each size an equal share of the matches, from the largest size to the smallest.
+// Gives each size an equal share of the matches.
 fn best_of_each_size(town: Town, doodle: Doodle, request: Request) -> List<Placement> {
-  (field, all) = (Field.of(town), all_poses(request, town))
-  all[..request.sizes].flat_map(upright => {
-    poses = all.filter(pose => pose.length == upright.length)
-    best_matches(field, doodle, poses, matches_to_trace / request.sizes)
-  })
+  best_matches(
+    Field.of(town),
+    doodle,
+    poses_by_size(request, town),
+    matches_to_trace / request.sizes,
+  )
+}
+
+// Groups the poses, from the largest size to the smallest.
+fn poses_by_size(request: Request, town: Town) -> List<List<Pose>> {
+  all = all_poses(request, town)
+  all[..request.sizes].map(upright => all.filter(pose => pose.length == upright.length))
 }
 
 // Upright poses come first, and then larger ones, since earlier poses win ties.

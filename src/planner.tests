@@ -136,7 +136,7 @@ expect all_poses(Request { meters: 8000 }, towns.parse("town 500 500 10")).size 
 
 // Traces every match with Dijkstra's algorithm, keeps all of the routes, and then chooses.
 fn plain_plan(town: Town, doodle: Doodle, request: Request) -> Plan {
-  overall = best_matches(Field.of(town), doodle, all_poses(request, town), matches_to_trace)
+  overall = best_matches(Field.of(town), doodle, [all_poses(request, town)], matches_to_trace)
   if overall.is_empty() { fail NoRoute.doodle_too_large }
 
   var usable = List<Plan>(), reason = NoRoute.no_streets_follow_it
@@ -413,7 +413,7 @@ test "of the same matches, the run from home is the plain planner's" (
   request = Request { meters, rotations: 3, sizes: 3, outing }
   home = find_home(town, outing.door, meters)
   streets = home.streets_in_range()
-  matches = best_matches(Field.of(streets), doodle, all_poses(request, town), 60)
+  matches = best_matches(Field.of(streets), doodle, [all_poses(request, town)], 60)
   if matches.is_empty() { return }
 
   job = Job { town: streets, network: Network.of(streets), doodle, request, home }

@@ -75,7 +75,7 @@ const round_ends = [1, 5, 24, 130, piles]
 
 type Search {
   field: read Field,
-  screen: Screen,
+  screen: read Screen,
   stencils: List<Stencil?>,
   limit: Size,
   across: Size,  // These two count tiles.
@@ -94,10 +94,13 @@ data Round { first_pile: Size, end_pile: Size, cutoff: Size, last_kept: Match? }
 // Returns up to `limit` matches, best first. There's a leash for each shape, or none at all.
 pub fn best_matches(
   field: Field,
+  screen: Screen,
   shapes: [List<Cell>],
   limit: Size,
   leashes: [Leash] = [],
 ) -> List<Match> {
+  proved require screen.is_of(field)
+
   // Only one list meets these claims: the first `limit` of the offered matches, in the plain order.
   claim result.size <= limit
   claim every place in result { is_offered(field, shapes, leashes, place) }
@@ -117,7 +120,7 @@ pub fn best_matches(
 
   if limit == 0 or stencils.all(stencil => stencil is none) { return [] }
   (across, down) = count_tiles(stencils)
-  Search { field, screen: Screen.of(field), stencils, limit, across, down }.run_rounds()
+  Search { field, screen, stencils, limit, across, down }.run_rounds()
 }
 
 fn count_tiles(stencils: [Stencil?]) -> (Size, Size) {
@@ -140,7 +143,8 @@ fn Search.run_rounds(self) -> List<Match> {
     invariant is_ranking(found, @limit) and @has_done_piles(found, start, cutoff)
 
     spec (earlier, earlier_cutoff) = (found, cutoff)
-    if found.get(likely_count(@limit, start)) is some(beyond) { cutoff = min(cutoff, beyond.score) }
+    likely = min(likely_count(@limit, start), @limit - 1)  // No more than the limit are kept.
+    if found.get(likely) is some(beyond) { cutoff = min(cutoff, beyond.score) }
     round = Round { first_pile: start, end_pile: end, cutoff, last_kept: found.get(@limit - 1) }
     more = @matches_in(round)
     proof round_adds_piles(self, earlier, earlier_cutoff, round, more)

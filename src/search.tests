@@ -6,7 +6,7 @@ import ./town_maker
 
 fn expect_plain_matches(town: Str, shapes: [List<Cell>], limit: Size, leashes: [Leash] = []) {
   field = Field.of(towns.parse(town))
-  found = best_matches(field, shapes, limit, leashes)
+  found = best_matches(field, Screen.of(field), shapes, limit, leashes)
     .map(each => (each.score, Int(each.shape), each.y, each.x))
   expect found == plain_search.best_matches(field, shapes, limit, leashes)
 }
@@ -34,7 +34,8 @@ test "a shape is found where the streets draw it" {
   field = Field.of(towns.parse("town 200 40 10\nOak: 130,20 130,30 135,30"))
   too_wide: List<Cell> = [Cell { x: 0, y: 0 }, Cell { x: 200, y: 0 }]
   corner: List<Cell> = [Cell { x: 0, y: 0 }, Cell { x: 0, y: 10 }, Cell { x: 5, y: 10 }]
-  expect best_matches(field, [too_wide, corner], 1) == [Match { score: 0, shape: 1, y: 20, x: 130 }]
+  expect best_matches(field, Screen.of(field), [too_wide, corner], 1)
+    == [Match { score: 0, shape: 1, y: 20, x: 130 }]
 }
 
 // Only the first job is in the first pile, and its shape has the best scores.

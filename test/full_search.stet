@@ -2,6 +2,7 @@
 import /src/doodle { Pose }
 import /src/field { Field }
 import /src/scoring { Stencil, lanes }
+import /src/screening { Screen }
 import /src/search { Match }
 import /src/town { Cell, Coordinate }
 import /src/town_maker
@@ -48,7 +49,7 @@ fn main() {
   expected.sort_by(each => (each.score, each.shape, each.y, each.x))
 
   for limit in [600, expected.size + 1] {
-    found = search.best_matches(field, shapes, limit)
+    found = search.best_matches(field, Screen.of(field), shapes, limit)
     if found != expected.first_items(limit) { panic("the matches differ from the plain search's") }
   }
 }
