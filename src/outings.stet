@@ -66,7 +66,7 @@ fn plan_from_home(town: Town, doodle: Doodle, request: Request, door: Cell) -> P
   Plan { ..found, score: score_in(town, doodle, found) }
 }
 
-// Traces the best of the matches whose ways look right.
+// Traces each size's best matches, of those whose ways look right.
 fn trace_nearby(streets: Town, home: Home, doodle: Doodle, request: Request) -> Traced {
   proved require streets.is_part_of(home.town)
   claim if result.best is some(kept) { is_about(kept.route.meters(), request.meters) }
@@ -77,8 +77,12 @@ fn trace_nearby(streets: Town, home: Home, doodle: Doodle, request: Request) -> 
     () => (Field.of(streets), Network.of(streets)),
   )
 
-  matches = best_matches(field, doodle, [all_poses(request, streets)], matches_near_home, vicinity)
+  // A small drawing scores better than a large one that's just as close for its size, so each size
+  // gets its own share. Sorting then puts them in the plain search's order, which breaks ties.
+  share = matches_near_home.ceil_div(request.sizes)
+  var matches = best_matches(field, doodle, poses_by_size(request, streets), share, vicinity)
   if matches.is_empty() { return Traced {} }
+  matches.sort_by(place => (place.score, place.pose.degrees))
   Job { town: streets, network, doodle, request, home }.trace(matches)
 }
 
