@@ -4,7 +4,7 @@ part of planner
 // Near home there are fewer good matches, and fewer of their routes qualify, so the usual numbers
 // would take twice as long for much the same picture.
 const matches_near_home = 300
-const enough_routes_from_home = 20
+const enough_routes_from_home = 5
 
 // How many times the streets that lead too far may be set aside.
 const most_retries = 4
@@ -48,7 +48,7 @@ fn plan_from_home(town: Town, doodle: Doodle, request: Request, door: Cell) -> P
     invariant if traced.best is some(kept) { is_about(kept.route.meters(), request.meters) }
     invariant if traced.best is some(kept) { is_outing(kept.route, home, request) }
 
-    if traced.usable >= enough_routes_from_home or traced.too_far.size == known { break }
+    if traced.usable.size >= enough_routes_from_home or traced.too_far.size == known { break }
     known = traced.too_far.size
     others = home.streets_without(traced.too_far)
     traced.add(trace_nearby(others, home, doodle, request), town, doodle, request)
@@ -64,6 +64,13 @@ fn plan_from_home(town: Town, doodle: Doodle, request: Request, door: Cell) -> P
 
   found = take traced.best else fail traced.reason
   Plan { ..found, score: score_in(town, doodle, found) }
+}
+
+// Counts the runs that are a reason to look no further for a pose. One that travels further than
+// the pose could is no such reason, or raising `--transit` would cut the pose's search short.
+fn Traced.rivals_of(self, pose: Pose, town: Town, request: Request) -> Size {
+  room = room_for_ways(pose.length * F64(town.meters_per_cell), request)
+  @usable.count(run => run.stroke == pose.length or F64(run.ways) <= room)
 }
 
 // Traces each size's best matches, of those whose ways look right.
@@ -109,10 +116,12 @@ fn keeps_to_transit(route: Route, request: Request) -> Bool {
   claim if result { is_within_transit(route, request) }
 
   hundredths = request.meters * (request.outing?.transit else 0)
-  100 * (route.meters_in(:out) + route.meters_in(:back)) <= hundredths
+  100 * meters_of_ways(route) <= hundredths
     and 100 * (length_of(route.links_in(:out)) + length_of(route.links_in(:back)))
       <= hundredths * meter
 }
+
+fn meters_of_ways(route: Route) -> Int { route.meters_in(:out) + route.meters_in(:back) }
 
 // What it takes to make each pose's leash.
 data Vicinity { grid: WayGrid, request: Request, meters_per_cell: F64 }
@@ -129,13 +138,18 @@ fn Vicinity.leash(self, pose: Pose, shape: [Cell]) -> Leash {
   (meters, stroke) = (F64(@request.meters), pose.length * @meters_per_cell)
   tolerance = meters * F64(tolerance_percent) / 100.0
   least = meters - tolerance - stroke / shortest_stroke
-  most = min(most_for_ways(@request), meters + tolerance - stroke)
+  most = min(most_for_ways(@request), room_for_ways(stroke, @request))
   doubt = slack(stroke, @meters_per_cell)
   @grid.leash(shape, least - doubt, most + doubt)
 }
 
 fn most_for_ways(request: Request) -> F64 {
   F64(request.meters * (request.outing?.transit else 0)) / 100.0
+}
+
+// What a stroke leaves of the longest run, in meters, whatever `--transit` allows.
+fn room_for_ways(stroke: F64, request: Request) -> F64 {
+  F64(request.meters) * F64(100 + tolerance_percent) / 100.0 - stroke
 }
 
 // How far off a guess at the ways may be, in meters, since a loop's gates are some way apart and a

@@ -116,19 +116,27 @@ fn Job.trace(self, matches: [Placement]) -> Traced {
   claim if result.best is some(kept) { is_about(kept.route.meters(), @request.meters) }
   claim if result.best is some(kept) { @allows(kept.route) }
 
-  var all = Traced {}
-  enough = if @home is none { enough_routes } else { enough_routes_from_home }
+  var all = Traced {}, waiting = copy matches
   for reach in reaches {
     traced = parallel.map(
-      matches.chunks(matches.size.ceil_div(batches)).list(),
+      waiting.chunks(waiting.size.ceil_div(batches)).list(),
       batch => @follow_all(batch, reach),
     )
 
     for batch in take traced { all.add(batch, @town, @doodle, @request) }
-    if all.usable >= enough { break }
+    waiting.retain(place => @needs_wider_reach(place, all))
+    if waiting.is_empty() { break }
   }
 
   all
+}
+
+fn Job.needs_wider_reach(self, place: Placement, traced: Traced) -> Bool {
+  if @home is none { return traced.usable.size < enough_routes }
+  if traced.rivals_of(place.pose, @town, @request) < enough_routes_from_home { return true }
+
+  // A size that has no run yet may still have the closest, with a kink that's been out of reach.
+  not traced.usable.any(run => run.stroke == place.pose.length) and not traced.drawn.has(place)
 }
 
 // A pose, with its top left corner at (x, y), and its chamfer score there.
@@ -211,9 +219,16 @@ spec fn Job.allows(self, route: Route) -> Bool {
   }
 }
 
-// How many routes qualify, the best of those, and why the others don't.
+// A route that qualifies.
+data Usable {
+  stroke: F64,  // its pose's length
+  ways: Int,    // out and back, in meters
+}
+
+// The routes that qualify, the best of those, and why the others don't.
 data Traced {
-  usable: Size = 0,
+  drawn: List<Placement> = [],  // the matches that gave a drawing, whether or not it qualifies
+  usable: List<Usable> = [],
   best: Plan? = none,
   reason: NoRoute = :no_streets_follow_it,
   too_far: List<Route> = [],  // the drawings that are too far from home
@@ -222,8 +237,9 @@ data Traced {
 fn Traced.add(edit self, take later: Traced, town: Town, doodle: Doodle, request: Request) {
   claim identical(@best, old @best) or identical(@best, old later.best)
 
-  Traced { usable, best, reason, too_far } = take later
-  @usable += usable
+  Traced { drawn, usable, best, reason, too_far } = take later
+  @drawn.append(drawn)
+  @usable.append(usable)
   @reason = @reason.or_later(reason)
   @too_far.append(too_far)
   found = take best else return
@@ -243,12 +259,14 @@ fn Job.follow_all(self, matches: [Placement], reach: F64) -> Traced {
       else continue
 
     if @doodle.is_loop and not drawing.is_loop() { panic("a loop is traced back to its start") }
+    traced.drawn.push(place)
     route = @whole_run(drawing) catch reason {
       traced.reason = traced.reason.or_later(reason)
       if reason is :too_far { traced.too_far.push(drawing) }
       continue
     }
 
+    traced.usable.push(Usable { stroke: pose.length, ways: meters_of_ways(route) })
     gap = likeness.typical_gap(path_along(route.links_in(:drawing)), outline)
     found = Plan {
       route,
@@ -261,7 +279,6 @@ fn Job.follow_all(self, matches: [Placement], reach: F64) -> Traced {
     }
 
     if is_better(found, traced.best, @town, @doodle, @request) { traced.best = found }
-    traced.usable += 1
   }
 
   traced

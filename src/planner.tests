@@ -317,6 +317,21 @@ test "a grid that more transit brings in reach never costs the picture by home" 
     <= flaws_among(kinked_block(kink), Request { ..request, sizes: 1 })
 }
 
+test "runs in a distant grid don't stop the reach short of a kinked block by home" {
+  request = Request { meters: 1920, rotations: 4, outing: Outing { door: by_block, transit: 34 } }
+  streets = "{kinked_block(4)}\nRoad: 66,48 86,48\n{grid(86, 0, 146, 63, 3)}"
+  expect flaws_among(streets, request) == flaws_among(kinked_block(4), request)
+}
+
+// The grid has plenty of large runs, but its blocks don't fit their sides.
+test "nor do runs by home stop it short of a closer, kinked block that's small and distant" {
+  court = "Court: 116,42 116,39 116,22 125,22 126,19 127,22 136,22 136,42 116,42"
+  town = towns.parse("town 140 100 10\n{grid(0, 0, 91, 91, 13)}\nRoad: 91,39 116,39\n{court}")
+  outing = Outing { door: Cell { x: 39, y: 39 }, transit: 60 }
+  request = Request { meters: 2780, rotations: 4, sizes: 2, outing }
+  expect plan(town, doodles.parse(square, 40), request).route.meters_in(:out) == 770
+}
+
 type Door = Int where 100 <= it < 200
 
 // A diamond's staircases make its largest sizes too long, and those have the best scores.
@@ -347,6 +362,8 @@ test "a doodle that fits in town isn't called too large because it fits nowhere 
   expect plan(town, doodles.parse("0,0 1,0", 9), request) fails :no_streets_follow_it
 }
 
+data PlainRun { flaws: F64, outline: List<Point>, parts: List<F64>, stroke: F64, ways: F64 }
+
 // Traces each match with Dijkstra's algorithm, and tries the rules on each route in turn.
 // Returns the outline and the length of each part of the best run.
 fn plain_outing(
@@ -360,13 +377,14 @@ fn plain_outing(
   home = homes.nearest_junction(town, outing.door) else panic("the town has streets")
   distances = plain_ways.distances(town, home).map(way => F64(way else Int.max_value()) / 1e9)
   wanted = F64(request.meters)
-  var runs = List<(F64, List<Point>, List<F64>)>()
+  var runs = List<PlainRun>(), waiting = copy matches, traced = List<Placement>()
   for reach in reaches {
-    for place in matches {
+    for place in waiting {
       stroke = place.pose.length
       outline = doodle.posed(place.pose).map(spot => spot + point(F64(place.x), F64(place.y)))
       drawing =
         tracing.trace_outline(streets, outline, doodle.is_loop, reach * stroke) else continue
+      traced.push(place)
       stops = drawing.links.map(link => distances[link.start])
       nearest = stops.min() else panic("it has links")
       finish = distances[drawing.links[drawing.links.size - 1].end]
@@ -384,18 +402,32 @@ fn plain_outing(
       }
 
       closeness = likeness.typical_gap(path, outline) / stroke * max(1.0, printed / (10.0 * stroke))
-      runs.push(
-        (closeness * (1.0 + 2.0 * (total / wanted - 1.0).abs()), outline, [out, drawn, back])
-      )
+      flaws = closeness * (1.0 + 2.0 * (total / wanted - 1.0).abs())
+      runs.push(PlainRun {
+        flaws,
+        outline,
+        parts: [out, drawn, back],
+        stroke,
+        ways: total - printed,
+      })
     }
 
-    if runs.size >= enough_routes_from_home { break }
+    // A size is done when enough runs are its own, or near enough for it. Even then, if none is its
+    // own, it goes on with the matches that haven't given a drawing.
+    waiting = waiting.filter(place => {
+      stroke = place.pose.length
+      own = runs.count(run => run.stroke == stroke)
+      near = runs.count(
+        run => run.stroke != stroke and run.ways <= wanted * 120.0 / 100.0 - 10.0 * stroke
+      )
+      own + near < enough_routes_from_home or (own == 0 and not traced.has(place))
+    })
   }
 
-  least = try runs.map(run => run.0).min()
+  least = try runs.map(run => run.flaws).min()
   doubt = if doodle.is_loop { 1e-12 } else { 0.0 }
-  best = try runs.first_where(run => run.0 <= least + doubt)
-  (best.1, best.2)
+  best = try runs.first_where(run => run.flaws <= least + doubt)
+  (best.outline, best.parts)
 }
 
 type InTown = Int where 0 <= it < 70
