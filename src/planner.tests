@@ -300,7 +300,7 @@ const by_block = Cell { x: 66, y: 48 }
 
 // Returns the flaws of the wedge's run.
 fn flaws_among(streets: Str, request: Request) -> F64 {
-  town = towns.parse("town 200 64 10\n{streets}")
+  town = towns.parse("town 200 110 10\n{streets}")
   flaws(plan(town, doodles.parse(wedge, 25), request), town, request)
 }
 
@@ -330,6 +330,29 @@ test "nor do runs by home stop it short of a closer, kinked block that's small a
   outing = Outing { door: Cell { x: 39, y: 39 }, transit: 60 }
   request = Request { meters: 2780, rotations: 4, sizes: 2, outing }
   expect plan(town, doodles.parse(square, 40), request).route.meters_in(:out) == 770
+}
+
+// The large wedges that touch the road can only be run further off, where the small ones qualify.
+test "distant runs don't stop the search again without the streets that are too far" {
+  outing = Outing { door: by_block, transit: each(10, 30, 50, 90) }
+  request = Request { meters: 1920, rotations: 4, outing }
+  streets = "{kinked_block(1)}\nRoad: 66,48 69,46 47,27\n{grid(41, 15, 146, 109, 3)}"
+  expect flaws_among(streets, request) <= flaws_among(kinked_block(1), request)
+}
+
+// The overpasses make the block look too far away, so only the last resort finds it.
+test "nor do they stop the last resort" {
+  outing = Outing { door: by_block, transit: each(30, 90) }
+  request = Request { meters: 1920, rotations: 4, sizes: 3, outing }
+  streets = """
+    {kinked_block(1)}
+    Road: 66,48 96,48 120,48
+    Overpass: 30,48 96,48 64,54 64,10
+    Ramp: 96,48 73,49
+    {grid(41, 25, 73, 57, 2)}
+    {grid(120, 0, 180, 63, 3)}
+    """
+  expect flaws_among(streets, request) <= flaws_among(kinked_block(1), request)
 }
 
 type Door = Int where 100 <= it < 200
