@@ -40,7 +40,8 @@ fn plan_from_home(town: Town, doodle: Doodle, request: Request, door: Cell) -> P
   // Streets that no run from home could take would only lure the search and the tracer away.
   home = find_home(town, door, request.meters)
   streets = home.streets_in_range()
-  var traced = trace_nearby(streets, home, doodle, request)
+  var sizes = poses_by_size(request, town)
+  var traced = trace_nearby(streets, home, doodle, request, sizes)
 
   // So may good streets just past the limit, where a match can touch a near one and not use it.
   var known: Size = 0
@@ -48,18 +49,23 @@ fn plan_from_home(town: Town, doodle: Doodle, request: Request, door: Cell) -> P
     invariant if traced.best is some(kept) { is_about(kept.route.meters(), request.meters) }
     invariant if traced.best is some(kept) { is_outing(kept.route, home, request) }
 
-    if traced.usable.size >= enough_routes_from_home or traced.too_far.size == known { break }
+    sizes.retain(poses => traced.may_be_crowded(poses[0], town, request))
+    if sizes.is_empty() or traced.too_far.size == known { break }
     known = traced.too_far.size
-    others = home.streets_without(traced.too_far)
-    traced.add(trace_nearby(others, home, doodle, request), town, doodle, request)
+    others = home.streets_without(traced.too_far.map(far => far.drawing))
+    traced.add(trace_nearby(others, home, doodle, request, sizes), town, doodle, request)
   }
 
   // The leashes only guess at the ways, so the last resort does without them.
-  if traced.best is none {
-    matches = best_of_each_size(streets, doodle, request)
-    if matches.is_empty() { fail NoRoute.doodle_too_large }
-    job = Job { town: streets, network: Network.of(streets), doodle, request, home }
-    traced.add(job.trace(matches), town, doodle, request)
+  sizes.retain(poses => traced.rivals_of(poses[0], town, request) == 0)
+  if not sizes.is_empty() {
+    matches = best_of_each_size(streets, doodle, request, sizes)
+    if not matches.is_empty() {
+      job = Job { town: streets, network: Network.of(streets), doodle, request, home }
+      traced.add(job.trace(matches), town, doodle, request)
+    } else if traced.best is none {
+      fail NoRoute.doodle_too_large
+    }
   }
 
   found = take traced.best else fail traced.reason
@@ -73,8 +79,31 @@ fn Traced.rivals_of(self, pose: Pose, town: Town, request: Request) -> Size {
   @usable.count(run => run.stroke == pose.length or F64(run.ways) <= room)
 }
 
+// Returns whether a pose's size has few rivals, or fewer than it has drawings that are too far.
+fn Traced.may_be_crowded(self, pose: Pose, town: Town, request: Request) -> Bool {
+  too_far = @too_far.count(far => far.stroke == pose.length)
+  @rivals_of(pose, town, request) < max(enough_routes_from_home, too_far)
+}
+
+// Returns whether a drawing that was refused is too far from home. Raising `--transit` only changes
+// the reason, if the pose has no room for its ways.
+fn Job.is_too_far(self, drawing: Route, pose: Pose, reason: NoRoute) -> Bool {
+  proved require can_run(drawing, @town, @doodle)
+
+  if reason is :too_far { return true }
+  home = @home else return false
+  run = home.round_trip(drawing, @doodle.is_loop) else panic("its ways were in range")
+  F64(meters_of_ways(run)) > room_for_ways(pose.length * F64(@town.meters_per_cell), @request)
+}
+
 // Traces each size's best matches, of those whose ways look right.
-fn trace_nearby(streets: Town, home: Home, doodle: Doodle, request: Request) -> Traced {
+fn trace_nearby(
+  streets: Town,
+  home: Home,
+  doodle: Doodle,
+  request: Request,
+  sizes: [List<Pose>],
+) -> Traced {
   proved require streets.is_part_of(home.town)
   claim if result.best is some(kept) { is_about(kept.route.meters(), request.meters) }
   claim if result.best is some(kept) { is_outing(kept.route, home, request) }
@@ -87,7 +116,7 @@ fn trace_nearby(streets: Town, home: Home, doodle: Doodle, request: Request) -> 
   // A small drawing scores better than a large one that's just as close for its size, so each size
   // gets its own share. Sorting then puts them in the plain search's order, which breaks ties.
   share = matches_near_home.ceil_div(request.sizes)
-  var matches = best_matches(field, doodle, poses_by_size(request, streets), share, vicinity)
+  var matches = best_matches(field, doodle, sizes, share, vicinity)
   if matches.is_empty() { return Traced {} }
   matches.sort_by(place => (place.score, place.pose.degrees))
   Job { town: streets, network, doodle, request, home }.trace(matches)

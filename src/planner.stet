@@ -96,9 +96,8 @@ pub fn plan(town: Town, doodle: Doodle, request: Request) -> Plan {
   // Where blocks repeat, so does the best placement, and its size may crowd out all that would do.
   job = Job { town, network, doodle, request, home: none }
   job.best_plan(matches) catch reason {
-    job.best_plan(best_of_each_size(town, doodle, request)) catch again {
-      fail reason.or_later(again)
-    }
+    shares = best_of_each_size(town, doodle, request, poses_by_size(request, town))
+    job.best_plan(shares) catch again { fail reason.or_later(again) }
   }
 }
 
@@ -173,14 +172,14 @@ fn best_matches(
   by_group.flat_map(matches => matches)
 }
 
-// Gives each size an equal share of the matches.
-fn best_of_each_size(town: Town, doodle: Doodle, request: Request) -> List<Placement> {
-  best_matches(
-    Field.of(town),
-    doodle,
-    poses_by_size(request, town),
-    matches_to_trace / request.sizes,
-  )
+// Gives each of some sizes an equal share of the matches.
+fn best_of_each_size(
+  town: Town,
+  doodle: Doodle,
+  request: Request,
+  sizes: [List<Pose>],
+) -> List<Placement> {
+  best_matches(Field.of(town), doodle, sizes, matches_to_trace / request.sizes)
 }
 
 // Groups the poses, from the largest size to the smallest.
@@ -225,13 +224,16 @@ data Usable {
   ways: Int,    // out and back, in meters
 }
 
+// A drawing that's too far from home, and its pose's length.
+data TooFar { stroke: F64, drawing: Route }
+
 // The routes that qualify, the best of those, and why the others don't.
 data Traced {
   drawn: List<Placement> = [],  // the matches that gave a drawing, whether or not it qualifies
   usable: List<Usable> = [],
   best: Plan? = none,
   reason: NoRoute = :no_streets_follow_it,
-  too_far: List<Route> = [],  // the drawings that are too far from home
+  too_far: List<TooFar> = [],
 }
 
 fn Traced.add(edit self, take later: Traced, town: Town, doodle: Doodle, request: Request) {
@@ -262,7 +264,10 @@ fn Job.follow_all(self, matches: [Placement], reach: F64) -> Traced {
     traced.drawn.push(place)
     route = @whole_run(drawing) catch reason {
       traced.reason = traced.reason.or_later(reason)
-      if reason is :too_far { traced.too_far.push(drawing) }
+      if @is_too_far(drawing, pose, reason) {
+        traced.too_far.push(TooFar { stroke: pose.length, drawing })
+      }
+
       continue
     }
 

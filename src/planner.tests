@@ -125,8 +125,9 @@ test "a grid of streets has a route for any straight stroke" (
 
 // The largest size doesn't fit, and the next has room in only 3 by 19 patches each way up.
 test "each size that fits gets its share of the matches" {
-  request = Request { meters: 3000, rotations: 2, sizes: 3 }
-  matches = best_of_each_size(grid_town(299, 10), doodles.parse("0,0 1,0", 5), request)
+  (town, request) = (grid_town(299, 10), Request { meters: 3000, rotations: 2, sizes: 3 })
+  matches =
+    best_of_each_size(town, doodles.parse("0,0 1,0", 5), request, poses_by_size(request, town))
   expect matches.chunks_by(place => place.pose.length).map(run => (run[0].pose.length, run.size))
     == [(258.0, 114), (216.0, 200)]
 }
@@ -140,7 +141,7 @@ fn plain_plan(town: Town, doodle: Doodle, request: Request) -> Plan {
   if overall.is_empty() { fail NoRoute.doodle_too_large }
 
   var usable = List<Plan>(), reason = NoRoute.no_streets_follow_it
-  for matches in [overall, best_of_each_size(town, doodle, request)] {
+  for matches in [overall, best_of_each_size(town, doodle, request, poses_by_size(request, town))] {
     for reach in reaches {
       for place in matches {
         pose = place.pose
