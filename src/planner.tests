@@ -356,6 +356,19 @@ test "nor do they stop the last resort" {
   expect flaws_among(streets, request) <= flaws_among(kinked_block(1), request)
 }
 
+test "of two perfect runs from home, the upright one wins, though it's the smaller" {
+  tall = "Tall: 2,2 27,2 27,52 2,52 2,2"
+  wide = "Wide: 62,2 80,2 80,11 62,11 62,2\nRoad: 27,2 62,2"
+  outing = Outing { door: Cell { x: 27, y: 2 }, transit: 50 }
+  request = Request { meters: 1500, rotations: 4, sizes: 2, outing }
+  doodle = doodles.parse("0,0 2,0 2,1 0,1 0,0", 7)
+  plans = [tall, "{tall}\n{wide}"].map(
+    streets => plan(towns.parse("town 90 60 10\n{streets}"), doodle, request)
+  )
+  expect plans.all(found => found.gap < 1e-9)
+  expect plans.map(found => found.pose.degrees) == [90.0, 0.0]
+}
+
 type Door = Int where 100 <= it < 200
 
 // A diamond's staircases make its largest sizes too long, and those have the best scores.
