@@ -1,11 +1,7 @@
 # Notes
 
 ## Open questions
-- With `--from`, placements are to score as before, and yet matches that can't be reached mustn't crowd
-  out near ones. Streets that pass over home's would do just that. So matches are ranked by their
-  score on the streets that a run of that distance could take, and the score that's printed counts
-  every street, as before. The two differ only for a placement that's close to the other streets. Is
-  that what's wanted?
+None.
 
 ## Rules that must always hold
 1. Every placement gets the score that a plain, one-at-a-time search gives it.
@@ -17,16 +13,24 @@
 6. When the tool can't find a route, it says so, and prints no route.
 7. Listing a piece again never changes my answer.
 8. My loop is one unbroken run along the streets, with its true length, wherever I began drawing it.
-9. With `--from`, my run is unbroken from home to home, and neither way has a shorter one along the
-   streets.
+9. With `--from`, my run is unbroken from home to home, neither way has a shorter one along the
+   streets, and it's within both the 20% and `--transit`.
 10. The length that I'm told is the whole run's, and its parts and steps add up to it.
+11. Allowing more travel doesn't cost me a good picture. A picture's gap is its printed meters off the
+    doodle, divided by its stroke. For the sample doodles at 5 and 10 km from random homes in made-up
+    towns, the median gap at `--transit` 50, 70 and 90 is at most 1.1 times the default's, and at most
+    one run in ten is over a quarter worse.
 
 ## Other rules
+- With `--from`, matches are ranked by their score on the streets that a run of that distance could
+  take, and the score that's printed counts every street.
+- Of the runs from home that it finds, the closest for its size wins, however small or distant.
 - Among equal scores, the earlier pose wins, then the one further north, then further west. Poses
   go from upright around clockwise, and within each rotation from the largest to the smallest.
 - A pose offers only its best position in each 16 by 16 patch for tracing. With `--from`, that's the
   best of those whose ways look about the right length.
-- If the best matches give no route, each size's best are tried, and the larger size wins a tie.
+- If the best matches give no route, each size's best are tried, and the larger size wins a tie. With
+  `--from`, that's done for each size that no run so far is near enough for.
 - A placement has to lie wholly inside the town. The doodle is never mirrored.
 - Distances are in the 3-4 chamfer metric, and stop at 255, which is 85 cells.
 - The doodle's stroke is tried at 72% to 100% of the distance, since streets are less direct. With

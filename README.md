@@ -22,6 +22,7 @@ is joined and left at its listed point that's nearest to home along the streets.
 
 `--km` is then about the whole run. `--transit P` limits the two ways together to P% of it, from 0 to
 90 and 30 by default. Matches that are too far away, or can't be reached, don't crowd out near ones.
+Nor do small, distant drawings crowd out large ones when you raise it.
 
     Length:  1900 m (150 m out, 1600 m drawing, 150 m back)
 
@@ -79,14 +80,16 @@ since it looks like two lines that are run together.
 With `--from` (src/outings.stet), it first measures the ways from home (src/home.stet), and leaves out
 the streets that no run of that distance could take. A grid guesses each cell's way from home
 (src/way_grid.stet), and the search skips the placements whose ways look too long or too short
-(src/leash.stet). It traces the best 300. If few of those qualify and some are too far, it sets those
-ones' streets aside and searches again, up to four times. Its last resort is 600 matches without the
-guess, shared equally among the sizes.
+(src/leash.stet). It traces 300 matches, shared equally among the sizes, since small drawings score
+better than large ones that are as close for their size. Each size then goes on until it has enough
+*rivals*: runs of its own, or with ways short enough to leave room for it. If it has few, and some
+drawings are too far, it's searched again without their streets, up to four times. If it still has
+none, its last resort is its share of 600 matches without the guess.
 
 On four cores, the 8 km heart takes about 15 ms and 6 MB, and a run in a city of 2,000 cells a side
 about 0.1 s and 26 MB. A town of the largest size takes 3 to 4 s and about 480 MB. test/evening.py
 times 70 typical runs. A run from home takes about as long, and up to 750 MB in the largest town.
-Finding that there's none takes longer: 0.15 s for a 10 km spiral with `--transit 0`, and 3 minutes and
+Finding that there's none takes longer: 0.15 s for a 10 km spiral with `--transit 0`, and 2 minutes and
 1 GB for one of 100 km in the largest town.
 
 Some town files are much slower. A 21 km spiral, which takes 0.15 s in a made-up town, takes:
@@ -148,6 +151,9 @@ The proofs are about runs that finish. They don't rule out a panic. Their lemmas
 - That it finds a route at all, and that the route looks like the doodle. It does for the sample
   doodles, and for straight strokes in a grid of streets. It only traces the best matches, so it can
   miss a route that exists.
+- That raising `--transit` doesn't cost a good picture. test/transit.py holds 150 runs to the figures
+  in NOTES.md. A higher limit spreads the sizes further apart, and each has only its share of the
+  matches, so one run may still be poorer than at the default, or than with `--sizes 1`.
 - That a run from home is found, and isn't crowded out. test/homes.py asks for one for each sample
   doodle at 5 and 10 km from nine in ten random homes, in at most twice the usual time. Where a dense
-  grid that's just too far away passes over home's own streets, the picture may not be the closest.
+  grid passes over home's own streets, the picture may not be the closest.
