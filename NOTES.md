@@ -30,7 +30,7 @@ None.
 - A pose offers only its best position in each 16 by 16 patch for tracing. With `--from`, that's the
   best of those whose ways look about the right length.
 - If the best matches give no route, each size's best are tried, and the larger size wins a tie. With
-  `--from`, that's done for each size that no run so far is near enough for.
+  `--from`, that's done for each size that has no run, if every other run's ways are too long for it.
 - A placement has to lie wholly inside the town. The doodle is never mirrored.
 - Distances are in the 3-4 chamfer metric, and stop at 255, which is 85 cells.
 - The doodle's stroke is tried at 72% to 100% of the distance, since streets are less direct. With

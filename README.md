@@ -104,9 +104,9 @@ The proofs are about runs that finish. They don't rule out a panic. Their lemmas
 - **The search** (`search.best_matches`) returns just what a plain search would. Each pose offers
   its best placement in each patch, and the best of those come back in order, ties included, with
   their plain scores. That covers the stencils, both vector sums, the guessed cutoff and the skipped
-  ties. With `--from`, it's a plain search of the placements that the leashes allow. The proof starts
-  from the distance grid, the posed doodles' cells and the leashes. Making those, and handing the
-  matches on to be traced, is only tested.
+  ties. With `--from`, it's a plain search of one size's placements that the leashes allow. The proof
+  starts from the distance grid, the posed doodles' cells and the leashes. Making those, merging the
+  sizes' matches and handing them on to be traced is only tested.
 - **The streets** (`Town`, `planner.plan`). Each link of the chosen route has the two ends and the
   name of one piece of street. Adding a street adds just those pieces between its points that aren't
   there yet, and changes no other. No piece is held twice, a point is only ever one junction, and a
