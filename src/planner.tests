@@ -213,13 +213,7 @@ fn plan_from(door: Cell, streets: Str, meters: Meters, transit: Transit = 30) ->
 }
 
 // A grid of streets from (left, 0) to the town's far corner, whose blocks are all the same.
-fn grid_from(left: Int, block: Size) -> Text {
-  xs = List.filled_by((400 - left).ceil_div(block), i => left + i * block)
-  ys = List.filled_by(200.ceil_div(block), i => i * block)
-  streets = ys.map(y => "Street: {xs.map(x => "{x},{y}").join(" ")}")
-  avenues = xs.map(x => "Avenue: {ys.map(y => "{x},{y}").join(" ")}")
-  (streets + avenues).join("\n")
-}
+fn grid_from(left: Int, block: Size) -> Text { grid(left, 0, 399, 199, block) }
 
 const crooked_block = "Bent: 51,51 69,53 71,71 53,69 51,51\nLane: 45,51 51,51"
 const lane_end = Cell { x: 45, y: 51 }
