@@ -1,7 +1,9 @@
 # Notes
 
 ## Open questions
-None.
+- Should `--avoid` know a road by its second name? A piece that's listed under two names has only
+  the first, as the directions do, and rule 7 says that the second listing changes nothing. So
+  avoiding the second name leaves that piece open, and a name that has no piece of its own is refused.
 
 ## Rules that must always hold
 1. Every placement gets the score that a plain, one-at-a-time search gives it.
@@ -14,16 +16,22 @@ None.
 7. Listing a piece again never changes my answer.
 8. My loop is one unbroken run along the streets, with its true length, wherever I began drawing it.
 9. With `--from`, my run is unbroken from home to home, neither way has a shorter one along the
-   streets, and it's within both the 20% and `--transit`.
+   streets that I haven't avoided, and it's within both the 20% and `--transit`.
 10. The length that I'm told is the whole run's, and its parts and steps add up to it.
 11. Allowing more travel doesn't cost me a good picture. A picture's gap is its printed meters off the
     doodle, divided by its stroke. For the sample doodles at 5 and 10 km from random homes in made-up
     towns, the median gap at `--transit` 50, 70 and 90 is at most 1.1 times the default's, and at most
     one run in ten is over a quarter worse.
+12. My run never goes along a street that I've asked to avoid.
 
 ## Other rules
 - With `--from`, matches are ranked by their score on the streets that a run of that distance could
   take, and the score that's printed counts every street.
+- With `--avoid`, matches are ranked on the streets that are left, and the score that's printed
+  counts every street.
+- If several names to avoid are unknown, the message quotes the first of them that was given.
+- Home is only called cut off if every piece that touches it is avoided. That message doesn't suggest
+  raising `--transit`, which couldn't help.
 - Of the runs from home that it finds, the closest for its size wins, however small or distant.
 - Among equal scores, the earlier pose wins, then the one further north, then further west. Poses
   go from upright around clockwise, and within each rotation from the largest to the smallest.
