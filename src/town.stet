@@ -212,6 +212,18 @@ pub fn Town.with_only(self, is_kept: [Bool]) -> Town {
   Town { ..self, ends, streets, exits, first_exits, pieces: proof_only(pieces) }
 }
 
+// Returns the town without the streets that have these names. Every junction keeps its number.
+pub fn Town.without(self, names: Set<Text>) -> Town {
+  is_kept = @street_names.map(name => not names.has(name))
+  @with_only(@streets.map(street => is_kept[street]))
+}
+
+// Returns whether any piece has this name. One that only lists pieces again names none of them.
+pub fn Town.has_street(self, name: Str) -> Bool {
+  street = @street_names.find_where(known => known == name) else return false
+  @streets.has(u32(street))
+}
+
 pub fn Town.junction_at(self, cell: Cell) -> Size? {
   Size.of(try @cells.find(SmallCell { x: u16(cell.x), y: u16(cell.y) }))
 }

@@ -27,6 +27,20 @@ test "stretches with one name are one street" {
   expect parse("town 9 9 1\nA: 1: 0,0 1,1\nA: 1: 3,3 4,4").street_names == ["A: 1"]
 }
 
+test "without a street, all of its stretches are gone, and its junctions stay" {
+  town = parse("town 9 9 10\nOak: 0,4 4,4\nOak Lane: 4,0 4,4 4,8\nOak: 4,8 8,8\nFir: 8,8 4,8 0,8")
+  left = town.without(Set.of(["Oak"]))
+  expect links_of(left) == [2, 3, 4, 5, 8, 9].map(index => town.link(index))
+  expect streets_at(left, 4, 8) == ["Oak Lane", "Fir"]
+  expect left.junction_at(Cell { x: 0, y: 4 }) == 0 and left.exits_of(0).is_empty()
+}
+
+test "a street is known by the whole and exact name of one of its pieces" {
+  town = parse("town 9 9 10\nOak Lane: 0,0 4,4\nRoute 9: 4,4 0,0\nRoute 7: 0,0 4,4 8,8")
+  expect town.has_street(each("Oak Lane", "Route 7"))
+  expect not town.has_street(each("Oak", "oak lane", "Oak Lane ", "", "Route 9"))
+}
+
 test "a bad header is refused" {
   expect parse("# nothing") fails Mistake { line: none, .. }
   header = each("town 9 9", "city 9 9 1", "town 0 9 1", "town 9 10001 1", "town 9 9 101")
