@@ -87,6 +87,8 @@ fn explain(reason: NoRoute, outing: Outing?) -> Text {
   tolerance = "{planner.tolerance_percent}%"
   why: Text = match reason {
     :no_home => "the town has no streets"
+    // No amount of transit would help with this one.
+    :home_cut_off => return "home is cut off, since only avoided streets lead from it"
     :doodle_too_large => "at that distance, the doodle doesn't fit in the town"
     // From home, the streets that only a longer run could take weren't tried.
     :no_streets_follow_it if outing is not none => {

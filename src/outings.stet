@@ -68,8 +68,7 @@ fn plan_from_home(town: Town, doodle: Doodle, request: Request, door: Cell) -> P
     }
   }
 
-  found = take traced.best else fail traced.reason
-  Plan { ..found, score: score_in(town, doodle, found) }
+  take traced.best else fail traced.reason
 }
 
 // Counts the runs that are a reason to look no further for a pose. One that travels further than
@@ -129,15 +128,9 @@ fn find_home(town: Town, door: Cell, meters: Meters) -> Home {
   }
 
   junction = homes.nearest_junction(town, door) else fail NoRoute.no_home
+  if town.exits_of(junction).is_empty() { fail NoRoute.home_cut_off }
   longest = meters + meters * tolerance_percent / 100
   Home.at(town, junction, (longest + 1) * meter / 2)
-}
-
-// Returns a plan's chamfer score among all of a town's streets.
-fn score_in(town: Town, doodle: Doodle, plan: Plan) -> Int {
-  shape = scoring.cells_of(doodle.posed(plan.pose)) else panic("it was placed in town")
-  field = Field.of(town)
-  shape.sum(cell => Int(field.at(plan.corner.x + cell.x, plan.corner.y + cell.y)))
 }
 
 // Rounding may put the printed ways on either side of their true length, so both have to do.

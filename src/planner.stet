@@ -35,6 +35,7 @@ pub data Request {
   rotations: Rotations = 24,
   sizes: Sizes = 8,
   outing: Outing? = none,
+  avoided: Set<Text> = Set(),  // the names of the streets to keep off
 }
 
 pub const tolerance_percent = 20
@@ -62,7 +63,13 @@ pub data Plan {
 }
 
 // The further that a search got, the later its reason is in this list.
-pub type NoRoute = no_home | doodle_too_large | no_streets_follow_it | too_far | wrong_length
+pub type NoRoute =
+  | no_home
+  | home_cut_off
+  | doodle_too_large
+  | no_streets_follow_it
+  | too_far
+  | wrong_length
 
 fn NoRoute.or_later(self, other: NoRoute) -> NoRoute {
   if Int(other) > Int(self) { other } else { self }
@@ -74,6 +81,35 @@ spec fn can_run(route: Route, town: Town, doodle: Doodle) -> Bool {
 }
 
 pub fn plan(town: Town, doodle: Doodle, request: Request) -> Plan {
+  claim if succeeds {
+    4 * request.meters <= 5 * result.route.meters() <= 6 * request.meters
+  }
+
+  claim if succeeds { can_run(result.route, town, doodle) }
+  claim if succeeds and request.outing is some(outing) {
+    is_run_from(outing.door, result.route, town) and is_within_transit(result.route, request)
+  }
+
+  found = if request.avoided.is_empty() {
+    plan_among(town, doodle, request)
+  } else {
+    plan_among(town.without(request.avoided), doodle, request)
+  }
+
+  // A search that leaves out some streets scores its matches without them.
+  if request.avoided.is_empty() and request.outing is none { return found }
+  Plan { ..found, score: score_in(town, doodle, found) }
+}
+
+// Returns a plan's chamfer score among all of a town's streets.
+fn score_in(town: Town, doodle: Doodle, plan: Plan) -> Int {
+  shape = scoring.cells_of(doodle.posed(plan.pose)) else panic("it was placed in town")
+  field = Field.of(town)
+  shape.sum(cell => Int(field.at(plan.corner.x + cell.x, plan.corner.y + cell.y)))
+}
+
+// Plans a run that may take any of a town's streets, so the avoided ones have to be gone by now.
+fn plan_among(town: Town, doodle: Doodle, request: Request) -> Plan {
   claim if succeeds {
     4 * request.meters <= 5 * result.route.meters() <= 6 * request.meters
   }

@@ -135,8 +135,18 @@ test "each size that fits gets its share of the matches" {
 expect [799, 800, 1200, 1201].map(meters => is_about(meters, 1000)) == [false, true, true, false]
 expect all_poses(Request { meters: 8000 }, towns.parse("town 500 500 10")).size == 192
 
+fn name_of(town: Town, link: towns.Link) -> Str { town.street_names[link.street] }
+
+// Looks up each piece's name in turn.
+fn plain_streets_left(town: Town, request: Request) -> Town {
+  town.with_only(List.filled_by(town.link_count() / 2, piece => {
+    request.avoided.all(name => name != name_of(town, town.link(2 * piece)))
+  }))
+}
+
 // Traces every match with Dijkstra's algorithm, keeps all of the routes, and then chooses.
-fn plain_plan(town: Town, doodle: Doodle, request: Request) -> Plan {
+fn plain_plan(whole_town: Town, doodle: Doodle, request: Request) -> Plan {
+  town = plain_streets_left(whole_town, request)
   overall = best_matches(Field.of(town), doodle, [all_poses(request, town)], matches_to_trace)
   if overall.is_empty() { fail NoRoute.doodle_too_large }
 
@@ -179,7 +189,21 @@ type Distance = Int where 500 <= it <= 2500
 test "the plan is the plain planner's" (seed: u8, meters: Distance, is_loop: Bool) {
   town = towns.parse(town_maker.make(seed, 70))
   doodle = doodles.parse(if is_loop { square } else { "0,0 0,2 1,2 2,0" }, 12)
-  request = Request { meters, rotations: 3, sizes: 2 }
+  expect_plain_plan(town, doodle, Request { meters, rotations: 3, sizes: 2 })
+}
+
+fn names_picked(town: Town, picks: [u8]) -> Set<Text> {
+  Set.of(picks.map(pick => copy town.street_names[Int(pick) % town.street_names.size]))
+}
+
+test "so it is with streets to avoid" (seed: u8, meters: Distance, is_loop: Bool, picks: [u8; 4]) {
+  town = towns.parse(town_maker.make(seed, 70))
+  doodle = doodles.parse(if is_loop { square } else { "0,0 0,2 1,2 2,0" }, 12)
+  avoided = names_picked(town, picks)
+  expect_plain_plan(town, doodle, Request { meters, rotations: 3, sizes: 2, avoided })
+}
+
+fn expect_plain_plan(town: Town, doodle: Doodle, request: Request) {
   expected = plain_plan(town, doodle, request) catch reason {
     _ = plan(town, doodle, request) catch same {
       expect same == reason
@@ -192,6 +216,10 @@ test "the plan is the plain planner's" (seed: u8, meters: Distance, is_loop: Boo
   found = plan(town, doodle, request)
   expect (found.route.links, found.outline, found.gap)
     == (expected.route.links, expected.outline, expected.gap)
+
+  shape = scoring.cells_of(doodle.posed(found.pose)) else panic("it's in town")
+  expect found.score
+    == plain_search.score(Field.of(town), shape, expected.corner.x, expected.corner.y)
 }
 
 // The largest poses are too long for any town, so the shapes and the poses are numbered
@@ -491,4 +519,57 @@ test "of the same matches, the run from home is the plain planner's" (
   for i, part in routes.Part.all {
     expect (F64(found.route.meters_in(part)) - lengths[i]).abs() < 1.001
   }
+}
+
+// The grid passes over the block, or shares its corner at 51,51.
+test "perfect matches along avoided streets don't crowd out a crooked one, but count in its score" {
+  outing = each(none, Outing { door: lane_end, transit: 30 })
+  doodle = doodles.parse(square, 40)
+  request = Request { meters: 800, rotations: 1, sizes: 1, outing }
+  alone = plan(towns.parse("town 400 200 10\n{crooked_block}"), doodle, request)
+
+  town = towns.parse("town 400 200 10\n{crooked_block}\n{grid(each(0, 1), 1, 399, 199, 2)}")
+  avoided = Set.of(town.street_names[2..])
+  found = plan(town, doodle, Request { ..request, avoided })
+  expect found.route.path() == alone.route.path()
+
+  cells = scoring.cells_of(found.outline) else panic("it's in town")
+  expect found.score == plain_search.score(Field.of(town), cells, 0, 0)
+  expect found.score < alone.score
+}
+
+test "with every street avoided, there's no route" {
+  town = towns.parse("town 400 200 10\n{crooked_block}")
+  request = Request { meters: 800, avoided: Set.of(town.street_names) }
+  expect plan(town, doodles.parse(square, 40), request) fails :no_streets_follow_it
+
+  outing = Outing { door: lane_end, transit: 30 }
+  expect plan(town, doodles.parse(square, 40), Request { ..request, outing }) fails :home_cut_off
+}
+
+test "a run from the usual home takes the shortest ways that keep off the avoided streets" (
+  seed: u8,
+  meters: Distance,
+  is_loop: Bool,
+  door: (InTown, InTown),
+  picks: [u8; 4],
+) {
+  town = towns.parse(town_maker.make(seed, 70))
+  doodle = doodles.parse(if is_loop { square } else { "0,0 0,2 1,2 2,0" }, 12)
+  outing = Outing { door: Cell { x: door.0, y: door.1 }, transit: 50 }
+  request = Request { meters, rotations: 3, sizes: 3, outing, avoided: names_picked(town, picks) }
+  home = homes.nearest_junction(town, outing.door) else panic("the town has streets")
+  is_cut_off = town.links_from(home).all(link => request.avoided.has(name_of(town, link)))
+  found = plan(town, doodle, request) catch reason {
+    expect (reason is :home_cut_off) == is_cut_off
+    return
+  }
+
+  route = found.route
+  expect route.start() == town.cell(home) and route.is_loop()
+  expect not route.links.any(link => request.avoided.has(name_of(town, link)))
+
+  distances = plain_ways.distances(plain_streets_left(town, request), home)
+  expect distances[route.links[route.first_drawn].start] == Int(length_of(route.links_in(:out)))
+  expect distances[route.links[route.end_drawn - 1].end] == Int(length_of(route.links_in(:back)))
 }
