@@ -24,6 +24,7 @@ data RouteOptions {
   from: Door?,            // start and finish at the listed point nearest to this cell
   // the most for getting there and back, as a % of --km (30 by default)
   transit: planner.Transit?,
+  avoid: List<Text>,                  // keep off the street with exactly this name
   svg: cli.File?,                     // also save the map as an SVG picture
   rotations: planner.Rotations = 24,  // how many ways to turn the doodle (1 keeps it upright)
   sizes: planner.Sizes = 8,           // how many sizes to try
@@ -61,7 +62,8 @@ RouteOptions is cli.Cli {
   town_file as "TOWN",
   km as "--km KM",
   from as "--from X,Y",
-  transit as "--transit P"
+  transit as "--transit P",
+  avoid as "--avoid NAME"
 }
 
 TownOptions is cli.Cli
@@ -116,6 +118,16 @@ fn outing_in(map: Town, options: RouteOptions) -> Outing? {
   Outing { door: Cell { x, y }, transit: options.transit else usual_transit }
 }
 
+fn avoided_in(map: Town, options: RouteOptions) -> Set<Text> {
+  for name in options.avoid {
+    if not map.has_street(name) {
+      fail Failure.bad_input("--avoid: the town has no street called \"{name}\"")
+    }
+  }
+
+  Set.of(options.avoid)
+}
+
 fn refuse_to_overwrite(output: cli.File, input: cli.File) {
   is_same = io.is_same_file(output.path(), input.path()) catch e { fail Failure.bad_input("{e}") }
   if is_same {
@@ -155,6 +167,7 @@ fn find_route(options: RouteOptions) {
     rotations: options.rotations,
     sizes: options.sizes,
     outing: outing_in(map, options),
+    avoided: avoided_in(map, options),
   }
 
   plan = planner.plan(map, drawing, request) catch reason {

@@ -787,3 +787,190 @@ test "a small, distant drawing wins when it's the closest" with scenarios {
       """
   })
 }
+
+const two_blocks = """
+  town 120 60 10
+  High Street: 5,5 30,5
+  East Road: 30,5 30,30
+  South Street: 30,30 5,30
+  West Road: 5,30 5,5
+  Park Row: 70,20 82,20 95,20
+  Mill Lane, Upper: 95,20 95,45
+  Church Walk: 95,45 82,45 70,45
+  Orchard Way: 70,45 70,20
+  High Street: 30,5 82,5 82,20 82,45
+  """
+
+const unit_square = "0,0 1,0 1,1 0,1 0,0"
+
+test "an avoided street is crossed, and is still on the map" with scenarios {
+  with_tool(() => {
+    (map, rest) = printed_for(unit_square, two_blocks, `--km 1 --sizes 1 --avoid "High Street"`)
+    expect map == [
+      (2, "                                    ·"),
+      (1, "     S▄▄▄▄▄▄▄▄▄▄▄▄▄▄▄▄▄▄▄▄▄▄▄▄▄▄▄▄▄▄▄▄▄▄▄▄▄▄▄▄▄▄▄▄▄▄▄▄▄▄▄▄▄▄▄▄▄▄▄▄▄▄▄▄▄"),
+      (32, "     █                              ·                                 █"),
+      (1, "     ▀▀▀▀▀▀▀▀▀▀▀▀▀▀▀▀▀▀▀▀▀▀▀▀▀▀▀▀▀▀▀▀▀▀▀▀▀▀▀▀▀▀▀▀▀▀▀▀▀▀▀▀▀▀▀▀▀▀▀▀▀▀▀▀▀▀"),
+      (2, ""),
+      (1, "S start and finish, █ route, · streets. North is up. 290 m across."),
+    ]
+
+    expect rest == """
+      Length:  1000 m
+      Start:   70,20 (Park Row and Orchard Way)
+      Finish:  back at the start
+      Doodle:  turned 0 degrees clockwise, with a stroke of 1000 m
+      Match:   chamfer score 0, and the route is typically 0 m off the doodle
+
+        1. Start on Park Row, heading east, for 250 m to 95,20
+        2. Turn right onto Mill Lane, Upper, heading south, for 250 m to 95,45
+        3. Turn right onto Church Walk, heading west, for 250 m to 70,45
+        4. Turn right onto Orchard Way, heading north, for 250 m to 70,20
+
+      """
+  })
+}
+
+test "a name to avoid may hold a comma" with scenarios {
+  with_tool(() => {
+    options = `--km 1 --sizes 1 --avoid "Mill Lane, Upper"`
+    (map, rest) = printed_for(unit_square, two_blocks, options)
+    expect map == [
+      (2, ""),
+      (1, "     S▄▄▄▄▄▄▄▄▄▄▄▄▄▄▄▄▄▄▄▄▄▄▄▄▄▄▄▄▄▄▄▄▄▄▄▄▄▄▄▄▄▄▄▄▄▄▄▄▄▄▄▄▄▄▄▄▄▄▄▄▄▄▄▄▄·····"),
+      (32, "     █                                                                █"),
+      (1, "     ▀▀▀▀▀▀▀▀▀▀▀▀▀▀▀▀▀▀▀▀▀▀▀▀▀▀▀▀▀▀▀▀▀▀▀▀▀▀▀▀▀▀▀▀▀▀▀▀▀▀▀▀▀▀▀▀▀▀▀▀▀▀▀▀▀▀"),
+      (2, ""),
+      (1, "S start and finish, █ route, · streets. North is up. 290 m across."),
+    ]
+
+    expect rest == """
+      Length:  1000 m
+      Start:   5,5 (High Street and West Road)
+      Finish:  back at the start
+      Doodle:  turned 0 degrees clockwise, with a stroke of 1000 m
+      Match:   chamfer score 0, and the route is typically 0 m off the doodle
+
+        1. Start on High Street, heading east, for 250 m to 30,5
+        2. Turn right onto East Road, heading south, for 250 m to 30,30
+        3. Turn right onto South Street, heading west, for 250 m to 5,30
+        4. Turn right onto West Road, heading north, for 250 m to 5,5
+
+      """
+  })
+}
+
+test "every name is avoided, in any order and however often it's given" with scenarios {
+  with_tool(() => {
+    write_file("blocks", two_blocks)
+    (high, mill) = (`--avoid "High Street"`, `--avoid "Mill Lane, Upper"`)
+    command = "route square blocks --km 1 --rotations 1 --sizes 1"
+    expect run_command("{command} {high} {high}") == run_command("{command} {high}")
+    for options in ["{high} {mill}", "{mill} {high}", "{mill} {high} {mill}"] {
+      expect run_command("{command} {options} --svg map.svg")
+        == refusal(1, "no route found: none of the best matches can be run along connected streets")
+      expect read_file("map.svg") is none
+    }
+  })
+}
+
+test "a name that the directions would never print ends with 2, and is quoted" with scenarios {
+  with_tool(() => {
+    write_file("blocks", "{two_blocks}\nRoute 9: 30,5 5,5")
+    command = "route square blocks --km 1 --rotations 1 --sizes 1"
+    for name in ["high street", "High", "High Street ", "Mill Lane", "", "Route 9"] {
+      slip = "--avoid \"{name}\""
+      for options in [slip, "--avoid \"East Road\" {slip} --from 5,5"] {
+        expect run_command("{command} {options}")
+          == refusal(2, "--avoid: the town has no street called \"{name}\"")
+      }
+    }
+  })
+}
+
+test "avoiding a piece goes by its first name, so listing it again changes nothing" with scenarios {
+  with_tool(() => {
+    streets = "{two_blocks}\nRoute 9: 2,5 5,5"
+    options = "--km 1 --sizes 1 --avoid \"{each("High Street", "Route 9")}\""
+    expect printed_for(unit_square, "{streets} 30,5", options)
+      == printed_for(unit_square, streets, options)
+  })
+}
+
+const busy_town = """
+  town 80 70 10
+  North Street: 20,10 60,10
+  East Road: 60,10 60,50
+  South Street: 60,50 20,50
+  West Road: 20,50 20,38 20,30 20,10
+  Busy Road: 20,30 17,30 14,30
+  Back Lane: 14,30 14,38 20,38
+  """
+
+test "the ways keep off an avoided street, which still names the start" with scenarios {
+  with_tool(() => {
+    options = `--km 1.6 --sizes 1 --from 14,30 --avoid "Busy Road" --svg map.svg`
+    (map, rest) = printed_for(unit_square, busy_town, options)
+    expect map == [
+      (2, ""),
+      (1, "             ▄▄▄▄▄▄▄▄▄▄▄▄▄▄▄▄▄▄▄▄▄▄▄▄▄▄▄▄▄▄▄▄▄▄▄▄▄▄▄▄▄▄▄▄▄▄▄▄▄▄▄▄▄▄▄▄▄▄"),
+      (13, "             █                                                        █"),
+      (1, "     S·······█                                                        █"),
+      (5, "     ░       █                                                        █"),
+      (1, "     ░░░░░░░░█                                                        █"),
+      (8, "             █                                                        █"),
+      (1, "             ▀▀▀▀▀▀▀▀▀▀▀▀▀▀▀▀▀▀▀▀▀▀▀▀▀▀▀▀▀▀▀▀▀▀▀▀▀▀▀▀▀▀▀▀▀▀▀▀▀▀▀▀▀▀▀▀▀▀"),
+      (2, ""),
+      (1, "S start and finish, █ route, ░ way out and back, · streets. North is up. 534 m across."),
+    ]
+
+    expect rest == """
+      Length:  1880 m (140 m out, 1600 m drawing, 140 m back)
+      Start:   14,30 (Busy Road and Back Lane)
+      Finish:  back at the start
+      Doodle:  turned 0 degrees clockwise, with a stroke of 1600 m
+      Match:   chamfer score 0, and the route is typically 0 m off the doodle
+
+        1. Start on Back Lane, heading south, for 80 m to 14,38
+        2. Turn left onto Back Lane, heading east, for 60 m to 20,38
+           Drawing starts here.
+        3. Turn left onto West Road, heading north, for 280 m to 20,10
+        4. Turn right onto North Street, heading east, for 400 m to 60,10
+        5. Turn right onto East Road, heading south, for 400 m to 60,50
+        6. Turn right onto South Street, heading west, for 400 m to 20,50
+        7. Turn right onto West Road, heading north, for 120 m to 20,38
+           Drawing ends here.
+        8. Turn left onto Back Lane, heading west, for 60 m to 14,38
+        9. Turn right onto Back Lane, heading north, for 80 m to 14,30
+
+      """
+
+    picture = read_file("map.svg") else panic("no picture was saved")
+    expect picture.contains(`<polyline points="14,30 17,30"><title>Busy Road</title>`)
+  })
+}
+
+test "home stays where it is, even if that cuts it off" with scenarios {
+  with_tool(() => {
+    write_file("busy", busy_town)
+    command = `route square busy --km 1.6 --rotations 1 --sizes 1 --avoid "Busy Road"`
+    for options in [`--from 14,30 --avoid "Back Lane"`, "--from 17,30", "--from 17,31"] {
+      expect run_command("{command} {options}")
+        == refusal(1, "no route found: home is cut off, since only avoided streets lead from it")
+    }
+  })
+}
+
+// The ways are 120 m by Busy Road, and 280 m by Back Lane.
+test "both limits apply to the ways that keep off an avoided street" with scenarios {
+  with_tool(() => {
+    write_file("busy", busy_town)
+    too_far = "the best matches that can be run are too far from home along the streets"
+    for (options, reason) in [("--km 1.6 --transit 8", too_far), ("--km 1.55", out_of_range)] {
+      command = "route square busy --rotations 1 --sizes 1 --from 14,30 {options}"
+      expect run_command(command).stdout.contains("Length:  1720 m (60 m out, ")
+      expect run_command("{command} --avoid \"Busy Road\"")
+        == refusal(1, "no route found: {reason}. Try raising --transit")
+    }
+  })
+}
