@@ -66,8 +66,19 @@ def turn_words(before, after):
     return next((words for limit, words in kinds if abs(clockwise) < limit), "Turn around")
 
 
-def check_route(streets, doodle, km, *options, is_loop=True):
+def without(streets, avoided):
+    return [line for line in streets if line.split(":")[0] not in avoided]
+
+
+def streets_taken(printed):
+    return re.findall(r"^ *\d+\. .*? on(?:to)? (.+), heading", printed, re.M)
+
+
+def check_route(streets, doodle, km, *options, is_loop=True, avoided=()):
+    """Returns the name of each step's street."""
     arguments = ["route", str(DOODLES / doodle), "town.txt", "--km", str(km), "--svg", "map.svg", *options]
+    arguments += [f"--avoid={name}" for name in avoided]
+    streets = without(streets, avoided)
     printed = run(*arguments).stdout
     assert run(*arguments).stdout == printed, "the same files gave another route"
 
@@ -88,6 +99,7 @@ def check_route(streets, doodle, km, *options, is_loop=True):
     assert int(re.search(r"typically (\d+) m", printed)[1]) < 45, "over half a block off the doodle"
 
     check_steps(printed, legs, pieces, length)
+    return streets_taken(printed)
 
 
 def check_steps(printed, legs, pieces, length, leg=None):
@@ -123,9 +135,11 @@ def distances_from(streets, home):
     return distances
 
 
-def check_run_from(door, streets, doodle, km, transit=30):
+def check_run_from(door, streets, doodle, km, transit=30, avoided=()):
+    """Returns the steps' streets, but for home's own, without which there may rightly be no run."""
     arguments = ["route", str(DOODLES / doodle), "town.txt", "--km", str(km), "--svg", "map.svg"]
     arguments += ["--from", "%d,%d" % door, "--transit", str(transit)]
+    arguments += [f"--avoid={name}" for name in avoided]
     printed = run(*arguments).stdout
     assert run(*arguments).stdout == printed, "the same files gave another route"
 
@@ -143,6 +157,7 @@ def check_run_from(door, streets, doodle, km, transit=30):
     left, top, width, height = map(float, picture.getroot().get("viewBox").split())
     assert all(left < x < left + width and top < y < top + height for x, y in out + drawing + back)
 
+    streets = without(streets, avoided)
     distances = distances_from(streets, home)
     if doodle != "spiral.txt":
         assert drawing[0] == drawing[-1]
@@ -163,16 +178,26 @@ def check_run_from(door, streets, doodle, km, transit=30):
     for lines, legs, meters in zip(directions, parts, figures):
         check_steps(lines, list(legs), pieces, meters, before)
         before = legs[-1] if legs else before
+    at_home = {name for (start, _), name in pieces.items() if start == home}
+    return [name for name in streets_taken(printed) if name not in at_home]
 
 
 doors = random.Random(1)
 for seed in ["1", "2", "3"]:
     streets = make_town("--seed", seed)
     for doodle, km in [("heart.txt", 8), ("star.txt", 10), ("cat.txt", 5), ("fish.txt", 12)]:
-        check_route(streets, doodle, km)
-    check_route(streets, "spiral.txt", 15, is_loop=False)
+        taken = check_route(streets, doodle, km)
+        check_route(streets, doodle, km, avoided=taken[::5])
+    taken = check_route(streets, "spiral.txt", 15, is_loop=False)
+    check_route(streets, "spiral.txt", 15, is_loop=False, avoided=taken[::20])
     for doodle, km, transit in [("heart.txt", 5, 30), ("spiral.txt", 10, 30), ("cat.txt", 8, 0), ("spiral.txt", 6, 90)]:
-        check_run_from((doors.randrange(500), doors.randrange(500)), streets, doodle, km, transit)
+        door = (doors.randrange(500), doors.randrange(500))
+        taken = check_run_from(door, streets, doodle, km, transit)
+        check_run_from(door, streets, doodle, km, transit, avoided=taken[::20])
+
+streets = make_town()
+assert "Elm Road" in check_route(streets, "heart.txt", 8)
+assert "Elm Road" not in check_route(streets, "heart.txt", 8, avoided=["Elm Road"])
 
 refused = run("route", str(DOODLES / "heart.txt"), "town.txt", "--km", "42", exit_code=1)
 assert refused.stdout == "" and "no route found" in refused.stderr
@@ -180,5 +205,8 @@ assert refused.stdout == "" and "no route found" in refused.stderr
 check_route(make_grid(), "star.txt", 3)
 city = make_town("--size", "2000")
 check_route(city, "heart.txt", 42)
-check_run_from((700, 1200), city, "fish.txt", 42)
-check_route(make_town("--size", "10000"), "cat.txt", 100, "--points", "257", "--rotations", "2")
+taken = check_run_from((700, 1200), city, "fish.txt", 42)
+check_run_from((700, 1200), city, "fish.txt", 42, avoided=taken[::5])
+largest = (make_town("--size", "10000"), "cat.txt", 100, "--points", "257", "--rotations", "2")
+taken = check_route(*largest)
+check_route(*largest, avoided=taken[::5])
