@@ -48,6 +48,23 @@ pub spec fn is_round_trip(route: Route, town: Town, junction: Int) -> Bool {
     and is_shortest_way(town, route.links_in(:back), last.end, junction)
 }
 
+// Says that a way keeps off some streets, and that no other way that does is shorter.
+pub spec fn is_shortest_way_off(
+  town: Town,
+  avoided: Set<Text>,
+  links: [Link],
+  from: Int,
+  to: Int,
+) -> Bool {
+  opaque
+
+  is_way(town, links, from, to) and town.keeps_off(links, avoided) and every other: List<Link> {
+    if is_way(town, other, from, to) and town.keeps_off(other, avoided) {
+      total_length(links) <= total_length(other)
+    }
+  }
+}
+
 // Says that no junction is nearer to a cell, or as near and further north, or else further west.
 pub spec fn is_nearest(town: Town, junction: Int, door: Cell) -> Bool {
   opaque

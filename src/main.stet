@@ -154,6 +154,11 @@ fn find_route(options: RouteOptions) {
   claim if succeeds { print returned _ }
   claim if planner.plan failed _ { fails :no_route(_) }
 
+  // The planner is told of just the streets that are to be avoided.
+  claim before planner.plan(_, _, asked) {
+    every name: Text { asked.avoided.has(name) == options.avoid.has(name) }
+  }
+
   if options.svg is some(file) {
     refuse_to_overwrite(file, options.doodle_file)
     refuse_to_overwrite(file, options.town_file)

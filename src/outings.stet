@@ -16,6 +16,27 @@ spec fn is_run_from(door: Cell, route: Route, town: Town) -> Bool {
   is_nearest(town, junction, door) and route.is_loop() and is_round_trip(route, town, junction)
 }
 
+// Says the same of a run that has to keep off some streets. They make no difference to its home.
+spec fn is_run_off(avoided: Set<Text>, door: Cell, route: Route, town: Town) -> Bool {
+  junction = route.links[0].start
+  (first, last) = (route.links[route.first_drawn], route.links[route.end_drawn - 1])
+  is_nearest(town, junction, door)
+    and route.is_loop()
+    and route.is_from_home
+    and is_shortest_way_off(town, avoided, route.links_in(:out), junction, first.start)
+    and is_shortest_way_off(town, avoided, route.links_in(:back), last.end, junction)
+}
+
+proof fn run_keeps_off(avoided: Set<Text>, door: Cell, route: Route, town: Town, left: Town) {
+  require left.is_left_of(town, avoided), is_run_from(door, route, left)
+  claim is_run_off(avoided, door, route, town)
+
+  junction = route.links[0].start
+  (first, last) = (route.links[route.first_drawn], route.links[route.end_drawn - 1])
+  homes.shortest_way_keeps_off(town, avoided, left, route.links_in(:out), junction, first.start)
+  homes.shortest_way_keeps_off(town, avoided, left, route.links_in(:back), last.end, junction)
+}
+
 spec fn is_within_transit(route: Route, request: Request) -> Bool {
   ways = (route.links_in(:out) + route.links_in(:back)).sum(link => link.length)
   100 * ways <= (request.outing?.transit else 0) * request.meters * meter

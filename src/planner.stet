@@ -7,7 +7,7 @@ import ./doodle { Doodle, Pose }
 import ./field { Field }
 import ./geometry { Point, point }
 import ./home as homes
-import ./home { Home, is_nearest, is_round_trip }
+import ./home { Home, is_nearest, is_round_trip, is_shortest_way_off }
 import ./leash { Leash }
 import ./likeness
 import ./network { Network }
@@ -87,13 +87,20 @@ pub fn plan(town: Town, doodle: Doodle, request: Request) -> Plan {
 
   claim if succeeds { can_run(result.route, town, doodle) }
   claim if succeeds and request.outing is some(outing) {
-    is_run_from(outing.door, result.route, town) and is_within_transit(result.route, request)
+    is_run_off(request.avoided, outing.door, result.route, town)
+      and is_within_transit(result.route, request)
   }
 
-  found = if request.avoided.is_empty() {
-    plan_among(town, doodle, request)
-  } else {
-    plan_among(town.without(request.avoided), doodle, request)
+  // No part of the run is along a street that's to be avoided.
+  claim if succeeds {
+    every link in result.route.links { not request.avoided.has(town.street_names[link.street]) }
+  }
+
+  fewer = if request.avoided.is_empty() { none } else { town.without(request.avoided) }
+  streets = fewer else town
+  found = plan_among(streets, doodle, request)
+  if request.outing is some(outing) {
+    proof run_keeps_off(request.avoided, outing.door, found.route, town, streets)
   }
 
   // A search that leaves out some streets scores its matches without them.

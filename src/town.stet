@@ -193,12 +193,25 @@ pub spec fn Town.is_part_of(self, whole: Town) -> Bool {
 pub fn Town.with_only(self, is_kept: [Bool]) -> Town {
   require is_kept.size == @link_count() / 2
   claim result.is_part_of(self)
+  claim result.street_names == @street_names and result.cells == @cells
+  claim result.meters_per_cell == @meters_per_cell
+  claim every kept in result.pieces {
+    any i in 0..is_kept.size { is_kept[i] and @pieces[i] == kept }
+  }
+
+  claim every i, piece in @pieces {
+    if is_kept[i] { result.pieces.has(piece) }
+  }
 
   var ends = List<u32>(), streets = List<u32>()
   spec var pieces = List<Piece>()
   for piece in 0..is_kept.size {
     invariant every kept in pieces {
-      any i in 0..piece { @pieces[i] == kept }
+      any i in 0..piece { is_kept[i] and @pieces[i] == kept }
+    }
+
+    invariant every i in 0..piece {
+      if is_kept[i] { pieces.has(@pieces[i]) }
     }
 
     if not is_kept[piece] { continue }
@@ -212,8 +225,27 @@ pub fn Town.with_only(self, is_kept: [Bool]) -> Town {
   Town { ..self, ends, streets, exits, first_exits, pieces: proof_only(pieces) }
 }
 
+// Says that a link is along a street that has one of these names.
+pub spec fn Town.is_along(self, link: Link, names: Set<Text>) -> Bool {
+  @street_names.get(link.street) is some(name) and names.has(name)
+}
+
+pub spec fn Town.keeps_off(self, links: [Link], names: Set<Text>) -> Bool {
+  every link in links { not @is_along(link, names) }
+}
+
+// Says that a town has all of another's junctions, and just those of its links that aren't along
+// these streets.
+pub spec fn Town.is_left_of(self, whole: Town, names: Set<Text>) -> Bool {
+  @cells == whole.cells and every link: Link {
+    @has(link) == (whole.has(link) and not whole.is_along(link, names))
+  }
+}
+
 // Returns the town without the streets that have these names. Every junction keeps its number.
 pub fn Town.without(self, names: Set<Text>) -> Town {
+  claim result.is_left_of(self, names)
+
   is_kept = @street_names.map(name => not names.has(name))
   @with_only(@streets.map(street => is_kept[street]))
 }

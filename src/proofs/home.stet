@@ -64,3 +64,16 @@ proof fn reversed_way_is_shortest(town: Town, way: [Link], from: Int, to: Int) {
 
   reversed_way_is_a_way(town, way, from, to)
 }
+
+// The ways among the streets that are left are just the whole town's that keep off the others.
+pub proof fn shortest_way_keeps_off(
+  town: Town,
+  avoided: Set<Text>,
+  left: Town,
+  way: [Link],
+  from: Int,
+  to: Int,
+) {
+  require left.is_left_of(town, avoided), is_shortest_way(left, way, from, to)
+  claim is_shortest_way_off(town, avoided, way, from, to)
+}
