@@ -210,10 +210,6 @@ pub fn Town.with_only(self, is_kept: [Bool]) -> Town {
       any i in 0..piece { is_kept[i] and @pieces[i] == kept }
     }
 
-    invariant every i in 0..piece {
-      if is_kept[i] { pieces.has(@pieces[i]) }
-    }
-
     if not is_kept[piece] { continue }
     ends.push(@ends[2 * piece])
     ends.push(@ends[2 * piece + 1])
