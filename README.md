@@ -8,6 +8,7 @@ best draw the doodle, and prints the route with a map and turn-by-turn direction
     tmp/doodlejog route doodles/heart.txt tmp/town.txt --km 8
     tmp/doodlejog route doodles/star.txt tmp/town.txt --km 10 --rotations 1 --svg tmp/star.svg
     tmp/doodlejog route doodles/cat.txt tmp/town.txt --km 5 --from 246,135
+    tmp/doodlejog route doodles/heart.txt tmp/town.txt --km 8 --avoid "Elm Road"
 
 `town` makes up a town of 500 by 500 cells, and takes `--seed` and `--size`. For the star,
 `--rotations 1` keeps the star upright, and `--svg` also saves a sharper map. `route --help` lists
@@ -28,6 +29,15 @@ Nor do small, distant drawings crowd out large ones when you raise it.
 
 The directions say where the drawing starts and ends, and the `Doodle:` and `Match:` lines are about
 the drawing alone. The ways are `░` on the text map, and dashed in the SVG picture.
+
+## Keeping off a street
+With `--avoid NAME`, the run never goes along any stretch of that street, though it may cross it or
+turn at a junction with it. Give it once for each street. The name has to be whole and exact, capitals
+included, as the directions print it, and any other is refused with exit code 2. Avoided streets still
+show on both maps, and help to name the start and finish.
+
+With `--from`, each way is a shortest one that keeps off those streets, and both limits apply to it.
+Home doesn't move, so if only avoided streets lead from it, the tool says that it's cut off.
 
 ## Files
 In both kinds of file, x grows to the right (east) and y downward (south), and a line that starts
@@ -77,6 +87,9 @@ since it looks like two lines that are run together.
 4. It prints the route that stays closest to the doodle for its size, counting zigzags and a missed
    distance against it (src/planner.stet).
 
+With `--avoid`, all of that is done in a copy of the town without those streets. The printed score, the
+maps and the directions come from the whole town.
+
 With `--from` (src/outings.stet), it first measures the ways from home (src/home.stet), and leaves out
 the streets that no run of that distance could take. A grid guesses each cell's way from home
 (src/way_grid.stet), and the search skips the placements whose ways look too long or too short
@@ -90,7 +103,8 @@ On four cores, the 8 km heart takes about 15 ms and 6 MB, and a run in a city of
 about 0.1 s and 26 MB. A town of the largest size takes 3 to 4 s and about 480 MB. test/evening.py
 times 70 typical runs. A run from home takes about as long, and up to 750 MB in the largest town.
 Finding that there's none takes longer: 0.15 s for a 10 km spiral with `--transit 0`, and 2 minutes and
-1 GB for one of 100 km in the largest town.
+1 GB for one of 100 km in the largest town. `--avoid` takes about as long as if those streets weren't
+in the file, and about 65 MB more in the largest town.
 
 Some town files are much slower. A 21 km spiral, which takes 0.15 s in a made-up town, takes:
 - 3 s if more than 16 pieces of street meet at any one junction
@@ -116,10 +130,14 @@ The proofs are about runs that finish. They don't rule out a panic. Their lemmas
   and a route's length is their sum, to the nearest meter. The route that's chosen is within 20% of
   the distance asked for.
 - **A run from home** (`planner.plan`). It starts and finishes at the listed point that's nearest to
-  the cell given, ties included. No way along the streets is shorter than its way out, or its way
-  back. Their lengths together are within `--transit`, and the whole run is within the 20%. That a
-  loop is joined at its nearest point, and that the ways' printed figures keep to the limit too, are
-  only tested.
+  the cell given, ties included. No way along the streets that aren't avoided is shorter than its way
+  out, or its way back. Their lengths together are within `--transit`, and the whole run is within the
+  20%. That a loop is joined at its nearest point, and that the ways' printed figures keep to the
+  limit too, are only tested.
+- **Avoided streets** (`planner.plan`, `main`). No piece of the run, in the drawing or on either way,
+  has a name that was given to `--avoid`, and home is where it would be without that option. Refusing
+  an unknown name, saying that home is cut off, ranking the matches on the streets that are left, and
+  counting every street in the printed score are only tested.
 - **The directions** (`directions.steps`). From the route's start, each step's street, heading,
   distance and end point can be followed in just one way, and those ways make up the route. That's for
   a runner who doesn't turn back within a step. A step goes "straight to" its end just when two pieces
