@@ -36,6 +36,9 @@ turn at a junction with it. Give it once for each street. The name has to be who
 included, as the directions print it, and any other is refused with exit code 2. Avoided streets still
 show on both maps, and help to name the start and finish.
 
+If the town's file lists the same stretch under two names, only the first name keeps you off it.
+Avoiding the second leaves that stretch open, with no warning.
+
 With `--from`, each way is a shortest one that keeps off those streets, and both limits apply to it.
 Home doesn't move, so if only avoided streets lead from it, the tool says that it's cut off.
 
@@ -112,39 +115,42 @@ Some town files are much slower. A 21 km spiral, which takes 0.15 s in a made-up
   So list just the bends and the junctions.
 
 ## What's proved, and what isn't
-The proofs are about runs that finish. They don't rule out a panic. Their lemmas are in src/proofs/.
+The proofs say what's true of a route that's found. They don't say that one will be found, and they
+don't rule out a panic. Their lemmas are in src/proofs/.
+
+They also leave out the first and last steps, which are only tested: reading the two files, handing
+`--km`, `--from` and `--transit` to the planner, and turning the route into words, figures and maps.
 
 **Proved**
-- **The search** (`search.best_matches`) returns just what a plain search would. Each pose offers
-  its best placement in each patch, and the best of those come back in order, ties included, with
-  their plain scores. That covers the stencils, both vector sums, the guessed cutoff and the skipped
-  ties. With `--from`, it's a plain search of one size's placements that the leashes allow. The proof
-  starts from the distance grid, the posed doodles' cells and the leashes. Making those, merging the
-  sizes' matches and handing them on to be traced is only tested.
-- **The streets** (`Town`, `planner.plan`). Each link of the chosen route has the two ends and the
-  name of one piece of street. Adding a street adds just those pieces between its points that aren't
-  there yet, and changes no other. No piece is held twice, a point is only ever one junction, and a
-  junction's exits are just the links that leave it. Reading the file's lines into names and points,
-  adding each of them, and that copies change nothing that's printed or saved, are only tested.
-- **The length** (`Route`). Each piece's length is its straight distance to the nearest nanometer,
-  and a route's length is their sum, to the nearest meter. The route that's chosen is within 20% of
-  the distance asked for.
-- **A run from home** (`planner.plan`). It starts and finishes at the listed point that's nearest to
-  the cell given, ties included. No way along the streets that aren't avoided is shorter than its way
-  out, or its way back. Their lengths together are within `--transit`, and the whole run is within the
-  20%. That a loop is joined at its nearest point, and that the ways' printed figures keep to the
-  limit too, are only tested.
+- **The search** (`search.best_matches`) finds the same matches as a plain, one-at-a-time search, with
+  the same scores and in the same order, ties included. Both keep only the best position in each 16 by
+  16 patch, for each rotation and size. With `--from`, this holds for one size at a time, among the
+  positions whose ways look about the right length. What the search is given is only tested: the
+  distance grid, the turned and sized doodles, and that guess at the ways. So are merging the sizes'
+  matches, handing them on to be traced, and the score that's printed.
+- **The streets** (`Town`, `planner.plan`). The route goes only along the town's pieces of street, and
+  has the right name for each. Adding a street to the town adds just its new pieces, so a piece that's
+  listed again counts once and keeps its first name. Streets meet just where they list the same point.
+  That listing a piece again changes nothing that's printed or saved is only tested.
+- **The length** (`Route`, `planner.plan`). Each piece's length is its straight distance to the nearest
+  nanometer, and a route's length is their sum, to the nearest meter. The route is within 20% of the
+  distance asked for.
+- **A run from home** (`planner.plan`) starts and finishes at the listed point that's nearest to the
+  cell given, ties included. Its way out and its way back are each a shortest one that keeps off the
+  avoided streets. Together they're within `--transit`, and the whole run is within the 20%. Three
+  things are only tested: that adding the ways leaves the drawing whole, that a loop is joined and left
+  at its nearest point, and that the ways still keep to the limit once they're rounded for printing.
 - **Avoided streets** (`planner.plan`, `main`). No piece of the run, in the drawing or on either way,
-  has a name that was given to `--avoid`, and home is where it would be without that option. Refusing
-  an unknown name, saying that home is cut off, ranking the matches on the streets that are left, and
-  counting every street in the printed score are only tested.
-- **The directions** (`directions.steps`). From the route's start, each step's street, heading,
-  distance and end point can be followed in just one way, and those ways make up the route. That's for
-  a runner who doesn't turn back within a step. A step goes "straight to" its end just when two pieces
-  with its name and heading leave its first point. The distances add up to exactly the route's length.
-  No step spans two parts of a run from home, each part's figure is the sum of its steps, and the
-  three add up to the length. Putting a step into words, and that a heading is the nearest compass
-  point, are only tested.
+  has a name that was given to `--avoid`. That covers only a piece's first name, so the run may take
+  one that's listed again under an avoided name. Home is where it would be without the option. Refusing
+  an unknown name, saying that home is cut off, and ranking the matches on the streets that are left
+  are only tested.
+- **The directions** (`directions.steps`). If you don't turn back within a step, its street, heading,
+  distance and end point leave you just one way to go, and those ways make up the route. A step goes
+  "straight to" its end just when its street leaves the junction in more than one way with that heading.
+  The steps add up to exactly the route's length. From home, the way out, the drawing and the way back
+  each have their own steps, which add up to that part's length. Whether a turn is left or right, and
+  that a heading is the nearest compass point, are only tested.
 - **No route** (`main`). If the planner finds none, no route is printed or saved, and the tool ends
   with a message and exit code 1. A report that's printed is made from the plan that was found.
 
@@ -171,7 +177,8 @@ The proofs are about runs that finish. They don't rule out a panic. Their lemmas
   miss a route that exists.
 - That raising `--transit` doesn't cost a good picture. test/transit.py holds 150 runs to the figures
   in NOTES.md. A higher limit spreads the sizes further apart, and each has only its share of the
-  matches, so one run may still be poorer than at the default, or than with `--sizes 1`.
+  matches, so one run may still be poorer than at the default, or than with `--sizes 1`. Where there
+  are few streets, a higher limit may find no route though a lower one did.
 - That a run from home is found, and isn't crowded out. test/homes.py asks for one for each sample
   doodle at 5 and 10 km from nine in ten random homes, in at most twice the usual time. Where a dense
   grid passes over home's own streets, the picture may not be the closest.
