@@ -54,3 +54,61 @@ I found no bug. Some known gaps could hurt a user, and they're listed below for 
      same streets in 10 m cells take 0.2 s, and give a run of the same length.
    - A 21 km spiral in the default town takes 15 s with a point in every cell, and 3 s with a junction
      of 17 pieces, much as README.md says.
+
+## 2027-01-07, a second look (b6111b6)
+I found one bug, and three more gaps for the owner. The worst of them show in a city whose streets are
+an exact grid. `grid SIDE BLOCK` below means the town that this script prints for those two numbers:
+
+    import sys
+    side, block = map(int, sys.argv[1:])
+    at = range(0, side, block)
+    print("town", side, side, 10)
+    for y in at: print(f"S{y}:", *(f"{x},{y}" for x in at))
+    for x in at: print(f"A{x}:", *(f"{x},{y}" for y in at))
+
+### The bug
+**In a grid city, some distances take minutes, while others beside them take under a second.**
+- Input: `route doodles/heart.txt TOWN --km 48`, in `grid 2000 6`, which has 60 m blocks.
+- Right: a route in a few seconds at most. README.md gives about 0.1 s for a city of 2,000 cells a side.
+  Neither of its slow kinds of town applies, since this one lists only junctions, of at most four
+  pieces. `--km 47` takes 0.4 s here, and so does `--km 48` in `town --size 2000`.
+- Seen: 106 s and 109 s in two tries on four cores, with nothing printed meanwhile, and then a good
+  route. `--rotations 1` is no quicker. `--km 51` takes 138 s, and `--km 49` takes 87 s.
+- It isn't just that town or doodle. In `grid 2000 8`, the heart at 45 km takes 28 s, and the fish at
+  42.2 km takes 17 s.
+
+### For the owner to decide, worst first
+1. **In a grid, the picture is often far poorer than the streets allow, and now and then there's none.**
+   README.md says that a route can be missed, but also that the sample doodles get one that looks like
+   them. The printed meters off the doodle are true, but nothing hints that a better run exists.
+   - In `grid 2000 8`, the fish at `--km 42.2` is 50,560 m of large steps, 193 m off the doodle. At
+     `--km 42` it's 40,160 m and 21 m off, which would have done for 42.2 too.
+   - Of 120 runs of the sample doodles at 21 to 45 km, in `grid 2000` with blocks of 6, 8 and 10, 24
+     were 54 to 241 m off. The others that finished were 14 to 32 m off, and 25 such runs in
+     `town --size 2000` were all 24 to 28 m off.
+   - In `grid 500 8`, the heart at 12 km is lopsided and 60 m off. `--rotations 1`, whose poses are
+     among the default's, gives a clean one that's 19 m off.
+   - In `grid 500 12`, the star at 1 km has no route, and with `--rotations 1` it has one.
+   - It's rarer in small grids. Of 3,626 runs in grids of 500 cells that have a route with
+     `--rotations 1`, the default lost it in 8, and was over twice as far off for its size in 21.
+2. **A map that's mostly empty is slow to say that there's no route.** Change the default town's first
+   line to `town 10000 10000 10`, and ask for the heart at 30 km. That takes 93 s, and under a second
+   with the line as it was. README.md gives 3 to 4 s for the largest town, as the heart at 8 km does take.
+3. **A run from home can be slow in a mid-sized city too.** In `town --size 2000`, the doodle
+   `1,0 0,0 0,1 1,1 0,1 0,2 1,2` with `--km 30 --from 800,888 --transit 10` takes 24 s to find no route.
+   Of 299 runs of 10 to 50 km in cities of that size, most of them from home, 21 took over 5 s.
+
+### What else I tried
+- 10,500 random runs in made-up, grid, honeycomb, ring-and-spoke and tangled towns, with cells of 1 to
+  100 m. None panicked. Each gave the same answer on fewer cores, and with 20 pieces listed again.
+- For their 8,371 routes, a separate checker worked out the chamfer score, the stroke, that junctions
+  keep within a fifteenth of it, and which way round a loop with a clear inside goes. All agreed. So did
+  the meters off the doodle, to a fifth and a meter, but for five routes that were out by at most 6 m.
+- 1,813 runs with `--avoid` had the same length and pose as with those streets deleted from the file.
+- Rule 11 in NOTES.md, in nine towns that the tests don't use, and nine homes in ten, in three more.
+  Both hold.
+- Doodles that retrace themselves, go round 33 times, shake, nearly close or have a million points.
+  Suburbs full of dead ends, curving streets, country roads, and a motorway that joins nothing.
+- Both files through pipes, and with CR LF line ends. Bare CRs and UTF-16 are refused. `--svg` to
+  standard output, or to a hard link to an input, and a closed standard output. Names with markup,
+  joiners and noncharacters all give a well-formed SVG picture.
