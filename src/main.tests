@@ -874,9 +874,9 @@ test "every name is avoided, in any order and however often it's given" with sce
   })
 }
 
-test "a name that the directions would never print ends with 2, and is quoted" with scenarios {
+test "a name that the town doesn't list ends with 2, and is quoted" with scenarios {
   with_tool(() => {
-    write_file("blocks", "{two_blocks}\nRoute 9: 30,5 5,5")
+    write_file("blocks", two_blocks)
     command = "route square blocks --km 1 --rotations 1 --sizes 1"
     for name in ["high street", "High", "High Street ", "Mill Lane", "", "Route 9"] {
       slip = "--avoid \"{name}\""
@@ -888,12 +888,71 @@ test "a name that the directions would never print ends with 2, and is quoted" w
   })
 }
 
-test "avoiding a piece goes by its first name, so listing it again changes nothing" with scenarios {
+test "listing a piece again, under a name that isn't avoided, changes nothing" with scenarios {
   with_tool(() => {
     streets = "{two_blocks}\nRoute 9: 2,5 5,5"
-    options = "--km 1 --sizes 1 --avoid \"{each("High Street", "Route 9")}\""
+    options = "--km 1 --sizes 1 --avoid \"{each("High Street", "Church Walk")}\""
     expect printed_for(unit_square, "{streets} 30,5", options)
       == printed_for(unit_square, streets, options)
+  })
+}
+
+test "a stretch that an avoided road shares with another is closed" with scenarios {
+  with_tool(() => {
+    write_file(
+      "shared",
+      """
+        town 60 60 10
+        High Street: 10,10 35,10
+        A1: 10,10 35,10 50,10
+        East: 35,10 35,35
+        South: 35,35 10,35
+        West: 10,35 10,10
+        """,
+    )
+    expect run_command("route square shared --km 1 --rotations 1 --sizes 1 --avoid A1")
+      == refusal(1, "no route found: none of the best matches can be run along connected streets")
+  })
+}
+
+test "a name that only a later listing has closes just that listing's pieces" with scenarios {
+  with_tool(() => {
+    name = each("Park Row", "High Street")
+    streets = """
+      town 120 60 10
+      High Street: 5,5 30,5
+      East Road: 30,5 30,30
+      South Street: 30,30 5,30
+      West Road: 5,30 5,5
+      {name}: 70,20 95,20
+      Mill Lane: 95,20 95,45
+      Church Walk: 95,45 70,45
+      Orchard Way: 70,45 70,20
+      A1: 30,5 5,5
+      """
+    (map, rest) = printed_for(unit_square, streets, "--km 1 --sizes 1 --avoid A1")
+    expect map == [
+      (2, ""),
+      (1, "     S▄▄▄▄▄▄▄▄▄▄▄▄▄▄▄▄▄▄▄▄▄▄▄▄▄▄▄▄▄▄▄▄▄▄▄▄▄▄▄▄▄▄▄▄▄▄▄▄▄▄▄▄▄▄▄▄▄▄▄▄▄▄▄▄▄"),
+      (32, "     █                                                                █"),
+      (1, "     ▀▀▀▀▀▀▀▀▀▀▀▀▀▀▀▀▀▀▀▀▀▀▀▀▀▀▀▀▀▀▀▀▀▀▀▀▀▀▀▀▀▀▀▀▀▀▀▀▀▀▀▀▀▀▀▀▀▀▀▀▀▀▀▀▀▀"),
+      (2, ""),
+      (1, "S start and finish, █ route, · streets. North is up. 290 m across."),
+    ]
+
+    expect rest == """
+      Length:  1000 m
+      Start:   70,20 ({name} and Orchard Way)
+      Finish:  back at the start
+      Doodle:  turned 0 degrees clockwise, with a stroke of 1000 m
+      Match:   chamfer score 0, and the route is typically 0 m off the doodle
+
+        1. Start on {name}, heading east, for 250 m to 95,20
+        2. Turn right onto Mill Lane, heading south, for 250 m to 95,45
+        3. Turn right onto Church Walk, heading west, for 250 m to 70,45
+        4. Turn right onto Orchard Way, heading north, for 250 m to 70,20
+
+      """
   })
 }
 
@@ -907,10 +966,14 @@ const busy_town = """
   Back Lane: 14,30 14,38 20,38
   """
 
+// The same town, where Busy Road has a second name.
+const b12_town = "{busy_town}\nB12: 14,30 17,30 20,30"
+
 test "the ways keep off an avoided street, which still names the start" with scenarios {
   with_tool(() => {
-    options = `--km 1.6 --sizes 1 --from 14,30 --avoid "Busy Road" --svg map.svg`
-    (map, rest) = printed_for(unit_square, busy_town, options)
+    (streets, name) = each((busy_town, "Busy Road"), (b12_town, "B12"))
+    options = "--km 1.6 --sizes 1 --from 14,30 --avoid \"{name}\" --svg map.svg"
+    (map, rest) = printed_for(unit_square, streets, options)
     expect map == [
       (2, ""),
       (1, "             ▄▄▄▄▄▄▄▄▄▄▄▄▄▄▄▄▄▄▄▄▄▄▄▄▄▄▄▄▄▄▄▄▄▄▄▄▄▄▄▄▄▄▄▄▄▄▄▄▄▄▄▄▄▄▄▄▄▄"),
@@ -952,8 +1015,9 @@ test "the ways keep off an avoided street, which still names the start" with sce
 
 test "home stays where it is, even if that cuts it off" with scenarios {
   with_tool(() => {
-    write_file("busy", busy_town)
-    command = `route square busy --km 1.6 --rotations 1 --sizes 1 --avoid "Busy Road"`
+    (streets, name) = each((busy_town, "Busy Road"), (b12_town, "B12"))
+    write_file("busy", streets)
+    command = "route square busy --km 1.6 --rotations 1 --sizes 1 --avoid \"{name}\""
     for options in [`--from 14,30 --avoid "Back Lane"`, "--from 17,30", "--from 17,31"] {
       expect run_command("{command} {options}")
         == refusal(1, "no route found: home is cut off, since only avoided streets lead from it")
@@ -964,12 +1028,13 @@ test "home stays where it is, even if that cuts it off" with scenarios {
 // The ways are 120 m by Busy Road, and 280 m by Back Lane.
 test "both limits apply to the ways that keep off an avoided street" with scenarios {
   with_tool(() => {
-    write_file("busy", busy_town)
+    (streets, name) = each((busy_town, "Busy Road"), (b12_town, "B12"))
+    write_file("busy", streets)
     too_far = "the best matches that can be run are too far from home along the streets"
     for (options, reason) in [("--km 1.6 --transit 8", too_far), ("--km 1.55", out_of_range)] {
       command = "route square busy --rotations 1 --sizes 1 --from 14,30 {options}"
       expect run_command(command).stdout.contains("Length:  1720 m (60 m out, ")
-      expect run_command("{command} --avoid \"Busy Road\"")
+      expect run_command("{command} --avoid \"{name}\"")
         == refusal(1, "no route found: {reason}. Try raising --transit")
     }
   })

@@ -35,10 +35,10 @@ test "without a street, all of its stretches are gone, and its junctions stay" {
   expect left.junction_at(Cell { x: 0, y: 4 }) == 0 and left.exits_of(0).is_empty()
 }
 
-test "a street is known by the whole and exact name of one of its pieces" {
+test "a street is known by the whole and exact name of any listing" {
   town = parse("town 9 9 10\nOak Lane: 0,0 4,4\nRoute 9: 4,4 0,0\nRoute 7: 0,0 4,4 8,8")
-  expect town.has_street(each("Oak Lane", "Route 7"))
-  expect not town.has_street(each("Oak", "oak lane", "Oak Lane ", "", "Route 9"))
+  expect town.has_street(each("Oak Lane", "Route 9", "Route 7"))
+  expect not town.has_street(each("Oak", "oak lane", "Oak Lane ", "", "Route 8"))
 }
 
 test "a bad header is refused" {
