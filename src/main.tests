@@ -1,6 +1,6 @@
 // These tests run the real main on a simulated machine.
 import server/scenarios { CommandResult, read_file, run_command, write_file }
-import ./sample_streets { grid }
+import ./sample_streets { grid, with_copies }
 
 fn with_tool(scene: fn()) {
   scenarios.run(
@@ -176,31 +176,17 @@ test "a street that's listed again keeps its first name" with scenarios {
   })
 }
 
-// Each copy is a stretch of a street's points, either way round, somewhere after that street's
-// line.
 test "listing pieces again changes nothing that's printed or saved" (
   seed: u8,
   copies: [(u8, u8, u8, Bool); 12],
 ) with scenarios {
   once = town_maker.make(seed, 90)
-  lines = once.lines()
-  var again = lines.map(line => "{line}")
-  for (pick, skipped, delay, is_reversed) in copies {
-    at = 1 + Int(pick) % (lines.size - 1)
-    (name, some(rest)) = lines[at].cut(':') else panic("a street has a name")
-    all = rest.words().list()
-    var points = copy all[Int(skipped) % (all.size - 1)..]
-    if is_reversed { points.reverse() }
-    label = if delay % 2 == 0 { "Route {pick}" } else { "{name}" }
-    again[at + Int(delay) % (lines.size - at)].add("\n{label}: {points.join(" ")}")
-  }
-
   with_tool(() => {
     drawing = if seed % 2 == 0 { "hook" } else { "square" }
     command = "route {drawing} streets --km 1.2 --rotations 2 --sizes 2 --points 13 --svg map.svg"
     write_file("streets", once)
     expected = (run_command(command), read_file("map.svg"))
-    write_file("streets", again.join("\n"))
+    write_file("streets", with_copies(once, copies))
     expect (run_command(command), read_file("map.svg")) == expected
   })
 }

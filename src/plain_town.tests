@@ -10,6 +10,12 @@ pub data Town {
   street_names: List<Text>,
   junctions: List<Junction>,
   links: List<(Cell, Cell, Size, Size)>,  // from, to, the street, and the junction at the end
+  listings: List<(Text, Cell, Cell)>,     // every two points in a row, and their line's name
+}
+
+// Returns whether no line with one of these names lists the piece between two cells.
+pub fn Town.is_open(self, a: Cell, b: Cell, avoided: Set<Text>) -> Bool {
+  avoided.all(name => not @listings.has((name, a, b)) and not @listings.has((name, b, a)))
 }
 
 pub fn parse(text: Str) -> Town {
@@ -26,6 +32,7 @@ pub fn parse(text: Str) -> Town {
     if street == town.street_names.size { town.street_names.push(name) }
 
     for i in 1..cells.size {
+      town.listings.push((name, cells[i - 1], cells[i]))
       start = town.junction_at(cells[i - 1], edit junctions)
       end = town.junction_at(cells[i], edit junctions)
       if town.junctions[start].exits.any(exit => town.links[exit].3 == end) { continue }
@@ -46,6 +53,7 @@ fn parse_header(line: Line) -> Town? {
     street_names: [],
     junctions: [],
     links: [],
+    listings: [],
   }
 }
 

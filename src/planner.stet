@@ -91,9 +91,11 @@ pub fn plan(town: Town, doodle: Doodle, request: Request) -> Plan {
       and is_within_transit(result.route, request)
   }
 
-  // No part of the run is along a street that's to be avoided.
+  // No part of the run is along a piece that's listed under a name that's to be avoided.
   claim if succeeds {
-    every link in result.route.links { not request.avoided.has(town.street_names[link.street]) }
+    every link in result.route.links {
+      every name in request.avoided { not town.lists(name, link.from, link.to) }
+    }
   }
 
   fewer = if request.avoided.is_empty() { none } else { town.without(request.avoided) }

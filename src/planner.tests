@@ -1,8 +1,9 @@
 import ./doodle as doodles
 import ./plain_search
+import ./plain_town
 import ./plain_ways
 import ./route as routes
-import ./sample_streets { grid }
+import ./sample_streets { grid, with_copies }
 import ./town as towns
 import ./town_maker
 import ./tracing
@@ -135,18 +136,17 @@ test "each size that fits gets its share of the matches" {
 expect [799, 800, 1200, 1201].map(meters => is_about(meters, 1000)) == [false, true, true, false]
 expect all_poses(Request { meters: 8000 }, towns.parse("town 500 500 10")).size == 192
 
-fn name_of(town: Town, link: towns.Link) -> Str { town.street_names[link.street] }
-
-// Looks up each piece's name in turn.
-fn plain_streets_left(town: Town, request: Request) -> Town {
+// Looks through the town's file for each piece in turn.
+fn plain_streets_left(file: Str, request: Request) -> Town {
+  (town, plain) = (towns.parse(file), plain_town.parse(file))
   town.with_only(List.filled_by(town.link_count() / 2, piece => {
-    request.avoided.all(name => name != name_of(town, town.link(2 * piece)))
+    link = town.link(2 * piece)
+    plain.is_open(link.from, link.to, request.avoided)
   }))
 }
 
 // Traces every match with Dijkstra's algorithm, keeps all of the routes, and then chooses.
-fn plain_plan(whole_town: Town, doodle: Doodle, request: Request) -> Plan {
-  town = plain_streets_left(whole_town, request)
+fn plain_plan(town: Town, doodle: Doodle, request: Request) -> Plan {
   overall = best_matches(Field.of(town), doodle, [all_poses(request, town)], matches_to_trace)
   if overall.is_empty() { fail NoRoute.doodle_too_large }
 
@@ -187,24 +187,33 @@ fn plain_plan(whole_town: Town, doodle: Doodle, request: Request) -> Plan {
 type Distance = Int where 500 <= it <= 2500
 
 test "the plan is the plain planner's" (seed: u8, meters: Distance, is_loop: Bool) {
-  town = towns.parse(town_maker.make(seed, 70))
   doodle = doodles.parse(if is_loop { square } else { "0,0 0,2 1,2 2,0" }, 12)
-  expect_plain_plan(town, doodle, Request { meters, rotations: 3, sizes: 2 })
+  expect_plain_plan(town_maker.make(seed, 70), doodle, Request { meters, rotations: 3, sizes: 2 })
 }
 
-fn names_picked(town: Town, picks: [u8]) -> Set<Text> {
+type Copies = [(u8, u8, u8, Bool); 8]
+
+fn names_picked(file: Str, picks: [u8]) -> Set<Text> {
+  town = towns.parse(file)
   Set.of(picks.map(pick => copy town.street_names[Int(pick) % town.street_names.size]))
 }
 
-test "so it is with streets to avoid" (seed: u8, meters: Distance, is_loop: Bool, picks: [u8; 4]) {
-  town = towns.parse(town_maker.make(seed, 70))
+test "so it is with streets to avoid, under any of their names" (
+  seed: u8,
+  meters: Distance,
+  is_loop: Bool,
+  copies: Copies,
+  picks: [u8; 4],
+) {
+  file = with_copies(town_maker.make(seed, 70), copies)
   doodle = doodles.parse(if is_loop { square } else { "0,0 0,2 1,2 2,0" }, 12)
-  avoided = names_picked(town, picks)
-  expect_plain_plan(town, doodle, Request { meters, rotations: 3, sizes: 2, avoided })
+  avoided = names_picked(file, picks)
+  expect_plain_plan(file, doodle, Request { meters, rotations: 3, sizes: 2, avoided })
 }
 
-fn expect_plain_plan(town: Town, doodle: Doodle, request: Request) {
-  expected = plain_plan(town, doodle, request) catch reason {
+fn expect_plain_plan(file: Str, doodle: Doodle, request: Request) {
+  (town, left) = (towns.parse(file), plain_streets_left(file, request))
+  expected = plain_plan(left, doodle, request) catch reason {
     _ = plan(town, doodle, request) catch same {
       expect same == reason
       return
@@ -552,24 +561,26 @@ test "a run from the usual home takes the shortest ways that keep off the avoide
   meters: Distance,
   is_loop: Bool,
   door: (InTown, InTown),
+  copies: Copies,
   picks: [u8; 4],
 ) {
-  town = towns.parse(town_maker.make(seed, 70))
+  file = with_copies(town_maker.make(seed, 70), copies)
+  town = towns.parse(file)
   doodle = doodles.parse(if is_loop { square } else { "0,0 0,2 1,2 2,0" }, 12)
   outing = Outing { door: Cell { x: door.0, y: door.1 }, transit: 50 }
-  request = Request { meters, rotations: 3, sizes: 3, outing, avoided: names_picked(town, picks) }
+  request = Request { meters, rotations: 3, sizes: 3, outing, avoided: names_picked(file, picks) }
   home = homes.nearest_junction(town, outing.door) else panic("the town has streets")
-  is_cut_off = town.links_from(home).all(link => request.avoided.has(name_of(town, link)))
+  left = plain_streets_left(file, request)
   found = plan(town, doodle, request) catch reason {
-    expect (reason is :home_cut_off) == is_cut_off
+    expect (reason is :home_cut_off) == left.links_from(home).is_empty()
     return
   }
 
   route = found.route
   expect route.start() == town.cell(home) and route.is_loop()
-  expect not route.links.any(link => request.avoided.has(name_of(town, link)))
+  expect route.links.all(link => left.links_from(link.start).has(link))
 
-  distances = plain_ways.distances(plain_streets_left(town, request), home)
+  distances = plain_ways.distances(left, home)
   expect distances[route.links[route.first_drawn].start] == Int(length_of(route.links_in(:out)))
   expect distances[route.links[route.end_drawn - 1].end] == Int(length_of(route.links_in(:back)))
 }

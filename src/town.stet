@@ -74,6 +74,9 @@ pub spec fn Town.joins(self, name: Str, a: Cell, b: Cell) -> Bool {
   any piece in @pieces { piece.joins(name, a, b) }
 }
 
+// Says that any line with this name lists these two points in a row, in either order.
+pub spec fn Town.lists(self, name: Str, a: Cell, b: Cell) -> Bool { @joins(name, a, b) }
+
 spec fn Piece.joins(self, name: Str, a: Cell, b: Cell) -> Bool {
   @name == name and ((@from.is_at(a) and @to.is_at(b)) or (@from.is_at(b) and @to.is_at(a)))
 }
@@ -221,9 +224,9 @@ pub fn Town.with_only(self, is_kept: [Bool]) -> Town {
   Town { ..self, ends, streets, exits, first_exits, pieces: proof_only(pieces) }
 }
 
-// Says that a link is along a street that has one of these names.
+// Says that a link's piece is listed under one of these names.
 pub spec fn Town.is_along(self, link: Link, names: Set<Text>) -> Bool {
-  @street_names.get(link.street) is some(name) and names.has(name)
+  any name in names { @lists(name, link.from, link.to) }
 }
 
 pub spec fn Town.keeps_off(self, links: [Link], names: Set<Text>) -> Bool {

@@ -35,6 +35,20 @@ test "without a street, all of its stretches are gone, and its junctions stay" {
   expect left.junction_at(Cell { x: 0, y: 4 }) == 0 and left.exits_of(0).is_empty()
 }
 
+// So few points and names give many pieces that are listed again, either way round.
+test "without some names, just the pieces that no line lists under them are left" (
+  streets: List<(u8, u8, u8)>,
+  picks: List<u8>,
+) {
+  listed = streets.map(((name, a, b)) => "{name % 4}: {a % 3},0 {b % 2},1 {a / 3 % 3},0")
+  text = "town 3 2 1\n{listed.join("\n")}"
+  (town, plain) = (parse(text), plain_town.parse(text))
+  avoided = Set.of(picks.first_items(2).map(pick => "{pick % 4}"))
+  expect links_of(town.without(avoided))
+    == links_of(town).filter(link => plain.is_open(link.from, link.to, avoided))
+  expect avoided.all(name => town.has_street(name) == plain.listings.any(each => each.0 == name))
+}
+
 test "a street is known by the whole and exact name of any listing" {
   town = parse("town 9 9 10\nOak Lane: 0,0 4,4\nRoute 9: 4,4 0,0\nRoute 7: 0,0 4,4 8,8")
   expect town.has_street(each("Oak Lane", "Route 9", "Route 7"))

@@ -28,9 +28,27 @@ fn Draft.new(junctions: Size, points: Size) -> Draft {
   draft
 }
 
+spec fn Draft.lists(self, name: Str, a: Cell, b: Cell) -> Bool {
+  any piece in @pieces { piece.joins(name, a, b) }
+}
+
+// Says that two cells come in a row among a street's points, in either order.
+spec fn are_in_a_row(a: Cell, b: Cell, points: [SmallCell]) -> Bool {
+  any i in 1..points.size {
+    (points[i - 1].is_at(a) and points[i].is_at(b))
+      or (points[i - 1].is_at(b) and points[i].is_at(a))
+  }
+}
+
 fn Draft.add_street(edit self, name: Str, points: [SmallCell]) {
   proved require has_no_stops(points)
   claim @pieces == with_street(old @pieces, name, points)
+
+  // Every piece is known by this name from now on, whether or not it's new.
+  claim every other: Text, a: Cell, b: Cell {
+    @lists(other, a, b)
+      == ((old self).lists(other, a, b) or (other == name and are_in_a_row(a, b, points)))
+  }
 
   street = @street_called(name)
   var start = @junctions.find_or_add(points[0])
@@ -75,6 +93,9 @@ inline fn Draft.street_called(edit self, name: Str) -> Size {
 
 fn Draft.finish(take self, header: Header) -> Town {
   claim result.pieces == old @pieces
+  claim every name: Text, a: Cell, b: Cell {
+    result.lists(name, a, b) == (old self).lists(name, a, b)
+  }
 
   Draft { street_names, junctions, ends, streets, pieces, .. } = take self
   Junctions { cells, .. } = take junctions
