@@ -1,9 +1,7 @@
 # Notes
 
 ## Open questions
-- Should `--avoid` know a road by its second name? A piece that's listed under two names has only
-  the first, as the directions do, and rule 7 says that the second listing changes nothing. So
-  avoiding the second name leaves that piece open, and a name that has no piece of its own is refused.
+None.
 
 ## Rules that must always hold
 1. Every placement gets the score that a plain, one-at-a-time search gives it.
@@ -13,7 +11,7 @@
 4. The length that I'm told is the length that I'll run, and the directions add up to it.
 5. The directions' words alone leave me just one way to go, which is the route that's on the map.
 6. When the tool can't find a route, it says so, and prints no route.
-7. Listing a piece again never changes my answer.
+7. Listing a piece again, under a name that I don't avoid, never changes my answer.
 8. My loop is one unbroken run along the streets, with its true length, wherever I began drawing it.
 9. With `--from`, my run is unbroken from home to home, neither way has a shorter one along the
    streets that I haven't avoided, and it's within both the 20% and `--transit`.
@@ -22,7 +20,7 @@
     doodle, divided by its stroke. For the sample doodles at 5 and 10 km from random homes in made-up
     towns, the median gap at `--transit` 50, 70 and 90 is at most 1.1 times the default's, and at most
     one run in ten is over a quarter worse.
-12. My run never goes along a street that I've asked to avoid.
+12. My run never goes along a piece that's listed under a name that I avoid.
 
 ## Other rules
 - With `--from`, matches are ranked by their score on the streets that a run of that distance could

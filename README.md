@@ -33,11 +33,11 @@ the drawing alone. The ways are `░` on the text map, and dashed in the SVG pic
 ## Keeping off a street
 With `--avoid NAME`, the run never goes along any stretch of that street, though it may cross it or
 turn at a junction with it. Give it once for each street. The name has to be whole and exact, capitals
-included, as the directions print it, and any other is refused with exit code 2. Avoided streets still
+included, as the town's file lists it, and any other is refused with exit code 2. Avoided streets still
 show on both maps, and help to name the start and finish.
 
-If the town's file lists the same stretch under two names, only the first name keeps you off it.
-Avoiding the second leaves that stretch open, with no warning.
+If the town's file lists the same stretch under several names, avoiding any of them keeps you off that
+stretch. The rest of the other streets stay open, and all that's printed uses a stretch's first name.
 
 With `--from`, each way is a shortest one that keeps off those streets, and both limits apply to it.
 Home doesn't move, so if only avoided streets lead from it, the tool says that it's cut off.
@@ -58,7 +58,7 @@ A **town** gives its width and height in cells (up to 10,000) and a cell's width
 100), and then a line for each stretch of street. Streets are two-way, and straight between their
 points. They connect only where they list the same point, so any other crossing is an overpass. A
 piece, which is two points in a row, counts once, however often it's listed, in either direction and
-under any name. Its first listing gives its name.
+under any name. Its first listing gives the name that's printed.
 
     town 40 40 10
     High Street: 5,2 5,22 5,38
@@ -131,7 +131,8 @@ They also leave out the first and last steps, which are only tested: reading the
 - **The streets** (`Town`, `planner.plan`). The route goes only along the town's pieces of street, and
   has the right name for each. Adding a street to the town adds just its new pieces, so a piece that's
   listed again counts once and keeps its first name. Streets meet just where they list the same point.
-  That listing a piece again changes nothing that's printed or saved is only tested.
+  That listing a piece again, under a name that isn't avoided, changes nothing that's printed or saved
+  is only tested.
 - **The length** (`Route`, `planner.plan`). Each piece's length is its straight distance to the nearest
   nanometer, and a route's length is their sum, to the nearest meter. The route is within 20% of the
   distance asked for.
@@ -140,11 +141,11 @@ They also leave out the first and last steps, which are only tested: reading the
   avoided streets. Together they're within `--transit`, and the whole run is within the 20%. Three
   things are only tested: that adding the ways leaves the drawing whole, that a loop is joined and left
   at its nearest point, and that the ways still keep to the limit once they're rounded for printing.
-- **Avoided streets** (`planner.plan`, `main`). No piece of the run, in the drawing or on either way,
-  has a name that was given to `--avoid`. That covers only a piece's first name, so the run may take
-  one that's listed again under an avoided name. Home is where it would be without the option. Refusing
-  an unknown name, saying that home is cut off, and ranking the matches on the streets that are left
-  are only tested.
+- **Avoided streets** (`planner.plan`, `main`, `Draft.add_street`). No piece of the run, in the drawing
+  or on either way, is listed under a name that was given to `--avoid`, first or later, in either
+  direction. Every other piece stays open, and home is where it would be without the option. Refusing an
+  unknown name, saying that home is cut off, and ranking the matches on the streets that are left are
+  only tested.
 - **The directions** (`directions.steps`). If you don't turn back within a step, its street, heading,
   distance and end point leave you just one way to go, and those ways make up the route. A step goes
   "straight to" its end just when its street leaves the junction in more than one way with that heading.

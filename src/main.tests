@@ -179,11 +179,15 @@ test "a street that's listed again keeps its first name" with scenarios {
 test "listing pieces again changes nothing that's printed or saved" (
   seed: u8,
   copies: [(u8, u8, u8, Bool); 12],
+  avoided: u8?,
 ) with scenarios {
   once = town_maker.make(seed, 90)
+  names = town.parse(once).street_names
+  avoid = if avoided is some(pick) { " --avoid \"{names[Int(pick) % names.size]}\"" } else { "" }
   with_tool(() => {
     drawing = if seed % 2 == 0 { "hook" } else { "square" }
-    command = "route {drawing} streets --km 1.2 --rotations 2 --sizes 2 --points 13 --svg map.svg"
+    command =
+      "route {drawing} streets --km 1.2 --rotations 2 --sizes 2 --points 13 --svg map.svg" + avoid
     write_file("streets", once)
     expected = (run_command(command), read_file("map.svg"))
     write_file("streets", with_copies(once, copies))

@@ -40,6 +40,17 @@ spec fn Piece.is_between(self, a: SmallCell, b: SmallCell) -> Bool {
   (@from == a and @to == b) or (@from == b and @to == a)
 }
 
+// A later listing of a piece. It changes nothing, but for what `without` leaves out.
+data Relisting { street: u32, ends: (SmallCell, SmallCell) }  // Its ends are in order.
+
+spec fn Relisting.joins(self, names: [Text], name: Str, a: Cell, b: Cell) -> Bool {
+  names.get(@street) == name and are_ends(@ends.0, @ends.1, a, b)
+}
+
+spec fn are_ends(from: SmallCell, to: SmallCell, a: Cell, b: Cell) -> Bool {
+  (from.is_at(a) and to.is_at(b)) or (from.is_at(b) and to.is_at(a))
+}
+
 spec fn has_no_copies(pieces: [Piece]) -> Bool {
   every i, piece in pieces {
     every j in 0..i { not pieces[j].is_between(piece.from, piece.to) }
@@ -60,14 +71,16 @@ pub type Town {
   streets: List<u32>,      // for each piece
   exits: List<u32>,        // the links, in order of the junction that they leave
   first_exits: List<u32>,  // where each junction's are in `exits`, and where the last one's end
+  relistings: List<Relisting>,
   pieces: ProofOnly<List<Piece>>,
 }
   claim are_stored(@pieces, @street_names, @cells, @ends, @streets)
   claim has_no_copies(@pieces)
   claim @cells.all_distinct(cell => cell), @street_names.all_distinct(name => name)
   claim are_exits(@exits, @first_exits, @ends, @cells.size)
+  claim are_relistings(@relistings, @street_names)
 
-// Says that a street with this name lists these two points in a row, in either order.
+// Says that there's a piece between these two points, and that this is its first name.
 pub spec fn Town.joins(self, name: Str, a: Cell, b: Cell) -> Bool {
   opaque
 
@@ -75,10 +88,12 @@ pub spec fn Town.joins(self, name: Str, a: Cell, b: Cell) -> Bool {
 }
 
 // Says that any line with this name lists these two points in a row, in either order.
-pub spec fn Town.lists(self, name: Str, a: Cell, b: Cell) -> Bool { @joins(name, a, b) }
+pub spec fn Town.lists(self, name: Str, a: Cell, b: Cell) -> Bool {
+  @joins(name, a, b) or any again in @relistings { again.joins(@street_names, name, a, b) }
+}
 
 spec fn Piece.joins(self, name: Str, a: Cell, b: Cell) -> Bool {
-  @name == name and ((@from.is_at(a) and @to.is_at(b)) or (@from.is_at(b) and @to.is_at(a)))
+  @name == name and are_ends(@from, @to, a, b)
 }
 
 // Says that a link's ends, name and length all belong to one piece of street.
@@ -241,19 +256,33 @@ pub spec fn Town.is_left_of(self, whole: Town, names: Set<Text>) -> Bool {
   }
 }
 
-// Returns the town without the streets that have these names. Every junction keeps its number.
+// Returns the town without the pieces that are listed under any of these names. Every junction
+// keeps its number.
 pub fn Town.without(self, names: Set<Text>) -> Town {
   claim result.is_left_of(self, names)
 
-  is_kept = @street_names.map(name => not names.has(name))
-  @with_only(@streets.map(street => is_kept[street]))
+  is_named = @street_names.map(name => names.has(name))
+  closed = Set.of(@relistings.filter(again => is_named[again.street]).map(again => again.ends))
+  is_kept = List.filled_by(@streets.size, piece => {
+    ends = in_order(@cells[@ends[2 * piece]], @cells[@ends[2 * piece + 1]])
+    not is_named[@streets[piece]] and not closed.has(ends)
+  })
+
+  prove every i, piece in @pieces {
+    is_kept[i] == not (names.has(piece.name) or @relists(names, piece.from, piece.to))
+  }
+
+  left = @with_only(is_kept)
+  prove every link: Link {
+    left.has(link) == (@has(link) and not @is_along(link, names))
+  } by {
+    piece_has_its_names(self, link, names)
+  }
+
+  left
 }
 
-// Returns whether any piece has this name. One that only lists pieces again names none of them.
-pub fn Town.has_street(self, name: Str) -> Bool {
-  street = @street_names.find_where(known => known == name) else return false
-  @streets.has(u32(street))
-}
+pub fn Town.has_street(self, name: Str) -> Bool { @street_names.any(known => known == name) }
 
 pub fn Town.junction_at(self, cell: Cell) -> Size? {
   Size.of(try @cells.find(SmallCell { x: u16(cell.x), y: u16(cell.y) }))

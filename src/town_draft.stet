@@ -8,6 +8,7 @@ type Draft {
   ends: List<u32> = [],
   streets: List<u32> = [],
   joined: Set<(SmallCell, SmallCell)> = Set(),  // each piece's ends, in order
+  relistings: List<Relisting> = [],
   pieces: ProofOnly<List<Piece>> = proof_only([]),
 }
   claim has_no_copies(@pieces)
@@ -16,6 +17,7 @@ type Draft {
     any piece in @pieces { piece.is_between(pair.0, pair.1) }
   }
   claim are_stored(@pieces, @street_names, @junctions.cells, @ends, @streets)
+  claim are_relistings(@relistings, @street_names)
   claim every street, name in @street_names { @by_name.get(name) == street }
   claim every name, street in @by_name { @street_names.get(street) == name }
 
@@ -29,15 +31,13 @@ fn Draft.new(junctions: Size, points: Size) -> Draft {
 }
 
 spec fn Draft.lists(self, name: Str, a: Cell, b: Cell) -> Bool {
-  any piece in @pieces { piece.joins(name, a, b) }
+  (any piece in @pieces { piece.joins(name, a, b) })
+    or any again in @relistings { again.joins(@street_names, name, a, b) }
 }
 
 // Says that two cells come in a row among a street's points, in either order.
 spec fn are_in_a_row(a: Cell, b: Cell, points: [SmallCell]) -> Bool {
-  any i in 1..points.size {
-    (points[i - 1].is_at(a) and points[i].is_at(b))
-      or (points[i - 1].is_at(b) and points[i].is_at(a))
-  }
+  any i in 1..points.size { are_ends(points[i - 1], points[i], a, b) }
 }
 
 fn Draft.add_street(edit self, name: Str, points: [SmallCell]) {
@@ -57,11 +57,14 @@ fn Draft.add_street(edit self, name: Str, points: [SmallCell]) {
     invariant @pieces == with_street(old @pieces, name, points[..i])
 
     end = @junctions.find_or_add(points[i])
-    if @joined.add(in_order(points[i - 1], points[i])) {
+    ends = in_order(points[i - 1], points[i])
+    if @joined.add(ends) {
       @ends.push(end)
       @ends.push(start)
       @streets.push(u32(street))
       @pieces = proof_only(@pieces + [Piece { name, from: points[i - 1], to: points[i] }])
+    } else {
+      @relistings.push(Relisting { street: u32(street), ends })
     }
 
     start = end
@@ -97,7 +100,7 @@ fn Draft.finish(take self, header: Header) -> Town {
     result.lists(name, a, b) == (old self).lists(name, a, b)
   }
 
-  Draft { street_names, junctions, ends, streets, pieces, .. } = take self
+  Draft { street_names, junctions, ends, streets, relistings, pieces, .. } = take self
   Junctions { cells, .. } = take junctions
   (exits, first_exits) = list_exits(ends, cells.size)
   Header { width, height, meters_per_cell } = header
@@ -111,6 +114,7 @@ fn Draft.finish(take self, header: Header) -> Town {
     streets,
     exits,
     first_exits,
+    relistings,
     pieces,
   }
 }

@@ -16,6 +16,31 @@ spec fn are_stored(
   }
 }
 
+spec fn are_relistings(relistings: [Relisting], names: [Text]) -> Bool {
+  every again in relistings {
+    again.street < names.size and again.ends == in_order(again.ends.0, again.ends.1)
+  }
+}
+
+// Says that the piece between two points is listed again under one of these names.
+spec fn Town.relists(self, names: Set<Text>, a: SmallCell, b: SmallCell) -> Bool {
+  any again in @relistings {
+    again.ends == in_order(a, b)
+      and @street_names.get(again.street) is some(name)
+      and names.has(name)
+  }
+}
+
+// A piece has its first name, its relistings' names, and no others.
+proof fn piece_has_its_names(town: Town, link: Link, names: Set<Text>) {
+  claim every piece in town.pieces {
+    if are_ends(piece.from, piece.to, link.from, link.to) {
+      town.is_along(link, names)
+        == (names.has(piece.name) or town.relists(names, piece.from, piece.to))
+    }
+  }
+}
+
 proof fn root_is_long(root: Int, east: Int, south: Int) {
   require root >= 0,
     east.abs() >= meter or south.abs() >= meter,
