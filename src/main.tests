@@ -1015,6 +1015,38 @@ test "home stays where it is, even if that cuts it off" with scenarios {
   })
 }
 
+const shut_in = "no route found: home is cut off by avoided streets, with less than half that distance left to run on"
+
+// Long Lane is 790 m long.
+test "a home that's left less than half the distance is cut off too" with scenarios {
+  with_tool(() => {
+    lane = each("The Close: 14,30 10,30", "Long Lane: 14,30 14,2 2,2 2,41")
+    write_file("busy", busy_town.replace("Back Lane: 14,30 14,38 20,38", lane))
+    command = `route square busy --km 1.6 --rotations 1 --sizes 1 --from 14,30 --avoid "Busy Road"`
+    expect run_command(command) == refusal(1, shut_in)
+  })
+}
+
+const heart: Str = embed "../doodles/heart.txt"
+
+test "so is one at the end of a close in the made-up town" with scenarios {
+  with_tool(() => {
+    write_file("heart", heart)
+    write_file("streets", "{town_maker.make(1, 500)}Close: 252,137 251,134")
+    avoid = `--avoid "Poplar Street" --avoid "27th Avenue"`
+    expect run_command("route heart streets --km 5 --from 252,137 {avoid}") == refusal(1, shut_in)
+  })
+}
+
+test "a run that laps the little that's left to home is still printed" with scenarios {
+  with_tool(() => {
+    streets = "town 200 20 10\nThe Close: 0,5 10,5\nBusy Road: 10,5 199,5"
+    options = `--km 0.4 --sizes 1 --from 0,5 --avoid "Busy Road"`
+    (_, rest) = printed_for("0,0 1,0 0,0 1,0 0,0", streets, options)
+    expect rest.starts_with("Length:  400 m (0 m out, 400 m drawing, 0 m back)")
+  })
+}
+
 // The ways are 120 m by Busy Road, and 280 m by Back Lane.
 test "both limits apply to the ways that keep off an avoided street" with scenarios {
   with_tool(() => {
