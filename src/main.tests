@@ -1,5 +1,6 @@
 // These tests run the real main on a simulated machine.
 import server/scenarios { CommandResult, read_file, run_command, write_file }
+import ./plain_town
 import ./sample_streets { grid, with_copies }
 
 fn with_tool(scene: fn()) {
@@ -1035,6 +1036,38 @@ test "so is one at the end of a close in the made-up town" with scenarios {
     write_file("streets", "{town_maker.make(1, 500)}Close: 252,137 251,134")
     avoid = `--avoid "Poplar Street" --avoid "27th Avenue"`
     expect run_command("route heart streets --km 5 --from 252,137 {avoid}") == refusal(1, shut_in)
+  })
+}
+
+type Hundreds = Int where 1 <= it <= 30
+
+// Each side of a block is 100 m long, and is missing, quiet, busy or both. Home is at 0,0.
+test "with no route, home is cut off just if avoiding leaves it nothing or too little" (
+  sides: [u8; 18],
+  hundreds: Hundreds,
+) with scenarios {
+  var streets = "town 90 90 10\nQuiet: 0,0 10,0\nBusy: 89,89 89,88"
+  for i, kind in sides {
+    (x, y) = (i / 2 % 3 * 10, i / 6 * 10)
+    piece = if i % 2 == 0 { "{x},{y} {x + 10},{y}" } else { "{x},{y} {x},{y + 10}" }
+    if kind % 8 >= 3 { streets.add("\nQuiet: {piece}") }
+    if kind % 8 is 1..=3 { streets.add("\nBusy: {piece}") }
+  }
+
+  plain = plain_town.parse(streets)
+  (left, all) = (plain.pieces_in_reach(Set.of(["Busy"])), plain.pieces_in_reach(Set()))
+  with_tool(() => {
+    write_file("streets", streets)
+
+    // All but the first of these are on either side of a limit.
+    for meters in [100 * hundreds, max(200 * left, 1), 200 * left + 1, 200 * all, 200 * all + 1] {
+      options = "--km {F64(meters) / 1000.0} --rotations 1 --sizes 1 --points 9"
+      run = run_command("route square streets {options} --from 0,0 --avoid Busy")
+      if run.exit_code == 0 { continue }
+      is_cut_off = left == 0 or 200 * left < meters <= 200 * all
+      expect (run.exit_code, run.stderr.contains("cut off"), run.stderr.contains("--transit"))
+        == (1, is_cut_off, not is_cut_off)
+    }
   })
 }
 

@@ -18,6 +18,19 @@ pub fn Town.is_open(self, a: Cell, b: Cell, avoided: Set<Text>) -> Bool {
   avoided.all(name => not @listings.has((name, a, b)) and not @listings.has((name, b, a)))
 }
 
+// Returns how many pieces can be reached from the first junction, along open ones.
+pub fn Town.pieces_in_reach(self, avoided: Set<Text>) -> Int {
+  open = @links.filter(link => @is_open(link.0, link.1, avoided))
+  var reached = Set.of([@junctions[0].cell])
+  for _ in @junctions {
+    for (from, to, _, _) in open {
+      if reached.has(from) { reached.add(to) }
+    }
+  }
+
+  open.count(link => reached.has(link.0)) / 2
+}
+
 pub fn parse(text: Str) -> Town {
   all = lines.of(text)
   header = all.first() else fail Mistake { line: none, problem: "the file is empty" }
