@@ -28,8 +28,6 @@ None.
 - With `--avoid`, matches are ranked on the streets that are left, and the score that's printed
   counts every street.
 - If several names to avoid are unknown, the message quotes the first of them that was given.
-- Home is only called cut off if every piece that touches it is avoided. That message doesn't suggest
-  raising `--transit`, which couldn't help.
 - Of the runs from home that it finds, the closest for its size wins, however small or distant.
 - Among equal scores, the earlier pose wins, then the one further north, then further west. Poses
   go from upright around clockwise, and within each rotation from the largest to the smallest.

@@ -40,7 +40,9 @@ If the town's file lists the same stretch under several names, avoiding any of t
 stretch. The rest of the other streets stay open, and all that's printed uses a stretch's first name.
 
 With `--from`, each way is a shortest one that keeps off those streets, and both limits apply to it.
-Home doesn't move, so if only avoided streets lead from it, the tool says that it's cut off.
+Home doesn't move, so if only avoided streets lead from it, the tool says that it's cut off. It says so
+too if it finds no route, and the pieces that you can reach from home add up to less than half the
+distance, though they wouldn't without `--avoid`. Neither message suggests raising `--transit`.
 
 ## Files
 In both kinds of file, x grows to the right (east) and y downward (south), and a line that starts

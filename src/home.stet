@@ -157,6 +157,22 @@ pub fn Home.distance_to(self, junction: Size) -> Distance? {
   if @distances[junction] < @range { @distances[junction] } else { none }
 }
 
+// Returns whether all of the pieces that can be reached from a junction add up to less than
+// `length`.
+pub fn has_less_street(town: Town, junction: Size, length: Distance) -> Bool {
+  require junction < town.junction_count(), length > 0
+
+  // If any piece is out of this range, those on the way to it are long enough already.
+  home = Home.at(town, junction, length)
+  var total: i128 = 0
+  for link in 0..town.link_count() by 2 {
+    ends = [town.start_of(link), town.end_of(link)]
+    if ends.any(end => home.distance_to(end) is not none) { total += town.link(link).length }
+  }
+
+  total < length
+}
+
 // Returns the town with just the pieces that a run could take, and stay under twice the range.
 pub fn Home.streets_in_range(self) -> Town {
   claim result.is_part_of(@town)

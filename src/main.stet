@@ -89,8 +89,11 @@ fn explain(reason: NoRoute, outing: Outing?) -> Text {
   tolerance = "{planner.tolerance_percent}%"
   why: Text = match reason {
     :no_home => "the town has no streets"
-    // No amount of transit would help with this one.
+    // No amount of transit would help with these two.
     :home_cut_off => return "home is cut off, since only avoided streets lead from it"
+    :home_shut_in => {
+      return "home is cut off by avoided streets, with less than half that distance left to run on"
+    }
     :doodle_too_large => "at that distance, the doodle doesn't fit in the town"
     // From home, the streets that only a longer run could take weren't tried.
     :no_streets_follow_it if outing is not none => {

@@ -154,6 +154,14 @@ fn find_home(town: Town, door: Cell, meters: Meters) -> Home {
   Home.at(town, junction, (longest + 1) * meter / 2)
 }
 
+// Returns whether it's the avoided streets that leave home less street than half of the distance.
+fn is_shut_in(town: Town, left: Town, request: Request) -> Bool {
+  outing = request.outing else return false
+  junction = homes.nearest_junction(town, outing.door) else return false
+  half = request.meters * meter / 2
+  homes.has_less_street(left, junction, half) and not homes.has_less_street(town, junction, half)
+}
+
 // Rounding may put the printed ways on either side of their true length, so both have to do.
 fn keeps_to_transit(route: Route, request: Request) -> Bool {
   claim if result { is_within_transit(route, request) }

@@ -66,6 +66,7 @@ pub data Plan {
 pub type NoRoute =
   | no_home
   | home_cut_off
+  | home_shut_in
   | doodle_too_large
   | no_streets_follow_it
   | too_far
@@ -100,7 +101,11 @@ pub fn plan(town: Town, doodle: Doodle, request: Request) -> Plan {
 
   fewer = if request.avoided.is_empty() { none } else { town.without(request.avoided) }
   streets = fewer else town
-  found = plan_among(streets, doodle, request)
+  found = plan_among(streets, doodle, request) catch reason {
+    if reason is :home_cut_off or fewer is none { fail reason }
+    fail if is_shut_in(town, streets, request) { NoRoute.home_shut_in } else { reason }
+  }
+
   if request.outing is some(outing) {
     proof run_keeps_off(request.avoided, outing.door, found.route, town, streets)
   }
