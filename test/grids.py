@@ -1,0 +1,39 @@
+#!/usr/bin/env python3
+# Checks long runs in cities of 2,000 cells whose streets are an exact grid.
+import os
+import resource
+import subprocess
+from pathlib import Path
+
+PROGRAM = os.environ["PROGRAM"]
+DOODLES = Path(__file__).resolve().parent.parent / "doodles"
+
+# A long run in the made-up city takes about a tenth of a second, so this many are a few seconds.
+MOST_TIMES_USUAL = 30
+
+
+def timed(doodle, town, km, *options):
+    """Returns what's printed and the processor time, which other programs on the machine hardly change."""
+    before = sum(resource.getrusage(resource.RUSAGE_CHILDREN)[:2])
+    command = [PROGRAM, "route", DOODLES / f"{doodle}.txt", town, "--km", str(km), *options]
+    printed = subprocess.check_output(command, encoding="utf-8", timeout=30)
+    return printed, sum(resource.getrusage(resource.RUSAGE_CHILDREN)[:2]) - before
+
+
+def save_grid(side, block):
+    stops = range(0, side, block)
+    streets = [f"S{y}: " + " ".join(f"{x},{y}" for x in stops) for y in stops]
+    streets += [f"A{x}: " + " ".join(f"{x},{y}" for y in stops) for x in stops]
+    Path(f"{side}-{block}.txt").write_text("\n".join([f"town {side} {side} 10", *streets]))
+
+
+def check_run(doodle, side, block, km, *options):
+    _, seconds = timed(doodle, f"{side}-{block}.txt", km, *options)
+    assert seconds <= MOST_TIMES_USUAL * usual, (doodle, block, km, options, f"{seconds / usual:.0f} times the usual time")
+
+
+Path("city.txt").write_bytes(subprocess.check_output([PROGRAM, "town", "--size", "2000"]))
+usual = sum(timed("heart", "city.txt", km)[1] for km in range(46, 51)) / 5
+
+save_grid(2000, 6)
+check_run("heart", 2000, 6, 48)
