@@ -1,12 +1,14 @@
 #!/usr/bin/env python3
 # Checks long runs in cities of 2,000 cells whose streets are an exact grid.
 import os
+import random
 import resource
 import subprocess
 from pathlib import Path
 
 PROGRAM = os.environ["PROGRAM"]
 DOODLES = Path(__file__).resolve().parent.parent / "doodles"
+BLOCKS = [6, 8, 10]
 
 # A long run in the made-up city takes about a tenth of a second, so this many are a few seconds.
 MOST_TIMES_USUAL = 30
@@ -35,5 +37,14 @@ def check_run(doodle, side, block, km, *options):
 Path("city.txt").write_bytes(subprocess.check_output([PROGRAM, "town", "--size", "2000"]))
 usual = sum(timed("heart", "city.txt", km)[1] for km in range(46, 51)) / 5
 
-save_grid(2000, 6)
+for block in BLOCKS:
+    save_grid(2000, block)
+
+# Avoided streets leave a grid that doesn't quite repeat.
+rng = random.Random(32)
+for options, count in [([], 10), (["--rotations", "1"], 1), (["--avoid", "S960", "--avoid", "A840"], 2)]:
+    for doodle in sorted(path.stem for path in DOODLES.iterdir()):
+        for block in BLOCKS * count:
+            check_run(doodle, 2000, block, rng.randint(210, 500) / 10, *options)
+
 check_run("heart", 2000, 6, 48)
