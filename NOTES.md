@@ -33,6 +33,8 @@ None.
   go from upright around clockwise, and within each rotation from the largest to the smallest.
 - A pose offers only its best position in each 16 by 16 patch for tracing. With `--from`, that's the
   best of those whose ways look about the right length.
+- Without `--from`, where many matches of one pose and score give the same drawing, the first stands
+  for the rest. Where routes tie, a sample of 16 decides that, so one that differs may be missed.
 - If the best matches give no route, each size's best are tried, and the larger size wins a tie. With
   `--from`, that's done for each size that has no run, if every other run's ways are too long for it.
 - A placement has to lie wholly inside the town. The doodle is never mirrored.

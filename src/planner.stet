@@ -1,6 +1,6 @@
 // The whole search: pose the doodle every way, score every placement, trace the most promising
 // along the streets, and keep the route that looks most like the doodle.
-part outings
+part outings, repeats
 
 import parallel
 import ./doodle { Doodle, Pose }
@@ -15,7 +15,7 @@ import ./route { Route, length_of, path_along }
 import ./scoring
 import ./screening { Screen }
 import ./search
-import ./sweeping { Sweeper }
+import ./sweeping { Sweeper, Unsure }
 import ./town { Cell, Town, meter }
 import ./way_grid { WayGrid }
 
@@ -167,6 +167,9 @@ fn Job.trace(self, matches: [Placement]) -> Traced {
 
   var all = Traced {}, waiting = copy matches
   for reach in reaches {
+    // From home, each copy has ways of its own.
+    if @home is none { waiting = @without_repeats(waiting, reach) }
+
     traced = parallel.map(
       waiting.chunks(waiting.size.ceil_div(batches)).list(),
       batch => @follow_all(batch, reach),
@@ -189,7 +192,19 @@ fn Job.needs_wider_reach(self, place: Placement, traced: Traced) -> Bool {
 }
 
 // A pose, with its top left corner at (x, y), and its chamfer score there.
-data Placement { pose: Pose, x: Int, y: Int, score: Int }
+data Placement {
+  pose: Pose,
+  x: Int,
+  y: Int,
+  score: Int,
+  copies: Size = 1,  // how many matches it stands for
+}
+
+fn Placement.outline(self, doodle: Doodle) -> List<Point> {
+  var outline = doodle.posed(@pose)
+  for edit spot in outline { spot = spot + point(F64(@x), F64(@y)) }
+  outline
+}
 
 // Returns up to `limit` of the most promising placements for each group of poses in turn, best
 // first.
@@ -304,9 +319,7 @@ fn Job.follow_all(self, matches: [Placement], reach: F64) -> Traced {
 
   var traced = Traced {}, sweeper = Sweeper()
   for place in matches {
-    pose = place.pose
-    var outline = @doodle.posed(pose)
-    for edit spot in outline { spot = spot + point(F64(place.x), F64(place.y)) }
+    (pose, outline) = (place.pose, place.outline(@doodle))
     drawing = sweeper.trace_outline(@town, @network, outline, @doodle.is_loop, reach * pose.length)
       else continue
 
@@ -321,7 +334,7 @@ fn Job.follow_all(self, matches: [Placement], reach: F64) -> Traced {
       continue
     }
 
-    traced.usable.push(Usable { stroke: pose.length, ways: meters_of_ways(route) })
+    traced.usable.grow_by(place.copies, Usable { stroke: pose.length, ways: meters_of_ways(route) })
     gap = likeness.typical_gap(path_along(route.links_in(:drawing)), outline)
     found = Plan {
       route,

@@ -124,6 +124,47 @@ test "a grid of streets has a route for any straight stroke" (
   expect is_about(found.route.meters(), request.meters)
 }
 
+// Forty blocks that all score 0. The first few have a gap in their north side, and maybe a way
+// round.
+fn lookalikes(broken: Int, has_detour: Bool) -> Town {
+  blocks = List.filled_by(40, i => {
+    (x, y) = (32 * (i % 8) + 4, 32 * (i / 8) + 4)
+    sides = "Block: {x + 9},{y} {x + 20},{y} {x + 20},{y + 20} {x},{y + 20} {x},{y} {x + 8},{y}"
+    if i >= broken {
+      "{sides} {x + 9},{y}"
+    } else if has_detour {
+      "{sides} {x + 8},{y - 2} {x + 9},{y}"
+    } else {
+      sides
+    }
+  })
+
+  towns.parse("town 260 160 10\n{blocks.join("\n")}")
+}
+
+test "copies that can't be run, or that take a detour, don't stand for better ones" {
+  town = lookalikes(each(1, 39), each(false, true))
+  found = plan(town, doodles.parse(square, 21), Request { meters: 800, rotations: 1, sizes: 1 })
+  expect found.route.meters() == 800 and found.gap < 0.001
+}
+
+test "of a grid's copies of a placement, only the first is kept, and it stands for them all" {
+  (town, doodle) = (grid_town(200, 4), doodles.parse(each(square, "0,0 3,1"), 12))
+  request = Request { meters: 800, rotations: 1, sizes: 1 }
+  matches = best_matches(Field.of(town), doodle, [all_poses(request, town)], 50)
+  job = Job { town, network: Network.of(town), doodle, request, home: none }
+  expect job.without_repeats(matches, 0.05) == [Placement { ..matches[0], copies: 50 }]
+}
+
+// So few points score 0 all over the town.
+test "matches that only tie are all kept" (seed: u8) {
+  (town, doodle) = (towns.parse(town_maker.make(seed, 200)), doodles.parse(square, 5))
+  request = Request { meters: 2000, rotations: 1, sizes: 1 }
+  matches = best_matches(Field.of(town), doodle, [all_poses(request, town)], 50)
+  job = Job { town, network: Network.of(town), doodle, request, home: none }
+  expect job.without_repeats(matches, 0.05) == matches
+}
+
 // The largest size doesn't fit, and the next has room in only 3 by 19 patches each way up.
 test "each size that fits gets its share of the matches" {
   (town, request) = (grid_town(299, 10), Request { meters: 3000, rotations: 2, sizes: 3 })
