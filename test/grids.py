@@ -2,6 +2,7 @@
 # Checks long runs in cities of 2,000 cells whose streets are an exact grid.
 import os
 import random
+import re
 import resource
 import subprocess
 from pathlib import Path
@@ -30,8 +31,10 @@ def save_grid(side, block):
 
 
 def check_run(doodle, side, block, km, *options):
-    _, seconds = timed(doodle, f"{side}-{block}.txt", km, *options)
+    """Returns whether the run is at most half a block off the doodle."""
+    printed, seconds = timed(doodle, f"{side}-{block}.txt", km, *options)
     assert seconds <= MOST_TIMES_USUAL * usual, (doodle, block, km, options, f"{seconds / usual:.0f} times the usual time")
+    return int(re.search(r"typically (\d+) m", printed)[1]) <= 5 * block
 
 
 Path("city.txt").write_bytes(subprocess.check_output([PROGRAM, "town", "--size", "2000"]))
@@ -47,4 +50,6 @@ for options, count in [([], 10), (["--rotations", "1"], 1), (["--avoid", "S960",
         for block in BLOCKS * count:
             check_run(doodle, 2000, block, rng.randint(210, 500) / 10, *options)
 
-check_run("heart", 2000, 6, 48)
+save_grid(500, 8)
+for run in [("heart", 2000, 6, 48), ("fish", 2000, 8, 42.2), ("heart", 500, 8, 12)]:
+    assert check_run(*run), run
