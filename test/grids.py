@@ -1,5 +1,5 @@
 #!/usr/bin/env python3
-# Checks long runs in cities of 2,000 cells whose streets are an exact grid.
+# Checks that long runs in cities whose streets are an exact grid are quick, and close to the doodle.
 import os
 import random
 import re
@@ -44,11 +44,11 @@ for block in BLOCKS:
     save_grid(2000, block)
 
 # Avoided streets leave a grid that doesn't quite repeat.
-rng = random.Random(32)
+rng, doodles = random.Random(32), sorted(path.stem for path in DOODLES.iterdir())
 for options, count in [([], 10), (["--rotations", "1"], 1), (["--avoid", "S960", "--avoid", "A840"], 2)]:
-    for doodle in sorted(path.stem for path in DOODLES.iterdir()):
-        for block in BLOCKS * count:
-            check_run(doodle, 2000, block, rng.randint(210, 500) / 10, *options)
+    runs = [(doodle, 2000, block, rng.randint(210, 500) / 10) for doodle in doodles for block in BLOCKS * count]
+    poor = [run for run in runs if not check_run(*run, *options)]
+    assert 50 * len(poor) <= len(runs), f"{len(poor)} of {len(runs)} runs are over half a block off: {options} {poor}"
 
 save_grid(500, 8)
 for run in [("heart", 2000, 6, 48), ("fish", 2000, 8, 42.2), ("heart", 500, 8, 12)]:
