@@ -21,6 +21,9 @@ None.
     towns, the median gap at `--transit` 50, 70 and 90 is at most 1.1 times the default's, and at most
     one run in ten is over a quarter worse.
 12. My run never goes along a piece that's listed under a name that I avoid.
+13. A grid doesn't cost me a good picture, or a long wait. In grids of 2,000 cells with 60, 80 and 100 m
+    blocks, at least 49 in 50 runs of the sample doodles at 21 to 50 km, without `--from`, are at most
+    half a block off. Each takes a few seconds at most.
 
 ## Other rules
 - With `--from`, matches are ranked by their score on the streets that a run of that distance could
@@ -35,8 +38,9 @@ None.
   best of those whose ways look about the right length.
 - Without `--from`, where many matches of one pose and score give the same drawing, the first stands
   for the rest. Where routes tie, a sample of 16 decides that, so one that differs may be missed.
-- If the best matches give no route, each size's best are tried, and the larger size wins a tie. With
-  `--from`, that's done for each size that has no run, if every other run's ways are too long for it.
+- If the best matches give no route, each size's best are tried, and the larger size wins a tie. So they
+  are if the best matches repeat, and any was the wrong length. With `--from`, they're tried for each
+  size that has no run, if every other run's ways are too long for it.
 - A placement has to lie wholly inside the town. The doodle is never mirrored.
 - Distances are in the 3-4 chamfer metric, and stop at 255, which is 85 cells.
 - The doodle's stroke is tried at 72% to 100% of the distance, since streets are less direct. With

@@ -145,18 +145,12 @@ fn plan_among(town: Town, doodle: Doodle, request: Request) -> Plan {
 
   // Where blocks repeat, so does the best placement, and its size may crowd out all that would do.
   job = Job { town, network, doodle, request, home: none }
-  job.best_plan(matches) catch reason {
+  var traced = job.trace(matches)
+  if traced.best is none or traced.is_crowded() {
     shares = best_of_each_size(town, doodle, request, poses_by_size(request, town))
-    job.best_plan(shares) catch again { fail reason.or_later(again) }
+    traced.add(job.trace(shares), town, doodle, request)
   }
-}
 
-fn Job.best_plan(self, matches: [Placement]) -> Plan {
-  require matches.size > 0
-  claim if succeeds { is_about(result.route.meters(), @request.meters) }
-  claim if succeeds { @allows(result.route) }
-
-  traced = @trace(matches)
   take traced.best else fail traced.reason
 }
 

@@ -13,6 +13,12 @@ fn Job.without_repeats(self, matches: [Placement], reach: F64) -> List<Placement
   parallel.map(ties, tied => @merge_copies(tied, reach)).flat_map(kept => kept)
 }
 
+// Returns whether copies have taken the places of other matches, and may be the wrong length. A
+// wider reach may bring them to the right one, but only by cutting the doodle's corners.
+fn Traced.is_crowded(self) -> Bool {
+  @reason is :wrong_length and @drawn.any(place => place.copies > 1)
+}
+
 // A score alone can't show that matches are copies, since it doesn't say how the streets connect.
 fn Job.merge_copies(self, tied: [Placement], reach: F64) -> List<Placement> {
   if tied.size <= least_repeats { return copy tied }
