@@ -57,6 +57,21 @@ test "ties break in the same way across tiles and rounds" {
   expect_plain_matches("town 260 70 10\nA: 0,66 259,66", [dot, dot, dot], each(1, 3, 20, 60))
 }
 
+type Width = Int where 520 <= it <= 600
+type Reach = Int where 0 <= it < 190
+
+// Most of the tiles are far from the one street, wherever the shape's points fall.
+test "a map that's mostly empty gives the plain search's matches" (
+  width: Width,
+  street: (u16, u8),
+  shape: [(Reach, Reach); 2],
+  limit: u8,
+) {
+  (x, y) = (Int(street.0) % (width - 1), Int(street.1))
+  cells = shape.map(((east, south)) => Cell { x: east, y: south })
+  expect_plain_matches("town {width} 260 10\nA: {x},{y} {x + 1},{y + 1}", [cells], limit)
+}
+
 // The grid is noise, so that a patch's best placement is often one that isn't allowed.
 fn noisy_leash(side: Size, shape: [Cell], window: (u8, u8), area: Area) -> Leash {
   var rng = random.new(window.0)
