@@ -4,6 +4,7 @@
 part proofs/screening
 
 import ./field { Field }
+import ./tile_bounds { TileBounds }
 import ./scoring { Stencil, distance_at }
 
 // A block of placements is this many columns by this many rows.
@@ -18,12 +19,14 @@ const unit = 3
 type Bits = [u8; block_width]
 
 // Each cell's byte has the rough distances of that cell and the three below it.
-pub type Screen { width: Size, bytes: List<u8> }
+pub type Screen { width: Size, bytes: List<u8>, pub readonly bounds: TileBounds }
 
 pub spec fn Screen.is_of(self, field: Field) -> Bool {
   opaque
 
-  @width == field.width and are_floors(@bytes, field.distances, @width)
+  claim if result { @bounds.is_of(field) }
+
+  @width == field.width and are_floors(@bytes, field.distances, @width) and @bounds.is_of(field)
 }
 
 pub fn Screen.of(field: Field) -> Screen {
@@ -35,7 +38,7 @@ pub fn Screen.of(field: Field) -> Screen {
     pack_rows(field.distances[first..field.width * field.height], field.width, edit rows)
   })
 
-  Screen { width: field.width, bytes }
+  Screen { width: field.width, bytes, bounds: TileBounds.of(field) }
 }
 
 simd fn pack_rows(distances: [u8], width: Size, edit bytes: [u8]) {

@@ -6,6 +6,7 @@ part tiles, proofs/tiles, proofs/search
 import masks
 import parallel
 import ./field { Field }
+import ./tile_bounds { tile_height, tile_width }
 import ./leash { Leash }
 import ./scoring { Stencil, fits, lanes, plain_score }
 import ./screening { Hurdle, Screen, block_height, block_width }
@@ -65,9 +66,7 @@ const worst_score = 0xffff
 
 // A job is one shape in one tile of the town. The shapes take their turns at a tile, so that they
 // find its distances in the cache.
-const tile_width = 256
-const tile_height = 64
-
+//
 // The jobs are dealt into this many piles, each a fair sample of them all. A round does the piles
 // up to one of these ends, and its matches suggest a cutoff for the rounds after it.
 const piles = 1021

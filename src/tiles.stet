@@ -17,6 +17,9 @@ simd fn Search.search_tile(
   claim job.has_added(old found, found, corner.0, corner.1, tile_width, tile_height)
 
   left = corner.0
+  if left >= stencil.columns or corner.1 >= stencil.rows { return }
+  if @screen.bounds.lowest_score(@field, stencil, left, corner.1) > cutoff { return }
+
   for top in corner.1..min(corner.1 + tile_height, stencil.rows) by patch_side {
     invariant top % patch_side == 0
     invariant job.has_added(old found, found, left, corner.1, tile_width, top - corner.1)
