@@ -84,11 +84,14 @@ since it looks like two lines that are run together.
    every position, by adding up the distances under its points (src/search.stet). SIMD first adds
    them rounded down to two bits, for 256 neighboring positions at once (src/screening.stet). Where
    that sum leaves a chance of being among the best, it adds them exactly, for 32 at once
-   (src/scoring.stet).
+   (src/scoring.stet). Where a map is empty, whole tiles of positions are ruled out before either
+   (src/tile_bounds.stet).
 3. It traces the 600 most promising matches along connected streets. src/tracing.stet defines the
    cheapest route, by Dijkstra's algorithm. src/sweeping.stet finds the same one far sooner, and
-   leaves it to src/tracing.stet when two routes are too close to call. If no match gives a route of
-   about the right length, it tries 600 more, shared equally among the sizes.
+   leaves it to src/tracing.stet when two routes are too close to call. Where blocks repeat, the matches
+   may be copies of one placement, and the first stands for the rest (src/repeats.stet). If no match
+   gives a route of about the right length, or some are copies and any is the wrong length, it tries
+   600 more, shared equally among the sizes.
 4. It prints the route that stays closest to the doodle for its size, counting zigzags and a missed
    distance against it (src/planner.stet).
 
@@ -107,11 +110,21 @@ none, its last resort is its share of 600 matches without the guess.
 On four cores, the 8 km heart takes about 15 ms and 6 MB, and a run in a city of 2,000 cells a side
 about 0.1 s and 26 MB. A town of the largest size takes 3 to 4 s and about 480 MB. test/evening.py
 times 70 typical runs. A run from home takes about as long, and up to 750 MB in the largest town.
-Finding that there's none takes longer: 0.15 s for a 10 km spiral with `--transit 0`, and 2 minutes and
-1 GB for one of 100 km in the largest town. `--avoid` takes about as long as if those streets weren't
-in the file, and about 65 MB more in the largest town.
+`--avoid` takes about as long as if those streets weren't in the file, and about 65 MB more in the
+largest town. A map of that size that's empty but for a few towns is no slower than a full one. In an
+exact grid of 2,000 cells a side, a run of up to 50 km takes a second or less.
 
-Some town files are much slower. A 21 km spiral, which takes 0.15 s in a made-up town, takes:
+Some runs are much slower:
+- Finding that there's no run from home takes 0.15 s for a 10 km spiral with `--transit 0`, but can take
+  12 to 25 s in a city of 2,000 cells. For a 100 km spiral in the largest town, it takes 2 to 3 minutes
+  and 1 GB.
+- A long run from home in an exact grid of 2,000 cells often takes several seconds, and can take over
+  half a minute.
+- The largest town takes 15 to 20 s if its streets are many cells apart all over it, as they are when
+  its cells are a meter wide.
+- An exact grid of the largest size takes 5 to 12 s and 850 MB at 48 km, and 40 s at 200 km.
+
+A 21 km spiral, which takes 0.15 s in a made-up town, takes:
 - 3 s if more than 16 pieces of street meet at any one junction
 - 20 s if the streets list a point in every cell, and over a minute if those cells are a meter wide.
   So list just the bends and the junctions.
@@ -129,7 +142,7 @@ They also leave out the first and last steps, which are only tested: reading the
   16 patch, for each rotation and size. With `--from`, this holds for one size at a time, among the
   positions whose ways look about the right length. What the search is given is only tested: the
   distance grid, the turned and sized doodles, and that guess at the ways. So are merging the sizes'
-  matches, handing them on to be traced, and the score that's printed.
+  matches, leaving out copies, handing the rest on to be traced, and the score that's printed.
 - **The streets** (`Town`, `planner.plan`). The route goes only along the town's pieces of street, and
   has the right name for each. Adding a street to the town adds just its new pieces, so a piece that's
   listed again counts once and keeps its first name. Streets meet just where they list the same point.
@@ -177,7 +190,10 @@ They also leave out the first and last steps, which are only tested: reading the
   drawing it from elsewhere may give another.
 - That it finds a route at all, and that the route looks like the doodle. It does for the sample
   doodles, and for straight strokes in a grid of streets. It only traces the best matches, so it can
-  miss a route that exists.
+  miss a route that exists. In a grid, a run of just a few blocks may have none, or a poorer one, though
+  `--rotations 1` finds it.
+- That a grid city gives a close picture quickly, without `--from`. test/grids.py holds 195 runs to the
+  figures in NOTES.md. test/empty_maps.py times maps that are mostly empty.
 - That raising `--transit` doesn't cost a good picture. test/transit.py holds 150 runs to the figures
   in NOTES.md. A higher limit spreads the sizes further apart, and each has only its share of the
   matches, so one run may still be poorer than at the default, or than with `--sizes 1`. Where there
