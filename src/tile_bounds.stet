@@ -37,10 +37,6 @@ pub fn TileBounds.of(field: Field) -> TileBounds {
   in_spans = least_in_spans(field.distances)
   var least = List.filled(in_spans.size, u8(far))
   for row in 0..tile_height {
-    invariant every above in 0..row {
-      covers_row(least, in_spans, above * field.width, spans_in_row)
-    }
-
     for more in 0..spans_in_row {
       invariant every above in 0..row {
         covers_row(least, in_spans, above * field.width, spans_in_row)
