@@ -156,11 +156,11 @@ They also leave out the first and last steps, which are only tested: reading the
   avoided streets. Together they're within `--transit`, and the whole run is within the 20%. Three
   things are only tested: that adding the ways leaves the drawing whole, that a loop is joined and left
   at its nearest point, and that the ways still keep to the limit once they're rounded for printing.
-- **Avoided streets** (`planner.plan`, `main`, `Draft.add_street`). No piece of the run, in the drawing
-  or on either way, is listed under a name that was given to `--avoid`, first or later, in either
-  direction. Every other piece stays open, and home is where it would be without the option. Refusing an
-  unknown name, saying that home is cut off, and ranking the matches on the streets that are left are
-  only tested.
+- **Avoided streets** (`planner.plan`, `main`, `Draft.add_street`, `Town.without`). No piece of the run,
+  in the drawing or on either way, is listed under a name that was given to `--avoid`, first or later,
+  in either direction. Leaving those pieces out of the town leaves every other one in it. Home is where
+  it would be without the option. Refusing an unknown name, saying that home is cut off, and ranking the
+  matches on the streets that are left are only tested.
 - **The directions** (`directions.steps`). If you don't turn back within a step, its street, heading,
   distance and end point leave you just one way to go, and those ways make up the route. A step goes
   "straight to" its end just when its street leaves the junction in more than one way with that heading.
