@@ -1075,8 +1075,29 @@ test "a run that laps the little that's left to home is still printed" with scen
   with_tool(() => {
     streets = "town 200 20 10\nThe Close: 0,5 10,5\nBusy Road: 10,5 199,5"
     options = `--km 0.4 --sizes 1 --from 0,5 --avoid "Busy Road"`
-    (_, rest) = printed_for("0,0 1,0 0,0 1,0 0,0", streets, options)
-    expect rest.starts_with("Length:  400 m (0 m out, 400 m drawing, 0 m back)")
+    (map, rest) = printed_for("0,0 1,0 0,0 1,0 0,0", streets, options)
+    expect map == [
+      (2, ""),
+      (1, "     S▄▄▄▄▄▄▄▄▄▄▄▄▄▄▄▄▄▄▄▄▄▄▄▄▄▄▄▄▄▄▄▄▄▄▄▄▄▄▄▄▄▄▄▄▄▄▄▄▄▄▄▄▄▄▄▄▄▄▄▄▄▄▄▄▄·····"),
+      (3, ""),
+      (1, "S start and finish, █ route, · streets. North is up. 116 m across."),
+    ]
+
+    expect rest == """
+      Length:  400 m (0 m out, 400 m drawing, 0 m back)
+      Start:   0,5 (The Close)
+      Finish:  back at the start
+      Doodle:  turned 0 degrees clockwise, with a stroke of 400 m
+      Match:   chamfer score 0, and the route is typically 0 m off the doodle
+
+           Drawing starts here.
+        1. Start on The Close, heading east, for 100 m to 10,5
+        2. Turn around onto The Close, heading west, for 100 m to 0,5
+        3. Turn around onto The Close, heading east, for 100 m to 10,5
+        4. Turn around onto The Close, heading west, for 100 m to 0,5
+           Drawing ends here.
+
+      """
   })
 }
 
@@ -1092,5 +1113,165 @@ test "both limits apply to the ways that keep off an avoided street" with scenar
       expect run_command("{command} --avoid \"{name}\"")
         == refusal(1, "no route found: {reason}. Try raising --transit")
     }
+  })
+}
+
+test "the doodle is turned to fit, and lengths go by the town's scale" with scenarios {
+  with_tool(() => {
+    streets = """
+      # Cells of 25 m
+      town 40 30 25
+      Quay Street: 30,5 10,5
+      Net Lane: 10,5 10,15
+      """
+    (map, rest) = printed_with("# A hook\n0,0 0,2\n1,2\n", streets, "--km 0.75")
+    expect map == [
+      (2, ""),
+      (1, "     ▄▄▄▄▄▄▄▄▄▄▄▄▄▄▄▄▄▄▄▄▄▄▄▄▄▄▄▄▄▄▄▄▄▄▄▄▄▄▄▄▄▄▄▄▄▄▄▄▄▄▄▄▄▄▄▄▄▄▄▄▄▄▄▄▄S"),
+      (16, "     █"),
+      (1, "     F"),
+      (2, ""),
+      (1, "S start, F finish, █ route, · streets. North is up. 580 m across."),
+    ]
+
+    expect rest == """
+      Length:  750 m
+      Start:   30,5 (Quay Street)
+      Finish:  10,15 (Net Lane)
+      Doodle:  turned 90 degrees clockwise, with a stroke of 750 m
+      Match:   chamfer score 0, and the route is typically 0 m off the doodle
+
+        1. Start on Quay Street, heading west, for 500 m to 10,5
+        2. Turn left onto Net Lane, heading south, for 250 m to 10,15
+
+      """
+  })
+}
+
+test "a route goes up a dead end and back where the doodle does" with scenarios {
+  with_tool(() => {
+    streets = """
+      town 110 60 10
+      Oak Street: 5,45 35,45
+      Elm Rise: 35,45 65,15
+      The Close: 65,15 65,5
+      Fir Hill: 65,15 95,45
+      Ash Walk: 95,45 55,45
+      """
+    drawing = "0,40 30,40 60,10 60,0 60,10 90,40 50,40"
+    (map, rest) = printed_with(drawing, streets, "--km 1.75 --rotations 1 --sizes 1")
+    expect map == [
+      (2, ""),
+      (1, "                                                ▄"),
+      (3, "                                                █"),
+      (1, "                                               ▄▀▄"),
+      (1, "                                             ▄▀   ▀▄"),
+      (1, "                                           ▄▀       ▀▄"),
+      (1, "                                         ▄▀           ▀▄"),
+      (1, "                                       ▄▀               ▀▄"),
+      (1, "                                      █                   ▀▄"),
+      (1, "                                    ▄▀                      ▀▄"),
+      (1, "                                  ▄▀                          ▀▄"),
+      (1, "                                ▄▀                              ▀▄"),
+      (1, "                              ▄▀                                  ▀▄"),
+      (1, "                            ▄▀                                      ▀▄"),
+      (1, "     S▀▀▀▀▀▀▀▀▀▀▀▀▀▀▀▀▀▀▀▀▀▀             F▀▀▀▀▀▀▀▀▀▀▀▀▀▀▀▀▀▀▀▀▀▀▀▀▀▀▀▀▀"),
+      (2, ""),
+      (1, "S start, F finish, █ route, · streets. North is up. 1044 m across."),
+    ]
+
+    expect rest == """
+      Length:  1749 m
+      Start:   5,45 (Oak Street)
+      Finish:  55,45 (Ash Walk)
+      Doodle:  turned 0 degrees clockwise, with a stroke of 1750 m
+      Match:   chamfer score 18, and the route is typically 0 m off the doodle
+
+        1. Start on Oak Street, heading east, for 300 m to 35,45
+        2. Bear left onto Elm Rise, heading northeast, for 424 m to 65,15
+        3. Bear left onto The Close, heading north, for 100 m to 65,5
+        4. Turn around onto The Close, heading south, for 100 m to 65,15
+        5. Bear left onto Fir Hill, heading southeast, for 425 m to 95,45
+        6. Turn sharply right onto Ash Walk, heading west, for 400 m to 55,45
+
+      """
+  })
+}
+
+test "of a grid's equal squares, the one in the northwest is run" with scenarios {
+  with_tool(() => {
+    stops = List.filled_by(21, i => 8 * i)
+    rows = stops.map(y => "Row {y}: {stops.map(x => "{x},{y}").join(" ")}")
+    columns = stops.map(x => "Lane {x}: {stops.map(y => "{x},{y}").join(" ")}")
+    streets = "town 161 161 10\n{(rows + columns).join("\n")}"
+    (map, rest) = printed_with(unit_square, streets, "--km 1.28 --rotations 1 --sizes 1")
+    expect map == [
+      (2, ""),
+      (1, "     S▄▄▄▄▄▄▄▄▄▄▄▄▄▄▄▄▄▄▄▄▄▄▄▄▄▄▄▄▄▄▄▄▄▄▄▄▄▄▄▄▄▄▄▄▄▄▄▄▄▄▄▄▄▄▄▄▄▄▄▄▄▄▄▄▄·····"),
+      (7, "     █               ·                ·               ·               █"),
+      (1, "     █································································█·····"),
+      (8, "     █               ·                ·               ·               █"),
+      (1, "     █································································█·····"),
+      (7, "     █               ·                ·               ·               █"),
+      (1, "     █································································█·····"),
+      (7, "     █               ·                ·               ·               █"),
+      (1, "     ▀▀▀▀▀▀▀▀▀▀▀▀▀▀▀▀▀▀▀▀▀▀▀▀▀▀▀▀▀▀▀▀▀▀▀▀▀▀▀▀▀▀▀▀▀▀▀▀▀▀▀▀▀▀▀▀▀▀▀▀▀▀▀▀▀▀·····"),
+      (2, "     ·               ·                ·               ·               ·"),
+      (1, "S start and finish, █ route, · streets. North is up. 371 m across."),
+    ]
+
+    expect rest == """
+      Length:  1280 m
+      Start:   0,0 (Row 0 and Lane 0)
+      Finish:  back at the start
+      Doodle:  turned 0 degrees clockwise, with a stroke of 1280 m
+      Match:   chamfer score 0, and the route is typically 0 m off the doodle
+
+        1. Start on Row 0, heading east, for 320 m to 32,0
+        2. Turn right onto Lane 32, heading south, for 320 m to 32,32
+        3. Turn right onto Row 32, heading west, for 320 m to 0,32
+        4. Turn right onto Lane 0, heading north, for 320 m to 0,0
+
+      """
+  })
+}
+
+test "a route can't turn from a road onto a bridge over it" with scenarios {
+  with_tool(() => {
+    write_file("corner", "0,0 1,0 1,1")
+    write_file("bridge", "town 50 50 10\nLow Road: 0,20 40,20\nHigh Bridge: 20,0 20,40")
+    expect run_command("route corner bridge --km 0.4 --rotations 1 --sizes 1")
+      == refusal(1, "no route found: none of the best matches can be run along connected streets")
+  })
+}
+
+test "a loop that's too large for the town has no route" with scenarios {
+  with_tool(() => {
+    write_file("park", "town 60 60 10\nPark Road: 10,10 50,10 50,50 10,50 10,10")
+    expect run_command("route square park --km 5")
+      == refusal(1, "no route found: at that distance, the doodle doesn't fit in the town")
+  })
+}
+
+test "a mistake's line number counts the comments above it" with scenarios {
+  with_tool(() => {
+    write_file("house", "# A house\n0,10 0,4\n5;0 10,4\n")
+    expect run_command("route house village --km 1.6")
+      == refusal(2, "house:3: expected a point such as `3,4.5`, but found `5;0`")
+  })
+}
+
+test "a seed and a size always make the same town" with scenarios {
+  with_tool(() => {
+    expect run_command("town --seed 3 --size 50").stdout == """
+      town 50 50 10
+      Birch Street: 1,8 11,7 19,4
+      Cedar Street: 9,16 18,15 28,12
+      Elm Street: 1,38 10,37
+      3rd Avenue: 11,7 9,16 10,37
+      4th Avenue: 19,4 18,15
+      5th Avenue: 28,2 28,12
+
+      """
   })
 }
