@@ -5,7 +5,8 @@ import io
 import system
 import ./doodle
 import ./lines { Mistake }
-import ./planner { NoRoute, Outing, Request }
+import ./planner
+import ./plans { NoRoute, Outing, Request }
 import ./report
 import ./svg_map
 import ./town
@@ -23,12 +24,12 @@ data RouteOptions {
   km: Kilometers,         // roughly how far to run
   from: Door?,            // start and finish at the listed point nearest to this cell
   // the most for getting there and back, as a % of --km (30 by default)
-  transit: planner.Transit?,
-  avoid: List<Text>,                  // keep off the street with exactly this name
-  svg: cli.File?,                     // also save the map as an SVG picture
-  rotations: planner.Rotations = 24,  // how many ways to turn the doodle (1 keeps it upright)
-  sizes: planner.Sizes = 8,           // how many sizes to try
-  points: doodle.PointCount = 100,    // how many points to redraw the doodle with
+  transit: plans.Transit?,
+  avoid: List<Text>,                // keep off the street with exactly this name
+  svg: cli.File?,                   // also save the map as an SVG picture
+  rotations: plans.Rotations = 24,  // how many ways to turn the doodle (1 keeps it upright)
+  sizes: plans.Sizes = 8,           // how many sizes to try
+  points: doodle.PointCount = 100,  // how many points to redraw the doodle with
 } where transit is none or from is not none, "--transit needs --from"
 
 const usual_transit = 30
@@ -86,7 +87,7 @@ fn print(text: Str) {
 }
 
 fn explain(reason: NoRoute, outing: Outing?) -> Text {
-  tolerance = "{planner.tolerance_percent}%"
+  tolerance = "{plans.tolerance_percent}%"
   why: Text = match reason {
     :no_home => "the town has no streets"
     // No amount of transit would help with these two.
@@ -108,7 +109,7 @@ fn explain(reason: NoRoute, outing: Outing?) -> Text {
     }
   }
 
-  can_raise = outing is some(asked) and asked.transit < planner.most_transit
+  can_raise = outing is some(asked) and asked.transit < plans.most_transit
   if can_raise { "{why}. Try raising --transit" } else { why }
 }
 

@@ -11,6 +11,7 @@ import ./home { Home, is_nearest, is_round_trip, is_shortest_way_off }
 import ./leash { Leash }
 import ./likeness
 import ./network { Network }
+import ./plans { Meters, NoRoute, Plan, Request, can_run, is_about, is_better, tolerance_percent }
 import ./route { Route, length_of, path_along }
 import ./scoring
 import ./screening { Screen }
@@ -18,27 +19,6 @@ import ./search
 import ./sweeping { Sweeper, Unsure }
 import ./town { Cell, Town, meter }
 import ./way_grid { WayGrid }
-
-pub type Meters = Int where 1 <= it <= 10_000_000
-pub type Rotations = Int where 1 <= it <= 360
-pub type Sizes = Int where 1 <= it <= 100
-
-pub const most_transit = 90
-pub type Transit = Int where 0 <= it <= most_transit
-
-// A run from the junction nearest to `door`, whose two ways may take `transit` percent of the
-// distance.
-pub data Outing { door: Cell, transit: Transit }
-
-pub data Request {
-  meters: Meters,
-  rotations: Rotations = 24,
-  sizes: Sizes = 8,
-  outing: Outing? = none,
-  avoided: Set<Text> = Set(),  // the names of the streets to keep off
-}
-
-pub const tolerance_percent = 20
 
 // Streets are less direct than a pen, so the doodle's stroke is tried at lengths from this part of
 // the distance, less what the ways may take, up to all of it.
@@ -51,35 +31,6 @@ const batches = 48  // The matches in a batch share their scratch space.
 // the closer pictures, so it's only widened until there are enough routes to choose among.
 const reaches = [1.0 / 240.0, 1.0 / 120.0, 1.0 / 60.0, 1.0 / 30.0, 1.0 / 15.0]
 const enough_routes = 100
-
-pub data Plan {
-  route: Route,
-  outline: List<Point>,  // the doodle, where it lies on the map
-  pose: Pose,
-  corner: Cell,        // the placement's top left
-  score: Int,          // the placement's chamfer score
-  gap: F64,            // how far the drawing typically is from the outline, in cells
-  door: Cell? = none,  // the cell that a run from home was asked for
-}
-
-// The further that a search got, the later its reason is in this list.
-pub type NoRoute =
-  | no_home
-  | home_cut_off
-  | home_shut_in
-  | doodle_too_large
-  | no_streets_follow_it
-  | too_far
-  | wrong_length
-
-fn NoRoute.or_later(self, other: NoRoute) -> NoRoute {
-  if Int(other) > Int(self) { other } else { self }
-}
-
-// Says that a route keeps to the town's streets, and ends where it starts if the doodle does.
-spec fn can_run(route: Route, town: Town, doodle: Doodle) -> Bool {
-  route.is_in(town) and if doodle.is_loop { route.is_loop() }
-}
 
 pub fn plan(town: Town, doodle: Doodle, request: Request) -> Plan {
   claim if succeeds {
@@ -362,25 +313,4 @@ fn Job.whole_run(self, drawing: Route) -> Route {
   if @home is not none and not keeps_to_transit(route, @request) { fail NoRoute.too_far }
   if not is_about(route.meters(), @request.meters) { fail NoRoute.wrong_length }
   route
-}
-
-// The earlier plan wins a tie. A loop that fits several ways round ties with itself, though
-// rounding differs with where its first point falls.
-fn is_better(plan: Plan, earlier: Plan?, town: Town, doodle: Doodle, request: Request) -> Bool {
-  rival = earlier else return true
-  doubt = if doodle.is_loop { 1e-12 } else { 0.0 }
-  flaws(plan, town, request) < flaws(rival, town, request) - doubt
-}
-
-fn is_about(meters: Size, wanted: Meters) -> Bool {
-  (meters - wanted).abs() <= wanted * tolerance_percent / 100
-}
-
-// Lower is better. It's the gap for the picture's size, made worse by zigzags, which make the
-// drawing longer than the stroke, and by missing the distance that was asked for.
-fn flaws(plan: Plan, town: Town, request: Request) -> F64 {
-  drawn = F64(plan.route.meters_in(:drawing))
-  zigzag = max(1.0, drawn / (plan.pose.length * F64(town.meters_per_cell)))
-  miss = (F64(plan.route.meters()) / F64(request.meters) - 1.0).abs()
-  plan.gap / plan.pose.length * zigzag * (1.0 + 2.0 * miss)
 }

@@ -2,6 +2,7 @@ import ./doodle as doodles
 import ./plain_search
 import ./plain_town
 import ./plain_ways
+import ./plans { Outing, Transit, flaws }
 import ./route as routes
 import ./sample_streets { grid, with_copies }
 import ./town as towns
@@ -174,7 +175,6 @@ test "each size that fits gets its share of the matches" {
     == [(258.0, 114), (216.0, 200)]
 }
 
-expect [799, 800, 1200, 1201].map(meters => is_about(meters, 1000)) == [false, true, true, false]
 expect all_poses(Request { meters: 8000 }, towns.parse("town 500 500 10")).size == 192
 
 // Looks through the town's file for each piece in turn.

@@ -1,7 +1,7 @@
 // What the runner reads: a map, a summary and the directions.
 import ./directions
 import ./home { squared_cells_between }
-import ./planner { Plan }
+import ./plans { Plan }
 import ./route { Part, Route }
 import ./text_map
 import ./town { Cell, Town }

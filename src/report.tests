@@ -1,5 +1,6 @@
 import ./doodle
 import ./geometry
+import ./planner
 import ./svg_map
 import ./town as towns
 
@@ -14,7 +15,7 @@ test "a tangled street gives a report or no route" (street: [(Place, Place); 4],
   points = corners.map(((x, y)) => "{x},{y}").join(" ")
   town = towns.parse("town 13 13 10\nTangle: {points}")
   length = geometry.length(corners.map(((x, y)) => geometry.point(F64(x), F64(y))))
-  request = planner.Request {
+  request = plans.Request {
     meters: (10.0 * length).to_int() else panic("it is short"),
     rotations: 2,
     sizes: 2,

@@ -2,7 +2,7 @@
 import markup
 import ./frame { Frame }
 import ./geometry { Point }
-import ./planner { Plan }
+import ./plans { Plan }
 import ./route { Route, center, path_along }
 import ./town { Town }
 

@@ -1,0 +1,78 @@
+// What a runner asks for, what they get, and which of two plans is the better.
+import ./doodle { Doodle, Pose }
+import ./geometry { Point }
+import ./route { Route }
+import ./town { Cell, Town }
+
+pub type Meters = Int where 1 <= it <= 10_000_000
+pub type Rotations = Int where 1 <= it <= 360
+pub type Sizes = Int where 1 <= it <= 100
+
+pub const most_transit = 90
+pub type Transit = Int where 0 <= it <= most_transit
+
+// A run from the junction nearest to `door`, whose two ways may take `transit` percent of the
+// distance.
+pub data Outing { door: Cell, transit: Transit }
+
+pub data Request {
+  meters: Meters,
+  rotations: Rotations = 24,
+  sizes: Sizes = 8,
+  outing: Outing? = none,
+  avoided: Set<Text> = Set(),  // the names of the streets to keep off
+}
+
+pub const tolerance_percent = 20
+
+pub data Plan {
+  route: Route,
+  outline: List<Point>,  // the doodle, where it lies on the map
+  pose: Pose,
+  corner: Cell,        // the placement's top left
+  score: Int,          // the placement's chamfer score
+  gap: F64,            // how far the drawing typically is from the outline, in cells
+  door: Cell? = none,  // the cell that a run from home was asked for
+}
+
+// The further that a search got, the later its reason is in this list.
+pub type NoRoute =
+  | no_home
+  | home_cut_off
+  | home_shut_in
+  | doodle_too_large
+  | no_streets_follow_it
+  | too_far
+  | wrong_length
+
+pub fn NoRoute.or_later(self, other: NoRoute) -> NoRoute {
+  if Int(other) > Int(self) { other } else { self }
+}
+
+// Says that a route keeps to the town's streets, and ends where it starts if the doodle does.
+pub spec fn can_run(route: Route, town: Town, doodle: Doodle) -> Bool {
+  route.is_in(town) and if doodle.is_loop { route.is_loop() }
+}
+
+// The earlier plan wins a tie. A loop that fits several ways round ties with itself, though
+// rounding differs with where its first point falls.
+pub fn is_better(plan: Plan, earlier: Plan?, town: Town, doodle: Doodle, request: Request) -> Bool {
+  rival = earlier else return true
+  doubt = if doodle.is_loop { 1e-12 } else { 0.0 }
+  flaws(plan, town, request) < flaws(rival, town, request) - doubt
+}
+
+pub fn is_about(meters: Size, wanted: Meters) -> Bool {
+  (meters - wanted).abs() <= wanted * tolerance_percent / 100
+}
+
+expect [799, 800, 1200, 1201].map(meters => is_about(meters, 1000)) == [false, true, true, false]
+
+// Lower is better. It's the gap for the picture's size, made worse by zigzags, which make the
+// drawing longer than the stroke, and by missing the distance that was asked for.
+pub fn flaws(plan: Plan, town: Town, request: Request) -> F64 {
+  drawn = F64(plan.route.meters_in(:drawing))
+  zigzag = max(1.0, drawn / (plan.pose.length * F64(town.meters_per_cell)))
+  miss = (F64(plan.route.meters()) / F64(request.meters) - 1.0).abs()
+  plan.gap / plan.pose.length * zigzag * (1.0 + 2.0 * miss)
+}
