@@ -1,9 +1,7 @@
 // Plans a run from home. The search keeps to the placements that could give one.
 part of planner
 
-// Near home there are fewer good matches, and fewer of their routes qualify, so the usual numbers
-// would take twice as long for much the same picture.
-const matches_near_home = 300
+// Near home fewer routes qualify, so the usual number would take far longer for the same picture.
 const enough_routes_from_home = 5
 
 // How many times the streets that lead too far may be set aside.
@@ -37,9 +35,8 @@ proof fn run_keeps_off(avoided: Set<Text>, door: Cell, route: Route, town: Town,
   homes.shortest_way_keeps_off(town, avoided, left, route.links_in(:back), last.end, junction)
 }
 
-spec fn is_within_transit(route: Route, request: Request) -> Bool {
-  ways = (route.links_in(:out) + route.links_in(:back)).sum(link => link.length)
-  100 * ways <= (request.outing?.transit else 0) * request.meters * meter
+fn budget_of(request: Request) -> Budget {
+  Budget { meters: request.meters, transit: request.outing?.transit else 0 }
 }
 
 spec fn is_outing(route: Route, home: Home, request: Request) -> Bool {
@@ -47,21 +44,23 @@ spec fn is_outing(route: Route, home: Home, request: Request) -> Bool {
     and route.is_loop()
     and route.links[0].start == home.junction
     and is_round_trip(route, home.town, home.junction)
-    and is_within_transit(route, request)
+    and is_within_transit(route, request.meters, budget_of(request).transit)
 }
 
-fn plan_from_home(town: Town, doodle: Doodle, request: Request, door: Cell) -> Plan {
+fn plan_from_home(town: Town, doodle: Doodle, request: Request, outing: Outing) -> Plan {
   claim if succeeds { is_about(result.route.meters(), request.meters) }
   claim if succeeds {
-    result.route.is_in(town) and is_run_from(door, result.route, town)
+    result.route.is_in(town) and is_run_from(outing.door, result.route, town)
   }
 
-  claim if succeeds { is_within_transit(result.route, request) }
+  claim if succeeds {
+    is_within_transit(result.route, request.meters, budget_of(request).transit)
+  }
 
   // Streets that no run from home could take would only lure the search and the tracer away.
-  home = find_home(town, door, request.meters)
+  home = find_home(town, outing.door, request.meters)
   streets = home.streets_in_range()
-  var sizes = poses_by_size(request, town)
+  var sizes = poses_by_size(request, town, outing.transit)
   var traced = trace_nearby(streets, home, doodle, request, sizes)
 
   // So may good streets just past the limit, where a match can touch a near one and not use it.
@@ -95,7 +94,7 @@ fn plan_from_home(town: Town, doodle: Doodle, request: Request, door: Cell) -> P
 // Counts the runs that are a reason to look no further for a pose. One that travels further than
 // the pose could is no such reason, or raising `--transit` would cut the pose's search short.
 fn Traced.rivals_of(self, pose: Pose, town: Town, request: Request) -> Size {
-  room = room_for_ways(pose.length * F64(town.meters_per_cell), request)
+  room = budget_of(request).room_for_ways(pose.length * F64(town.meters_per_cell))
   @usable.count(run => run.stroke == pose.length or F64(run.ways) <= room)
 }
 
@@ -113,7 +112,8 @@ fn Job.is_too_far(self, drawing: Route, pose: Pose, reason: NoRoute) -> Bool {
   if reason is :too_far { return true }
   home = @home else return false
   run = home.round_trip(drawing, @doodle.is_loop) else panic("its ways were in range")
-  F64(meters_of_ways(run)) > room_for_ways(pose.length * F64(@town.meters_per_cell), @request)
+  F64(meters_of_ways(run))
+    > budget_of(@request).room_for_ways(pose.length * F64(@town.meters_per_cell))
 }
 
 // Traces each size's best matches, of those whose ways look right.
@@ -128,17 +128,13 @@ fn trace_nearby(
   claim if result.best is some(kept) { is_about(kept.route.meters(), request.meters) }
   claim if result.best is some(kept) { is_outing(kept.route, home, request) }
 
-  (vicinity, (field, network)) = parallel.both_complete(
-    () => Vicinity.of(streets, home, doodle, request),
+  (nearby, (field, network)) = parallel.both_complete(
+    () => Vicinity.of(streets, home, budget_of(request), doodle.is_loop),
     () => (Field.of(streets), Network.of(streets)),
   )
 
-  // A small drawing scores better than a large one that's just as close for its size, so each size
-  // gets its own share. Sorting then puts them in the plain search's order, which breaks ties.
-  share = matches_near_home.ceil_div(request.sizes)
-  var matches = best_matches(field, doodle, sizes, share, vicinity)
+  matches = nearby.best_matches(field, doodle, request, sizes)
   if matches.is_empty() { return Traced {} }
-  matches.sort_by(place => (place.score, place.pose.degrees))
   Job { town: streets, network, doodle, request, home }.trace(matches)
 }
 
@@ -161,48 +157,3 @@ fn is_shut_in(town: Town, left: Town, request: Request) -> Bool {
   half = request.meters * meter / 2
   homes.has_less_street(left, junction, half) and not homes.has_less_street(town, junction, half)
 }
-
-// Rounding may put the printed ways on either side of their true length, so both have to do.
-fn keeps_to_transit(route: Route, request: Request) -> Bool {
-  claim if result { is_within_transit(route, request) }
-
-  hundredths = request.meters * (request.outing?.transit else 0)
-  100 * meters_of_ways(route) <= hundredths
-    and 100 * (length_of(route.links_in(:out)) + length_of(route.links_in(:back)))
-      <= hundredths * meter
-}
-
-fn meters_of_ways(route: Route) -> Int { route.meters_in(:out) + route.meters_in(:back) }
-
-// What it takes to make each pose's leash.
-data Vicinity { grid: WayGrid, request: Request, meters_per_cell: F64 }
-
-fn Vicinity.of(streets: Town, home: Home, doodle: Doodle, request: Request) -> Vicinity {
-  meters_per_cell = F64(streets.meters_per_cell)
-  longest = most_for_ways(request) + slack(F64(request.meters), meters_per_cell)
-  Vicinity { grid: WayGrid.of(streets, home, longest, doodle.is_loop), request, meters_per_cell }
-}
-
-// The ways have to keep to their limit, and make up the distance that the drawing leaves. That's
-// taken to be as long as its stroke, or as much longer as streets usually make it.
-fn Vicinity.leash(self, pose: Pose, shape: [Cell]) -> Leash {
-  (meters, stroke) = (F64(@request.meters), pose.length * @meters_per_cell)
-  tolerance = meters * F64(tolerance_percent) / 100.0
-  least = meters - tolerance - stroke / shortest_stroke
-  most = min(most_for_ways(@request), room_for_ways(stroke, @request))
-  doubt = slack(stroke, @meters_per_cell)
-  @grid.leash(shape, least - doubt, most + doubt)
-}
-
-fn most_for_ways(request: Request) -> F64 {
-  F64(request.meters * (request.outing?.transit else 0)) / 100.0
-}
-
-// What a stroke leaves of the longest run, in meters, whatever `--transit` allows.
-fn room_for_ways(stroke: F64, request: Request) -> F64 {
-  F64(request.meters) * F64(100 + tolerance_percent) / 100.0 - stroke
-}
-
-// How far off a guess at the ways may be, in meters, since a loop's gates are some way apart and a
-// route only passes near them.
-fn slack(stroke: F64, meters_per_cell: F64) -> F64 { stroke / 50.0 + 3.0 * meters_per_cell }

@@ -3,28 +3,25 @@
 part outings, repeats
 
 import parallel
+import ./budget { Budget, is_within_transit, meters_of_ways }
 import ./doodle { Doodle, Pose }
 import ./field { Field }
-import ./geometry { Point, point }
 import ./home as homes
 import ./home { Home, is_nearest, is_round_trip, is_shortest_way_off }
-import ./leash { Leash }
 import ./likeness
+import ./matching {
+  Placement, all_poses, best_of_all, best_of_each_size, matches_to_trace, poses_by_size,
+}
 import ./network { Network }
-import ./plans { Meters, NoRoute, Plan, Request, can_run, is_about, is_better, tolerance_percent }
-import ./route { Route, length_of, path_along }
+import ./plans {
+  Meters, NoRoute, Outing, Plan, Request, can_run, is_about, is_better, tolerance_percent,
+}
+import ./route { Route, path_along }
 import ./scoring
-import ./screening { Screen }
-import ./search
 import ./sweeping { Sweeper, Unsure }
 import ./town { Cell, Town, meter }
-import ./way_grid { WayGrid }
+import ./vicinity { Vicinity }
 
-// Streets are less direct than a pen, so the doodle's stroke is tried at lengths from this part of
-// the distance, less what the ways may take, up to all of it.
-const shortest_stroke = 0.72
-
-const matches_to_trace = 600
 const batches = 48  // The matches in a batch share their scratch space.
 
 // How far a route may stray, as a part of the stroke's length. A narrow reach is quicker and gives
@@ -40,7 +37,7 @@ pub fn plan(town: Town, doodle: Doodle, request: Request) -> Plan {
   claim if succeeds { can_run(result.route, town, doodle) }
   claim if succeeds and request.outing is some(outing) {
     is_run_off(request.avoided, outing.door, result.route, town)
-      and is_within_transit(result.route, request)
+      and is_within_transit(result.route, request.meters, outing.transit)
   }
 
   // No part of the run is along a piece that's listed under a name that's to be avoided.
@@ -81,14 +78,15 @@ fn plan_among(town: Town, doodle: Doodle, request: Request) -> Plan {
 
   claim if succeeds { can_run(result.route, town, doodle) }
   claim if succeeds and request.outing is some(outing) {
-    is_run_from(outing.door, result.route, town) and is_within_transit(result.route, request)
+    is_run_from(outing.door, result.route, town)
+      and is_within_transit(result.route, request.meters, outing.transit)
   }
 
-  if request.outing is some(outing) { return plan_from_home(town, doodle, request, outing.door) }
+  if request.outing is some(outing) { return plan_from_home(town, doodle, request, outing) }
 
   // Much of building the network takes one core, so it's done during the search.
   (matches, network) = parallel.both_complete(
-    () => best_matches(Field.of(town), doodle, [all_poses(request, town)], matches_to_trace),
+    () => best_of_all(town, doodle, all_poses(request, town), matches_to_trace),
     () => Network.of(town),
   )
 
@@ -134,86 +132,6 @@ fn Job.needs_wider_reach(self, place: Placement, traced: Traced) -> Bool {
 
   // A size that has no run yet may still have the closest, with a kink that's been out of reach.
   not traced.usable.any(run => run.stroke == place.pose.length) and not traced.drawn.has(place)
-}
-
-// A pose, with its top left corner at (x, y), and its chamfer score there.
-data Placement {
-  pose: Pose,
-  x: Int,
-  y: Int,
-  score: Int,
-  copies: Size = 1,  // how many matches it stands for
-}
-
-fn Placement.outline(self, doodle: Doodle) -> List<Point> {
-  var outline = doodle.posed(@pose)
-  for edit spot in outline { spot = spot + point(F64(@x), F64(@y)) }
-  outline
-}
-
-// Returns up to `limit` of the most promising placements for each group of poses in turn, best
-// first.
-fn best_matches(
-  field: Field,
-  doodle: Doodle,
-  groups: [List<Pose>],
-  limit: Size,
-  vicinity: Vicinity? = none,
-) -> List<Placement> {
-  screen = Screen.of(field)
-  by_group = parallel.map(groups, all => {
-    var poses = List<Pose>(), shapes = List<List<Cell>>()
-    for index, shape in take parallel.map(all, pose => scoring.cells_of(doodle.posed(pose))) {
-      shapes.push(shape else continue)
-      poses.push(all[index])
-    }
-
-    leashes = if vicinity is some(near) {
-      parallel.filled_by(poses.size, i => near.leash(poses[i], shapes[i]))
-    } else {
-      []
-    }
-
-    search.best_matches(field, screen, shapes, limit, leashes).map(found => {
-      Placement { pose: poses[found.shape], x: found.x, y: found.y, score: found.score }
-    })
-  })
-
-  by_group.flat_map(matches => matches)
-}
-
-// Gives each of some sizes an equal share of the matches.
-fn best_of_each_size(
-  town: Town,
-  doodle: Doodle,
-  request: Request,
-  sizes: [List<Pose>],
-) -> List<Placement> {
-  best_matches(Field.of(town), doodle, sizes, matches_to_trace / request.sizes)
-}
-
-// Groups the poses, from the largest size to the smallest.
-fn poses_by_size(request: Request, town: Town) -> List<List<Pose>> {
-  all = all_poses(request, town)
-  all[..request.sizes].map(upright => all.filter(pose => pose.length == upright.length))
-}
-
-// Upright poses come first, and then larger ones, since earlier poses win ties.
-fn all_poses(request: Request, town: Town) -> List<Pose> {
-  full_length = F64(request.meters) / F64(town.meters_per_cell)
-  shortest = shortest_stroke * (1.0 - F64(request.outing?.transit else 0) / 100.0)
-  var poses = List<Pose>()
-  for turn in 0..request.rotations {
-    for size in 0..request.sizes {
-      shrinking = (1.0 - shortest) * F64(size) / F64(max(request.sizes - 1, 1))
-      poses.push(Pose {
-        degrees: 360.0 * F64(turn) / F64(request.rotations),
-        length: full_length * (1.0 - shrinking),
-      })
-    }
-  }
-
-  poses
 }
 
 // What tracing a match needs.
@@ -310,7 +228,7 @@ fn Job.whole_run(self, drawing: Route) -> Route {
     copy drawing
   }
 
-  if @home is not none and not keeps_to_transit(route, @request) { fail NoRoute.too_far }
+  if @home is not none and not budget_of(@request).allows(route) { fail NoRoute.too_far }
   if not is_about(route.meters(), @request.meters) { fail NoRoute.wrong_length }
   route
 }

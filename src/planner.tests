@@ -1,9 +1,11 @@
 import ./doodle as doodles
+import ./geometry { Point, point }
 import ./plain_search
 import ./plain_town
 import ./plain_ways
-import ./plans { Outing, Transit, flaws }
+import ./plans { Transit, flaws }
 import ./route as routes
+import ./route { length_of }
 import ./sample_streets { grid, with_copies }
 import ./town as towns
 import ./town_maker
@@ -152,7 +154,7 @@ test "copies that can't be run, or that take a detour, don't stand for better on
 test "of a grid's copies of a placement, only the first is kept, and it stands for them all" {
   (town, doodle) = (grid_town(200, 4), doodles.parse(each(square, "0,0 3,1"), 12))
   request = Request { meters: 800, rotations: 1, sizes: 1 }
-  matches = best_matches(Field.of(town), doodle, [all_poses(request, town)], 50)
+  matches = best_of_all(town, doodle, all_poses(request, town), 50)
   job = Job { town, network: Network.of(town), doodle, request, home: none }
   expect job.without_repeats(matches, 0.05) == [Placement { ..matches[0], copies: 50 }]
 }
@@ -161,7 +163,7 @@ test "of a grid's copies of a placement, only the first is kept, and it stands f
 test "matches that only tie are all kept" (seed: u8) {
   (town, doodle) = (towns.parse(town_maker.make(seed, 200)), doodles.parse(square, 5))
   request = Request { meters: 2000, rotations: 1, sizes: 1 }
-  matches = best_matches(Field.of(town), doodle, [all_poses(request, town)], 50)
+  matches = best_of_all(town, doodle, all_poses(request, town), 50)
   job = Job { town, network: Network.of(town), doodle, request, home: none }
   expect job.without_repeats(matches, 0.05) == matches
 }
@@ -188,7 +190,7 @@ fn plain_streets_left(file: Str, request: Request) -> Town {
 
 // Traces every match with Dijkstra's algorithm, keeps all of the routes, and then chooses.
 fn plain_plan(town: Town, doodle: Doodle, request: Request) -> Plan {
-  overall = best_matches(Field.of(town), doodle, [all_poses(request, town)], matches_to_trace)
+  overall = best_of_all(town, doodle, all_poses(request, town), matches_to_trace)
   if overall.is_empty() { fail NoRoute.doodle_too_large }
 
   var usable = List<Plan>(), reason = NoRoute.no_streets_follow_it
@@ -453,18 +455,6 @@ test "a grid of streets has a run from any home, even for a doodle that cuts acr
   expect is_about(found.route.meters(), request.meters)
 }
 
-// Each way is 14.1 m. The way back is printed as 14 m after a drawing of 20 m, and as 15 m after
-// one of 28.3 m.
-test "the ways keep to their limit both as they're printed and unrounded" {
-  town = towns.parse("town 20 20 10\nOak: 0,0 1,1 2,2\nElm: 1,1 2,1")
-  piece = each(2, 4)
-  drawing = [town.link(piece), town.link(piece + 1)]
-  route = Route.from_home([town.link(0)], drawing, [town.link(1)]) else panic("the links join")
-  outing = Outing { door: Cell { x: 0, y: 0 }, transit: 10 }
-  expect [282, 283, 290].map(meters => keeps_to_transit(route, Request { meters, outing }))
-    == [false, piece == 4, true]
-}
-
 test "a doodle that fits in town isn't called too large because it fits nowhere near home" {
   town = towns.parse("town 400 200 10\nLane: 0,0 30,0 60,0")
   request = Request { meters: 600, outing: Outing { door: Cell { x: 0, y: 0 }, transit: 0 } }
@@ -554,7 +544,7 @@ test "of the same matches, the run from home is the plain planner's" (
   request = Request { meters, rotations: 3, sizes: 3, outing }
   home = find_home(town, outing.door, meters)
   streets = home.streets_in_range()
-  matches = best_matches(Field.of(streets), doodle, [all_poses(request, town)], 60)
+  matches = best_of_all(streets, doodle, all_poses(request, town, transit), 60)
   if matches.is_empty() { return }
 
   job = Job { town: streets, network: Network.of(streets), doodle, request, home }
