@@ -17,13 +17,7 @@ pub const matches_to_trace = 600
 pub const shortest_stroke = 0.72
 
 // A pose, with its top left corner at (x, y), and its chamfer score there.
-pub data Placement {
-  pose: Pose,
-  x: Int,
-  y: Int,
-  score: Int,
-  copies: Size = 1,  // how many matches it stands for
-}
+pub data Placement { pose: Pose, x: Int, y: Int, score: Int }
 
 pub fn Placement.outline(self, doodle: Doodle) -> List<Point> {
   var outline = doodle.posed(@pose)

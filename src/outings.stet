@@ -81,7 +81,12 @@ fn plan_from_home(town: Town, doodle: Doodle, request: Request, outing: Outing) 
   if not sizes.is_empty() {
     matches = best_of_each_size(streets, doodle, request, sizes)
     if not matches.is_empty() {
-      job = Job { town: streets, network: Network.of(streets), doodle, request, home }
+      job = Job {
+        tracer: Tracer { town: streets, network: Network.of(streets), doodle },
+        request,
+        home,
+      }
+
       traced.add(job.trace(matches), town, doodle, request)
     } else if traced.best is none {
       fail NoRoute.doodle_too_large
@@ -107,13 +112,12 @@ fn Traced.may_be_crowded(self, pose: Pose, town: Town, request: Request) -> Bool
 // Returns whether a drawing that was refused is too far from home. Raising `--transit` only changes
 // the reason, if the pose has no room for its ways.
 fn Job.is_too_far(self, drawing: Route, pose: Pose, reason: NoRoute) -> Bool {
-  proved require can_run(drawing, @town, @doodle)
+  proved require can_run(drawing, @tracer.town, @tracer.doodle)
 
   if reason is :too_far { return true }
-  home = @home else return false
-  run = home.round_trip(drawing, @doodle.is_loop) else panic("its ways were in range")
+  run = @home.round_trip(drawing, @tracer.doodle.is_loop) else panic("its ways were in range")
   F64(meters_of_ways(run))
-    > budget_of(@request).room_for_ways(pose.length * F64(@town.meters_per_cell))
+    > budget_of(@request).room_for_ways(pose.length * F64(@tracer.town.meters_per_cell))
 }
 
 // Traces each size's best matches, of those whose ways look right.
@@ -135,7 +139,7 @@ fn trace_nearby(
 
   matches = nearby.best_matches(field, doodle, request, sizes)
   if matches.is_empty() { return Traced {} }
-  Job { town: streets, network, doodle, request, home }.trace(matches)
+  Job { tracer: Tracer { town: streets, network, doodle }, request, home }.trace(matches)
 }
 
 // No part of a run is further from home than half of its length.

@@ -1,33 +1,25 @@
 // The whole search: pose the doodle every way, score every placement, trace the most promising
 // along the streets, and keep the route that looks most like the doodle.
-part outings, repeats
+part outings
 
 import parallel
+import ./anywhere
 import ./budget { Budget, is_within_transit, meters_of_ways }
 import ./doodle { Doodle, Pose }
+import ./drawings { Drawing, Tracer, in_batches, reaches }
 import ./field { Field }
 import ./home as homes
 import ./home { Home, is_nearest, is_round_trip, is_shortest_way_off }
-import ./likeness
-import ./matching {
-  Placement, all_poses, best_of_all, best_of_each_size, matches_to_trace, poses_by_size,
-}
+import ./matching { Placement, best_of_each_size, poses_by_size }
 import ./network { Network }
 import ./plans {
-  Meters, NoRoute, Outing, Plan, Request, can_run, is_about, is_better, tolerance_percent,
+  Meters, NoRoute, Outing, Plan, Request, can_run, is_about, keep_better, tolerance_percent,
 }
-import ./route { Route, path_along }
+import ./route { Route }
 import ./scoring
-import ./sweeping { Sweeper, Unsure }
+import ./sweeping { Sweeper }
 import ./town { Cell, Town, meter }
 import ./vicinity { Vicinity }
-
-const batches = 48  // The matches in a batch share their scratch space.
-
-// How far a route may stray, as a part of the stroke's length. A narrow reach is quicker and gives
-// the closer pictures, so it's only widened until there are enough routes to choose among.
-const reaches = [1.0 / 240.0, 1.0 / 120.0, 1.0 / 60.0, 1.0 / 30.0, 1.0 / 15.0]
-const enough_routes = 100
 
 pub fn plan(town: Town, doodle: Doodle, request: Request) -> Plan {
   claim if succeeds {
@@ -82,43 +74,19 @@ fn plan_among(town: Town, doodle: Doodle, request: Request) -> Plan {
       and is_within_transit(result.route, request.meters, outing.transit)
   }
 
-  if request.outing is some(outing) { return plan_from_home(town, doodle, request, outing) }
-
-  // Much of building the network takes one core, so it's done during the search.
-  (matches, network) = parallel.both_complete(
-    () => best_of_all(town, doodle, all_poses(request, town), matches_to_trace),
-    () => Network.of(town),
-  )
-
-  if matches.is_empty() { fail NoRoute.doodle_too_large }
-
-  // Where blocks repeat, so does the best placement, and its size may crowd out all that would do.
-  job = Job { town, network, doodle, request, home: none }
-  var traced = job.trace(matches)
-  if traced.best is none or traced.is_crowded() {
-    shares = best_of_each_size(town, doodle, request, poses_by_size(request, town))
-    traced.add(job.trace(shares), town, doodle, request)
-  }
-
-  take traced.best else fail traced.reason
+  outing = request.outing else return anywhere.plan(town, doodle, request)
+  plan_from_home(town, doodle, request, outing)
 }
 
 fn Job.trace(self, matches: [Placement]) -> Traced {
   require matches.size > 0
   claim if result.best is some(kept) { is_about(kept.route.meters(), @request.meters) }
-  claim if result.best is some(kept) { @allows(kept.route) }
+  claim if result.best is some(kept) { is_outing(kept.route, @home, @request) }
 
   var all = Traced {}, waiting = copy matches
   for reach in reaches {
-    // From home, each copy has ways of its own.
-    if @home is none { waiting = @without_repeats(waiting, reach) }
-
-    traced = parallel.map(
-      waiting.chunks(waiting.size.ceil_div(batches)).list(),
-      batch => @follow_all(batch, reach),
-    )
-
-    for batch in take traced { all.add(batch, @town, @doodle, @request) }
+    traced = parallel.map(in_batches(waiting), batch => @follow_all(batch, reach))
+    for batch in take traced { all.add(batch, @tracer.town, @tracer.doodle, @request) }
     waiting.retain(place => @needs_wider_reach(place, all))
     if waiting.is_empty() { break }
   }
@@ -127,24 +95,15 @@ fn Job.trace(self, matches: [Placement]) -> Traced {
 }
 
 fn Job.needs_wider_reach(self, place: Placement, traced: Traced) -> Bool {
-  if @home is none { return traced.usable.size < enough_routes }
-  if traced.rivals_of(place.pose, @town, @request) < enough_routes_from_home { return true }
+  if traced.rivals_of(place.pose, @tracer.town, @request) < enough_routes_from_home { return true }
 
   // A size that has no run yet may still have the closest, with a kink that's been out of reach.
   not traced.usable.any(run => run.stroke == place.pose.length) and not traced.drawn.has(place)
 }
 
 // What tracing a match needs.
-type Job { town: read Town, network: Network?, doodle: read Doodle, request: Request, home: Home? }
-  claim if @home is some(home) { @town.is_part_of(home.town) }
-
-spec fn Job.allows(self, route: Route) -> Bool {
-  if @home is some(home) {
-    is_outing(route, home, @request)
-  } else {
-    can_run(route, @town, @doodle)
-  }
-}
+type Job { tracer: Tracer, request: Request, home: Home }
+  claim @tracer.town.is_part_of(@home.town)
 
 // A route that qualifies.
 data Usable {
@@ -172,21 +131,17 @@ fn Traced.add(edit self, take later: Traced, town: Town, doodle: Doodle, request
   @usable.append(usable)
   @reason = @reason.or_later(reason)
   @too_far.append(too_far)
-  found = take best else return
-  if is_better(found, @best, town, doodle, request) { @best = found }
+  keep_better(edit @best, best, town, doodle, request.meters)
 }
 
 fn Job.follow_all(self, matches: [Placement], reach: F64) -> Traced {
   claim if result.best is some(kept) { is_about(kept.route.meters(), @request.meters) }
-  claim if result.best is some(kept) { @allows(kept.route) }
+  claim if result.best is some(kept) { is_outing(kept.route, @home, @request) }
 
   var traced = Traced {}, sweeper = Sweeper()
   for place in matches {
-    (pose, outline) = (place.pose, place.outline(@doodle))
-    drawing = sweeper.trace_outline(@town, @network, outline, @doodle.is_loop, reach * pose.length)
-      else continue
-
-    if @doodle.is_loop and not drawing.is_loop() { panic("a loop is traced back to its start") }
+    pose = place.pose
+    Drawing { route: drawing, outline } = @tracer.draw(place, reach, edit sweeper) else continue
     traced.drawn.push(place)
     route = @whole_run(drawing) catch reason {
       traced.reason = traced.reason.or_later(reason)
@@ -197,19 +152,9 @@ fn Job.follow_all(self, matches: [Placement], reach: F64) -> Traced {
       continue
     }
 
-    traced.usable.grow_by(place.copies, Usable { stroke: pose.length, ways: meters_of_ways(route) })
-    gap = likeness.typical_gap(path_along(route.links_in(:drawing)), outline)
-    found = Plan {
-      route,
-      outline,
-      pose,
-      corner: Cell { x: place.x, y: place.y },
-      score: place.score,
-      gap,
-      door: @request.outing?.door,
-    }
-
-    if is_better(found, traced.best, @town, @doodle, @request) { traced.best = found }
+    traced.usable.push(Usable { stroke: pose.length, ways: meters_of_ways(route) })
+    found = Plan.of(place, outline, route, @request.outing?.door)
+    keep_better(edit traced.best, found, @tracer.town, @tracer.doodle, @request.meters)
   }
 
   traced
@@ -217,18 +162,13 @@ fn Job.follow_all(self, matches: [Placement], reach: F64) -> Traced {
 
 // Adds any ways out and back to a drawing, and fails unless the run qualifies.
 fn Job.whole_run(self, drawing: Route) -> Route {
-  proved require can_run(drawing, @town, @doodle)
+  proved require can_run(drawing, @tracer.town, @tracer.doodle)
   claim if succeeds {
-    is_about(result.meters(), @request.meters) and @allows(result)
+    is_about(result.meters(), @request.meters) and is_outing(result, @home, @request)
   }
 
-  route = if @home is some(home) {
-    home.round_trip(drawing, @doodle.is_loop) else fail NoRoute.too_far
-  } else {
-    copy drawing
-  }
-
-  if @home is not none and not budget_of(@request).allows(route) { fail NoRoute.too_far }
+  route = @home.round_trip(drawing, @tracer.doodle.is_loop) else fail NoRoute.too_far
+  if not budget_of(@request).allows(route) { fail NoRoute.too_far }
   if not is_about(route.meters(), @request.meters) { fail NoRoute.wrong_length }
   route
 }

@@ -1,11 +1,14 @@
+import ./copies { Copies, merge_copies }
 import ./doodle as doodles
 import ./geometry { Point, point }
+import ./likeness
+import ./matching { all_poses, best_of_all, matches_to_trace }
 import ./plain_search
 import ./plain_town
 import ./plain_ways
 import ./plans { Transit, flaws }
 import ./route as routes
-import ./route { length_of }
+import ./route { length_of, path_along }
 import ./sample_streets { grid, with_copies }
 import ./town as towns
 import ./town_maker
@@ -155,8 +158,9 @@ test "of a grid's copies of a placement, only the first is kept, and it stands f
   (town, doodle) = (grid_town(200, 4), doodles.parse(each(square, "0,0 3,1"), 12))
   request = Request { meters: 800, rotations: 1, sizes: 1 }
   matches = best_of_all(town, doodle, all_poses(request, town), 50)
-  job = Job { town, network: Network.of(town), doodle, request, home: none }
-  expect job.without_repeats(matches, 0.05) == [Placement { ..matches[0], copies: 50 }]
+  singles = matches.map(first => Copies { first })
+  expect merge_copies(Tracer { town, network: Network.of(town), doodle }, singles, 0.05)
+    == [Copies { first: matches[0], count: 50 }]
 }
 
 // So few points score 0 all over the town.
@@ -164,8 +168,8 @@ test "matches that only tie are all kept" (seed: u8) {
   (town, doodle) = (towns.parse(town_maker.make(seed, 200)), doodles.parse(square, 5))
   request = Request { meters: 2000, rotations: 1, sizes: 1 }
   matches = best_of_all(town, doodle, all_poses(request, town), 50)
-  job = Job { town, network: Network.of(town), doodle, request, home: none }
-  expect job.without_repeats(matches, 0.05) == matches
+  singles = matches.map(first => Copies { first })
+  expect merge_copies(Tracer { town, network: Network.of(town), doodle }, singles, 0.05) == singles
 }
 
 // The largest size doesn't fit, and the next has room in only 3 by 19 patches each way up.
@@ -216,15 +220,16 @@ fn plain_plan(town: Town, doodle: Doodle, request: Request) -> Plan {
         }
       }
 
-      if usable.size >= enough_routes { break }
+      if usable.size >= 100 { break }
     }
 
     if not usable.is_empty() { break }
   }
 
-  least = usable.map(each => flaws(each, town, request)).min() else fail reason
+  least = usable.map(each => flaws(each, town, request.meters)).min() else fail reason
   doubt = if doodle.is_loop { 1e-12 } else { 0.0 }
-  usable.first_where(each => flaws(each, town, request) <= least + doubt) else panic("one is least")
+  usable.first_where(each => flaws(each, town, request.meters) <= least + doubt)
+    else panic("one is least")
 }
 
 type Distance = Int where 500 <= it <= 2500
@@ -234,7 +239,7 @@ test "the plan is the plain planner's" (seed: u8, meters: Distance, is_loop: Boo
   expect_plain_plan(town_maker.make(seed, 70), doodle, Request { meters, rotations: 3, sizes: 2 })
 }
 
-type Copies = [(u8, u8, u8, Bool); 8]
+type Relistings = [(u8, u8, u8, Bool); 8]
 
 fn names_picked(file: Str, picks: [u8]) -> Set<Text> {
   town = towns.parse(file)
@@ -245,7 +250,7 @@ test "so it is with streets to avoid, under any of their names" (
   seed: u8,
   meters: Distance,
   is_loop: Bool,
-  copies: Copies,
+  copies: Relistings,
   picks: [u8; 4],
 ) {
   file = with_copies(town_maker.make(seed, 70), copies)
@@ -357,7 +362,8 @@ test "more transit doesn't trade the heart through home for a distant blob" {
   request = Request { meters: 5000, outing: Outing { door: Cell { x: 250, y: 250 }, transit: 90 } }
   largest = plan(town, doodle, Request { ..request, sizes: 1 })
   expect largest.route.meters_in(:drawing) == 5866
-  expect flaws(plan(town, doodle, request), town, request) <= flaws(largest, town, request)
+  expect flaws(plan(town, doodle, request), town, request.meters)
+    <= flaws(largest, town, request.meters)
 }
 
 type Kink = Int where 1 <= it <= 10
@@ -376,7 +382,7 @@ const by_block = Cell { x: 66, y: 48 }
 // Returns the flaws of the wedge's run.
 fn flaws_among(streets: Str, request: Request) -> F64 {
   town = towns.parse("town 200 110 10\n{streets}")
-  flaws(plan(town, doodles.parse(wedge, 25), request), town, request)
+  flaws(plan(town, doodles.parse(wedge, 25), request), town, request.meters)
 }
 
 // The grid is nearly as far away as the transit allows, so only the small sizes can be run there.
@@ -547,7 +553,12 @@ test "of the same matches, the run from home is the plain planner's" (
   matches = best_of_all(streets, doodle, all_poses(request, town, transit), 60)
   if matches.is_empty() { return }
 
-  job = Job { town: streets, network: Network.of(streets), doodle, request, home }
+  job = Job {
+    tracer: Tracer { town: streets, network: Network.of(streets), doodle },
+    request,
+    home,
+  }
+
   best = job.trace(matches).best
   (outline, lengths) = plain_outing(town, streets, doodle, request, matches) else {
     expect best is none
@@ -592,7 +603,7 @@ test "a run from the usual home takes the shortest ways that keep off the avoide
   meters: Distance,
   is_loop: Bool,
   door: (InTown, InTown),
-  copies: Copies,
+  copies: Relistings,
   picks: [u8; 4],
 ) {
   file = with_copies(town_maker.make(seed, 70), copies)

@@ -1,7 +1,9 @@
 // What a runner asks for, what they get, and which of two plans is the better.
 import ./doodle { Doodle, Pose }
 import ./geometry { Point }
-import ./route { Route }
+import ./likeness
+import ./matching { Placement }
+import ./route { Route, path_along }
 import ./town { Cell, Town }
 
 pub type Meters = Int where 1 <= it <= 10_000_000
@@ -35,6 +37,20 @@ pub data Plan {
   door: Cell? = none,  // the cell that a run from home was asked for
 }
 
+// The route's drawing has to follow the outline, which is the doodle at that placement.
+pub fn Plan.of(
+  place: Placement,
+  take outline: List<Point>,
+  take route: Route,
+  door: Cell? = none,
+) -> Plan {
+  claim identical(result.route, old route)
+
+  gap = likeness.typical_gap(path_along(route.links_in(:drawing)), outline)
+  corner = Cell { x: place.x, y: place.y }
+  Plan { route, outline, pose: place.pose, corner, score: place.score, gap, door }
+}
+
 // The further that a search got, the later its reason is in this list.
 pub type NoRoute =
   | no_home
@@ -56,10 +72,24 @@ pub spec fn can_run(route: Route, town: Town, doodle: Doodle) -> Bool {
 
 // The earlier plan wins a tie. A loop that fits several ways round ties with itself, though
 // rounding differs with where its first point falls.
-pub fn is_better(plan: Plan, earlier: Plan?, town: Town, doodle: Doodle, request: Request) -> Bool {
-  rival = earlier else return true
+pub fn keep_better(
+  edit best: Plan?,
+  take later: Plan?,
+  town: Town,
+  doodle: Doodle,
+  wanted: Meters,
+) {
+  claim identical(best, old best) or identical(best, old later)
+
+  plan = take later else return
   doubt = if doodle.is_loop { 1e-12 } else { 0.0 }
-  flaws(plan, town, request) < flaws(rival, town, request) - doubt
+  is_better = if best is some(earlier) {
+    flaws(plan, town, wanted) < flaws(earlier, town, wanted) - doubt
+  } else {
+    true
+  }
+
+  if is_better { best = plan }
 }
 
 pub fn is_about(meters: Size, wanted: Meters) -> Bool {
@@ -70,9 +100,9 @@ expect [799, 800, 1200, 1201].map(meters => is_about(meters, 1000)) == [false, t
 
 // Lower is better. It's the gap for the picture's size, made worse by zigzags, which make the
 // drawing longer than the stroke, and by missing the distance that was asked for.
-pub fn flaws(plan: Plan, town: Town, request: Request) -> F64 {
+pub fn flaws(plan: Plan, town: Town, wanted: Meters) -> F64 {
   drawn = F64(plan.route.meters_in(:drawing))
   zigzag = max(1.0, drawn / (plan.pose.length * F64(town.meters_per_cell)))
-  miss = (F64(plan.route.meters()) / F64(request.meters) - 1.0).abs()
+  miss = (F64(plan.route.meters()) / F64(wanted) - 1.0).abs()
   plan.gap / plan.pose.length * zigzag * (1.0 + 2.0 * miss)
 }
