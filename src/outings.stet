@@ -1,145 +1,87 @@
-// Plans a run from home. The search keeps to the placements that could give one.
-part of planner
+// Plans a run from home: a way out, a drawing and a way back.
+//
+// Which drawings are near enough depends on their size, so each size is searched for until it has
+// enough rivals. Those are the runs that have been found of that size, and any others whose ways
+// are short enough to leave room for it.
+import parallel
+import ./budget { Budget, is_within_transit, meters_of_ways }
+import ./doodle { Doodle, Pose }
+import ./drawings { Drawing, Tracer, in_batches, reaches }
+import ./field { Field }
+import ./home as homes
+import ./home { Home, is_nearest, is_round_trip }
+import ./matching { Placement, best_of_each_size, poses_by_size }
+import ./network { Network }
+import ./plans { Meters, NoRoute, Outing, Plan, Request, is_about, keep_better, tolerance_percent }
+import ./route { Route }
+import ./sweeping { Sweeper }
+import ./town { Cell, Town, meter }
+import ./vicinity { Vicinity }
 
-// Near home fewer routes qualify, so the usual number would take far longer for the same picture.
-const enough_routes_from_home = 5
+// Near home, few drawings qualify, so waiting for more would take longer for much the same picture.
+const enough_rivals = 5
 
 // How many times the streets that lead too far may be set aside.
 const most_retries = 4
 
 // Says that a route starts and finishes at the junction nearest to a cell, and takes a shortest way
 // from there to its drawing and back.
-spec fn is_run_from(door: Cell, route: Route, town: Town) -> Bool {
+pub spec fn is_run_from(door: Cell, route: Route, town: Town) -> Bool {
   junction = route.links[0].start
   is_nearest(town, junction, door) and route.is_loop() and is_round_trip(route, town, junction)
 }
 
-// Says the same of a run that has to keep off some streets. They make no difference to its home.
-spec fn is_run_off(avoided: Set<Text>, door: Cell, route: Route, town: Town) -> Bool {
-  junction = route.links[0].start
-  (first, last) = (route.links[route.first_drawn], route.links[route.end_drawn - 1])
-  is_nearest(town, junction, door)
-    and route.is_loop()
-    and route.is_from_home
-    and is_shortest_way_off(town, avoided, route.links_in(:out), junction, first.start)
-    and is_shortest_way_off(town, avoided, route.links_in(:back), last.end, junction)
-}
+// The run may take any of the town's streets, so the avoided ones have to be gone by now.
+pub fn plan(town: Town, doodle: Doodle, request: Request, outing: Outing) -> Plan {
+  claim if succeeds {
+    4 * request.meters <= 5 * result.route.meters() <= 6 * request.meters
+  }
 
-proof fn run_keeps_off(avoided: Set<Text>, door: Cell, route: Route, town: Town, left: Town) {
-  require left.is_left_of(town, avoided), is_run_from(door, route, left)
-  claim is_run_off(avoided, door, route, town)
-
-  junction = route.links[0].start
-  (first, last) = (route.links[route.first_drawn], route.links[route.end_drawn - 1])
-  homes.shortest_way_keeps_off(town, avoided, left, route.links_in(:out), junction, first.start)
-  homes.shortest_way_keeps_off(town, avoided, left, route.links_in(:back), last.end, junction)
-}
-
-fn budget_of(request: Request) -> Budget {
-  Budget { meters: request.meters, transit: request.outing?.transit else 0 }
-}
-
-spec fn is_outing(route: Route, home: Home, request: Request) -> Bool {
-  route.is_in(home.town)
-    and route.is_loop()
-    and route.links[0].start == home.junction
-    and is_round_trip(route, home.town, home.junction)
-    and is_within_transit(route, request.meters, budget_of(request).transit)
-}
-
-fn plan_from_home(town: Town, doodle: Doodle, request: Request, outing: Outing) -> Plan {
-  claim if succeeds { is_about(result.route.meters(), request.meters) }
   claim if succeeds {
     result.route.is_in(town) and is_run_from(outing.door, result.route, town)
   }
 
   claim if succeeds {
-    is_within_transit(result.route, request.meters, budget_of(request).transit)
+    is_within_transit(result.route, request.meters, outing.transit)
   }
 
-  // Streets that no run from home could take would only lure the search and the tracer away.
   home = find_home(town, outing.door, request.meters)
-  streets = home.streets_in_range()
+  budget = Budget { meters: request.meters, transit: outing.transit }
+  job = Job { home, door: outing.door, doodle, request, budget }
+
+  // Streets that no run from home could take would only lure the search and the tracer away.
+  streets = job.home.streets_in_range()
   var sizes = poses_by_size(request, town, outing.transit)
-  var traced = trace_nearby(streets, home, doodle, request, sizes)
+  var found = job.trace_nearby(streets, sizes)
 
   // So may good streets just past the limit, where a match can touch a near one and not use it.
-  var known: Size = 0
+  var set_aside: Size = 0
   for _ in 0..most_retries {
-    invariant if traced.best is some(kept) { is_about(kept.route.meters(), request.meters) }
-    invariant if traced.best is some(kept) { is_outing(kept.route, home, request) }
+    invariant if found.best is some(kept) { job.allows(kept.route) }
 
-    sizes.retain(poses => traced.may_be_crowded(poses[0], town, request))
-    if sizes.is_empty() or traced.too_far.size == known { break }
-    known = traced.too_far.size
-    others = home.streets_without(traced.too_far.map(far => far.drawing))
-    traced.add(trace_nearby(others, home, doodle, request, sizes), town, doodle, request)
+    sizes.retain(poses => found.is_worth_retrying(poses[0], job))
+    if sizes.is_empty() or found.too_far.size == set_aside { break }
+    set_aside = found.too_far.size
+    others = job.home.streets_without(found.too_far.map(far => far.drawing))
+    found.add(job.trace_nearby(others, sizes), job)
   }
 
   // The leashes only guess at the ways, so the last resort does without them.
-  sizes.retain(poses => traced.rivals_of(poses[0], town, request) == 0)
+  sizes.retain(poses => found.rivals_of(poses[0], job) == 0)
   if not sizes.is_empty() {
     matches = best_of_each_size(streets, doodle, request, sizes)
     if not matches.is_empty() {
-      job = Job {
-        tracer: Tracer { town: streets, network: Network.of(streets), doodle },
-        request,
-        home,
-      }
-
-      traced.add(job.trace(matches), town, doodle, request)
-    } else if traced.best is none {
+      found.add(
+        job.trace(Tracer { town: streets, network: Network.of(streets), doodle }, matches),
+        job,
+      )
+    } else if found.best is none {
       fail NoRoute.doodle_too_large
     }
   }
 
-  take traced.best else fail traced.reason
-}
-
-// Counts the runs that are a reason to look no further for a pose. One that travels further than
-// the pose could is no such reason, or raising `--transit` would cut the pose's search short.
-fn Traced.rivals_of(self, pose: Pose, town: Town, request: Request) -> Size {
-  room = budget_of(request).room_for_ways(pose.length * F64(town.meters_per_cell))
-  @usable.count(run => run.stroke == pose.length or F64(run.ways) <= room)
-}
-
-// Returns whether a pose's size has few rivals, or fewer than it has drawings that are too far.
-fn Traced.may_be_crowded(self, pose: Pose, town: Town, request: Request) -> Bool {
-  too_far = @too_far.count(far => far.stroke == pose.length)
-  @rivals_of(pose, town, request) < max(enough_routes_from_home, too_far)
-}
-
-// Returns whether a drawing that was refused is too far from home. Raising `--transit` only changes
-// the reason, if the pose has no room for its ways.
-fn Job.is_too_far(self, drawing: Route, pose: Pose, reason: NoRoute) -> Bool {
-  proved require can_run(drawing, @tracer.town, @tracer.doodle)
-
-  if reason is :too_far { return true }
-  run = @home.round_trip(drawing, @tracer.doodle.is_loop) else panic("its ways were in range")
-  F64(meters_of_ways(run))
-    > budget_of(@request).room_for_ways(pose.length * F64(@tracer.town.meters_per_cell))
-}
-
-// Traces each size's best matches, of those whose ways look right.
-fn trace_nearby(
-  streets: Town,
-  home: Home,
-  doodle: Doodle,
-  request: Request,
-  sizes: [List<Pose>],
-) -> Traced {
-  proved require streets.is_part_of(home.town)
-  claim if result.best is some(kept) { is_about(kept.route.meters(), request.meters) }
-  claim if result.best is some(kept) { is_outing(kept.route, home, request) }
-
-  (nearby, (field, network)) = parallel.both_complete(
-    () => Vicinity.of(streets, home, budget_of(request), doodle.is_loop),
-    () => (Field.of(streets), Network.of(streets)),
-  )
-
-  matches = nearby.best_matches(field, doodle, request, sizes)
-  if matches.is_empty() { return Traced {} }
-  Job { tracer: Tracer { town: streets, network, doodle }, request, home }.trace(matches)
+  reason = found.why_no_run()
+  take found.best else fail reason
 }
 
 // No part of a run is further from home than half of its length.
@@ -154,10 +96,150 @@ fn find_home(town: Town, door: Cell, meters: Meters) -> Home {
   Home.at(town, junction, (longest + 1) * meter / 2)
 }
 
-// Returns whether it's the avoided streets that leave home less street than half of the distance.
-fn is_shut_in(town: Town, left: Town, request: Request) -> Bool {
-  outing = request.outing else return false
-  junction = homes.nearest_junction(town, outing.door) else return false
-  half = request.meters * meter / 2
-  homes.has_less_street(left, junction, half) and not homes.has_less_street(town, junction, half)
+// What stays the same from one search to the next.
+data Job { home: Home, door: Cell, doodle: read Doodle, request: read Request, budget: Budget }
+
+// Says that a route is a run from home that keeps to both limits.
+spec fn Job.allows(self, route: Route) -> Bool {
+  route.is_in(@home.town)
+    and route.is_loop()
+    and route.links[0].start == @home.junction
+    and is_round_trip(route, @home.town, @home.junction)
+    and is_within_transit(route, @budget.meters, @budget.transit)
+    and is_about(route.meters(), @budget.meters)
+}
+
+// Traces each size's best matches, of those whose ways look right.
+fn Job.trace_nearby(self, streets: Town, sizes: [List<Pose>]) -> Findings {
+  proved require streets.is_part_of(@home.town)
+  claim if result.best is some(kept) { @allows(kept.route) }
+
+  (nearby, (field, network)) = parallel.both_complete(
+    () => Vicinity.of(streets, @home, @budget, @doodle.is_loop),
+    () => (Field.of(streets), Network.of(streets)),
+  )
+
+  matches = nearby.best_matches(field, @doodle, @request, sizes)
+  if matches.is_empty() { return Findings {} }
+  @trace(Tracer { town: streets, network, doodle: @doodle }, matches)
+}
+
+// Traces the matches at each reach in turn, for as long as their size needs it.
+fn Job.trace(self, tracer: Tracer, matches: [Placement]) -> Findings {
+  require matches.size > 0
+  proved require tracer.town.is_part_of(@home.town)
+  claim if result.best is some(kept) { @allows(kept.route) }
+
+  var found = Findings {}, waiting = copy matches
+  for reach in reaches {
+    by_batch = parallel.map(in_batches(waiting), batch => @trace_batch(tracer, batch, reach))
+    for more in take by_batch { found.add(more, self) }
+    waiting.retain(place => found.needs_wider_reach(place, self))
+    if waiting.is_empty() { break }
+  }
+
+  found
+}
+
+fn Job.trace_batch(self, tracer: Tracer, batch: [Placement], reach: F64) -> Findings {
+  proved require tracer.town.is_part_of(@home.town)
+  claim if result.best is some(kept) { @allows(kept.route) }
+
+  var found = Findings {}, sweeper = Sweeper()
+  for place in batch {
+    Drawing { route: drawing, outline } = tracer.draw(place, reach, edit sweeper) else continue
+    found.drawn.push(place)
+    stroke = place.pose.length
+    run = @run_through(drawing) else {
+      found.too_far.push(TooFar { stroke, drawing })
+      continue
+    }
+
+    ways = meters_of_ways(run)
+    if not is_about(run.meters(), @budget.meters) {
+      found.has_wrong_length = true
+
+      // Ways that leave the stroke no room are too far, even if `--transit` allows them.
+      if F64(ways) > @room_for(place.pose) { found.too_far.push(TooFar { stroke, drawing }) }
+      continue
+    }
+
+    found.usable.push(Usable { stroke, ways })
+    keep_better(
+      edit found.best,
+      Plan.of(place, outline, run, @door),
+      @home.town,
+      @doodle,
+      @budget.meters,
+    )
+  }
+
+  found
+}
+
+// Adds the ways out and back to a drawing, or returns none if they're too long.
+fn Job.run_through(self, drawing: Route) -> Route? {
+  proved require drawing.is_in(@home.town)
+
+  run = try @home.round_trip(drawing, @doodle.is_loop)
+  if @budget.allows(run) { run } else { none }
+}
+
+fn Job.room_for(self, pose: Pose) -> F64 {
+  @budget.room_for_ways(pose.length * F64(@home.town.meters_per_cell))
+}
+
+// What tracing some matches has turned up.
+data Findings {
+  best: Plan? = none,
+  drawn: List<Placement> = [],  // the matches that gave a drawing, whether or not it made a run
+  usable: List<Usable> = [],
+  too_far: List<TooFar> = [],
+  has_wrong_length: Bool = false,  // whether any run kept to `--transit` and missed the distance
+}
+
+// A run that keeps to both limits.
+data Usable {
+  stroke: F64,  // its pose's length
+  ways: Int,    // out and back, in meters
+}
+
+// A drawing that's too far from home, and its pose's length.
+data TooFar { stroke: F64, drawing: Route }
+
+fn Findings.add(edit self, take later: Findings, job: Job) {
+  claim identical(@best, old @best) or identical(@best, old later.best)
+
+  Findings { best, drawn, usable, too_far, has_wrong_length } = take later
+  keep_better(edit @best, best, job.home.town, job.doodle, job.budget.meters)
+  @drawn.append(drawn)
+  @usable.append(usable)
+  @too_far.append(too_far)
+  @has_wrong_length = @has_wrong_length or has_wrong_length
+}
+
+// Counts the runs that are a reason to look no further for a size. One that travels further than
+// that size could is no such reason, or raising `--transit` would cut the size's search short.
+fn Findings.rivals_of(self, pose: Pose, job: Job) -> Size {
+  room = job.room_for(pose)
+  @usable.count(run => run.stroke == pose.length or F64(run.ways) <= room)
+}
+
+fn Findings.needs_wider_reach(self, place: Placement, job: Job) -> Bool {
+  if @rivals_of(place.pose, job) < enough_rivals { return true }
+
+  // A size that has no run yet may still have the closest, with a kink that's been out of reach.
+  not @usable.any(run => run.stroke == place.pose.length) and not @drawn.has(place)
+}
+
+// Returns whether a size has few rivals, or fewer than it has drawings that are too far.
+fn Findings.is_worth_retrying(self, pose: Pose, job: Job) -> Bool {
+  too_far = @too_far.count(far => far.stroke == pose.length)
+  @rivals_of(pose, job) < max(enough_rivals, too_far)
+}
+
+// The reason is that of the match that came nearest to giving a run.
+fn Findings.why_no_run(self) -> NoRoute {
+  if @has_wrong_length { return :wrong_length }
+  if @too_far.is_empty() { :no_streets_follow_it } else { :too_far }
 }

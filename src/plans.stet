@@ -51,19 +51,14 @@ pub fn Plan.of(
   Plan { route, outline, pose: place.pose, corner, score: place.score, gap, door }
 }
 
-// The further that a search got, the later its reason is in this list.
 pub type NoRoute =
-  | no_home
-  | home_cut_off
-  | home_shut_in
-  | doodle_too_large
-  | no_streets_follow_it
-  | too_far
-  | wrong_length
-
-pub fn NoRoute.or_later(self, other: NoRoute) -> NoRoute {
-  if Int(other) > Int(self) { other } else { self }
-}
+  | no_home               // The town has no streets.
+  | home_cut_off          // Only avoided streets lead from home.
+  | home_shut_in          // Avoiding leaves home too little street, whatever else went wrong.
+  | doodle_too_large      // At that distance, it doesn't fit in the town.
+  | no_streets_follow_it  // No match gave a drawing.
+  | too_far               // Some did, but their ways were all too long.
+  | wrong_length          // Some gave a run, but none was about the right length.
 
 // Says that a route keeps to the town's streets, and ends where it starts if the doodle does.
 pub spec fn can_run(route: Route, town: Town, doodle: Doodle) -> Bool {
