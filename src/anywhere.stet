@@ -3,11 +3,10 @@ import parallel
 import ./copies { Copies, merge_copies }
 import ./doodle { Doodle }
 import ./drawings { Tracer, in_batches, reaches }
-import ./matching {
-  Placement, all_poses, best_of_all, best_of_each_size, matches_to_trace, poses_by_size,
-}
+import ./matching { best_of_all, best_of_each_size, matches_to_trace }
 import ./network { Network }
 import ./plans { Meters, NoRoute, Plan, Request, can_run, is_about, keep_better }
+import ./poses { Placement, poses_of, sizes_for }
 import ./sweeping { Sweeper }
 import ./town { Town }
 
@@ -21,9 +20,11 @@ pub fn plan(town: Town, doodle: Doodle, request: Request) -> Plan {
 
   claim if succeeds { can_run(result.route, town, doodle) }
 
+  sizes = sizes_for(request.meters, request.sizes, town.meters_per_cell)
+
   // Much of building the network takes one core, so it's done during the search.
   (matches, network) = parallel.both_complete(
-    () => best_of_all(town, doodle, all_poses(request, town), matches_to_trace),
+    () => best_of_all(town, doodle, poses_of(sizes, request.rotations), matches_to_trace),
     () => Network.of(town),
   )
 
@@ -32,8 +33,8 @@ pub fn plan(town: Town, doodle: Doodle, request: Request) -> Plan {
   tracer = Tracer { town, network, doodle }
   var found = trace(tracer, matches, request.meters)
   if found.best is none or found.may_be_stuck_on_one_size() {
-    shares = best_of_each_size(town, doodle, request, poses_by_size(request, town))
-    found.add(trace(tracer, shares, request.meters), tracer, request.meters)
+    shares = best_of_each_size(town, doodle, request, sizes)
+    found.add(trace(tracer, shares, request.meters), doodle, request.meters)
   }
 
   if found.best is none and found.has_wrong_length { fail NoRoute.wrong_length }
@@ -50,7 +51,7 @@ fn trace(tracer: Tracer, matches: [Placement], meters: Meters) -> Findings {
   for reach in reaches {
     merged = merge_copies(tracer, merged, reach)
     by_batch = parallel.map(in_batches(merged), batch => trace_batch(tracer, batch, reach, meters))
-    for more in take by_batch { found.add(more, tracer, meters) }
+    for more in take by_batch { found.add(more, tracer.doodle, meters) }
     if found.routes >= enough_routes { break }
   }
 
@@ -73,7 +74,7 @@ fn trace_batch(tracer: Tracer, batch: [Copies], reach: F64, meters: Meters) -> F
     // Each copy would have given this route too, so a grid's reach isn't widened for want of them.
     found.routes += copies.count
     candidate = Plan.of(copies.first, take drawing.outline, take drawing.route)
-    keep_better(edit found.best, candidate, tracer.town, tracer.doodle, meters)
+    keep_better(edit found.best, candidate, tracer.doodle, meters)
   }
 
   found
@@ -87,13 +88,13 @@ data Findings {
   has_copies: Bool = false,        // whether any stood for more than one match
 }
 
-fn Findings.add(edit self, take later: Findings, tracer: Tracer, meters: Meters) {
+fn Findings.add(edit self, take later: Findings, doodle: Doodle, meters: Meters) {
   claim identical(@best, old @best) or identical(@best, old later.best)
 
   @routes += later.routes
   @has_wrong_length = @has_wrong_length or later.has_wrong_length
   @has_copies = @has_copies or later.has_copies
-  keep_better(edit @best, take later.best, tracer.town, tracer.doodle, meters)
+  keep_better(edit @best, take later.best, doodle, meters)
 }
 
 // Copies take the places of the other sizes' matches, and may be the wrong length themselves. A

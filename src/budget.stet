@@ -1,5 +1,6 @@
 // How much of a run from home may go on its two ways, out to the drawing and back.
 import ./plans { Meters, Transit, tolerance_percent }
+import ./poses { DoodleSize }
 import ./route { Route, length_of }
 import ./town { meter }
 
@@ -26,7 +27,7 @@ pub fn meters_of_ways(route: Route) -> Int { route.meters_in(:out) + route.meter
 // What `--transit` allows the ways, in meters.
 pub fn Budget.most_for_ways(self) -> F64 { F64(@meters * @transit) / 100.0 }
 
-// What a stroke leaves of the longest run, in meters, whatever `--transit` allows.
-pub fn Budget.room_for_ways(self, stroke: F64) -> F64 {
-  F64(@meters) * F64(100 + tolerance_percent) / 100.0 - stroke
+// What a size's stroke leaves of the longest run, in meters, whatever `--transit` allows.
+pub fn Budget.room_for_ways(self, size: DoodleSize) -> F64 {
+  F64(@meters) * F64(100 + tolerance_percent) / 100.0 - size.stroke_meters
 }

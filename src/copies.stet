@@ -2,7 +2,7 @@
 // be all of the matches. They'd give one drawing, at every reach, so the first stands for the rest.
 import parallel
 import ./drawings { Tracer }
-import ./matching { Placement }
+import ./poses { Placement }
 import ./sweeping { Sweeper }
 
 // Matches with the same pose and score are taken for copies if, of a sample of up to this many, at

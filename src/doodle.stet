@@ -11,12 +11,6 @@ pub type Doodle {
   pub readonly is_loop: Bool,
 }
 
-// A way to lay the doodle on the map.
-pub data Pose {
-  degrees: F64,  // turned clockwise
-  length: F64,   // of the whole stroke, in cells
-}
-
 // Reads a doodle file, which README.md describes, and redraws it with `count` points.
 pub fn parse(text: Str, count: PointCount) -> Doodle {
   var drawn = List<Point>()
@@ -58,11 +52,12 @@ fn parse_point(word: Str) -> Point? {
   if spot.is_finite() { spot } else { none }
 }
 
-// Returns the points turned and scaled, and then moved so that the least x and y are 0.
-pub fn Doodle.posed(self, pose: Pose) -> List<Point> {
-  angle = pose.degrees.to_radians()
+// Returns the points turned clockwise, scaled to a stroke of this length, and then moved so that
+// the least x and y are 0.
+pub fn Doodle.posed(self, degrees: F64, length: F64) -> List<Point> {
+  angle = degrees.to_radians()
   turn = point(angle.cos(), angle.sin())
-  var turned = @points.map(spot => spot.rotate(turn).scale(pose.length)), corner = turned[0]
+  var turned = @points.map(spot => spot.rotate(turn).scale(length)), corner = turned[0]
   for spot in turned {
     corner = point(lesser(spot.x, corner.x), lesser(spot.y, corner.y))
   }

@@ -1,5 +1,5 @@
 fn drawn(doodle: Doodle, degrees: F64, length: F64) -> Text {
-  doodle.posed(Pose { degrees, length }).map(spot => "{spot.x.round()},{spot.y.round()}").join(" ")
+  doodle.posed(degrees, length).map(spot => "{spot.x.round()},{spot.y.round()}").join(" ")
 }
 
 test "a doodle is redrawn with even points, and then scaled and turned clockwise" {
@@ -37,7 +37,7 @@ test "any points are refused, or give a stroke of the length asked for" (
   count: PointCount,
 ) {
   doodle = parse(points.map(((x, y)) => "{x},{y}").join(" "), count) catch _ { return }
-  posed = doodle.posed(Pose { degrees: 30.0, length: 100.0 })
+  posed = doodle.posed(degrees: 30.0, length: 100.0)
   expect posed.size == count
   expect (geometry.length(posed) - 100.0).abs() < 0.001
 }

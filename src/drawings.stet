@@ -1,9 +1,9 @@
 // Traces a match along the streets. That gives its drawing, which either planner makes into a run.
 import ./doodle { Doodle }
 import ./geometry { Point }
-import ./matching { Placement }
 import ./network { Network }
 import ./plans { can_run }
+import ./poses { Placement }
 import ./route { Route }
 import ./sweeping { Sweeper, Unsure }
 import ./town { Town }
@@ -30,7 +30,7 @@ pub data Drawing { route: Route, outline: List<Point> }
 pub fn Tracer.draw(self, place: Placement, reach: F64, edit sweeper: Sweeper) -> Drawing? {
   claim if result is some(drawing) { can_run(drawing.route, @town, @doodle) }
 
-  (outline, cells) = (place.outline(@doodle), reach * place.pose.length)
+  (outline, cells) = (place.outline(@doodle), reach * place.pose.size.stroke_cells)
   route = try sweeper.trace_outline(@town, @network, outline, @doodle.is_loop, cells)
   if @doodle.is_loop and not route.is_loop() { panic("a loop is traced back to its start") }
   Drawing { route, outline }
@@ -39,7 +39,7 @@ pub fn Tracer.draw(self, place: Placement, reach: F64, edit sweeper: Sweeper) ->
 // Returns whether the sweeps leave a match to Dijkstra's algorithm.
 pub fn Tracer.is_slow_to_draw(self, place: Placement, reach: F64) -> Bool {
   var sweeper = Sweeper()
-  (outline, cells) = (place.outline(@doodle), reach * place.pose.length)
+  (outline, cells) = (place.outline(@doodle), reach * place.pose.size.stroke_cells)
   _ = sweeper.best_run(@network, outline, @doodle.is_loop, cells) catch Unsure {} { return true }
   false
 }

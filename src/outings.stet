@@ -5,14 +5,15 @@
 // are short enough to leave room for it.
 import parallel
 import ./budget { Budget, is_within_transit, meters_of_ways }
-import ./doodle { Doodle, Pose }
+import ./doodle { Doodle }
 import ./drawings { Drawing, Tracer, in_batches, reaches }
 import ./field { Field }
 import ./home as homes
 import ./home { Home, is_nearest, is_round_trip }
-import ./matching { Placement, best_of_each_size, poses_by_size }
+import ./matching { best_of_each_size }
 import ./network { Network }
 import ./plans { Meters, NoRoute, Outing, Plan, Request, is_about, keep_better, tolerance_percent }
+import ./poses { DoodleSize, Placement, sizes_for }
 import ./route { Route }
 import ./sweeping { Sweeper }
 import ./town { Cell, Town, meter }
@@ -51,7 +52,7 @@ pub fn plan(town: Town, doodle: Doodle, request: Request, outing: Outing) -> Pla
 
   // Streets that no run from home could take would only lure the search and the tracer away.
   streets = job.home.streets_in_range()
-  var sizes = poses_by_size(request, town, outing.transit)
+  var sizes = sizes_for(request.meters, request.sizes, town.meters_per_cell, outing.transit)
   var found = job.trace_nearby(streets, sizes)
 
   // So may good streets just past the limit, where a match can touch a near one and not use it.
@@ -59,7 +60,7 @@ pub fn plan(town: Town, doodle: Doodle, request: Request, outing: Outing) -> Pla
   for _ in 0..most_retries {
     invariant if found.best is some(kept) { job.allows(kept.route) }
 
-    sizes.retain(poses => found.is_worth_retrying(poses[0], job))
+    sizes.retain(size => found.is_worth_retrying(size, budget))
     if sizes.is_empty() or found.too_far.size == set_aside { break }
     set_aside = found.too_far.size
     others = job.home.streets_without(found.too_far.map(far => far.drawing))
@@ -67,7 +68,7 @@ pub fn plan(town: Town, doodle: Doodle, request: Request, outing: Outing) -> Pla
   }
 
   // The leashes only guess at the ways, so the last resort does without them.
-  sizes.retain(poses => found.rivals_of(poses[0], job) == 0)
+  sizes.retain(size => found.rivals_of(size, budget) == 0)
   if not sizes.is_empty() {
     matches = best_of_each_size(streets, doodle, request, sizes)
     if not matches.is_empty() {
@@ -110,7 +111,7 @@ spec fn Job.allows(self, route: Route) -> Bool {
 }
 
 // Traces each size's best matches, of those whose ways look right.
-fn Job.trace_nearby(self, streets: Town, sizes: [List<Pose>]) -> Findings {
+fn Job.trace_nearby(self, streets: Town, sizes: [DoodleSize]) -> Findings {
   proved require streets.is_part_of(@home.town)
   claim if result.best is some(kept) { @allows(kept.route) }
 
@@ -134,7 +135,7 @@ fn Job.trace(self, tracer: Tracer, matches: [Placement]) -> Findings {
   for reach in reaches {
     by_batch = parallel.map(in_batches(waiting), batch => @trace_batch(tracer, batch, reach))
     for more in take by_batch { found.add(more, self) }
-    waiting.retain(place => found.needs_wider_reach(place, self))
+    waiting.retain(place => found.needs_wider_reach(place, @budget))
     if waiting.is_empty() { break }
   }
 
@@ -149,9 +150,9 @@ fn Job.trace_batch(self, tracer: Tracer, batch: [Placement], reach: F64) -> Find
   for place in batch {
     Drawing { route: drawing, outline } = tracer.draw(place, reach, edit sweeper) else continue
     found.drawn.push(place)
-    stroke = place.pose.length
+    size = place.pose.size
     run = @run_through(drawing) else {
-      found.too_far.push(TooFar { stroke, drawing })
+      found.too_far.push(TooFar { size, drawing })
       continue
     }
 
@@ -160,18 +161,12 @@ fn Job.trace_batch(self, tracer: Tracer, batch: [Placement], reach: F64) -> Find
       found.has_wrong_length = true
 
       // Ways that leave the stroke no room are too far, even if `--transit` allows them.
-      if F64(ways) > @room_for(place.pose) { found.too_far.push(TooFar { stroke, drawing }) }
+      if F64(ways) > @budget.room_for_ways(size) { found.too_far.push(TooFar { size, drawing }) }
       continue
     }
 
-    found.usable.push(Usable { stroke, ways })
-    keep_better(
-      edit found.best,
-      Plan.of(place, outline, run, @door),
-      @home.town,
-      @doodle,
-      @budget.meters,
-    )
+    found.usable.push(Usable { size, ways })
+    keep_better(edit found.best, Plan.of(place, outline, run, @door), @doodle, @budget.meters)
   }
 
   found
@@ -185,10 +180,6 @@ fn Job.run_through(self, drawing: Route) -> Route? {
   if @budget.allows(run) { run } else { none }
 }
 
-fn Job.room_for(self, pose: Pose) -> F64 {
-  @budget.room_for_ways(pose.length * F64(@home.town.meters_per_cell))
-}
-
 // What tracing some matches has turned up.
 data Findings {
   best: Plan? = none,
@@ -198,20 +189,17 @@ data Findings {
   has_wrong_length: Bool = false,  // whether any run kept to `--transit` and missed the distance
 }
 
-// A run that keeps to both limits.
-data Usable {
-  stroke: F64,  // its pose's length
-  ways: Int,    // out and back, in meters
-}
+// A run that keeps to both limits, and the meters that it spends out and back.
+data Usable { size: DoodleSize, ways: Int }
 
-// A drawing that's too far from home, and its pose's length.
-data TooFar { stroke: F64, drawing: Route }
+// A drawing that's too far from home.
+data TooFar { size: DoodleSize, drawing: Route }
 
 fn Findings.add(edit self, take later: Findings, job: Job) {
   claim identical(@best, old @best) or identical(@best, old later.best)
 
   Findings { best, drawn, usable, too_far, has_wrong_length } = take later
-  keep_better(edit @best, best, job.home.town, job.doodle, job.budget.meters)
+  keep_better(edit @best, best, job.doodle, job.budget.meters)
   @drawn.append(drawn)
   @usable.append(usable)
   @too_far.append(too_far)
@@ -220,22 +208,23 @@ fn Findings.add(edit self, take later: Findings, job: Job) {
 
 // Counts the runs that are a reason to look no further for a size. One that travels further than
 // that size could is no such reason, or raising `--transit` would cut the size's search short.
-fn Findings.rivals_of(self, pose: Pose, job: Job) -> Size {
-  room = job.room_for(pose)
-  @usable.count(run => run.stroke == pose.length or F64(run.ways) <= room)
+fn Findings.rivals_of(self, size: DoodleSize, budget: Budget) -> Size {
+  room = budget.room_for_ways(size)
+  @usable.count(run => run.size.rank == size.rank or F64(run.ways) <= room)
 }
 
-fn Findings.needs_wider_reach(self, place: Placement, job: Job) -> Bool {
-  if @rivals_of(place.pose, job) < enough_rivals { return true }
+fn Findings.needs_wider_reach(self, place: Placement, budget: Budget) -> Bool {
+  size = place.pose.size
+  if @rivals_of(size, budget) < enough_rivals { return true }
 
   // A size that has no run yet may still have the closest, with a kink that's been out of reach.
-  not @usable.any(run => run.stroke == place.pose.length) and not @drawn.has(place)
+  not @usable.any(run => run.size.rank == size.rank) and not @drawn.has(place)
 }
 
 // Returns whether a size has few rivals, or fewer than it has drawings that are too far.
-fn Findings.is_worth_retrying(self, pose: Pose, job: Job) -> Bool {
-  too_far = @too_far.count(far => far.stroke == pose.length)
-  @rivals_of(pose, job) < max(enough_rivals, too_far)
+fn Findings.is_worth_retrying(self, size: DoodleSize, budget: Budget) -> Bool {
+  too_far = @too_far.count(far => far.size.rank == size.rank)
+  @rivals_of(size, budget) < max(enough_rivals, too_far)
 }
 
 // The reason is that of the match that came nearest to giving a run.

@@ -1,9 +1,10 @@
 import ./doodle as doodles
 import ./geometry { Point, point }
 import ./likeness
-import ./matching { all_poses, best_of_all }
+import ./matching { best_of_all }
 import ./plain_ways
 import ./plans { Transit }
+import ./poses { poses_of }
 import ./route as routes
 import ./route { path_along }
 import ./town as towns
@@ -32,8 +33,8 @@ fn plain_outing(
   var runs = List<PlainRun>(), waiting = copy matches, traced = List<Placement>()
   for reach in reaches {
     for place in waiting {
-      stroke = place.pose.length
-      outline = doodle.posed(place.pose).map(spot => spot + point(F64(place.x), F64(place.y)))
+      stroke = place.pose.size.stroke_cells
+      outline = place.pose.points(doodle).map(spot => spot + point(F64(place.x), F64(place.y)))
       drawing =
         tracing.trace_outline(streets, outline, doodle.is_loop, reach * stroke) else continue
       traced.push(place)
@@ -67,7 +68,7 @@ fn plain_outing(
     // A size is done when enough runs are its own, or near enough for it. Even then, if none is its
     // own, it goes on with the matches that haven't given a drawing.
     waiting = waiting.filter(place => {
-      stroke = place.pose.length
+      stroke = place.pose.size.stroke_cells
       own = runs.count(run => run.stroke == stroke)
       near = runs.count(
         run => run.stroke != stroke and run.ways <= wanted * 120.0 / 100.0 - 10.0 * stroke
@@ -97,7 +98,8 @@ test "of the same matches, the run from home is the plain planner's" (
   request = Request { meters, rotations: 3, sizes: 3, outing }
   home = find_home(town, outing.door, meters)
   streets = home.streets_in_range()
-  matches = best_of_all(streets, doodle, all_poses(request, town, transit), 60)
+  sizes = sizes_for(meters, request.sizes, town.meters_per_cell, transit)
+  matches = best_of_all(streets, doodle, poses_of(sizes, request.rotations), 60)
   if matches.is_empty() { return }
 
   job = Job { home, door: outing.door, doodle, request, budget: Budget { meters, transit } }

@@ -54,7 +54,7 @@ pub fn plan(town: Town, doodle: Doodle, request: Request) -> Plan {
 fn rescored(take found: Plan, town: Town, doodle: Doodle) -> Plan {
   claim identical(result.route, old found.route)
 
-  shape = scoring.cells_of(doodle.posed(found.pose)) else panic("it was placed in town")
+  shape = scoring.cells_of(found.pose.points(doodle)) else panic("it was placed in town")
   (field, corner) = (Field.of(town), found.corner)
   Plan { ..found, score: shape.sum(cell => Int(field.at(corner.x + cell.x, corner.y + cell.y))) }
 }

@@ -3,12 +3,13 @@ import ./doodle as doodles
 import ./drawings { Tracer, reaches }
 import ./geometry { Point, point }
 import ./likeness
-import ./matching { all_poses, best_of_all, best_of_each_size, matches_to_trace, poses_by_size }
+import ./matching { best_of_all, best_of_each_size, matches_to_trace }
 import ./network { Network }
 import ./plain_search
 import ./plain_town
 import ./plain_ways
 import ./plans { Outing, Transit, flaws, is_about }
+import ./poses { poses_of, sizes_for }
 import ./route { length_of }
 import ./sample_streets { grid, with_copies }
 import ./town as towns
@@ -157,8 +158,7 @@ test "copies that can't be run, or that take a detour, don't stand for better on
 
 test "of a grid's copies of a placement, only the first is kept, and it stands for them all" {
   (town, doodle) = (grid_town(200, 4), doodles.parse(each(square, "0,0 3,1"), 12))
-  request = Request { meters: 800, rotations: 1, sizes: 1 }
-  matches = best_of_all(town, doodle, all_poses(request, town), 50)
+  matches = best_of_all(town, doodle, poses_of(sizes_for(800, 1, 10), 1), 50)
   singles = matches.map(first => Copies { first })
   expect merge_copies(Tracer { town, network: Network.of(town), doodle }, singles, 0.05)
     == [Copies { first: matches[0], count: 50 }]
@@ -167,8 +167,7 @@ test "of a grid's copies of a placement, only the first is kept, and it stands f
 // So few points score 0 all over the town.
 test "matches that only tie are all kept" (seed: u8) {
   (town, doodle) = (towns.parse(town_maker.make(seed, 200)), doodles.parse(square, 5))
-  request = Request { meters: 2000, rotations: 1, sizes: 1 }
-  matches = best_of_all(town, doodle, all_poses(request, town), 50)
+  matches = best_of_all(town, doodle, poses_of(sizes_for(2000, 1, 10), 1), 50)
   singles = matches.map(first => Copies { first })
   expect merge_copies(Tracer { town, network: Network.of(town), doodle }, singles, 0.05) == singles
 }
@@ -176,13 +175,17 @@ test "matches that only tie are all kept" (seed: u8) {
 // The largest size doesn't fit, and the next has room in only 3 by 19 patches each way up.
 test "each size that fits gets its share of the matches" {
   (town, request) = (grid_town(299, 10), Request { meters: 3000, rotations: 2, sizes: 3 })
-  matches =
-    best_of_each_size(town, doodles.parse("0,0 1,0", 5), request, poses_by_size(request, town))
-  expect matches.chunks_by(place => place.pose.length).map(run => (run[0].pose.length, run.size))
+  matches = best_of_each_size(town, doodles.parse("0,0 1,0", 5), request, sizes_for(3000, 3, 10))
+  expect matches
+      .chunks_by(place => place.pose.size.rank)
+      .map(run => (run[0].pose.size.stroke_cells, run.size))
     == [(258.0, 114), (216.0, 200)]
 }
 
-expect all_poses(Request { meters: 8000 }, towns.parse("town 500 500 10")).size == 192
+test "by default, there are 192 poses" {
+  request = Request { meters: 8000 }
+  expect poses_of(sizes_for(request.meters, request.sizes, 10), request.rotations).size == 192
+}
 
 // Looks through the town's file for each piece in turn.
 fn plain_streets_left(file: Str, request: Request) -> Town {
@@ -195,17 +198,18 @@ fn plain_streets_left(file: Str, request: Request) -> Town {
 
 // Traces every match with Dijkstra's algorithm, keeps all of the routes, and then chooses.
 fn plain_plan(town: Town, doodle: Doodle, request: Request) -> Plan {
-  overall = best_of_all(town, doodle, all_poses(request, town), matches_to_trace)
+  sizes = sizes_for(request.meters, request.sizes, town.meters_per_cell)
+  overall = best_of_all(town, doodle, poses_of(sizes, request.rotations), matches_to_trace)
   if overall.is_empty() { fail NoRoute.doodle_too_large }
 
   var usable = List<Plan>(), reason = NoRoute.no_streets_follow_it
-  for matches in [overall, best_of_each_size(town, doodle, request, poses_by_size(request, town))] {
+  for matches in [overall, best_of_each_size(town, doodle, request, sizes)] {
     for reach in reaches {
       for place in matches {
         pose = place.pose
-        outline = doodle.posed(pose).map(spot => spot + point(F64(place.x), F64(place.y)))
-        route =
-          tracing.trace_outline(town, outline, doodle.is_loop, reach * pose.length) else continue
+        outline = pose.points(doodle).map(spot => spot + point(F64(place.x), F64(place.y)))
+        route = tracing.trace_outline(town, outline, doodle.is_loop, reach * pose.size.stroke_cells)
+          else continue
         if is_about(route.meters(), request.meters) {
           gap = likeness.typical_gap(route.path(), outline)
           usable.push(Plan {
@@ -227,9 +231,9 @@ fn plain_plan(town: Town, doodle: Doodle, request: Request) -> Plan {
     if not usable.is_empty() { break }
   }
 
-  least = usable.map(each => flaws(each, town, request.meters)).min() else fail reason
+  least = usable.map(each => flaws(each, request.meters)).min() else fail reason
   doubt = if doodle.is_loop { 1e-12 } else { 0.0 }
-  usable.first_where(each => flaws(each, town, request.meters) <= least + doubt)
+  usable.first_where(each => flaws(each, request.meters) <= least + doubt)
     else panic("one is least")
 }
 
@@ -275,7 +279,7 @@ fn expect_plain_plan(file: Str, doodle: Doodle, request: Request) {
   expect (found.route.links, found.outline, found.gap)
     == (expected.route.links, expected.outline, expected.gap)
 
-  shape = scoring.cells_of(doodle.posed(found.pose)) else panic("it's in town")
+  shape = scoring.cells_of(found.pose.points(doodle)) else panic("it's in town")
   expect found.score
     == plain_search.score(Field.of(town), shape, expected.corner.x, expected.corner.y)
 }
@@ -286,7 +290,7 @@ test "a plan's pose and score are those of the placement that its outline shows"
   town = towns.parse("town 9000 3 1\nLong: 100,0 4000,2 8700,1")
   doodle = doodles.parse("0,0 1,0", 9)
   found = plan(town, doodle, Request { meters: 10_100, rotations: 1, sizes: 3 })
-  expect (geometry.length(found.outline) - found.pose.length).abs() < 0.001
+  expect (geometry.length(found.outline) - found.pose.size.stroke_cells).abs() < 0.001
 
   cells = scoring.cells_of(found.outline) else panic("it's in town")
   expect found.score > 0 and plain_search.score(Field.of(town), cells, 0, 0) == found.score
@@ -363,8 +367,7 @@ test "more transit doesn't trade the heart through home for a distant blob" {
   request = Request { meters: 5000, outing: Outing { door: Cell { x: 250, y: 250 }, transit: 90 } }
   largest = plan(town, doodle, Request { ..request, sizes: 1 })
   expect largest.route.meters_in(:drawing) == 5866
-  expect flaws(plan(town, doodle, request), town, request.meters)
-    <= flaws(largest, town, request.meters)
+  expect flaws(plan(town, doodle, request), request.meters) <= flaws(largest, request.meters)
 }
 
 type Kink = Int where 1 <= it <= 10
@@ -383,7 +386,7 @@ const by_block = Cell { x: 66, y: 48 }
 // Returns the flaws of the wedge's run.
 fn flaws_among(streets: Str, request: Request) -> F64 {
   town = towns.parse("town 200 110 10\n{streets}")
-  flaws(plan(town, doodles.parse(wedge, 25), request), town, request.meters)
+  flaws(plan(town, doodles.parse(wedge, 25), request), request.meters)
 }
 
 // The grid is nearly as far away as the transit allows, so only the small sizes can be run there.

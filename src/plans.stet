@@ -1,8 +1,8 @@
 // What a runner asks for, what they get, and which of two plans is the better.
-import ./doodle { Doodle, Pose }
+import ./doodle { Doodle }
 import ./geometry { Point }
 import ./likeness
-import ./matching { Placement }
+import ./poses { Placement, Pose }
 import ./route { Route, path_along }
 import ./town { Cell, Town }
 
@@ -65,26 +65,19 @@ pub spec fn can_run(route: Route, town: Town, doodle: Doodle) -> Bool {
   route.is_in(town) and if doodle.is_loop { route.is_loop() }
 }
 
-// The earlier plan wins a tie. A loop that fits several ways round ties with itself, though
-// rounding differs with where its first point falls.
-pub fn keep_better(
-  edit best: Plan?,
-  take later: Plan?,
-  town: Town,
-  doodle: Doodle,
-  wanted: Meters,
-) {
+pub fn keep_better(edit best: Plan?, take later: Plan?, doodle: Doodle, wanted: Meters) {
   claim identical(best, old best) or identical(best, old later)
 
   plan = take later else return
-  doubt = if doodle.is_loop { 1e-12 } else { 0.0 }
-  is_better = if best is some(earlier) {
-    flaws(plan, town, wanted) < flaws(earlier, town, wanted) - doubt
-  } else {
-    true
-  }
+  if is_better(plan, best, doodle, wanted) { best = plan }
+}
 
-  if is_better { best = plan }
+// The earlier plan wins a tie. A loop that fits several ways round ties with itself, though
+// rounding differs with where its first point falls.
+fn is_better(plan: Plan, earlier: Plan?, doodle: Doodle, wanted: Meters) -> Bool {
+  rival = earlier else return true
+  doubt = if doodle.is_loop { 1e-12 } else { 0.0 }
+  flaws(plan, wanted) < flaws(rival, wanted) - doubt
 }
 
 pub fn is_about(meters: Size, wanted: Meters) -> Bool {
@@ -95,9 +88,9 @@ expect [799, 800, 1200, 1201].map(meters => is_about(meters, 1000)) == [false, t
 
 // Lower is better. It's the gap for the picture's size, made worse by zigzags, which make the
 // drawing longer than the stroke, and by missing the distance that was asked for.
-pub fn flaws(plan: Plan, town: Town, wanted: Meters) -> F64 {
+pub fn flaws(plan: Plan, wanted: Meters) -> F64 {
   drawn = F64(plan.route.meters_in(:drawing))
-  zigzag = max(1.0, drawn / (plan.pose.length * F64(town.meters_per_cell)))
+  zigzag = max(1.0, drawn / plan.pose.size.stroke_meters)
   miss = (F64(plan.route.meters()) / F64(wanted) - 1.0).abs()
-  plan.gap / plan.pose.length * zigzag * (1.0 + 2.0 * miss)
+  plan.gap / plan.pose.size.stroke_cells * zigzag * (1.0 + 2.0 * miss)
 }

@@ -24,7 +24,7 @@ fn summary(town: Town, plan: Plan) -> Text {
     Length:  {route.meters()} m{parts(route)}
     Start:   {place(town, route.start())}{offset(town, plan)}
     Finish:  {finish}
-    Doodle:  turned {plan.pose.degrees.to_fixed(0)} degrees clockwise, with a stroke of {(plan.pose.length * scale).to_fixed(0)} m
+    Doodle:  turned {plan.pose.degrees.to_fixed(0)} degrees clockwise, with a stroke of {plan.pose.size.stroke_meters.to_fixed(0)} m
     Match:   chamfer score {plan.score}, and the route is typically {(plan.gap * scale).to_fixed(0)} m off the doodle
 
     """

@@ -1,12 +1,13 @@
 // Finds the matches for a run from home, among the placements whose ways look the right length.
 import parallel
 import ./budget { Budget }
-import ./doodle { Doodle, Pose }
+import ./doodle { Doodle }
 import ./field { Field }
 import ./home { Home }
 import ./leash { Leash }
-import ./matching { Placement, Posed, shortest_stroke }
+import ./matching { Posed }
 import ./plans { Request, tolerance_percent }
+import ./poses { DoodleSize, Placement, poses_of, shortest_stroke }
 import ./screening { Screen }
 import ./town { Cell, Town }
 import ./way_grid { WayGrid }
@@ -31,12 +32,12 @@ pub fn Vicinity.best_matches(
   field: Field,
   doodle: Doodle,
   request: Request,
-  sizes: [List<Pose>],
+  sizes: [DoodleSize],
 ) -> List<Placement> {
   (screen, share) = (Screen.of(field), matches_near_home.ceil_div(request.sizes))
-  by_size = parallel.map(sizes, poses => {
-    posed = Posed.of(doodle, poses)
-    leashes = parallel.filled_by(posed.poses.size, i => @leash(posed.poses[i], posed.shapes[i]))
+  by_size = parallel.map(sizes, size => {
+    posed = Posed.of(doodle, poses_of([size], request.rotations))
+    leashes = parallel.map(posed.shapes, shape => @leash(size, shape))
     posed.best_matches(field, screen, share, leashes)
   })
 
@@ -47,15 +48,17 @@ pub fn Vicinity.best_matches(
 
 // The ways have to keep to their limit, and make up the distance that the drawing leaves. That's
 // taken to be as long as its stroke, or as much longer as streets usually make it.
-fn Vicinity.leash(self, pose: Pose, shape: [Cell]) -> Leash {
-  (meters, stroke) = (F64(@budget.meters), pose.length * @meters_per_cell)
+fn Vicinity.leash(self, size: DoodleSize, shape: [Cell]) -> Leash {
+  meters = F64(@budget.meters)
   tolerance = meters * F64(tolerance_percent) / 100.0
-  least = meters - tolerance - stroke / shortest_stroke
-  most = min(@budget.most_for_ways(), @budget.room_for_ways(stroke))
-  doubt = slack(stroke, @meters_per_cell)
+  least = meters - tolerance - size.stroke_meters / shortest_stroke
+  most = min(@budget.most_for_ways(), @budget.room_for_ways(size))
+  doubt = slack(size.stroke_meters, @meters_per_cell)
   @grid.leash(shape, least - doubt, most + doubt)
 }
 
 // How far off a guess at the ways may be, in meters, since a loop's gates are some way apart and a
 // route only passes near them.
-fn slack(stroke: F64, meters_per_cell: F64) -> F64 { stroke / 50.0 + 3.0 * meters_per_cell }
+fn slack(stroke_meters: F64, meters_per_cell: F64) -> F64 {
+  stroke_meters / 50.0 + 3.0 * meters_per_cell
+}

@@ -1,5 +1,5 @@
 // Compares the vector search with a plain one, on every placement of a search of the real size.
-import /src/doodle { Pose }
+import /src/doodle
 import /src/field { Field }
 import /src/scoring { Stencil, lanes }
 import /src/screening { Screen }
@@ -40,8 +40,8 @@ fn main() {
   field = Field.of(town.parse(town_maker.make(1, 500)))
   drawing = doodle.parse(heart, 100)
   shapes = List.filled_by(192, i => {
-    pose = Pose { degrees: F64(i / 8 * 15), length: F64(800 - i % 8 * 32) }
-    scoring.cells_of(drawing.posed(pose)) else panic("the heart should fit")
+    points = drawing.posed(degrees: F64(i / 8 * 15), length: F64(800 - i % 8 * 32))
+    scoring.cells_of(points) else panic("the heart should fit")
   })
 
   var expected = List<Match>()
