@@ -34,6 +34,8 @@ pub fn Posed.best_matches(
   limit: Size,
   leashes: [Leash] = [],
 ) -> List<Placement> {
+  proved require screen.is_of(field)
+
   search.best_matches(field, screen, @shapes, limit, leashes).map(found => {
     Placement { pose: @poses[found.shape], x: found.x, y: found.y, score: found.score }
   })

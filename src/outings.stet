@@ -72,10 +72,8 @@ pub fn plan(town: Town, doodle: Doodle, request: Request, outing: Outing) -> Pla
   if not sizes.is_empty() {
     matches = best_of_each_size(streets, doodle, request, sizes)
     if not matches.is_empty() {
-      found.add(
-        job.trace(Tracer { town: streets, network: Network.of(streets), doodle }, matches),
-        job,
-      )
+      tracer = Tracer { town: streets, network: Network.of(streets), doodle }
+      found.add(job.trace(tracer, matches), job)
     } else if found.best is none {
       fail NoRoute.doodle_too_large
     }
