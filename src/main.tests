@@ -1,6 +1,7 @@
 // These tests run the real main on a simulated machine.
 import server/scenarios { CommandResult, read_file, run_command, write_file }
 import ./plain_town
+import ./sample_doodles { heart, square }
 import ./sample_streets { grid, with_copies }
 
 fn with_tool(scene: fn()) {
@@ -9,11 +10,37 @@ fn with_tool(scene: fn()) {
     autostart: false,
     files: [
       ("hook", "0,0 0,2 1,2"),
-      ("square", "0,0 1,0 1,1 0,1 0,0"),
+      ("square", square),
       ("village", "town 30 30 10\nHigh Street: 5,2 5,22 5,28\nMill Lane: 5,22 15,22"),
     ],
     scene,
   )
+}
+
+fn refusal(exit_code: u8, message: Str) -> CommandResult {
+  CommandResult { exit_code, stderr: "doodlejog: {message}\n" }
+}
+
+data Printed {
+  map: List<(Int, Text)>,  // each line, after how many times it comes in a row
+  legend: Text,
+  words: Text,  // the summary and the directions
+}
+
+// Runs `route` on these two files, and expects it to find one.
+fn printed_for(drawing: Str, streets: Str, options: Str) -> Printed {
+  write_file("doodle.txt", drawing)
+  write_file("town.txt", streets)
+  run = run_command("route doodle.txt town.txt {options}")
+  expect (run.exit_code, run.stderr) == (0, "")
+  (top, some(words)) = run.stdout.cut_text("m across.\n\n") else panic("there's no legend")
+  (map, some(legend)) = top.cut_last('\n') else panic("there's no map")
+  rows = map.split('\n').list()
+  Printed {
+    map: rows.chunks_by(row => row).map(same => (Int(same.size), "{same[0]}")),
+    legend: "{legend}m across.",
+    words,
+  }
 }
 
 test "`town` prints a town file" with scenarios {
@@ -42,10 +69,6 @@ test "`route` prints a map, a summary and directions" with scenarios {
 
       """
   })
-}
-
-fn refusal(exit_code: u8, message: Str) -> CommandResult {
-  CommandResult { exit_code, stderr: "doodlejog: {message}\n" }
 }
 
 test "it says so when there's no route, and prints none" with scenarios {
@@ -109,32 +132,25 @@ test "--svg never replaces an input, and saves nothing without a route" with sce
   })
 }
 
-// Runs `route` on these two files, and returns the lines that it prints from the legend on.
-fn below_the_map(drawing: Str, streets: Str, options: Str) -> List<Text> {
-  write_file("doodle.txt", drawing)
-  write_file("town.txt", streets)
-  run = run_command("route doodle.txt town.txt {options}")
-  expect (run.exit_code, run.stderr) == (0, "")
-  lines = run.stdout.lines()
-  legend = lines.find_where(line => line.starts_with("S start")) else panic("there's no legend")
-  lines[legend..].filter_map(line => if line.is_empty() { none } else { "{line}" })
-}
-
 test "the legend says so when the S hides the F" with scenarios {
   with_tool(() => {
     ring = "0,0 200,0 200,200 0,200 0,1"
-    expect below_the_map(ring, "town 210 210 10\nRing Road: {ring}", "--km 7.99 --rotations 1") == [
-      "S start (the finish is beside it), █ route, · streets. North is up. 2320 m across.",
-      "Length:  7990 m",
-      "Start:   0,0 (Ring Road)",
-      "Finish:  0,1 (Ring Road)",
-      "Doodle:  turned 0 degrees clockwise, with a stroke of 7990 m",
-      "Match:   chamfer score 0, and the route is typically 0 m off the doodle",
-      "  1. Start on Ring Road, heading east, for 2000 m to 200,0",
-      "  2. Turn right onto Ring Road, heading south, for 2000 m to 200,200",
-      "  3. Turn right onto Ring Road, heading west, for 2000 m to 0,200",
-      "  4. Turn right onto Ring Road, heading north, for 1990 m to 0,1",
-    ]
+    printed = printed_for(ring, "town 210 210 10\nRing Road: {ring}", "--km 7.99 --rotations 1")
+    expect printed.legend
+      == "S start (the finish is beside it), █ route, · streets. North is up. 2320 m across."
+    expect printed.words == """
+      Length:  7990 m
+      Start:   0,0 (Ring Road)
+      Finish:  0,1 (Ring Road)
+      Doodle:  turned 0 degrees clockwise, with a stroke of 7990 m
+      Match:   chamfer score 0, and the route is typically 0 m off the doodle
+
+        1. Start on Ring Road, heading east, for 2000 m to 200,0
+        2. Turn right onto Ring Road, heading south, for 2000 m to 200,200
+        3. Turn right onto Ring Road, heading west, for 2000 m to 0,200
+        4. Turn right onto Ring Road, heading north, for 1990 m to 0,1
+
+      """
   })
 }
 
@@ -150,7 +166,7 @@ test "two lines that are run together are refused" with scenarios {
 test "a name may hold a colon and a number, and a file needs no final line break" with scenarios {
   with_tool(() => {
     streets = "town 60 20 10\nRoute 9: 2nd Bridge: 5,5 45,5"
-    expect below_the_map("0,0 1,0", streets, "--km 0.4 --rotations 1").last()
+    expect printed_for("0,0 1,0", streets, "--km 0.4 --rotations 1").words.lines().last()
       == "  1. Start on Route 9: 2nd Bridge, heading east, for 400 m to 45,5"
   })
 }
@@ -158,7 +174,7 @@ test "a name may hold a colon and a number, and a file needs no final line break
 test "the directions say which fork to take" with scenarios {
   with_tool(() => {
     streets = "town 110 20 10\nOak: 0,5 100,5\nOak: 0,5 50,7 100,5\n"
-    expect below_the_map("0,0 1,0", streets, "--km 1 --rotations 1").last()
+    expect printed_for("0,0 1,0", streets, "--km 1 --rotations 1").words.lines().last()
       == "  1. Start on Oak, heading east, for 1000 m straight to 100,5"
   })
 }
@@ -166,14 +182,16 @@ test "the directions say which fork to take" with scenarios {
 test "a street that's listed again keeps its first name" with scenarios {
   with_tool(() => {
     streets = "town 60 20 10\nOak: 5,5 25,5 45,5\nRoute 9: 45,5 25,5 5,5\n"
-    expect below_the_map("0,0 1,0", streets, "--km 0.4 --rotations 1")[1..] == [
-      "Length:  400 m",
-      "Start:   5,5 (Oak)",
-      "Finish:  45,5 (Oak)",
-      "Doodle:  turned 0 degrees clockwise, with a stroke of 400 m",
-      "Match:   chamfer score 0, and the route is typically 0 m off the doodle",
-      "  1. Start on Oak, heading east, for 400 m to 45,5",
-    ]
+    expect printed_for("0,0 1,0", streets, "--km 0.4 --rotations 1").words == """
+      Length:  400 m
+      Start:   5,5 (Oak)
+      Finish:  45,5 (Oak)
+      Doodle:  turned 0 degrees clockwise, with a stroke of 400 m
+      Match:   chamfer score 0, and the route is typically 0 m off the doodle
+
+        1. Start on Oak, heading east, for 400 m to 45,5
+
+      """
   })
 }
 
@@ -199,15 +217,17 @@ test "listing pieces again changes nothing that's printed or saved" (
 test "each piece takes the name of its own first listing" with scenarios {
   with_tool(() => {
     streets = "town 60 20 10\nOak: 5,5 25,5\nRoute 9: 45,5 25,5 5,5\nElm: 25,5 45,5\n"
-    expect below_the_map("0,0 1,0", streets, "--km 0.4 --rotations 1")[1..] == [
-      "Length:  400 m",
-      "Start:   5,5 (Oak)",
-      "Finish:  45,5 (Route 9)",
-      "Doodle:  turned 0 degrees clockwise, with a stroke of 400 m",
-      "Match:   chamfer score 0, and the route is typically 0 m off the doodle",
-      "  1. Start on Oak, heading east, for 200 m to 25,5",
-      "  2. Continue on Route 9, heading east, for 200 m to 45,5",
-    ]
+    expect printed_for("0,0 1,0", streets, "--km 0.4 --rotations 1").words == """
+      Length:  400 m
+      Start:   5,5 (Oak)
+      Finish:  45,5 (Route 9)
+      Doodle:  turned 0 degrees clockwise, with a stroke of 400 m
+      Match:   chamfer score 0, and the route is typically 0 m off the doodle
+
+        1. Start on Oak, heading east, for 200 m to 25,5
+        2. Continue on Route 9, heading east, for 200 m to 45,5
+
+      """
   })
 }
 
@@ -215,18 +235,21 @@ test "a loop may be drawn from partway along a side, and isn't turned for it" wi
   with_tool(() => {
     park = "town 60 60 10\nPark Road: 10,10 50,10 50,50 10,50 10,10\n"
     options = each("--km 1.6 --rotations 1", "--km 1.6")
-    expect below_the_map("3,0 8,0 8,8 0,8 0,0 3,0", park, options) == [
-      "S start and finish, █ route, · streets. North is up. 464 m across.",
-      "Length:  1600 m",
-      "Start:   10,10 (Park Road)",
-      "Finish:  back at the start",
-      "Doodle:  turned 0 degrees clockwise, with a stroke of 1600 m",
-      "Match:   chamfer score 0, and the route is typically 0 m off the doodle",
-      "  1. Start on Park Road, heading east, for 400 m to 50,10",
-      "  2. Turn right onto Park Road, heading south, for 400 m to 50,50",
-      "  3. Turn right onto Park Road, heading west, for 400 m to 10,50",
-      "  4. Turn right onto Park Road, heading north, for 400 m to 10,10",
-    ]
+    printed = printed_for("3,0 8,0 8,8 0,8 0,0 3,0", park, options)
+    expect printed.legend == "S start and finish, █ route, · streets. North is up. 464 m across."
+    expect printed.words == """
+      Length:  1600 m
+      Start:   10,10 (Park Road)
+      Finish:  back at the start
+      Doodle:  turned 0 degrees clockwise, with a stroke of 1600 m
+      Match:   chamfer score 0, and the route is typically 0 m off the doodle
+
+        1. Start on Park Road, heading east, for 400 m to 50,10
+        2. Turn right onto Park Road, heading south, for 400 m to 50,50
+        3. Turn right onto Park Road, heading west, for 400 m to 10,50
+        4. Turn right onto Park Road, heading north, for 400 m to 10,10
+
+      """
   })
 }
 
@@ -238,40 +261,23 @@ test "a loop starts at its nearest point to the doodle's first, even one behind 
       Church Walk: 30,10 30,30 50,30
       Park Road: 50,30 50,50 10,50
       """
-    expect below_the_map("0,5 0,0 4,0 4,4 8,4 8,8 0,8 0,5", streets, "--km 1.6")[1..] == [
-      "Length:  1600 m",
-      "Start:   10,50 (Mill Lane and Park Road)",
-      "Finish:  back at the start",
-      "Doodle:  turned 0 degrees clockwise, with a stroke of 1600 m",
-      "Match:   chamfer score 0, and the route is typically 0 m off the doodle",
-      "  1. Start on Mill Lane, heading north, for 400 m to 10,10",
-      "  2. Turn right onto Mill Lane, heading east, for 200 m to 30,10",
-      "  3. Turn right onto Church Walk, heading south, for 200 m to 30,30",
-      "  4. Turn left onto Church Walk, heading east, for 200 m to 50,30",
-      "  5. Turn right onto Park Road, heading south, for 200 m to 50,50",
-      "  6. Turn right onto Park Road, heading west, for 400 m to 10,50",
-    ]
+    expect printed_for("0,5 0,0 4,0 4,4 8,4 8,8 0,8 0,5", streets, "--km 1.6").words == """
+      Length:  1600 m
+      Start:   10,50 (Mill Lane and Park Road)
+      Finish:  back at the start
+      Doodle:  turned 0 degrees clockwise, with a stroke of 1600 m
+      Match:   chamfer score 0, and the route is typically 0 m off the doodle
+
+        1. Start on Mill Lane, heading north, for 400 m to 10,10
+        2. Turn right onto Mill Lane, heading east, for 200 m to 30,10
+        3. Turn right onto Church Walk, heading south, for 200 m to 30,30
+        4. Turn left onto Church Walk, heading east, for 200 m to 50,30
+        5. Turn right onto Park Road, heading south, for 200 m to 50,50
+        6. Turn right onto Park Road, heading west, for 400 m to 10,50
+
+      """
   })
 }
-
-// Runs `route` on these two files. Returns each line of the map, after how many times it comes in a
-// row, and then all that's printed below the map.
-fn printed_with(drawing: Str, streets: Str, options: Str) -> (List<(Int, Text)>, Text) {
-  write_file("doodle.txt", drawing)
-  write_file("town.txt", streets)
-  run = run_command("route doodle.txt town.txt {options}")
-  expect (run.exit_code, run.stderr) == (0, "")
-  (map, some(rest)) = run.stdout.cut_text("m across.\n\n") else panic("there's no legend")
-  whole_map = "{map}m across."
-  lines = whole_map.lines()
-  (lines.chunks_by(line => line).map(same => (Int(same.size), "{same[0]}")), "{rest}")
-}
-
-fn printed_for(drawing: Str, streets: Str, options: Str) -> (List<(Int, Text)>, Text) {
-  printed_with(drawing, streets, "{options} --rotations 1")
-}
-
-const block = "0,0 8,0 8,8 0,8 0,0"
 
 const park_town =
   "town 70 60 10\nPark Road: 10,10 50,10 50,27 50,50 10,50 10,10\nHome Lane: 50,27 65,27"
@@ -281,8 +287,8 @@ const lane_town =
 
 test "a loop is joined partway along a side" with scenarios {
   with_tool(() => {
-    (map, rest) = printed_for(block, park_town, "--km 1.6 --from 65,27 --sizes 1")
-    expect map == [
+    printed = printed_for(square, park_town, "--km 1.6 --rotations 1 --from 65,27 --sizes 1")
+    expect printed.map == [
       (2, ""),
       (1, "     ▄▄▄▄▄▄▄▄▄▄▄▄▄▄▄▄▄▄▄▄▄▄▄▄▄▄▄▄▄▄▄▄▄▄▄▄▄▄▄▄▄▄▄▄▄▄▄▄"),
       (9, "     █                                              █"),
@@ -290,10 +296,12 @@ test "a loop is joined partway along a side" with scenarios {
       (13, "     █                                              █"),
       (1, "     ▀▀▀▀▀▀▀▀▀▀▀▀▀▀▀▀▀▀▀▀▀▀▀▀▀▀▀▀▀▀▀▀▀▀▀▀▀▀▀▀▀▀▀▀▀▀▀▀"),
       (3, ""),
-      (1, "S start and finish, █ route, ░ way out and back, · streets. North is up. 638 m across."),
     ]
 
-    expect rest == """
+    expect printed.legend
+      == "S start and finish, █ route, ░ way out and back, · streets. North is up. 638 m across."
+
+    expect printed.words == """
       Length:  1900 m (150 m out, 1600 m drawing, 150 m back)
       Start:   65,27 (Home Lane)
       Finish:  back at the start
@@ -325,8 +333,9 @@ test "home is the nearest listed point, and the way is the shortest" with scenar
       Short Cut: 245,42 240,42
       Long Way: 245,33 245,15 240,15
       """
-    (map, rest) = printed_for("0,0 0,8 8,8 8,0 0,0", streets, "--km 1.6 --from 246,35 --sizes 1")
-    expect map == [
+    printed =
+      printed_for("0,0 0,8 8,8 8,0 0,0", streets, "--km 1.6 --rotations 1 --from 246,35 --sizes 1")
+    expect printed.map == [
       (2, ""),
       (1, "     ▄▄▄▄▄▄▄▄▄▄▄▄▄▄▄▄▄▄▄▄▄▄▄▄▄▄▄▄▄▄▄▄▄▄▄▄▄▄▄▄▄▄▄▄▄▄▄▄▄▄▄▄▄▄▄▄▄▄▄·······"),
       (12, "     █                                                         █      ·"),
@@ -338,10 +347,12 @@ test "home is the nearest listed point, and the way is the shortest" with scenar
       (6, "     █                                                         █"),
       (1, "     █▄▄▄▄▄▄▄▄▄▄▄▄▄▄▄▄▄▄▄▄▄▄▄▄▄▄▄▄▄▄▄▄▄▄▄▄▄▄▄▄▄▄▄▄▄▄▄▄▄▄▄▄▄▄▄▄▄█"),
       (3, ""),
-      (1, "S start and finish, █ route, ░ way out and back, · streets. North is up. 522 m across."),
     ]
 
-    expect rest == """
+    expect printed.legend
+      == "S start and finish, █ route, ░ way out and back, · streets. North is up. 522 m across."
+
+    expect printed.words == """
       Length:  1880 m (140 m out, 1600 m drawing, 140 m back)
       Start:   245,33 (Home Lane and Long Way), 22 m from 246,35
       Finish:  back at the start
@@ -373,8 +384,8 @@ test "an open doodle is drawn from its first end, and left at its last" with sce
       East Street: 30,105 30,15
       Top Road: 30,15 10,15
       """
-    (map, rest) = printed_for("0,0 0,9 2,9 2,0", streets, "--km 2 --from 10,10 --sizes 1")
-    expect map == [
+    printed = printed_for("0,0 0,9 2,9 2,0", streets, "--km 2 --rotations 1 --from 10,10 --sizes 1")
+    expect printed.map == [
       (2, ""),
       (1, "     S"),
       (1, "     ░"),
@@ -382,10 +393,12 @@ test "an open doodle is drawn from its first end, and left at its last" with sce
       (30, "     █             █"),
       (1, "     ▀▀▀▀▀▀▀▀▀▀▀▀▀▀▀"),
       (2, ""),
-      (1, "S start and finish, █ route, ░ way out and back, · streets. North is up. 352 m across."),
     ]
 
-    expect rest == """
+    expect printed.legend
+      == "S start and finish, █ route, ░ way out and back, · streets. North is up. 352 m across."
+
+    expect printed.words == """
       Length:  2300 m (50 m out, 2000 m drawing, 250 m back)
       Start:   10,10 (West Street)
       Finish:  back at the start
@@ -407,8 +420,9 @@ test "an open doodle is drawn from its first end, and left at its last" with sce
 
 test "the ways are empty if home is on the loop" with scenarios {
   with_tool(() => {
-    (map, rest) = printed_for(block, park_town, "--km 1.6 --from 10,50 --transit 0 --sizes 1")
-    expect map == [
+    printed =
+      printed_for(square, park_town, "--km 1.6 --rotations 1 --from 10,50 --transit 0 --sizes 1")
+    expect printed.map == [
       (2, ""),
       (1, "     ▄▄▄▄▄▄▄▄▄▄▄▄▄▄▄▄▄▄▄▄▄▄▄▄▄▄▄▄▄▄▄▄▄▄▄▄▄▄▄▄▄▄▄▄▄▄▄▄▄▄▄▄▄▄▄▄▄▄▄▄▄▄▄▄▄▄"),
       (13, "     █                                                                █"),
@@ -416,10 +430,11 @@ test "the ways are empty if home is on the loop" with scenarios {
       (18, "     █                                                                █"),
       (1, "     S▀▀▀▀▀▀▀▀▀▀▀▀▀▀▀▀▀▀▀▀▀▀▀▀▀▀▀▀▀▀▀▀▀▀▀▀▀▀▀▀▀▀▀▀▀▀▀▀▀▀▀▀▀▀▀▀▀▀▀▀▀▀▀▀▀"),
       (2, ""),
-      (1, "S start and finish, █ route, · streets. North is up. 464 m across."),
     ]
 
-    expect rest == """
+    expect printed.legend == "S start and finish, █ route, · streets. North is up. 464 m across."
+
+    expect printed.words == """
       Length:  1600 m (0 m out, 1600 m drawing, 0 m back)
       Start:   10,50 (Park Road)
       Finish:  back at the start
@@ -439,20 +454,20 @@ test "the ways are empty if home is on the loop" with scenarios {
 
 test "the smallest size leaves room for the ways" with scenarios {
   with_tool(() => {
-    (map, rest) = printed_for(block, lane_town, "--km 4 --from 136,46 --transit 50 --sizes 2")
-    expect map == [
+    printed =
+      printed_for(square, lane_town, "--km 4 --rotations 1 --from 136,46 --transit 50 --sizes 2")
+    expect printed.map == [
       (2, ""),
       (1, "     ▄▄▄▄▄▄▄▄▄▄▄▄▄▄▄▄▄▄▄"),
       (8, "     █                 █"),
       (1, "     █▄▄▄▄▄▄▄▄▄▄▄▄▄▄▄▄▄█░░░░░░░░░░░░░░░░░░░░░░░░░░░░░░░░░░░░░░░░░░░░░░S"),
       (3, ""),
-      (
-        1,
-        "S start and finish, █ route, ░ way out and back, · streets. North is up. 1462 m across.",
-      ),
     ]
 
-    expect rest == """
+    expect printed.legend
+      == "S start and finish, █ route, ░ way out and back, · streets. North is up. 1462 m across."
+
+    expect printed.words == """
       Length:  3240 m (900 m out, 1440 m drawing, 900 m back)
       Start:   136,46 (Long Lane)
       Finish:  back at the start
@@ -582,8 +597,8 @@ test "a large loop by home beats small ones in a distant grid, at any transit" w
   with_tool(() => {
     streets = "{boot_town}\nLong Road: 294,230 320,230 674,230\n{grid(674, 110, 710, 350, 6)}"
     (options, offset) = each(("320,230 --transit 90", ""), ("321,228", ", 22 m from 321,228"))
-    (map, rest) = printed_with(boot, streets, "--km 10 --from {options}")
-    expect map == [
+    printed = printed_for(boot, streets, "--km 10 --from {options}")
+    expect printed.map == [
       (2, ""),
       (1, "      ▄▄▄▄▄▄▄▄▄▄▄▄▄▄▄▄▄▄▄▄▄▄▄▄▄▄▄▄▄▄"),
       (14, "      █                            █"),
@@ -594,13 +609,12 @@ test "a large loop by home beats small ones in a distant grid, at any transit" w
       (1, "     █▄                                                        ▄█"),
       (1, "      ▀▀▀▀▀▀▀▀▀▀▀▀▀▀▀▀▀▀▀▀▀▀▀▀▀▀▀▀▀▀▀▀▀▀▀▀▀▀▀▀▀▀▀▀▀▀▀▀▀▀▀▀▀▀▀▀▀▀"),
       (3, ""),
-      (
-        1,
-        "S start and finish, █ route, ░ way out and back, · streets. North is up. 3294 m across.",
-      ),
     ]
 
-    expect rest == """
+    expect printed.legend
+      == "S start and finish, █ route, ░ way out and back, · streets. North is up. 3294 m across."
+
+    expect printed.words == """
       Length:  10568 m (260 m out, 10048 m drawing, 260 m back)
       Start:   320,230 (Long Road){offset}
       Finish:  back at the start
@@ -636,8 +650,8 @@ test "so does a large open drawing" with scenarios {
       {grid(598, 20, 634, 260, 6)}
       """
     options = "--km 10 --from 290,20 --transit 90"
-    (map, rest) = printed_with("4,0 0,0 0,5 6,5 6,0", streets, options)
-    expect map == [
+    printed = printed_for("4,0 0,0 0,5 6,5 6,0", streets, options)
+    expect printed.map == [
       (2, ""),
       (1, "                                                          ░S░···············"),
       (1, "                                                    ░░░░░░   ░░░░░░"),
@@ -648,13 +662,12 @@ test "so does a large open drawing" with scenarios {
       (5, "      █                                                              █"),
       (1, "      ▀▀▀▀▀▀▀▀▀▀▀▀▀▀▀▀▀▀▀▀▀▀▀▀▀▀▀▀▀▀▀▀▀▀▀▀▀▀▀▀▀▀▀▀▀▀▀▀▀▀▀▀▀▀▀▀▀▀▀▀▀▀▀▀"),
       (2, ""),
-      (
-        1,
-        "S start and finish, █ route, ░ way out and back, · streets. North is up. 3573 m across.",
-      ),
     ]
 
-    expect rest == """
+    expect printed.legend
+      == "S start and finish, █ route, ░ way out and back, · streets. North is up. 3573 m across."
+
+    expect printed.words == """
       Length:  11125 m (539 m out, 10048 m drawing, 538 m back)
       Start:   290,20 (Mill Lane and Long Road)
       Finish:  back at the start
@@ -687,8 +700,8 @@ test "so does the larger of just two sizes" with scenarios {
       Long Road: 298,230 320,230 570,230
       {grid(570, 150, 730, 310, 8)}
       """
-    (map, rest) = printed_with(boot, streets, "--km 10 --from 320,230 --transit 70 --sizes 2")
-    expect map == [
+    printed = printed_for(boot, streets, "--km 10 --from 320,230 --transit 70 --sizes 2")
+    expect printed.map == [
       (2, ""),
       (1, "       ▄▄▄▄▄▄▄▄▄▄▄▄▄▄▄▄▄▄▄▄▄▄▄▄▄▄▄▄▄"),
       (13, "       █                           █"),
@@ -702,13 +715,12 @@ test "so does the larger of just two sizes" with scenarios {
       (1, "       █                                                       █"),
       (1, "       ▀▀▀▀▀▀▀▀▀▀▀▀▀▀▀▀▀▀▀▀▀▀▀▀▀▀▀▀▀▀▀▀▀▀▀▀▀▀▀▀▀▀▀▀▀▀▀▀▀▀▀▀▀▀▀▀▀"),
       (2, ""),
-      (
-        1,
-        "S start and finish, █ route, ░ way out and back, · streets. North is up. 3341 m across.",
-      ),
     ]
 
-    expect rest == """
+    expect printed.legend
+      == "S start and finish, █ route, ░ way out and back, · streets. North is up. 3341 m across."
+
+    expect printed.words == """
       Length:  10552 m (220 m out, 10112 m drawing, 220 m back)
       Start:   320,230 (Long Road)
       Finish:  back at the start
@@ -743,20 +755,19 @@ test "a small, distant drawing wins when it's the closest" with scenarios {
       Court South: 730,234 712,234
       Court West: 712,234 712,230 712,216
       """
-    (map, rest) = printed_with(boot, streets, "--km 10 --from 320,230 --transit 90")
-    expect map == [
+    printed = printed_for(boot, streets, "--km 10 --from 320,230 --transit 90")
+    expect printed.map == [
       (2, " ·"),
       (1, " ·                                                                 ▄▄▄"),
       (1, " ····S░░░░░░░░░░░░░░░░░░░░░░░░░░░░░░░░░░░░░░░░░░░░░░░░░░░░░░░░░░░░░█ ▀█"),
       (1, " ·                                                                 ▀▀▀▀"),
       (2, " ·"),
-      (
-        1,
-        "S start and finish, █ route, ░ way out and back, · streets. North is up. 4756 m across.",
-      ),
     ]
 
-    expect rest == """
+    expect printed.legend
+      == "S start and finish, █ route, ░ way out and back, · streets. North is up. 4756 m across."
+
+    expect printed.words == """
       Length:  8560 m (3920 m out, 720 m drawing, 3920 m back)
       Start:   320,230 (Long Road)
       Finish:  back at the start
@@ -792,21 +803,21 @@ const two_blocks = """
   High Street: 30,5 82,5 82,20 82,45
   """
 
-const unit_square = "0,0 1,0 1,1 0,1 0,0"
-
 test "an avoided street is crossed, and is still on the map" with scenarios {
   with_tool(() => {
-    (map, rest) = printed_for(unit_square, two_blocks, `--km 1 --sizes 1 --avoid "High Street"`)
-    expect map == [
+    printed =
+      printed_for(square, two_blocks, `--km 1 --rotations 1 --sizes 1 --avoid "High Street"`)
+    expect printed.map == [
       (2, "                                    ·"),
       (1, "     S▄▄▄▄▄▄▄▄▄▄▄▄▄▄▄▄▄▄▄▄▄▄▄▄▄▄▄▄▄▄▄▄▄▄▄▄▄▄▄▄▄▄▄▄▄▄▄▄▄▄▄▄▄▄▄▄▄▄▄▄▄▄▄▄▄"),
       (32, "     █                              ·                                 █"),
       (1, "     ▀▀▀▀▀▀▀▀▀▀▀▀▀▀▀▀▀▀▀▀▀▀▀▀▀▀▀▀▀▀▀▀▀▀▀▀▀▀▀▀▀▀▀▀▀▀▀▀▀▀▀▀▀▀▀▀▀▀▀▀▀▀▀▀▀▀"),
       (2, ""),
-      (1, "S start and finish, █ route, · streets. North is up. 290 m across."),
     ]
 
-    expect rest == """
+    expect printed.legend == "S start and finish, █ route, · streets. North is up. 290 m across."
+
+    expect printed.words == """
       Length:  1000 m
       Start:   70,20 (Park Row and Orchard Way)
       Finish:  back at the start
@@ -824,18 +835,19 @@ test "an avoided street is crossed, and is still on the map" with scenarios {
 
 test "a name to avoid may hold a comma" with scenarios {
   with_tool(() => {
-    options = `--km 1 --sizes 1 --avoid "Mill Lane, Upper"`
-    (map, rest) = printed_for(unit_square, two_blocks, options)
-    expect map == [
+    options = `--km 1 --rotations 1 --sizes 1 --avoid "Mill Lane, Upper"`
+    printed = printed_for(square, two_blocks, options)
+    expect printed.map == [
       (2, ""),
       (1, "     S▄▄▄▄▄▄▄▄▄▄▄▄▄▄▄▄▄▄▄▄▄▄▄▄▄▄▄▄▄▄▄▄▄▄▄▄▄▄▄▄▄▄▄▄▄▄▄▄▄▄▄▄▄▄▄▄▄▄▄▄▄▄▄▄▄·····"),
       (32, "     █                                                                █"),
       (1, "     ▀▀▀▀▀▀▀▀▀▀▀▀▀▀▀▀▀▀▀▀▀▀▀▀▀▀▀▀▀▀▀▀▀▀▀▀▀▀▀▀▀▀▀▀▀▀▀▀▀▀▀▀▀▀▀▀▀▀▀▀▀▀▀▀▀▀"),
       (2, ""),
-      (1, "S start and finish, █ route, · streets. North is up. 290 m across."),
     ]
 
-    expect rest == """
+    expect printed.legend == "S start and finish, █ route, · streets. North is up. 290 m across."
+
+    expect printed.words == """
       Length:  1000 m
       Start:   5,5 (High Street and West Road)
       Finish:  back at the start
@@ -882,9 +894,8 @@ test "a name that the town doesn't list ends with 2, and is quoted" with scenari
 test "listing a piece again, under a name that isn't avoided, changes nothing" with scenarios {
   with_tool(() => {
     streets = "{two_blocks}\nRoute 9: 2,5 5,5"
-    options = "--km 1 --sizes 1 --avoid \"{each("High Street", "Church Walk")}\""
-    expect printed_for(unit_square, "{streets} 30,5", options)
-      == printed_for(unit_square, streets, options)
+    options = "--km 1 --rotations 1 --sizes 1 --avoid \"{each("High Street", "Church Walk")}\""
+    expect printed_for(square, "{streets} 30,5", options) == printed_for(square, streets, options)
   })
 }
 
@@ -921,17 +932,18 @@ test "a name that only a later listing has closes just that listing's pieces" wi
       Orchard Way: 70,45 70,20
       A1: 30,5 5,5
       """
-    (map, rest) = printed_for(unit_square, streets, "--km 1 --sizes 1 --avoid A1")
-    expect map == [
+    printed = printed_for(square, streets, "--km 1 --rotations 1 --sizes 1 --avoid A1")
+    expect printed.map == [
       (2, ""),
       (1, "     S▄▄▄▄▄▄▄▄▄▄▄▄▄▄▄▄▄▄▄▄▄▄▄▄▄▄▄▄▄▄▄▄▄▄▄▄▄▄▄▄▄▄▄▄▄▄▄▄▄▄▄▄▄▄▄▄▄▄▄▄▄▄▄▄▄"),
       (32, "     █                                                                █"),
       (1, "     ▀▀▀▀▀▀▀▀▀▀▀▀▀▀▀▀▀▀▀▀▀▀▀▀▀▀▀▀▀▀▀▀▀▀▀▀▀▀▀▀▀▀▀▀▀▀▀▀▀▀▀▀▀▀▀▀▀▀▀▀▀▀▀▀▀▀"),
       (2, ""),
-      (1, "S start and finish, █ route, · streets. North is up. 290 m across."),
     ]
 
-    expect rest == """
+    expect printed.legend == "S start and finish, █ route, · streets. North is up. 290 m across."
+
+    expect printed.words == """
       Length:  1000 m
       Start:   70,20 ({name} and Orchard Way)
       Finish:  back at the start
@@ -963,9 +975,9 @@ const b12_town = "{busy_town}\nB12: 14,30 17,30 20,30"
 test "the ways keep off an avoided street, which still names the start" with scenarios {
   with_tool(() => {
     (streets, name) = each((busy_town, "Busy Road"), (b12_town, "B12"))
-    options = "--km 1.6 --sizes 1 --from 14,30 --avoid \"{name}\" --svg map.svg"
-    (map, rest) = printed_for(unit_square, streets, options)
-    expect map == [
+    options = "--km 1.6 --rotations 1 --sizes 1 --from 14,30 --avoid \"{name}\" --svg map.svg"
+    printed = printed_for(square, streets, options)
+    expect printed.map == [
       (2, ""),
       (1, "             ▄▄▄▄▄▄▄▄▄▄▄▄▄▄▄▄▄▄▄▄▄▄▄▄▄▄▄▄▄▄▄▄▄▄▄▄▄▄▄▄▄▄▄▄▄▄▄▄▄▄▄▄▄▄▄▄▄▄"),
       (13, "             █                                                        █"),
@@ -975,10 +987,12 @@ test "the ways keep off an avoided street, which still names the start" with sce
       (8, "             █                                                        █"),
       (1, "             ▀▀▀▀▀▀▀▀▀▀▀▀▀▀▀▀▀▀▀▀▀▀▀▀▀▀▀▀▀▀▀▀▀▀▀▀▀▀▀▀▀▀▀▀▀▀▀▀▀▀▀▀▀▀▀▀▀▀"),
       (2, ""),
-      (1, "S start and finish, █ route, ░ way out and back, · streets. North is up. 534 m across."),
     ]
 
-    expect rest == """
+    expect printed.legend
+      == "S start and finish, █ route, ░ way out and back, · streets. North is up. 534 m across."
+
+    expect printed.words == """
       Length:  1880 m (140 m out, 1600 m drawing, 140 m back)
       Start:   14,30 (Busy Road and Back Lane)
       Finish:  back at the start
@@ -1028,8 +1042,6 @@ test "a home that's left less than half the distance is cut off too" with scenar
   })
 }
 
-const heart: Str = embed "../doodles/heart.txt"
-
 test "so is one at the end of a close in the made-up town" with scenarios {
   with_tool(() => {
     write_file("heart", heart)
@@ -1074,16 +1086,17 @@ test "with no route, home is cut off just if avoiding leaves it nothing or too l
 test "a run that laps the little that's left to home is still printed" with scenarios {
   with_tool(() => {
     streets = "town 200 20 10\nThe Close: 0,5 10,5\nBusy Road: 10,5 199,5"
-    options = `--km 0.4 --sizes 1 --from 0,5 --avoid "Busy Road"`
-    (map, rest) = printed_for("0,0 1,0 0,0 1,0 0,0", streets, options)
-    expect map == [
+    options = `--km 0.4 --rotations 1 --sizes 1 --from 0,5 --avoid "Busy Road"`
+    printed = printed_for("0,0 1,0 0,0 1,0 0,0", streets, options)
+    expect printed.map == [
       (2, ""),
       (1, "     S▄▄▄▄▄▄▄▄▄▄▄▄▄▄▄▄▄▄▄▄▄▄▄▄▄▄▄▄▄▄▄▄▄▄▄▄▄▄▄▄▄▄▄▄▄▄▄▄▄▄▄▄▄▄▄▄▄▄▄▄▄▄▄▄▄·····"),
       (3, ""),
-      (1, "S start and finish, █ route, · streets. North is up. 116 m across."),
     ]
 
-    expect rest == """
+    expect printed.legend == "S start and finish, █ route, · streets. North is up. 116 m across."
+
+    expect printed.words == """
       Length:  400 m (0 m out, 400 m drawing, 0 m back)
       Start:   0,5 (The Close)
       Finish:  back at the start
@@ -1124,17 +1137,18 @@ test "the doodle is turned to fit, and lengths go by the town's scale" with scen
       Quay Street: 30,5 10,5
       Net Lane: 10,5 10,15
       """
-    (map, rest) = printed_with("# A hook\n0,0 0,2\n1,2\n", streets, "--km 0.75")
-    expect map == [
+    printed = printed_for("# A hook\n0,0 0,2\n1,2\n", streets, "--km 0.75")
+    expect printed.map == [
       (2, ""),
       (1, "     ▄▄▄▄▄▄▄▄▄▄▄▄▄▄▄▄▄▄▄▄▄▄▄▄▄▄▄▄▄▄▄▄▄▄▄▄▄▄▄▄▄▄▄▄▄▄▄▄▄▄▄▄▄▄▄▄▄▄▄▄▄▄▄▄▄S"),
       (16, "     █"),
       (1, "     F"),
       (2, ""),
-      (1, "S start, F finish, █ route, · streets. North is up. 580 m across."),
     ]
 
-    expect rest == """
+    expect printed.legend == "S start, F finish, █ route, · streets. North is up. 580 m across."
+
+    expect printed.words == """
       Length:  750 m
       Start:   30,5 (Quay Street)
       Finish:  10,15 (Net Lane)
@@ -1159,8 +1173,8 @@ test "a route goes up a dead end and back where the doodle does" with scenarios 
       Ash Walk: 95,45 55,45
       """
     drawing = "0,40 30,40 60,10 60,0 60,10 90,40 50,40"
-    (map, rest) = printed_with(drawing, streets, "--km 1.75 --rotations 1 --sizes 1")
-    expect map == [
+    printed = printed_for(drawing, streets, "--km 1.75 --rotations 1 --sizes 1")
+    expect printed.map == [
       (2, ""),
       (1, "                                                ▄"),
       (3, "                                                █"),
@@ -1177,10 +1191,11 @@ test "a route goes up a dead end and back where the doodle does" with scenarios 
       (1, "                            ▄▀                                      ▀▄"),
       (1, "     S▀▀▀▀▀▀▀▀▀▀▀▀▀▀▀▀▀▀▀▀▀▀             F▀▀▀▀▀▀▀▀▀▀▀▀▀▀▀▀▀▀▀▀▀▀▀▀▀▀▀▀▀"),
       (2, ""),
-      (1, "S start, F finish, █ route, · streets. North is up. 1044 m across."),
     ]
 
-    expect rest == """
+    expect printed.legend == "S start, F finish, █ route, · streets. North is up. 1044 m across."
+
+    expect printed.words == """
       Length:  1749 m
       Start:   5,45 (Oak Street)
       Finish:  55,45 (Ash Walk)
@@ -1200,12 +1215,9 @@ test "a route goes up a dead end and back where the doodle does" with scenarios 
 
 test "of a grid's equal squares, the one in the northwest is run" with scenarios {
   with_tool(() => {
-    stops = List.filled_by(21, i => 8 * i)
-    rows = stops.map(y => "Row {y}: {stops.map(x => "{x},{y}").join(" ")}")
-    columns = stops.map(x => "Lane {x}: {stops.map(y => "{x},{y}").join(" ")}")
-    streets = "town 161 161 10\n{(rows + columns).join("\n")}"
-    (map, rest) = printed_with(unit_square, streets, "--km 1.28 --rotations 1 --sizes 1")
-    expect map == [
+    streets = "town 161 161 10\n{grid(0, 0, 160, 160, 8)}"
+    printed = printed_for(square, streets, "--km 1.28 --rotations 1 --sizes 1")
+    expect printed.map == [
       (2, ""),
       (1, "     S▄▄▄▄▄▄▄▄▄▄▄▄▄▄▄▄▄▄▄▄▄▄▄▄▄▄▄▄▄▄▄▄▄▄▄▄▄▄▄▄▄▄▄▄▄▄▄▄▄▄▄▄▄▄▄▄▄▄▄▄▄▄▄▄▄·····"),
       (7, "     █               ·                ·               ·               █"),
@@ -1217,10 +1229,11 @@ test "of a grid's equal squares, the one in the northwest is run" with scenarios
       (7, "     █               ·                ·               ·               █"),
       (1, "     ▀▀▀▀▀▀▀▀▀▀▀▀▀▀▀▀▀▀▀▀▀▀▀▀▀▀▀▀▀▀▀▀▀▀▀▀▀▀▀▀▀▀▀▀▀▀▀▀▀▀▀▀▀▀▀▀▀▀▀▀▀▀▀▀▀▀·····"),
       (2, "     ·               ·                ·               ·               ·"),
-      (1, "S start and finish, █ route, · streets. North is up. 371 m across."),
     ]
 
-    expect rest == """
+    expect printed.legend == "S start and finish, █ route, · streets. North is up. 371 m across."
+
+    expect printed.words == """
       Length:  1280 m
       Start:   0,0 (Row 0 and Lane 0)
       Finish:  back at the start

@@ -7,11 +7,10 @@ import ./plans { Transit }
 import ./poses { poses_of }
 import ./route as routes
 import ./route { path_along }
+import ./sample_doodles { square }
 import ./town as towns
 import ./town_maker
 import ./tracing
-
-const square = "0,0 1,0 1,1 0,1 0,0"
 
 type Distance = Int where 500 <= it <= 2500
 

@@ -11,12 +11,11 @@ import ./plain_ways
 import ./plans { Outing, Transit, flaws, is_about }
 import ./poses { poses_of, sizes_for }
 import ./route { length_of }
+import ./sample_doodles { heart, square }
 import ./sample_streets { grid, with_copies }
 import ./town as towns
 import ./town_maker
 import ./tracing
-
-const square = "0,0 1,0 1,1 0,1 0,0"
 
 fn plan_for(streets: Str, drawing: Str, meters: Meters) -> Plan {
   town = towns.parse("town 60 40 10\n{streets}")
@@ -96,19 +95,12 @@ test "a loop that fits is run in the doodle's direction, wherever the drawing be
 
 fn written(points: [Point]) -> Text { points.map(spot => "{spot.x},{spot.y}").join(" ") }
 
-fn grid_town(side: Size, block: Size) -> Town {
-  stops = List.filled_by(side.ceil_div(block), i => i * block)
-  var text = "town {side} {side} 10\n"
-  for at in stops {
-    text.add("Street: {stops.map(x => "{x},{at}").join(" ")}\n")
-    text.add("Avenue: {stops.map(y => "{at},{y}").join(" ")}\n")
-  }
-
-  towns.parse(text)
+fn all_grid(side: Size, block: Size) -> Town {
+  towns.parse("town {side} {side} 10\n{grid(0, 0, side - 1, side - 1, block)}")
 }
 
 test "a loop has no notch by its first point where every cell is a junction" {
-  found = plan(grid_town(130, 1), doodles.parse(square, 100), Request {
+  found = plan(all_grid(130, 1), doodles.parse(square, 100), Request {
     meters: 5000,
     rotations: 1,
     sizes: 1,
@@ -128,7 +120,7 @@ test "a grid of streets has a route for any straight stroke" (
   rise: Rise,
 ) {
   request = Request { meters: 10 * block * blocks, rotations: 1 }
-  found = plan(grid_town(600, block), doodles.parse("0,0 4,{rise}", 12), request)
+  found = plan(all_grid(600, block), doodles.parse("0,0 4,{rise}", 12), request)
   expect is_about(found.route.meters(), request.meters)
 }
 
@@ -157,7 +149,7 @@ test "copies that can't be run, or that take a detour, don't stand for better on
 }
 
 test "of a grid's copies of a placement, only the first is kept, and it stands for them all" {
-  (town, doodle) = (grid_town(200, 4), doodles.parse(each(square, "0,0 3,1"), 12))
+  (town, doodle) = (all_grid(200, 4), doodles.parse(each(square, "0,0 3,1"), 12))
   matches = best_of_all(town, doodle, poses_of(sizes_for(800, 1, 10), 1), 50)
   singles = matches.map(first => Copies { first })
   expect merge_copies(Tracer { town, network: Network.of(town), doodle }, singles, 0.05)
@@ -174,7 +166,7 @@ test "matches that only tie are all kept" (seed: u8) {
 
 // The largest size doesn't fit, and the next has room in only 3 by 19 patches each way up.
 test "each size that fits gets its share of the matches" {
-  (town, request) = (grid_town(299, 10), Request { meters: 3000, rotations: 2, sizes: 3 })
+  (town, request) = (all_grid(299, 10), Request { meters: 3000, rotations: 2, sizes: 3 })
   matches = best_of_each_size(town, doodles.parse("0,0 1,0", 5), request, sizes_for(3000, 3, 10))
   expect matches
       .chunks_by(place => place.pose.size.rank)
@@ -360,8 +352,6 @@ test "matches that are too near don't crowd out one that makes up the distance" 
   expect plan(town, doodles.parse(square, 40), request).route.meters_in(:out) == 1800
 }
 
-const heart: Str = embed "../doodles/heart.txt"
-
 test "more transit doesn't trade the heart through home for a distant blob" {
   (town, doodle) = (towns.parse(town_maker.make(1, 500)), doodles.parse(heart, 100))
   request = Request { meters: 5000, outing: Outing { door: Cell { x: 250, y: 250 }, transit: 90 } }
@@ -461,7 +451,7 @@ test "a grid of streets has a run from any home, even for a doodle that cuts acr
 ) {
   outing = Outing { door: Cell { x: door.0, y: door.1 }, transit: 10 }
   request = Request { meters: 3000, rotations: 1, outing }
-  found = plan(grid_town(300, 4), doodles.parse("1,0 2,1 1,2 0,1 1,0", 12), request)
+  found = plan(all_grid(300, 4), doodles.parse("1,0 2,1 1,2 0,1 1,0", 12), request)
   expect is_about(found.route.meters(), request.meters)
 }
 
