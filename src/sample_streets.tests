@@ -1,4 +1,6 @@
-// Lines for the tests' town files.
+// Streets for the tests' towns.
+import ./town as towns
+import ./town { Cell, Town }
 
 // A grid of streets between two corners, whose blocks are all the same.
 pub fn grid(left: Int, top: Int, right: Int, bottom: Int, block: Size) -> Text {
@@ -8,6 +10,15 @@ pub fn grid(left: Int, top: Int, right: Int, bottom: Int, block: Size) -> Text {
   columns = xs.map(x => "Lane {x}: {ys.map(y => "{x},{y}").join(" ")}")
   (rows + columns).join("\n")
 }
+
+// A town that's all one such grid.
+pub fn all_grid(side: Size, block: Size) -> Town {
+  towns.parse("town {side} {side} 10\n{grid(0, 0, side - 1, side - 1, block)}")
+}
+
+// A block that's roughly an 800 m square, and the end of a lane that leads to it.
+pub const crooked_block = "Bent: 51,51 69,53 71,71 53,69 51,51\nLane: 45,51 51,51"
+pub const lane_end = Cell { x: 45, y: 51 }
 
 // Adds copies to a town's file. Each is a stretch of a street's points, either way round, somewhere
 // after that street's line. It has that street's name, or one that starts with "Route".
