@@ -29,7 +29,7 @@ test "a perfect match that can't be run loses to one that can" {
   expect plan_for("{apart}\nBent: 2,2 21,4 22,22 4,20 2,2", square, 800).route.start().x < 30
 }
 
-test "it says why there's no route" {
+test "the planner says why there's no route" {
   expect plan_for("", square, 800) fails :no_streets_follow_it
   expect plan_for("A: 0,0 9,9", square, each(5000, 10_000_000)) fails :doodle_too_large
 

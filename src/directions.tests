@@ -103,8 +103,31 @@ fn expect_to_follow(town: Town, first: u16, turns: [u8]) {
   expect follow(town, route.start(), text(town, route)) == route.links
 }
 
-test "following the directions gives the route" (seed: u8, first: u16, turns: List<u8>) {
+test "following the directions gives the route in a made-up town" (
+  seed: u8,
+  first: u16,
+  turns: List<u8>,
+) {
   expect_to_follow(towns.parse(town_maker.make(seed, 100)), first, turns)
+}
+
+type Place = Int where 0 <= it < 4
+
+test "following the directions gives the route where streets fork, rejoin and are listed twice" (
+  points: [(Place, Place, u8); 20],
+  first: u16,
+  turns: [u8; 12],
+) {
+  var streets = "Oak: 0,1 0,0"
+  for (x, y, kind) in points {
+    if kind % 8 == 7 {
+      streets.add("\n{if kind % 16 == 7 { "Elm" } else { "Oak" }}: 1,1")
+    }
+
+    streets.add(" {3 * x},{y}")
+  }
+
+  expect_to_follow(towns.parse("town 10 4 1\n{streets}"), first, turns)
 }
 
 test "a run from home has a step end wherever its drawing starts or ends" {
@@ -147,23 +170,4 @@ fn meters_in_all(printed: Str) -> Int {
   printed.lines().sum(line => {
     line.cut_text(", for ").1?.words().first()?.to_int() else panic("a step has a distance")
   })
-}
-
-type Place = Int where 0 <= it < 4
-
-test "so it does where streets fork, rejoin and are listed twice" (
-  points: [(Place, Place, u8); 20],
-  first: u16,
-  turns: [u8; 12],
-) {
-  var streets = "Oak: 0,1 0,0"
-  for (x, y, kind) in points {
-    if kind % 8 == 7 {
-      streets.add("\n{if kind % 16 == 7 { "Elm" } else { "Oak" }}: 1,1")
-    }
-
-    streets.add(" {3 * x},{y}")
-  }
-
-  expect_to_follow(towns.parse("town 10 4 1\n{streets}"), first, turns)
 }

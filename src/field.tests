@@ -65,7 +65,7 @@ test "a town of any shape has the plain distances" (
   expect_plain_distances(text)
 }
 
-test "so do a made-up town and the longest streets" {
+test "a made-up town and the longest streets have the plain distances" {
   expect_plain_distances(town_maker.make(1, 130))
   expect_plain_distances("town 10000 8 10\nA: {each("0,0 9999,7", "9996,7 0,0", "9998,0 0,3")}")
   expect_plain_distances("town 8 10000 10\nA: {each("7,9999 0,0", "7,0 0,9996")}")

@@ -34,7 +34,7 @@ test "the mean gap is the plain one's, to the last bit" (
   expect mean_squared_gap(b, a) == plain_mean_squared_gap(b, a)
 }
 
-test "so it is for paths that are far apart" {
+test "the mean gap is the plain one's for paths that are far apart" {
   (a, b) = (flat_line(0.0, 8.0), flat_line(9000.0, 100.0))
   expect mean_squared_gap(a, b) == plain_mean_squared_gap(a, b)
 }

@@ -5,7 +5,11 @@ import ./town_maker
 
 type Place = Int where -20 <= it < 140
 
-test "it finds just the crossings that are in reach" (seed: u8, ends: [Place; 4], reach: u8) {
+test "the finder gives just the crossings that are in reach" (
+  seed: u8,
+  ends: [Place; 4],
+  reach: u8,
+) {
   network = Network.of(towns.parse(town_maker.make(seed, 120))) else panic("no junction is busy")
   leg = Leg.of(point(F64(ends[0]) + 0.5, F64(ends[1])), point(F64(ends[2]) + 0.5, F64(ends[3])))
   limit = F64(reach) * F64(reach) / 9.0 + 0.000_123
@@ -23,7 +27,7 @@ test "it finds just the crossings that are in reach" (seed: u8, ends: [Place; 4]
   expect found.sorted() == expected
 }
 
-test "it finds just the links that are in reach, however long" (
+test "the finder gives just the links that are in reach, however long" (
   seed: u8,
   at: [Place; 2],
   reach: u8,

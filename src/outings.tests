@@ -39,7 +39,7 @@ test "perfect matches that are too far away don't crowd out a crooked one" {
 }
 
 // A square that's turned can touch the road with a corner, and lie on the grid everywhere else.
-test "nor do those that touch a street near home, and can only be run further off" {
+test "matches that touch a near street, but can only be run far off, don't crowd out a near one" {
   bent = "Bent: 103,112 148,109 149,149 111,145 103,112\nLane: 152,107 148,109"
   town = towns.parse("town 400 200 10\n{bent}\n{grid_from(159, 4)}\nRoad: 152,107 153,99 159,108")
   request = Request { meters: 1600, outing: Outing { door: Cell { x: 152, y: 107 }, transit: 10 } }
@@ -110,7 +110,7 @@ test "runs in a distant grid don't stop the reach short of a kinked block by hom
 }
 
 // The grid has plenty of large runs, but its blocks don't fit their sides.
-test "nor do runs by home stop it short of a closer, kinked block that's small and distant" {
+test "runs by home don't stop the reach short of a closer, kinked block that's small and distant" {
   court = "Court: 116,42 116,39 116,22 125,22 126,19 127,22 136,22 136,42 116,42"
   town = towns.parse("town 140 100 10\n{grid(0, 0, 91, 91, 13)}\nRoad: 91,39 116,39\n{court}")
   outing = Outing { door: Cell { x: 39, y: 39 }, transit: 60 }
@@ -127,7 +127,7 @@ test "distant runs don't stop the search again without the streets that are too 
 }
 
 // The overpasses make the block look too far away, so only the last resort finds it.
-test "nor do they stop the last resort" {
+test "distant runs don't stop the last resort from finding a block by home" {
   outing = Outing { door: by_block, transit: each(30, 90) }
   request = Request { meters: 1920, rotations: 4, sizes: 3, outing }
   streets = """

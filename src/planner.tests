@@ -44,7 +44,7 @@ test "the plan is the plain planner's" (seed: u8, meters: Distance, is_loop: Boo
   expect_plain_plan(town_maker.make(seed, 70), doodle, Request { meters, rotations: 3, sizes: 2 })
 }
 
-test "so it is with streets to avoid, under any of their names" (
+test "the plan is the plain planner's with streets to avoid, under any of their names" (
   seed: u8,
   meters: Distance,
   is_loop: Bool,

@@ -35,7 +35,7 @@ test "a placement passes just if its rough score is within the cutoff" (
   expect_rough_scores(seed, step, count, slack)
 }
 
-test "so it does when the low bits overflow their counter" {
+test "the rough scores are right even when their low bits overflow the counter" {
   expect_rough_scores(108, (0, 0), each(255, 256, 257), 0)
 }
 

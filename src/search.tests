@@ -86,7 +86,7 @@ fn noisy_leash(side: Size, shape: [Cell], window: (u8, u8), area: Area) -> Leash
   }
 }
 
-test "with leashes, they're the plain search's among the placements that are allowed" (
+test "with leashes, the matches are the plain search's among the placements that are allowed" (
   seed: u8,
   side: Side,
   shapes: [([(Offset, Offset); 3], (u8, u8)); 3],

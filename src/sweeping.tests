@@ -33,7 +33,7 @@ test "a made-up town gives the plain route" (
 
 type Corner = Int where 0 <= it <= 8
 
-test "so does a perfect grid, where routes tie and gaps equal the reach" (
+test "a perfect grid gives the plain route, though routes tie and gaps equal the reach" (
   corners: [(Corner, Corner); 3],
   is_loop: Bool,
   count: Count,
@@ -47,7 +47,7 @@ test "so does a perfect grid, where routes tie and gaps equal the reach" (
   expect_plain_routes(text, outline, is_loop, [1.0, 2.0, 0.001, 5.0])
 }
 
-test "so does a tangle of long, doubled and disconnected streets" (
+test "a tangle of long, doubled and disconnected streets gives the plain route" (
   streets: [(Corner, Corner, u8); 24],
   corners: [(Corner, Corner); 3],
   is_loop: Bool,
@@ -63,7 +63,7 @@ test "so does a tangle of long, doubled and disconnected streets" (
   expect_plain_routes(text, outline, is_loop, [300.0, 20.0, 70.0])
 }
 
-test "so does a junction of any size" {
+test "a junction of any size gives the plain route" {
   spokes = List.filled_by(each(5, 16, 17), i => "Spoke: 20,20 {2 * i},{i % 2 * 40}").join("\n")
   outline = outline_of([(0, 0), (20, 20), (6, 40), (20, 20), (8, 0)], false, 20, 0.3)
   expect_plain_routes("town 41 41 10\n{spokes}", outline, false, [3.0])
@@ -71,7 +71,7 @@ test "so does a junction of any size" {
 
 // No loop can go around the hole, and hundreds of links are near where the outline crosses the
 // wall.
-test "so does a loop that a wall cuts just by its first point" {
+test "neither tracer finds a loop that a wall cuts just by its first point" {
   var text = "town 41 41 10\n"
   for y in 0..40 {
     for x in 0..40 {

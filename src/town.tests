@@ -121,7 +121,9 @@ test "a made-up town is read as the plain reader reads it" (seed: Int, side: Sma
   expect_plain_reading(town_maker.make(seed, side))
 }
 
-test "so are points that are written in any way" (picks: List<u8>) {
+test "points that are written in any way are read as the plain reader reads them" (
+  picks: List<u8>,
+) {
   pieces: List<Text> = [
     " 1,2", " 30,4", " 9999,0", " 0,500", " 1,2", " 7,77", "\nA: 5,5 6,6", "\nB: 6,6 1,2", " +3,-0",
     " 00007,1", " 10000,1", " 1,501", "\t4,4", "  ", "0", ",", "x", "é", ":", "\r\n",
@@ -131,7 +133,7 @@ test "so are points that are written in any way" (picks: List<u8>) {
   expect_plain_reading("town 10000 501 1\nA: 0,0{points}")
 }
 
-test "so is a file with more junctions than its size suggests" {
+test "a file with more junctions than its size suggests is read as the plain reader reads it" {
   points = List.filled_by(200, i => "{i % 10},{i * 7 % 13}").join(" ")
   expect_plain_reading("town 10 13 1\nA: {points}")
 }
@@ -141,7 +143,9 @@ fn odd_name(picks: [u8]) -> Text {
   "A{picks.map(pick => copy parts[Int(pick) % parts.size]).join("")}"
 }
 
-test "so are names with colons, digits and commas" (picks: [u8; 8]) {
+test "names with colons, digits and commas are read as the plain reader reads them" (
+  picks: [u8; 8],
+) {
   expect_plain_reading("town 9 9 1\n{odd_name(picks)}: 0,0 1,1")
 }
 

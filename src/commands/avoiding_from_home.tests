@@ -94,7 +94,7 @@ test "home stays where it is, even if that cuts it off" with scenarios {
 const shut_in = "no route found: home is cut off by avoided streets, with less than half that distance left to run on"
 
 // Long Lane is 790 m long.
-test "a home that's left less than half the distance is cut off too" with scenarios {
+test "a home that's left less street than half the distance is cut off" with scenarios {
   with_tool(() => {
     lane = each("The Close: 14,30 10,30", "Long Lane: 14,30 14,2 2,2 2,41")
     write_file("busy", busy_town.replace("Back Lane: 14,30 14,38 20,38", lane))
@@ -103,7 +103,8 @@ test "a home that's left less than half the distance is cut off too" with scenar
   })
 }
 
-test "so is one at the end of a close in the made-up town" with scenarios {
+test "a home at the end of a close in the made-up town is cut off by avoiding its way out"
+    with scenarios {
   with_tool(() => {
     write_file("heart", heart)
     write_file("streets", "{town_maker.make(1, 500)}Close: 252,137 251,134")

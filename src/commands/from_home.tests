@@ -223,7 +223,8 @@ test "a drawing that's too far from home is refused, and nothing is saved" with 
   })
 }
 
-test "it says why there's no run from home, and suggests more transit below 90" with scenarios {
+test "`route` says why there's no run from home, and suggests more transit below 90"
+    with scenarios {
   with_tool(() => {
     write_file("desert", "town 30 30 10")
     transit = each(0, 89, 90)

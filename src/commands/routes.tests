@@ -222,7 +222,7 @@ test "a loop starts at its nearest point to the doodle's first, even one behind 
   })
 }
 
-test "it says so when there's no route, and prints none" with scenarios {
+test "`route` says so when there's no route, and prints none" with scenarios {
   with_tool(() => {
     expect run_command("route square village --km 0.6 --rotations 1 --points 9")
       == refusal(1, "no route found: none of the best matches can be run along connected streets")

@@ -59,7 +59,7 @@ test "a large loop by home beats small ones in a distant grid, at any transit" w
   })
 }
 
-test "so does a large open drawing" with scenarios {
+test "a large open drawing by home beats small ones in a distant grid" with scenarios {
   with_tool(() => {
     streets = """
       town 820 360 10
@@ -109,7 +109,7 @@ test "so does a large open drawing" with scenarios {
   })
 }
 
-test "so does the larger of just two sizes" with scenarios {
+test "of just two sizes, a large loop by home beats small ones in a distant grid" with scenarios {
   with_tool(() => {
     streets = """
       town 820 360 10
