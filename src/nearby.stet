@@ -122,22 +122,28 @@ pub inline fn Finder.crossings_near(
   @sorted[..count]
 }
 
-// Returns the lanes whose link's squared gap to a spot is at most `limit`, in order.
-pub simd fn Finder.lanes_near(edit self, network: Network, spot: Point, limit: F64) -> List<u32> {
+// Returns the spokes whose link's squared gap to a spot is at most `limit`, in order.
+pub simd fn Finder.spokes_near(edit self, network: Network, spot: Point, limit: F64) -> List<u32> {
   simd512.enable()
   radius = limit.sqrt() + lesser(network.longest_link, short_link) + 0.01
-  var lanes = List<u32>()
+  var spokes = List<u32>()
   for each in @crossings_near(network, Leg.of(spot, spot), radius * radius) {
-    add_lanes_near(network.hubs, each.crossing.onto, spot, limit, edit lanes)
+    add_spokes_near(network.hubs, each.crossing.onto, spot, limit, edit spokes)
   }
 
-  for hub in network.long_hubs { add_lanes_near(network.hubs, hub, spot, limit, edit lanes) }
-  lanes.sort()
-  lanes.dedup()
-  lanes
+  for hub in network.long_hubs { add_spokes_near(network.hubs, hub, spot, limit, edit spokes) }
+  spokes.sort()
+  spokes.dedup()
+  spokes
 }
 
-inline fn add_lanes_near(hubs: [Hub], index: u32, spot: Point, limit: F64, edit lanes: List<u32>) {
+inline fn add_spokes_near(
+  hubs: [Hub],
+  index: u32,
+  spot: Point,
+  limit: F64,
+  edit spokes: List<u32>,
+) {
   hub = hubs[index]
   var near: u64 = 0
   for k in 0..4 {
@@ -146,7 +152,7 @@ inline fn add_lanes_near(hubs: [Hub], index: u32, spot: Point, limit: F64, edit 
   }
 
   while near != 0 {
-    lanes.push(4 * index + u32(masks.first_set_bit(near)))
+    spokes.push(4 * index + u32(masks.first_set_bit(near)))
     near = masks.clear_first_set_bit(near)
   }
 }

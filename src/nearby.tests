@@ -37,11 +37,11 @@ test "the finder gives just the links that are in reach, however long" (
   (spot, limit) = (point(F64(at[0]) + 0.5, F64(at[1])), F64(reach) + 0.000_123)
 
   var finder = Finder(), expected = List<u32>()
-  for lane, index in network.links {
+  for spoke, index in network.links {
     if index >= town.link_count() { continue }
     (from, to) = (route.center(town.link(index).from), route.center(town.link(index).to))
-    if geometry.squared_gap(spot, from, to) <= limit { expected.push(u32(lane)) }
+    if geometry.squared_gap(spot, from, to) <= limit { expected.push(u32(spoke)) }
   }
 
-  expect finder.lanes_near(network, spot, limit) == expected
+  expect finder.spokes_near(network, spot, limit) == expected
 }

@@ -6,17 +6,17 @@ import ./town { Town, opposite }
 pub type Quad = [F64; 4]
 
 // Up to four of the links that leave a junction. A busier junction has several hubs in a row.
-// Link k of hub h is called lane 4h + k.
+// Link k of hub h is called spoke 4h + k.
 pub data Hub {
   east: Quad,  // each link's direction, as a unit vector
   south: Quad,
   length: Quad,
-  arrivals: [u32; 4],  // the lane of the link that runs the other way
+  arrivals: [u32; 4],  // the spoke of the link that runs the other way
   x: F64,
   y: F64,
 }
 
-// A hub's spare lanes hold no link, and have a length that nobody can afford to run.
+// A hub's spare spokes hold no link, and have a length that nobody can afford to run.
 const no_link: u32 = 0xffff_ffff
 pub const endless = 1e150
 
@@ -46,7 +46,7 @@ pub type Network {
   pub readonly hubs: List<Hub>,
   siblings: List<Siblings>,  // for each hub
   most_hubs_in_band: Size,
-  pub readonly links: List<u32>,  // the town's link in each lane
+  pub readonly links: List<u32>,  // the town's link for each spoke
   pub readonly longest_link: F64,
   pub readonly long_hubs: List<u32>,
   pub readonly crossings: List<Crossing>,
@@ -62,12 +62,12 @@ pub fn Network.of(town: Town) -> Network? {
   (junctions, first_junctions) = sort_into_bins(town, bands, bins)
 
   var links = List<u32>()
-  var lanes = List.filled(town.link_count(), u32(0))
+  var spokes = List.filled(town.link_count(), u32(0))
   var siblings = List<Siblings>()
   var crossings = List<Crossing>(), first_crossings = List<u32>()
   var xs = List<F32>(), ys = List<F32>()
 
-  // Growing these lists would leave smaller copies behind.
+  // Growing these lists would leave their smaller buffers behind.
   (hub_count, crossing_count) = try count_hubs(town)
   links.reserve(4 * hub_count)
   siblings.reserve(hub_count)
@@ -78,7 +78,7 @@ pub fn Network.of(town: Town) -> Network? {
   for junction in junctions {
     exits = town.exits_of(junction)
     for exit in exits {
-      lanes[exit] = u32(links.size)
+      spokes[exit] = u32(links.size)
       links.push(exit)
     }
 
@@ -102,7 +102,7 @@ pub fn Network.of(town: Town) -> Network? {
   bin_starts = first_junctions.map(first => first_crossings[first])
   in_bands =
     List.filled_by(bands, band => Int(bin_starts[(band + 1) * bins] - bin_starts[band * bins]))
-  hubs = parallel.filled_by(siblings.size, hub => Hub.of(town, links, lanes, hub))
+  hubs = parallel.filled_by(siblings.size, hub => Hub.of(town, links, spokes, hub))
   var long_hubs = List<u32>()
   for index, hub in hubs {
     if hub.length.any(length => short_link < length < endless) { long_hubs.push(u32(index)) }
@@ -166,7 +166,7 @@ fn sort_into_bins(town: Town, bands: Size, bins: Size) -> (List<u32>, List<u32>)
   (junctions, starts)
 }
 
-fn Hub.of(town: Town, links: [u32], lanes: [u32], index: Size) -> Hub {
+fn Hub.of(town: Town, links: [u32], spokes: [u32], index: Size) -> Hub {
   here = town.cell(town.start_of(links[4 * index]))
   var hub = Hub {
     east: [0.0; 4],
@@ -188,7 +188,7 @@ fn Hub.of(town: Town, links: [u32], lanes: [u32], index: Size) -> Hub {
     (east, south) = (F64(there.x - here.x), F64(there.y - here.y))
     length = (east * east + south * south).sqrt()
     (hub.east[k], hub.south[k], hub.length[k]) = (east / length, south / length, length)
-    hub.arrivals[k] = lanes[opposite(link)]
+    hub.arrivals[k] = spokes[opposite(link)]
   }
 
   hub

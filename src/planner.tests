@@ -6,7 +6,7 @@ import ./plain_ways
 import ./plans { Outing }
 import ./route { length_of }
 import ./sample_doodles { crook, square }
-import ./sample_streets { crooked_block, grid, lane_end, with_copies }
+import ./sample_streets { crooked_block, grid, lane_end, with_relistings }
 import ./town as towns
 import ./town_maker
 
@@ -48,10 +48,10 @@ test "the plan is the plain planner's with streets to avoid, under any of their 
   seed: u8,
   meters: Distance,
   is_loop: Bool,
-  copies: Relistings,
+  relistings: Relistings,
   picks: [u8; 4],
 ) {
-  file = with_copies(town_maker.make(seed, 70), copies)
+  file = with_relistings(town_maker.make(seed, 70), relistings)
   doodle = doodles.parse(if is_loop { square } else { crook }, 12)
   avoided = names_picked(file, picks)
   expect_plain_plan(file, doodle, Request { meters, rotations: 3, sizes: 2, avoided })
@@ -62,10 +62,10 @@ test "a run from the usual home takes the shortest ways that keep off the avoide
   meters: Distance,
   is_loop: Bool,
   door: (InTown, InTown),
-  copies: Relistings,
+  relistings: Relistings,
   picks: [u8; 4],
 ) {
-  file = with_copies(town_maker.make(seed, 70), copies)
+  file = with_relistings(town_maker.make(seed, 70), relistings)
   town = towns.parse(file)
   doodle = doodles.parse(if is_loop { square } else { crook }, 12)
   outing = Outing { door: Cell { x: door.0, y: door.1 }, transit: 50 }

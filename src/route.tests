@@ -17,11 +17,11 @@ test "links that don't join are no route" {
 
 test "a run from home has three parts, which have to join" {
   town = small_town()
-  (out, there_and_back, home) = ([town.link(0)], [town.link(2), town.link(3)], [town.link(1)])
-  route = Route.from_home(out, there_and_back, home) else panic("these links join")
+  (out, there_and_back, back) = ([town.link(0)], [town.link(2), town.link(3)], [town.link(1)])
+  route = Route.from_home(out, there_and_back, back) else panic("these links join")
   expect Part.all.map(part => route.meters_in(part)) == [50, 28, 50]
   expect route.meters() == 128
-  expect Route.from_home(home, there_and_back, home) is none
+  expect Route.from_home(back, there_and_back, back) is none
   expect Route.from_home(out, there_and_back, out) is none
 }
 

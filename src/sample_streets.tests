@@ -20,12 +20,12 @@ pub fn all_grid(side: Size, block: Size) -> Town {
 pub const crooked_block = "Bent: 51,51 69,53 71,71 53,69 51,51\nLane: 45,51 51,51"
 pub const lane_end = Cell { x: 45, y: 51 }
 
-// Adds copies to a town's file. Each is a stretch of a street's points, either way round, somewhere
-// after that street's line. It has that street's name, or one that starts with "Route".
-pub fn with_copies(town: Str, copies: [(u8, u8, u8, Bool)]) -> Text {
+// Adds relistings to a town's file. Each is a stretch of a street's points, either way round,
+// somewhere after that street's line. It has that street's name, or one that starts with "Route".
+pub fn with_relistings(town: Str, relistings: [(u8, u8, u8, Bool)]) -> Text {
   lines = town.lines()
   var again = lines.map(line => "{line}")
-  for (pick, skipped, delay, is_reversed) in copies {
+  for (pick, skipped, delay, is_reversed) in relistings {
     at = 1 + Int(pick) % (lines.size - 1)
     (name, some(rest)) = lines[at].cut(':') else panic("a street has a name")
     all = rest.words().list()

@@ -30,7 +30,7 @@ data Entry {
 // Entry 0 stands for every hub that wasn't.
 const no_entry = Entry { costs: [unreached; 4], hub: 0, before: 0 }
 
-// Room that's never written costs no memory, while a list that grows leaves smaller copies behind.
+// Room that's never written costs no memory, while a list that grows leaves old buffers behind.
 const usual_entries = 16_000
 
 // Scratch space, which can be used for one outline after another. Its lists only grow.
@@ -41,7 +41,7 @@ pub type Sweeper {
   layers: List<Size>,
   // These two are about the current layer. They have room for the hubs of the bands near the pen,
   // and wrap around. Between calls, they're all `unreached` and all 0.
-  costs: List<F64>,  // for each lane
+  costs: List<F64>,  // for each spoke
   slots: List<u32>,  // each hub's entry
   finder: Finder,
   turns: List<Turns>,
@@ -99,8 +99,8 @@ pub fn Sweeper.best_run(
   }
 
   walk = try best
-  last = walk.lanes.size - 1
-  links = List.filled_by(walk.lanes.size, i => Size(network.links[walk.lanes[last - i]]))
+  last = walk.spokes.size - 1
+  links = List.filled_by(walk.spokes.size, i => Size(network.links[walk.spokes[last - i]]))
   Run { links, cost: walk.cost }
 }
 
@@ -112,32 +112,32 @@ fn Sweeper.best_walk(edit self, network: Network, outline: [Point], rates: Rates
   }
 
   found = try @first_loop(network, outline, rates)
-  [home, out, before, ..] = found.lanes else return found
-  if out != opposite_lane(network, home) { return found }
+  [anchor, out, before, ..] = found.spokes else return found
+  if out != opposite_spoke(network, anchor) { return found }
   other = @loop_from(network, outline, rates, before) else return found
-  saving = rates.costs.of_lap(found.cost, segment(network, home), outline[0])
+  saving = rates.costs.of_lap(found.cost, segment(network, anchor), outline[0])
     - rates.costs.of_lap(other.cost, segment(network, before), outline[0])
   if saving.abs() <= rates.margin(found.cost + other.cost) { fail Unsure {} }
   if saving > 0.0 { other } else { found }
 }
 
-// The sweeps may rule out fewer homes at a time, which doesn't change the one that's taken.
+// The sweeps may rule out fewer anchors at a time, which doesn't change the one that's taken.
 fn Sweeper.first_loop(edit self, network: Network, outline: [Point], rates: Rates) -> Walk? {
-  var homes = @finder.lanes_near(network, outline[0], rates.maybe_near)
+  var anchors = @finder.spokes_near(network, outline[0], rates.maybe_near)
   loop {
-    @run(network, outline, rates, homes)
+    @run(network, outline, rates, anchors)
     open = try @cheapest(network, outline, rates, none, Walk {})
-    home = open.first_lane()
-    if open.lanes[0] == home { return open }
+    anchor = open.first_spoke()
+    if open.spokes[0] == anchor { return open }
 
-    closed = @cheapest(network, outline, rates, home, open)
-    if closed?.first_lane() == home { return closed }
+    closed = @cheapest(network, outline, rates, anchor, open)
+    if closed?.first_spoke() == anchor { return closed }
     reached = @finishers(outline)
-    if closed is not none and @loop_from(network, outline, rates, home) is some(walk) {
+    if closed is not none and @loop_from(network, outline, rates, anchor) is some(walk) {
       return walk
     }
 
-    homes.retain(lane => lane != home and reached.has(lane))
+    anchors.retain(spoke => spoke != anchor and reached.has(spoke))
   }
 }
 
@@ -146,10 +146,10 @@ fn Sweeper.loop_from(
   network: Network,
   outline: [Point],
   rates: Rates,
-  home: u32,
+  anchor: u32,
 ) -> Walk? {
-  @run(network, outline, rates, [home])
-  @cheapest(network, outline, rates, home, Walk {})
+  @run(network, outline, rates, [anchor])
+  @cheapest(network, outline, rates, anchor, Walk {})
 }
 
 // The costs of tracing.stet, and how far rounding may move them.

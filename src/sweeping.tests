@@ -64,9 +64,9 @@ test "a tangle of long, doubled and disconnected streets gives the plain route" 
 }
 
 test "a junction of any size gives the plain route" {
-  spokes = List.filled_by(each(5, 16, 17), i => "Spoke: 20,20 {2 * i},{i % 2 * 40}").join("\n")
+  streets = List.filled_by(each(5, 16, 17), i => "Arm: 20,20 {2 * i},{i % 2 * 40}").join("\n")
   outline = outline_of([(0, 0), (20, 20), (6, 40), (20, 20), (8, 0)], false, 20, 0.3)
-  expect_plain_routes("town 41 41 10\n{spokes}", outline, false, [3.0])
+  expect_plain_routes("town 41 41 10\n{streets}", outline, false, [3.0])
 }
 
 // No loop can go around the hole, and hundreds of links are near where the outline crosses the

@@ -7,19 +7,19 @@ const most_sweeps = 100
 // A crossing that's in reach during this leg, and what each of its turns costs.
 data Turns {
   costs: [Quad; 4],            // from each arriving link, onto each leaving one
-  arrivals: [u32; 4],          // the arriving links' lanes
+  arrivals: [u32; 4],          // the arriving links' spokes
   onto: u32,                   // the leaving links' hub
   padding: [u32; 3] = [0; 3],  // so that no row straddles two cache lines
 }
 
-// Fills in the layers, and stops early if no runner is left. A loop's runners start on `homes`.
-simd fn Sweeper.run(edit self, network: Network, outline: [Point], rates: Rates, homes: [u32]) {
+// Fills in the layers, and stops early if no runner is left. A loop's runners start on `anchors`.
+simd fn Sweeper.run(edit self, network: Network, outline: [Point], rates: Rates, anchors: [u32]) {
   simd512.enable()
   @layers.clear()
   @layers.push(1)
   var waited = 0.0, drag = point(0.0, 0.0)
   var end = if rates.costs.is_loop {
-    @join(network, outline[0], rates, homes)
+    @join(network, outline[0], rates, anchors)
   } else {
     @start(network, outline[0], rates)
   }
@@ -101,20 +101,20 @@ inline fn Sweeper.start(edit self, network: Network, pen: Point, rates: Rates) -
   end
 }
 
-// Makes a loop's first layer from lanes that are in order, and returns where it ends.
+// Makes a loop's first layer from spokes that are in order, and returns where it ends.
 inline fn Sweeper.join(
   edit self,
   network: Network,
   pen: Point,
   rates: Rates,
-  homes: [u32],
+  anchors: [u32],
 ) -> Size {
-  make_room(edit @entries, homes.size)
+  make_room(edit @entries, anchors.size)
   var end: Size = 1
-  for lane in homes {
-    @costs[wrapped(lane, @costs.size)] = rates.costs.to_join(segment(network, lane), pen)
-    if end > 1 and @entries[end - 1].hub == lane / 4 { continue }
-    @entries[end] = Entry { ..no_entry, hub: lane / 4 }
+  for spoke in anchors {
+    @costs[wrapped(spoke, @costs.size)] = rates.costs.to_join(segment(network, spoke), pen)
+    if end > 1 and @entries[end - 1].hub == spoke / 4 { continue }
+    @entries[end] = Entry { ..no_entry, hub: spoke / 4 }
     end += 1
   }
 

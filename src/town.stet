@@ -51,7 +51,7 @@ spec fn are_ends(from: SmallCell, to: SmallCell, a: Cell, b: Cell) -> Bool {
   (from.is_at(a) and to.is_at(b)) or (from.is_at(b) and to.is_at(a))
 }
 
-spec fn has_no_copies(pieces: [Piece]) -> Bool {
+spec fn has_each_piece_once(pieces: [Piece]) -> Bool {
   every i, piece in pieces {
     every j in 0..i { not pieces[j].is_between(piece.from, piece.to) }
   }
@@ -75,7 +75,7 @@ pub type Town {
   pieces: ProofOnly<List<Piece>>,
 }
   claim are_stored(@pieces, @street_names, @cells, @ends, @streets)
-  claim has_no_copies(@pieces)
+  claim has_each_piece_once(@pieces)
   claim @cells.all_distinct(cell => cell), @street_names.all_distinct(name => name)
   claim are_exits(@exits, @first_exits, @ends, @cells.size)
   claim are_relistings(@relistings, @street_names)

@@ -11,7 +11,7 @@ type Draft {
   relistings: List<Relisting> = [],
   pieces: ProofOnly<List<Piece>> = proof_only([]),
 }
-  claim has_no_copies(@pieces)
+  claim has_each_piece_once(@pieces)
   claim every piece in @pieces { @joined.has(in_order(piece.from, piece.to)) }
   claim every pair in @joined {
     any piece in @pieces { piece.is_between(pair.0, pair.1) }
@@ -202,15 +202,15 @@ fn Junctions.grow(edit self) {
   }
 }
 
-inline fn home_slot(cell: SmallCell, slots: u64) -> u64 {
+inline fn first_slot(cell: SmallCell, slots: u64) -> u64 {
   ((u64(cell.y) << 16 | u64(cell.x)) *% 0x9e37_79b9_7f4a_7c15).mul_high(slots)
 }
 
 inline fn slot_for(cell: SmallCell, slots: [u32], cells: [SmallCell]) -> Size {
   claim is_slot_for(slots, cells, cell, result)
 
-  var slot = Size(home_slot(cell, u64(slots.size)))
-  prove slot == home(cell, slots.size)
+  var slot = Size(first_slot(cell, u64(slots.size)))
+  prove slot == search_start(cell, slots.size)
   while slots[slot] != 0 and cells[slots[slot] - 1] != cell {
     slot = if slot + 1 == slots.size { 0 } else { slot + 1 }
   }

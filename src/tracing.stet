@@ -4,7 +4,7 @@
 // costs the most, and distance and turns cost a little, which keeps the route from zigzagging.
 //
 // An open route starts and finishes at junctions near the pen. A loop's runner starts partway along
-// a link, its home, and has to get back onto it.
+// a link, its anchor, and has to get back onto it.
 import ./geometry { Point, greater, squared_gap }
 import ./route { Route, center }
 import ./town { Town, opposite }
@@ -51,11 +51,11 @@ pub fn trace_outline(town: Town, outline: [Point], is_loop: Bool, reach: F64) ->
   route_of(town, try cheapest_run(town, outline, Costs { reach, is_loop }), outline[0], is_loop)
 }
 
-// A loop's run has its home link at both ends.
+// A loop's run has its anchor at both ends.
 pub data Run { links: List<Size>, cost: F64 }
 
 // Makes a run into a route. A loop starts at whichever of its junctions is nearest to the pen's
-// first point. If it comes there twice, it starts with the visit that's closer to home.
+// first point. If it comes there twice, it starts with the visit that's closer to its anchor.
 pub fn route_of(town: Town, take run: Run, pen: Point, is_loop: Bool) -> Route {
   claim result.is_in(town)
 
@@ -66,13 +66,13 @@ pub fn route_of(town: Town, take run: Run, pen: Point, is_loop: Bool) -> Route {
       ((segment(town, links[i]).from - pen).length_squared(), min(i, links.size - i))
     })
 
-    links.rotate_left(keys.find_min_by(key => key) else panic("a loop leaves its home"))
+    links.rotate_left(keys.find_min_by(key => key) else panic("a loop leaves its anchor"))
   }
 
   Route.of(town, links) else panic("runners only take a link's exits")
 }
 
-// An open run is the cheapest of all. A loop's is the cheapest from its home.
+// An open run is the cheapest of all. A loop's is the cheapest from its anchor.
 pub fn cheapest_run(town: Town, outline: [Point], costs: Costs) -> Run? {
   if not costs.is_loop {
     return Race.from_junctions(town, outline, costs).winner(none)
@@ -80,32 +80,35 @@ pub fn cheapest_run(town: Town, outline: [Point], costs: Costs) -> Run? {
 
   found = try first_loop(town, outline, costs)
 
-  // A home that's reached by turning around may be up a side street that the loop has no use for.
-  [.., before, out, home] = found.links else return found
-  if out != opposite(home) { return found }
-  other = Race.from_homes(town, outline, costs, [before]).winner(before) else return found
-  saving = costs.of_lap(found.cost, segment(town, home), outline[0])
+  // An anchor that's reached by turning around may be up a side street that the loop has no use
+  // for.
+  [.., before, out, anchor] = found.links else return found
+  if out != opposite(anchor) { return found }
+  other = Race.from_anchors(town, outline, costs, [before]).winner(before) else return found
+  saving = costs.of_lap(found.cost, segment(town, anchor), outline[0])
     - costs.of_lap(other.cost, segment(town, before), outline[0])
   if saving > 0.0 { other } else { found }
 }
 
-// Comparing every home's loop would be slow. So of the homes that a runner can get back to, this
-// takes the one with the cheapest run to any finish. Each try also rules out all that no run
+// Comparing every anchor's loop would be slow. So of the anchors that a runner can get back to,
+// this takes the one with the cheapest run to any finish. Each try also rules out all that no run
 // finishes on.
 fn first_loop(town: Town, outline: [Point], costs: Costs) -> Run? {
-  var homes = links_near(town, outline[0], costs.reach)
+  var anchors = links_near(town, outline[0], costs.reach)
   loop {
-    race = Race.from_homes(town, outline, costs, homes)
-    home = (try race.winner(none)).links[0]
+    race = Race.from_anchors(town, outline, costs, anchors)
+    anchor = (try race.winner(none)).links[0]
 
-    // The cheapest way home from any start nearly always starts at home, and then it's the answer.
-    if race.winner(home) is some(closed) {
-      if closed.links[0] == home { return closed }
-      if Race.from_homes(town, outline, costs, [home]).winner(home) is some(run) { return run }
+    // The cheapest run onto the anchor nearly always starts on it too, and then it's the answer.
+    if race.winner(anchor) is some(closed) {
+      if closed.links[0] == anchor { return closed }
+      if Race.from_anchors(town, outline, costs, [anchor]).winner(anchor) is some(run) {
+        return run
+      }
     }
 
     reached = Set.of(race.finishers.map(runner => runner.link))
-    homes.retain(link => link != home and reached.has(link))
+    anchors.retain(link => link != anchor and reached.has(link))
   }
 }
 
@@ -124,11 +127,11 @@ fn Race.from_junctions(town: Town, outline: [Point], costs: Costs) -> Race {
   Race.of(town, outline, costs, runners)
 }
 
-fn Race.from_homes(town: Town, outline: [Point], costs: Costs, homes: [Size]) -> Race {
-  runners = homes.filter_map(link => {
-    home = segment(town, link)
-    if not costs.is_in_reach(squared_gap(outline[0], home.from, home.to)) { return none }
-    Runner { cost: costs.to_join(home, outline[0]), link, before: none }
+fn Race.from_anchors(town: Town, outline: [Point], costs: Costs, anchors: [Size]) -> Race {
+  runners = anchors.filter_map(link => {
+    anchor = segment(town, link)
+    if not costs.is_in_reach(squared_gap(outline[0], anchor.from, anchor.to)) { return none }
+    Runner { cost: costs.to_join(anchor, outline[0]), link, before: none }
   })
 
   Race.of(town, outline, costs, runners)
@@ -141,7 +144,7 @@ fn Race.of(town: Town, outline: [Point], costs: Costs, take starters: List<Runne
   }
 
   finishers = runners.filter_map(runner => {
-    if costs.has_stayed_home(runner) { return none }
+    if costs.has_stayed_on_anchor(runner) { return none }
     cost = try costs.to_finish(segment(town, runner.link).to, outline[outline.size - 1])
     Runner { ..runner, cost: runner.cost + cost }
   })
@@ -149,9 +152,9 @@ fn Race.of(town: Town, outline: [Point], costs: Costs, take starters: List<Runne
   Race { finishers, footprints }
 }
 
-// Returns the cheapest run, which finishes on `home` if there is one.
-fn Race.winner(self, home: Size?) -> Run? {
-  eligible = @finishers.filter(runner => home is none or home == runner.link)
+// Returns the cheapest run, which finishes on `anchor` if there is one.
+fn Race.winner(self, anchor: Size?) -> Run? {
+  eligible = @finishers.filter(runner => anchor is none or anchor == runner.link)
   winner = try eligible.min_by(runner => runner.cost)
   Run { links: links_run(winner, @footprints), cost: winner.cost }
 }
@@ -184,7 +187,7 @@ fn follow_leg(
   var waiting = Heap.of(runners, is_cheaper), settled = Set<Size>(), in_reach = List<Runner>()
   while waiting.pop(is_cheaper) is some(runner) {
     if settled.has(runner.link) { continue }
-    if not costs.has_stayed_home(runner) { settled.add(runner.link) }
+    if not costs.has_stayed_on_anchor(runner) { settled.add(runner.link) }
     link = segment(town, runner.link)
 
     pen_gap = squared_gap(to, link.from, link.to)
@@ -231,7 +234,7 @@ pub fn Costs.to_turn_right_angle(self) -> F64 { @per_cell() * turning_cost * @re
 fn Costs.to_run(self, link: Segment) -> F64 { @per_cell() * span(link).length() }
 
 // A runner who never leaves its first link has run no loop, so it mustn't crowd out one who has.
-fn Costs.has_stayed_home(self, runner: Runner) -> Bool { @is_loop and runner.before is none }
+fn Costs.has_stayed_on_anchor(self, runner: Runner) -> Bool { @is_loop and runner.before is none }
 
 // The cost of starting or finishing an open route at a spot, or none if that's out of reach.
 pub fn Costs.to_stop(self, spot: Point, pen: Point) -> F64? {
@@ -246,9 +249,9 @@ pub fn Costs.to_join(self, link: Segment, pen: Point) -> F64 {
   0.99 * @per_cell() * (link.to - pen).length()
 }
 
-// Returns a loop's cost without that of starting on its home, which it pays for again at the end.
-pub fn Costs.of_lap(self, cost: F64, home: Segment, pen: Point) -> F64 {
-  cost - @to_join(home, pen)
+// Returns a loop's cost without that of starting on its anchor, which it pays for again at the end.
+pub fn Costs.of_lap(self, cost: F64, anchor: Segment, pen: Point) -> F64 {
+  cost - @to_join(anchor, pen)
 }
 
 // The cost of finishing on a link that leads to this spot. A loop needn't get as far as that.

@@ -2,49 +2,51 @@
 part of sweeping
 
 data Walk {
-  lanes: List<u32> = [],  // from the last to the first
-  // For each layer, from the last to the first, which of those lanes the runner was on as it began,
-  // if that's beyond doubt.
+  spokes: List<u32> = [],  // from the last to the first
+  // For each layer, from the last to the first, which of those spokes the runner was on as it
+  // began, if that's beyond doubt.
   steps: List<Size?> = [],
   cost: F64 = 0.0,
 }
 
-fn lane_start(network: Network, lane: u32) -> Point {
-  point(network.hubs[lane / 4].x, network.hubs[lane / 4].y)
+fn spoke_start(network: Network, spoke: u32) -> Point {
+  point(network.hubs[spoke / 4].x, network.hubs[spoke / 4].y)
 }
 
-fn opposite_lane(network: Network, lane: u32) -> u32 { network.hubs[lane / 4].arrivals[lane % 4] }
-
-fn lane_end(network: Network, lane: u32) -> Point {
-  lane_start(network, opposite_lane(network, lane))
+fn opposite_spoke(network: Network, spoke: u32) -> u32 {
+  network.hubs[spoke / 4].arrivals[spoke % 4]
 }
 
-fn segment(network: Network, lane: u32) -> Segment {
-  Segment { from: lane_start(network, lane), to: lane_end(network, lane) }
+fn spoke_end(network: Network, spoke: u32) -> Point {
+  spoke_start(network, opposite_spoke(network, spoke))
 }
 
-fn Walk.first_lane(self) -> u32 { @lanes[@lanes.size - 1] }
+fn segment(network: Network, spoke: u32) -> Segment {
+  Segment { from: spoke_start(network, spoke), to: spoke_end(network, spoke) }
+}
 
-// Returns the lanes that have a runner in the last layer.
+fn Walk.first_spoke(self) -> u32 { @spokes[@spokes.size - 1] }
+
+// Returns the spokes that have a runner in the last layer.
 fn Sweeper.finishers(self, outline: [Point]) -> Set<u32> {
-  var lanes = Set<u32>()
+  var spokes = Set<u32>()
   for entry in @entries[@layers[outline.size]..@layers[outline.size + 1]] {
     for k in 0..4 {
-      if entry.costs[k] < unreached { lanes.add(4 * entry.hub + u32(k)) }
+      if entry.costs[k] < unreached { spokes.add(4 * entry.hub + u32(k)) }
     }
   }
 
-  lanes
+  spokes
 }
 
-// Returns the cheapest route in the layers, which finishes on `home` if there is one. If it meets
+// Returns the cheapest route in the layers, which finishes on `anchor` if there is one. If it meets
 // a `known` walk through the same layers, the rest is copied from that.
 fn Sweeper.cheapest(
   edit self,
   network: Network,
   outline: [Point],
   rates: Rates,
-  home: u32?,
+  anchor: u32?,
   known: Walk,
 ) -> Walk? {
   if @layers.size < outline.size + 2 { return none }
@@ -52,13 +54,14 @@ fn Sweeper.cheapest(
   for entry in @entries[@layers[outline.size]..@layers[outline.size + 1]] {
     for k in 0..4 {
       if entry.costs[k] >= unreached { continue }
-      lane = 4 * entry.hub + u32(k)
-      stop = rates.costs.to_finish(lane_end(network, lane), outline[outline.size - 1]) else continue
+      spoke = 4 * entry.hub + u32(k)
+      stop =
+        rates.costs.to_finish(spoke_end(network, spoke), outline[outline.size - 1]) else continue
       cost = entry.costs[k] + stop
       worst = greater(worst, cost)
-      if home is some(only) and lane != only { continue }
+      if anchor is some(only) and spoke != only { continue }
       second = lesser(second, greater(best, cost))
-      if cost < best { (best, finish) = (cost, lane) }
+      if cost < best { (best, finish) = (cost, spoke) }
     }
   }
 
@@ -69,8 +72,8 @@ fn Sweeper.cheapest(
   if second <= best + error { fail Unsure {} }
   walk = Walk { ..@walk_back(network, outline, rates, finish, error, known), cost: best }
 
-  // A runner who stayed home may have hidden one who ran a loop.
-  if rates.costs.is_loop and walk.lanes.size == 1 { fail Unsure {} }
+  // A runner who stayed on its anchor may have hidden one who ran a loop.
+  if rates.costs.is_loop and walk.spokes.size == 1 { fail Unsure {} }
   walk
 }
 
@@ -86,8 +89,8 @@ simd fn Sweeper.walk_back(
   error: F64,
   known: Walk,
 ) -> Walk {
-  var walk = Walk { lanes: [finish] }
-  walk.lanes.reserve(2 * outline.size)
+  var walk = Walk { spokes: [finish] }
+  walk.spokes.reserve(2 * outline.size)
   walk.steps.reserve(outline.size)
   var steps = Steps { latest: 0, earliest: 0 }, leg: Leg? = none
   for layer in reverse 1..=outline.size {
@@ -97,23 +100,23 @@ simd fn Sweeper.walk_back(
     fill_slots(edit @slots, @entries[first..end], first)
     drag = rates.costs.drag(before.from, before.to)
     layer_now = Layer { entries: @entries, slots: @slots, leg, pen, waited: before.length, drag }
-    steps = layer_now.walk_through(network, rates, error, steps, edit walk.lanes)
+    steps = layer_now.walk_through(network, rates, error, steps, edit walk.spokes)
     clear_slots(edit @slots, @entries[first..end])
     leg = before
 
     step: Size? = if steps.latest == steps.earliest { steps.latest } else { none }
     if step is some(ours)
         and known.steps.get(walk.steps.size) is some(some(theirs))
-        and walk.lanes[ours] == known.lanes[theirs]
-        and ours == walk.lanes.size - 1 {
-      walk.lanes.extend(known.lanes[theirs + 1..])
+        and walk.spokes[ours] == known.spokes[theirs]
+        and ours == walk.spokes.size - 1 {
+      walk.spokes.extend(known.spokes[theirs + 1..])
       return walk
     }
 
     walk.steps.push(step)
   }
 
-  if steps.latest != walk.lanes.size - 1 { fail Unsure {} }
+  if steps.latest != walk.spokes.size - 1 { fail Unsure {} }
   walk
 }
 
@@ -129,14 +132,14 @@ inline fn clear_slots(edit slots: [u32], layer: [Entry]) {
   for entry in layer { slots[wrapped(entry.hub, slots.size)] = 0 }
 }
 
-// The lanes of a walk that the runner may be on, as indexes into its list.
+// The spokes of a walk that the runner may be on, as indexes into its list.
 data Steps { latest: Size, earliest: Size }
 
 // A layer begins with the pen's arrival, and goes on along a leg unless it's the last.
 data Layer { entries: [Entry], slots: [u32], pen: Point, waited: F64, drag: Point, leg: Leg? }
 
-inline fn Layer.entry(self, lane: u32) -> read Entry {
-  @entries[@slots[wrapped(lane / 4, @slots.size)]]
+inline fn Layer.entry(self, spoke: u32) -> read Entry {
+  @entries[@slots[wrapped(spoke / 4, @slots.size)]]
 }
 
 // Takes where the runner may be as the layer ends, and returns where it may be as the layer begins.
@@ -146,12 +149,12 @@ inline fn Layer.walk_through(
   rates: Rates,
   error: F64,
   at_end: Steps,
-  edit lanes: List<u32>,
+  edit spokes: List<u32>,
 ) -> Steps {
   var step = at_end.latest, last = at_end.earliest, latest = Int.max_value(), earliest = -1
   while step <= last {
-    lane = lanes[step]
-    (hub, k, entry) = (network.hubs[lane / 4], Int(lane % 4), @entry(lane))
+    spoke = spokes[step]
+    (hub, k, entry) = (network.hubs[spoke / 4], Int(spoke % 4), @entry(spoke))
     limit = entry.costs[k] + error
     (east, south, length) = (hub.east[k], hub.south[k], hub.length[k])
 
@@ -168,7 +171,7 @@ inline fn Layer.walk_through(
     gap = leg.gap(hub.x, hub.y)
     leaving = (0.5 * gap + rates.per_cell).mul_add(length, rates.right_angle)
     budget = if gap <= rates.maybe_near { limit - leaving } else { -unreached }
-    for from in network.hubs_beside(lane / 4) {
+    for from in network.hubs_beside(spoke / 4) {
       var turning = [0.0; 4], cheap: u64 = 0
       for j in 0..4 {
         cosine = from.east[j].mul_add(east, from.south[j] * south)
@@ -182,10 +185,10 @@ inline fn Layer.walk_through(
 
       if cheap == 0 { continue }
       arrival = from.arrivals[cheap.trailing_zeros()]
-      if step == lanes.size { lanes.push(arrival) }
+      if step == spokes.size { spokes.push(arrival) }
 
-      // A walk that's longer than there are lanes has been going around in a circle.
-      is_clear = cheap.is_power_of_two() and lanes[step] == arrival and gap <= rates.surely_near
+      // A walk that's longer than there are spokes has been going around in a circle.
+      is_clear = cheap.is_power_of_two() and spokes[step] == arrival and gap <= rates.surely_near
       if not is_clear or step > 4 * @entries.size { fail Unsure {} }
       last = max(last, step)
     }

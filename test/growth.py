@@ -1,6 +1,6 @@
 #!/usr/bin/env python3
 # Checks that making up a town takes time in step with its area, right up to the largest size,
-# and that copies of its streets cost only the time to read them.
+# and that listing its streets again costs only the time to read them.
 import os
 import resource
 import subprocess

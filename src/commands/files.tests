@@ -1,7 +1,7 @@
 // Reading the two files, and streets that are listed more than once.
 import server/scenarios { read_file, run_command, write_file }
 import ../main { printed_for, refusal, with_tool }
-import ../sample_streets { with_copies }
+import ../sample_streets { with_relistings }
 import ../town
 import ../town_maker
 
@@ -65,7 +65,7 @@ test "each piece takes the name of its own first listing" with scenarios {
 
 test "listing pieces again changes nothing that's printed or saved" (
   seed: u8,
-  copies: [(u8, u8, u8, Bool); 12],
+  relistings: [(u8, u8, u8, Bool); 12],
   avoided: u8?,
 ) with scenarios {
   once = town_maker.make(seed, 90)
@@ -77,7 +77,7 @@ test "listing pieces again changes nothing that's printed or saved" (
       "route {drawing} streets --km 1.2 --rotations 2 --sizes 2 --points 13 --svg map.svg" + avoid
     write_file("streets", once)
     expected = (run_command(command), read_file("map.svg"))
-    write_file("streets", with_copies(once, copies))
+    write_file("streets", with_relistings(once, relistings))
     expect (run_command(command), read_file("map.svg")) == expected
   })
 }

@@ -204,10 +204,10 @@ proof fn link_is_placed(
 }
 
 // The slot where the search for a cell starts.
-spec fn home(cell: SmallCell, slots: Int) -> Int {
+spec fn search_start(cell: SmallCell, slots: Int) -> Int {
   opaque
 
-  if 0 <= slots <= 1 << 56 { home_slot(cell, u64(slots)) } else { 0 }
+  if 0 <= slots <= 1 << 56 { first_slot(cell, u64(slots)) } else { 0 }
 }
 
 // Says that a search from `first` passes a slot before it gets to `end`.
@@ -217,7 +217,9 @@ spec fn is_on_way(first: Int, slot: Int, end: Int) -> Bool {
 
 spec fn has_passed_others(slots: [u32], cells: [SmallCell], cell: SmallCell, end: Int) -> Bool {
   every slot, held in slots {
-    if is_on_way(home(cell, slots.size), slot, end) { held != 0 and cells.get(held - 1) != cell }
+    if is_on_way(search_start(cell, slots.size), slot, end) {
+      held != 0 and cells.get(held - 1) != cell
+    }
   }
 }
 
@@ -230,7 +232,7 @@ spec fn is_slot_for(slots: [u32], cells: [SmallCell], cell: SmallCell, slot: Int
 // Says that a junction is in a slot, and that no empty one would stop the search for it.
 spec fn is_found_at(slots: [u32], cell: SmallCell, junction: Int, end: Int) -> Bool {
   0 <= end < slots.size and slots[end] == junction + 1 and every slot, held in slots {
-    if is_on_way(home(cell, slots.size), slot, end) { held != 0 }
+    if is_on_way(search_start(cell, slots.size), slot, end) { held != 0 }
   }
 }
 
