@@ -45,8 +45,8 @@ const bands = 4
 // Zeroes the cell nearest to each street at each step along its longer axis, if it's in the band.
 fn mark_streets(town: Town, first: Size, edit band: [u8]) {
   (top, bottom) = (first / town.width, (first + band.size) / town.width)
-  for link in 0..town.link_count() by 2 {
-    (from, to) = (town.cell(town.start_of(link)), town.cell(town.end_of(link)))
+  for piece in 0..town.piece_count() {
+    (from, to) = town.cells_of(piece)
     if max(from.y, to.y) < top or min(from.y, to.y) >= bottom { continue }
 
     // Positions have 40 bits after the point, and start a hair over half a cell on. The hair is

@@ -1,6 +1,6 @@
 // The part of the town that a map shows.
 import ./geometry { Point, point }
-import ./town { Link, Town, opposite }
+import ./town { Link, Town, link_along }
 
 pub data Frame { corner: Point, size: Point }
 
@@ -19,16 +19,16 @@ pub fn Frame.around(path: [Point]) -> Frame {
 pub fn Frame.streets(self, town: Town) -> List<Link> {
   far_corner = @corner + @size
   var in_view = List<Link>()
-  for link in 0..town.link_count() by 2 {
-    (from, to) = (town.cell(town.start_of(link)), town.cell(town.end_of(link)))
+  for piece in 0..town.piece_count() {
+    (from, to) = town.cells_of(piece)
     may_show = F64(min(from.y, to.y)) <= far_corner.y
       and F64(max(from.y, to.y)) >= @corner.y
       and F64(min(from.x, to.x)) <= far_corner.x
       and F64(max(from.x, to.x)) >= @corner.x
 
-    if may_show {
-      in_view.push(town.link(if (from.x, from.y) < (to.x, to.y) { link } else { opposite(link) }))
-    }
+    if not may_show { continue }
+    link = town.link(link_along(piece))
+    in_view.push(if (from.x, from.y) < (to.x, to.y) { link } else { link.reversed() })
   }
 
   in_view

@@ -3,7 +3,7 @@ part proofs/home
 
 import ./route { Route }
 import ./town as towns
-import ./town { Cell, Link, Town, meter }
+import ./town { Cell, Link, Town, link_along, meter }
 
 // Longer than any run that can be asked for, in nanometers.
 pub type Distance = Int where 0 <= it <= 20_000_000 * meter
@@ -165,9 +165,10 @@ pub fn has_less_street(town: Town, junction: Size, length: Distance) -> Bool {
   // If any piece is out of this range, those on the way to it are long enough already.
   home = Home.at(town, junction, length)
   var total: i128 = 0
-  for link in 0..town.link_count() by 2 {
-    ends = [town.start_of(link), town.end_of(link)]
-    if ends.any(end => home.distance_to(end) is not none) { total += town.link(link).length }
+  for piece in 0..town.piece_count() {
+    (start, end) = town.junctions_of(piece)
+    if home.distance_to(start) is none and home.distance_to(end) is none { continue }
+    total += town.link(link_along(piece)).length
   }
 
   total < length
@@ -177,10 +178,11 @@ pub fn has_less_street(town: Town, junction: Size, length: Distance) -> Bool {
 pub fn Home.streets_in_range(self) -> Town {
   claim result.is_part_of(@town)
 
-  @town.with_only(List.filled_by(@town.link_count() / 2, piece => {
-    out = @distance_to(@town.start_of(2 * piece)) else return false
-    back = @distance_to(@town.end_of(2 * piece)) else return false
-    out + @town.link(2 * piece).length + back < 2 * @range
+  @town.with_only(List.filled_by(@town.piece_count(), piece => {
+    (start, end) = @town.junctions_of(piece)
+    out = @distance_to(start) else return false
+    back = @distance_to(end) else return false
+    out + @town.link(link_along(piece)).length + back < 2 * @range
   }))
 }
 
@@ -193,8 +195,8 @@ pub fn Home.streets_without(self, routes: [Route]) -> Town {
     for link in route.links { taken.add((link.start, link.end)) }
   }
 
-  others = @town.with_only(List.filled_by(@town.link_count() / 2, piece => {
-    (start, end) = (@town.start_of(2 * piece), @town.end_of(2 * piece))
+  others = @town.with_only(List.filled_by(@town.piece_count(), piece => {
+    (start, end) = @town.junctions_of(piece)
     not taken.has((start, end)) and not taken.has((end, start))
   }))
 

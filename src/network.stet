@@ -196,8 +196,8 @@ fn Hub.of(town: Town, links: [u32], spokes: [u32], index: Size) -> Hub {
 
 fn longest_link(town: Town) -> F64 {
   var longest = 0
-  for link in 0..town.link_count() by 2 {
-    (from, to) = (town.cell(town.start_of(link)), town.cell(town.end_of(link)))
+  for piece in 0..town.piece_count() {
+    (from, to) = town.cells_of(piece)
     longest = max(longest, (to.x - from.x) * (to.x - from.x) + (to.y - from.y) * (to.y - from.y))
   }
 

@@ -4,7 +4,7 @@ import ./town { Cell, Side, Town }
 // Returns the distances, row by row.
 pub fn distances(town: Town) -> List<u8> {
   var grid = List.filled(town.width * town.height, u8(255))
-  for link in 0..town.link_count() by 2 {
+  for link in 0..town.link_count() {
     (from, to) = (town.cell(town.start_of(link)), town.cell(town.end_of(link)))
     mark_street(edit grid, town.width, from, to)
   }

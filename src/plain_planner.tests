@@ -57,8 +57,8 @@ pub fn plan(town: Town, doodle: Doodle, request: Request) -> Plan {
 // Looks through the town's file for each piece in turn.
 pub fn streets_left(file: Str, request: Request) -> Town {
   (town, plain) = (towns.parse(file), plain_town.parse(file))
-  town.with_only(List.filled_by(town.link_count() / 2, piece => {
-    link = town.link(2 * piece)
+  town.with_only(List.filled_by(town.piece_count(), piece => {
+    link = town.link(towns.link_along(piece))
     plain.is_open(link.from, link.to, request.avoided)
   }))
 }

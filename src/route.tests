@@ -27,7 +27,7 @@ test "a run from home has three parts, which have to join" {
 
 // Runs along the town's only street, and then back and forth until it has done that many laps.
 fn laps_of(town: Town, laps: Size) -> Route {
-  out = List.filled_by(town.link_count() / 2, piece => Size(2 * piece))
+  out = List.filled_by(town.piece_count(), piece => towns.link_along(piece))
   back = out.reversed().map(link => towns.opposite(link))
   var indexes = List<Size>()
   for lap in 0..laps {

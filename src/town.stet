@@ -59,8 +59,8 @@ spec fn has_each_piece_once(pieces: [Piece]) -> Bool {
 
 spec fn SmallCell.is_at(self, cell: Cell) -> Bool { @x == cell.x and @y == cell.y }
 
-// A junction is a point that a street lists. Junctions and links are numbered in the file's order,
-// and links 2n and 2n + 1 are the two ways along piece n.
+// A junction is a point that a street lists. Junctions, pieces and links are numbered in the file's
+// order. Links 2n and 2n + 1 are the two ways along piece n, which no other module needs to know.
 pub type Town {
   pub readonly width: Side,
   pub readonly height: Side,
@@ -136,6 +136,7 @@ pub proof fn link_runs_both_ways(town: Town, link: Link) {
 }
 
 pub fn Town.junction_count(self) -> Size { @cells.size }
+pub fn Town.piece_count(self) -> Size { @streets.size }
 pub fn Town.link_count(self) -> Size { @ends.size }
 
 pub inline fn Town.cell(self, junction: Size) -> Cell {
@@ -153,6 +154,19 @@ pub inline fn opposite(link: Size) -> Size { link ^ 1 }
 // These return the junctions that a link leaves and reaches.
 pub inline fn Town.start_of(self, link: Size) -> Size { @ends[opposite(link)] }
 pub inline fn Town.end_of(self, link: Size) -> Size { @ends[link] }
+
+// Returns the link that runs along a piece the way that it was first listed.
+pub inline fn link_along(piece: Size) -> Size { 2 * piece }
+
+// These return a piece's two ends, in the order that it was first listed.
+pub inline fn Town.junctions_of(self, piece: Size) -> (Size, Size) {
+  (@start_of(link_along(piece)), @end_of(link_along(piece)))
+}
+
+pub inline fn Town.cells_of(self, piece: Size) -> (Cell, Cell) {
+  (start, end) = @junctions_of(piece)
+  (@cell(start), @cell(end))
+}
 
 pub fn Town.link(self, index: Size) -> Link {
   claim is_distance(result.length, result.from, result.to, @meters_per_cell)
@@ -209,7 +223,7 @@ pub spec fn Town.is_part_of(self, whole: Town) -> Bool {
 
 // Returns the town with just the pieces whose flags are set. Every junction keeps its number.
 pub fn Town.with_only(self, is_kept: [Bool]) -> Town {
-  require is_kept.size == @link_count() / 2
+  require is_kept.size == @piece_count()
   claim result.is_part_of(self)
   claim result.street_names == @street_names and result.cells == @cells
   claim result.meters_per_cell == @meters_per_cell
@@ -263,7 +277,7 @@ pub fn Town.without(self, names: Set<Text>) -> Town {
 
   is_named = @street_names.map(name => names.has(name))
   closed = Set.of(@relistings.filter(again => is_named[again.street]).map(again => again.ends))
-  is_kept = List.filled_by(@streets.size, piece => {
+  is_kept = List.filled_by(@piece_count(), piece => {
     ends = in_order(@cells[@ends[2 * piece]], @cells[@ends[2 * piece + 1]])
     not is_named[@streets[piece]] and not closed.has(ends)
   })

@@ -23,6 +23,13 @@ test "a link's length is the straight distance" {
   expect parse("town 10000 10000 100\nOak: 0,0 9999,9999").link(0).length == 1_414_072_141_016_858
 }
 
+test "a piece's ends are in the order of its first listing" {
+  town = parse("town 9 9 10\nOak: 0,0 3,4\nElm: 4,5 3,4 0,0")
+  expect List.filled_by(town.piece_count(), piece => town.junctions_of(piece)) == [(0, 1), (2, 1)]
+  expect town.cells_of(1) == (Cell { x: 4, y: 5 }, Cell { x: 3, y: 4 })
+  expect town.link(link_along(1)).from == Cell { x: 4, y: 5 }
+}
+
 test "stretches with one name are one street" {
   expect parse("town 9 9 1\nA: 1: 0,0 1,1\nA: 1: 3,3 4,4").street_names == ["A: 1"]
 }

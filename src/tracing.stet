@@ -7,7 +7,7 @@
 // a link, its anchor, and has to get back onto it.
 import ./geometry { Point, greater, squared_gap }
 import ./route { Route, center }
-import ./town { Town, opposite }
+import ./town { Town, link_along, opposite }
 
 // Running any distance costs as much as straying this part of `reach` for that distance.
 // Loops have a rate of their own, with which the sample doodles come out closer.
@@ -164,11 +164,11 @@ fn links_near(town: Town, spot: Point, reach: F64) -> List<Size> {
   (north, south) = (spot.y - reach - 1.0, spot.y + reach + 1.0)
   (west, east) = (spot.x - reach - 1.0, spot.x + reach + 1.0)
   var links = List<Size>()
-  for link in 0..town.link_count() by 2 {
-    (from, to) = (town.cell(town.start_of(link)), town.cell(town.end_of(link)))
+  for piece in 0..town.piece_count() {
+    (from, to) = town.cells_of(piece)
     if F64(max(from.y, to.y)) < north or F64(min(from.y, to.y)) > south { continue }
     if F64(max(from.x, to.x)) < west or F64(min(from.x, to.x)) > east { continue }
-    links.extend([link, opposite(link)])
+    links.extend([link_along(piece), opposite(link_along(piece))])
   }
 
   links

@@ -6,7 +6,7 @@ import ./home { Home }
 import ./leash { Area, Gate, Leash }
 import ./route { center }
 import ./scoring
-import ./town { Cell, Link, Town, meter }
+import ./town { Cell, Link, Town, link_along, meter }
 
 // A way is a byte, and this one stands for all that are too long to matter.
 const too_long = 255
@@ -27,7 +27,7 @@ pub fn WayGrid.of(streets: Town, home: Home, longest: F64, is_loop: Bool) -> Way
   unit = longest / F64(too_long - 1)
   area = area_within(streets, home, if is_loop { longest / 2.0 } else { longest })
   var sheet = Sheet(area)
-  for index in 0..streets.link_count() by 2 { sheet.mark(streets.link(index), home, unit) }
+  for piece in 0..streets.piece_count() { sheet.mark(streets.link(link_along(piece)), home, unit) }
   sheet.spread()
 
   var ways = List.filled(streets.width * streets.height + padding, u8(too_long))
