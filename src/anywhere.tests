@@ -1,10 +1,10 @@
+import ./cells { Cell }
 import ./doodle as doodles
 import ./geometry { Point, point }
 import ./planner
 import ./sample_doodles { square }
 import ./sample_streets { all_grid }
 import ./town as towns
-import ./town { Cell }
 
 fn plan_for(streets: Str, drawing: Str, meters: Meters) -> Plan {
   town = towns.parse("town 60 40 10\n{streets}")

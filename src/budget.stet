@@ -1,8 +1,8 @@
 // How much of a run from home may go on its two ways, out to the drawing and back.
+import ./lengths { meter }
 import ./plans { Meters, Transit, tolerance_percent }
 import ./poses { DoodleSize }
 import ./route { Route, length_of }
-import ./town { meter }
 
 // The distance that was asked for, and the percentage of it that the ways may take.
 pub data Budget { meters: Meters, transit: Transit }

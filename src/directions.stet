@@ -2,10 +2,12 @@
 // it forks into two streets with the same name, or the drawing starts or ends.
 part proofs/directions
 
+import ./cells { Cell }
 import ./geometry { Point }
+import ./lengths { meter }
 import ./route { Part, Route, length_of, span, to_meters }
 import ./town as towns
-import ./town { Cell, Link, Town, meter }
+import ./town { Link, Town }
 
 table Turn    | words: Str {
   start       | "Start on"

@@ -1,6 +1,7 @@
 // The grid of distances to the nearest street, in the 3-4 chamfer metric: a step to the side
 // counts 3 and a diagonal step 4, which is within 6% of three times the straight distance.
-import ./town { Side, Town }
+import ./cells { Side }
+import ./town { Town }
 
 pub const side_step = 3
 pub const diagonal_step = 4

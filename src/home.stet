@@ -1,9 +1,11 @@
 // Where a run with `--from` starts and finishes, and the shortest ways between there and a drawing.
 part proofs/home
 
+import ./cells { Cell }
+import ./lengths { meter }
 import ./route { Route }
 import ./town as towns
-import ./town { Cell, Link, Town, link_along, meter }
+import ./town { Link, Town, link_along }
 
 // Longer than any run that can be asked for, in nanometers.
 pub type Distance = Int where 0 <= it <= 20_000_000 * meter

@@ -1,8 +1,9 @@
+import ./cells { Coordinate }
 import ./plain_ways
 import ./route { length_of }
 import ./town_maker
 
-fn home_for(streets: Str, x: towns.Coordinate, y: towns.Coordinate) -> (Int, Int)? {
+fn home_for(streets: Str, x: Coordinate, y: Coordinate) -> (Int, Int)? {
   town = towns.parse("town 50 50 10\n{streets}")
   cell = town.cell(try nearest_junction(town, Cell { x, y }))
   (cell.x, cell.y)

@@ -3,6 +3,7 @@ import cli
 import cores
 import io
 import system
+import ./cells { Cell }
 import ./doodle
 import ./lines { Mistake }
 import ./planner
@@ -10,7 +11,7 @@ import ./plans { NoRoute, Outing, Request }
 import ./report
 import ./svg_map
 import ./town
-import ./town { Cell, Town }
+import ./town { Town }
 import ./town_maker
 
 // Finds a jogging route that draws your doodle on a town's streets.

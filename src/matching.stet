@@ -1,5 +1,6 @@
 // Finds the placements that are worth tracing: those of the posed doodle with the best scores.
 import parallel
+import ./cells { Cell }
 import ./doodle { Doodle }
 import ./field { Field }
 import ./leash { Leash }
@@ -8,7 +9,7 @@ import ./poses { DoodleSize, Placement, Pose, poses_of }
 import ./scoring
 import ./screening { Screen }
 import ./search
-import ./town { Cell, Town }
+import ./town { Town }
 
 pub const matches_to_trace = 600
 

@@ -5,18 +5,20 @@
 // are short enough to leave room for it.
 import parallel
 import ./budget { Budget, is_within_transit, meters_of_ways }
+import ./cells { Cell }
 import ./doodle { Doodle }
 import ./drawings { Drawing, Tracer, in_batches, reaches }
 import ./field { Field }
 import ./home as homes
 import ./home { Home, is_nearest, is_round_trip }
+import ./lengths { meter }
 import ./matching { best_of_each_size }
 import ./network { Network }
 import ./plans { Meters, NoRoute, Outing, Plan, Request, is_about, keep_better, tolerance_percent }
 import ./poses { DoodleSize, Placement, sizes_for }
 import ./route { Route }
 import ./sweeping { Sweeper }
-import ./town { Cell, Town, meter }
+import ./town { Town }
 import ./vicinity { Vicinity }
 
 // Near home, few drawings qualify, so waiting for more would take longer for much the same picture.

@@ -1,5 +1,6 @@
 // The plain distance grid, which the vector code has to agree with.
-import ./town { Cell, Side, Town }
+import ./cells { Cell, Side }
+import ./town { Town }
 
 // Returns the distances, row by row.
 pub fn distances(town: Town) -> List<u8> {

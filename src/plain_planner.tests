@@ -1,4 +1,5 @@
 // The plain way to plan a run that may start anywhere, which anywhere.stet has to agree with.
+import ./cells { Cell }
 import ./doodle { Doodle }
 import ./drawings { reaches }
 import ./geometry { point }
@@ -8,7 +9,7 @@ import ./plain_town
 import ./plans { NoRoute, Plan, Request, flaws, is_about }
 import ./poses { poses_of, sizes_for }
 import ./town as towns
-import ./town { Cell, Town }
+import ./town { Town }
 import ./tracing
 
 const enough_routes = 100

@@ -1,7 +1,7 @@
 // The plain, one-at-a-time search that the vector code has to agree with.
+import ./cells { Cell }
 import ./field { Field }
 import ./leash { Leash }
-import ./town { Cell }
 
 // Returns none if a point would be outside the town.
 pub fn score(field: Field, shape: [Cell], x: Int, y: Int) -> Int? {

@@ -1,6 +1,6 @@
 // The plain reader of town files, which the fast one has to agree with.
+import ./cells { Cell, Scale, Side }
 import ./lines { Line, Mistake }
-import ./town { Cell, Scale, Side }
 
 pub data Junction { cell: Cell, exits: List<Size> }
 

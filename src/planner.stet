@@ -2,15 +2,17 @@
 // of two planners: anywhere.stet, or outings.stet for a run from home.
 import ./anywhere
 import ./budget { is_within_transit }
+import ./cells { Cell }
 import ./doodle { Doodle }
 import ./field { Field }
 import ./home as homes
 import ./home { is_nearest, is_shortest_way_off }
+import ./lengths { meter }
 import ./outings { is_run_from }
 import ./plans { Meters, NoRoute, Plan, Request, can_run }
 import ./route { Route }
 import ./scoring
-import ./town { Cell, Town, meter }
+import ./town { Town }
 
 pub fn plan(town: Town, doodle: Doodle, request: Request) -> Plan {
   claim if succeeds {

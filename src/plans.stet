@@ -1,10 +1,11 @@
 // What a runner asks for, what they get, and which of two plans is the better.
+import ./cells { Cell }
 import ./doodle { Doodle }
 import ./geometry { Point }
 import ./likeness
 import ./poses { Placement, Pose }
 import ./route { Route, path_along }
-import ./town { Cell, Town }
+import ./town { Town }
 
 pub type Meters = Int where 1 <= it <= 10_000_000
 pub type Rotations = Int where 1 <= it <= 360

@@ -1,7 +1,7 @@
 // The ways to lay the doodle on the map: at some size, turned some way, and then at some position.
+import ./cells { Scale }
 import ./doodle { Doodle }
 import ./geometry { Point, point }
-import ./town { Scale }
 
 // Streets are less direct than a pen, so the doodle's stroke is tried at lengths from this part of
 // the distance, less what the ways may take, up to all of it.

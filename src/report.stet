@@ -1,10 +1,11 @@
 // What the runner reads: a map, a summary and the directions.
+import ./cells { Cell }
 import ./directions
 import ./home { squared_cells_between }
 import ./plans { Plan }
 import ./route { Part, Route }
 import ./text_map
-import ./town { Cell, Town }
+import ./town { Town }
 
 const map_columns = 76
 

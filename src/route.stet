@@ -1,6 +1,8 @@
 // A route can only be made here, so no other module can print one that's broken or mismeasured.
+import ./cells { Cell }
 import ./geometry { Point, point }
-import ./town { Cell, Link, Town, is_distance, meter }
+import ./lengths { is_distance, meter }
+import ./town { Link, Town }
 
 // A run from home has all three parts, though either way may be empty. Any other is all drawing.
 pub type Part = out | drawing | back

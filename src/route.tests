@@ -1,3 +1,4 @@
+import ./cells { Scale }
 import ./town as towns
 
 // Links 0 and 2 run along Oak, and 1 and 3 run back. Link 4 is Elm, which passes over Oak.
@@ -48,7 +49,7 @@ type Laps = Int where 1 <= it <= 50
 // The pieces all have one shape, so that whatever one of them is off by adds up.
 test "a route's length is the true one, however many pieces it has" (
   stride: (Stride, Stride),
-  scale: towns.Scale,
+  scale: Scale,
   laps: Laps,
 ) {
   (east, south) = stride

@@ -1,6 +1,7 @@
 // Streets for the tests' towns.
+import ./cells { Cell }
 import ./town as towns
-import ./town { Cell, Town }
+import ./town { Town }
 
 // A grid of streets between two corners, whose blocks are all the same.
 pub fn grid(left: Int, top: Int, right: Int, bottom: Int, block: Size) -> Text {

@@ -1,11 +1,11 @@
 // Chamfer scores. A placement's score is the sum of the distances under the doodle's points, so
 // lower is better. Placements that are side by side read distances that are side by side, so one
 // vector load for each point scores a whole run of them.
+import ./cells { Cell, Coordinate }
 import ./doodle { max_points }
 import ./field { Field, far }
 import ./geometry { Point }
 import ./leash { Leash }
-import ./town { Cell, Coordinate }
 
 // How many placements are scored at once.
 pub const lanes = 32

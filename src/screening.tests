@@ -1,6 +1,6 @@
+import ./cells { Cell }
 import ./plain_search
 import ./town as towns
-import ./town { Cell }
 import ./town_maker
 
 fn rough_score(field: Field, shape: [Cell], x: Int, y: Int) -> Int {

@@ -5,12 +5,12 @@ part tiles, proofs/tiles, proofs/search
 
 import masks
 import parallel
+import ./cells { Cell }
 import ./field { Field }
-import ./tile_bounds { tile_height, tile_width }
 import ./leash { Leash }
 import ./scoring { Stencil, fits, lanes, plain_score }
 import ./screening { Hurdle, Screen, block_height, block_width }
-import ./town { Cell }
+import ./tile_bounds { tile_height, tile_width }
 
 pub const patch_side = 16  // This has to divide `lanes`.
 

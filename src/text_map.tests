@@ -1,3 +1,4 @@
+import ./cells { Cell }
 import ./geometry
 import ./town as towns
 
@@ -25,7 +26,7 @@ test "the map marks all of the route, and nothing else as the route" (
   var links: List<Size> = [0]
   for (x, y) in corners {
     exits = town.exits_of(town.end_of(links[links.size - 1]))
-    links.push(exits.first_where(exit => town.link(exit).to == towns.Cell { x, y }) else continue)
+    links.push(exits.first_where(exit => town.link(exit).to == Cell { x, y }) else continue)
   }
 
   route = Route.of(town, links) else panic("Oak is unbroken")

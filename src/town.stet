@@ -2,19 +2,9 @@
 // pass over and under each other.
 part town_draft, proofs/town
 
+import ./cells { Cell, Scale, Side }
+import ./lengths { Nanometers, distance, is_distance, meter }
 import ./lines { Line, Mistake }
-
-pub const max_side = 10_000
-pub type Side = Int where 1 <= it <= max_side
-pub type Scale = Int where 1 <= it <= 100
-pub type Coordinate = Int where 0 <= it < max_side
-
-// A route adds up its pieces' rounding, so their lengths are far finer than the meters it prints.
-pub const meter = 1_000_000_000
-pub type Nanometers = Int where 0 <= it <= 2_000_000 * meter
-
-// x grows to the east, and y to the south.
-pub data Cell { x: Coordinate, y: Coordinate }
 
 // A straight piece of street, run one way. Each piece has a link for each direction.
 pub data Link {
@@ -120,11 +110,9 @@ pub proof fn ends_decide_link(town: Town, a: Link, b: Link) {
   claim (a.from == b.from) == (a.start == b.start)
   claim if a.street == b.street and a.from == b.from and a.to == b.to { a == b }
 
-  east = (a.to.x - a.from.x) * town.meters_per_cell * meter
-  south = (a.to.y - a.from.y) * town.meters_per_cell * meter
-  root_is_long(a.length, east, south)
+  lengths.distance_is_long(a.length, a.from, a.to, town.meters_per_cell)
   if a.from == b.from and a.to == b.to {
-    root_is_unique(a.length, b.length, east * east + south * south)
+    lengths.distance_is_unique(a.length, b.length, a.from, a.to, town.meters_per_cell)
   }
 }
 
@@ -300,38 +288,6 @@ pub fn Town.has_street(self, name: Str) -> Bool { @street_names.any(known => kno
 
 pub fn Town.junction_at(self, cell: Cell) -> Size? {
   Size.of(try @cells.find(SmallCell { x: u16(cell.x), y: u16(cell.y) }))
-}
-
-// Says that `length` is the straight distance between two cells, to the nearest nanometer.
-pub spec fn is_distance(length: Int, from: Cell, to: Cell, meters_per_cell: Int) -> Bool {
-  east = (to.x - from.x) * meters_per_cell * meter
-  south = (to.y - from.y) * meters_per_cell * meter
-  is_nearest_root(length, east * east + south * south)
-}
-
-spec fn is_nearest_root(root: Int, square: Int) -> Bool {
-  (root == 0 or (2 * root - 1) * (2 * root - 1) <= 4 * square)
-    and 4 * square <= (2 * root + 1) * (2 * root + 1)
-}
-
-fn hypotenuse(east: Int, south: Int) -> Int {
-  claim is_nearest_root(result, east * east + south * south)
-
-  // An i128 has no `isqrt`, and a float's root may be one off.
-  square = i128(east) * east + i128(south) * south
-  guess = (F64(east).powi(2) + F64(south).powi(2)).sqrt()
-  var root: Size = guess.round().to_int() else panic("a length fits in an Int")
-  while i128(root) * (root + 1) < square { root += 1 }
-  while root > 0 and i128(root) * (root - 1) >= square { root -= 1 }
-  root
-}
-
-fn distance(from: Cell, to: Cell, meters_per_cell: Scale) -> Nanometers {
-  claim is_distance(result, from, to, meters_per_cell)
-
-  east = (to.x - from.x) * meters_per_cell * meter
-  south = (to.y - from.y) * meters_per_cell * meter
-  hypotenuse(east, south)
 }
 
 // Reads a town file, which README.md describes.

@@ -1,3 +1,4 @@
+import ./cells { Coordinate }
 import ./plain_town
 import ./town_maker
 

@@ -1,6 +1,7 @@
 // Finds the matches for a run from home, among the placements whose ways look the right length.
 import parallel
 import ./budget { Budget }
+import ./cells { Cell }
 import ./doodle { Doodle }
 import ./field { Field }
 import ./home { Home }
@@ -9,7 +10,7 @@ import ./matching { Posed }
 import ./plans { Request, tolerance_percent }
 import ./poses { DoodleSize, Placement, poses_of, shortest_stroke }
 import ./screening { Screen }
-import ./town { Cell, Town }
+import ./town { Town }
 import ./way_grid { WayGrid }
 
 // Near home there are fewer good matches, and fewer of their routes qualify, so the usual number

@@ -1,12 +1,14 @@
 // A rough guide to how far each cell is from home: the way along the streets to the bit of street
 // that's nearest to the cell. It makes the leashes that keep the search near home.
+import ./cells { Cell }
 import ./field { diagonal_step, far, padding, side_step }
 import ./geometry
 import ./home { Home }
 import ./leash { Area, Gate, Leash }
+import ./lengths { meter }
 import ./route { center }
 import ./scoring
-import ./town { Cell, Link, Town, link_along, meter }
+import ./town { Link, Town, link_along }
 
 // A way is a byte, and this one stands for all that are too long to matter.
 const too_long = 255

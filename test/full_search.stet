@@ -1,10 +1,11 @@
 // Compares the vector search with a plain one, on every placement of a search of the real size.
+import /src/cells { Cell, Coordinate }
 import /src/doodle
 import /src/field { Field }
 import /src/scoring { Stencil, lanes }
 import /src/screening { Screen }
 import /src/search { Match }
-import /src/town { Cell, Coordinate }
+import /src/town
 import /src/town_maker
 
 const heart: Str = embed "../doodles/heart.txt"

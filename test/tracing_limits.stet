@@ -2,12 +2,13 @@
 // largest town, with the most points, on the longest routes, and where two routes all but tie.
 import parallel
 import random { Rng }
+import /src/cells { max_side }
 import /src/doodle { max_points }
 import /src/geometry { Point, point }
 import /src/network { Network }
 import /src/sweeping { Rates, Sweeper, Unsure }
 import /src/town as towns
-import /src/town { Town, max_side }
+import /src/town { Town }
 import /src/tracing { Costs }
 
 const edge = max_side - 1

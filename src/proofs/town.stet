@@ -41,18 +41,6 @@ proof fn piece_has_its_names(town: Town, link: Link, names: Set<Text>) {
   }
 }
 
-proof fn root_is_long(root: Int, east: Int, south: Int) {
-  require root >= 0,
-    east.abs() >= meter or south.abs() >= meter,
-    is_nearest_root(root, east * east + south * south)
-  claim root >= meter
-}
-
-proof fn root_is_unique(a: Int, b: Int, square: Int) {
-  require a >= 0, b >= 0, is_nearest_root(a, square), is_nearest_root(b, square)
-  claim a == b
-}
-
 proof fn opposite_is_neighbor(link: Size) {
   claim link ^ 1 == if link % 2 == 0 { link + 1 } else { link - 1 } by bits
 }
