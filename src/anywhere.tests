@@ -4,10 +4,10 @@ import ./geometry { Point, point }
 import ./planner
 import ./sample_doodles { square }
 import ./sample_streets { all_grid }
-import ./town as towns
+import ./town_file
 
 fn plan_for(streets: Str, drawing: Str, meters: Meters) -> Plan {
-  town = towns.parse("town 60 40 10\n{streets}")
+  town = town_file.parse("town 60 40 10\n{streets}")
   planner.plan(town, doodles.parse(drawing, 21), Request { meters, rotations: 4, sizes: 2 })
 }
 
@@ -69,7 +69,7 @@ test "a loop that fits is run in the doodle's direction, wherever the drawing be
   first = corners[0].mix(corners[1], F64(part) / 400.0)
   drawing = written([first] + corners[1..] + [corners[0], first])
   decoy = first.map(value => value.round() + 1.0)
-  town = towns.parse(
+  town = town_file.parse(
     "town 50 50 10\nRing: {written(street)}\nDecoy: {written([decoy, decoy + point(1.0, 1.0)])}"
   )
 

@@ -6,8 +6,8 @@ import ./plans { Request }
 import ./poses { poses_of, sizes_for }
 import ./sample_doodles { square }
 import ./sample_streets { all_grid }
-import ./town as towns
 import ./town { Town }
+import ./town_file
 import ./town_maker
 
 // Forty blocks that all score 0. The first few have a gap in their north side, and maybe a way
@@ -25,7 +25,7 @@ fn lookalikes(broken: Int, has_detour: Bool) -> Town {
     }
   })
 
-  towns.parse("town 260 160 10\n{blocks.join("\n")}")
+  town_file.parse("town 260 160 10\n{blocks.join("\n")}")
 }
 
 test "copies that can't be run, or that take a detour, don't stand for better ones" {
@@ -45,7 +45,7 @@ test "of a grid's copies of a placement, only the first is kept, and it stands f
 
 // So few points score 0 all over the town.
 test "matches that only tie are all kept" (seed: u8) {
-  (town, doodle) = (towns.parse(town_maker.make(seed, 200)), doodles.parse(square, 5))
+  (town, doodle) = (town_file.parse(town_maker.make(seed, 200)), doodles.parse(square, 5))
   matches = best_of_all(town, doodle, poses_of(sizes_for(2000, 1, 10), 1), 50)
   singles = matches.map(first => Copies { first })
   expect merge_copies(Tracer { town, network: Network.of(town), doodle }, singles, 0.05) == singles

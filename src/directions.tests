@@ -1,8 +1,8 @@
-import ./town as towns
+import ./town_file
 import ./town_maker
 
 fn directions_through(streets: Str, cells: [(Int, Int)]) -> Text {
-  town = towns.parse("town 50 50 10\n{streets}")
+  town = town_file.parse("town 50 50 10\n{streets}")
   links = List.filled_by(town.link_count(), index => town.link(index))
   indexes = List.filled_by(cells.size - 1, i => {
     ends = (cells[i], cells[i + 1])
@@ -108,7 +108,7 @@ test "following the directions gives the route in a made-up town" (
   first: u16,
   turns: List<u8>,
 ) {
-  expect_to_follow(towns.parse(town_maker.make(seed, 100)), first, turns)
+  expect_to_follow(town_file.parse(town_maker.make(seed, 100)), first, turns)
 }
 
 type Place = Int where 0 <= it < 4
@@ -127,11 +127,11 @@ test "following the directions gives the route where streets fork, rejoin and ar
     streets.add(" {3 * x},{y}")
   }
 
-  expect_to_follow(towns.parse("town 10 4 1\n{streets}"), first, turns)
+  expect_to_follow(town_file.parse("town 10 4 1\n{streets}"), first, turns)
 }
 
 test "a run from home has a step end wherever its drawing starts or ends" {
-  town = towns.parse("town 50 50 10\nOak: 0,0 1,1 2,2 3,3")
+  town = town_file.parse("town 50 50 10\nOak: 0,0 1,1 2,2 3,3")
   links = [0, 2, 4, 5, 3, 1].map(index => town.link(index))
   route = Route.from_home(links[..1], links[1..2], links[2..]) else panic("the links join")
   expect text(town, route).lines() == [
@@ -149,7 +149,7 @@ test "the steps between the marks are the drawing, and each part's add up to it"
   turns: [u8; 12],
   cuts: (u8, u8),
 ) {
-  town = towns.parse(town_maker.make(seed, 100))
+  town = town_file.parse(town_maker.make(seed, 100))
   links = wander(town, 0, turns).links
   first = Int(cuts.0) % links.size
   end = first + 1 + Int(cuts.1) % (links.size - first)

@@ -1,5 +1,5 @@
 import ./plain_field
-import ./town as towns
+import ./town_file
 import ./town_maker
 
 fn rows(field: Field) -> List<Text> {
@@ -7,14 +7,14 @@ fn rows(field: Field) -> List<Text> {
 }
 
 test "distances grow away from a street" {
-  field = Field.of(towns.parse("town 6 4 10\nOak: 0,0 3,1"))
+  field = Field.of(town_file.parse("town 6 4 10\nOak: 0,0 3,1"))
   expect rows(field) == ["0 0 3 3 4 7", "3 3 0 0 3 6", "6 4 3 3 4 7", "8 7 6 6 7 8"]
 }
 
 test "distances stop at `far`" {
-  field = Field.of(towns.parse("town 100 1 10\nOak: 0,0 1,0"))
+  field = Field.of(town_file.parse("town 100 1 10\nOak: 0,0 1,0"))
   expect [field.at(85, 0), field.at(86, 0), field.at(99, 0)] == [252, 255, 255]
-  expect rows(Field.of(towns.parse("town 2 1 10"))) == ["255 255"]
+  expect rows(Field.of(town_file.parse("town 2 1 10"))) == ["255 255"]
 }
 
 type X = Int where 0 <= it < 17
@@ -26,7 +26,7 @@ test "each distance is the least to any street cell" (streets: [(X, Y, X, Y); 3]
     if (a, b) != (c, d) { text.add("Oak: {a},{b} {c},{d}\n") }
   }
 
-  town = towns.parse(text)
+  town = town_file.parse(text)
   field = Field.of(town)
   for junction in 0..town.junction_count() {
     expect field.at(town.cell(junction).x, town.cell(junction).y) == 0
@@ -44,7 +44,7 @@ test "each distance is the least to any street cell" (streets: [(X, Y, X, Y); 3]
 }
 
 fn expect_plain_distances(text: Str) {
-  town = towns.parse(text)
+  town = town_file.parse(text)
   expect Field.of(town).distances[..town.width * town.height] == plain_field.distances(town)
 }
 

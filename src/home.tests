@@ -1,10 +1,11 @@
 import ./cells { Coordinate }
 import ./plain_ways
 import ./route { length_of }
+import ./town_file
 import ./town_maker
 
 fn home_for(streets: Str, x: Coordinate, y: Coordinate) -> (Int, Int)? {
-  town = towns.parse("town 50 50 10\n{streets}")
+  town = town_file.parse("town 50 50 10\n{streets}")
   cell = town.cell(try nearest_junction(town, Cell { x, y }))
   (cell.x, cell.y)
 }
@@ -23,7 +24,7 @@ test "the ways to and from any link are the shortest, if they're in range" (
   picks: (u16, u16),
   meters: Range,
 ) {
-  town = towns.parse(town_maker.make(seed, 80))
+  town = town_file.parse(town_maker.make(seed, 80))
   home = Home.at(town, Int(picks.0) % town.junction_count(), meters * meter)
   expected = plain_ways.distances(town, home.junction).map(distance => {
     if distance is some(known) and known < meters * meter { known } else { none }
@@ -45,7 +46,7 @@ test "the ways to and from any link are the shortest, if they're in range" (
 
 // The corner at 10,0 is nearer in a straight line, and the lane passes over the ring.
 test "a loop is joined where it's nearest along the streets, and keeps its direction" {
-  town = towns.parse("town 50 50 10\nRing: 0,0 10,0 10,10 0,10 0,0\nLane: 12,1 0,10")
+  town = town_file.parse("town 50 50 10\nRing: 0,0 10,0 10,10 0,10 0,0\nLane: 12,1 0,10")
   home = Home.at(town, 4, 1000 * meter)
   ring = Route.of(town, [0, 2, 4, 6]) else panic("the ring is unbroken")
   run = home.round_trip(ring, true) else panic("it's in range")
@@ -54,7 +55,7 @@ test "a loop is joined where it's nearest along the streets, and keeps its direc
 }
 
 test "without a route's pieces, the streets beyond them are gone too" {
-  town = towns.parse("town 50 50 10\nOak: 0,0 5,0 10,0 15,0\nElm: 5,0 5,5 5,45")
+  town = town_file.parse("town 50 50 10\nOak: 0,0 5,0 10,0 15,0\nElm: 5,0 5,5 5,45")
   home = Home.at(town, 0, 200 * meter)
   expect home.streets_in_range().link_count() == 8
 

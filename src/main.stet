@@ -10,8 +10,8 @@ import ./planner
 import ./plans { NoRoute, Outing, Request }
 import ./report
 import ./svg_map
-import ./town
 import ./town { Town }
+import ./town_file
 import ./town_maker
 
 // Finds a jogging route that draws your doodle on a town's streets.
@@ -170,7 +170,7 @@ fn find_route(options: RouteOptions) {
   }
 
   drawing = read_input(options.doodle_file, text => doodle.parse(text, options.points))
-  map = read_input(options.town_file, text => town.parse(text))
+  map = read_input(options.town_file, text => town_file.parse(text))
   if map.width * map.height >= cells_for_huge_pages { cores.use_huge_pages() }
   request = Request {
     meters: (options.km * 1000.0).round().to_int() else panic("--km has a range"),

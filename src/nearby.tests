@@ -1,6 +1,6 @@
 import ./geometry { point }
 import ./route
-import ./town as towns
+import ./town_file
 import ./town_maker
 
 type Place = Int where -20 <= it < 140
@@ -10,7 +10,8 @@ test "the finder gives just the crossings that are in reach" (
   ends: [Place; 4],
   reach: u8,
 ) {
-  network = Network.of(towns.parse(town_maker.make(seed, 120))) else panic("no junction is busy")
+  network =
+    Network.of(town_file.parse(town_maker.make(seed, 120))) else panic("no junction is busy")
   leg = Leg.of(point(F64(ends[0]) + 0.5, F64(ends[1])), point(F64(ends[2]) + 0.5, F64(ends[3])))
   limit = F64(reach) * F64(reach) / 9.0 + 0.000_123
 
@@ -32,7 +33,7 @@ test "the finder gives just the links that are in reach, however long" (
   at: [Place; 2],
   reach: u8,
 ) {
-  town = towns.parse(town_maker.make(seed, 120) + "Long: 0,0 119,100 3,110 3,86 28,86")
+  town = town_file.parse(town_maker.make(seed, 120) + "Long: 0,0 119,100 3,110 3,86 28,86")
   network = Network.of(town) else panic("no junction is busy")
   (spot, limit) = (point(F64(at[0]) + 0.5, F64(at[1])), F64(reach) + 0.000_123)
 

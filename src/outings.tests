@@ -7,11 +7,11 @@ import ./poses { poses_of }
 import ./route as routes
 import ./sample_doodles { crook, heart, square }
 import ./sample_streets { all_grid, crooked_block, grid, lane_end }
-import ./town as towns
+import ./town_file
 import ./town_maker
 
 fn plan_from(door: Cell, streets: Str, meters: Meters, transit: Transit = 30) -> Plan {
-  town = towns.parse("town 400 200 10\n{streets}")
+  town = town_file.parse("town 400 200 10\n{streets}")
   outing = Outing { door, transit }
   planner.plan(town, doodles.parse(square, 40), Request { meters, rotations: 1, sizes: 1, outing })
 }
@@ -32,7 +32,11 @@ test "perfect matches that are too far away don't crowd out a crooked one" {
   bent = "Bent: 50,50 108,54 110,80 110,110 54,107 50,50\nLane: 110,80 112,80"
   request = Request { meters: 2400, outing: Outing { door: Cell { x: 112, y: 80 }, transit: 10 } }
   [alone, beside_grid] = ["", "{grid_from(130, 2)}\nRoad: 112,80 130,80"].map(more => {
-    planner.plan(towns.parse("town 400 200 10\n{bent}\n{more}"), doodles.parse(square, 40), request)
+    planner.plan(
+      town_file.parse("town 400 200 10\n{bent}\n{more}"),
+      doodles.parse(square, 40),
+      request,
+    )
   }) else panic("there are two")
 
   expect beside_grid.route.path() == alone.route.path()
@@ -41,7 +45,8 @@ test "perfect matches that are too far away don't crowd out a crooked one" {
 // A square that's turned can touch the road with a corner, and lie on the grid everywhere else.
 test "matches that touch a near street, but can only be run far off, don't crowd out a near one" {
   bent = "Bent: 103,112 148,109 149,149 111,145 103,112\nLane: 152,107 148,109"
-  town = towns.parse("town 400 200 10\n{bent}\n{grid_from(159, 4)}\nRoad: 152,107 153,99 159,108")
+  town =
+    town_file.parse("town 400 200 10\n{bent}\n{grid_from(159, 4)}\nRoad: 152,107 153,99 159,108")
   request = Request { meters: 1600, outing: Outing { door: Cell { x: 152, y: 107 }, transit: 10 } }
   expect planner.plan(town, doodles.parse(square, 100), request).route.links_in(:drawing).size == 4
 }
@@ -56,14 +61,14 @@ test "a match that's too far away doesn't take a near one's patch" {
 // The doodle's smallest size fits everywhere in the grid by home, where the run would be too short.
 test "matches that are too near don't crowd out one that makes up the distance" {
   bent = "Bent: 140,100 131,101 132,109 140,108 140,100"
-  town = towns.parse("town 400 200 10\n{grid_from(320, 2)}\nRoad: 320,100 140,100\n{bent}")
+  town = town_file.parse("town 400 200 10\n{grid_from(320, 2)}\nRoad: 320,100 140,100\n{bent}")
   outing = Outing { door: Cell { x: 320, y: 100 }, transit: 90 }
   request = Request { meters: 4500, rotations: 24, sizes: 2, outing }
   expect planner.plan(town, doodles.parse(square, 40), request).route.meters_in(:out) == 1800
 }
 
 test "more transit doesn't trade the heart through home for a distant blob" {
-  (town, doodle) = (towns.parse(town_maker.make(1, 500)), doodles.parse(heart, 100))
+  (town, doodle) = (town_file.parse(town_maker.make(1, 500)), doodles.parse(heart, 100))
   request = Request { meters: 5000, outing: Outing { door: Cell { x: 250, y: 250 }, transit: 90 } }
   largest = planner.plan(town, doodle, Request { ..request, sizes: 1 })
   expect largest.route.meters_in(:drawing) == 5866
@@ -86,7 +91,7 @@ const by_block = Cell { x: 66, y: 48 }
 
 // Returns the flaws of the wedge's run.
 fn flaws_among(streets: Str, request: Request) -> F64 {
-  town = towns.parse("town 200 110 10\n{streets}")
+  town = town_file.parse("town 200 110 10\n{streets}")
   flaws(planner.plan(town, doodles.parse(wedge, 25), request), request.meters)
 }
 
@@ -112,7 +117,7 @@ test "runs in a distant grid don't stop the reach short of a kinked block by hom
 // The grid has plenty of large runs, but its blocks don't fit their sides.
 test "runs by home don't stop the reach short of a closer, kinked block that's small and distant" {
   court = "Court: 116,42 116,39 116,22 125,22 126,19 127,22 136,22 136,42 116,42"
-  town = towns.parse("town 140 100 10\n{grid(0, 0, 91, 91, 13)}\nRoad: 91,39 116,39\n{court}")
+  town = town_file.parse("town 140 100 10\n{grid(0, 0, 91, 91, 13)}\nRoad: 91,39 116,39\n{court}")
   outing = Outing { door: Cell { x: 39, y: 39 }, transit: 60 }
   request = Request { meters: 2780, rotations: 4, sizes: 2, outing }
   expect planner.plan(town, doodles.parse(square, 40), request).route.meters_in(:out) == 770
@@ -148,7 +153,7 @@ test "of two perfect runs from home, the upright one wins, though it's the small
   request = Request { meters: 1500, rotations: 4, sizes: 2, outing }
   doodle = doodles.parse("0,0 2,0 2,1 0,1 0,0", 7)
   plans = [tall, "{tall}\n{wide}"].map(
-    streets => planner.plan(towns.parse("town 90 60 10\n{streets}"), doodle, request)
+    streets => planner.plan(town_file.parse("town 90 60 10\n{streets}"), doodle, request)
   )
   expect plans.all(found => found.gap < 1e-9)
   expect plans.map(found => found.pose.degrees) == [90.0, 0.0]
@@ -167,7 +172,7 @@ test "a grid of streets has a run from any home, even for a doodle that cuts acr
 }
 
 test "a doodle that fits in town isn't called too large because it fits nowhere near home" {
-  town = towns.parse("town 400 200 10\nLane: 0,0 30,0 60,0")
+  town = town_file.parse("town 400 200 10\nLane: 0,0 30,0 60,0")
   request = Request { meters: 600, outing: Outing { door: Cell { x: 0, y: 0 }, transit: 0 } }
   expect planner.plan(town, doodles.parse("0,0 1,0", 9), request) fails :no_streets_follow_it
 }
@@ -182,7 +187,7 @@ test "of the same matches, the run from home is the plain planner's" (
   door: (InTown, InTown),
   transit: Transit,
 ) {
-  town = towns.parse(town_maker.make(seed, 70))
+  town = town_file.parse(town_maker.make(seed, 70))
   doodle = doodles.parse(if is_loop { square } else { crook }, 12)
   outing = Outing { door: Cell { x: door.0, y: door.1 }, transit }
   request = Request { meters, rotations: 3, sizes: 3, outing }

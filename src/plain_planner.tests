@@ -10,6 +10,7 @@ import ./plans { NoRoute, Plan, Request, flaws, is_about }
 import ./poses { poses_of, sizes_for }
 import ./town as towns
 import ./town { Town }
+import ./town_file
 import ./tracing
 
 const enough_routes = 100
@@ -57,7 +58,7 @@ pub fn plan(town: Town, doodle: Doodle, request: Request) -> Plan {
 
 // Looks through the town's file for each piece in turn.
 pub fn streets_left(file: Str, request: Request) -> Town {
-  (town, plain) = (towns.parse(file), plain_town.parse(file))
+  (town, plain) = (town_file.parse(file), plain_town.parse(file))
   town.with_only(List.filled_by(town.piece_count(), piece => {
     link = town.link(towns.link_along(piece))
     plain.is_open(link.from, link.to, request.avoided)

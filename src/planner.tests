@@ -7,7 +7,7 @@ import ./plans { Outing }
 import ./route { length_of }
 import ./sample_doodles { crook, square }
 import ./sample_streets { crooked_block, grid, lane_end, with_relistings }
-import ./town as towns
+import ./town_file
 import ./town_maker
 
 type Distance = Int where 500 <= it <= 2500
@@ -15,12 +15,12 @@ type InTown = Int where 0 <= it < 70
 type Relistings = [(u8, u8, u8, Bool); 8]
 
 fn names_picked(file: Str, picks: [u8]) -> Set<Text> {
-  town = towns.parse(file)
+  town = town_file.parse(file)
   Set.of(picks.map(pick => copy town.street_names[Int(pick) % town.street_names.size]))
 }
 
 fn expect_plain_plan(file: Str, doodle: Doodle, request: Request) {
-  (town, left) = (towns.parse(file), plain_planner.streets_left(file, request))
+  (town, left) = (town_file.parse(file), plain_planner.streets_left(file, request))
   expected = plain_planner.plan(left, doodle, request) catch reason {
     _ = plan(town, doodle, request) catch same {
       expect same == reason
@@ -66,7 +66,7 @@ test "a run from the usual home takes the shortest ways that keep off the avoide
   picks: [u8; 4],
 ) {
   file = with_relistings(town_maker.make(seed, 70), relistings)
-  town = towns.parse(file)
+  town = town_file.parse(file)
   doodle = doodles.parse(if is_loop { square } else { crook }, 12)
   outing = Outing { door: Cell { x: door.0, y: door.1 }, transit: 50 }
   request = Request { meters, rotations: 3, sizes: 3, outing, avoided: names_picked(file, picks) }
@@ -87,7 +87,7 @@ test "a run from the usual home takes the shortest ways that keep off the avoide
 }
 
 test "with every street avoided, there's no route" {
-  town = towns.parse("town 400 200 10\n{crooked_block}")
+  town = town_file.parse("town 400 200 10\n{crooked_block}")
   request = Request { meters: 800, avoided: Set.of(town.street_names) }
   expect plan(town, doodles.parse(square, 40), request) fails :no_streets_follow_it
 
@@ -98,7 +98,7 @@ test "with every street avoided, there's no route" {
 // The largest poses are too long for any town, so the shapes and the poses are numbered
 // differently.
 test "a plan's pose and score are those of the placement that its outline shows" {
-  town = towns.parse("town 9000 3 1\nLong: 100,0 4000,2 8700,1")
+  town = town_file.parse("town 9000 3 1\nLong: 100,0 4000,2 8700,1")
   doodle = doodles.parse("0,0 1,0", 9)
   found = plan(town, doodle, Request { meters: 10_100, rotations: 1, sizes: 3 })
   expect (geometry.length(found.outline) - found.pose.size.stroke_cells).abs() < 0.001
@@ -111,11 +111,12 @@ test "the score of a run from home counts the streets that it can't reach" {
   doodle = doodles.parse(square, 40)
   outing = Outing { door: lane_end, transit: 30 }
   request = Request { meters: 800, rotations: 1, sizes: 1, outing }
-  town = towns.parse("town 400 200 10\n{crooked_block}\n{grid(0, 0, 399, 199, 2)}")
+  town = town_file.parse("town 400 200 10\n{crooked_block}\n{grid(0, 0, 399, 199, 2)}")
   found = plan(town, doodle, request)
   cells = scoring.cells_of(found.outline) else panic("it's in town")
   expect plain_search.score(Field.of(town), cells, 0, 0) == found.score
-  expect found.score < plan(towns.parse("town 400 200 10\n{crooked_block}"), doodle, request).score
+  expect found.score
+    < plan(town_file.parse("town 400 200 10\n{crooked_block}"), doodle, request).score
 }
 
 // The grid passes over the block, or shares its corner at 51,51.
@@ -123,9 +124,9 @@ test "perfect matches along avoided streets don't crowd out a crooked one, but c
   outing = each(none, Outing { door: lane_end, transit: 30 })
   doodle = doodles.parse(square, 40)
   request = Request { meters: 800, rotations: 1, sizes: 1, outing }
-  alone = plan(towns.parse("town 400 200 10\n{crooked_block}"), doodle, request)
+  alone = plan(town_file.parse("town 400 200 10\n{crooked_block}"), doodle, request)
 
-  town = towns.parse("town 400 200 10\n{crooked_block}\n{grid(each(0, 1), 1, 399, 199, 2)}")
+  town = town_file.parse("town 400 200 10\n{crooked_block}\n{grid(each(0, 1), 1, 399, 199, 2)}")
   avoided = Set.of(town.street_names[2..])
   found = plan(town, doodle, Request { ..request, avoided })
   expect found.route.path() == alone.route.path()

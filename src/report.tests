@@ -2,7 +2,7 @@ import ./doodle
 import ./geometry
 import ./planner
 import ./svg_map
-import ./town as towns
+import ./town_file
 
 type Place = Int where 0 <= it < 12
 
@@ -13,7 +13,7 @@ test "a tangled street gives a report or no route" (street: [(Place, Place); 4],
   if is_loop { corners.push((0, 0)) }
 
   points = corners.map(((x, y)) => "{x},{y}").join(" ")
-  town = towns.parse("town 13 13 10\nTangle: {points}")
+  town = town_file.parse("town 13 13 10\nTangle: {points}")
   length = geometry.length(corners.map(((x, y)) => geometry.point(F64(x), F64(y))))
   request = plans.Request {
     meters: (10.0 * length).to_int() else panic("it is short"),

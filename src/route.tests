@@ -1,8 +1,11 @@
 import ./cells { Scale }
 import ./town as towns
+import ./town_file
 
 // Links 0 and 2 run along Oak, and 1 and 3 run back. Link 4 is Elm, which passes over Oak.
-fn small_town() -> Town { towns.parse("town 9 9 10\nOak: 0,0 3,4 4,5\nElm: 0,3 3,0") }
+fn small_town() -> Town {
+  town_file.parse("town 9 9 10\nOak: 0,0 3,4 4,5\nElm: 0,3 3,0")
+}
 
 test "a route's length counts each link as often as it's run" {
   route = Route.of(small_town(), [0, 2, 3]) else panic("these links join")
@@ -40,7 +43,7 @@ fn laps_of(town: Town, laps: Size) -> Route {
 
 test "a diagonal street with a point in each cell has its true length" {
   points = List.filled_by(10_000, i => "{i},{i}").join(" ")
-  expect laps_of(towns.parse("town 10000 10000 1\nOak: {points}"), 1).meters() == 14_141
+  expect laps_of(town_file.parse("town 10000 10000 1\nOak: {points}"), 1).meters() == 14_141
 }
 
 type Stride = Int where 1 <= it <= 49
@@ -54,7 +57,7 @@ test "a route's length is the true one, however many pieces it has" (
 ) {
   (east, south) = stride
   points = List.filled_by(201, i => "{i * east},{i * south}").join(" ")
-  route = laps_of(towns.parse("town 10000 10000 {scale}\nOak: {points}"), laps)
+  route = laps_of(town_file.parse("town 10000 10000 {scale}\nOak: {points}"), laps)
   truth = F64(laps * 200 * scale) * F64(east * east + south * south).sqrt()
   expect (F64(route.meters()) - truth).abs() <= 0.50001
 }

@@ -1,7 +1,7 @@
 // Streets for the tests' towns.
 import ./cells { Cell }
-import ./town as towns
 import ./town { Town }
+import ./town_file
 
 // A grid of streets between two corners, whose blocks are all the same.
 pub fn grid(left: Int, top: Int, right: Int, bottom: Int, block: Size) -> Text {
@@ -14,7 +14,7 @@ pub fn grid(left: Int, top: Int, right: Int, bottom: Int, block: Size) -> Text {
 
 // A town that's all one such grid.
 pub fn all_grid(side: Size, block: Size) -> Town {
-  towns.parse("town {side} {side} 10\n{grid(0, 0, side - 1, side - 1, block)}")
+  town_file.parse("town {side} {side} 10\n{grid(0, 0, side - 1, side - 1, block)}")
 }
 
 // A block that's roughly an 800 m square, and the end of a lane that leads to it.

@@ -1,6 +1,6 @@
 import ./cells { Cell }
 import ./plain_search
-import ./town as towns
+import ./town_file
 import ./town_maker
 
 fn rough_score(field: Field, shape: [Cell], x: Int, y: Int) -> Int {
@@ -12,7 +12,7 @@ type Count = Int where 1 <= it <= 257
 
 // The town has two bands of rows to pack, and the cutoff is near the middle of the rough scores.
 fn expect_rough_scores(seed: u8, step: (Offset, Offset), count: Count, slack: Offset) {
-  field = Field.of(towns.parse(town_maker.make(seed, 86)))
+  field = Field.of(town_file.parse(town_maker.make(seed, 86)))
   shape = List.filled_by(count, i => Cell { x: i * step.0 % 23, y: i * step.1 % 19 })
   stencil = Stencil.of(shape, field) else panic("it fits")
   cutoff = min(rough_score(field, shape, 9, 62) + slack, highest_cutoff)
@@ -40,7 +40,7 @@ test "the rough scores are right even when their low bits overflow the counter" 
 }
 
 test "the lowest and highest rough scores are on the right side of each cutoff" {
-  field = Field.of(towns.parse("town 9 1 10\nOak: 0,0 1,0"))
+  field = Field.of(town_file.parse("town 9 1 10\nOak: 0,0 1,0"))
   count = each(1, 100, 170, 171, 257)
   stencil = Stencil.of(List.filled(count, Cell { x: 0, y: 0 }), field) else panic("it fits")
   cutoff = min(each(0, 9 * count - 1, 9 * count), highest_cutoff)

@@ -1,11 +1,11 @@
 import random
 import ./leash { Area, Gate }
 import ./plain_search
-import ./town as towns
+import ./town_file
 import ./town_maker
 
 fn expect_plain_matches(town: Str, shapes: [List<Cell>], limit: Size, leashes: [Leash] = []) {
-  field = Field.of(towns.parse(town))
+  field = Field.of(town_file.parse(town))
   found = best_matches(field, Screen.of(field), shapes, limit, leashes)
     .map(each => (each.score, Int(each.shape), each.y, each.x))
   expect found == plain_search.best_matches(field, shapes, limit, leashes)
@@ -31,7 +31,7 @@ test "when every placement ties, even at the worst score, the first ones win" {
 }
 
 test "a shape is found where the streets draw it" {
-  field = Field.of(towns.parse("town 200 40 10\nOak: 130,20 130,30 135,30"))
+  field = Field.of(town_file.parse("town 200 40 10\nOak: 130,20 130,30 135,30"))
   too_wide: List<Cell> = [Cell { x: 0, y: 0 }, Cell { x: 200, y: 0 }]
   corner: List<Cell> = [Cell { x: 0, y: 0 }, Cell { x: 0, y: 10 }, Cell { x: 5, y: 10 }]
   expect best_matches(field, Screen.of(field), [too_wide, corner], 1)

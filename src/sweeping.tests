@@ -1,4 +1,4 @@
-import ./town as towns
+import ./town_file
 import ./town_maker
 
 fn outline_of(corners: [(Int, Int)], is_loop: Bool, count: Size, shift: F64) -> List<Point> {
@@ -9,7 +9,7 @@ fn outline_of(corners: [(Int, Int)], is_loop: Bool, count: Size, shift: F64) -> 
 
 // One sweeper does all of the reaches, so that anything that it leaves behind would show.
 fn expect_plain_routes(text: Str, outline: [Point], is_loop: Bool, reaches: [F64]) {
-  town = towns.parse(text)
+  town = town_file.parse(text)
   network = Network.of(town)
   var sweeper = Sweeper()
   for reach in reaches {
@@ -83,11 +83,11 @@ test "neither tracer finds a loop that a wall cuts just by its first point" {
 
   outline = outline_of([(each(18, 20, 23), 5), (34, 5), (34, 34), (5, 34), (5, 5)], true, 30, 0.3)
   expect_plain_routes(text, outline, true, [2.0, 4.0])
-  expect tracing.trace_outline(towns.parse(text), outline, true, 4.0) is none
+  expect tracing.trace_outline(town_file.parse(text), outline, true, 4.0) is none
 }
 
 test "the sweeps settle a made-up town's routes by themselves" {
-  town = towns.parse(town_maker.make(each(1, 2), 150))
+  town = town_file.parse(town_maker.make(each(1, 2), 150))
   outline = outline_of([(20, 10), (130, 20), (70, 70)], true, 30, 0.3)
   var sweeper = Sweeper()
   expect sweeper.best_run(Network.of(town), outline, true, 20.0) is not none
@@ -106,7 +106,7 @@ test "the route is the same where the town is too long for its hubs to have a sl
   outline = outline_of([(3, 10), (25, 1500), (8, 2900)], false, 100, 0.3)
   expect_plain_routes(text, outline, false, [9.0])
   var sweeper = Sweeper()
-  expect sweeper.best_run(Network.of(towns.parse(text)), outline, false, 9.0) is not none
+  expect sweeper.best_run(Network.of(town_file.parse(text)), outline, false, 9.0) is not none
   expect sweeper.slots.size < 330
 }
 

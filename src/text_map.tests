@@ -1,10 +1,11 @@
 import ./cells { Cell }
 import ./geometry
-import ./town as towns
+import ./town_file
 
 test "the map shows the route over the streets around it" {
-  town =
-    towns.parse("town 99 99 10\nOak: 10,10 10,20 30,20 90,20\nElm: 20,0 20,20\nFar: 80,80 90,90")
+  town = town_file.parse(
+    "town 99 99 10\nOak: 10,10 10,20 30,20 90,20\nElm: 20,0 20,20\nFar: 80,80 90,90"
+  )
   route = Route.of(town, [0, 2]) else panic("these links join")
   expect draw(town, route, 15).lines() == [
     " S     ·",
@@ -22,7 +23,7 @@ test "the map marks all of the route, and nothing else as the route" (
   corners: [(Place, Place); 3],
 ) {
   points = corners.map(((x, y)) => "{x},{y}").join(" ")
-  town = towns.parse("town 10000 10000 1\nOak: 7,9 8,9 {points}\nElm: 0,0 30,30")
+  town = town_file.parse("town 10000 10000 1\nOak: 7,9 8,9 {points}\nElm: 0,0 30,30")
   var links: List<Size> = [0]
   for (x, y) in corners {
     exits = town.exits_of(town.end_of(links[links.size - 1]))
@@ -65,7 +66,7 @@ type Nearby = Int where 0 <= it < 12
 type Far = Int where 12 <= it < 300
 
 test "the legend names just the ends that the map shows" (finish: (Nearby, Nearby), far: Far) {
-  town = towns.parse("town 300 300 1\nOak: 3,3 {far},0 {far},{far} {finish.0},{finish.1}")
+  town = town_file.parse("town 300 300 1\nOak: 3,3 {far},0 {far},{far} {finish.0},{finish.1}")
   route = Route.of(town, [0, 2, 4]) else panic("Oak is unbroken")
   (picture, some(legend)) = draw(town, route, 30).cut_text("S start") else panic("it has a legend")
   expect picture.count("S") == 1
@@ -79,7 +80,7 @@ test "the ways take no character from the drawing, and the legend names them jus
   door: Nearby,
   far: Far,
 ) {
-  town = towns.parse("town 320 320 1\nOak: 0,{door} 2,1 {far},0 {far},{far} 1,2 0,{door}")
+  town = town_file.parse("town 320 320 1\nOak: 0,{door} 2,1 {far},0 {far},{far} 1,2 0,{door}")
   links = [0, 2, 4, 6, 8].map(index => town.link(index))
   route = Route.from_home(links[..1], links[1..4], links[4..]) else panic("Oak is unbroken")
   (picture, some(legend)) = draw(town, route, 30).cut_text("S start") else panic("it has a legend")

@@ -1,7 +1,7 @@
 // Builds a town's flat lists, one street at a time.
 part of town
 
-type Draft {
+pub type Draft {
   street_names: List<Text> = [],
   by_name: Map<Text, Size> = Map(),
   junctions: Junctions,
@@ -21,7 +21,7 @@ type Draft {
   claim every street, name in @street_names { @by_name.get(name) == street }
   claim every name, street in @by_name { @street_names.get(street) == name }
 
-fn Draft.new(junctions: Size, points: Size) -> Draft {
+pub fn Draft.new(junctions: Size, points: Size) -> Draft {
   claim result.pieces.size == 0
 
   var draft = Draft { junctions: Junctions(junctions) }
@@ -40,7 +40,12 @@ spec fn are_in_a_row(a: Cell, b: Cell, points: [SmallCell]) -> Bool {
   any i in 1..points.size { are_ends(points[i - 1], points[i], a, b) }
 }
 
-fn Draft.add_street(edit self, name: Str, points: [SmallCell]) {
+// Says that no point comes twice in a row.
+pub spec fn has_no_stops(points: [SmallCell]) -> Bool {
+  every i in 1..points.size { points[i - 1] != points[i] }
+}
+
+pub fn Draft.add_street(edit self, name: Str, points: [SmallCell]) {
   proved require has_no_stops(points)
   claim @pieces == with_street(old @pieces, name, points)
 
@@ -94,7 +99,7 @@ inline fn Draft.street_called(edit self, name: Str) -> Size {
   street
 }
 
-fn Draft.finish(take self, header: Header) -> Town {
+pub fn Draft.finish(take self, width: Side, height: Side, meters_per_cell: Scale) -> Town {
   claim result.pieces == old @pieces
   claim every name: Text, a: Cell, b: Cell {
     result.lists(name, a, b) == (old self).lists(name, a, b)
@@ -103,7 +108,6 @@ fn Draft.finish(take self, header: Header) -> Town {
   Draft { street_names, junctions, ends, streets, relistings, pieces, .. } = take self
   Junctions { cells, .. } = take junctions
   (exits, first_exits) = list_exits(ends, cells.size)
-  Header { width, height, meters_per_cell } = header
   Town {
     width,
     height,

@@ -1,5 +1,5 @@
 import ./geometry { point }
-import ./town as towns
+import ./town_file
 import ./town_maker
 
 fn outline_of(corners: [(Int, Int)]) -> List<Point> {
@@ -7,7 +7,7 @@ fn outline_of(corners: [(Int, Int)]) -> List<Point> {
 }
 
 fn traced(streets: Str, corners: [(Int, Int)]) -> Text {
-  town = towns.parse("town 50 50 10\n{streets}")
+  town = town_file.parse("town 50 50 10\n{streets}")
   is_loop = corners[0] == corners[corners.size - 1]
   route = trace_outline(town, outline_of(corners), is_loop, 3.0) else return "none"
   route.path().map(spot => "{spot.x},{spot.y}").join(" ")
@@ -83,7 +83,7 @@ test "a route stays in reach of any outline" (
   corners: [(Place, Place); 3],
   is_loop: Bool,
 ) {
-  town = towns.parse(town_maker.make(seed, 80))
+  town = town_file.parse(town_maker.make(seed, 80))
   outline = outline_of([corners[0], corners[1], corners[2], corners[if is_loop { 0 } else { 2 }]])
   route = trace_outline(town, outline, is_loop, 12.0) else return
   expect not is_loop or route.start() == route.finish()
@@ -101,7 +101,7 @@ test "whether a loop is found doesn't depend on where its outline begins" (
   corners: [(Place, Place); 3],
   shift: Shift,
 ) {
-  town = towns.parse(town_maker.make(seed, 80))
+  town = town_file.parse(town_maker.make(seed, 80))
   outline = outline_of([corners[0], corners[1], corners[2], corners[0]])
   shifted = outline[shift..] + outline[1..=shift]
   reach = each(5.0, 8.0)

@@ -1,12 +1,12 @@
 import ./plain_search
-import ./town as towns
+import ./town_file
 
 // Home is at 0,0. The lane runs east, and the road gets to 30,8 the long way round, and then passes
 // over the lane.
 const streets = "town 200 40 10\nLane: 0,0 0,4 60,4\nRoad: 0,4 0,30 30,30 30,8 30,0"
 
 fn grid_for(longest: F64, is_loop: Bool) -> WayGrid {
-  town = towns.parse(streets)
+  town = town_file.parse(streets)
   WayGrid.of(town, Home.at(town, 0, 10_000 * meter), longest, is_loop)
 }
 

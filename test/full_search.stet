@@ -5,7 +5,7 @@ import /src/field { Field }
 import /src/scoring { Stencil, lanes }
 import /src/screening { Screen }
 import /src/search { Match }
-import /src/town
+import /src/town_file
 import /src/town_maker
 
 const heart: Str = embed "../doodles/heart.txt"
@@ -38,7 +38,7 @@ fn plain_winners(field: Field, shape: [Cell], index: Size) -> List<Match> {
 }
 
 fn main() {
-  field = Field.of(town.parse(town_maker.make(1, 500)))
+  field = Field.of(town_file.parse(town_maker.make(1, 500)))
   drawing = doodle.parse(heart, 100)
   shapes = List.filled_by(192, i => {
     points = drawing.posed(degrees: F64(i / 8 * 15), length: F64(800 - i % 8 * 32))

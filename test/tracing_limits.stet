@@ -7,8 +7,8 @@ import /src/doodle { max_points }
 import /src/geometry { Point, point }
 import /src/network { Network }
 import /src/sweeping { Rates, Sweeper, Unsure }
-import /src/town as towns
 import /src/town { Town }
+import /src/town_file
 import /src/tracing { Costs }
 
 const edge = max_side - 1
@@ -23,7 +23,7 @@ type Trial {
 }
 
 fn Trial.new(streets: Str) -> Trial {
-  town = towns.parse("town {max_side} {max_side} 1\n{streets}")
+  town = town_file.parse("town {max_side} {max_side} 1\n{streets}")
   network = Network.of(town) else panic("no junction is busy")
   Trial { town, network, sweeper: Sweeper() }
 }

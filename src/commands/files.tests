@@ -2,7 +2,7 @@
 import server/scenarios { read_file, run_command, write_file }
 import ../main { printed_for, refusal, with_tool }
 import ../sample_streets { with_relistings }
-import ../town
+import ../town_file
 import ../town_maker
 
 test "a mistake's line number counts the comments above it" with scenarios {
@@ -69,7 +69,7 @@ test "listing pieces again changes nothing that's printed or saved" (
   avoided: u8?,
 ) with scenarios {
   once = town_maker.make(seed, 90)
-  names = town.parse(once).street_names
+  names = town_file.parse(once).street_names
   avoid = if avoided is some(pick) { " --avoid \"{names[Int(pick) % names.size]}\"" } else { "" }
   with_tool(() => {
     drawing = if seed % 2 == 0 { "hook" } else { "square" }
