@@ -2,15 +2,12 @@
 # Runs a runner's evening of trying doodles, checks that no answer has changed, and prints the time.
 # To time a build: PROGRAM=$PWD/tmp/main test/evening.py
 import hashlib
-import os
 import re
-import subprocess
 import tempfile
 import time
 from pathlib import Path
 
-PROGRAM = os.environ["PROGRAM"]
-DOODLES = Path(__file__).resolve().parent.parent / "doodles"
+from helpers import route, save_town
 
 # Each town's options, its distances, and digests of what's printed for the loops and the spiral.
 TOWNS = [
@@ -25,25 +22,21 @@ MOST_METERS_OFF = 1372
 
 
 def printed_for(doodles, town, distances):
-    return b"".join(
-        subprocess.check_output([PROGRAM, "route", DOODLES / f"{doodle}.txt", town, "--km", km])
-        for doodle in doodles
-        for km in distances
-    )
+    return "".join(route(doodle, town, km).stdout for doodle in doodles for km in distances)
 
 
 meters_off, changed = 0, []
 for options, distances, *expected in TOWNS:
     with tempfile.TemporaryDirectory() as folder:
         town = Path(folder) / "town.txt"
-        town.write_bytes(subprocess.check_output([PROGRAM, "town", *options.split()]))
+        save_town(town, *options.split())
         start = time.perf_counter()
         loops = printed_for(["cat", "fish", "heart", "star"], town, distances)
         spirals = printed_for(["spiral"], town, distances)
 
     print(f"town {options}: {time.perf_counter() - start:.3f} s")
-    meters_off += sum(map(int, re.findall(rb"typically (\d+) m", loops)))
-    digests = [hashlib.sha256(printed).hexdigest()[:16] for printed in (loops, spirals)]
+    meters_off += sum(map(int, re.findall(r"typically (\d+) m", loops)))
+    digests = [hashlib.sha256(printed.encode()).hexdigest()[:16] for printed in (loops, spirals)]
     if digests != expected:
         changed.append((options, digests))
 

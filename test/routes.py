@@ -2,41 +2,18 @@
 # Runs the built program at full size, and checks what it prints against the town's file alone.
 import heapq
 import math
-import os
 import re
 import random
-import subprocess
 import xml.etree.ElementTree as xml
 from pathlib import Path
 
-DOODLES = Path(__file__).resolve().parent.parent / "doodles"
+from helpers import route, save_grid, save_town
+
 COMPASS = "east southeast south southwest west northwest north northeast".split()
-
-
-def run(*arguments, exit_code=0):
-    done = subprocess.run([os.environ["PROGRAM"], *arguments], capture_output=True, encoding="utf-8")
-    assert done.returncode == exit_code, (arguments, done.returncode, done.stderr)
-    return done
 
 
 def cells(text):
     return [tuple(map(int, word.split(","))) for word in text.split()]
-
-
-def make_town(*options):
-    """Saves town.txt, and returns its lines of streets."""
-    text = run("town", *options).stdout
-    Path("town.txt").write_text(text)
-    return text.splitlines()[1:]
-
-
-def make_grid():
-    """Like make_town, for a town whose blocks are all 100 m square."""
-    stops = range(0, 500, 10)
-    streets = [f"Street {y}: " + " ".join(f"{x},{y}" for x in stops) for y in stops]
-    streets += [f"Avenue {x}: " + " ".join(f"{x},{y}" for y in stops) for x in stops]
-    Path("town.txt").write_text("\n".join(["town 500 500 10", *streets]))
-    return streets
 
 
 def pieces_near(streets, path):
@@ -74,21 +51,25 @@ def streets_taken(printed):
     return re.findall(r"^ *\d+\. .*? on(?:to)? (.+), heading", printed, re.M)
 
 
+def find_route(doodle, km, options, avoided):
+    """Asks for a route in town.txt twice. Returns what's printed, the picture, and its drawing's cells."""
+    arguments = [doodle, "town.txt", km, "--svg", "map.svg", *options, *(f"--avoid={name}" for name in avoided)]
+    printed = route(*arguments).stdout
+    assert route(*arguments).stdout == printed, "the same files gave another route"
+    picture = xml.parse("map.svg")
+    return printed, picture, cells(picture.find(".//*[@stroke='#e8452c']").get("points"))
+
+
 def check_route(streets, doodle, km, *options, is_loop=True, avoided=()):
     """Returns the name of each step's street."""
-    arguments = ["route", str(DOODLES / doodle), "town.txt", "--km", str(km), "--svg", "map.svg", *options]
-    arguments += [f"--avoid={name}" for name in avoided]
+    printed, picture, path = find_route(doodle, km, options, avoided)
     streets = without(streets, avoided)
-    printed = run(*arguments).stdout
-    assert run(*arguments).stdout == printed, "the same files gave another route"
-
-    path = cells(xml.parse("map.svg").find(".//*[@stroke='#e8452c']").get("points"))
     legs, pieces = list(zip(path, path[1:])), pieces_near(streets, path)
     assert all(leg in pieces for leg in legs), "the route leaves the streets"
     assert (path[0] == path[-1]) == is_loop
     assert cells(re.search(r"Start: +(\S+)", printed)[1]) == path[:1]
     if is_loop:
-        outline = xml.parse("map.svg").find(".//*[@stroke='#4a90d9']").get("points").split()
+        outline = picture.find(".//*[@stroke='#4a90d9']").get("points").split()
         pen = tuple(map(float, outline[0].split(",")))
         assert math.dist(path[0], pen) < min(math.dist(cell, pen) for cell in path) + 0.002
 
@@ -137,11 +118,8 @@ def distances_from(streets, home):
 
 def check_run_from(door, streets, doodle, km, transit=30, avoided=()):
     """Returns the steps' streets, but for home's own, without which there may rightly be no run."""
-    arguments = ["route", str(DOODLES / doodle), "town.txt", "--km", str(km), "--svg", "map.svg"]
-    arguments += ["--from", "%d,%d" % door, "--transit", str(transit)]
-    arguments += [f"--avoid={name}" for name in avoided]
-    printed = run(*arguments).stdout
-    assert run(*arguments).stdout == printed, "the same files gave another route"
+    options = ["--from", "%d,%d" % door, "--transit", transit]
+    printed, picture, drawing = find_route(doodle, km, options, avoided)
 
     listed = {cell for line in streets for cell in cells(line.split(":")[1])}
     home = min(listed, key=lambda cell: ((cell[0] - door[0]) ** 2 + (cell[1] - door[1]) ** 2, cell[1], cell[0]))
@@ -149,8 +127,6 @@ def check_run_from(door, streets, doodle, km, transit=30, avoided=()):
     assert re.search(r"^Start:   %d,%d \(.*\)%s\nFinish:  back at the start$" % (*home, offset), printed, re.M)
 
     # The picture has each way that isn't empty, from home outward.
-    picture = xml.parse("map.svg")
-    drawing = cells(picture.find(".//*[@stroke='#e8452c']").get("points"))
     dashed = [cells(way.get("points")) for way in picture.findall(".//*[@stroke-dasharray]")]
     out, back = ([home] if end == home else dashed.pop(0) for end in (drawing[0], drawing[-1]))
     assert not dashed and (out[0], out[-1], back[0], back[-1]) == (home, drawing[0], home, drawing[-1])
@@ -159,7 +135,7 @@ def check_run_from(door, streets, doodle, km, transit=30, avoided=()):
 
     streets = without(streets, avoided)
     distances = distances_from(streets, home)
-    if doodle != "spiral.txt":
+    if doodle != "spiral":
         assert drawing[0] == drawing[-1]
         assert distances[drawing[0]] < min(distances[cell] for cell in drawing) + 0.001
 
@@ -184,29 +160,29 @@ def check_run_from(door, streets, doodle, km, transit=30, avoided=()):
 
 doors = random.Random(1)
 for seed in ["1", "2", "3"]:
-    streets = make_town("--seed", seed)
-    for doodle, km in [("heart.txt", 8), ("star.txt", 10), ("cat.txt", 5), ("fish.txt", 12)]:
+    streets = save_town("town.txt", "--seed", seed)
+    for doodle, km in [("heart", 8), ("star", 10), ("cat", 5), ("fish", 12)]:
         taken = check_route(streets, doodle, km)
         check_route(streets, doodle, km, avoided=taken[::5])
-    taken = check_route(streets, "spiral.txt", 15, is_loop=False)
-    check_route(streets, "spiral.txt", 15, is_loop=False, avoided=taken[::20])
-    for doodle, km, transit in [("heart.txt", 5, 30), ("spiral.txt", 10, 30), ("cat.txt", 8, 0), ("spiral.txt", 6, 90)]:
+    taken = check_route(streets, "spiral", 15, is_loop=False)
+    check_route(streets, "spiral", 15, is_loop=False, avoided=taken[::20])
+    for doodle, km, transit in [("heart", 5, 30), ("spiral", 10, 30), ("cat", 8, 0), ("spiral", 6, 90)]:
         door = (doors.randrange(500), doors.randrange(500))
         taken = check_run_from(door, streets, doodle, km, transit)
         check_run_from(door, streets, doodle, km, transit, avoided=taken[::20])
 
-streets = make_town()
-assert "Elm Road" in check_route(streets, "heart.txt", 8)
-assert "Elm Road" not in check_route(streets, "heart.txt", 8, avoided=["Elm Road"])
+streets = save_town("town.txt")
+assert "Elm Road" in check_route(streets, "heart", 8)
+assert "Elm Road" not in check_route(streets, "heart", 8, avoided=["Elm Road"])
 
-refused = run("route", str(DOODLES / "heart.txt"), "town.txt", "--km", "42", exit_code=1)
+refused = route("heart", "town.txt", 42, exit_codes=[1])
 assert refused.stdout == "" and "no route found" in refused.stderr
 
-check_route(make_grid(), "star.txt", 3)
-city = make_town("--size", "2000")
-check_route(city, "heart.txt", 42)
-taken = check_run_from((700, 1200), city, "fish.txt", 42)
-check_run_from((700, 1200), city, "fish.txt", 42, avoided=taken[::5])
-largest = (make_town("--size", "10000"), "cat.txt", 100, "--points", "257", "--rotations", "2")
+check_route(save_grid("town.txt", 500, 10), "star", 3)
+city = save_town("town.txt", "--size", "2000")
+check_route(city, "heart", 42)
+taken = check_run_from((700, 1200), city, "fish", 42)
+check_run_from((700, 1200), city, "fish", 42, avoided=taken[::5])
+largest = (save_town("town.txt", "--size", "10000"), "cat", 100, "--points", "257", "--rotations", "2")
 taken = check_route(*largest)
 check_route(*largest, avoided=taken[::5])

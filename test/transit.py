@@ -1,52 +1,45 @@
 #!/usr/bin/env python3
 # Checks that allowing more travel doesn't cost a good picture, in 150 runs from random homes.
-import os
 import random
 import re
-import resource
 import statistics
-import subprocess
-from pathlib import Path
 
-PROGRAM = os.environ["PROGRAM"]
-DOODLES = Path(__file__).resolve().parent.parent / "doodles"
-SEEDS, HOMES_IN_EACH = ["4", "5", "6"], 5
+from helpers import DOODLES, ROUTE_OR_NONE, route, save_town
+
+SEEDS, HOMES_IN_EACH = [4, 5, 6], 5
 
 # For the default transit and below: how many of the runs are found, and their gaps' geometric mean.
 # These may only get better, so that the others can't keep up by the default's getting worse.
 AT_LEAST_AS_GOOD = {30: (150, 0.003959), 10: (150, 0.003966), 0: (120, 0.003794)}
 
 
-def gap_of(command):
+def gap_of(done):
     """Returns the printed meters off the doodle over its stroke, or None if there's no run."""
-    run = subprocess.run([PROGRAM, "route", *command], capture_output=True, text=True)
-    assert run.returncode in (0, 1), run.stderr
-    if run.returncode == 1:
+    if done.returncode == 1:
         return None
-    stroke, off = re.search(r"stroke of (\d+) m\n.*typically (\d+) m", run.stdout).groups()
+    stroke, off = re.search(r"stroke of (\d+) m\n.*typically (\d+) m", done.stdout).groups()
     return int(off) / int(stroke)
 
 
-def gaps_at(transit):
+def gaps_at(transit, commands):
     """Returns each run's gap, and the processor time that they took."""
-    before = sum(resource.getrusage(resource.RUSAGE_CHILDREN)[:2])
-    gaps = [gap_of([*command, "--transit", str(transit)]) for command in commands]
-    return gaps, sum(resource.getrusage(resource.RUSAGE_CHILDREN)[:2]) - before
+    runs = [route(*command, "--transit", transit, exit_codes=ROUTE_OR_NONE) for command in commands]
+    return [gap_of(done) for done in runs], sum(done.seconds for done in runs)
 
 
 for seed in SEEDS:
-    Path(f"{seed}.txt").write_bytes(subprocess.check_output([PROGRAM, "town", "--seed", seed]))
+    save_town(f"{seed}.txt", "--seed", seed)
 
 doors = random.Random(20)
 commands = [
-    [doodle, f"{seed}.txt", "--km", km, "--from", f"{doors.randrange(500)},{doors.randrange(500)}"]
-    for doodle in sorted(DOODLES.iterdir())
-    for km in ["5", "10"]
+    [doodle, f"{seed}.txt", km, "--from", f"{doors.randrange(500)},{doors.randrange(500)}"]
+    for doodle in DOODLES
+    for km in [5, 10]
     for seed in SEEDS
     for _ in range(HOMES_IN_EACH)
 ]
 
-results = {transit: gaps_at(transit) for transit in [0, 10, 30, 50, 70, 90]}
+results = {transit: gaps_at(transit, commands) for transit in [0, 10, 30, 50, 70, 90]}
 usual_gaps, usual_time = results[30]
 failed = []
 for transit, (gaps, seconds) in results.items():
